@@ -1,0 +1,43 @@
+# Notes
+
+## Open questions
+- **Does reading a note move your clock?** The brief only charges for checks, so it doesn't. Someone
+  at minute 5 can therefore read a note that was posted at minute 30. The debrief dates each note
+  by its author's clock, and says when a finding was on the board, not when anyone read it.
+- **How does a team "name a cause"?** The leader lists the possible causes, and each responder backs
+  one. Once more than half of the team backs the same cause, any of them can name it. There's one
+  attempt, and it ends the drill.
+- **May responders see who has run which check?** Yes, since they need that to divide the work. It's
+  only the finding that's private.
+
+## Rules that always hold
+
+### Who may see and do what
+- A **visitor** can only sign in or create an account. A new account is a responder.
+- A **responder** joins a drill with its code. They see only the drills that they're in. There they
+  run checks, post notes, back a cause and name it.
+- A **leader** can also write scenarios and open drills from them. Only its author sees or changes a
+  scenario. Only a drill's own leader starts it, stops it, or takes someone off its team.
+- An **admin** is a leader who also gives out roles. No role shows anyone a drill that they aren't
+  in, and a leader or admin who joins someone else's drill is a responder there like any other.
+
+### Secrets
+- Until a drill ends, a finding is shown only to its leader and to those who ran that check.
+- Until a drill ends, only its leader can tell the true cause, or which findings are key.
+- Once it has ended, its leader and its team see everything. Nobody else sees anything.
+
+### Clocks
+- A responder's clock is the total cost of the checks that they've run. Nothing else moves it.
+- Running a check twice never charges the same person twice. Each person who runs it pays once.
+- The team's time is the highest of its members' clocks.
+- Nobody runs a check, posts a note or backs a cause in someone else's name.
+- A drill's leader knows the answer, so is never on its team.
+
+### The record
+- A drill goes from waiting to running to ended, and never back. Checks are run, notes posted and
+  causes backed only while it's running.
+- A drill's briefing, menu, findings and cause never change once it's opened, even if its scenario
+  is edited or deleted.
+- A check that has been run stays run, and a note is never edited or removed.
+- A note is stamped with its author's clock, and can only report on a check that they've run.
+- A cause is only named by a member of the team, while more than half of the team backs it.
