@@ -1,5 +1,7 @@
 // A scenario is what a leader writes: an imaginary failure, its possible causes, and a menu of
 // checks. A form shows the message that follows each `where`.
+import json { Json }
+import unicode
 
 pub const max_causes = 12
 pub const max_checks = 40
@@ -47,4 +49,27 @@ pub data Scenario {
   true_cause_id: Int? = none,
   explanation: Story = "",
   checks: Checks = [],
+}
+
+// Its author reads and writes the whole of it, so it has no owner or status among its fields.
+pub Scenario is Json
+
+pub fn Scenario.true_cause(self) -> Cause? {
+  @causes.first_where(cause => @true_cause_id == cause.id)
+}
+
+// Says what's left to do before a drill can be opened from it.
+pub fn Scenario.todo(self) -> List<Text> {
+  var steps = List<Text>()
+  if @briefing.is_blank() { steps.push("Write the briefing.") }
+  if @causes.size < 2 { steps.push("List at least two possible causes.") }
+  if @true_cause() is none { steps.push("Choose the true cause.") }
+  if has_repeats(@causes.map(it => it.name)) { steps.push("Give each cause its own name.") }
+  if @checks.is_empty() { steps.push("Add at least one check.") }
+  if has_repeats(@checks.map(it => it.name)) { steps.push("Give each check its own name.") }
+  steps
+}
+
+fn has_repeats(names: [Title]) -> Bool {
+  Set.of(names.map(name => unicode.name_key(name))).size < names.size
 }

@@ -1,5 +1,6 @@
 // Who may see and do what. Queries and mutations get their rows from these functions, and don't
 // test the user themselves.
+import calls
 import server/private_rows
 import server/private_rows { Private }
 import ../share/scenario { Scenario }
@@ -18,4 +19,13 @@ pub fn read_scenario(user_id: Str, stored: Private<Scenario>) -> Scenario? {
 pub fn own_scenarios(db: State, user_id: Str) -> List<(Text, Scenario)> {
   rows = db.scenarios.all().under(user_id).reversed().to_list()
   rows.filter_map(((key, stored)) => some((copy key.1, try read_scenario(user_id, stored))))
+}
+
+pub fn own_scenario(db: State, user_id: Str, id: Str) -> Scenario {
+  if db.scenarios.get((user_id, id)) is some(stored)
+      and read_scenario(user_id, stored) is some(own) {
+    return own
+  }
+
+  fail calls.not_found("You have no such scenario. It may have been deleted.")
 }

@@ -1,16 +1,60 @@
 // A leader's own scenarios.
-import server/backend { Staff }
+import calls { Edit, Seen }
+import server/backend { Staff, Tx }
+import server/private_rows { Private }
+import ../share/scenario { Scenario }
 import ./access
 import ./state { State }
 
-pub data Listed { key id: Text, title: Text, briefing: Text, check_count: Int, target: Int }
+pub data Listed {
+  key id: Text,
+  title: Text,
+  briefing: Text,
+  check_count: Int,
+  target: Int,
+  todo: List<Text>,
+}
+
+fn Listed.new(id: Str, saved: Scenario) -> Listed {
+  Listed {
+    id,
+    title: saved.title,
+    briefing: saved.briefing,
+    check_count: saved.checks.size,
+    target: saved.target,
+    todo: saved.todo(),
+  }
+}
 
 export query list(leader: Staff, db: State) -> List<Listed> {
-  access.own_scenarios(db, leader.id).map(((id, scenario)) => Listed {
-    id,
-    title: scenario.title,
-    briefing: scenario.briefing,
-    check_count: scenario.checks.size,
-    target: scenario.target,
-  })
+  access.own_scenarios(db, leader.id).map(((id, saved)) => Listed(id, saved))
+}
+
+export query one(leader: Staff, db: State, id: Text) -> Scenario {
+  access.own_scenario(db, leader.id, id)
+}
+
+// allow(mass-assignment): a scenario is all its author's to set, and its owner is kept outside it.
+export mutation add(leader: Staff, edit db: State, edit tx: Tx, written: Scenario) -> Text {
+  id = tx.new_id()
+  db.scenarios.insert((leader.id, id), Private(leader.id, written))
+  id
+}
+
+// allow(mass-assignment): a scenario is all its author's to set, and its owner is kept outside it.
+export mutation update(
+  leader: Staff,
+  edit db: State,
+  id: Text,
+  change: Edit<Scenario>,
+) -> Scenario {
+  edited = change.over(access.own_scenario(db, leader.id, id))
+  db.scenarios.put((leader.id, id), Private(leader.id, edited))
+  edited
+}
+
+export mutation delete(leader: Staff, edit db: State, seen: Seen<Listed>) {
+  id = seen.value.id
+  seen.check_unchanged(Listed(id, access.own_scenario(db, leader.id, id)))
+  db.scenarios.remove((leader.id, id))
 }

@@ -1,7 +1,9 @@
-import test_tabs
+import test_tabs { BrowserTab, css }
 import server/scenarios
+import ../share/scenario { outage }
 import ./account { joined, signed_in }
 import ./main { play }
+import ./people { invited }
 
 with scenarios
 
@@ -11,5 +13,88 @@ test "a leader starts with no scenarios, and a responder has no library" with te
     ann = joined("ann")
     expect not ann.open_tab("/").is_visible("Scenarios")
     expect ann.send(Server.library.list()) fails e and e.kind is :forbidden
+  })
+}
+
+fn write_causes(tab: BrowserTab, names: [Str]) {
+  for i, name in names {
+    tab.click("Add a cause")
+    tab.type("Cause {i + 1}", name)
+  }
+}
+
+test "a leader writes a scenario, saves it unfinished, and finishes it later" with test_tabs {
+  play(() => {
+    lee = signed_in("admin")
+    tab = lee.open_tab("/scenarios")
+    tab.click("Write a scenario")
+    tab.type("Title", "Blank map")
+    tab.type("Briefing", "The map is blank.")
+    write_causes(tab, ["Expired key", "Bad deploy"])
+    tab.click("Cause 2 is true")
+    tab.click("Save scenario")
+    expect tab.is_visible("Unfinished. Add at least one check.")
+
+    tab.click("Edit Blank map")
+    expect tab.is_checked("Cause 2 is true") and not tab.is_checked("Cause 1 is true")
+    tab.click("Add a check")
+    tab.type("Check 1", "Deploy log")
+    tab.type("Where check 1 is", "Servers")
+    tab.type("Minutes for check 1", "0")
+    tab.type("Finding of check 1", "There was one at 7:58.")
+    tab.click("Check 1 is key")
+    tab.click("Save scenario")
+    expect tab.is_visible("Enter from 1 to 240 minutes.")
+    tab.type("Minutes for check 1", "7")
+    expect tab.is_visible("Running all of them takes 7 min.")
+    tab.click("Save scenario")
+    expect tab.is_visible("1 check · target 30 min") and tab.count(css(".status")) == 0
+
+    saved = lee.send(Server.library.one(lee.send(Server.library.list())[0].id))
+    expect saved.true_cause()?.name == "Bad deploy"
+    expect saved.checks.map(it => (it.area, it.minutes, it.is_key)) == [(:servers, 7, true)]
+  })
+}
+
+test "Cancel throws an edit away, and Delete asks first" with test_tabs {
+  play(() => {
+    lee = signed_in("admin")
+    tab = lee.open_tab("/scenarios/{lee.send(Server.library.add(outage()))}")
+    tab.type("Title", "Oops")
+    tab.click("Cancel")
+    tab.click("Edit Outage")
+    expect tab.value("Title") == "Outage"
+
+    tab.visit("/scenarios")
+    tab.click("Delete Outage")
+    tab.click("Delete")
+    expect tab.is_visible("You have no scenarios yet")
+  })
+}
+
+test "an edit or a delete from a screen that's out of date is refused" {
+  play(() => {
+    lee = signed_in("admin")
+    id = lee.send(Server.library.add(outage()))
+    seen = copy lee.send(Server.library.list())[0]
+    renaming = Edit.of(outage(), Scenario { ..outage(), title: "Renamed" })
+    _ = lee.send(Server.library.update(id, renaming))
+
+    stale = Edit.of(outage(), Scenario { ..outage(), target: 5 })
+    expect lee.send(Server.library.update(id, stale)) fails e and e.code == "changed_elsewhere"
+    expect lee.send(Server.library.delete(Seen.of(seen))) fails e and e.code == "changed_elsewhere"
+  })
+}
+
+test "not even an admin can see or change another leader's scenario" {
+  play(() => {
+    (lee, admin) = (invited("lee", :leader).0, signed_in("admin"))
+    id = lee.send(Server.library.add(outage()))
+    seen = Seen.of(lee.send(Server.library.list())[0])
+    expect admin.send(Server.library.list()).is_empty()
+    expect admin.send(Server.library.one(id)) fails e and e.kind is :not_found
+    expect admin.send(Server.library.delete(seen)) fails e and e.kind is :not_found
+    expect admin.send(Server.library.update(id, Edit.of(outage(), outage()))) fails e
+      and e.kind is :not_found
   })
 }

@@ -8,6 +8,7 @@ import ./home_screen
 import ./library_screen
 import ./people_screen
 import ./reset_screens
+import ./scenario_screens
 import ./welcome { Welcome }
 
 // A half-written scenario has findings in it, so it mustn't stay behind on a shared computer.

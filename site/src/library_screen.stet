@@ -1,5 +1,7 @@
 // A leader's scenarios.
+import calls
 import icons { Icon }
+import widgets/dialog
 import ../../src/library { Listed }
 import ./layout { Shell }
 
@@ -12,6 +14,7 @@ view LibraryScreen() at "/scenarios" in Shell {
       <h1>"Scenarios"</h1>
       <p>"Imaginary failures of the results site. Only you can see yours."</p>
     </hgroup>
+    <a class="button" href="/scenarios/new"><Icon name={icons.plus}/>"Write a scenario"</a>
   </header>
   if @scenarios.is_empty() {
     <div class="empty">
@@ -25,11 +28,35 @@ view LibraryScreen() at "/scenarios" in Shell {
 }
 
 view ScenarioCard(scenario: Listed) {
+  live decision = calls.deciding_on(scenario)
+
+  fn delete() {
+    is_sure = await dialog.confirm(
+      "Delete “{scenario.title}”?",
+      detail: "Drills that were opened from it are kept.",
+      accept: "Delete",
+      is_destructive: true,
+    )
+
+    if is_sure { await Server.library.delete(@decision.seen) }
+  }
+
   <li class="card stack">
     <hgroup>
       <h2>{scenario.title}</h2>
       <p>"{scenario.check_count.with_noun("check", "checks")} · target {scenario.target} min"</p>
     </hgroup>
     <p class="excerpt">{scenario.briefing}</p>
+    if scenario.todo.first() is some(step) {
+      <p class="status warning">"Unfinished. {step}"</p>
+    }
+    <footer class="row">
+      <a class="button ghost" href="/scenarios/{scenario.id}" aria-label="Edit {scenario.title}">
+        "Edit"
+      </a>
+      <button class="ghost icon end" aria-label="Delete {scenario.title}" on.click={await delete()}>
+        <Icon name={icons.trash_2}/>
+      </button>
+    </footer>
   </li>
 }

@@ -1,0 +1,67 @@
+// The scenario that most tests play. A drill sorts its menu and its causes, so there the checks are
+// Home page (0), Feed log (1), Disk space (2) and Call the vendor (3), and the causes are Attack
+// (0), Full disk (1) and Stale cache (2).
+pub fn outage() -> Scenario {
+  Scenario {
+    title: "Outage",
+    briefing: "The totals have stopped.",
+    target: 20,
+    causes: [
+      Cause { id: 7, name: "Full disk" },
+      Cause { id: 8, name: "Stale cache" },
+      Cause { id: 9, name: "Attack" },
+    ],
+    true_cause_id: 7,
+    explanation: "Logs filled the disk.",
+    checks: [
+      Check {
+        id: 1,
+        name: "Disk space",
+        area: :servers,
+        minutes: 12,
+        finding: "No bytes are free.",
+        is_key: true,
+      },
+      Check {
+        id: 2,
+        name: "Call the vendor",
+        area: :people,
+        minutes: 20,
+        finding: "They sent it.",
+      },
+      Check { id: 3, name: "Home page", area: :website, minutes: 3, finding: "It says 8:15." },
+      Check {
+        id: 4,
+        name: "Feed log",
+        area: :feed,
+        minutes: 5,
+        finding: "A write failed.",
+        is_key: true,
+      },
+    ],
+  }
+}
+
+expect outage().todo().is_empty()
+
+test "an empty scenario lists all that's left to write" {
+  expect Scenario { title: "New" }.todo() == [
+    "Write the briefing.",
+    "List at least two possible causes.",
+    "Choose the true cause.",
+    "Add at least one check.",
+  ]
+}
+
+test "a scenario whose true cause was removed isn't finished" {
+  var scenario = outage()
+  _ = scenario.causes.remove(0)
+  expect scenario.todo() == ["Choose the true cause."]
+}
+
+test "names that a responder couldn't tell apart are refused" {
+  var scenario = outage()
+  scenario.causes[1].name = " full DISK"
+  scenario.checks[3].name = "Home page"
+  expect scenario.todo() == ["Give each cause its own name.", "Give each check its own name."]
+}
