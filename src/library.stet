@@ -4,6 +4,7 @@ import server/backend { Staff, Tx }
 import server/private_rows { Private }
 import ../share/scenario { Scenario }
 import ./access
+import ./samples
 import ./state { State }
 
 pub data Listed {
@@ -57,4 +58,13 @@ export mutation delete(leader: Staff, edit db: State, seen: Seen<Listed>) {
   id = seen.value.id
   seen.check_unchanged(Listed(id, access.own_scenario(db, leader.id, id)))
   db.scenarios.remove((leader.id, id))
+}
+
+// Adds each sample whose title the leader doesn't have yet, so pressing twice adds nothing more.
+export mutation add_samples(leader: Staff, edit db: State, edit tx: Tx) {
+  own = access.own_scenarios(db, leader.id)
+  for sample in reverse samples.all() {
+    if own.any(((_, saved)) => saved.title == sample.title) { continue }
+    db.scenarios.insert((leader.id, tx.new_id()), Private(leader.id, sample))
+  }
 }

@@ -98,3 +98,13 @@ test "not even an admin can see or change another leader's scenario" {
       and e.kind is :not_found
   })
 }
+
+test "the samples are added once" with test_tabs {
+  play(() => {
+    tab = signed_in("admin").open_tab("/scenarios")
+    tab.click("Add the samples")
+    tab.click("Add any missing samples")
+    expect tab.texts(css(".tiles h2"))
+      == ["The totals are frozen", "The votes go backward", "Half the county can't get in"]
+  })
+}
