@@ -4,6 +4,7 @@ import calls
 import server/private_rows
 import server/private_rows { Private }
 import ../share/scenario { Scenario }
+import ./drill { Drill }
 import ./state { State }
 
 // ## Scenarios
@@ -28,4 +29,18 @@ pub fn own_scenario(db: State, user_id: Str, id: Str) -> Scenario {
   }
 
   fail calls.not_found("You have no such scenario. It may have been deleted.")
+}
+
+// ## Drills
+
+// Returns a drill that the user is in. To anyone else it doesn't exist.
+pub fn drill(db: State, user_id: Str, id: Str) -> Drill {
+  if db.drills.get(id) is some(found) and found.leader_id == user_id { return found }
+  fail calls.not_found("You aren't in that drill, or it has been canceled.")
+}
+
+pub fn led_drill(db: State, user_id: Str, id: Str) -> Drill {
+  found = drill(db, user_id, id)
+  if found.leader_id != user_id { fail calls.forbidden("Only the drill's leader can do that.") }
+  found
 }

@@ -1,25 +1,27 @@
 import server/access_test { Customer }
 import server/scenarios { anonymous }
 import server/two_worlds
+import ../share/scenario { Scenario, outage }
 import ./account { joined, signed_in }
 import ./main { play }
 import ./people { invited }
+import ./library
+import ./drills
 
-// This fails if a user can see or change what's another's, or use what's only for staff. It finds
-// each export by itself, so keep it when you replace the example. If the app is meant to share
-// something, list that here.
-test "each route keeps users apart" with scenarios {
+// This fails if a user can see or change what's another's, or use what's only for leaders. It
+// finds each export by itself. Whatever is meant to be shared is listed here.
+test "each route keeps teams apart" with scenarios {
   set_time_limit(5m)
-  access_test.run(play, set_up_users, [
+  access_test.run(play, set_up_team, [
     :shared("/_calls/account/join"),
     :shared("/_calls/reset/*"),
+    :shared("/_calls/people/*"),  // Every leader looks after the same list of accounts.
   ])
 }
 
 // The test above lets a `:shared` route send anything. This one plays a scene twice, changing only
-// a secret, and fails if any route then sends an outsider something different. Copy it for each
-// thing that your app hides, such as a private title or a bid.
-test "only staff can tell what a member's email address is" with scenarios {
+// a secret, and fails if any route then sends an outsider something different.
+test "only leaders can tell what a responder's email address is" with scenarios {
   set_time_limit(5m)
   two_worlds.run(play, worlds => {
     (admin, (bo, _)) = (signed_in("admin"), invited("bo"))
@@ -38,18 +40,25 @@ const only_for_admins = """
   /_calls/people/set_disabled
   """
 
-// This is called for each of two users, on one server. If the test can't make an export work, it
+const only_for_leaders = "/_calls/people/* /_calls/library/* /_calls/drills/*"
+
+// This is called for each of two teams, on one server. If the test can't make an export work, it
 // prints a line to add here, and a release waits for that.
-fn set_up_users(name: Str) -> Customer {
-  (user, signed_out, admin) = (joined(name), joined("old-{name}"), signed_in("admin"))
+fn set_up_team(name: Str) -> Customer {
+  (responder, signed_out, admin) = (joined(name), joined("old-{name}"), signed_in("admin"))
   expect signed_out.post("/_calls/sign_out", "").status() == 204
-  ((clerk, _), (leaver, leaver_id)) =
-    (invited("clerk-{name}", :leader), invited("left-{name}", :leader))
+  ((leader, _), (leaver, leaver_id)) =
+    (invited("leader-{name}", :leader), invited("left-{name}", :leader))
+  scenario_id = leader.send(Server.library.add(Scenario { ..outage(), title: "{name} outage" }))
+  _ = leader.send(Server.drills.open(scenario_id))
   Customer {
-    people: [user],
-    staff: [copy admin, copy clerk],  // They may see every user's data.
-    staff_only: ["/_calls/people/*", "/_calls/library/*"],
-    refused: [(signed_out, "/_calls/account/my_name"), (clerk, only_for_admins)],
+    people: [copy leader, copy responder],
+    staff: [copy admin],
+    refused: [
+      (signed_out, "/_calls/account/my_name"),
+      (responder, only_for_leaders),
+      (leader, only_for_admins),
+    ],
     leavers: [(leaver, admin.new_call(Server.people.set_disabled(leaver_id, true)))],
   }
 }

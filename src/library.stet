@@ -36,35 +36,37 @@ export query one(leader: Staff, db: State, id: Text) -> Scenario {
 }
 
 // allow(mass-assignment): a scenario is all its author's to set, and its owner is kept outside it.
-export mutation add(leader: Staff, edit db: State, edit tx: Tx, written: Scenario) -> Text {
+export mutation add(_: Staff, edit db: State, edit tx: Tx, written: Scenario) -> Text {
   id = tx.new_id()
-  db.scenarios.insert((leader.id, id), Private(leader.id, written))
+  db.scenarios.insert((tx.user_id, id), Private(tx.user_id, written))
   id
 }
 
 // allow(mass-assignment): a scenario is all its author's to set, and its owner is kept outside it.
 export mutation update(
-  leader: Staff,
+  _: Staff,
   edit db: State,
+  edit tx: Tx,
   id: Text,
   change: Edit<Scenario>,
 ) -> Scenario {
-  edited = change.over(access.own_scenario(db, leader.id, id))
-  db.scenarios.put((leader.id, id), Private(leader.id, edited))
+  edited = change.over(access.own_scenario(db, tx.user_id, id))
+  db.scenarios.put((tx.user_id, id), Private(tx.user_id, edited))
   edited
 }
 
-export mutation delete(leader: Staff, edit db: State, seen: Seen<Listed>) {
+export mutation delete(_: Staff, edit db: State, edit tx: Tx, seen: Seen<Listed>) {
   id = seen.value.id
-  seen.check_unchanged(Listed(id, access.own_scenario(db, leader.id, id)))
-  db.scenarios.remove((leader.id, id))
+  seen.check_unchanged(Listed(id, access.own_scenario(db, tx.user_id, id)))
+  db.scenarios.remove((tx.user_id, id))
 }
 
 // Adds each sample whose title the leader doesn't have yet, so pressing twice adds nothing more.
-export mutation add_samples(leader: Staff, edit db: State, edit tx: Tx) {
-  own = access.own_scenarios(db, leader.id)
+export mutation add_samples(_: Staff, edit db: State, edit tx: Tx) {
+  own = access.own_scenarios(db, tx.user_id)
   for sample in reverse samples.all() {
     if own.any(((_, saved)) => saved.title == sample.title) { continue }
-    db.scenarios.insert((leader.id, tx.new_id()), Private(leader.id, sample))
+    id = tx.new_id()
+    db.scenarios.insert((tx.user_id, id), Private(tx.user_id, sample))
   }
 }

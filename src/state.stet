@@ -1,14 +1,25 @@
 // What the server saves. Rows are held in memory, and each change is synced to a log on disk before
-// the reply is sent. access.stet says who may see them.
+// the reply is sent. rules.stet says how they may change, and access.stet who may see them.
 import server/members
 import server/private_rows { Private }
 import server/saved_state
 import server/store
-import ../share/scenario { Scenario }
+import ../share/scenario { Paragraph, Scenario }
+import ./drill { Answer, Drill }
 import ./roles { Role }
+import ./rules
 
 pub type UserName = Text
   where not it.is_blank() and it.char_count() <= 100, "Enter a name of up to 100 characters."
+
+pub data DrillIndexes { code: store.Index<Text>, leader: store.Index<Text> }
+
+pub DrillIndexes is store.Indexes<Text, Drill> {
+  fn add_keys(edit self, _id: Text, drill: Drill) {
+    @code.add_unique(drill.code)
+    @leader.add(drill.leader_id)
+  }
+}
 
 pub type State {
   // By user id. Show these to others, and not email addresses.
@@ -16,6 +27,12 @@ pub type State {
 
   // By author and id. Each is private to its author.
   pub scenarios: store.Table<(Text, Text), Private<Scenario>> = store.Table(),
+
+  pub drills: store.Table<Text, Drill, store.InMemory, DrillIndexes> = store.Table(),  // by id
+
+  // These are a drill's secrets, so each is private, and its owner is the drill's id.
+  pub findings: store.Table<(Text, Int), Private<Paragraph>> = store.Table(),  // by drill and check
+  pub answers: store.Table<Text, Private<Answer>> = store.Table(),             // by drill
 }
 
 pub State is store.Tables
@@ -40,17 +57,27 @@ pub State is saved_state.Stored {
   // also has `stet prove` show that no mutation can break its rule.
   fn rules(before: State, after: State, edit tx: saved_state.Tx) {
     // A new table won't compile until it's listed here.
-    State { names, scenarios } = after
-    is_leader = tx.role >= Role.leader.rank()
+    State { names: _, scenarios: _, drills: _, findings: _, answers: _ } = after
 
-    only_own_name = names.all_changes(before.names, (id, _, _) => id == tx.user_id)
-    tx.guard_rule("only a leader can set someone else's name", only_own_name or is_leader)
+    tx.guard_rule(
+      "only a leader can set someone else's name",
+      rules.only_own_name(before, after, tx),
+    )
 
-    only_own_scenarios = scenarios.all_changes(before.scenarios, (key, _, scenario) => {
-      is_leader and key.0 == tx.user_id and (scenario is none or scenario?.owner == tx.user_id)
-    })
-
-    kept_scenarios = tx.keeps_rule("a leader writes only their own scenarios", only_own_scenarios)
+    kept_scenarios = tx.keeps_rule(
+      "a leader writes only their own scenarios",
+      rules.only_own_scenarios(before, after, tx),
+    )
     proved require kept_scenarios
+
+    kept_stages = tx.keeps_rule(
+      "a drill only moves forward, and only for those who may move it",
+      rules.stages_in_order(before, after, tx),
+    )
+    proved require kept_stages
+
+    kept_setup =
+      tx.keeps_rule("a drill's setup and secrets never change", rules.setup_is_fixed(before, after))
+    proved require kept_setup
   }
 }

@@ -1,6 +1,9 @@
 // These tests break each rule in `State.rules` on purpose. The mutations never do, so nothing else
 // would notice if a rule were weakened or removed.
 
+import ../share/scenario { outage }
+import ./drill { Stage }
+
 // Returns whether the rules let `user_id` make this edit. Lee and Max are leaders.
 fn is_allowed(before: State, user_id: Str, make_edit: fn(edit State)) -> Bool {
   role = if user_id is "lee" | "max" { Role.leader } else { Role.responder }
@@ -27,4 +30,52 @@ test "a leader writes only their own scenarios" {
   expect not is_allowed(before, "max", db => write_scenario(edit db, "max", "lee"))
   write_scenario(edit before, "lee", "lee")
   expect not is_allowed(before, "max", db => db.scenarios.remove(("lee", "1")))
+}
+
+// ## Drills
+
+fn put_drill(edit db: State, leader_id: Str, stage: Stage) {
+  (setup, findings, answer) = drill.split(outage())
+  db.drills.put("d", Drill { leader_id, code: "CODE", opened: Moment.epoch(), setup, stage })
+  db.answers.put("d", Private("d", answer))
+  for check, finding in findings { db.findings.put(("d", check), Private("d", finding)) }
+}
+
+// Lee leads the drill "d".
+fn drill_at(stage: Stage) -> State {
+  var db = State {}
+  put_drill(edit db, "lee", stage)
+  db
+}
+
+fn change_drill(edit db: State, change: fn(edit Drill)) { expect db.drills.update("d", change) }
+
+fn set_stage(edit db: State, stage: Stage) {
+  change_drill(edit db, it => { it.stage = stage })
+}
+
+test "only a leader opens a drill, in their own name, and it begins by waiting" {
+  expect is_allowed(State {}, "lee", db => put_drill(edit db, "lee", :waiting))
+  expect not is_allowed(State {}, "ann", db => put_drill(edit db, "ann", :waiting))
+  expect not is_allowed(State {}, "max", db => put_drill(edit db, "lee", :waiting))
+  expect not is_allowed(State {}, "lee", db => put_drill(edit db, "lee", :running))
+}
+
+test "only its leader starts or cancels a drill, and one that has started stays started" {
+  expect is_allowed(drill_at(:waiting), "lee", db => set_stage(edit db, :running))
+  expect not is_allowed(drill_at(:waiting), each("max", "ann"), db => set_stage(edit db, :running))
+  expect not is_allowed(drill_at(:waiting), "max", db => db.drills.remove("d"))
+  expect not is_allowed(drill_at(:running), "lee", db => set_stage(edit db, :waiting))
+  expect not is_allowed(drill_at(:running), "lee", db => db.drills.remove("d"))
+}
+
+test "a drill's setup and secrets never change" {
+  before = drill_at(each(Stage.waiting, Stage.running))
+  expect not is_allowed(before, "lee", db => {
+    change_drill(edit db, it => { it.setup.menu[0].minutes = 1 })
+  })
+
+  expect not is_allowed(before, "lee", db => change_drill(edit db, it => { it.leader_id = "ann" }))
+  expect not is_allowed(before, "lee", db => db.findings.put(("d", 0), Private("d", "Nothing.")))
+  expect not is_allowed(before, "lee", db => db.answers.remove("d"))
 }

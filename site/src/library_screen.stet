@@ -21,7 +21,9 @@ view LibraryScreen() at "/scenarios" in Shell {
       <Icon name={icons.notebook_pen}/>
       <h2>"You have no scenarios yet"</h2>
       <p>"Write your own, or start from three that are ready to run."</p>
-      <button class="primary" on.click={await Server.library.add_samples()}>"Add the samples"</button>
+      <button class="primary" on.click={await Server.library.add_samples()}>
+        "Add the samples"
+      </button>
     </div>
   }
   <ul class="tiles">
@@ -30,7 +32,9 @@ view LibraryScreen() at "/scenarios" in Shell {
   if not @scenarios.is_empty() {
     <p class="muted">
       "Every leader can read the samples, so write your own for a team that has leaders in it. "
-      <button class="link" on.click={await Server.library.add_samples()}>"Add any missing samples"</button>
+      <button class="link" on.click={await Server.library.add_samples()}>
+        "Add any missing samples"
+      </button>
     </p>
   }
 }

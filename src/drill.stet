@@ -1,0 +1,51 @@
+// A drill is one team's attempt at a scenario. It has its own copy of that, split into what the
+// team may see and what's hidden. A check or a cause is known by its position in the drill's list.
+import unicode
+import ../share/scenario { Area, Minutes, Paragraph, Scenario, Story, Title }
+
+pub data MenuItem { name: Title, area: Area, minutes: Minutes }
+
+// What the whole team may see.
+pub data Setup {
+  title: Title,
+  briefing: Story,
+  target: Minutes,
+  menu: List<MenuItem>,
+  causes: List<Title>,
+}
+
+// What only the leader may see until the drill ends.
+pub data Answer { true_cause: Int, explanation: Story, key_checks: List<Int> }
+
+pub type Stage = waiting | running
+
+pub data Drill {
+  leader_id: Text,
+  code: Text,
+  opened: Moment,
+  setup: Setup,
+  stage: Stage = :waiting,
+}
+
+// Splits a finished scenario into its setup, each check's finding, and the answer. People tend to
+// write the true cause and the key checks first, so both lists are sorted by what the team can see.
+pub fn split(scenario: Scenario) -> (Setup, List<Paragraph>, Answer) {
+  checks = scenario.checks.sorted_by(it => (Int(it.area), it.minutes, unicode.name_key(it.name)))
+  causes = scenario.causes.map(it => it.name).sorted_by(name => unicode.name_key(name))
+  true_cause = scenario.true_cause() else panic("a finished scenario has a true cause")
+  setup = Setup {
+    title: scenario.title,
+    briefing: scenario.briefing,
+    target: scenario.target,
+    menu: checks.map(it => MenuItem { name: it.name, area: it.area, minutes: it.minutes }),
+    causes,
+  }
+
+  answer = Answer {
+    true_cause: causes.find(true_cause.name) else panic("it's one of the causes"),
+    explanation: scenario.explanation,
+    key_checks: List.filled_by(checks.size, i => i).filter(i => checks[i].is_key),
+  }
+
+  (setup, checks.map(it => it.finding), answer)
+}

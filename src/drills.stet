@@ -1,0 +1,57 @@
+// Opening a drill, and what its leader does to it afterward.
+import calls
+import server/backend { After, Staff, Tx, User }
+import server/private_rows { Private }
+import ./access
+import ./drill { Drill }
+import ./join_code
+import ./state { State }
+
+// A transaction can't draw a random code, so Opening's `save` is the transaction. It returns the
+// drill's id.
+export mutation open(_: Staff, scenario_id: Text) -> After<Opening, Text> {
+  After(Opening { scenario_id, code: join_code.random() })
+}
+
+data Opening { scenario_id: Text, code: Text }
+
+Opening is backend.Change {
+  fn save(self, _: Staff, edit db: State, edit tx: Tx) -> Text {
+    scenario = access.own_scenario(db, tx.user_id, @scenario_id)
+    if scenario.todo().first() is some(step) {
+      fail calls.invalid("That scenario isn't finished. {step}")
+    }
+
+    (setup, findings, answer) = drill.split(scenario)
+    id = tx.new_id()
+    db.drills.insert(id, Drill { leader_id: tx.user_id, code: @code, opened: tx.now, setup })
+    db.answers.insert(id, Private(id, answer))
+    spec earlier = db.findings
+    for check, finding in findings {
+      invariant every key: (Text, Int) {
+        key.0 == id or identical(db.findings.row(key), earlier.row(key))
+      }
+
+      db.findings.insert((id, check), Private(id, finding))
+    }
+
+    id
+  }
+}
+
+export mutation start(edit db: State, edit tx: Tx, id: Text) {
+  led = access.led_drill(db, tx.user_id, id)
+  if led.stage is not :waiting { return }
+  db.drills.put(id, Drill { ..led, stage: :running })
+}
+
+// Deletes a drill that hasn't started, without showing its secrets to anyone.
+export mutation cancel(edit db: State, edit tx: Tx, id: Text) {
+  if access.led_drill(db, tx.user_id, id).stage is not :waiting {
+    fail calls.invalid("This drill has already started, so it can't be canceled.")
+  }
+
+  db.drills.remove(id)
+  db.answers.remove(id)
+  _ = db.findings.remove_range(:under(id))
+}

@@ -1,0 +1,37 @@
+import server/scenarios { TestClient }
+import ../share/scenario { Scenario, outage }
+import ./account { joined, signed_in }
+import ./library
+import ./main { play }
+import ./people { invited }
+
+with scenarios
+
+// Opens a drill of the usual scenario, and returns its id.
+pub fn open_outage(leader: TestClient) -> Text {
+  leader.send(Server.drills.open(leader.send(Server.library.add(outage()))))
+}
+
+test "a drill is opened only by a leader, from a finished scenario of their own" {
+  play(() => {
+    lee = invited("lee", :leader).0
+    opening = Server.drills.open(lee.send(Server.library.add(outage())))
+    expect joined("ann").send(opening) fails e and e.kind is :forbidden
+    expect signed_in("admin").send(opening) fails e and e.kind is :not_found
+
+    unfinished = lee.send(Server.library.add(Scenario { ..outage(), checks: [] }))
+    expect lee.send(Server.drills.open(unfinished)) fails e
+      and e.message == "That scenario isn't finished. Add at least one check."
+  })
+}
+
+test "a drill can be canceled until it starts" {
+  play(() => {
+    lee = signed_in("admin")
+    (started, canceled) = (open_outage(lee), open_outage(lee))
+    lee.send(Server.drills.start(started))
+    lee.send(Server.drills.cancel(canceled))
+    expect lee.send(Server.drills.cancel(started)) fails e and e.message.contains("already started")
+    expect lee.send(Server.drills.start(canceled)) fails e and e.kind is :not_found
+  })
+}

@@ -1,0 +1,50 @@
+// How the saved rows may change. Each function tests one change, from `before` to `after`, and
+// `State.rules` lists them.
+import server/saved_state { Tx }
+import ./drill { Drill }
+import ./roles { Role }
+import ./state { State }
+
+fn is_leader(tx: Tx) -> Bool { tx.role >= Role.leader.rank() }
+
+pub fn only_own_name(before: State, after: State, tx: Tx) -> Bool {
+  is_leader(tx) or after.names.all_changes(before.names, (id, _, _) => id == tx.user_id)
+}
+
+pub fn only_own_scenarios(before: State, after: State, tx: Tx) -> Bool {
+  after.scenarios.all_changes(before.scenarios, (key, _, scenario) => {
+    is_leader(tx) and key.0 == tx.user_id and (scenario is none or scenario?.owner == tx.user_id)
+  })
+}
+
+// ## Drills
+
+pub fn stages_in_order(before: State, after: State, tx: Tx) -> Bool {
+  after.drills.all_changes(before.drills, (_, old_drill, new_drill) => {
+    leads = (old_drill?.leader_id else new_drill?.leader_id else "") == tx.user_id
+    match (old_drill?.stage, new_drill?.stage) {
+      (none, some(:waiting)) => leads and is_leader(tx)
+      (some(:waiting), some(:running) | none) => leads
+      (old_stage, new_stage) => old_stage == new_stage
+    }
+  })
+}
+
+pub fn setup_is_fixed(before: State, after: State) -> Bool {
+  only_stage_changes = after.drills.all_changes(before.drills, (_, old_drill, new_drill) => {
+    (some(was), some(now)) = (old_drill, new_drill) else return true
+    now == Drill { ..was, stage: now.stage }
+  })
+
+  only_stage_changes
+    and after.findings.all_changes(
+      before.findings,
+      (key, _, _) => comes_or_goes(before, after, key.0),
+    )
+    and after.answers.all_changes(before.answers, (id, _, _) => comes_or_goes(before, after, id))
+}
+
+// Whether this is the change that opens the drill, or the one that cancels it.
+fn comes_or_goes(before: State, after: State, drill_id: Str) -> Bool {
+  before.drills.has(drill_id) != after.drills.has(drill_id)
+}
