@@ -41,3 +41,15 @@
 - A check that has been run stays run, and a note is never edited or removed.
 - A note is stamped with its author's clock, and can only report on a check that they've run.
 - A cause is only named by a member of the team, while more than half of the team backs it.
+
+## Other rules
+- A leader can invite responders and disable their accounts. A leader who is made a responder still
+  leads the drills that they had opened, and loses their scenarios until they're a leader again.
+- A scenario has up to 12 causes and 40 checks, each costing 1 to 240 minutes. It can be saved
+  unfinished. To be run, it needs a briefing, two causes, a true one and a check, and no two causes
+  or checks with the same name.
+- Every leader can load the samples, and so can read their findings.
+- A drill lists its causes alphabetically, and its checks by area and cost, so that the order they
+  were written in gives nothing away.
+- A team has 1 to 40 responders. Someone who joins after the start begins at minute 0.
+- A drill can be canceled, which deletes it, only before it starts.

@@ -29,6 +29,11 @@ fieldset[name=code] { display: contents }
 .account > a { display: flex; align-items: center; gap: .5rem; color: inherit; text-decoration: none }
 .short-form { max-width: 28rem }
 .night { --muted-foreground: #b9c2ea; color-scheme: dark; padding: 1.5rem; border-radius: var(--radius); background: linear-gradient(120deg, var(--night), #232f6e); color: #fff; print-color-adjust: exact }
+.banner { display: flex; flex-wrap: wrap; gap: 1.5rem 3rem; align-items: center; justify-content: space-between }
+.banner > :first-child { --gap: .6rem; flex: 1 1 24rem; min-width: 0 }
+.prose { max-width: 46rem; white-space: pre-line; overflow-wrap: anywhere }
+button.amber { background: var(--amber); color: var(--night); font-weight: 650 }
+.night button:not(.amber) { background: #ffffff22; color: #fff }
 .eyebrow { display: flex; align-items: center; gap: .5rem; font-size: .78rem; font-weight: 650; letter-spacing: .08em; text-transform: uppercase; color: var(--muted-foreground) }
 .night .eyebrow { color: var(--amber) }
 .tiles { display: grid; grid-template-columns: repeat(auto-fill, minmax(min(20rem, 100%), 1fr)); gap: 1rem; padding: 0; list-style: none }

@@ -33,9 +33,13 @@ pub fn own_scenario(db: State, user_id: Str, id: Str) -> Scenario {
 
 // ## Drills
 
+fn is_in(db: State, user_id: Str, id: Str, found: Drill) -> Bool {
+  found.leader_id == user_id or db.seats.has((id, user_id))
+}
+
 // Returns a drill that the user is in. To anyone else it doesn't exist.
 pub fn drill(db: State, user_id: Str, id: Str) -> Drill {
-  if db.drills.get(id) is some(found) and found.leader_id == user_id { return found }
+  if db.drills.get(id) is some(found) and is_in(db, user_id, id, found) { return found }
   fail calls.not_found("You aren't in that drill, or it has been canceled.")
 }
 
@@ -43,4 +47,14 @@ pub fn led_drill(db: State, user_id: Str, id: Str) -> Drill {
   found = drill(db, user_id, id)
   if found.leader_id != user_id { fail calls.forbidden("Only the drill's leader can do that.") }
   found
+}
+
+// Returns each drill that the user is in, with its id, newest first.
+pub fn own_drills(db: State, user_id: Str) -> List<(Text, Drill)> {
+  led = db.drills.all_with_key(it => it.leader, user_id).keys()
+  joined = db.seats.all_with_key(it => it.user, user_id).keys().map(key => copy key.0)
+  (led + joined).sorted().reversed().filter_map(id => {
+    found = try db.drills.get(id)
+    if is_in(db, user_id, id, found) { some((copy id, found)) } else { none }
+  })
 }

@@ -5,6 +5,7 @@ import ../share/scenario { Scenario, outage }
 import ./account { joined, signed_in }
 import ./main { play }
 import ./people { invited }
+import ./team { code_of }
 import ./library
 import ./drills
 
@@ -16,6 +17,7 @@ test "each route keeps teams apart" with scenarios {
     :shared("/_calls/account/join"),
     :shared("/_calls/reset/*"),
     :shared("/_calls/people/*"),  // Every leader looks after the same list of accounts.
+    :shared_input("/_calls/team/join", "code"),  // A code works for whoever has it.
   ])
 }
 
@@ -50,7 +52,8 @@ fn set_up_team(name: Str) -> Customer {
   ((leader, _), (leaver, leaver_id)) =
     (invited("leader-{name}", :leader), invited("left-{name}", :leader))
   scenario_id = leader.send(Server.library.add(Scenario { ..outage(), title: "{name} outage" }))
-  _ = leader.send(Server.drills.open(scenario_id))
+  id = leader.send(Server.drills.open(scenario_id))
+  for member in [responder, leaver] { _ = member.send(Server.team.join(code_of(leader, id))) }
   Customer {
     people: [copy leader, copy responder],
     staff: [copy admin],

@@ -19,6 +19,14 @@ pub data Answer { true_cause: Int, explanation: Story, key_checks: List<Int> }
 
 pub type Stage = waiting | running
 
+// A stage as the page knows it.
+pub type Phase = waiting | running
+
+pub table Stage.phase(self) -> Phase {
+  :waiting => :waiting
+  :running => :running
+}
+
 pub data Drill {
   leader_id: Text,
   code: Text,

@@ -42,6 +42,10 @@ Opening is backend.Change {
 export mutation start(edit db: State, edit tx: Tx, id: Text) {
   led = access.led_drill(db, tx.user_id, id)
   if led.stage is not :waiting { return }
+  if db.team(id).is_empty() {
+    fail calls.invalid("Wait for at least one responder to join.")
+  }
+
   db.drills.put(id, Drill { ..led, stage: :running })
 }
 
@@ -53,5 +57,6 @@ export mutation cancel(edit db: State, edit tx: Tx, id: Text) {
 
   db.drills.remove(id)
   db.answers.remove(id)
+  _ = db.seats.remove_range(:under(id))
   _ = db.findings.remove_range(:under(id))
 }

@@ -4,6 +4,7 @@ import ./account { joined, signed_in }
 import ./library
 import ./main { play }
 import ./people { invited }
+import ./team { Party, running_drill }
 
 with scenarios
 
@@ -27,9 +28,8 @@ test "a drill is opened only by a leader, from a finished scenario of their own"
 
 test "a drill can be canceled until it starts" {
   play(() => {
-    lee = signed_in("admin")
-    (started, canceled) = (open_outage(lee), open_outage(lee))
-    lee.send(Server.drills.start(started))
+    Party { id: started, lee, .. } = running_drill()
+    canceled = open_outage(lee)
     lee.send(Server.drills.cancel(canceled))
     expect lee.send(Server.drills.cancel(started)) fails e and e.message.contains("already started")
     expect lee.send(Server.drills.start(canceled)) fails e and e.kind is :not_found

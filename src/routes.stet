@@ -4,10 +4,13 @@ import server/http
 import ./account
 import ./account_mail
 import ./drills
+import ./home
 import ./library
 import ./people
 import ./reset
+import ./room
 import ./state { database }
+import ./team
 
 // To keep one user from filling the server, add `calls_per_tenant` (`stet doc OVERLOAD`).
 pub fn config() -> http.Config {
@@ -20,9 +23,12 @@ pub fn config() -> http.Config {
 pub fn add(edit router: backend.Router) {
   account.add_routes(edit router)
   drills.add_routes(edit router)
+  home.add_routes(edit router)
   library.add_routes(edit router)
   people.add_routes(edit router)
   reset.add_routes(edit router)
+  room.add_routes(edit router)
+  team.add_routes(edit router)
   backend.add_sign_out(edit router, database)
   router.background(() => account_mail.send_codes(database))
   router.background(() => account_mail.send_links(database))

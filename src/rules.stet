@@ -3,6 +3,7 @@
 import server/saved_state { Tx }
 import ./drill { Drill }
 import ./roles { Role }
+import ./seat { Seat }
 import ./state { State }
 
 fn is_leader(tx: Tx) -> Bool { tx.role >= Role.leader.rank() }
@@ -47,4 +48,17 @@ pub fn setup_is_fixed(before: State, after: State) -> Bool {
 // Whether this is the change that opens the drill, or the one that cancels it.
 fn comes_or_goes(before: State, after: State, drill_id: Str) -> Bool {
   before.drills.has(drill_id) != after.drills.has(drill_id)
+}
+
+// ## Seats
+
+pub fn seats_are_taken_fairly(before: State, after: State, tx: Tx) -> Bool {
+  after.seats.all_changes(before.seats, (key, old_seat, new_seat) => match (old_seat, new_seat) {
+    (none, some(seat)) => key.1 == tx.user_id
+      and seat == Seat { user_id: tx.user_id }
+      and before.drills.get(key.0) is some(joined)
+      and joined.leader_id != tx.user_id
+    (some(_), none) => not after.drills.has(key.0)
+    else => true
+  })
 }

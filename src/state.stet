@@ -8,6 +8,7 @@ import ../share/scenario { Paragraph, Scenario }
 import ./drill { Answer, Drill }
 import ./roles { Role }
 import ./rules
+import ./seat { Seat }
 
 pub type UserName = Text
   where not it.is_blank() and it.char_count() <= 100, "Enter a name of up to 100 characters."
@@ -21,6 +22,12 @@ pub DrillIndexes is store.Indexes<Text, Drill> {
   }
 }
 
+pub data SeatIndexes { user: store.Index<Text> }
+
+pub SeatIndexes is store.Indexes<(Text, Text), Seat> {
+  fn add_keys(edit self, key: (Text, Text), _seat: Seat) { @user.add(key.1) }
+}
+
 pub type State {
   // By user id. Show these to others, and not email addresses.
   pub names: store.Table<Text, UserName> = store.Table(),
@@ -30,12 +37,17 @@ pub type State {
 
   pub drills: store.Table<Text, Drill, store.InMemory, DrillIndexes> = store.Table(),  // by id
 
+  // By drill and user.
+  pub seats: store.Table<(Text, Text), Seat, store.InMemory, SeatIndexes> = store.Table(),
+
   // These are a drill's secrets, so each is private, and its owner is the drill's id.
   pub findings: store.Table<(Text, Int), Private<Paragraph>> = store.Table(),  // by drill and check
   pub answers: store.Table<Text, Private<Answer>> = store.Table(),             // by drill
 }
 
 pub State is store.Tables
+
+pub fn State.team(self, drill_id: Str) -> List<Seat> { @seats.all().under(drill_id).values() }
 
 pub const database = saved_state.Database<State>.new()
 
@@ -57,7 +69,7 @@ pub State is saved_state.Stored {
   // also has `stet prove` show that no mutation can break its rule.
   fn rules(before: State, after: State, edit tx: saved_state.Tx) {
     // A new table won't compile until it's listed here.
-    State { names: _, scenarios: _, drills: _, findings: _, answers: _ } = after
+    State { names: _, scenarios: _, drills: _, seats: _, findings: _, answers: _ } = after
 
     tx.guard_rule(
       "only a leader can set someone else's name",
@@ -79,5 +91,11 @@ pub State is saved_state.Stored {
     kept_setup =
       tx.keeps_rule("a drill's setup and secrets never change", rules.setup_is_fixed(before, after))
     proved require kept_setup
+
+    kept_seats = tx.keeps_rule(
+      "people take their own seats, and never in a drill that they lead",
+      rules.seats_are_taken_fairly(before, after, tx),
+    )
+    proved require kept_seats
   }
 }

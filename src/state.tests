@@ -41,10 +41,13 @@ fn put_drill(edit db: State, leader_id: Str, stage: Stage) {
   for check, finding in findings { db.findings.put(("d", check), Private("d", finding)) }
 }
 
-// Lee leads the drill "d".
+fn take_seat(edit db: State, user_id: Str) { db.seats.put(("d", user_id), Seat { user_id }) }
+
+// Lee leads the drill "d", and Ann and Bo are its team.
 fn drill_at(stage: Stage) -> State {
   var db = State {}
   put_drill(edit db, "lee", stage)
+  for user_id in ["ann", "bo"] { take_seat(edit db, user_id) }
   db
 }
 
@@ -78,4 +81,14 @@ test "a drill's setup and secrets never change" {
   expect not is_allowed(before, "lee", db => change_drill(edit db, it => { it.leader_id = "ann" }))
   expect not is_allowed(before, "lee", db => db.findings.put(("d", 0), Private("d", "Nothing.")))
   expect not is_allowed(before, "lee", db => db.answers.remove("d"))
+}
+
+// ## Seats
+
+test "people take their own seats, and never in a drill that they lead" {
+  before = drill_at(each(Stage.waiting, Stage.running))
+  expect is_allowed(before, "cy", db => take_seat(edit db, "cy"))
+  expect not is_allowed(before, each("ann", "lee"), db => take_seat(edit db, "cy"))
+  expect not is_allowed(before, "lee", db => take_seat(edit db, "lee"))
+  expect not is_allowed(before, each("ann", "lee"), db => db.seats.remove(("d", "ann")))
 }

@@ -1,7 +1,9 @@
 // A leader's scenarios.
 import calls
 import icons { Icon }
+import router
 import widgets/dialog
+import ../../src/drills
 import ../../src/library { Listed }
 import ./layout { Shell }
 
@@ -63,6 +65,17 @@ view ScenarioCard(scenario: Listed) {
       <p class="status warning">"Unfinished. {step}"</p>
     }
     <footer class="row">
+      <button
+        class="primary"
+        aria-label="Open a drill of {scenario.title}"
+        disabled={not scenario.todo.is_empty()}
+        on.click={
+          id = await Server.drills.open(scenario.id)
+          router.push("/drills/{id}")
+        }
+      >
+        "Open a drill"
+      </button>
       <a class="button ghost" href="/scenarios/{scenario.id}" aria-label="Edit {scenario.title}">
         "Edit"
       </a>

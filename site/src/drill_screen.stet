@@ -1,0 +1,14 @@
+// A drill has one address, and what's shown there follows its stage.
+import ../../src/room
+import ./layout { Shell }
+import ./lobby { Lobby }
+
+view DrillScreen(id: Text) at "/drills/{id}" in Shell {
+  live room = await Server.room.get(id)
+
+  <title>{@room.title}</title>
+  match @room.phase {
+    :waiting => <Lobby room={@room}/>
+    :running => <h1>"{@room.title} is running"</h1>
+  }
+}

@@ -1,0 +1,3 @@
+// A seat is one responder's part in one drill.
+
+pub data Seat { user_id: Text }

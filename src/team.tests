@@ -1,0 +1,112 @@
+import test_tabs { css }
+import server/scenarios { TestClient, anonymous, becomes_true, wait }
+import ./account { joined, signed_in }
+import ./drills { open_outage }
+import ./home
+import ./main { play }
+import ./people { invited }
+import ./room
+
+with scenarios
+
+pub fn code_of(leader: TestClient, id: Str) -> Text {
+  leader.send(Server.room.get(id)).code else panic("the leader is sent the code")
+}
+
+pub data Party { id: Text, lee: TestClient, ann: TestClient, bo: TestClient, cy: TestClient }
+
+// Lee has opened a drill of the usual scenario, and Ann, Bo and Cy have joined it.
+pub fn waiting_drill() -> Party {
+  lee = invited("Lee", :leader).0
+  id = open_outage(lee)
+  party = Party { id, lee, ann: joined("Ann"), bo: joined("Bo"), cy: joined("Cy") }
+  joining = Server.team.join(code_of(party.lee, party.id))
+  for responder in [party.ann, party.bo, party.cy] { _ = responder.send(joining) }
+  party
+}
+
+pub fn running_drill() -> Party {
+  party = waiting_drill()
+  party.lee.send(Server.drills.start(party.id))
+  party
+}
+
+test "a leader opens a drill, people join by its code or its link, and it starts for them all"
+    with test_tabs {
+  play(() => {
+    lee = signed_in("admin").open_tab("/scenarios")
+    lee.click("Add the samples")
+    lee.click("Open a drill of The totals are frozen")
+    expect lee.is_disabled("Start the drill")
+    code = copy lee.texts(css(".code"))[0]
+
+    ann = joined("Ann").open_tab("/")
+    ann.type("Drill code", "NOPE-NOPE")
+    ann.click("Join the team")
+    expect ann.is_visible("No drill has that code. Check it with your leader.")
+    ann.type("Drill code", code.lower_ascii().replace("-", " "))
+    ann.click("Join the team")
+    expect ann.is_visible("Waiting for Admin to start the drill")
+
+    lee.click("Copy a link")
+    expect lee.copied()?.ends_with("/?code={code}") == true
+    joined("Bo").open_tab("/?code={code}").click("Join the team")
+    expect becomes_true(2s, () => lee.texts(css(".roster .name")) == ["Ann", "Bo"])
+
+    wait(1s)
+    lee.click("Start the drill")
+    expect becomes_true(2s, () => not ann.is_visible("Waiting for Admin to start the drill"))
+    ann.visit("/")
+    expect ann.is_visible("Led by Admin · 2 responders") and ann.is_visible("Running")
+  })
+}
+
+test "the team is told when a drill is canceled" with test_tabs {
+  play(() => {
+    Party { id, lee, ann, .. } = waiting_drill()
+    (leading, waiting) = (lee.open_tab("/drills/{id}"), ann.open_tab("/drills/{id}"))
+    leading.click("Cancel drill")
+    leading.click("Yes, cancel it")
+    expect leading.is_visible("You aren't in a drill right now.")
+    expect becomes_true(5s, () => waiting.screen().contains("it has been canceled"))
+    expect ann.send(Server.home.current()).is_empty()
+  })
+}
+
+test "joining twice takes one seat, and the leader takes none" {
+  play(() => {
+    Party { id, lee, ann, .. } = running_drill()
+    joining = Server.team.join(code_of(lee, id))
+    expect ann.send(joining) == id and lee.send(joining) == id
+    expect ann.send(Server.room.get(id)).team.map(it => it.name) == ["Ann", "Bo", "Cy"]
+  })
+}
+
+test "a responder can't start or cancel a drill, and an outsider can't see it, even an admin" {
+  play(() => {
+    Party { id, ann, .. } = waiting_drill()
+    expect ann.send(Server.room.get(id)).code is none
+    expect ann.send(Server.drills.start(id)) fails e and e.kind is :forbidden
+    expect ann.send(Server.drills.cancel(id)) fails e and e.kind is :forbidden
+    expect anonymous().send(Server.room.get(id)) fails e and e.kind is :signed_out
+    for outsider in [joined("Mal"), signed_in("admin")] {
+      expect outsider.send(Server.room.get(id)) fails e and e.kind is :not_found
+      expect outsider.send(Server.home.current()).is_empty()
+    }
+  })
+}
+
+test "a drill needs someone on its team to start, and takes no more than 40" {
+  play(() => {
+    lee = signed_in("admin")
+    id = open_outage(lee)
+    expect lee.send(Server.drills.start(id)) fails e and e.message.contains("Wait for")
+    joining = Server.team.join(code_of(lee, id))
+    for number in 1..=40 {
+      wait(1m)  // The server slows down a burst of sign-ups.
+      _ = joined("responder-{number}").send(joining)
+    }
+
+    expect joined("Late").send(joining) fails e and e.message.contains("That team is full")
+  })
+}
