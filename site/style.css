@@ -42,6 +42,13 @@ button.amber { background: var(--amber); color: var(--night); font-weight: 650 }
 .tiles footer { margin-top: auto }
 .excerpt { display: -webkit-box; -webkit-box-orient: vertical; -webkit-line-clamp: 3; overflow: hidden }
 
+.area-website { --area: #2f66c9 }
+.area-feed { --area: #12805f }
+.area-servers { --area: #7b4bc4 }
+.area-network { --area: #b85c10 }
+.area-people { --area: #b93a72 }
+.area-icon { display: inline-grid; flex: none; place-items: center; width: 1.6rem; height: 1.6rem; border-radius: .4rem; background: var(--area); color: #fff; print-color-adjust: exact }
+
 .steps { display: grid; grid-template-columns: repeat(auto-fit, minmax(14rem, 1fr)); gap: 1.25rem; padding: 0; list-style: none; counter-reset: step }
 .steps li { position: relative; margin: 0; padding-inline-start: 2.75rem; color: var(--muted-foreground) }
 .steps li::before { counter-increment: step; content: counter(step); position: absolute; inset-inline-start: 0; display: grid; place-items: center; width: 2rem; height: 2rem; border-radius: 50%; background: var(--amber); color: var(--night); font-weight: 700 }

@@ -4,7 +4,8 @@ import calls
 import server/private_rows
 import server/private_rows { Private }
 import ../share/scenario { Scenario }
-import ./drill { Drill }
+import ./drill { Answer, Drill, Setup }
+import ./seat { Seat }
 import ./state { State }
 
 // ## Scenarios
@@ -49,6 +50,20 @@ pub fn led_drill(db: State, user_id: Str, id: Str) -> Drill {
   found
 }
 
+pub fn running_drill(db: State, user_id: Str, id: Str) -> Drill {
+  found = drill(db, user_id, id)
+  match found.stage {
+    :waiting => fail calls.invalid("This drill hasn't started yet.")
+    :running => found
+  }
+}
+
+// Call this once the user is known to be in the drill, since then only its leader has no seat.
+pub fn own_seat(db: State, user_id: Str, id: Str) -> Seat {
+  db.seats.get((id, user_id))
+    else fail calls.forbidden("You lead this drill, so that's up to the team.")
+}
+
 // Returns each drill that the user is in, with its id, newest first.
 pub fn own_drills(db: State, user_id: Str) -> List<(Text, Drill)> {
   led = db.drills.all_with_key(it => it.leader, user_id).keys()
@@ -57,4 +72,38 @@ pub fn own_drills(db: State, user_id: Str) -> List<(Text, Drill)> {
     found = try db.drills.get(id)
     if is_in(db, user_id, id, found) { some((copy id, found)) } else { none }
   })
+}
+
+// ## Secrets
+
+fn sees_everything(db: State, user_id: Str, id: Str) -> Bool {
+  db.drills.get(id)?.leader_id == user_id
+}
+
+// Returns none if the user may not read it.
+pub fn finding(db: State, user_id: Str, id: Str, check: Int) -> Text? {
+  claim if result is not none {
+    db.drills.row(id)?.leader_id == user_id
+      or (db.seats.row((id, user_id)) is some(seat) and seat.has_run(check))
+  }
+
+  has_run = db.seats.get((id, user_id)) is some(seat) and seat.has_run(check)
+  if not (has_run or sees_everything(db, user_id, id)) { return none }
+  stored = try db.findings.get((id, check))
+  Text(try stored.read(private_rows.read_as(id)))
+}
+
+// Returns one for each check on the menu.
+pub fn findings(db: State, user_id: Str, id: Str, setup: Setup) -> List<Text?> {
+  checks = List.filled_by(setup.menu.size, check => check)
+  checks.map(check => finding(db, user_id, id, check))
+}
+
+// Returns none if the user may not know it.
+pub fn answer(db: State, user_id: Str, id: Str) -> Answer? {
+  claim if result is not none { db.drills.row(id)?.leader_id == user_id }
+
+  if not sees_everything(db, user_id, id) { return none }
+  stored = try db.answers.get(id)
+  stored.read(private_rows.read_as(id))
 }

@@ -1,5 +1,5 @@
 import server/access_test { Customer }
-import server/scenarios { anonymous }
+import server/scenarios { TestClient, anonymous }
 import server/two_worlds
 import ../share/scenario { Scenario, outage }
 import ./account { joined, signed_in }
@@ -8,6 +8,7 @@ import ./people { invited }
 import ./team { code_of }
 import ./library
 import ./drills
+import ./checks
 
 // This fails if a user can see or change what's another's, or use what's only for leaders. It
 // finds each export by itself. Whatever is meant to be shared is listed here.
@@ -52,8 +53,10 @@ fn set_up_team(name: Str) -> Customer {
   ((leader, _), (leaver, leaver_id)) =
     (invited("leader-{name}", :leader), invited("left-{name}", :leader))
   scenario_id = leader.send(Server.library.add(Scenario { ..outage(), title: "{name} outage" }))
-  id = leader.send(Server.drills.open(scenario_id))
-  for member in [responder, leaver] { _ = member.send(Server.team.join(code_of(leader, id))) }
+  _ = open_drill_for(leader, scenario_id, [responder, leaver])
+  id = open_drill_for(leader, scenario_id, [responder, leaver])
+  leader.send(Server.drills.start(id))
+  responder.send(Server.checks.run(id, 0))
   Customer {
     people: [copy leader, copy responder],
     staff: [copy admin],
@@ -64,4 +67,10 @@ fn set_up_team(name: Str) -> Customer {
     ],
     leavers: [(leaver, admin.new_call(Server.people.set_disabled(leaver_id, true)))],
   }
+}
+
+fn open_drill_for(leader: TestClient, scenario_id: Str, team: [TestClient]) -> Text {
+  id = leader.send(Server.drills.open(scenario_id))
+  for responder in team { _ = responder.send(Server.team.join(code_of(leader, id))) }
+  id
 }

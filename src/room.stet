@@ -1,11 +1,26 @@
 // A drill as one of the people in it sees it, while it waits and while it runs.
 import server/backend { User }
+import ../share/scenario { Area }
 import ./access
 import ./account
-import ./drill { Phase }
+import ./drill { Answer, Phase, Setup }
+import ./seat { Seat, team_time }
 import ./state { State }
 
-pub data Teammate { key id: Text, name: Text, is_me: Bool }
+pub data Teammate { key id: Text, name: Text, is_me: Bool, clock: Int }
+
+// `finding` is none unless this person may read it, and `others` are the rest who have run it.
+pub data MenuCheck {
+  key number: Int,
+  name: Text,
+  area: Area,
+  minutes: Int,
+  is_mine: Bool,
+  others: List<Text>,
+  finding: Text?,
+}
+
+pub data Solution { cause: Text, key_checks: List<Int> }
 
 pub data Room {
   id: Text,
@@ -15,13 +30,19 @@ pub data Room {
   phase: Phase,
   leader: Text,
   is_leader: Bool,
-  code: Text?,  // Only the leader is sent this.
+  code: Text?,          // Only the leader is sent this.
+  solution: Solution?,  // Until the end, only the leader is sent this too.
   team: List<Teammate>,
+  team_time: Int,
+  my_clock: Int?,  // The leader has none.
+  checks: List<MenuCheck>,
 }
 
 export query get(user: User, db: State, id: Text) -> Room {
   found = access.drill(db, user.id, id)
   is_leader = found.leader_id == user.id
+  seats = db.team(id)
+  team = seats.map(seat => Teammate(seat, account.name_of(db, seat.user_id), user.id))
   Room {
     id,
     title: found.setup.title,
@@ -31,10 +52,41 @@ export query get(user: User, db: State, id: Text) -> Room {
     leader: account.name_of(db, found.leader_id),
     is_leader,
     code: if is_leader { found.code } else { none },
-    team: db.team(id).map(seat => Teammate {
-      id: seat.user_id,
-      name: account.name_of(db, seat.user_id),
-      is_me: seat.user_id == user.id,
-    }),
+    solution: access.answer(db, user.id, id).map(answer => Solution(found.setup, answer)),
+    team,
+    team_time: team_time(seats),
+    my_clock: team.first_where(it => it.is_me)?.clock,
+    checks: menu(found.setup, access.findings(db, user.id, id, found.setup), seats, team),
   }
+}
+
+fn Teammate.new(seat: Seat, name: Str, viewer_id: Str) -> Teammate {
+  Teammate { id: seat.user_id, name, is_me: seat.user_id == viewer_id, clock: seat.clock() }
+}
+
+fn Solution.new(setup: Setup, answer: Answer) -> Solution {
+  Solution { cause: setup.causes[answer.true_cause], key_checks: answer.key_checks }
+}
+
+// `seats` and `team` have the same people in the same order.
+fn menu(setup: Setup, findings: [Text?], seats: [Seat], team: [Teammate]) -> List<MenuCheck> {
+  var checks = List<MenuCheck>()
+  for number, item in setup.menu {
+    var runners = List<Teammate>()
+    for i, seat in seats {
+      if seat.has_run(number) { runners.push(team[i]) }
+    }
+
+    checks.push(MenuCheck {
+      number,
+      name: item.name,
+      area: item.area,
+      minutes: item.minutes,
+      is_mine: runners.any(it => it.is_me),
+      others: runners.filter(it => not it.is_me).map(it => it.name),
+      finding: findings[number],
+    })
+  }
+
+  checks
 }

@@ -59,6 +59,22 @@ pub fn seats_are_taken_fairly(before: State, after: State, tx: Tx) -> Bool {
       and before.drills.get(key.0) is some(joined)
       and joined.leader_id != tx.user_id
     (some(_), none) => not after.drills.has(key.0)
-    else => true
+    (old_one, new_one) => old_one?.user_id == new_one?.user_id
+  })
+}
+
+// A responder's runs only ever gain one more, of a check that isn't among them yet.
+pub fn checks_are_charged_once(before: State, after: State, tx: Tx) -> Bool {
+  after.seats.all_changes(before.seats, (key, old_seat, new_seat) => {
+    (some(was), some(now)) = (old_seat, new_seat) else return true
+    if now.runs == was.runs { return true }
+    run = now.runs.last() else return false
+    key.1 == tx.user_id
+      and now.runs.size == was.runs.size + 1
+      and now.runs[..was.runs.size] == was.runs
+      and not was.has_run(run.check)
+      and before.drills.get(key.0) is some(played)
+      and played.stage is :running
+      and played.setup.menu.get(run.check)?.minutes == run.minutes
   })
 }

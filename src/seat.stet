@@ -1,3 +1,35 @@
-// A seat is one responder's part in one drill.
+// A seat is one responder's part in one drill. Their clock isn't saved, but is added up from the
+// checks that they've run, so the two can't disagree.
+import ../share/scenario { Minutes }
 
-pub data Seat { user_id: Text }
+// A check that someone ran, and what they were charged for it.
+pub data Run { check: Int, minutes: Minutes }
+
+pub data Seat { user_id: Text, runs: List<Run> = [] }
+
+pub fn Seat.has_run(self, check: Int) -> Bool {
+  claim result == (any run in @runs { run.check == check })
+
+  @runs.any(run => run.check == check)
+}
+
+pub fn Seat.clock(self) -> Int { @runs.sum(run => Int(run.minutes)) }
+
+pub fn Seat.run(edit self, check: Int, minutes: Minutes) {
+  claim every other: Int { @has_run(other) == (other == check or old @has_run(other)) }
+  claim @clock() == old @clock() + (if old @has_run(check) { 0 } else { minutes })
+
+  if not @has_run(check) { @runs.push(Run { check, minutes }) }
+}
+
+// The highest of the team's clocks.
+pub fn team_time(team: [Seat]) -> Int {
+  claim every seat in team { seat.clock() <= result }
+  claim if team.is_empty() {
+    result == 0
+  } else {
+    any seat in team { seat.clock() == result }
+  }
+
+  team.map(seat => seat.clock()).max() else 0
+}

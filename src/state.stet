@@ -97,5 +97,11 @@ pub State is saved_state.Stored {
       rules.seats_are_taken_fairly(before, after, tx),
     )
     proved require kept_seats
+
+    kept_charges = tx.keeps_rule(
+      "a responder pays the menu's price for each check that they run, and never pays twice",
+      rules.checks_are_charged_once(before, after, tx),
+    )
+    proved require kept_charges
   }
 }

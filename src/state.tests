@@ -3,6 +3,7 @@
 
 import ../share/scenario { outage }
 import ./drill { Stage }
+import ./seat { Run }
 
 // Returns whether the rules let `user_id` make this edit. Lee and Max are leaders.
 fn is_allowed(before: State, user_id: Str, make_edit: fn(edit State)) -> Bool {
@@ -91,4 +92,29 @@ test "people take their own seats, and never in a drill that they lead" {
   expect not is_allowed(before, each("ann", "lee"), db => take_seat(edit db, "cy"))
   expect not is_allowed(before, "lee", db => take_seat(edit db, "lee"))
   expect not is_allowed(before, each("ann", "lee"), db => db.seats.remove(("d", "ann")))
+}
+
+fn change_seat(edit db: State, user_id: Str, change: fn(edit Seat)) {
+  expect db.seats.update(("d", user_id), change)
+}
+
+fn charge_ann(edit db: State, check: Int, minutes: scenario.Minutes) {
+  change_seat(edit db, "ann", seat => seat.runs.push(Run { check, minutes }))
+}
+
+test "a responder pays the menu's price for each check that they run, and never pays twice" {
+  expect not is_allowed(drill_at(:waiting), "ann", db => charge_ann(edit db, 1, 5))
+
+  var before = drill_at(:running)
+  charge_ann(edit before, 0, 3)
+  expect is_allowed(before, "ann", db => charge_ann(edit db, 1, 5))
+  expect not is_allowed(before, "ann", db => charge_ann(edit db, 0, 3))
+  expect not is_allowed(before, "ann", db => charge_ann(edit db, 1, each(4, 6)))
+  expect not is_allowed(before, "ann", db => charge_ann(edit db, 9, 5))
+  expect not is_allowed(before, each("bo", "lee"), db => charge_ann(edit db, 1, 5))
+  expect not is_allowed(before, "ann", db => change_seat(edit db, "ann", it => it.runs.clear()))
+  expect not is_allowed(before, "ann", db => {
+    change_seat(edit db, "ann", it => { it.runs[0].minutes = 1 })
+    charge_ann(edit db, 1, 5)
+  })
 }

@@ -1,5 +1,6 @@
 // A drill has one address, and what's shown there follows its stage.
 import ../../src/room
+import ./control_room { ControlRoom }
 import ./layout { Shell }
 import ./lobby { Lobby }
 
@@ -9,6 +10,6 @@ view DrillScreen(id: Text) at "/drills/{id}" in Shell {
   <title>{@room.title}</title>
   match @room.phase {
     :waiting => <Lobby room={@room}/>
-    :running => <h1>"{@room.title} is running"</h1>
+    :running => <ControlRoom room={@room}/>
   }
 }

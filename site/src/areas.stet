@@ -1,0 +1,15 @@
+// Each area has its own icon and color, wherever a check is shown.
+import icons { Icon }
+import ../../share/scenario { Area }
+
+pub view AreaIcon(area: Area) {
+  <span class="area-icon area-{area.name}"><Icon name={drawing(area)}/></span>
+}
+
+table drawing(area: Area) -> icons.Drawing {
+  :website => icons.globe
+  :feed    => icons.file_input
+  :servers => icons.server
+  :network => icons.network
+  :people  => icons.phone
+}

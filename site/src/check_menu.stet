@@ -1,0 +1,73 @@
+// The menu of checks, with the findings that this person has paid for.
+import icons { Icon }
+import widgets/dialog
+import ../../share/scenario { Area }
+import ../../src/checks
+import ../../src/room { MenuCheck, Room }
+import ./areas { AreaIcon }
+
+pub view CheckMenu(room: Room, shows_findings: Bool) {
+  <h2>"Checks"</h2>
+  for area in Area.all if room.checks.any(check => check.area == area) {
+    <div class="card area-{area.name}">
+      <h3><AreaIcon area={area}/>{area.label}</h3>
+      <ul>
+        for check in room.checks if check.area == area {
+          <CheckRow room={room} check={check} shows_finding={shows_findings}/>
+        }
+      </ul>
+    </div>
+  }
+}
+
+view CheckRow(room: Room, check: MenuCheck, shows_finding: Bool) {
+  fn run() {
+    if not check.others.is_empty() {
+      is_sure = await dialog.confirm(
+        "This has already been run by {check.others.join(", ")}",
+        detail: "Asking on the board is free. Seeing it for yourself costs you {check.minutes} min.",
+        accept: "Run it anyway",
+      )
+
+      if not is_sure { return }
+    }
+
+    await Server.checks.run(room.id, check.number)
+  }
+
+  <li class="check" tabindex="-1">
+    <div class="summary">
+      <div>
+        <p class="check-name">{check.name}</p>
+        if not check.others.is_empty() {
+          <small class="runners">
+            "{if check.is_mine { "Also run" } else { "Run" }} by {check.others.join(", ")}"
+          </small>
+        }
+      </div>
+      if check.is_mine {
+        <span class="cost success"><Icon name={icons.check}/>"{check.minutes} min"</span>
+      } else if room.is_leader {
+        <span class="cost muted">"{check.minutes} min"</span>
+      } else {
+        <button
+          class="small"
+          aria-label="Run {check.name}, {check.minutes} min"
+          on.click={await run()}
+        >
+          "Run · {check.minutes} min"
+        </button>
+      }
+    </div>
+    <div aria-live="polite">
+      if shows_finding and check.finding is some(finding) {
+        <div class="finding">
+          if room.solution?.key_checks.has(check.number) == true {
+            <span class="badge warning">"Key finding"</span>
+          }
+          <p class="prose">{finding}</p>
+        </div>
+      }
+    </div>
+  </li>
+}

@@ -1,0 +1,55 @@
+// A drill that's running.
+import ../../src/room { Room }
+import ./check_menu { CheckMenu }
+import ./team_clocks { TeamClocks }
+
+pub view ControlRoom(room: Room) {
+  // This starts off, since the leader's screen may still be on the wall from the lobby.
+  var shows_secrets = false
+
+  <div class="night banner">
+    <div class="stack">
+      <p class="eyebrow">"This is a drill · led by {room.leader}"</p>
+      <h1>{room.title}</h1>
+      <p class="prose">{room.briefing}</p>
+    </div>
+    <Clocks room={room}/>
+  </div>
+  if room.is_leader {
+    <LeaderBar room={room} shows_secrets={edit @shows_secrets}/>
+  }
+  <div class="desk">
+    <div class="pane checks">
+      <CheckMenu room={room} shows_findings={@shows_secrets or not room.is_leader}/>
+    </div>
+    <div class="pane team"><TeamClocks room={room}/></div>
+  </div>
+}
+
+view Clocks(room: Room) {
+  <dl class="clocks">
+    if room.my_clock is some(clock) {
+      <div><dt>"Your clock"</dt><dd class="digits">"{clock}" <small>" min"</small></dd></div>
+    }
+    <div class="team-time" class.late={room.team_time > room.target}>
+      <dt>"Team time"</dt>
+      <dd class="digits">"{room.team_time}" <small>" min"</small></dd>
+    </div>
+    <div><dt>"Target"</dt><dd class="digits">"{room.target}" <small>" min"</small></dd></div>
+  </dl>
+}
+
+view LeaderBar(room: Room, edit shows_secrets: Bool) {
+  <div class="card row leader-bar">
+    <label>
+      <input type="checkbox" role="switch" checked={edit @shows_secrets}/>
+      "Show the findings and the cause"
+    </label>
+    if @shows_secrets and room.solution is some(solution) {
+      <p class="badge warning">"True cause: {solution.cause}"</p>
+    }
+    if room.code is some(code) {
+      <p class="muted end">"Latecomers join with " <code>{code}</code></p>
+    }
+  </div>
+}

@@ -1,0 +1,140 @@
+import tasks
+import test_tabs { BrowserTab, css }
+import server/scenarios { TestClient, becomes_true, kill, start, wait }
+import ./account { joined }
+import ./drills
+import ./library
+import ./main { play }
+import ./room
+import ./team { Party, code_of, running_drill, waiting_drill }
+
+with scenarios
+
+// The checks of the usual scenario, which cost 3, 5, 12 and 20 minutes.
+pub const home_page = 0
+pub const feed_log = 1
+pub const disk_space = 2
+pub const vendor = 3
+
+pub fn run_checks(responder: TestClient, id: Str, numbers: [Int]) {
+  for number in numbers { responder.send(Server.checks.run(id, number)) }
+}
+
+fn clocks(viewer: TestClient, id: Str) -> List<Int> {
+  viewer.send(Server.room.get(id)).team.map(it => it.clock)
+}
+
+fn findings(tab: BrowserTab) -> List<Text> { tab.texts(css(".finding p")) }
+
+test "each person reads only their own findings, and the team's time is the highest clock"
+    with test_tabs {
+  play(() => {
+    Party { id, ann, bo, .. } = running_drill()
+    (anns, bos) = (ann.open_tab("/drills/{id}"), bo.open_tab("/drills/{id}"))
+    anns.click("Run Home page, 3 min")
+    anns.click("Run Feed log, 5 min")
+    wait(1s)
+    bos.click("Run Disk space, 12 min")
+    expect becomes_true(2s, () => anns.is_visible("Run by Bo"))
+
+    expect findings(anns) == ["It says 8:15.", "A write failed."]
+    expect findings(bos) == ["No bytes are free."]
+    expect not anns.received_text().contains("No bytes") and not bos.is_visible("Key finding")
+    expect anns.texts(css(".digits")) == ["8 min", "12 min", "20 min"]
+    expect anns.texts(css(".clock-row")) == ["Ann (you) 8 min", "Bo 12 min", "Cy 0 min"]
+    expect anns.attribute(css(".fill.highest"), "style")?.contains("width: 60%") == true
+  })
+}
+
+test "repeating a teammate's check asks first, and then costs its full price" with test_tabs {
+  play(() => {
+    Party { id, ann, bo, .. } = running_drill()
+    run_checks(ann, id, [vendor])
+    run_checks(bo, id, [home_page])
+    tab = bo.open_tab("/drills/{id}")
+    tab.click("Run Call the vendor, 20 min")
+    expect tab.is_visible("This has already been run by Ann") and clocks(bo, id) == [20, 3, 0]
+    expect tab.count(css(".late")) == 0
+    tab.click("Run it anyway")
+    expect tab.is_visible("Also run by Ann") and clocks(bo, id) == [20, 23, 0]
+    expect tab.texts(css(".late .digits")) == ["23 min"]
+  })
+}
+
+test "the leader sees every finding and the cause, but not until they ask" with test_tabs {
+  play(() => {
+    Party { id, lee, .. } = running_drill()
+    tab = lee.open_tab("/drills/{id}")
+    expect findings(tab).is_empty() and not tab.screen().contains("True cause")
+    tab.click("Show the findings and the cause")
+    expect findings(tab)
+      == ["It says 8:15.", "A write failed.", "No bytes are free.", "They sent it."]
+    expect tab.is_visible("True cause: Full disk") and tab.count(css(".finding .badge")) == 2
+  })
+}
+
+test "a check is charged once, whatever the network does" with test_tabs {
+  play(() => {
+    Party { id, ann, .. } = running_drill()
+    tab = ann.open_tab("/drills/{id}")
+    tab.set_network(each(:lost_request(1), :lost_reply(1), :repeat(5s)))
+    tab.click("Run Feed log, 5 min")
+    wait(45s)
+    expect clocks(ann, id) == [5, 0, 0] and findings(tab) == ["A write failed."]
+  })
+}
+
+test "when everyone runs every check twice at once, each pays for each once" {
+  play(() => {
+    Party { id, ann, bo, cy, .. } = running_drill()
+    team = [copy ann, bo, cy]
+    simulate(only: [], () => {
+      replies = tasks.map_index(24, i => team[i % 3].post_call(Server.checks.run(id, i % 4)))
+      expect replies.all(reply => reply.status() == 200)
+    })
+
+    expect clocks(ann, id) == [40, 40, 40]
+  })
+}
+
+test "a check is charged once, even if the server crashes or its disk fails" {
+  play(() => {
+    Party { id, ann, .. } = running_drill()
+    _ = simulate(() => ann.post_call(Server.checks.run(id, disk_space)))
+    run_checks(ann, id, [disk_space])
+    kill()
+    start([])
+    run_checks(ann, id, [disk_space])
+    expect clocks(ann, id) == [12, 0, 0]
+  })
+}
+
+test "a check is refused before the start, off the menu, and to anyone who isn't on the team" {
+  play(() => {
+    Party { id, lee, ann, .. } = waiting_drill()
+    running = Server.checks.run(id, home_page)
+    expect ann.send(running) fails e and e.message == "This drill hasn't started yet."
+    lee.send(Server.drills.start(id))
+    expect lee.send(running) fails e and e.kind is :forbidden
+    expect joined("Mal").send(running) fails e and e.kind is :not_found
+    for number in [-1, 4] {
+      expect ann.send(Server.checks.run(id, number)) fails e and e.kind is :invalid
+    }
+
+    expect clocks(ann, id) == [0, 0, 0]
+  })
+}
+
+test "a drill outlives its scenario, and has its own clocks and findings" {
+  play(() => {
+    Party { id, lee, ann, .. } = running_drill()
+    scenario = copy lee.send(Server.library.list())[0]
+    second = lee.send(Server.drills.open(scenario.id))
+    lee.send(Server.library.delete(calls.Seen.of(scenario)))
+    _ = ann.send(Server.team.join(code_of(lee, second)))
+    run_checks(ann, id, [vendor])
+    expect ann.send(Server.room.get(id)).checks[vendor].finding == "They sent it."
+    expect ann.send(Server.room.get(second)).checks[vendor].finding is none
+    expect clocks(ann, second) == [0]
+  })
+}
