@@ -53,3 +53,7 @@
   were written in gives nothing away.
 - A team has 1 to 40 responders. Someone who joins after the start begins at minute 0.
 - A drill can be canceled, which deletes it, only before it starts.
+- A note is free. Each person can post 200 in a drill. The leader can post too, and theirs are stamped
+  with the team's time.
+- A finding counts as "on the board" once someone who ran its check posts a note marked as being
+  about it. The app never copies a finding into a note.

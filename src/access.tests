@@ -9,6 +9,7 @@ import ./team { code_of }
 import ./library
 import ./drills
 import ./checks
+import ./board
 
 // This fails if a user can see or change what's another's, or use what's only for leaders. It
 // finds each export by itself. Whatever is meant to be shared is listed here.
@@ -57,6 +58,7 @@ fn set_up_team(name: Str) -> Customer {
   id = open_drill_for(leader, scenario_id, [responder, leaver])
   leader.send(Server.drills.start(id))
   responder.send(Server.checks.run(id, 0))
+  responder.send(Server.board.post(id, 0, "{name} says it's stuck."))
   Customer {
     people: [copy leader, copy responder],
     staff: [copy admin],

@@ -56,7 +56,7 @@ test "repeating a teammate's check asks first, and then costs its full price" wi
     expect tab.is_visible("This has already been run by Ann") and clocks(bo, id) == [20, 3, 0]
     expect tab.count(css(".late")) == 0
     tab.click("Run it anyway")
-    expect tab.is_visible("Also run by Ann") and clocks(bo, id) == [20, 23, 0]
+    expect tab.is_visible("Run by you, Ann") and clocks(bo, id) == [20, 23, 0]
     expect tab.texts(css(".late .digits")) == ["23 min"]
   })
 }

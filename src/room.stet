@@ -3,7 +3,7 @@ import server/backend { User }
 import ../share/scenario { Area }
 import ./access
 import ./account
-import ./drill { Answer, Phase, Setup }
+import ./drill { Answer, Note, Phase, Setup }
 import ./seat { Seat, team_time }
 import ./state { State }
 
@@ -17,6 +17,7 @@ pub data MenuCheck {
   minutes: Int,
   is_mine: Bool,
   others: List<Text>,
+  is_on_board: Bool,
   finding: Text?,
 }
 
@@ -56,7 +57,13 @@ export query get(user: User, db: State, id: Text) -> Room {
     team,
     team_time: team_time(seats),
     my_clock: team.first_where(it => it.is_me)?.clock,
-    checks: menu(found.setup, access.findings(db, user.id, id, found.setup), seats, team),
+    checks: menu(
+      found.setup,
+      access.findings(db, user.id, id, found.setup),
+      seats,
+      team,
+      db.board(id),
+    ),
   }
 }
 
@@ -69,7 +76,13 @@ fn Solution.new(setup: Setup, answer: Answer) -> Solution {
 }
 
 // `seats` and `team` have the same people in the same order.
-fn menu(setup: Setup, findings: [Text?], seats: [Seat], team: [Teammate]) -> List<MenuCheck> {
+fn menu(
+  setup: Setup,
+  findings: [Text?],
+  seats: [Seat],
+  team: [Teammate],
+  notes: [Note],
+) -> List<MenuCheck> {
   var checks = List<MenuCheck>()
   for number, item in setup.menu {
     var runners = List<Teammate>()
@@ -84,6 +97,7 @@ fn menu(setup: Setup, findings: [Text?], seats: [Seat], team: [Teammate]) -> Lis
       minutes: item.minutes,
       is_mine: runners.any(it => it.is_me),
       others: runners.filter(it => not it.is_me).map(it => it.name),
+      is_on_board: notes.any(note => note.about == number),
       finding: findings[number],
     })
   }

@@ -1,9 +1,9 @@
 // How the saved rows may change. Each function tests one change, from `before` to `after`, and
 // `State.rules` lists them.
 import server/saved_state { Tx }
-import ./drill { Drill }
+import ./drill { Drill, Note }
 import ./roles { Role }
-import ./seat { Seat }
+import ./seat { Seat, team_time }
 import ./state { State }
 
 fn is_leader(tx: Tx) -> Bool { tx.role >= Role.leader.rank() }
@@ -77,4 +77,24 @@ pub fn checks_are_charged_once(before: State, after: State, tx: Tx) -> Bool {
       and played.stage is :running
       and played.setup.menu.get(run.check)?.minutes == run.minutes
   })
+}
+
+// ## Notes
+
+pub fn notes_are_genuine(before: State, after: State, tx: Tx) -> Bool {
+  after.notes.all_changes(before.notes, (key, old_note, new_note) => {
+    (none, some(note)) = (old_note, new_note) else return false
+    note.author_id == tx.user_id and may_be_posted(before, key.0, note)
+  })
+}
+
+fn may_be_posted(db: State, drill_id: Str, note: Note) -> Bool {
+  played = db.drills.get(drill_id) else return false
+  if played.stage is not :running { return false }
+  match db.seats.get((drill_id, note.author_id)) {
+    some(seat) => note.minute == seat.clock() and (note.about.map(it => seat.has_run(it)) else true)
+    none => note.author_id == played.leader_id
+      and note.minute == team_time(db.team(drill_id))
+      and note.about is none
+  }
 }

@@ -5,7 +5,7 @@ import server/private_rows { Private }
 import server/saved_state
 import server/store
 import ../share/scenario { Paragraph, Scenario }
-import ./drill { Answer, Drill }
+import ./drill { Answer, Drill, Note }
 import ./roles { Role }
 import ./rules
 import ./seat { Seat }
@@ -40,6 +40,9 @@ pub type State {
   // By drill and user.
   pub seats: store.Table<(Text, Text), Seat, store.InMemory, SeatIndexes> = store.Table(),
 
+  // By drill and id, so they're in the order that they were posted.
+  pub notes: store.Table<(Text, Text), Note> = store.Table(),
+
   // These are a drill's secrets, so each is private, and its owner is the drill's id.
   pub findings: store.Table<(Text, Int), Private<Paragraph>> = store.Table(),  // by drill and check
   pub answers: store.Table<Text, Private<Answer>> = store.Table(),             // by drill
@@ -48,6 +51,7 @@ pub type State {
 pub State is store.Tables
 
 pub fn State.team(self, drill_id: Str) -> List<Seat> { @seats.all().under(drill_id).values() }
+pub fn State.board(self, drill_id: Str) -> List<Note> { @notes.all().under(drill_id).values() }
 
 pub const database = saved_state.Database<State>.new()
 
@@ -69,7 +73,7 @@ pub State is saved_state.Stored {
   // also has `stet prove` show that no mutation can break its rule.
   fn rules(before: State, after: State, edit tx: saved_state.Tx) {
     // A new table won't compile until it's listed here.
-    State { names: _, scenarios: _, drills: _, seats: _, findings: _, answers: _ } = after
+    State { names: _, scenarios: _, drills: _, seats: _, notes: _, findings: _, answers: _ } = after
 
     tx.guard_rule(
       "only a leader can set someone else's name",
@@ -103,5 +107,11 @@ pub State is saved_state.Stored {
       rules.checks_are_charged_once(before, after, tx),
     )
     proved require kept_charges
+
+    kept_notes = tx.keeps_rule(
+      "a note has its author's name and clock, reports only what they've run, and never changes",
+      rules.notes_are_genuine(before, after, tx),
+    )
+    proved require kept_notes
   }
 }

@@ -118,3 +118,27 @@ test "a responder pays the menu's price for each check that they run, and never 
     charge_ann(edit db, 1, 5)
   })
 }
+
+// ## Notes
+
+fn may_post(before: State, user_id: Str, note: Note) -> Bool {
+  is_allowed(before, user_id, db => db.notes.put(("d", "1"), note))
+}
+
+test "a note has its author's name and clock, reports only what they've run, and never changes" {
+  var before = drill_at(:running)
+  charge_ann(edit before, 0, 3)
+  note = Note { author_id: "ann", minute: 3, text: "It's stuck.", about: 0 }
+  expect may_post(before, "ann", note)
+  expect not may_post(before, "bo", note)
+  expect not may_post(before, "ann", Note { ..note, minute: 2 })
+  expect not may_post(before, "ann", Note { ..note, about: 1 })
+  expect may_post(before, "lee", Note { author_id: "lee", minute: 3, text: "Hurry." })
+  expect not may_post(before, "lee", Note { author_id: "lee", minute: 0, text: "Hurry." })
+  expect not may_post(before, "max", Note { author_id: "max", minute: 3, text: "Hurry." })
+  expect not may_post(drill_at(:waiting), "bo", Note { author_id: "bo", minute: 0, text: "Hi." })
+
+  before.notes.put(("d", "1"), note)
+  expect not may_post(before, "ann", Note { ..note, text: "It's fine." })
+  expect not is_allowed(before, each("ann", "lee"), db => db.notes.remove(("d", "1")))
+}

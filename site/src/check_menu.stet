@@ -6,21 +6,26 @@ import ../../src/checks
 import ../../src/room { MenuCheck, Room }
 import ./areas { AreaIcon }
 
-pub view CheckMenu(room: Room, shows_findings: Bool) {
+pub view CheckMenu(room: Room, shows_findings: Bool, on.report: Int) {
   <h2>"Checks"</h2>
   for area in Area.all if room.checks.any(check => check.area == area) {
     <div class="card area-{area.name}">
       <h3><AreaIcon area={area}/>{area.label}</h3>
       <ul>
         for check in room.checks if check.area == area {
-          <CheckRow room={room} check={check} shows_finding={shows_findings}/>
+          <CheckRow
+            room={room}
+            check={check}
+            shows_finding={shows_findings}
+            on.report={on.report(check.number)}
+          />
         }
       </ul>
     </div>
   }
 }
 
-view CheckRow(room: Room, check: MenuCheck, shows_finding: Bool) {
+view CheckRow(room: Room, check: MenuCheck, shows_finding: Bool, on.report) {
   fn run() {
     if not check.others.is_empty() {
       is_sure = await dialog.confirm(
@@ -39,10 +44,8 @@ view CheckRow(room: Room, check: MenuCheck, shows_finding: Bool) {
     <div class="summary">
       <div>
         <p class="check-name">{check.name}</p>
-        if not check.others.is_empty() {
-          <small class="runners">
-            "{if check.is_mine { "Also run" } else { "Run" }} by {check.others.join(", ")}"
-          </small>
+        if check.is_mine or not check.others.is_empty() {
+          <small class="runners">{progress(check)}</small>
         }
       </div>
       if check.is_mine {
@@ -66,8 +69,24 @@ view CheckRow(room: Room, check: MenuCheck, shows_finding: Bool) {
             <span class="badge warning">"Key finding"</span>
           }
           <p class="prose">{finding}</p>
+          if check.is_mine and not check.is_on_board {
+            <button
+              class="small"
+              aria-label="Tell the team about {check.name}"
+              on.click={on.report()}
+            >
+              <Icon name={icons.megaphone}/>
+              "Tell the team"
+            </button>
+          }
         </div>
       }
     </div>
   </li>
+}
+
+fn progress(check: MenuCheck) -> Text {
+  var runners = copy check.others
+  if check.is_mine { runners.insert(0, "you") }
+  "Run by {runners.join(", ")}{if check.is_on_board { " · on the board" } else { "" }}"
 }

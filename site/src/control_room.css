@@ -8,5 +8,18 @@
 .leader-bar { padding-block: .6rem }
 .leader-bar .badge { height: auto; white-space: normal }
 
-.desk { display: grid; grid-template-columns: minmax(0, 1.3fr) minmax(0, .85fr); gap: 1.5rem; align-items: start }
+.desk { display: grid; grid-template-columns: minmax(0, 1.2fr) minmax(0, 1.05fr) minmax(0, .85fr); gap: 1.25rem; align-items: start }
 .pane { display: grid; grid-template-columns: minmax(0, 1fr); gap: .75rem }
+
+@media (min-width: 62.01rem) {
+  .pane-tabs { display: none }
+  .pinned { position: sticky; top: 4.25rem }
+}
+
+@media (max-width: 62rem) {
+  .desk { grid-template-columns: minmax(0, 1fr) }
+  .pane:not(.chosen) { display: none }
+  .clocks { width: 100% }
+  .clocks > div { min-width: 0; padding: .5rem .65rem }
+  .digits { font-size: 1.4rem }
+}

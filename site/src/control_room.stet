@@ -1,11 +1,29 @@
 // A drill that's running.
+import widgets/tabs
+import ../../src/board { PostedNote }
 import ../../src/room { Room }
 import ./check_menu { CheckMenu }
+import ./note_board { NoteBoard }
 import ./team_clocks { TeamClocks }
 
-pub view ControlRoom(room: Room) {
+// A wide screen shows these side by side, and a narrow one has a tab for each.
+table Pane | label: Str {
+  checks   | "Checks"
+  board    | "Board"
+  team     | "Team and cause"
+}
+
+pub view ControlRoom(room: Room, notes: [PostedNote]) {
   // This starts off, since the leader's screen may still be on the wall from the lobby.
   var shows_secrets = false
+  var pane = Pane.checks
+  var about: Int? = none
+
+  fn start_report(check: Int) {
+    @about = check
+    @pane = :board
+    Window.focus("note-text")
+  }
 
   <div class="night banner">
     <div class="stack">
@@ -18,12 +36,32 @@ pub view ControlRoom(room: Room) {
   if room.is_leader {
     <LeaderBar room={room} shows_secrets={edit @shows_secrets}/>
   }
-  <div class="desk">
-    <div class="pane checks">
-      <CheckMenu room={room} shows_findings={@shows_secrets or not room.is_leader}/>
+  <tabs.Tabs
+    id="panes"
+    class="pane-tabs"
+    aria-label="Parts of the drill"
+    items={Pane.all}
+    selected={@pane}
+    on.select={@pane = value}
+  >
+    view label(item) {
+      {item.label}
+      if item is :board and not notes.is_empty() { " ({notes.size})" }
+    }
+  </tabs.Tabs>
+  <tabs.Panel id="panes" class="desk">
+    <div class="pane" class.chosen={@pane is :checks}>
+      <CheckMenu
+        room={room}
+        shows_findings={@shows_secrets or not room.is_leader}
+        on.report={start_report(value)}
+      />
     </div>
-    <div class="pane team"><TeamClocks room={room}/></div>
-  </div>
+    <div class="pane pinned" class.chosen={@pane is :board}>
+      <NoteBoard room={room} notes={notes} about={edit @about}/>
+    </div>
+    <div class="pane" class.chosen={@pane is :team}><TeamClocks room={room}/></div>
+  </tabs.Panel>
 }
 
 view Clocks(room: Room) {

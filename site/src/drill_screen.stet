@@ -1,4 +1,5 @@
 // A drill has one address, and what's shown there follows its stage.
+import ../../src/board
 import ../../src/room
 import ./control_room { ControlRoom }
 import ./layout { Shell }
@@ -6,10 +7,11 @@ import ./lobby { Lobby }
 
 view DrillScreen(id: Text) at "/drills/{id}" in Shell {
   live room = await Server.room.get(id)
+  live notes = await Server.board.notes(id)
 
   <title>{@room.title}</title>
   match @room.phase {
     :waiting => <Lobby room={@room}/>
-    :running => <ControlRoom room={@room}/>
+    :running => <ControlRoom room={@room} notes={@notes}/>
   }
 }

@@ -1,0 +1,72 @@
+// The common board, and the form that posts to it.
+import avatar { Avatar }
+import icons { Icon }
+import ../../src/board { PostedNote }
+import ../../src/room { Room }
+
+// `about` is the check that the next note reports on. The menu sets it too.
+pub view NoteBoard(room: Room, notes: [PostedNote], edit about: Int?) {
+  var posted_count = 0
+
+  <h2>"Board"</h2>
+  <div class="card board">
+    <div class="notes" role="log" aria-label="Notes" tabindex="0" follow={@posted_count}>
+      if notes.is_empty() {
+        <p class="muted nothing">
+          "No notes yet. Agree on who takes which checks, and report what you find."
+        </p>
+      }
+      for note in notes { <NoteRow note={note}/> }
+    </div>
+    <form
+      on.submit={
+        await Server.board.post(room.id, @about, form)
+        form.reset()
+        @about = none
+        @posted_count += 1
+      }
+    >
+      <div>
+        <textarea
+          id="note-text"
+          name="text"
+          aria-label="Your note"
+          placeholder={
+            if room.is_leader {
+              "Send the team a hint, or some pressure"
+            } else {
+              "Tell the team, in your own words"
+            }
+          }
+          required
+        ></textarea>
+      </div>
+      <div class="send">
+        if not room.is_leader {
+          <select aria-label="What it reports on" value={edit @about}>
+            <option value="">"A general note"</option>
+            for check in room.checks if check.is_mine {
+              <option value={check.number}>{check.name}</option>
+            }
+          </select>
+        }
+        <button class="primary"><Icon name={icons.send}/>"Post"</button>
+      </div>
+    </form>
+  </div>
+}
+
+view NoteRow(note: PostedNote) {
+  <div class="note" class.from-leader={note.is_from_leader}>
+    <Avatar name={note.author}/>
+    <div>
+      <p class="byline">
+        <strong>{note.author}</strong>
+        if note.is_from_leader { " (leader)" }
+        " · minute {note.minute}"
+      </p>
+      if note.about is some(topic) { <p class="topic area-{topic.area.name}">{topic.name}</p> }
+      <p class="prose">{note.text}</p>
+    </div>
+  </div>
+}

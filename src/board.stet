@@ -1,0 +1,59 @@
+// The notes that a team posts for each other.
+import calls
+import server/backend { Tx, User }
+import ../share/scenario { Area, Paragraph }
+import ./access
+import ./account
+import ./drill { Drill, Note }
+import ./seat { team_time }
+import ./state { State }
+
+// This is for each person, so that nobody can fill the board and silence the rest.
+const max_notes = 200
+
+pub data Topic { name: Text, area: Area }
+
+pub data PostedNote {
+  key id: Text,
+  author: Text,
+  is_from_leader: Bool,
+  minute: Int,
+  text: Text,
+  about: Topic?,
+}
+
+// In the order that they were posted.
+export query notes(user: User, db: State, id: Text) -> List<PostedNote> {
+  found = access.drill(db, user.id, id)
+  db.notes.all().under(id).to_list().map(((key, note)) => PostedNote {
+    id: key.1,
+    author: account.name_of(db, note.author_id),
+    is_from_leader: note.author_id == found.leader_id,
+    minute: note.minute,
+    text: note.text,
+    about: note.about.map(check => topic(found, check)),
+  })
+}
+
+fn topic(found: Drill, check: Int) -> Topic {
+  item = found.setup.menu[check]
+  Topic { name: item.name, area: item.area }
+}
+
+// `about` is the check whose finding the note reports, if any. A leader's note is news from the
+// outside world, so it's stamped with the team's time.
+export mutation post(edit db: State, edit tx: Tx, id: Text, about: Int?, text: Paragraph) {
+  _ = access.running_drill(db, tx.user_id, id)
+  own_seat = db.seats.get((id, tx.user_id))
+  if about is some(check) and own_seat?.has_run(check) != true {
+    fail calls.invalid("You can only report on a check that you've run.")
+  }
+
+  if db.board(id).count(note => note.author_id == tx.user_id) >= max_notes {
+    fail calls.invalid("You've posted {max_notes} notes, which is the limit for one drill.")
+  }
+
+  minute = own_seat?.clock() else team_time(db.team(id))
+  note_id = tx.new_id()
+  db.notes.insert((id, note_id), Note { author_id: tx.user_id, minute, text, about })
+}

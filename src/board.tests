@@ -1,0 +1,94 @@
+import tasks
+import test_tabs { css }
+import server/scenarios { TestClient, becomes_true, wait }
+import ./account { joined }
+import ./checks { disk_space, feed_log, home_page, run_checks, vendor }
+import ./main { play }
+import ./team { Party, running_drill, waiting_drill }
+import ./drills
+
+with scenarios
+
+pub fn post_note(author: TestClient, id: Str, text: Paragraph, about: Int? = none) {
+  author.send(Server.board.post(id, about, text))
+}
+
+test "a responder reports a finding in their own words, stamped with their own clock"
+    with test_tabs {
+  play(() => {
+    Party { id, lee, ann, bo, .. } = running_drill()
+    run_checks(ann, id, [home_page, feed_log])
+    run_checks(bo, id, [vendor])
+    (anns, bos) = (ann.open_tab("/drills/{id}"), bo.open_tab("/drills/{id}"))
+    anns.click("Tell the team about Feed log")
+    expect anns.is_focused("Your note")
+    anns.type("Your note", "It can't save.")
+    anns.click("Post")
+    anns.type("Your note", "Who has the disk?")
+    anns.click("Post")
+    post_note(lee, id, "The clerk is here.")
+
+    expect becomes_true(2s, () => bos.count(css(".note")) == 3)
+    expect bos.texts(css(".byline"))
+      == ["Ann · minute 8", "Ann · minute 8", "Lee (leader) · minute 20"]
+    expect bos.texts(css(".note .prose"))
+      == ["It can't save.", "Who has the disk?", "The clerk is here."]
+    expect bos.texts(css(".topic")) == ["Feed log"]
+    expect bos.texts(css(".runners")) == ["Run by Ann", "Run by Ann · on the board", "Run by you"]
+    expect not bos.received_text().contains("A write failed.")
+    expect anns.is_visible("Tell the team about Home page")
+    expect not anns.is_visible("Tell the team about Feed log")
+  })
+}
+
+test "a blank note is refused, and one whose reply is lost is posted once" with test_tabs {
+  play(() => {
+    Party { id, ann, .. } = running_drill()
+    tab = ann.open_tab("/drills/{id}")
+    tab.type("Your note", "  ")
+    tab.click("Post")
+    expect tab.is_visible("Enter up to 1,000 characters.")
+    tab.type("Your note", "Hello")
+    tab.set_network(:lost_reply(1))
+    tab.click("Post")
+    wait(45s)
+    expect tab.texts(css(".note .prose")) == ["Hello"] and tab.value("Your note") == ""
+  })
+}
+
+test "a note is refused before the start, from an outsider, or about someone else's check" {
+  play(() => {
+    Party { id, lee, ann, bo, .. } = waiting_drill()
+    expect post_note(ann, id, "Hello") fails e and e.message.contains("hasn't started")
+    lee.send(Server.drills.start(id))
+    run_checks(bo, id, [disk_space])
+    for author in [ann, lee] {
+      expect post_note(author, id, "It's full.", about: disk_space) fails e
+        and e.message == "You can only report on a check that you've run."
+    }
+
+    mal = joined("Mal")
+    expect post_note(mal, id, "Hello") fails e and e.kind is :not_found
+    expect mal.send(Server.board.notes(id)) fails e and e.kind is :not_found
+  })
+}
+
+test "notes that are posted at once are all kept" {
+  play(() => {
+    Party { id, lee, ann, bo, cy } = running_drill()
+    authors = [copy lee, ann, bo, cy]
+    _ = tasks.map_index(8, i => authors[i % 4].post_call(Server.board.post(id, none, "Note {i}")))
+    expect lee.send(Server.board.notes(id)).map(it => it.text).sorted()
+      == List.filled_by(8, i => "Note {i}")
+  })
+}
+
+test "someone who reaches the limit of notes doesn't silence the rest" {
+  set_time_limit(2m)
+  play(() => {
+    Party { id, ann, bo, .. } = running_drill()
+    for _ in 0..200 { post_note(ann, id, "More") }
+    expect post_note(ann, id, "More") fails e and e.message.contains("200 notes")
+    post_note(bo, id, "Enough")
+  })
+}
