@@ -57,3 +57,5 @@
   with the team's time.
 - A finding counts as "on the board" once someone who ran its check posts a note marked as being
   about it. The app never copies a finding into a note.
+- A responder can change which cause they back until the drill ends, and everyone sees who backs what.
+- The leader can stop a running drill. It then ends with no cause named.

@@ -55,6 +55,7 @@ pub fn running_drill(db: State, user_id: Str, id: Str) -> Drill {
   match found.stage {
     :waiting => fail calls.invalid("This drill hasn't started yet.")
     :running => found
+    :ended(_) => fail calls.invalid("This drill has ended.")
   }
 }
 
@@ -77,13 +78,20 @@ pub fn own_drills(db: State, user_id: Str) -> List<(Text, Drill)> {
 // ## Secrets
 
 fn sees_everything(db: State, user_id: Str, id: Str) -> Bool {
-  db.drills.get(id)?.leader_id == user_id
+  found = db.drills.get(id) else return false
+  found.leader_id == user_id or (found.stage is :ended(_) and is_in(db, user_id, id, found))
+}
+
+// The claims below go by this, and not by the code's own test.
+spec fn is_told_everything(db: State, user_id: Str, id: Str) -> Bool {
+  db.drills.row(id)?.leader_id == user_id
+    or (db.drills.row(id)?.stage is some(:ended(_)) and db.seats.row((id, user_id)) is not none)
 }
 
 // Returns none if the user may not read it.
 pub fn finding(db: State, user_id: Str, id: Str, check: Int) -> Text? {
   claim if result is not none {
-    db.drills.row(id)?.leader_id == user_id
+    is_told_everything(db, user_id, id)
       or (db.seats.row((id, user_id)) is some(seat) and seat.has_run(check))
   }
 
@@ -101,7 +109,7 @@ pub fn findings(db: State, user_id: Str, id: Str, setup: Setup) -> List<Text?> {
 
 // Returns none if the user may not know it.
 pub fn answer(db: State, user_id: Str, id: Str) -> Answer? {
-  claim if result is not none { db.drills.row(id)?.leader_id == user_id }
+  claim if result is not none { is_told_everything(db, user_id, id) }
 
   if not sees_everything(db, user_id, id) { return none }
   stored = try db.answers.get(id)

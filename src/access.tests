@@ -10,6 +10,7 @@ import ./library
 import ./drills
 import ./checks
 import ./board
+import ./causes
 
 // This fails if a user can see or change what's another's, or use what's only for leaders. It
 // finds each export by itself. Whatever is meant to be shared is listed here.
@@ -59,6 +60,7 @@ fn set_up_team(name: Str) -> Customer {
   leader.send(Server.drills.start(id))
   responder.send(Server.checks.run(id, 0))
   responder.send(Server.board.post(id, 0, "{name} says it's stuck."))
+  for backer in [responder, leaver] { backer.send(Server.causes.back(id, 0)) }
   Customer {
     people: [copy leader, copy responder],
     staff: [copy admin],

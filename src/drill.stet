@@ -17,14 +17,18 @@ pub data Setup {
 // What only the leader may see until the drill ends.
 pub data Answer { true_cause: Int, explanation: Story, key_checks: List<Int> }
 
-pub type Stage = waiting | running
+// `named` is the cause that the team named, or none if the leader stopped the drill.
+pub data Ending { at: Moment, by_id: Text, named: Int? }
+
+pub type Stage = waiting | running | ended(Ending)
 
 // A stage as the page knows it.
-pub type Phase = waiting | running
+pub type Phase = waiting | running | ended
 
 pub table Stage.phase(self) -> Phase {
-  :waiting => :waiting
-  :running => :running
+  :waiting  => :waiting
+  :running  => :running
+  :ended(_) => :ended
 }
 
 pub data Drill {

@@ -3,7 +3,7 @@ import calls
 import server/backend { After, Staff, Tx, User }
 import server/private_rows { Private }
 import ./access
-import ./drill { Drill }
+import ./drill { Drill, Ending }
 import ./join_code
 import ./state { State }
 
@@ -47,6 +47,14 @@ export mutation start(edit db: State, edit tx: Tx, id: Text) {
   }
 
   db.drills.put(id, Drill { ..led, stage: :running })
+}
+
+// Ends the drill with no cause named, as when the meeting is out of time.
+export mutation stop(edit db: State, edit tx: Tx, id: Text) {
+  _ = access.led_drill(db, tx.user_id, id)
+  played = access.running_drill(db, tx.user_id, id)
+  ending = Ending { at: tx.now, by_id: tx.user_id, named: none }
+  db.drills.put(id, Drill { ..played, stage: :ended(ending) })
 }
 
 // Deletes a drill that hasn't started, without showing its secrets to anyone.

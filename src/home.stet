@@ -9,7 +9,8 @@ pub data Current { key id: Text, title: Text, phase: Phase, leader: Text, team_s
 
 // Newest first.
 export query current(user: User, db: State) -> List<Current> {
-  access.own_drills(db, user.id).map(((id, found)) => Current {
+  unfinished = access.own_drills(db, user.id).filter(((_, found)) => found.stage is not :ended(_))
+  unfinished.map(((id, found)) => Current {
     id,
     title: found.setup.title,
     phase: found.stage.phase(),

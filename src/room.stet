@@ -4,7 +4,7 @@ import ../share/scenario { Area }
 import ./access
 import ./account
 import ./drill { Answer, Note, Phase, Setup }
-import ./seat { Seat, team_time }
+import ./seat { Seat, backers_needed, has_majority, team_time }
 import ./state { State }
 
 pub data Teammate { key id: Text, name: Text, is_me: Bool, clock: Int }
@@ -19,6 +19,15 @@ pub data MenuCheck {
   others: List<Text>,
   is_on_board: Bool,
   finding: Text?,
+}
+
+// A possible cause.
+pub data Suspect {
+  key number: Int,
+  name: Text,
+  is_mine: Bool,
+  backers: List<Text>,
+  has_majority: Bool,
 }
 
 pub data Solution { cause: Text, key_checks: List<Int> }
@@ -37,6 +46,8 @@ pub data Room {
   team_time: Int,
   my_clock: Int?,  // The leader has none.
   checks: List<MenuCheck>,
+  suspects: List<Suspect>,
+  backers_needed: Int,
 }
 
 export query get(user: User, db: State, id: Text) -> Room {
@@ -64,6 +75,8 @@ export query get(user: User, db: State, id: Text) -> Room {
       team,
       db.board(id),
     ),
+    suspects: suspects(found.setup, seats, team),
+    backers_needed: backers_needed(seats),
   }
 }
 
@@ -76,6 +89,15 @@ fn Solution.new(setup: Setup, answer: Answer) -> Solution {
 }
 
 // `seats` and `team` have the same people in the same order.
+fn those_who(seats: [Seat], team: [Teammate], fits: fn(Seat) -> Bool) -> List<Teammate> {
+  var found = List<Teammate>()
+  for i, seat in seats {
+    if fits(seat) { found.push(team[i]) }
+  }
+
+  found
+}
+
 fn menu(
   setup: Setup,
   findings: [Text?],
@@ -85,11 +107,7 @@ fn menu(
 ) -> List<MenuCheck> {
   var checks = List<MenuCheck>()
   for number, item in setup.menu {
-    var runners = List<Teammate>()
-    for i, seat in seats {
-      if seat.has_run(number) { runners.push(team[i]) }
-    }
-
+    runners = those_who(seats, team, seat => seat.has_run(number))
     checks.push(MenuCheck {
       number,
       name: item.name,
@@ -103,4 +121,17 @@ fn menu(
   }
 
   checks
+}
+
+fn suspects(setup: Setup, seats: [Seat], team: [Teammate]) -> List<Suspect> {
+  List.filled_by(setup.causes.size, number => {
+    backers = those_who(seats, team, seat => seat.backs(number))
+    Suspect {
+      number,
+      name: setup.causes[number],
+      is_mine: backers.any(it => it.is_me),
+      backers: backers.map(it => it.name),
+      has_majority: has_majority(seats, number),
+    }
+  })
 }

@@ -4,6 +4,7 @@ import server/http
 import ./account
 import ./account_mail
 import ./board
+import ./causes
 import ./checks
 import ./drills
 import ./home
@@ -25,6 +26,7 @@ pub fn config() -> http.Config {
 pub fn add(edit router: backend.Router) {
   account.add_routes(edit router)
   board.add_routes(edit router)
+  causes.add_routes(edit router)
   checks.add_routes(edit router)
   drills.add_routes(edit router)
   home.add_routes(edit router)

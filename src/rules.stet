@@ -3,7 +3,7 @@
 import server/saved_state { Tx }
 import ./drill { Drill, Note }
 import ./roles { Role }
-import ./seat { Seat, team_time }
+import ./seat { Seat, has_majority, team_time }
 import ./state { State }
 
 fn is_leader(tx: Tx) -> Bool { tx.role >= Role.leader.rank() }
@@ -21,11 +21,15 @@ pub fn only_own_scenarios(before: State, after: State, tx: Tx) -> Bool {
 // ## Drills
 
 pub fn stages_in_order(before: State, after: State, tx: Tx) -> Bool {
-  after.drills.all_changes(before.drills, (_, old_drill, new_drill) => {
+  after.drills.all_changes(before.drills, (id, old_drill, new_drill) => {
     leads = (old_drill?.leader_id else new_drill?.leader_id else "") == tx.user_id
     match (old_drill?.stage, new_drill?.stage) {
       (none, some(:waiting)) => leads and is_leader(tx)
       (some(:waiting), some(:running) | none) => leads
+      (some(:running), some(:ended(ending))) => ending.by_id == tx.user_id and match ending.named {
+        some(cause) => before.seats.has((id, tx.user_id)) and has_majority(before.team(id), cause)
+        none => leads
+      }
       (old_stage, new_stage) => old_stage == new_stage
     }
   })
@@ -58,6 +62,7 @@ pub fn seats_are_taken_fairly(before: State, after: State, tx: Tx) -> Bool {
       and seat == Seat { user_id: tx.user_id }
       and before.drills.get(key.0) is some(joined)
       and joined.leader_id != tx.user_id
+      and joined.stage is not :ended(_)
     (some(_), none) => not after.drills.has(key.0)
     (old_one, new_one) => old_one?.user_id == new_one?.user_id
   })
@@ -76,6 +81,14 @@ pub fn checks_are_charged_once(before: State, after: State, tx: Tx) -> Bool {
       and before.drills.get(key.0) is some(played)
       and played.stage is :running
       and played.setup.menu.get(run.check)?.minutes == run.minutes
+  })
+}
+
+pub fn picks_are_their_own(before: State, after: State, tx: Tx) -> Bool {
+  after.seats.all_changes(before.seats, (key, old_seat, new_seat) => {
+    (some(was), some(now)) = (old_seat, new_seat) else return true
+    now.picks == was.picks
+      or (key.1 == tx.user_id and before.drills.get(key.0)?.stage is some(:running))
   })
 }
 

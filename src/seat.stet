@@ -5,7 +5,10 @@ import ../share/scenario { Minutes }
 // A check that someone ran, and what they were charged for it.
 pub data Run { check: Int, minutes: Minutes }
 
-pub data Seat { user_id: Text, runs: List<Run> = [] }
+// A cause that someone began to back, and their clock at the time.
+pub data Pick { cause: Int, minute: Int }
+
+pub data Seat { user_id: Text, runs: List<Run> = [], picks: List<Pick> = [] }
 
 pub fn Seat.has_run(self, check: Int) -> Bool {
   claim result == (any run in @runs { run.check == check })
@@ -20,6 +23,27 @@ pub fn Seat.run(edit self, check: Int, minutes: Minutes) {
   claim @clock() == old @clock() + (if old @has_run(check) { 0 } else { minutes })
 
   if not @has_run(check) { @runs.push(Run { check, minutes }) }
+}
+
+pub fn Seat.backs(self, cause: Int) -> Bool { @picks.last()?.cause == cause }
+
+// The debrief shows how someone's mind changed, but only the last pick that they made each minute.
+pub fn Seat.back(edit self, cause: Int) {
+  claim every other: Int { @backs(other) == (other == cause) }
+
+  minute = @clock()
+  if @picks.last()?.minute == minute { _ = @picks.pop() }
+  if not @backs(cause) { @picks.push(Pick { cause, minute }) }
+}
+
+// ## The team
+
+pub fn backers_needed(team: [Seat]) -> Int { team.size / 2 + 1 }
+
+pub fn has_majority(team: [Seat], cause: Int) -> Bool {
+  claim result == (team.count(it => it.backs(cause)) > team.count(it => not it.backs(cause)))
+
+  team.count(it => it.backs(cause)) >= backers_needed(team)
 }
 
 // The highest of the team's clocks.

@@ -108,6 +108,12 @@ pub State is saved_state.Stored {
     )
     proved require kept_charges
 
+    kept_picks = tx.keeps_rule(
+      "responders choose for themselves which cause to back, while the drill runs",
+      rules.picks_are_their_own(before, after, tx),
+    )
+    proved require kept_picks
+
     kept_notes = tx.keeps_rule(
       "a note has its author's name and clock, reports only what they've run, and never changes",
       rules.notes_are_genuine(before, after, tx),

@@ -2,7 +2,7 @@
 // would notice if a rule were weakened or removed.
 
 import ../share/scenario { outage }
-import ./drill { Stage }
+import ./drill { Ending, Stage }
 import ./seat { Run }
 
 // Returns whether the rules let `user_id` make this edit. Lee and Max are leaders.
@@ -117,6 +117,36 @@ test "a responder pays the menu's price for each check that they run, and never 
     change_seat(edit db, "ann", it => { it.runs[0].minutes = 1 })
     charge_ann(edit db, 1, 5)
   })
+}
+
+// ## Causes
+
+fn ended(by_id: Str, named: Int?) -> Stage { :ended(Ending { at: Moment.epoch(), by_id, named }) }
+
+test "responders choose for themselves which cause to back, while the drill runs" {
+  (user_id, stage) = (each("ann", "bo", "lee"), each(:waiting, :running, ended("lee", none)))
+  expect is_allowed(drill_at(stage), user_id, db => change_seat(edit db, "ann", it => it.back(1)))
+    == (user_id == "ann" and stage is :running)
+}
+
+test "a drill is ended by its leader, or by a responder with a cause that most of the team backs" {
+  var before = drill_at(:running)
+  expect is_allowed(before, "lee", db => set_stage(edit db, ended("lee", none)))
+  expect not is_allowed(before, "ann", db => set_stage(edit db, ended("ann", none)))
+  change_seat(edit before, "ann", it => it.back(1))
+  expect not is_allowed(before, "ann", db => set_stage(edit db, ended("ann", 1)))
+  change_seat(edit before, "bo", it => it.back(1))
+  expect is_allowed(before, "ann", db => set_stage(edit db, ended("ann", 1)))
+  expect not is_allowed(before, "ann", db => set_stage(edit db, ended("ann", 2)))
+  expect not is_allowed(before, "ann", db => set_stage(edit db, ended("bo", 1)))
+  expect not is_allowed(before, "lee", db => set_stage(edit db, ended("lee", 1)))
+}
+
+test "a drill that has ended stays as it was" {
+  before = drill_at(ended("ann", 0))
+  expect not is_allowed(before, "lee", db => set_stage(edit db, each(:running, ended("ann", 1))))
+  expect not is_allowed(before, "cy", db => take_seat(edit db, "cy"))
+  expect not is_allowed(before, "ann", db => charge_ann(edit db, 0, 3))
 }
 
 // ## Notes

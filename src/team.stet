@@ -13,6 +13,7 @@ export mutation join(edit db: State, edit tx: Tx, code: Text) -> Text {
     else fail calls.invalid("No drill has that code. Check it with your leader.", field: "code")
 
   if found.leader_id == tx.user_id or db.seats.has((id, tx.user_id)) { return id }
+  if found.stage is :ended(_) { fail calls.invalid("That drill has ended.", field: "code") }
   if db.team(id).size >= max_team_size {
     fail calls.invalid("That team is full, with {max_team_size} responders.", field: "code")
   }

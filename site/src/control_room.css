@@ -10,6 +10,7 @@
 
 .desk { display: grid; grid-template-columns: minmax(0, 1.2fr) minmax(0, 1.05fr) minmax(0, .85fr); gap: 1.25rem; align-items: start }
 .pane { display: grid; grid-template-columns: minmax(0, 1fr); gap: .75rem }
+.pane > :global(h2:not(:first-child)) { margin-top: .5rem }
 
 @media (min-width: 62.01rem) {
   .pane-tabs { display: none }

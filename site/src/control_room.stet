@@ -1,7 +1,10 @@
 // A drill that's running.
+import widgets/dialog
 import widgets/tabs
 import ../../src/board { PostedNote }
+import ../../src/drills
 import ../../src/room { Room }
+import ./cause_ballot { CauseBallot }
 import ./check_menu { CheckMenu }
 import ./note_board { NoteBoard }
 import ./team_clocks { TeamClocks }
@@ -60,7 +63,10 @@ pub view ControlRoom(room: Room, notes: [PostedNote]) {
     <div class="pane pinned" class.chosen={@pane is :board}>
       <NoteBoard room={room} notes={notes} about={edit @about}/>
     </div>
-    <div class="pane" class.chosen={@pane is :team}><TeamClocks room={room}/></div>
+    <div class="pane" class.chosen={@pane is :team}>
+      <TeamClocks room={room}/>
+      <CauseBallot room={room}/>
+    </div>
   </tabs.Panel>
 }
 
@@ -78,6 +84,18 @@ view Clocks(room: Room) {
 }
 
 view LeaderBar(room: Room, edit shows_secrets: Bool) {
+  fn stop() {
+    is_sure = await dialog.confirm(
+      "Stop the drill?",
+      detail: "It ends with no cause named, and the team is shown everything.",
+      accept: "Stop it",
+      decline: "Keep going",
+      is_destructive: true,
+    )
+
+    if is_sure { await Server.drills.stop(room.id) }
+  }
+
   <div class="card row leader-bar">
     <label>
       <input type="checkbox" role="switch" checked={edit @shows_secrets}/>
@@ -89,5 +107,6 @@ view LeaderBar(room: Room, edit shows_secrets: Bool) {
     if room.code is some(code) {
       <p class="muted end">"Latecomers join with " <code>{code}</code></p>
     }
+    <button class="small" on.click={await stop()}>"Stop the drill"</button>
   </div>
 }

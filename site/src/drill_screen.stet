@@ -13,5 +13,6 @@ view DrillScreen(id: Text) at "/drills/{id}" in Shell {
   match @room.phase {
     :waiting => <Lobby room={@room}/>
     :running => <ControlRoom room={@room} notes={@notes}/>
+    :ended => <h1>"{@room.title} has ended"</h1>
   }
 }

@@ -1,0 +1,29 @@
+// Backing a cause, and naming it.
+import calls
+import server/backend { Tx }
+import ./access
+import ./drill { Drill, Ending }
+import ./seat { has_majority }
+import ./state { State }
+
+export mutation back(edit db: State, edit tx: Tx, id: Text, cause: Int) {
+  causes = access.running_drill(db, tx.user_id, id).setup.causes
+  var seat = access.own_seat(db, tx.user_id, id)
+  if causes.get(cause) is none { fail calls.invalid("That isn't one of the possible causes.") }
+  seat.back(cause)
+  db.seats.put((id, tx.user_id), seat)
+}
+
+// Ends the drill. The backers are counted again here, since one may just have changed their mind.
+export mutation name(edit db: State, edit tx: Tx, id: Text, cause: Int) {
+  played = access.running_drill(db, tx.user_id, id)
+  _ = access.own_seat(db, tx.user_id, id)
+  if not has_majority(db.team(id), cause) {
+    fail calls.invalid(
+      "More than half of the team has to back that cause, and right now they don't."
+    )
+  }
+
+  ending = Ending { at: tx.now, by_id: tx.user_id, named: cause }
+  db.drills.put(id, Drill { ..played, stage: :ended(ending) })
+}
