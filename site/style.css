@@ -4,6 +4,7 @@
 @palette { color: #3547a8; gray: cool }
 
 :root {
+  --font-size: 15px;
   --font-heading: "Iowan Old Style", Charter, Georgia, "Noto Serif", serif;
   --font-clock: ui-monospace, "SF Mono", Menlo, Consolas, "DejaVu Sans Mono", monospace;
   --night: #131b3f;
@@ -49,7 +50,7 @@ button.amber { background: var(--amber); color: var(--night); font-weight: 650 }
 .area-people { --area: #b93a72 }
 .area-icon { display: inline-grid; flex: none; place-items: center; width: 1.6rem; height: 1.6rem; border-radius: .4rem; background: var(--area); color: #fff; print-color-adjust: exact }
 
-.steps { display: grid; grid-template-columns: repeat(auto-fit, minmax(14rem, 1fr)); gap: 1.25rem; padding: 0; list-style: none; counter-reset: step }
+.steps { display: grid; margin-top: 1rem; grid-template-columns: repeat(auto-fit, minmax(14rem, 1fr)); gap: 1.25rem; padding: 0; list-style: none; counter-reset: step }
 .steps li { position: relative; margin: 0; padding-inline-start: 2.75rem; color: var(--muted-foreground) }
 .steps li::before { counter-increment: step; content: counter(step); position: absolute; inset-inline-start: 0; display: grid; place-items: center; width: 2rem; height: 2rem; border-radius: 50%; background: var(--amber); color: var(--night); font-weight: 700 }
 .steps strong { display: block; color: var(--foreground) }

@@ -63,7 +63,7 @@ pub view ControlRoom(room: Room, notes: [PostedNote]) {
     <div class="pane pinned" class.chosen={@pane is :board}>
       <NoteBoard room={room} notes={notes} about={edit @about}/>
     </div>
-    <div class="pane" class.chosen={@pane is :team}>
+    <div class="pane pinned" class.chosen={@pane is :team}>
       <TeamClocks room={room}/>
       <CauseBallot room={room}/>
     </div>
