@@ -59,3 +59,6 @@
   about it. The app never copies a finding into a note.
 - A responder can change which cause they back until the drill ends, and everyone sees who backs what.
 - The leader can stop a running drill. It then ends with no cause named.
+- Until a drill ends, its leader can take someone off the team and put them back. While they're off,
+  they can't see the drill or rejoin it, and don't count toward a majority. Their clock still counts
+  toward the team's time, and what they did stays on the record.

@@ -34,8 +34,8 @@ pub fn own_scenario(db: State, user_id: Str, id: Str) -> Scenario {
 
 // ## Drills
 
-fn is_in(db: State, user_id: Str, id: Str, found: Drill) -> Bool {
-  found.leader_id == user_id or db.seats.has((id, user_id))
+pub fn is_in(db: State, user_id: Str, id: Str, found: Drill) -> Bool {
+  found.leader_id == user_id or db.is_on_team(id, user_id)
 }
 
 // Returns a drill that the user is in. To anyone else it doesn't exist.
@@ -59,10 +59,11 @@ pub fn running_drill(db: State, user_id: Str, id: Str) -> Drill {
   }
 }
 
-// Call this once the user is known to be in the drill, since then only its leader has no seat.
+// Call this once the user is known to be in the drill, since then only its leader isn't on the
+// team.
 pub fn own_seat(db: State, user_id: Str, id: Str) -> Seat {
-  db.seats.get((id, user_id))
-    else fail calls.forbidden("You lead this drill, so that's up to the team.")
+  if db.seats.get((id, user_id)) is some(seat) and not seat.is_off { return seat }
+  fail calls.forbidden("You lead this drill, so that's up to the team.")
 }
 
 // Returns each drill that the user is in, with its id, newest first.
@@ -85,7 +86,8 @@ fn sees_everything(db: State, user_id: Str, id: Str) -> Bool {
 // The claims below go by this, and not by the code's own test.
 spec fn is_told_everything(db: State, user_id: Str, id: Str) -> Bool {
   db.drills.row(id)?.leader_id == user_id
-    or (db.drills.row(id)?.stage is some(:ended(_)) and db.seats.row((id, user_id)) is not none)
+    or (db.drills.row(id)?.stage is some(:ended(_))
+      and db.seats.row((id, user_id))?.is_off == false)
 }
 
 // Returns none if the user may not read it.

@@ -43,8 +43,8 @@ fn topic(found: Drill, check: Int) -> Topic {
 // `about` is the check whose finding the note reports, if any. A leader's note is news from the
 // outside world, so it's stamped with the team's time.
 export mutation post(edit db: State, edit tx: Tx, id: Text, about: Int?, text: Paragraph) {
-  _ = access.running_drill(db, tx.user_id, id)
-  own_seat = db.seats.get((id, tx.user_id))
+  leads = access.running_drill(db, tx.user_id, id).leader_id == tx.user_id
+  own_seat = if leads { none } else { some(access.own_seat(db, tx.user_id, id)) }
   if about is some(check) and own_seat?.has_run(check) != true {
     fail calls.invalid("You can only report on a check that you've run.")
   }

@@ -5,6 +5,7 @@ import server/private_rows { Private }
 import ./access
 import ./drill { Drill, Ending }
 import ./join_code
+import ./seat { head_count }
 import ./state { State }
 
 // A transaction can't draw a random code, so Opening's `save` is the transaction. It returns the
@@ -42,7 +43,7 @@ Opening is backend.Change {
 export mutation start(edit db: State, edit tx: Tx, id: Text) {
   led = access.led_drill(db, tx.user_id, id)
   if led.stage is not :waiting { return }
-  if db.team(id).is_empty() {
+  if head_count(db.team(id)) == 0 {
     fail calls.invalid("Wait for at least one responder to join.")
   }
 

@@ -3,6 +3,7 @@ import server/backend { User }
 import ./access
 import ./account
 import ./drill { Phase }
+import ./seat { head_count }
 import ./state { State }
 
 pub data Current { key id: Text, title: Text, phase: Phase, leader: Text, team_size: Int }
@@ -15,6 +16,6 @@ export query current(user: User, db: State) -> List<Current> {
     title: found.setup.title,
     phase: found.stage.phase(),
     leader: account.name_of(db, found.leader_id),
-    team_size: db.team(id).size,
+    team_size: head_count(db.team(id)),
   })
 }

@@ -7,7 +7,7 @@ import ./drill { Answer, Note, Phase, Setup }
 import ./seat { Seat, backers_needed, has_majority, team_time }
 import ./state { State }
 
-pub data Teammate { key id: Text, name: Text, is_me: Bool, clock: Int }
+pub data Teammate { key id: Text, name: Text, is_me: Bool, is_off: Bool, clock: Int }
 
 // `finding` is none unless this person may read it, and `others` are the rest who have run it.
 pub data MenuCheck {
@@ -81,7 +81,13 @@ export query get(user: User, db: State, id: Text) -> Room {
 }
 
 fn Teammate.new(seat: Seat, name: Str, viewer_id: Str) -> Teammate {
-  Teammate { id: seat.user_id, name, is_me: seat.user_id == viewer_id, clock: seat.clock() }
+  Teammate {
+    id: seat.user_id,
+    name,
+    is_me: seat.user_id == viewer_id,
+    is_off: seat.is_off,
+    clock: seat.clock(),
+  }
 }
 
 fn Solution.new(setup: Setup, answer: Answer) -> Solution {
@@ -125,7 +131,7 @@ fn menu(
 
 fn suspects(setup: Setup, seats: [Seat], team: [Teammate]) -> List<Suspect> {
   List.filled_by(setup.causes.size, number => {
-    backers = those_who(seats, team, seat => seat.backs(number))
+    backers = those_who(seats, team, seat => not seat.is_off and seat.backs(number))
     Suspect {
       number,
       name: setup.causes[number],

@@ -27,7 +27,7 @@ pub fn stages_in_order(before: State, after: State, tx: Tx) -> Bool {
       (none, some(:waiting)) => leads and is_leader(tx)
       (some(:waiting), some(:running) | none) => leads
       (some(:running), some(:ended(ending))) => ending.by_id == tx.user_id and match ending.named {
-        some(cause) => before.seats.has((id, tx.user_id)) and has_majority(before.team(id), cause)
+        some(cause) => before.is_on_team(id, tx.user_id) and has_majority(before.team(id), cause)
         none => leads
       }
       (old_stage, new_stage) => old_stage == new_stage
@@ -68,6 +68,15 @@ pub fn seats_are_taken_fairly(before: State, after: State, tx: Tx) -> Bool {
   })
 }
 
+pub fn leader_picks_team(before: State, after: State, tx: Tx) -> Bool {
+  after.seats.all_changes(before.seats, (key, old_seat, new_seat) => {
+    (some(was), some(now)) = (old_seat, new_seat) else return true
+    if now.is_off == was.is_off { return true }
+    led = before.drills.get(key.0) else return false
+    led.leader_id == tx.user_id and led.stage is not :ended(_)
+  })
+}
+
 // A responder's runs only ever gain one more, of a check that isn't among them yet.
 pub fn checks_are_charged_once(before: State, after: State, tx: Tx) -> Bool {
   after.seats.all_changes(before.seats, (key, old_seat, new_seat) => {
@@ -75,6 +84,7 @@ pub fn checks_are_charged_once(before: State, after: State, tx: Tx) -> Bool {
     if now.runs == was.runs { return true }
     run = now.runs.last() else return false
     key.1 == tx.user_id
+      and not was.is_off
       and now.runs.size == was.runs.size + 1
       and now.runs[..was.runs.size] == was.runs
       and not was.has_run(run.check)
@@ -88,7 +98,9 @@ pub fn picks_are_their_own(before: State, after: State, tx: Tx) -> Bool {
   after.seats.all_changes(before.seats, (key, old_seat, new_seat) => {
     (some(was), some(now)) = (old_seat, new_seat) else return true
     now.picks == was.picks
-      or (key.1 == tx.user_id and before.drills.get(key.0)?.stage is some(:running))
+      or (key.1 == tx.user_id
+        and not was.is_off
+        and before.drills.get(key.0)?.stage is some(:running))
   })
 }
 
@@ -104,10 +116,11 @@ pub fn notes_are_genuine(before: State, after: State, tx: Tx) -> Bool {
 fn may_be_posted(db: State, drill_id: Str, note: Note) -> Bool {
   played = db.drills.get(drill_id) else return false
   if played.stage is not :running { return false }
-  match db.seats.get((drill_id, note.author_id)) {
-    some(seat) => note.minute == seat.clock() and (note.about.map(it => seat.has_run(it)) else true)
-    none => note.author_id == played.leader_id
-      and note.minute == team_time(db.team(drill_id))
-      and note.about is none
+  if note.author_id == played.leader_id {
+    return note.minute == team_time(db.team(drill_id)) and note.about is none
   }
+
+  seat = db.seats.get((drill_id, note.author_id)) else return false
+  has_run_it = note.about.map(check => seat.has_run(check)) else true
+  not seat.is_off and note.minute == seat.clock() and has_run_it
 }

@@ -8,7 +8,9 @@ pub data Run { check: Int, minutes: Minutes }
 // A cause that someone began to back, and their clock at the time.
 pub data Pick { cause: Int, minute: Int }
 
-pub data Seat { user_id: Text, runs: List<Run> = [], picks: List<Pick> = [] }
+// Someone whom the leader has taken off the team keeps their seat, so that the time they spent
+// still counts.
+pub data Seat { user_id: Text, runs: List<Run> = [], picks: List<Pick> = [], is_off: Bool = false }
 
 pub fn Seat.has_run(self, check: Int) -> Bool {
   claim result == (any run in @runs { run.check == check })
@@ -38,12 +40,16 @@ pub fn Seat.back(edit self, cause: Int) {
 
 // ## The team
 
-pub fn backers_needed(team: [Seat]) -> Int { team.size / 2 + 1 }
+// How many are on the team now.
+pub fn head_count(team: [Seat]) -> Int { team.count(it => not it.is_off) }
+
+pub fn backers_needed(team: [Seat]) -> Int { head_count(team) / 2 + 1 }
 
 pub fn has_majority(team: [Seat], cause: Int) -> Bool {
-  claim result == (team.count(it => it.backs(cause)) > team.count(it => not it.backs(cause)))
+  spec backers = team.count(it => not it.is_off and it.backs(cause))
+  claim result == (2 * backers > team.count(it => not it.is_off))
 
-  team.count(it => it.backs(cause)) >= backers_needed(team)
+  team.count(it => not it.is_off and it.backs(cause)) >= backers_needed(team)
 }
 
 // The highest of the team's clocks.

@@ -51,6 +51,13 @@ pub type State {
 pub State is store.Tables
 
 pub fn State.team(self, drill_id: Str) -> List<Seat> { @seats.all().under(drill_id).values() }
+
+pub fn State.is_on_team(self, drill_id: Str, user_id: Str) -> Bool {
+  claim result == (@seats.row((drill_id, user_id))?.is_off == false)
+
+  @seats.get((drill_id, user_id)) is some(seat) and not seat.is_off
+}
+
 pub fn State.board(self, drill_id: Str) -> List<Note> { @notes.all().under(drill_id).values() }
 
 pub const database = saved_state.Database<State>.new()
@@ -101,6 +108,12 @@ pub State is saved_state.Stored {
       rules.seats_are_taken_fairly(before, after, tx),
     )
     proved require kept_seats
+
+    kept_team = tx.keeps_rule(
+      "only a drill's leader takes someone off its team or puts them back, and not once it's ended",
+      rules.leader_picks_team(before, after, tx),
+    )
+    proved require kept_team
 
     kept_charges = tx.keeps_rule(
       "a responder pays the menu's price for each check that they run, and never pays twice",

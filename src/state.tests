@@ -149,6 +149,26 @@ test "a drill that has ended stays as it was" {
   expect not is_allowed(before, "ann", db => charge_ann(edit db, 0, 3))
 }
 
+fn take_ann_off(edit db: State) {
+  change_seat(edit db, "ann", it => { it.is_off = true })
+}
+
+test "only a drill's leader takes someone off its team, and not once it's ended" {
+  expect is_allowed(drill_at(each(:waiting, :running)), "lee", db => take_ann_off(edit db))
+  expect not is_allowed(drill_at(:running), each("ann", "bo", "max"), db => take_ann_off(edit db))
+  expect not is_allowed(drill_at(ended("lee", none)), "lee", db => take_ann_off(edit db))
+}
+
+test "someone who is off the team can't act in it" {
+  var before = drill_at(:running)
+  change_seat(edit before, "bo", it => it.back(1))
+  take_ann_off(edit before)
+  expect not is_allowed(before, "ann", db => charge_ann(edit db, 0, 3))
+  expect not is_allowed(before, "ann", db => change_seat(edit db, "ann", it => it.back(1)))
+  expect not is_allowed(before, "ann", db => set_stage(edit db, ended("ann", 1)))
+  expect not may_post(before, "ann", Note { author_id: "ann", minute: 0, text: "Hello?" })
+}
+
 // ## Notes
 
 fn may_post(before: State, user_id: Str, note: Note) -> Bool {

@@ -1,8 +1,9 @@
 // Who is on a drill's team.
 import calls
 import server/backend { Tx }
+import ./access
 import ./join_code
-import ./seat { Seat }
+import ./seat { Seat, head_count }
 import ./state { State }
 
 const max_team_size = 40
@@ -12,12 +13,30 @@ export mutation join(edit db: State, edit tx: Tx, code: Text) -> Text {
   (id, found) = db.drills.find(it => it.code, join_code.tidy(code))
     else fail calls.invalid("No drill has that code. Check it with your leader.", field: "code")
 
-  if found.leader_id == tx.user_id or db.seats.has((id, tx.user_id)) { return id }
+  if access.is_in(db, tx.user_id, id, found) { return id }
   if found.stage is :ended(_) { fail calls.invalid("That drill has ended.", field: "code") }
-  if db.team(id).size >= max_team_size {
-    fail calls.invalid("That team is full, with {max_team_size} responders.", field: "code")
+  if db.seats.has((id, tx.user_id)) {
+    fail calls.forbidden("The leader has taken you off that team. Ask them to put you back.")
   }
 
+  check_has_space(db, id)
   db.seats.insert((id, tx.user_id), Seat { user_id: tx.user_id })
   id
+}
+
+// For someone who has left the room, or shouldn't be in it. The rest can then agree without them.
+export mutation set_off(edit db: State, edit tx: Tx, id: Text, user_id: Text, is_off: Bool) {
+  if access.led_drill(db, tx.user_id, id).stage is :ended(_) {
+    fail calls.invalid("This drill has ended.")
+  }
+
+  seat = db.seats.get((id, user_id)) else fail calls.not_found("They haven't joined this drill.")
+  if seat.is_off and not is_off { check_has_space(db, id) }
+  db.seats.put((id, user_id), Seat { ..seat, is_off })
+}
+
+fn check_has_space(db: State, id: Str) {
+  if head_count(db.team(id)) >= max_team_size {
+    fail calls.invalid("That team is full, with {max_team_size} responders.")
+  }
 }

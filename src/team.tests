@@ -1,6 +1,9 @@
 import test_tabs { css }
 import server/scenarios { TestClient, anonymous, becomes_true, wait }
 import ./account { joined, signed_in }
+import ./board { post_note }
+import ./causes { attack, back_cause, full_disk }
+import ./checks { home_page, run_checks, vendor }
 import ./drills { open_outage }
 import ./home
 import ./main { play }
@@ -108,5 +111,59 @@ test "a drill needs someone on its team to start, and takes no more than 40" {
     }
 
     expect joined("Late").send(joining) fails e and e.message.contains("That team is full")
+
+    first = copy lee.send(Server.room.get(id)).team[0].id
+    lee.send(Server.team.set_off(id, first, true))
+    _ = signed_in("late").send(joining)
+    expect lee.send(Server.team.set_off(id, first, false)) fails e and e.message.contains("is full")
+  })
+}
+
+// ## Taking someone off the team
+
+pub fn take_off(leader: TestClient, id: Str, name: Str) {
+  team = leader.send(Server.room.get(id)).team
+  teammate = team.first_where(it => it.name == name) else panic("they haven't joined")
+  leader.send(Server.team.set_off(id, teammate.id, true))
+}
+
+test "someone who is taken off is shut out until they're put back, and their time still counts"
+    with test_tabs {
+  play(() => {
+    Party { id, lee, cy, .. } = running_drill()
+    run_checks(cy, id, [vendor])
+    (leading, playing) = (lee.open_tab("/drills/{id}"), cy.open_tab("/drills/{id}"))
+    leading.click("Take Cy off the team")
+    expect leading.texts(css(".clock-row"))[2] == "Cy (off the team) 20 min"
+    expect leading.texts(css(".team-time .digits")) == ["20 min"]
+    expect becomes_true(5s, () => playing.screen().contains("You aren't in that drill"))
+    expect run_checks(cy, id, [home_page]) fails e and e.kind is :not_found
+    expect post_note(cy, id, "Hello?") fails e and e.kind is :not_found
+    expect cy.send(Server.team.join(code_of(lee, id))) fails e and e.kind is :forbidden
+    expect cy.send(Server.home.current()).is_empty()
+
+    leading.click("Put Cy back")
+    expect cy.send(Server.room.get(id)).my_clock == 20
+  })
+}
+
+test "those who are off the team don't count for or against a cause, or see how it ended" {
+  play(() => {
+    Party { id, lee, ann, bo, cy } = running_drill()
+    for responder in [bo, cy] { back_cause(responder, id, attack) }
+    back_cause(ann, id, full_disk)
+    for name in ["Bo", "Cy"] { take_off(lee, id, name) }
+    expect ann.send(Server.room.get(id)).suspects[attack].backers.is_empty()
+    expect ann.send(Server.causes.name(id, attack)) fails e and e.kind is :invalid
+    ann.send(Server.causes.name(id, full_disk))
+    expect bo.send(Server.room.get(id)) fails e and e.kind is :not_found
+    expect take_off(lee, id, "Ann") fails e and e.message == "This drill has ended."
+  })
+}
+
+test "a responder can't take anyone off the team" {
+  play(() => {
+    Party { id, ann, .. } = running_drill()
+    expect take_off(ann, id, "Bo") fails e and e.kind is :forbidden
   })
 }

@@ -7,6 +7,7 @@ import widgets/dialog
 import widgets/toasts
 import ../../src/drills
 import ../../src/room { Room }
+import ./team_clocks { OffButton }
 import ./welcome { HowToPlay }
 
 pub view Lobby(room: Room) {
@@ -37,8 +38,12 @@ pub view Lobby(room: Room) {
       <p class="empty">"Nobody has joined yet. Read out the code, or send the link."</p>
     }
     <ul class="roster">
-      for teammate in room.team {
-        <li><Avatar name={teammate.name}/><span class="name">{teammate.name}</span></li>
+      for teammate in room.team if room.is_leader or not teammate.is_off {
+        <li class.off={teammate.is_off}>
+          <Avatar name={teammate.name}/>
+          <span class="name">{teammate.name}</span>
+          if room.is_leader { <OffButton drill_id={room.id} teammate={teammate}/> }
+        </li>
       }
     </ul>
   </section>
@@ -78,7 +83,7 @@ view LeaderButtons(room: Room) {
   <button class="ghost" on.click={await cancel()}>"Cancel drill"</button>
   <button
     class="primary"
-    disabled={room.team.is_empty()}
+    disabled={room.team.all(it => it.is_off)}
     on.click={await Server.drills.start(room.id)}
   >
     <Icon name={icons.play}/>

@@ -1,20 +1,25 @@
 // Everyone's clock, as a bar against the target.
+import icons { Icon }
 import ../../src/room { Room, Teammate }
+import ../../src/team
 
 pub view TeamClocks(room: Room) {
   <h2>"Clocks"</h2>
   <ul class="card">
-    for teammate in room.team { <ClockRow room={room} teammate={teammate}/> }
+    for teammate in room.team if room.is_leader or not teammate.is_off or teammate.clock > 0 {
+      <ClockRow room={room} teammate={teammate}/>
+    }
   </ul>
 }
 
 view ClockRow(room: Room, teammate: Teammate) {
   live full_width = max(room.team_time, room.target)
 
-  <li>
+  <li class.muted={teammate.is_off}>
     <p class="clock-row">
       <span>
         {teammate.name} if teammate.is_me { " (you)" }
+        if teammate.is_off { " (off the team)" }
       </span>
       " "
       <strong>"{teammate.clock} min"</strong>
@@ -26,5 +31,24 @@ view ClockRow(room: Room, teammate: Teammate) {
         style.width="{teammate.clock * 100 / @full_width}%"
       ></div>
     </div>
+    if room.is_leader { <OffButton drill_id={room.id} teammate={teammate}/> }
   </li>
+}
+
+// The leader's button for taking someone off the team, and for undoing that.
+pub view OffButton(drill_id: Str, teammate: Teammate) {
+  live label = if teammate.is_off {
+    "Put {teammate.name} back"
+  } else {
+    "Take {teammate.name} off the team"
+  }
+
+  <button
+    class="ghost icon small"
+    aria-label={@label}
+    data-tip={@label}
+    on.click={await Server.team.set_off(drill_id, teammate.id, not teammate.is_off)}
+  >
+    <Icon name={if teammate.is_off { icons.undo_2 } else { icons.user_minus }}/>
+  </button>
 }
