@@ -4,7 +4,7 @@ import calls
 import server/private_rows
 import server/private_rows { Private }
 import ../share/scenario { Scenario }
-import ./drill { Answer, Drill, Setup }
+import ./drill { Answer, Drill, Ending, Setup }
 import ./seat { Seat }
 import ./state { State }
 
@@ -57,6 +57,12 @@ pub fn running_drill(db: State, user_id: Str, id: Str) -> Drill {
     :running => found
     :ended(_) => fail calls.invalid("This drill has ended.")
   }
+}
+
+pub fn ended_drill(db: State, user_id: Str, id: Str) -> (Drill, Ending) {
+  found = drill(db, user_id, id)
+  :ended(ending) = found.stage else fail calls.invalid("This drill hasn't ended yet.")
+  (copy found, ending)
 }
 
 // Call this once the user is known to be in the drill, since then only its leader isn't on the

@@ -61,6 +61,9 @@ fn set_up_team(name: Str) -> Customer {
   responder.send(Server.checks.run(id, 0))
   responder.send(Server.board.post(id, 0, "{name} says it's stuck."))
   for backer in [responder, leaver] { backer.send(Server.causes.back(id, 0)) }
+  stopped = open_drill_for(leader, scenario_id, [responder, leaver])
+  leader.send(Server.drills.start(stopped))
+  leader.send(Server.drills.stop(stopped))
   Customer {
     people: [copy leader, copy responder],
     staff: [copy admin],

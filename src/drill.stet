@@ -20,6 +20,13 @@ pub data Answer { true_cause: Int, explanation: Story, key_checks: List<Int> }
 // `named` is the cause that the team named, or none if the leader stopped the drill.
 pub data Ending { at: Moment, by_id: Text, named: Int? }
 
+pub type Verdict = solved | missed | stopped
+
+pub fn Ending.verdict(self, answer: Answer) -> Verdict {
+  named = @named else return :stopped
+  if named == answer.true_cause { :solved } else { :missed }
+}
+
 pub type Stage = waiting | running | ended(Ending)
 
 // A stage as the page knows it.

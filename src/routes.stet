@@ -6,6 +6,7 @@ import ./account_mail
 import ./board
 import ./causes
 import ./checks
+import ./debrief
 import ./drills
 import ./home
 import ./library
@@ -28,6 +29,7 @@ pub fn add(edit router: backend.Router) {
   board.add_routes(edit router)
   causes.add_routes(edit router)
   checks.add_routes(edit router)
+  debrief.add_routes(edit router)
   drills.add_routes(edit router)
   home.add_routes(edit router)
   library.add_routes(edit router)

@@ -1,0 +1,74 @@
+// Who knew what and when, in a drill that has ended. Every minute here is a pretend one, read from
+// the clock of whoever acted.
+import ./scenario { Area }
+
+// Someone worked on a check from one minute to another, and had its finding at the second.
+pub data Span { key check: Int, from: Int, to: Int }
+
+pub data Hunch { minute: Int, cause: Text, is_true: Bool }
+
+// One responder's night.
+pub data Lane {
+  key id: Text,
+  name: Text,
+  is_off: Bool,
+  clock: Int,
+  spans: List<Span>,
+  hunches: List<Hunch>,
+  note_minutes: List<Int>,
+}
+
+pub data Sighting { minute: Int, name: Text }
+
+// A check's finding. `found` is the earliest that anyone had it, and `shared` the earliest note
+// about it.
+pub data Fact {
+  key check: Int,
+  name: Text,
+  area: Area,
+  minutes: Int,
+  finding: Text,
+  is_key: Bool,
+  found: Sighting?,
+  shared: Sighting?,
+}
+
+pub type Deed = found(check: Int) | posted(text: Text) | backed(cause: Text)
+
+pub data Event { minute: Int, name: Text, deed: Deed }
+
+// `facts` is in the menu's order, so a check's number is its position there.
+pub data Timeline { lanes: List<Lane>, facts: List<Fact>, events: List<Event> }
+
+// Each has the minute that it began.
+pub type Knowledge = ran(minute: Int) | on_board(minute: Int) | unknown
+
+// What this responder could know of a finding at a given minute.
+pub fn Lane.knowledge(self, fact: Fact, minute: Int) -> Knowledge {
+  // Nobody is said to know anything early, or to have run a check that they didn't.
+  claim if result is :ran(at) {
+    at <= minute and (any span in @spans { span.check == fact.check and span.to == at })
+  }
+
+  claim if result is :on_board(at) { at <= minute and fact.shared?.minute == at }
+
+  if @spans.first_where(it => it.check == fact.check and it.to <= minute) is some(span) {
+    return :ran(span.to)
+  }
+
+  if fact.shared is some(note) and note.minute <= minute {
+    :on_board(note.minute)
+  } else {
+    :unknown
+  }
+}
+
+pub fn Lane.hunch_at(self, minute: Int) -> Hunch? { @hunches.last_where(it => it.minute <= minute) }
+
+// How long one person would have taken to run each check that the team ran.
+pub fn Timeline.solo_minutes(self) -> Int {
+  @facts.filter(fact => fact.found is not none).sum(fact => fact.minutes)
+}
+
+// The minutes that went on checks which somebody else also ran.
+pub fn Timeline.repeated_minutes(self) -> Int { @lanes.sum(it => it.clock) - @solo_minutes() }

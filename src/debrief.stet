@@ -1,0 +1,55 @@
+// What the team is shown once a drill has ended.
+import server/backend { User }
+import ../share/timeline { Timeline }
+import ./access
+import ./account
+import ./drill { Drill, Verdict }
+import ./replay { Record }
+import ./seat { team_time }
+import ./state { State }
+
+pub data Debrief {
+  verdict: Verdict,
+  ended_at: Moment,
+  ended_by: Text,
+  named: Text?,
+  true_cause: Text,
+  explanation: Text,
+  team_time: Int,
+  target: Int,
+  timeline: Timeline,
+}
+
+export query get(user: User, db: State, id: Text) -> Debrief {
+  (played, ending) = access.ended_drill(db, user.id, id)
+  record = record_of(db, user.id, id, played)
+  Debrief {
+    verdict: ending.verdict(record.answer),
+    ended_at: ending.at,
+    ended_by: account.name_of(db, ending.by_id),
+    named: ending.named.map(cause => Text(played.setup.causes[cause])),
+    true_cause: played.setup.causes[record.answer.true_cause],
+    explanation: record.answer.explanation,
+    team_time: team_time(record.team),
+    target: played.setup.target,
+    timeline: record.timeline(),
+  }
+}
+
+fn record_of(db: State, user_id: Str, id: Str, ended: Drill) -> Record {
+  team = db.team(id)
+  var people = team.map(seat => seat.user_id)
+  people.push(ended.leader_id)
+  Record {
+    setup: ended.setup,
+    findings: access.findings(db, user_id, id, ended.setup).map(it => it else hidden()),
+    answer: access.answer(db, user_id, id) else hidden(),
+    team,
+    notes: db.board(id),
+    names: Map.of(people, person => (copy person, account.name_of(db, person))),
+  }
+}
+
+fn hidden() -> never {
+  panic("an ended drill has no secrets from those who are in it")
+}
