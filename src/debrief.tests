@@ -1,8 +1,12 @@
-import server/scenarios
+import test_tabs { css }
+import server/scenarios { becomes_true }
 import ./account { signed_in }
-import ./causes { agree_on, attack, full_disk }
+import ./board { post_note }
+import ./causes { agree_on, attack, back_cause, full_disk, stale_cache }
+import ./checks { disk_space, feed_log, home_page, run_checks, vendor }
+import ./drills
 import ./main { play }
-import ./team { running_drill }
+import ./team { Party, running_drill }
 
 with scenarios
 
@@ -14,5 +18,77 @@ test "there's no debrief until the end, and none for an outsider" {
     agree_on(party, full_disk)
     expect party.cy.send(reading).verdict is :solved
     expect signed_in("admin").send(reading) fails e and e.kind is :not_found
+  })
+}
+
+// Ann's checks end at minutes 3 and 8, Bo's at 20 and 23, and Cy's at 12. Ann reports the feed log,
+// and Cy keeps the disk to himself.
+pub fn eventful_drill() -> Party {
+  party = running_drill()
+  Party { id, ann, bo, cy, .. } = party
+  run_checks(bo, id, [vendor, home_page])
+  run_checks(ann, id, [home_page])
+  back_cause(ann, id, stale_cache)
+  run_checks(ann, id, [feed_log])
+  post_note(ann, id, "It can't save.", about: feed_log)
+  run_checks(cy, id, [disk_space])
+  party
+}
+
+test "the debrief comes up by itself, with the result, the figures and the story" with test_tabs {
+  play(() => {
+    party = eventful_drill()
+    tab = party.cy.open_tab("/drills/{party.id}")
+    agree_on(party, full_disk)
+    headline = "Solved. Ann named the true cause for the team at minute 23."
+    expect becomes_true(5s, () => tab.is_visible(headline))
+    expect tab.is_visible("Logs filled the disk.")
+    expect tab.texts(css(".stats dd")) == [
+      "23 min", "3 over the target of 20",
+      "17 min", "One person would have taken 40",
+      "3 min", "Checks that someone else also ran",
+      "1 of 4", "Reported on the board",
+    ]
+    expect tab.texts(css(".fate")) == [
+      "Ann had it at minute 8. Ann shared it at minute 8.",
+      "Cy had it at minute 12. It never reached the board.",
+    ]
+    expect tab.texts(css(".story .minute")).filter(it => not it.is_empty())
+      == ["3 min", "8 min", "12 min", "20 min", "23 min"]
+    expect tab.texts(css(".story .deed")) == [
+      "Ann finished “Home page”",
+      "Ann backed “Stale cache”",
+      "Ann finished “Feed log” Key finding",
+      "Ann posted",
+      "Ann backed “Full disk”",
+      "Cy finished “Disk space” Key finding",
+      "Bo finished “Call the vendor”",
+      "Bo finished “Home page”",
+      "Bo backed “Full disk”",
+    ]
+  })
+}
+
+test "a wrong cause is shown beside the true one, and unrun checks aren't counted" with test_tabs {
+  play(() => {
+    party = running_drill()
+    run_checks(party.cy, party.id, [vendor])
+    agree_on(party, attack)
+    tab = party.bo.open_tab("/drills/{party.id}")
+    expect tab.is_visible("Missed. Ann named “Attack” for the team at minute 20.")
+    expect tab.texts(css(".truth h2")) == ["Full disk"]
+    expect tab.is_visible("Within the target of 20") and tab.is_visible("0 of 1")
+    expect tab.is_visible("One person would have taken 20")
+    expect tab.texts(css(".fate")) == ["Nobody ran this check.", "Nobody ran this check."]
+  })
+}
+
+test "a drill that's stopped before anything happens still has a debrief" with test_tabs {
+  play(() => {
+    Party { id, lee, .. } = running_drill()
+    lee.send(Server.drills.stop(id))
+    tab = lee.open_tab("/drills/{id}")
+    expect tab.is_visible("Stopped. Lee ended the drill at minute 0, with no cause named.")
+    expect tab.is_visible("Nobody ran a check or posted a note.")
   })
 }

@@ -2,6 +2,7 @@
 import ../../src/board
 import ../../src/room
 import ./control_room { ControlRoom }
+import ./debrief_view { DebriefView }
 import ./layout { Shell }
 import ./lobby { Lobby }
 
@@ -13,6 +14,6 @@ view DrillScreen(id: Text) at "/drills/{id}" in Shell {
   match @room.phase {
     :waiting => <Lobby room={@room}/>
     :running => <ControlRoom room={@room} notes={@notes}/>
-    :ended => <h1>"{@room.title} has ended"</h1>
+    :ended => <DebriefView room={@room}/>
   }
 }
