@@ -1,4 +1,4 @@
-import test_tabs { css }
+import test_tabs { BrowserTab, css }
 import server/scenarios { becomes_true }
 import ./account { signed_in }
 import ./board { post_note }
@@ -50,7 +50,7 @@ test "the debrief comes up by itself, with the result, the figures and the story
       "1 of 4", "Reported on the board",
     ]
     expect tab.texts(css(".fate")) == [
-      "Ann had it at minute 8. Ann shared it at minute 8.",
+      "Ann had it at minute 8, and shared it at once.",
       "Cy had it at minute 12. It never reached the board.",
     ]
     expect tab.texts(css(".story .minute")).filter(it => not it.is_empty())
@@ -66,6 +66,17 @@ test "the debrief comes up by itself, with the result, the figures and the story
       "Bo finished “Home page”",
       "Bo backed “Full disk”",
     ]
+  })
+}
+
+test "a key finding that was shared late has both of its minutes" with test_tabs {
+  play(() => {
+    party = eventful_drill()
+    run_checks(party.cy, party.id, [home_page])
+    post_note(party.cy, party.id, "Oh, and the disk is full.", about: disk_space)
+    agree_on(party, full_disk)
+    tab = party.bo.open_tab("/drills/{party.id}")
+    expect tab.is_visible("Cy had it at minute 12. Cy shared it at minute 15.")
   })
 }
 
@@ -91,4 +102,51 @@ test "a drill that's stopped before anything happens still has a debrief" with t
     expect tab.is_visible("Stopped. Lee ended the drill at minute 0, with no cause named.")
     expect tab.is_visible("Nobody ran a check or posted a note.")
   })
+}
+
+// A row for each check, with a cell each for Ann, Bo and Cy.
+fn knowledge(tab: BrowserTab) -> List<Text> {
+  tab.texts(css(".knew")).chunks(3).map(row => row.join(" | "))
+}
+
+test "the replay shows what each person knew and suspected at any minute" with test_tabs {
+  play(() => {
+    party = eventful_drill()
+    agree_on(party, full_disk)
+    tab = party.lee.open_tab("/drills/{party.id}")
+    expect knowledge(tab) == [
+      "Saw it at 3 | Saw it at 23 | –",
+      "Saw it at 8 | Board at 8 | Board at 8",
+      "– | – | Saw it at 12",
+      "– | Saw it at 20 | –",
+    ]
+    expect tab.texts(css(".hunch")) == ["Backs: Full disk", "Backs: Full disk", "Backs no cause"]
+    expect tab.count(css(".hunch.success")) == 2
+
+    tab.type("Replay", "7")
+    expect knowledge(tab) == ["Saw it at 3 | – | –", "– | – | –", "– | – | –", "– | – | –"]
+    expect tab.texts(css(".hunch")) == ["Backs: Stale cache", "Backs no cause", "Backs no cause"]
+    expect tab.count(css(".hunch.success")) == 0
+  })
+}
+
+test "the chart draws each check and note where it fell on its owner's clock" with test_tabs {
+  play(() => {
+    party = eventful_drill()
+    agree_on(party, full_disk)
+    tab = party.lee.open_tab("/drills/{party.id}")
+    track = tab.bounding_box(css(".axis .track"))
+    minutes = tab.bounding_boxes(css(".bar")).map(box => {
+      (minute_at(track, box.x), minute_at(track, box.x + box.width))
+    })
+
+    expect minutes == [(0, 3), (3, 8), (0, 20), (20, 23), (0, 12)]
+    note = tab.bounding_box(css("[aria-label=Ann] .note-mark"))
+    expect minute_at(track, note.x + note.width / 2.0) == 8
+    expect minute_at(track, tab.bounding_box(css("[aria-label=Cy] .target")).x) == 20
+  })
+}
+
+fn minute_at(track: test_tabs.BoundingBox, x: F64) -> Int {
+  ((x - track.x) / track.width * 23.0).round().to_int_clamped(-99, 99)
 }

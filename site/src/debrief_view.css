@@ -8,6 +8,7 @@
 .tiles { grid-template-columns: repeat(auto-fit, minmax(min(20rem, 100%), 1fr)) }
 .tiles > li { --gap: .6rem }
 h3 { display: flex; align-items: center; gap: .5rem }
+.fate { justify-content: start }
 .fate .status { align-items: baseline; margin: 0; font-weight: 550; white-space: normal }
 
 @media print {

@@ -6,6 +6,7 @@ import ../../src/debrief { Debrief }
 import ../../src/room { Room }
 import ./areas { AreaIcon }
 import ./story { Story }
+import ./who_knew { WhoKnew }
 
 pub view DebriefView(room: Room) {
   live loaded = Server.debrief.get(room.id)
@@ -14,6 +15,7 @@ pub view DebriefView(room: Room) {
     <Outcome room={room} ended={ended}/>
     <Figures ended={ended}/>
     <KeyFindings facts={ended.timeline.facts.filter(fact => fact.is_key)}/>
+    <WhoKnew timeline={ended.timeline} team_time={ended.team_time} target={ended.target}/>
     <Story timeline={ended.timeline}/>
   } else {
     <p class="muted">"The drill has ended. Laying out what happened…"</p>
@@ -103,6 +105,11 @@ view Fate(fact: Fact) {
     (some(found), none) => {
       <p class="status danger">
         "{found.name} had it at minute {found.minute}. It never reached the board."
+      </p>
+    }
+    (some(found), some(shared)) if found == shared => {
+      <p class="status success">
+        "{found.name} had it at minute {found.minute}, and shared it at once."
       </p>
     }
     (some(found), some(shared)) => {

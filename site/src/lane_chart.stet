@@ -1,0 +1,80 @@
+// Each responder's checks as bars along a line of pretend minutes, with their notes marked below.
+import icons { Icon }
+import ../../share/timeline { Fact, Lane, Span, Timeline }
+
+// `length` is how many minutes the chart covers. What's after `minute` is veiled.
+pub view LaneChart(timeline: Timeline, length: Int, target: Int, minute: Int) {
+  <div class="card chart">
+    <div class="lane axis" aria-hidden="true">
+      <span></span>
+      <div class="track">
+        for tick in ticks(length) { <span style.left="{percent(tick, length)}%">"{tick}"</span> }
+      </div>
+    </div>
+    for lane in timeline.lanes {
+      <div class="lane" role="group" aria-label={lane.name}>
+        <LaneLabel lane={lane} minute={minute}/>
+        <div class="track">
+          for span in lane.spans {
+            <Bar span={span} fact={timeline.facts[span.check]} length={length}/>
+          }
+          for i, at in lane.note_minutes key i {
+            <span
+              class="note-mark"
+              style.left="{percent(at, length)}%"
+              data-tip="A note at minute {at}"
+            ></span>
+          }
+          <span class="veil" style.left="{percent(minute, length)}%"></span>
+          <span class="target" style.left="{percent(target, length)}%"></span>
+        </div>
+      </div>
+    }
+    <p class="legend muted">
+      <span><Icon name={icons.key_round}/>"Key finding"</span>
+      <span><span class="note-mark"></span>"Note posted"</span>
+      <span><span class="target"></span>"Target, {target} min"</span>
+    </p>
+  </div>
+}
+
+view LaneLabel(lane: Lane, minute: Int) {
+  <div class="who">
+    <strong>
+      {lane.name} if lane.is_off { " (taken off)" }
+    </strong>
+    if lane.hunch_at(minute) is some(hunch) {
+      <small class="hunch" class.success={hunch.is_true}>"Backs: {hunch.cause}"</small>
+    } else {
+      <small class="hunch">"Backs no cause"</small>
+    }
+  </div>
+}
+
+view Bar(span: Span, fact: Fact, length: Int) {
+  live description = "{fact.name}, minutes {span.from} to {span.to}"
+
+  <span
+    class="bar area-{fact.area.name}"
+    role="img"
+    tabindex="0"
+    aria-label={@description}
+    data-tip={@description}
+    style.left="{percent(span.from, length)}%"
+    style.width="{percent(span.to - span.from, length)}%"
+  >
+    if fact.is_key { <Icon name={icons.key_round}/> }
+    <span>{fact.name}</span>
+  </span>
+}
+
+fn percent(minutes: Int, length: Int) -> F64 { F64(minutes * 100) / F64(length) }
+
+// Round numbers of minutes, of which there are at most nine.
+fn ticks(length: Int) -> List<Int> {
+  step = [1, 2, 5, 10, 15, 30, 60, 120, 300, 600].first_where(it => length <= it * 8) else 1_200
+  List.filled_by(length / step + 1, i => i * step)
+}
+
+expect ticks(1) == [0, 1]
+expect ticks(23) == [0, 5, 10, 15, 20]
