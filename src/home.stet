@@ -1,9 +1,10 @@
-// The list of someone's drills.
+// The lists of someone's drills.
+import fields
 import server/backend { User }
 import ./access
 import ./account
-import ./drill { Phase }
-import ./seat { head_count }
+import ./drill { Phase, Verdict }
+import ./seat { head_count, team_time }
 import ./state { State }
 
 pub data Current { key id: Text, title: Text, phase: Phase, leader: Text, team_size: Int }
@@ -17,5 +18,35 @@ export query current(user: User, db: State) -> List<Current> {
     phase: found.stage.phase(),
     leader: account.name_of(db, found.leader_id),
     team_size: head_count(db.team(id)),
+  })
+}
+
+pub data Past {
+  id: Text,
+  title: Text,
+  ended_at: Moment,
+  leader: Text,
+  team_size: Int,
+  verdict: Verdict,
+  team_time: Int,
+  target: Int,
+}
+
+pub Past is fields.Fields
+
+export query past(user: User, db: State) -> List<Past> {
+  access.own_drills(db, user.id).filter_map(((id, found)) => {
+    :ended(ending) = found.stage else return none
+    team = db.team(id)
+    some(Past {
+      id,
+      title: found.setup.title,
+      ended_at: ending.at,
+      leader: account.name_of(db, found.leader_id),
+      team_size: head_count(team),
+      verdict: ending.verdict(try access.answer(db, user.id, id)),
+      team_time: team_time(team),
+      target: found.setup.target,
+    })
   })
 }

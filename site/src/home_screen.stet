@@ -4,11 +4,13 @@ import ../../src/account
 import ../../src/home { Current }
 import ../../src/team
 import ./layout { Field, Shell }
+import ./past_drills { PastDrills }
 import ./welcome { HowToPlay }
 
 // A leader's link brings the code with it.
 view HomeScreen(code: Text = "") at "/" in Shell {
   live current = await Server.home.current()
+  live past = await Server.home.past()
   live is_leader = await Server.account.is_leader()
 
   <title>"Drills"</title>
@@ -53,8 +55,13 @@ view HomeScreen(code: Text = "") at "/" in Shell {
     </ul>
   </section>
   <section>
-    <h2>"How a drill works"</h2>
-    <HowToPlay/>
+    if @past.is_empty() {
+      <h2>"How a drill works"</h2>
+      <HowToPlay/>
+    } else {
+      <h2>"Past drills"</h2>
+      <PastDrills drills={@past}/>
+    }
   </section>
 }
 
