@@ -60,3 +60,7 @@ button.amber { background: var(--amber); color: var(--night); font-weight: 650 }
   .welcome { grid-template-columns: 1fr }
   .welcome .steps { display: none }
 }
+
+@media print {
+  .no-print { display: none }
+}

@@ -4,7 +4,7 @@ import calls
 import server/private_rows
 import server/private_rows { Private }
 import ../share/scenario { Scenario }
-import ./drill { Answer, Drill, Ending, Setup }
+import ./drill { Answer, Drill, Ending, Lesson, Setup }
 import ./seat { Seat }
 import ./state { State }
 
@@ -80,6 +80,10 @@ pub fn own_drills(db: State, user_id: Str) -> List<(Text, Drill)> {
     found = try db.drills.get(id)
     if is_in(db, user_id, id, found) { some((copy id, found)) } else { none }
   })
+}
+
+pub fn may_remove_lesson(user_id: Str, ended: Drill, lesson: Lesson) -> Bool {
+  user_id == lesson.author_id or user_id == ended.leader_id
 }
 
 // ## Secrets

@@ -11,6 +11,7 @@ import ./drills
 import ./checks
 import ./board
 import ./causes
+import ./lessons
 
 // This fails if a user can see or change what's another's, or use what's only for leaders. It
 // finds each export by itself. Whatever is meant to be shared is listed here.
@@ -64,6 +65,7 @@ fn set_up_team(name: Str) -> Customer {
   stopped = open_drill_for(leader, scenario_id, [responder, leaver])
   leader.send(Server.drills.start(stopped))
   leader.send(Server.drills.stop(stopped))
+  responder.send(Server.lessons.add(stopped, "{name} will be quicker."))
   Customer {
     people: [copy leader, copy responder],
     staff: [copy admin],

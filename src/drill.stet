@@ -49,6 +49,8 @@ pub data Drill {
 // `about` is the check whose finding it reports, if any.
 pub data Note { author_id: Text, minute: Int, text: Paragraph, about: Int? = none }
 
+pub data Lesson { author_id: Text, text: Paragraph }
+
 // Splits a finished scenario into its setup, each check's finding, and the answer. People tend to
 // write the true cause and the key checks first, so both lists are sorted by what the team can see.
 pub fn split(scenario: Scenario) -> (Setup, List<Paragraph>, Answer) {

@@ -9,6 +9,7 @@ import ./checks
 import ./debrief
 import ./drills
 import ./home
+import ./lessons
 import ./library
 import ./people
 import ./reset
@@ -32,6 +33,7 @@ pub fn add(edit router: backend.Router) {
   debrief.add_routes(edit router)
   drills.add_routes(edit router)
   home.add_routes(edit router)
+  lessons.add_routes(edit router)
   library.add_routes(edit router)
   people.add_routes(edit router)
   reset.add_routes(edit router)

@@ -104,7 +104,7 @@ pub fn picks_are_their_own(before: State, after: State, tx: Tx) -> Bool {
   })
 }
 
-// ## Notes
+// ## Notes and lessons
 
 pub fn notes_are_genuine(before: State, after: State, tx: Tx) -> Bool {
   after.notes.all_changes(before.notes, (key, old_note, new_note) => {
@@ -123,4 +123,18 @@ fn may_be_posted(db: State, drill_id: Str, note: Note) -> Bool {
   seat = db.seats.get((drill_id, note.author_id)) else return false
   has_run_it = note.about.map(check => seat.has_run(check)) else true
   not seat.is_off and note.minute == seat.clock() and has_run_it
+}
+
+pub fn lessons_are_genuine(before: State, after: State, tx: Tx) -> Bool {
+  after.lessons.all_changes(before.lessons, (key, old_lesson, new_lesson) => {
+    ended = before.drills.get(key.0) else return false
+    leads = ended.leader_id == tx.user_id
+    match (old_lesson, new_lesson) {
+      (none, some(added)) => added.author_id == tx.user_id
+        and ended.stage is :ended(_)
+        and (leads or before.is_on_team(key.0, tx.user_id))
+      (some(removed), none) => leads or removed.author_id == tx.user_id
+      else => false
+    }
+  })
 }

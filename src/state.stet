@@ -5,7 +5,7 @@ import server/private_rows { Private }
 import server/saved_state
 import server/store
 import ../share/scenario { Paragraph, Scenario }
-import ./drill { Answer, Drill, Note }
+import ./drill { Answer, Drill, Lesson, Note }
 import ./roles { Role }
 import ./rules
 import ./seat { Seat }
@@ -40,8 +40,9 @@ pub type State {
   // By drill and user.
   pub seats: store.Table<(Text, Text), Seat, store.InMemory, SeatIndexes> = store.Table(),
 
-  // By drill and id, so they're in the order that they were posted.
+  // By drill and id, so each drill's are in the order that they were posted.
   pub notes: store.Table<(Text, Text), Note> = store.Table(),
+  pub lessons: store.Table<(Text, Text), Lesson> = store.Table(),
 
   // These are a drill's secrets, so each is private, and its owner is the drill's id.
   pub findings: store.Table<(Text, Int), Private<Paragraph>> = store.Table(),  // by drill and check
@@ -80,7 +81,16 @@ pub State is saved_state.Stored {
   // also has `stet prove` show that no mutation can break its rule.
   fn rules(before: State, after: State, edit tx: saved_state.Tx) {
     // A new table won't compile until it's listed here.
-    State { names: _, scenarios: _, drills: _, seats: _, notes: _, findings: _, answers: _ } = after
+    State {
+      names: _,
+      scenarios: _,
+      drills: _,
+      seats: _,
+      notes: _,
+      lessons: _,
+      findings: _,
+      answers: _,
+    } = after
 
     tx.guard_rule(
       "only a leader can set someone else's name",
@@ -132,5 +142,11 @@ pub State is saved_state.Stored {
       rules.notes_are_genuine(before, after, tx),
     )
     proved require kept_notes
+
+    kept_lessons = tx.keeps_rule(
+      "a lesson is in its author's name, and only they or the drill's leader can remove it",
+      rules.lessons_are_genuine(before, after, tx),
+    )
+    proved require kept_lessons
   }
 }

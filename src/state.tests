@@ -169,7 +169,7 @@ test "someone who is off the team can't act in it" {
   expect not may_post(before, "ann", Note { author_id: "ann", minute: 0, text: "Hello?" })
 }
 
-// ## Notes
+// ## Notes and lessons
 
 fn may_post(before: State, user_id: Str, note: Note) -> Bool {
   is_allowed(before, user_id, db => db.notes.put(("d", "1"), note))
@@ -191,4 +191,21 @@ test "a note has its author's name and clock, reports only what they've run, and
   before.notes.put(("d", "1"), note)
   expect not may_post(before, "ann", Note { ..note, text: "It's fine." })
   expect not is_allowed(before, each("ann", "lee"), db => db.notes.remove(("d", "1")))
+}
+
+fn put_lesson(edit db: State, author_id: Str, text: Paragraph = "Rehearse.") {
+  db.lessons.put(("d", "1"), Lesson { author_id, text })
+}
+
+test "a lesson is in its author's name, and only they or the drill's leader can remove it" {
+  var before = drill_at(ended("lee", none))
+  expect is_allowed(before, "ann", db => put_lesson(edit db, "ann"))
+  expect not is_allowed(before, "bo", db => put_lesson(edit db, "ann"))
+  expect not is_allowed(before, "max", db => put_lesson(edit db, "max"))
+  expect not is_allowed(drill_at(:running), "ann", db => put_lesson(edit db, "ann"))
+
+  put_lesson(edit before, "ann")
+  expect is_allowed(before, each("ann", "lee"), db => db.lessons.remove(("d", "1")))
+  expect not is_allowed(before, "bo", db => db.lessons.remove(("d", "1")))
+  expect not is_allowed(before, "lee", db => put_lesson(edit db, "ann", text: "Don't."))
 }

@@ -10,7 +10,3 @@
 h3 { display: flex; align-items: center; gap: .5rem }
 .fate { justify-content: start }
 .fate .status { align-items: baseline; margin: 0; font-weight: 550; white-space: normal }
-
-@media print {
-  .print { display: none }
-}

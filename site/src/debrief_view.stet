@@ -5,6 +5,7 @@ import ../../share/timeline { Fact }
 import ../../src/debrief { Debrief }
 import ../../src/room { Room }
 import ./areas { AreaIcon }
+import ./lesson_list { LessonList }
 import ./story { Story }
 import ./who_knew { WhoKnew }
 
@@ -16,6 +17,7 @@ pub view DebriefView(room: Room) {
     <Figures ended={ended}/>
     <KeyFindings facts={ended.timeline.facts.filter(fact => fact.is_key)}/>
     <WhoKnew timeline={ended.timeline} team_time={ended.team_time} target={ended.target}/>
+    <LessonList drill_id={room.id}/>
     <Story timeline={ended.timeline}/>
   } else {
     <p class="muted">"The drill has ended. Laying out what happened…"</p>
@@ -29,7 +31,7 @@ view Outcome(room: Room, ended: Debrief) {
       <h1>{room.title}</h1>
       <p class="verdict verdict-{ended.verdict.name}">{headline(ended)}</p>
       <p class="prose muted">{room.briefing}</p>
-      <button class="small print" on.click={Window.print()}>
+      <button class="small print no-print" on.click={Window.print()}>
         <Icon name={icons.printer}/>"Print"
       </button>
     </div>
