@@ -102,10 +102,9 @@ spec fn is_told_everything(db: State, user_id: Str, id: Str) -> Bool {
 
 // Returns none if the user may not read it.
 pub fn finding(db: State, user_id: Str, id: Str, check: Int) -> Text? {
-  claim if result is not none {
-    is_told_everything(db, user_id, id)
-      or (db.seats.row((id, user_id)) is some(seat) and seat.has_run(check))
-  }
+  spec may_read = is_told_everything(db, user_id, id)
+    or (db.seats.row((id, user_id)) is some(runner) and runner.has_run(check))
+  claim (result is not none) == (may_read and db.findings.row((id, check))?.owner == id)
 
   has_run = db.seats.get((id, user_id)) is some(seat) and seat.has_run(check)
   if not (has_run or sees_everything(db, user_id, id)) { return none }
@@ -121,7 +120,8 @@ pub fn findings(db: State, user_id: Str, id: Str, setup: Setup) -> List<Text?> {
 
 // Returns none if the user may not know it.
 pub fn answer(db: State, user_id: Str, id: Str) -> Answer? {
-  claim if result is not none { is_told_everything(db, user_id, id) }
+  claim (result is not none)
+    == (is_told_everything(db, user_id, id) and db.answers.row(id)?.owner == id)
 
   if not sees_everything(db, user_id, id) { return none }
   stored = try db.answers.get(id)

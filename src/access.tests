@@ -37,6 +37,8 @@ test "only leaders can tell what a responder's email address is" with scenarios 
       () => admin.post_call(Server.people.invite("Ann", "ann@example.com", :responder)),
       () => admin.post_call(Server.people.invite("Ann", "amy@example.com", :responder)),
     )
+
+    expect bo.send(Server.team.join("ann@example.com")) fails e and e.kind is :invalid
   })
 }
 
