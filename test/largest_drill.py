@@ -1,0 +1,140 @@
+#!/usr/bin/env python3
+"""Plays a drill of the largest scenario on the built server, with the largest team.
+
+Everyone runs every check twice, all at once. The server is then killed, and the debrief has to be
+right once it's back.
+"""
+import json
+import os
+import re
+import subprocess
+import time
+import urllib.error
+import urllib.request
+import uuid
+from concurrent.futures import ThreadPoolExecutor
+from pathlib import Path
+
+URL = os.environ["URL"]
+LOG = Path("server.log")
+PASSWORD = "a-long-password"
+TEAM_SIZE, CHECKS, CAUSES, MINUTES = 40, 40, 12, 240
+
+
+def wait_for(find):
+    for _ in range(600):
+        if found := find():
+            return found
+        time.sleep(0.05)
+    raise SystemExit(f"gave up waiting:\n{LOG.read_text()[-2000:]}")
+
+
+def is_up():
+    try:
+        return urllib.request.urlopen(f"{URL}/healthz", timeout=5)
+    except OSError:
+        return None
+
+
+def start_server():
+    settings = {"ADMIN_EMAIL": "lee@example.com", "ADMIN_PASSWORD": PASSWORD, "SMTP": "log"}
+    with LOG.open("a") as log:
+        return subprocess.Popen([os.environ["PROGRAM"]], env=os.environ | settings, stdout=log, stderr=log)
+
+
+class Client:
+    cookie = ""
+
+    def call(self, export, **arguments):
+        headers = {
+            "Content-Type": "application/json",
+            "Cookie": self.cookie,
+            "Idempotency-Key": str(uuid.uuid4()),
+            "Origin": URL,
+        }
+        request = urllib.request.Request(f"{URL}/_calls/{export}", json.dumps(arguments).encode(), headers)
+        try:
+            reply = urllib.request.urlopen(request, timeout=30)
+        except urllib.error.HTTPError as refusal:
+            raise SystemExit(f"{export}: {refusal.code} {refusal.read()}")
+        if cookies := reply.headers.get_all("Set-Cookie"):
+            self.cookie = "; ".join(cookie.split(";")[0] for cookie in cookies)
+        return json.loads(reply.read() or "null")
+
+
+def signed_in(email):
+    client = Client()
+    client.call("account/sign_in", email=email, password=PASSWORD)
+    return client
+
+
+def invited(leader, number):
+    email = f"responder-{number}@example.com"
+    leader.call("people/invite", name=f"Responder {number}", email=email, role="responder")
+    code = wait_for(lambda: re.findall(r"/reset#([\w-]+)", LOG.read_text())[number:])[0]
+    Client().call("reset/set_password", code=code, password=PASSWORD)
+    return signed_in(email)
+
+
+def largest_scenario():
+    def name(number):
+        return f"{number:02}".ljust(120, "é")
+
+    return {
+        "title": name(0),
+        "briefing": "é" * 4000,
+        "target": MINUTES,
+        "causes": [{"id": i, "name": name(i)} for i in range(CAUSES)],
+        "true_cause_id": 3,
+        "explanation": "é" * 4000,
+        "checks": [
+            {"id": i, "name": name(i), "area": "feed", "minutes": MINUTES, "finding": "é" * 1000, "is_key": True}
+            for i in range(CHECKS)
+        ],
+    }
+
+
+def respond(responder, drill):
+    for check in range(CHECKS):
+        for _ in range(2):
+            responder.call("checks/run", id=drill, check=check)
+        responder.call("board/post", id=drill, about=check, text="é" * 1000)
+    responder.call("causes/back", id=drill, cause=3)
+
+
+def play(leader):
+    scenario = leader.call("library/add", written=largest_scenario())
+    drill = leader.call("drills/open", scenario_id=scenario)
+    code = leader.call("room/get", id=drill)["code"]
+    team = [invited(leader, number) for number in range(TEAM_SIZE)]
+    for responder in team:
+        responder.call("team/join", code=code)
+    leader.call("drills/start", id=drill)
+    with ThreadPoolExecutor(TEAM_SIZE) as pool:
+        list(pool.map(lambda responder: respond(responder, drill), team))
+    team[0].call("causes/name", id=drill, cause=3)
+    return drill
+
+
+def main():
+    server = start_server()
+    try:
+        wait_for(is_up)
+        leader = signed_in("lee@example.com")
+        drill = play(leader)
+        server.kill()
+        server.wait()
+        server = start_server()
+        wait_for(is_up)
+        debrief = leader.call("debrief/get", id=drill)
+    finally:
+        server.kill()
+        server.wait()
+
+    assert debrief["verdict"] == "solved"
+    assert debrief["team_time"] == CHECKS * MINUTES
+    assert [lane["clock"] for lane in debrief["timeline"]["lanes"]] == [CHECKS * MINUTES] * TEAM_SIZE
+    assert len(debrief["timeline"]["events"]) == TEAM_SIZE * (2 * CHECKS + 1)
+
+
+main()
