@@ -7,10 +7,10 @@ pub const max_causes = 12
 pub const max_checks = 40
 
 pub type Title = Text
-  where not it.is_blank() and it.char_count() <= 120, "Enter up to 120 characters."
+  where not it.is_blank() and it.char_count() <= 120, "Fill this in, with up to 120 characters."
 
 pub type Paragraph = Text
-  where not it.is_blank() and it.char_count() <= 1_000, "Enter up to 1,000 characters."
+  where not it.is_blank() and it.char_count() <= 1_000, "Fill this in, with up to 1,000 characters."
 
 pub type Story = Text where it.char_count() <= 4_000, "Keep this to 4,000 characters."
 

@@ -41,13 +41,28 @@ test "a responder reports a finding in their own words, stamped with their own c
   })
 }
 
+test "on a phone, telling the team goes to the board's tab" with test_tabs {
+  play(() => {
+    Party { id, ann, .. } = running_drill()
+    run_checks(ann, id, [feed_log])
+    tab = ann.open_tab("/drills/{id}")
+    tab.resize(390, 800)
+    expect not tab.is_visible("Your note") and not tab.overflows_horizontally(css("body"))
+    tab.click("Tell the team about Feed log")
+    expect tab.is_focused("Your note")
+    tab.type("Your note", "It can't save.")
+    tab.click("Post")
+    expect tab.is_visible("Board (1)") and tab.texts(css(".topic")) == ["Feed log"]
+  })
+}
+
 test "a blank note is refused, and one whose reply is lost is posted once" with test_tabs {
   play(() => {
     Party { id, ann, .. } = running_drill()
     tab = ann.open_tab("/drills/{id}")
     tab.type("Your note", "  ")
     tab.click("Post")
-    expect tab.is_visible("Enter up to 1,000 characters.")
+    expect tab.is_visible("Fill this in, with up to 1,000 characters.")
     tab.type("Your note", "Hello")
     tab.set_network(:lost_reply(1))
     tab.click("Post")

@@ -1,12 +1,14 @@
 import test_tabs { BrowserTab, css }
 import server/scenarios { becomes_true }
-import ./account { signed_in }
+import ../share/scenario { Check, Scenario, outage }
+import ./account { joined, signed_in }
 import ./board { post_note }
 import ./causes { agree_on, attack, back_cause, full_disk, stale_cache }
 import ./checks { disk_space, feed_log, home_page, run_checks, vendor }
 import ./drills
 import ./main { play }
-import ./team { Party, running_drill }
+import ./team { Party, code_of, running_drill }
+import ./library
 
 with scenarios
 
@@ -149,4 +151,16 @@ test "the chart draws each check and note where it fell on its owner's clock" wi
 
 fn minute_at(track: test_tabs.BoundingBox, x: F64) -> Int {
   ((x - track.x) / track.width * 23.0).round().to_int_clamped(-99, 99)
+}
+
+test "the table has a row for each check of the longest menu" with test_tabs {
+  play(() => {
+    checks = List.filled_by(40, id => Check { id, name: "Check {id}", finding: "Nothing." })
+    lee = signed_in("admin")
+    id = lee.send(Server.drills.open(lee.send(Server.library.add(Scenario { ..outage(), checks }))))
+    _ = joined("Ann").send(Server.team.join(code_of(lee, id)))
+    lee.send(Server.drills.start(id))
+    lee.send(Server.drills.stop(id))
+    expect lee.open_tab("/drills/{id}").count(css(".fact")) == 40
+  })
 }

@@ -4,7 +4,7 @@ import ./account { joined, signed_in }
 import ./library
 import ./main { play }
 import ./people { invited }
-import ./team { Party, running_drill }
+import ./team { Party, code_of, running_drill }
 
 with scenarios
 
@@ -33,5 +33,17 @@ test "a drill can be canceled until it starts" {
     lee.send(Server.drills.cancel(canceled))
     expect lee.send(Server.drills.cancel(started)) fails e and e.message.contains("already started")
     expect lee.send(Server.drills.start(canceled)) fails e and e.kind is :not_found
+  })
+}
+
+test "a leader who is made a responder finishes their drill, but can't open another" {
+  play(() => {
+    (lee, lee_id) = invited("Lee", :leader)
+    id = open_outage(lee)
+    _ = joined("Ann").send(Server.team.join(code_of(lee, id)))
+    signed_in("admin").send(Server.people.set_role(lee_id, :responder))
+    lee.send(Server.drills.start(id))
+    lee.send(Server.drills.stop(id))
+    expect open_outage(lee) fails e and e.kind is :forbidden
   })
 }

@@ -37,6 +37,7 @@ pub Past is fields.Fields
 export query past(user: User, db: State) -> List<Past> {
   access.own_drills(db, user.id).filter_map(((id, found)) => {
     :ended(ending) = found.stage else return none
+    answer = access.answer(db, user.id, id) else panic("an ended drill has no secrets")
     team = db.team(id)
     some(Past {
       id,
@@ -44,7 +45,7 @@ export query past(user: User, db: State) -> List<Past> {
       ended_at: ending.at,
       leader: account.name_of(db, found.leader_id),
       team_size: head_count(team),
-      verdict: ending.verdict(try access.answer(db, user.id, id)),
+      verdict: ending.verdict(answer),
       team_time: team_time(team),
       target: found.setup.target,
     })
