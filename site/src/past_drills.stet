@@ -33,5 +33,5 @@ pub view PastDrills(drills: List<Past>) {
       }
     }
   </data_table.Table>
-  <data_table.Footer table={@table}/>
+  if drills.size > 10 { <data_table.Footer table={@table}/> }
 }

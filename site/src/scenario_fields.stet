@@ -63,7 +63,12 @@ view CauseFields(edit scenario: Draft<Scenario>) {
       for i, cause in @scenario.causes {
         <div class="cause-fields">
           <div>
-            <input aria-label="Cause {i + 1}" value={edit @scenario.causes[i].name} required/>
+            <input
+              aria-label="Cause {i + 1}"
+              placeholder="A possible cause"
+              value={edit @scenario.causes[i].name}
+              required
+            />
           </div>
           <label>
             <input

@@ -5,6 +5,23 @@ header { position: sticky; top: 3.25rem; z-index: 5; padding-block: .4rem; backg
 .fact { display: flex; gap: .6rem; padding-block: .3rem; white-space: normal; overflow-wrap: anywhere }
 .fact strong { font-weight: 550 }
 .fact small { display: block; color: var(--muted-foreground); font-weight: 400 }
+.key { display: flex; flex-wrap: wrap; gap: .25rem 1.5rem; max-width: none; font-size: .85rem }
+.key > span { display: flex; align-items: center; gap: .4rem }
+.words { white-space: pre }
+.knew:has(.words) { gap: 0 }
+.knew > :global(svg) { margin-inline-end: .3rem }
+
+/* For a large team, the icons stand for the words, which only screen readers then get. */
+@media (min-width: 50rem) {
+  .fact { min-width: 19rem }
+  .crowded .knew { position: relative }
+  .crowded .words { position: absolute; width: 1px; overflow: hidden; clip-path: inset(50%) }
+}
+
+/* With a height of its own, the table keeps the responders' names in view. */
+@media screen and (min-width: 50rem) {
+  .knowledge { max-height: calc(100dvh - 8rem) }
+}
 
 @media print {
   header { position: static }

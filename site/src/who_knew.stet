@@ -9,7 +9,7 @@ import ./lane_chart { LaneChart }
 pub view WhoKnew(timeline: Timeline, team_time: Int, target: Int) {
   var minute = team_time
 
-  <section>
+  <section class.crowded={is_crowded(timeline)}>
     <header>
       <h2>"Who knew what, and when"</h2>
       <label class="replay">
@@ -25,11 +25,17 @@ pub view WhoKnew(timeline: Timeline, team_time: Int, target: Int) {
       minute={@minute}
     />
     <KnowledgeTable timeline={timeline} minute={@minute}/>
-    <p class="muted">
-      "“Board” is the first note that was marked as a report on that check, by its author's clock."
+    <p class="muted key">
+      <span><Icon name={icons.eye}/>"The minute that they saw it for themselves"</span>
+      <span>
+        <Icon name={icons.message_square}/>
+        "The minute of the first note that was marked as a report on it"
+      </span>
     </p>
   </section>
 }
+
+fn is_crowded(timeline: Timeline) -> Bool { timeline.lanes.size > 4 }
 
 data FactRow { check: Int, name: Text, minutes: Int }
 
@@ -41,7 +47,12 @@ view KnowledgeTable(timeline: Timeline, minute: Int) {
   live rows =
     timeline.facts.map(it => FactRow { check: it.check, name: it.name, minutes: it.minutes })
   live columns = [
-    data_table.column("name", "Check", width: 520, cell_class: "wrap"),
+    data_table.column(
+      "name",
+      "Check",
+      width: if is_crowded(timeline) { 330 } else { 520 },
+      cell_class: "wrap",
+    ),
     data_table.column("minutes", "Cost", width: 90),
   ] + timeline.lanes.map(lane => data_table.column(lane.id, lane.name, has_data: false))
   live table =
@@ -75,10 +86,12 @@ view FactCell(fact: Fact) {
 view KnowledgeCell(knowledge: Knowledge) {
   match knowledge {
     :ran(minute) => <span class="knew badge primary">
-      <Icon name={icons.eye}/>"Saw it at {minute}"
+      <Icon name={icons.eye}/><span class="words">"Saw it at "</span>"{minute}"
     </span>
     :on_board(minute) => {
-      <span class="knew badge success"><Icon name={icons.message_square}/>"Board at {minute}"</span>
+      <span class="knew badge success">
+        <Icon name={icons.message_square}/><span class="words">"Board at "</span>"{minute}"
+      </span>
     }
     :unknown => <span class="knew muted" role="img" aria-label="Didn't know">"–"</span>
   }
