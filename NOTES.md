@@ -64,3 +64,4 @@
   toward the team's time, and what they did stays on the record.
 - Once a drill has ended, those in it can write down up to 100 lessons between them. A lesson is
   removed by its author or the drill's leader.
+- Anyone can change their own name, and past drills then show the new one.
