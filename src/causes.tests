@@ -42,6 +42,7 @@ test "a cause can be named once most of the team backs it" with test_tabs {
     tab.click("Back Full disk")
     expect tab.texts(css(".backers")) == ["Ann, Bo", "Cy"]
     expect tab.attribute("Back Full disk", "aria-pressed") == "true"
+    expect tab.count(css(".choice[aria-pressed=true]")) == 1
     tab.click("Name the cause")
     tab.click("Name it")
     expect phase(cy, id) is :ended

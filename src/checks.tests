@@ -58,6 +58,7 @@ test "repeating a teammate's check asks first, and then costs its full price" wi
     tab.click("Run it anyway")
     expect tab.is_visible("Run by you, Ann") and clocks(bo, id) == [20, 23, 0]
     expect tab.texts(css(".late .digits")) == ["23 min"]
+    expect tab.attribute(css(".fill.highest"), "style")?.contains("width: 100%") == true
   })
 }
 

@@ -51,12 +51,15 @@ test "the debrief comes up by itself, with the result, the figures and the story
       "3 min", "Checks that someone else also ran",
       "1 of 4", "Reported on the board",
     ]
+    expect tab.texts(css(".tiles .prose")) == ["A write failed.", "No bytes are free."]
     expect tab.texts(css(".fate")) == [
       "Ann had it at minute 8, and shared it at once.",
       "Cy had it at minute 12. It never reached the board.",
     ]
     expect tab.texts(css(".story .minute")).filter(it => not it.is_empty())
       == ["3 min", "8 min", "12 min", "20 min", "23 min"]
+    expect tab.texts(css(".story .prose")).join(" ")
+      == "It says 8:15. A write failed. It can't save. No bytes are free. They sent it. It says 8:15."
     expect tab.texts(css(".story .deed")) == [
       "Ann finished “Home page”",
       "Ann backed “Stale cache”",
@@ -116,6 +119,8 @@ test "the replay shows what each person knew and suspected at any minute" with t
     party = eventful_drill()
     agree_on(party, full_disk)
     tab = party.lee.open_tab("/drills/{party.id}")
+    expect tab.texts(css(".fact small"))
+      == ["It says 8:15.", "A write failed.", "No bytes are free.", "They sent it."]
     expect knowledge(tab) == [
       "Saw it at 3 | Saw it at 23 | –",
       "Saw it at 8 | Board at 8 | Board at 8",
@@ -146,6 +151,8 @@ test "the chart draws each check and note where it fell on its owner's clock" wi
     note = tab.bounding_box(css("[aria-label=Ann] .note-mark"))
     expect minute_at(track, note.x + note.width / 2.0) == 8
     expect minute_at(track, tab.bounding_box(css("[aria-label=Cy] .target")).x) == 20
+    tab.type("Replay", "7")
+    expect minute_at(track, tab.bounding_box(css("[aria-label=Cy] .veil")).x) == 7
   })
 }
 

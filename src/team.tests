@@ -9,6 +9,7 @@ import ./home
 import ./main { play }
 import ./people { invited }
 import ./room
+import ./debrief
 
 with scenarios
 
@@ -141,6 +142,7 @@ test "someone who is taken off is shut out until they're put back, and their tim
     expect post_note(cy, id, "Hello?") fails e and e.kind is :not_found
     expect cy.send(Server.team.join(code_of(lee, id))) fails e and e.kind is :forbidden
     expect cy.send(Server.home.current()).is_empty()
+    expect lee.send(Server.home.current())[0].team_size == 2
 
     leading.click("Put Cy back")
     expect cy.send(Server.room.get(id)).my_clock == 20
@@ -157,6 +159,9 @@ test "those who are off the team don't count for or against a cause, or see how 
     expect ann.send(Server.causes.name(id, attack)) fails e and e.kind is :invalid
     ann.send(Server.causes.name(id, full_disk))
     expect bo.send(Server.room.get(id)) fails e and e.kind is :not_found
+    expect bo.send(Server.debrief.get(id)) fails e and e.kind is :not_found
+    expect bo.send(Server.home.past()).is_empty()
+    expect ann.send(Server.home.past())[0].team_size == 1
     expect take_off(lee, id, "Ann") fails e and e.message == "This drill has ended."
   })
 }
