@@ -27,13 +27,13 @@ These hold for every change to the saved data, including any mutation that's add
 
 These are proved of single functions.
 - Running a check adds its cost to that person's clock the first time, and nothing after that. The team's time is the highest of the clocks that it's given (src/seat.stet).
-- Only one function can read a drill's saved finding. It does so just for the leader, for those who ran the check, and for the team once the drill has ended. The true cause is guarded in the same way (src/access.stet).
+- Only three functions can look inside a private row (src/access.stet). One gives a scenario just to its author. One gives a finding just to the leader, those who ran the check, and the team once the drill has ended. The third gives the true cause just to the leader, and to the team once it has ended.
 - Until a drill ends, the query behind its screen answers the same whatever a finding says, for anyone but the leader and those who ran that check. The same goes for the true cause and the key findings, for anyone but the leader (src/secrecy.stet).
 
 ## What's only tested
 - That what's allowed succeeds, and that a refusal says why.
 - That the other routes give no secret away, and that an outsider can't see a drill. src/secrecy.tests plays a drill with two different secrets, and compares the replies.
-- That opening a drill pairs each finding with its check, and that a screen is given the right clocks and findings.
+- That opening a drill pairs each finding with its check, that the right seats are gathered as a drill's team, and that a screen is given the right clocks and findings.
 - The debrief. Its timeline is compared with a plain model, and its figures, table and chart are read back from the page.
 - Everything on the page, accounts and roles, and what happens with lost replies, people acting at once, crashes and restarts.
 

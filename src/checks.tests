@@ -98,6 +98,18 @@ test "when everyone runs every check twice at once, each pays for each once" {
   })
 }
 
+test "a check that's pressed on two devices at once is charged once" {
+  play(() => {
+    Party { id, ann, .. } = running_drill()
+    simulate(only: [], () => {
+      replies = tasks.map_index(2, _ => ann.post_call(Server.checks.run(id, feed_log)))
+      expect replies.all(reply => reply.status() == 200)
+    })
+
+    expect clocks(ann, id) == [5, 0, 0]
+  })
+}
+
 test "a check is charged once, even if the server crashes or its disk fails" {
   play(() => {
     Party { id, ann, .. } = running_drill()
