@@ -40,6 +40,8 @@
   is edited or deleted.
 - A check that has been run stays run, and a note is never edited or removed.
 - A note is stamped with its author's clock, and can only report on a check that they've run.
+- A pick, which is someone's backing of a listed cause, is stamped with their clock. They can replace
+  it until their clock moves on. After that it stays on the record, and a change of mind is a new pick.
 - A cause is only named by a member of the team, while more than half of the team backs it.
 
 ## Other rules

@@ -104,6 +104,22 @@ pub fn picks_are_their_own(before: State, after: State, tx: Tx) -> Bool {
   })
 }
 
+// The debrief replays the picks, so one is settled as soon as its owner's clock has moved on. What
+// follows the settled ones is at most one pick, of a listed cause, at the minute that it's made.
+pub fn picks_stay_on_record(before: State, after: State) -> Bool {
+  after.seats.all_changes(before.seats, (key, old_seat, new_seat) => {
+    (some(was), some(now)) = (old_seat, new_seat) else return true
+    if now.picks == was.picks { return true }
+    played = before.drills.get(key.0) else return false
+    latest = now.picks.last() else return false
+    settled = was.picks.size - (if was.picks.last()?.minute == was.clock() { 1 } else { 0 })
+    now.picks == was.picks[..settled]
+      or (now.picks[..now.picks.size - 1] == was.picks[..settled]
+        and latest.minute == was.clock()
+        and 0 <= latest.cause < played.setup.causes.size)
+  })
+}
+
 // ## Notes and lessons
 
 pub fn notes_are_genuine(before: State, after: State, tx: Tx) -> Bool {

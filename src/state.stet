@@ -137,6 +137,12 @@ pub State is saved_state.Stored {
     )
     proved require kept_picks
 
+    kept_record = tx.keeps_rule(
+      "a pick is dated by its owner's clock, and never changes once that has moved on",
+      rules.picks_stay_on_record(before, after),
+    )
+    proved require kept_record
+
     kept_notes = tx.keeps_rule(
       "a note has its author's name and clock, reports only what they've run, and never changes",
       rules.notes_are_genuine(before, after, tx),

@@ -3,7 +3,7 @@
 
 import ../share/scenario { outage }
 import ./drill { Ending, Stage }
-import ./seat { Run }
+import ./seat { Pick, Run }
 
 // Returns whether the rules let `user_id` make this edit. Lee and Max are leaders.
 fn is_allowed(before: State, user_id: Str, make_edit: fn(edit State)) -> Bool {
@@ -127,6 +127,46 @@ test "responders choose for themselves which cause to back, while the drill runs
   (user_id, stage) = (each("ann", "bo", "lee"), each(:waiting, :running, ended("lee", none)))
   expect is_allowed(drill_at(stage), user_id, db => change_seat(edit db, "ann", it => it.back(1)))
     == (user_id == "ann" and stage is :running)
+}
+
+// Ann backed cause 0 at minute 0 and cause 1 at minute 3. Her clock is now at 3, or at 8 if she
+// `has_moved_on`.
+fn may_set_picks(has_moved_on: Bool, picks: [(Int, Int)]) -> Bool {
+  var before = drill_at(:running)
+  change_seat(edit before, "ann", seat => {
+    seat.back(0)
+    seat.run(0, 3)
+    seat.back(1)
+    if has_moved_on { seat.run(1, 5) }
+  })
+
+  is_allowed(before, "ann", db => change_seat(edit db, "ann", seat => {
+    seat.picks = picks.map(((cause, minute)) => Pick { cause, minute })
+  }))
+}
+
+test "a pick is of a listed cause, and is dated by its owner's clock" {
+  expect may_set_picks(true, [(0, 0), (1, 3), (2, 8)])
+  expect not may_set_picks(true, [(0, 0), (1, 3), (2, each(0, 3, 7, 9))])
+  expect not may_set_picks(true, [(0, 0), (1, 3), (each(-1, 3), 8)])
+  expect not may_set_picks(true, [(0, 0), (1, 3), (0, 8), (2, 8)])
+}
+
+test "a pick can be replaced until its owner's clock moves on, and never after that" {
+  expect may_set_picks(false, [(0, 0), (2, 3)]) and may_set_picks(false, [(0, 0)])
+  expect not may_set_picks(false, [(0, 0), (1, 3), (2, 3)])
+  expect not may_set_picks(true, [(0, 0), (2, each(3, 8))])
+  expect not may_set_picks(true, [(0, 0)])
+  expect not may_set_picks(each(false, true), [(2, 0), (1, 3)])
+  expect not may_set_picks(each(false, true), [(0, 1), (1, 3)])
+  expect not may_set_picks(each(false, true), [(1, 3)])
+  expect not may_set_picks(true, [(2, 0), (1, 3), (2, 8)])
+}
+
+test "someone who has backed a cause can't go back to having none" {
+  var before = drill_at(:running)
+  change_seat(edit before, "ann", it => it.back(1))
+  expect not is_allowed(before, "ann", db => change_seat(edit db, "ann", it => it.picks.clear()))
 }
 
 test "a drill is ended by its leader, or by a responder with a cause that most of the team backs" {
