@@ -34,12 +34,28 @@ pub fn own_scenario(db: State, user_id: Str, id: Str) -> Scenario {
 
 // ## Drills
 
+// Claims about who gets in go by these, and not by the code's own tests.
+pub spec fn leads(db: State, user_id: Str, id: Str) -> Bool {
+  db.drills.row(id)?.leader_id == user_id
+}
+
+// This is false for an outsider, whatever their role, and for someone who was taken off.
+pub spec fn belongs(db: State, user_id: Str, id: Str) -> Bool {
+  leads(db, user_id, id)
+    or (db.drills.row(id) is not none and db.seats.row((id, user_id))?.is_off == false)
+}
+
+pub spec fn has_ended(db: State, id: Str) -> Bool { db.drills.row(id)?.stage is some(:ended(_)) }
+
 pub fn is_in(db: State, user_id: Str, id: Str, found: Drill) -> Bool {
   found.leader_id == user_id or db.is_on_team(id, user_id)
 }
 
 // Returns a drill that the user is in. To anyone else it doesn't exist.
 pub fn drill(db: State, user_id: Str, id: Str) -> Drill {
+  claim succeeds == belongs(db, user_id, id)
+  claim if succeeds { identical(db.drills.row(id), some(result)) }
+
   if db.drills.get(id) is some(found) and is_in(db, user_id, id, found) { return found }
   fail calls.not_found("You aren't in that drill, or it has been canceled.")
 }
@@ -74,9 +90,36 @@ pub fn own_seat(db: State, user_id: Str, id: Str) -> Seat {
 
 // Returns each drill that the user is in, with its id, newest first.
 pub fn own_drills(db: State, user_id: Str) -> List<(Text, Drill)> {
+  claim every (id, found) in result {
+    belongs(db, user_id, id) and identical(db.drills.row(id), some(found))
+  }
+
+  claim every id: Text {
+    if belongs(db, user_id, id) {
+      any own in result { own.0 == id }
+    }
+  }
+
   led = db.drills.all_with_key(it => it.leader, user_id).keys()
   joined = db.seats.all_with_key(it => it.user, user_id).keys().map(key => copy key.0)
-  (led + joined).sorted().reversed().filter_map(id => {
+  prove every id: Text {
+    if leads(db, user_id, id) { led.has(id) }
+  }
+
+  prove every id: Text {
+    if db.seats.row((id, user_id)) is not none { joined.has(id) }
+  }
+
+  prove every id: Text {
+    if belongs(db, user_id, id) { (led + joined).has(id) }
+  }
+
+  ids = (led + joined).sorted().reversed()
+  prove every id: Text {
+    if belongs(db, user_id, id) { ids.has(id) }
+  }
+
+  ids.filter_map(id => {
     found = try db.drills.get(id)
     if is_in(db, user_id, id, found) { some((copy id, found)) } else { none }
   })
@@ -93,11 +136,9 @@ fn sees_everything(db: State, user_id: Str, id: Str) -> Bool {
   found.leader_id == user_id or (found.stage is :ended(_) and is_in(db, user_id, id, found))
 }
 
-// The claims below go by this, and not by the code's own test.
-spec fn is_told_everything(db: State, user_id: Str, id: Str) -> Bool {
-  db.drills.row(id)?.leader_id == user_id
-    or (db.drills.row(id)?.stage is some(:ended(_))
-      and db.seats.row((id, user_id))?.is_off == false)
+// Claims go by this, and not by the code's own test.
+pub spec fn is_told_everything(db: State, user_id: Str, id: Str) -> Bool {
+  leads(db, user_id, id) or (has_ended(db, id) and belongs(db, user_id, id))
 }
 
 // Returns none if the user may not read it.

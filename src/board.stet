@@ -24,6 +24,8 @@ pub data PostedNote {
 
 // In the order that they were posted.
 export query notes(user: User, db: State, id: Text) -> List<PostedNote> {
+  claim succeeds == access.belongs(db, user.id, id)
+
   found = access.drill(db, user.id, id)
   db.notes.all().under(id).to_list().map(((key, note)) => PostedNote {
     id: key.1,

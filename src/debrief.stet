@@ -21,6 +21,8 @@ pub data Debrief {
 }
 
 export query get(user: User, db: State, id: Text) -> Debrief {
+  claim succeeds == (access.belongs(db, user.id, id) and access.has_ended(db, id))
+
   (played, ending) = access.ended_drill(db, user.id, id)
   record = record_of(db, user.id, id, played)
   Debrief {

@@ -11,6 +11,16 @@ pub data Current { key id: Text, title: Text, phase: Phase, leader: Text, team_s
 
 // Newest first.
 export query current(user: User, db: State) -> List<Current> {
+  claim succeeds and every listed in result {
+    access.belongs(db, user.id, listed.id) and not access.has_ended(db, listed.id)
+  }
+
+  claim every id: Text {
+    if succeeds and access.belongs(db, user.id, id) and not access.has_ended(db, id) {
+      any listed in result { listed.id == id }
+    }
+  }
+
   unfinished = access.own_drills(db, user.id).filter(((_, found)) => found.stage is not :ended(_))
   unfinished.map(((id, found)) => Current {
     id,
@@ -35,6 +45,16 @@ pub data Past {
 pub Past is fields.Fields
 
 export query past(user: User, db: State) -> List<Past> {
+  claim succeeds and every listed in result {
+    access.belongs(db, user.id, listed.id) and access.has_ended(db, listed.id)
+  }
+
+  claim every id: Text {
+    if succeeds and access.belongs(db, user.id, id) and access.has_ended(db, id) {
+      any listed in result { listed.id == id }
+    }
+  }
+
   access.own_drills(db, user.id).filter_map(((id, found)) => {
     :ended(ending) = found.stage else return none
     answer = access.answer(db, user.id, id) else panic("an ended drill has no secrets")

@@ -12,6 +12,8 @@ const max_lessons = 100
 pub data ListedLesson { key id: Text, author: Text, text: Text, may_remove: Bool }
 
 export query list(user: User, db: State, id: Text) -> List<ListedLesson> {
+  claim succeeds == (access.belongs(db, user.id, id) and access.has_ended(db, id))
+
   (ended, _) = access.ended_drill(db, user.id, id)
   db.lessons.all().under(id).to_list().map(((key, lesson)) => ListedLesson {
     id: key.1,

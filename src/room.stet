@@ -51,6 +51,8 @@ pub data Room {
 }
 
 export query get(user: User, db: State, id: Text) -> Room {
+  claim succeeds == access.belongs(db, user.id, id)
+
   found = access.drill(db, user.id, id)
   is_leader = found.leader_id == user.id
   seats = db.team(id)
