@@ -144,10 +144,10 @@ pub spec fn is_told_everything(db: State, user_id: Str, id: Str) -> Bool {
 // Returns none if the user may not read it.
 pub fn finding(db: State, user_id: Str, id: Str, check: Int) -> Text? {
   spec may_read = is_told_everything(db, user_id, id)
-    or (db.seats.row((id, user_id)) is some(runner) and runner.has_run(check))
+    or (db.seats.row((id, user_id)) is some(runner) and not runner.is_off and runner.has_run(check))
   claim (result is not none) == (may_read and db.findings.row((id, check))?.owner == id)
 
-  has_run = db.seats.get((id, user_id)) is some(seat) and seat.has_run(check)
+  has_run = db.seats.get((id, user_id)) is some(seat) and not seat.is_off and seat.has_run(check)
   if not (has_run or sees_everything(db, user_id, id)) { return none }
   stored = try db.findings.get((id, check))
   Text(try stored.read(private_rows.read_as(id)))

@@ -42,13 +42,14 @@ fn record_of(db: State, user_id: Str, id: Str, ended: Drill) -> Record {
   team = db.team(id)
   var people = team.map(seat => seat.user_id)
   people.push(ended.leader_id)
+  named = people.map(person => (copy person, account.name_of(db, person)))
   Record {
     setup: ended.setup,
     findings: access.findings(db, user_id, id, ended.setup).map(it => it else hidden()),
     answer: access.answer(db, user_id, id) else hidden(),
     team,
     notes: db.board(id),
-    names: Map.of(people, person => (copy person, account.name_of(db, person))),
+    names: Map.of(named, it => it),
   }
 }
 

@@ -3,7 +3,7 @@ import fields
 import server/backend { User }
 import ./access
 import ./account
-import ./drill { Phase, Verdict }
+import ./drill { Drill, Phase, Verdict }
 import ./seat { head_count, team_time }
 import ./state { State }
 
@@ -55,19 +55,22 @@ export query past(user: User, db: State) -> List<Past> {
     }
   }
 
-  access.own_drills(db, user.id).filter_map(((id, found)) => {
-    :ended(ending) = found.stage else return none
-    answer = access.answer(db, user.id, id) else panic("an ended drill has no secrets")
-    team = db.team(id)
-    some(Past {
-      id,
-      title: found.setup.title,
-      ended_at: ending.at,
-      leader: account.name_of(db, found.leader_id),
-      team_size: head_count(team),
-      verdict: ending.verdict(answer),
-      team_time: team_time(team),
-      target: found.setup.target,
-    })
-  })
+  finished = access.own_drills(db, user.id).filter(((_, found)) => found.stage is :ended(_))
+  finished.map(((id, found)) => Past(db, user.id, id, found))
+}
+
+fn Past.new(db: State, user_id: Str, id: Str, found: Drill) -> Past {
+  :ended(ending) = found.stage else panic("only a drill that has ended is past")
+  answer = access.answer(db, user_id, id) else panic("an ended drill has no secrets")
+  team = db.team(id)
+  Past {
+    id,
+    title: found.setup.title,
+    ended_at: ending.at,
+    leader: account.name_of(db, found.leader_id),
+    team_size: head_count(team),
+    verdict: ending.verdict(answer),
+    team_time: team_time(team),
+    target: found.setup.target,
+  }
 }

@@ -28,10 +28,14 @@ fn Listed.new(id: Str, saved: Scenario) -> Listed {
 }
 
 export query list(leader: Staff, db: State) -> List<Listed> {
+  claim before access.read_scenario(reader_id, _) { reader_id == leader.id }
+
   access.own_scenarios(db, leader.id).map(((id, saved)) => Listed(id, saved))
 }
 
 export query one(leader: Staff, db: State, id: Text) -> Scenario {
+  claim before access.read_scenario(reader_id, _) { reader_id == leader.id }
+
   access.own_scenario(db, leader.id, id)
 }
 

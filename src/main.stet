@@ -13,13 +13,32 @@ import server/http
 import server/private_rows
 import server/saved_state
 import ./access
+import ./debrief
+import ./drills
+import ./home
+import ./library
 import ./people
+import ./room
 import ./routes
 import ./secrecy  // so that its proofs are part of a release
 import ./state { database }
 
 // Only these can look inside a private row, and each has a claim about whom it does that for.
 claim never uses private_rows.read_as except [access.read_scenario, access.finding, access.answer]
+
+// Only these routes reach a secret, so no other can show or copy one. Before you add to a list, add
+// the route to the proofs in secrecy.stet.
+claim never uses access.finding except [room.get, debrief.get]
+claim never uses access.answer except [room.get, debrief.get, home.past]
+
+claim never uses access.read_scenario except [
+  library.list,
+  library.one,
+  library.update,
+  library.delete,
+  library.add_samples,
+  drills.Opening.save,
+]
 
 fn main() {
   system.private_file_modes()  // so that this machine's other users can't read what it saves

@@ -1,23 +1,57 @@
-// Proofs that a drill's screen gives no secret away. Each asks for the room, swaps a secret for any
-// other, and asks again. Nothing calls them.
+// Proofs that no query about drills gives a secret away. Each asks, swaps a secret for any other,
+// and asks again. Nothing calls them. They say who may know in their own words, since a mistake in
+// access.stet would otherwise change the rule along with the code.
+import calls { CallError }
+import error
 import server/backend { User }
 import server/private_rows { Private }
-import ../share/scenario { Paragraph }
+import ../share/scenario { Paragraph, Scenario }
+import ./access
+import ./board
+import ./debrief
 import ./drill { Answer }
+import ./home
+import ./lessons
 import ./room
 import ./state { State }
 
-type Outcome<T, E> = replied(T) | refused(E)
+// Every query that reads a drill. Add a case for each new one.
+pub type Query = room(Text) | board(Text) | debrief(Text) | lessons(Text) | current | past
 
-fn outcome<T, E>(call: fn() -> T fails E) -> Outcome<T, E> {
-  :replied(call() catch failure { return :refused(failure) })
+type Reply =
+  | room(room.Room)
+  | board(List<board.PostedNote>)
+  | debrief(debrief.Debrief)
+  | lessons(List<lessons.ListedLesson>)
+  | current(List<home.Current>)
+  | past(List<home.Past>)
+  | refused(CallError)
+  | failed(error.Error)
+
+fn reply_to(db: State, user: User, asked: Query) -> Reply {
+  {
+    match asked {
+      :room(id) => Reply.room(room.get(user, db, id))
+      :board(id) => :board(board.notes(user, db, id))
+      :debrief(id) => :debrief(debrief.get(user, db, id))
+      :lessons(id) => :lessons(lessons.list(user, db, id))
+      :current => :current(home.current(user, db))
+      :past => :past(home.past(user, db))
+    }
+  } catch failure {
+    match failure {
+      CallError(refusal) => :refused(refusal)
+      error.Error(fault) => :failed(fault)
+    }
+  }
 }
 
-// Until a drill ends, a finding makes no difference to anyone but its leader and those who ran it.
+// A finding makes no difference to anyone but the drill's leader, those on its team who ran that
+// check, and the rest of its team once it has ended.
 pub fn finding_is_hidden(
   edit db: State,
   user: User,
-  asked_id: Text,
+  asked: Query,
   id: Text,
   check: Int,
   other: Private<Paragraph>,
@@ -25,28 +59,76 @@ pub fn finding_is_hidden(
   claim result
 
   played = db.drills.get(id) else return proof_only(true)
-  if played.stage is :ended(_) or played.leader_id == user.id { return proof_only(true) }
-  if db.seats.get((id, user.id)) is some(seat) and seat.has_run(check) { return proof_only(true) }
-  before = outcome(() => room.get(user, db, asked_id))
+  if played.leader_id == user.id { return proof_only(true) }
+  if db.seats.get((id, user.id)) is some(seat) and not seat.is_off {
+    if seat.has_run(check) or played.stage is :ended(_) { return proof_only(true) }
+  }
+
+  before = reply_to(db, user, asked)
+  spec earlier = db
   db.findings.put((id, check), other)
-  after = outcome(() => room.get(user, db, asked_id))
+  prove every asked_id: Text {
+    every number: Int {
+      access.finding(db, user.id, asked_id, number)
+        == access.finding(earlier, user.id, asked_id, number)
+    }
+  }
+
+  after = reply_to(db, user, asked)
+  prove identical(before, after) by { cases asked }
   proof_only(identical(before, after))
 }
 
-// Nor does the true cause, or which findings are key, to anyone but its leader.
+// Nor does the true cause, or which findings are key, to anyone but its leader, and its team once
+// it has ended.
 pub fn answer_is_hidden(
   edit db: State,
   user: User,
-  asked_id: Text,
+  asked: Query,
   id: Text,
   other: Private<Answer>,
 ) -> ProofOnly<Bool> fails nothing {
   claim result
 
   played = db.drills.get(id) else return proof_only(true)
-  if played.stage is :ended(_) or played.leader_id == user.id { return proof_only(true) }
-  before = outcome(() => room.get(user, db, asked_id))
+  if played.leader_id == user.id { return proof_only(true) }
+  if db.seats.get((id, user.id))?.is_off == false and played.stage is :ended(_) {
+    return proof_only(true)
+  }
+
+  before = reply_to(db, user, asked)
   db.answers.put(id, other)
-  after = outcome(() => room.get(user, db, asked_id))
+  after = reply_to(db, user, asked)
+  prove identical(before, after) by { cases asked }
   proof_only(identical(before, after))
+}
+
+// Nor does any scenario, which has the same secrets as the drills that were opened from it.
+pub fn scenario_is_hidden(
+  edit db: State,
+  user: User,
+  asked: Query,
+  key: (Text, Text),
+  other: Private<Scenario>,
+) -> ProofOnly<Bool> fails nothing {
+  claim result
+
+  before = reply_to(db, user, asked)
+  db.scenarios.put(key, other)
+  after = reply_to(db, user, asked)
+  proof_only(identical(before, after))
+}
+
+// An outsider, or someone who was taken off, gets the same refusal as they would if there were no
+// such drill. So it tells them nothing about the drill, even that it exists.
+pub fn drill_is_hidden(edit db: State, user: User, asked: Query) -> ProofOnly<Bool> fails nothing {
+  claim result
+
+  :room(id) | :board(id) | :debrief(id) | :lessons(id) = asked else return proof_only(true)
+  if db.drills.get(id)?.leader_id == user.id { return proof_only(true) }
+  if db.seats.get((id, user.id))?.is_off == false { return proof_only(true) }
+  before = reply_to(db, user, asked)
+  db.drills.remove(id)
+  after = reply_to(db, user, asked)
+  proof_only(before is :refused(_) and identical(before, after))
 }
