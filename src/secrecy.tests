@@ -12,27 +12,61 @@ import ./drills
 import ./library
 import ./main { play }
 import ./people { invited }
-import ./team { code_of }
+import ./team { code_of, take_off }
 import ./lessons
 
 with scenarios
 
-// Lee runs a drill of the usual scenario in one world, and of `other` in the second. Ann checks the
-// disk and reports on it, and Bo reads the feed log. Bo mustn't be able to tell which world he's
-// in, and nor must an admin or a visitor.
-fn play_in_secret(edit worlds: Worlds, other: Scenario) {
-  (lee, ann, bo, admin) =
-    (invited("Lee", :leader).0, joined("Ann"), joined("Bo"), signed_in("admin"))
+// Opens and starts a drill of the leader's newest scenario.
+fn start_drill(leader: TestClient, team: [TestClient]) -> Text {
+  id = leader.send(Server.drills.open(leader.send(Server.library.list())[0].id))
+  for responder in team { _ = responder.send(Server.team.join(code_of(leader, id))) }
+  leader.send(Server.drills.start(id))
+  id
+}
+
+// Max leads three drills of the usual scenario, with a team of one. One is stopped, one is solved
+// and one is still running. What either of them may see there mustn't open up Lee's drill.
+fn play_elsewhere(max: TestClient, responder: TestClient) {
+  _ = max.send(Server.library.add(outage()))
+  max.send(Server.drills.stop(start_drill(max, [responder])))
+  (ended, running) = (start_drill(max, [responder]), start_drill(max, [responder]))
+  for id in [ended, running] {
+    run_checks(responder, id, [disk_space])
+    back_cause(responder, id, full_disk)
+  }
+
+  responder.send(Server.causes.name(ended, full_disk))
+  for text in ["Start sooner.", "Say more."] { responder.send(Server.lessons.add(ended, text)) }
+  responder.send(Server.lessons.remove(ended, responder.send(Server.lessons.list(ended))[0].id))
+}
+
+// Among this many words, two_worlds only finds how to change a password if it has seen that done.
+fn with_changed_password(person: TestClient) -> TestClient {
+  person.with_login(person.post_call(Server.account.change_password("a-password", "a-password")))
+}
+
+// Lee writes the usual scenario in one world, and `other` in the second.
+fn write_in_secret(edit worlds: Worlds, lee: TestClient, outsiders: [TestClient], other: Scenario) {
   _ = worlds.secretly_either(
     owner: lee,
-    outsiders: [copy bo, admin, anonymous()],
+    outsiders: outsiders,
     () => lee.post_call(Server.library.add(outage())),
     () => lee.post_call(Server.library.add(other)),
   )
+}
 
-  id = lee.send(Server.drills.open(lee.send(Server.library.list())[0].id))
-  for responder in [ann, bo] { _ = responder.send(Server.team.join(code_of(lee, id))) }
-  lee.send(Server.drills.start(id))
+// In Lee's drill, Ann checks the disk and reports on it, and Bo reads the feed log. Neither Bo nor
+// Max, who are on the team, may be able to tell which world they're in. Nor may an admin or a
+// visitor.
+fn play_in_secret(edit worlds: Worlds, other: Scenario) {
+  (lee, max) = (invited("Lee", :leader).0, invited("Max", :leader).0)
+  (ann, bo) = (joined("Ann"), with_changed_password(joined("Bo")))
+  play_elsewhere(max, bo)
+  write_in_secret(edit worlds, lee, [copy bo, copy max, signed_in("admin"), anonymous()], other)
+
+  // With four on the team, Bo and Max can't end the drill between them.
+  id = start_drill(lee, [ann, bo, max, joined("Di")])
   run_checks(ann, id, [disk_space])
   post_note(ann, id, "I've looked.", about: disk_space)
   run_checks(bo, id, [feed_log])
@@ -58,4 +92,38 @@ test "no responder can tell the true cause, or which findings are key" {
   var other = Scenario { ..outage(), true_cause_id: 9, explanation: "It was an attack." }
   for edit check in other.checks { check.is_key = not check.is_key }
   two_worlds.run(play, worlds => play_in_secret(edit worlds, other))
+}
+
+// Cy checks the disk in Lee's drill, and is taken off. Max was never in it.
+test "an outsider, or someone who was taken off, learns nothing before the end or after it" {
+  set_time_limit(5m)
+  has_ended = each(false, true)
+  var other = Scenario { ..outage(), title: "Flood", true_cause_id: 9, explanation: "An attack." }
+  for edit check in other.checks {
+    (check.finding, check.is_key) = ("All is well.", not check.is_key)
+    check.minutes += 1
+  }
+
+  // While the drill runs, its code lets Max in, as it's meant to. Cy tries it in the scene.
+  except: List<Str> = if has_ended { [] } else { ["POST /_calls/team/join"] }
+  two_worlds.run(play, except: except, worlds => {
+    (lee, max) = (invited("Lee", :leader).0, invited("Max", :leader).0)
+    (ann, cy) = (joined("Ann"), with_changed_password(joined("Cy")))
+    play_elsewhere(max, cy)
+    write_in_secret(edit worlds, lee, [copy cy, copy max], other)
+    id = start_drill(lee, [ann, cy])
+    run_checks(cy, id, [disk_space])
+    take_off(lee, id, "Cy")
+    expect cy.send(Server.team.join(code_of(lee, id))) fails e and e.kind is :forbidden
+
+    // Ann repeats her finding, so the board and the lessons differ between the worlds too.
+    run_checks(ann, id, [feed_log])
+    finding = ann.send(Server.room.get(id)).checks[feed_log].finding else panic("she ran it")
+    post_note(ann, id, finding, about: feed_log)
+    back_cause(ann, id, full_disk)
+    if has_ended {
+      ann.send(Server.causes.name(id, full_disk))
+      ann.send(Server.lessons.add(id, finding))
+    }
+  })
 }
