@@ -3,7 +3,7 @@
 import calls
 import server/private_rows
 import server/private_rows { Private }
-import ../share/scenario { Scenario }
+import ../share/scenario { Paragraph, Scenario }
 import ./drill { Answer, Drill, Ending, Lesson, Setup }
 import ./seat { Seat }
 import ./state { State }
@@ -23,7 +23,14 @@ pub fn own_scenarios(db: State, user_id: Str) -> List<(Text, Scenario)> {
   rows.filter_map(((key, stored)) => some((copy key.1, try read_scenario(user_id, stored))))
 }
 
+// Only a claim can call this.
+pub spec fn saved_scenario(db: State, author_id: Str, id: Str) -> Scenario? {
+  db.scenarios.row((author_id, id))?.read(private_rows.read_as(author_id))
+}
+
 pub fn own_scenario(db: State, user_id: Str, id: Str) -> Scenario {
+  claim if succeeds { identical(saved_scenario(db, user_id, id), some(result)) }
+
   if db.scenarios.get((user_id, id)) is some(stored)
       and read_scenario(user_id, stored) is some(own) {
     return own
@@ -46,6 +53,10 @@ pub spec fn belongs(db: State, user_id: Str, id: Str) -> Bool {
 }
 
 pub spec fn has_ended(db: State, id: Str) -> Bool { db.drills.row(id)?.stage is some(:ended(_)) }
+
+pub spec fn is_playing(db: State, user_id: Str, id: Str) -> Bool {
+  db.drills.row(id)?.stage is some(:running) and db.seats.row((id, user_id))?.is_off == false
+}
 
 pub fn is_in(db: State, user_id: Str, id: Str, found: Drill) -> Bool {
   found.leader_id == user_id or db.is_on_team(id, user_id)
@@ -141,11 +152,27 @@ pub spec fn is_told_everything(db: State, user_id: Str, id: Str) -> Bool {
   leads(db, user_id, id) or (has_ended(db, id) and belongs(db, user_id, id))
 }
 
+pub spec fn may_read(db: State, user_id: Str, id: Str, check: Int) -> Bool {
+  is_told_everything(db, user_id, id)
+    or (db.seats.row((id, user_id)) is some(runner) and not runner.is_off and runner.has_run(check))
+}
+
+// What was saved for this check of this drill. Only a claim can call this, or the next.
+pub spec fn saved_finding(db: State, id: Str, check: Int) -> Paragraph? {
+  db.findings.row((id, check))?.read(private_rows.read_as(id))
+}
+
+pub spec fn saved_answer(db: State, id: Str) -> Answer? {
+  db.answers.row(id)?.read(private_rows.read_as(id))
+}
+
 // Returns none if the user may not read it.
 pub fn finding(db: State, user_id: Str, id: Str, check: Int) -> Text? {
-  spec may_read = is_told_everything(db, user_id, id)
-    or (db.seats.row((id, user_id)) is some(runner) and not runner.is_off and runner.has_run(check))
-  claim (result is not none) == (may_read and db.findings.row((id, check))?.owner == id)
+  claim (result is not none)
+    == (may_read(db, user_id, id, check) and db.findings.row((id, check))?.owner == id)
+  claim if result is some(text) {
+    saved_finding(db, id, check) is some(saved) and saved == text
+  }
 
   has_run = db.seats.get((id, user_id)) is some(seat) and not seat.is_off and seat.has_run(check)
   if not (has_run or sees_everything(db, user_id, id)) { return none }
@@ -163,6 +190,7 @@ pub fn findings(db: State, user_id: Str, id: Str, setup: Setup) -> List<Text?> {
 pub fn answer(db: State, user_id: Str, id: Str) -> Answer? {
   claim (result is not none)
     == (is_told_everything(db, user_id, id) and db.answers.row(id)?.owner == id)
+  claim if result is not none { result == saved_answer(db, id) }
 
   if not sees_everything(db, user_id, id) { return none }
   stored = try db.answers.get(id)

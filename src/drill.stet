@@ -1,7 +1,7 @@
 // A drill is one team's attempt at a scenario. It has its own copy of that, split into what the
 // team may see and what's hidden. A check or a cause is known by its position in the drill's list.
 import unicode
-import ../share/scenario { Area, Minutes, Paragraph, Scenario, Story, Title }
+import ../share/scenario { Area, Check, Minutes, Paragraph, Scenario, Story, Title }
 
 pub data MenuItem { name: Title, area: Area, minutes: Minutes }
 
@@ -54,6 +54,25 @@ pub data Lesson { author_id: Text, text: Paragraph }
 // Splits a finished scenario into its setup, each check's finding, and the answer. People tend to
 // write the true cause and the key checks first, so both lists are sorted by what the team can see.
 pub fn split(scenario: Scenario) -> (Setup, List<Paragraph>, Answer) {
+  // Each place on the menu has the name, price and finding of one written check, and says whether
+  // that one is key. No check is left out.
+  claim result.0.menu.size == scenario.checks.size and result.1.size == scenario.checks.size
+  claim every number in 0..scenario.checks.size {
+    any written in scenario.checks { is_placed(written, number, result.0, result.1, result.2) }
+  }
+
+  claim every written in scenario.checks {
+    any number in 0..scenario.checks.size {
+      is_placed(written, number, result.0, result.1, result.2)
+    }
+  }
+
+  // The answer points at the cause that the author chose.
+  claim is_permutation(result.0.causes, scenario.causes.map(it => it.name))
+  claim any cause in scenario.causes {
+    scenario.true_cause_id == cause.id and result.0.causes.get(result.2.true_cause) == cause.name
+  }
+
   checks = scenario.checks.sorted_by(it => (Int(it.area), it.minutes, unicode.name_key(it.name)))
   causes = scenario.causes.map(it => it.name).sorted_by(name => unicode.name_key(name))
   true_cause = scenario.true_cause() else panic("a finished scenario has a true cause")
@@ -71,5 +90,21 @@ pub fn split(scenario: Scenario) -> (Setup, List<Paragraph>, Answer) {
     key_checks: List.filled_by(checks.size, i => i).filter(i => checks[i].is_key),
   }
 
-  (setup, checks.map(it => it.finding), answer)
+  findings = checks.map(it => it.finding)
+  prove every number, written in checks { is_placed(written, number, setup, findings, answer) }
+  prove every written in scenario.checks { checks.has(written) }
+  (setup, findings, answer)
+}
+
+spec fn is_placed(
+  written: Check,
+  number: Int,
+  setup: Setup,
+  findings: [Paragraph],
+  answer: Answer,
+) -> Bool {
+  setup.menu.get(number)
+      == MenuItem { name: written.name, area: written.area, minutes: written.minutes }
+    and findings.get(number) == written.finding
+    and answer.key_checks.has(number) == written.is_key
 }

@@ -18,6 +18,18 @@ data Opening { scenario_id: Text, code: Text }
 
 Opening is backend.Change {
   fn save(self, _: Staff, edit db: State, edit tx: Tx) -> Text {
+    // What's saved is the split of the leader's own scenario, with each finding under its check.
+    claim if succeeds {
+      access.saved_scenario(old db, tx.user_id, @scenario_id) is some(written)
+        and if drill.split(written) returns parts {
+          db.drills.row(result)?.setup == parts.0
+            and access.saved_answer(db, result) == parts.2
+            and every check, finding in parts.1 {
+              access.saved_finding(db, result, check) == finding
+            }
+        }
+    }
+
     scenario = access.own_scenario(db, tx.user_id, @scenario_id)
     if scenario.todo().first() is some(step) {
       fail calls.invalid("That scenario isn't finished. {step}")
@@ -32,6 +44,8 @@ Opening is backend.Change {
       invariant every key: (Text, Int) {
         key.0 == id or identical(db.findings.row(key), earlier.row(key))
       }
+
+      invariant every done in 0..check { access.saved_finding(db, id, done) == findings[done] }
 
       db.findings.insert((id, check), Private(id, finding))
     }

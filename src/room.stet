@@ -53,6 +53,22 @@ pub data Room {
 export query get(user: User, db: State, id: Text) -> Room {
   claim succeeds == access.belongs(db, user.id, id)
 
+  // Each check is shown with its own name, price and finding, under the number that runs it.
+  claim if succeeds {
+    db.drills.row(id) is some(played)
+      and result.checks.size == played.setup.menu.size
+      and every number, item in played.setup.menu {
+        result.checks[number].number == number
+          and result.checks[number].name == item.name
+          and result.checks[number].minutes == item.minutes
+          and if access.may_read(db, user.id, id, number) {
+            result.checks[number].finding == access.saved_finding(db, id, number)
+          } else {
+            result.checks[number].finding is none
+          }
+      }
+  }
+
   found = access.drill(db, user.id, id)
   is_leader = found.leader_id == user.id
   seats = db.team(id)

@@ -9,7 +9,7 @@ import ../share/scenario { Paragraph, Scenario }
 import ./access
 import ./board
 import ./debrief
-import ./drill { Answer }
+import ./drill { Answer, Setup }
 import ./home
 import ./lessons
 import ./room
@@ -71,6 +71,15 @@ pub fn finding_is_hidden(
     every number: Int {
       access.finding(db, user.id, asked_id, number)
         == access.finding(earlier, user.id, asked_id, number)
+    }
+  }
+
+  prove every asked_id: Text {
+    every setup: Setup {
+      identical(
+        access.findings(db, user.id, asked_id, setup),
+        access.findings(earlier, user.id, asked_id, setup),
+      )
     }
   }
 
