@@ -45,6 +45,22 @@ fn topic(found: Drill, check: Int) -> Topic {
 // `about` is the check whose finding the note reports, if any. A leader's note is news from the
 // outside world, so it's stamped with the team's time.
 export mutation post(edit db: State, edit tx: Tx, id: Text, about: Int?, text: Paragraph) {
+  // The note is saved as it was written, with its author's clock, or the team's time for a leader.
+  claim if succeeds {
+    any (key, note) in db.notes.entries() {
+      key.0 == id
+        and (old db).notes.row(key) is none
+        and note.author_id == tx.user_id
+        and note.text == text
+        and note.about == about
+        and if access.leads(db, tx.user_id, id) {
+          db.is_team_time(id, note.minute)
+        } else {
+          db.seats.row((id, tx.user_id))?.clock() == note.minute
+        }
+    }
+  }
+
   leads = access.running_drill(db, tx.user_id, id).leader_id == tx.user_id
   own_seat = if leads { none } else { some(access.own_seat(db, tx.user_id, id)) }
   if about is some(check) and own_seat?.has_run(check) != true {

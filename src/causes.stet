@@ -7,6 +7,10 @@ import ./seat { has_majority }
 import ./state { State }
 
 export mutation back(edit db: State, edit tx: Tx, id: Text, cause: Int) {
+  spec is_listed = (old db).drills.row(id)?.setup.causes.get(cause) is not none
+  claim succeeds == (access.is_playing(old db, tx.user_id, id) and is_listed)
+  claim if succeeds { db.seats.row((id, tx.user_id))?.picks.last()?.cause == cause }
+
   causes = access.running_drill(db, tx.user_id, id).setup.causes
   var seat = access.own_seat(db, tx.user_id, id)
   if causes.get(cause) is none { fail calls.invalid("That isn't one of the possible causes.") }
@@ -16,6 +20,12 @@ export mutation back(edit db: State, edit tx: Tx, id: Text, cause: Int) {
 
 // Ends the drill. The backers are counted again here, since one may just have changed their mind.
 export mutation name(edit db: State, edit tx: Tx, id: Text, cause: Int) {
+  claim succeeds
+    == (access.is_playing(old db, tx.user_id, id) and has_majority((old db).team(id), cause))
+  claim if succeeds {
+    db.drills.row(id)?.stage is some(:ended(ending)) and ending.named == cause
+  }
+
   played = access.running_drill(db, tx.user_id, id)
   _ = access.own_seat(db, tx.user_id, id)
   if not has_majority(db.team(id), cause) {

@@ -22,6 +22,7 @@ pub data Debrief {
 
 export query get(user: User, db: State, id: Text) -> Debrief {
   claim succeeds == (access.belongs(db, user.id, id) and access.has_ended(db, id))
+  claim if succeeds { db.is_team_time(id, result.team_time) }
 
   (played, ending) = access.ended_drill(db, user.id, id)
   record = record_of(db, user.id, id, played)

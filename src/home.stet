@@ -55,6 +55,8 @@ export query past(user: User, db: State) -> List<Past> {
     }
   }
 
+  claim succeeds and every listed in result { db.is_team_time(listed.id, listed.team_time) }
+
   finished = access.own_drills(db, user.id).filter(((_, found)) => found.stage is :ended(_))
   finished.map(((id, found)) => Past(db, user.id, id, found))
 }

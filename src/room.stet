@@ -69,6 +69,17 @@ export query get(user: User, db: State, id: Text) -> Room {
       }
   }
 
+  // The team's time, each person's clock and the viewer's own all come from this drill's seats.
+  claim if succeeds { db.is_team_time(id, result.team_time) }
+  claim if succeeds { result.my_clock == db.seats.row((id, user.id))?.clock() }
+  claim if succeeds {
+    result.team.size == db.seats.count_in(:under(id)) and every user_id: Text {
+      if db.seats.row((id, user_id)) is some(seat) {
+        any shown in result.team { shown.id == seat.user_id and shown.clock == seat.clock() }
+      }
+    }
+  }
+
   found = access.drill(db, user.id, id)
   is_leader = found.leader_id == user.id
   seats = db.team(id)
@@ -85,7 +96,7 @@ export query get(user: User, db: State, id: Text) -> Room {
     solution: access.answer(db, user.id, id).map(answer => Solution(found.setup, answer)),
     team,
     team_time: team_time(seats),
-    my_clock: team.first_where(it => it.is_me)?.clock,
+    my_clock: db.seats.get((id, user.id))?.clock(),
     checks: menu(
       found.setup,
       access.findings(db, user.id, id, found.setup),

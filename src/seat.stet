@@ -18,7 +18,11 @@ pub fn Seat.has_run(self, check: Int) -> Bool {
   @runs.any(run => run.check == check)
 }
 
-pub fn Seat.clock(self) -> Int { @runs.sum(run => Int(run.minutes)) }
+pub fn Seat.clock(self) -> Int {
+  claim result == @runs.sum(run => run.minutes)
+
+  @runs.sum(run => Int(run.minutes))
+}
 
 pub fn Seat.run(edit self, check: Int, minutes: Minutes) {
   claim every other: Int { @has_run(other) == (other == check or old @has_run(other)) }

@@ -51,7 +51,29 @@ pub type State {
 
 pub State is store.Tables
 
-pub fn State.team(self, drill_id: Str) -> List<Seat> { @seats.all().under(drill_id).values() }
+// All of this drill's seats, including those of people who were taken off, and no others.
+pub fn State.team(self, drill_id: Str) -> List<Seat> {
+  claim result.size == @seats.count_in(:under(drill_id))
+  claim every seat in result {
+    any (key, saved) in @seats.entries() { key.0 == drill_id and saved == seat }
+  }
+
+  claim every user_id: Text {
+    if @seats.row((drill_id, user_id)) is some(seat) { result.has(seat) }
+  }
+
+  @seats.all().under(drill_id).values()
+}
+
+// Whether this is the highest clock among the drill's saved seats, or 0 if it has none.
+pub spec fn State.is_team_time(self, drill_id: Str, minutes: Int) -> Bool {
+  none_is_higher = every user_id: Text {
+    if @seats.row((drill_id, user_id)) is some(seat) { seat.clock() <= minutes }
+  }
+
+  is_reached = any (key, seat) in @seats.entries() { key.0 == drill_id and seat.clock() == minutes }
+  none_is_higher and (is_reached or (minutes == 0 and @seats.count_in(:under(drill_id)) == 0))
+}
 
 pub fn State.is_on_team(self, drill_id: Str, user_id: Str) -> Bool {
   claim result == (@seats.row((drill_id, user_id))?.is_off == false)
@@ -59,7 +81,19 @@ pub fn State.is_on_team(self, drill_id: Str, user_id: Str) -> Bool {
   @seats.get((drill_id, user_id)) is some(seat) and not seat.is_off
 }
 
-pub fn State.board(self, drill_id: Str) -> List<Note> { @notes.all().under(drill_id).values() }
+// All of this drill's notes, and no others.
+pub fn State.board(self, drill_id: Str) -> List<Note> {
+  claim result.size == @notes.count_in(:under(drill_id))
+  claim every note in result {
+    any (key, saved) in @notes.entries() { key.0 == drill_id and saved == note }
+  }
+
+  claim every id: Text {
+    if @notes.row((drill_id, id)) is some(note) { result.has(note) }
+  }
+
+  @notes.all().under(drill_id).values()
+}
 
 pub const database = saved_state.Database<State>.new()
 
