@@ -52,6 +52,12 @@ pub fn Lane.knowledge(self, fact: Fact, minute: Int) -> Knowledge {
 
   claim if result is :on_board(at) { at <= minute and fact.shared?.minute == at }
 
+  // Nor is anything that they could know left out. Seeing it for themselves comes first.
+  spec has_seen = any span in @spans { span.check == fact.check and span.to <= minute }
+  spec is_posted = fact.shared is some(first) and first.minute <= minute
+  claim (result is :ran(_)) == has_seen
+  claim (result is :unknown) == not (has_seen or is_posted)
+
   if @spans.first_where(it => it.check == fact.check and it.to <= minute) is some(span) {
     return :ran(span.to)
   }
@@ -63,7 +69,24 @@ pub fn Lane.knowledge(self, fact: Fact, minute: Int) -> Knowledge {
   }
 }
 
-pub fn Lane.hunch_at(self, minute: Int) -> Hunch? { @hunches.last_where(it => it.minute <= minute) }
+// Moving the replay forward never makes anyone forget a finding.
+pub proof fn nothing_is_forgotten(lane: Lane, fact: Fact, earlier: Int, later: Int) {
+  require earlier <= later
+
+  claim if lane.knowledge(fact, later) is :unknown { lane.knowledge(fact, earlier) is :unknown }
+}
+
+// The last cause that they had backed by this minute.
+pub fn Lane.hunch_at(self, minute: Int) -> Hunch? {
+  claim (result is none) == (every hunch in @hunches { hunch.minute > minute })
+  claim if result is some(held) {
+    held.minute <= minute and any i, hunch in @hunches {
+      hunch == held and every later in @hunches[i + 1..] { later.minute > minute }
+    }
+  }
+
+  @hunches.last_where(it => it.minute <= minute)
+}
 
 // How long one person would have taken to run each check that the team ran.
 pub fn Timeline.solo_minutes(self) -> Int {

@@ -23,6 +23,9 @@ pub data Ending { at: Moment, by_id: Text, named: Int? }
 pub type Verdict = solved | missed | stopped
 
 pub fn Ending.verdict(self, answer: Answer) -> Verdict {
+  claim (result is :solved) == (@named == answer.true_cause)
+  claim (result is :stopped) == (@named is none)
+
   named = @named else return :stopped
   if named == answer.true_cause { :solved } else { :missed }
 }

@@ -56,6 +56,11 @@ export query past(user: User, db: State) -> List<Past> {
   }
 
   claim succeeds and every listed in result { db.is_team_time(listed.id, listed.team_time) }
+  claim succeeds and every listed in result {
+    db.drills.row(listed.id)?.stage is some(:ended(ending))
+      and access.saved_answer(db, listed.id) is some(answer)
+      and listed.verdict == ending.verdict(answer)
+  }
 
   finished = access.own_drills(db, user.id).filter(((_, found)) => found.stage is :ended(_))
   finished.map(((id, found)) => Past(db, user.id, id, found))

@@ -1,7 +1,7 @@
 // Works out a drill's timeline from its saved rows.
 import ../share/timeline { Deed, Event, Fact, Hunch, Lane, Sighting, Span, Timeline }
 import ./drill { Answer, Note, Setup }
-import ./seat { Seat }
+import ./seat { Run, Seat }
 
 // All that's known about a drill. `names` has its leader's and each responder's, by user id.
 pub data Record {
@@ -14,6 +14,9 @@ pub data Record {
 }
 
 pub fn Record.timeline(self) -> Timeline {
+  claim is_replay_of(result, @team, @notes, @setup, @answer)
+  claim every check, fact in result.facts { @findings.get(check) == fact.finding }
+
   lanes = @team.map(seat => @lane(seat)).filter(took_part)
   facts = List.filled_by(@setup.menu.size, check => @fact(check, lanes))
   Timeline { lanes, facts, events: @events(lanes) }
@@ -27,6 +30,9 @@ fn took_part(lane: Lane) -> Bool {
 fn Record.name(self, user_id: Str) -> Text { @names.get(user_id) else panic("everyone is named") }
 
 fn Record.lane(self, seat: Seat) -> Lane {
+  claim is_lane_of(result, seat, @notes, @setup, @answer)
+  claim @names.get(seat.user_id) == result.name
+
   Lane {
     id: seat.user_id,
     name: @name(seat.user_id),
@@ -44,8 +50,12 @@ fn Record.lane(self, seat: Seat) -> Lane {
 
 // Lays someone's checks end to end, in the order that they ran them.
 fn spans(seat: Seat) -> List<Span> {
+  claim are_spans_of(result, seat.runs)
+
   var laid = List<Span>(), minute = 0
-  for run in seat.runs {
+  for done, run in seat.runs {
+    invariant are_spans_of(laid, seat.runs[..done]) and minute == minutes_of(seat.runs[..done])
+
     laid.push(Span { check: run.check, from: minute, to: minute + run.minutes })
     minute += run.minutes
   }
@@ -54,9 +64,19 @@ fn spans(seat: Seat) -> List<Span> {
 }
 
 fn Record.fact(self, check: Int, lanes: [Lane]) -> Fact {
-  finds = lanes.filter_map(lane => {
-    span = try lane.spans.first_where(it => it.check == check)
-    some(Sighting { minute: span.to, name: lane.name })
+  claim is_fact_of(result, check, lanes, @notes, @setup, @answer)
+  claim @findings.get(check) == result.finding
+  claim if result.shared is some(first) {
+    any note in @notes {
+      note.about == check
+        and note.minute == first.minute
+        and @names.get(note.author_id) == first.name
+    }
+  }
+
+  finds = lanes.flat_map(lane => {
+    own = lane.spans.filter(span => span.check == check)
+    own.map(span => Sighting { minute: span.to, name: lane.name })
   })
 
   reports = @notes
@@ -79,6 +99,8 @@ fn Record.fact(self, check: Int, lanes: [Lane]) -> Fact {
 // The sort is stable, so within a minute the findings come first, then the notes in the order that
 // they were posted, and then what people made of them.
 fn Record.events(self, lanes: [Lane]) -> List<Event> {
+  claim every i in 1..result.size { result[i - 1].minute <= result[i].minute }
+
   finds = lanes.flat_map(lane => lane.spans.map(it => event(it.to, lane.name, :found(it.check))))
   posts = @notes.map(note => event(note.minute, @name(note.author_id), :posted(note.text)))
   picks =
@@ -87,3 +109,96 @@ fn Record.events(self, lanes: [Lane]) -> List<Event> {
 }
 
 fn event(minute: Int, name: Str, take deed: Deed) -> Event { Event { minute, name, deed } }
+
+// ## What the claims mean by a true timeline
+
+// Each lane is a seat's, only someone who was taken off with no check or note to their name has
+// none, and there's a fact for each check.
+pub spec fn is_replay_of(
+  timeline: Timeline,
+  team: [Seat],
+  notes: [Note],
+  setup: Setup,
+  answer: Answer,
+) -> Bool {
+  (every lane in timeline.lanes {
+    any seat in team { is_lane_of(lane, seat, notes, setup, answer) }
+  })
+    and (every seat in team {
+      if not seat.is_off
+          or seat.runs.size > 0
+          or (any note in notes { note.author_id == seat.user_id }) {
+        any lane in timeline.lanes { is_lane_of(lane, seat, notes, setup, answer) }
+      }
+    })
+    and timeline.facts.size == setup.menu.size
+    and every check, fact in timeline.facts {
+      is_fact_of(fact, check, timeline.lanes, notes, setup, answer)
+    }
+}
+
+spec fn is_lane_of(lane: Lane, seat: Seat, notes: [Note], setup: Setup, answer: Answer) -> Bool {
+  lane.id == seat.user_id
+    and lane.is_off == seat.is_off
+    and lane.clock == minutes_of(seat.runs)
+    and are_spans_of(lane.spans, seat.runs)
+    and lane.note_minutes
+      == notes.filter(note => note.author_id == seat.user_id).map(note => note.minute)
+    and lane.hunches.size == seat.picks.size
+    and every i, pick in seat.picks {
+      lane.hunches[i].minute == pick.minute
+        and setup.causes.get(pick.cause) == lane.hunches[i].cause
+        and lane.hunches[i].is_true == (pick.cause == answer.true_cause)
+    }
+}
+
+spec fn minutes_of(runs: [Run]) -> Int { runs.sum(run => run.minutes) }
+
+// Each check begins when all those before it have been paid for, and lasts as long as it cost.
+spec fn are_spans_of(laid: [Span], runs: [Run]) -> Bool {
+  laid.size == runs.size and every i, span in laid {
+    span.check == runs[i].check
+      and span.from == minutes_of(runs[..i])
+      and span.to == span.from + runs[i].minutes
+  }
+}
+
+spec fn is_fact_of(
+  fact: Fact,
+  check: Int,
+  lanes: [Lane],
+  notes: [Note],
+  setup: Setup,
+  answer: Answer,
+) -> Bool {
+  fact.check == check
+    and setup.menu.get(check) is some(item)
+    and fact.name == item.name
+    and fact.minutes == item.minutes
+    and fact.is_key == answer.key_checks.has(check)
+    and is_first_find(fact.found, check, lanes)
+    and is_first_report(fact.shared, check, notes)
+}
+
+// Whoever is named finished the check at that minute, and nobody did sooner.
+spec fn is_first_find(found: Sighting?, check: Int, lanes: [Lane]) -> Bool {
+  first = found else return every lane in lanes {
+    every span in lane.spans { span.check != check }
+  }
+
+  is_theirs = any lane in lanes {
+    lane.name == first.name
+      and any span in lane.spans { span.check == check and span.to == first.minute }
+  }
+
+  is_theirs and every lane in lanes {
+    every span in lane.spans { span.check != check or first.minute <= span.to }
+  }
+}
+
+// A note about the check has that minute, and none has an earlier one.
+spec fn is_first_report(shared: Sighting?, check: Int, notes: [Note]) -> Bool {
+  first = shared else return every note in notes { note.about != check }
+  is_posted = any note in notes { note.about == check and note.minute == first.minute }
+  is_posted and every note in notes { note.about != check or first.minute <= note.minute }
+}

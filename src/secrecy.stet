@@ -106,7 +106,21 @@ pub fn answer_is_hidden(
   }
 
   before = reply_to(db, user, asked)
+  spec earlier = db
   db.answers.put(id, other)
+  prove every asked_id: Text {
+    identical(access.answer(db, user.id, asked_id), access.answer(earlier, user.id, asked_id))
+  }
+
+  prove every asked_id: Text {
+    every setup: Setup {
+      identical(
+        access.findings(db, user.id, asked_id, setup),
+        access.findings(earlier, user.id, asked_id, setup),
+      )
+    }
+  }
+
   after = reply_to(db, user, asked)
   prove identical(before, after) by { cases asked }
   proof_only(identical(before, after))
