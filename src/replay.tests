@@ -1,73 +1,192 @@
-import ../share/scenario { outage }
+import ../share/scenario { Paragraph, outage }
 import ../share/timeline { Knowledge }
 import ./seat { team_time }
 
-type Person = Int where 0 <= it < 3
-type CheckNumber = Int where 0 <= it < 4
-type Step = run(Person, CheckNumber) | report(Person, CheckNumber)
+pub type Person = Int where 0 <= it < 3
+pub type CheckNumber = Int where 0 <= it < 4
+pub type CauseNumber = Int where 0 <= it < 3
 
-const people: [Str] = ["Ann", "Bo", "Cy"]
+// The leader takes the last two.
+pub type Step =
+  | run(Person, CheckNumber)
+  | report(Person, CheckNumber)
+  | remark(Person)
+  | back(Person, CauseNumber)
+  | announce
+  | set_off(Person, Bool)
+
+pub const people: [Str] = ["Ann", "Bo", "Cy"]
 const costs = [3, 5, 12, 20]
+const cause_names: [Str] = ["Attack", "Full disk", "Stale cache"]
+const last_minute = 40
 
+// ## The model
+
+data Post { name: Text, minute: Int, text: Text, about: Int? }
+
+// The model keeps a stopwatch for each person, and writes down each time as it happens.
+pub data Model {
+  clocks: List<Int> = [0, 0, 0],
+  is_off: List<Bool> = [false, false, false],
+  ran: Map<(Int, Int), Int> = Map(),     // the minute, by person and check
+  backed: Map<(Int, Int), Int> = Map(),  // the cause, by person and minute
+  posts: List<Post> = [],
+  repeated: Int = 0,
+}
+
+pub fn Model.team_time(self) -> Int { max(@clocks[0], max(@clocks[1], @clocks[2])) }
+
+// Returns false if the step has to be refused. `text` is what it says, if it's a note.
+pub fn Model.take_step(edit self, step: Step, text: Str) -> Bool {
+  match step {
+    :run(who, _) | :report(who, _) | :remark(who) | :back(who, _) if @is_off[who] => return false
+    :run(who, check) => if not @ran.has((who, check)) {
+      if @ran.any((key, _) => key.1 == check) { @repeated += costs[check] }
+      @clocks[who] += costs[check]
+      @ran[(who, check)] = @clocks[who]
+    }
+    :report(who, check) if not @ran.has((who, check)) => return false
+    :report(who, check) =>
+      @posts.push(Post { name: people[who], minute: @clocks[who], text, about: check })
+    :remark(who) => @posts.push(Post { name: people[who], minute: @clocks[who], text, about: none })
+    :back(who, cause) => @backed[(who, @clocks[who])] = cause
+    :announce => @posts.push(Post { name: "Lee", minute: @team_time(), text, about: none })
+    :set_off(who, is_off) => @is_off[who] = is_off
+  }
+
+  true
+}
+
+pub fn Model.cause_at(self, who: Int, minute: Int) -> Int? {
+  for earlier in reverse 0..minute + 1 {
+    if @backed.get((who, earlier)) is some(cause) { return cause }
+  }
+
+  none
+}
+
+fn Model.knowledge(self, who: Int, check: Int, minute: Int) -> Knowledge {
+  if @ran.get((who, check)) is some(at) and at <= minute { return :ran(at) }
+  for at in 0..=minute {
+    if @posts.any(post => post.about == check and post.minute == at) { return :on_board(at) }
+  }
+
+  :unknown
+}
+
+fn Model.shown(self) -> List<Int> {
+  [0, 1, 2].filter(who => {
+    not @is_off[who] or @clocks[who] > 0 or @posts.any(post => post.name == people[who])
+  })
+}
+
+fn Model.story(self) -> List<Event> {
+  var story = List<Event>()
+  for minute in 0..=last_minute {
+    for who in @shown() {
+      for check in 0..4 {
+        if @ran.get((who, check)) == minute {
+          story.push(Event { minute, name: people[who], deed: :found(check) })
+        }
+      }
+    }
+
+    for post in @posts {
+      if post.minute == minute {
+        story.push(Event { minute, name: post.name, deed: :posted(post.text) })
+      }
+    }
+
+    for who in @shown() {
+      if @cause_at(who, minute) is some(cause) and @cause_at(who, minute - 1) != cause {
+        story.push(Event { minute, name: people[who], deed: :backed(cause_names[cause]) })
+      }
+    }
+  }
+
+  story
+}
+
+pub fn Model.expect_timeline(self, timeline: Timeline) {
+  expect timeline.events == @story() and timeline.repeated_minutes() == @repeated
+  expect timeline.lanes.map(it => it.name) == @shown().map(who => Text(people[who]))
+  for place, who in @shown() { @expect_lane(who, timeline.lanes[place], timeline.facts) }
+
+  // If several were first in the same minute, any of them may be named.
+  for check, fact in timeline.facts {
+    finds = [0, 1, 2].filter_map(who => some(Sighting {
+      minute: try @ran.get((who, check)),
+      name: people[who],
+    }))
+
+    reports = @posts
+      .filter(it => it.about == check)
+      .map(it => Sighting { minute: it.minute, name: it.name })
+    expect is_first_of(fact.found, finds) and is_first_of(fact.shared, reports)
+  }
+}
+
+fn is_first_of(named: Sighting?, all: [Sighting]) -> Bool {
+  first = named else return all.is_empty()
+  all.has(first) and all.all(it => first.minute <= it.minute)
+}
+
+fn Model.expect_lane(self, who: Int, lane: Lane, facts: [Fact]) {
+  expect lane.clock == @clocks[who] and lane.is_off == @is_off[who]
+  expect lane.note_minutes == @posts.filter(it => it.name == people[who]).map(it => it.minute)
+  for minute in 0..=last_minute {
+    held = @cause_at(who, minute).map(cause => (Text(cause_names[cause]), cause == 1))
+    expect lane.hunch_at(minute).map(it => (copy it.cause, it.is_true)) == held
+    for check in 0..4 {
+      expect lane.knowledge(facts[check], minute) == @knowledge(who, check, minute)
+    }
+  }
+}
+
+// ## The tests
+
+// Saves what the mutations would. debrief.tests takes the same steps on the real server.
 fn played(steps: [Step]) -> Record {
   (setup, findings, answer) = drill.split(outage())
   var team = people.map(name => Seat { user_id: name }), notes = List<Note>()
-  for step in steps {
+  for number, step in steps {
+    text: Paragraph = "Note {number}"
     match step {
+      :run(who, _) | :report(who, _) | :remark(who) | :back(who, _) if team[who].is_off => {}
       :run(who, check) => team[who].run(check, setup.menu[check].minutes)
-      :report(who, check) if team[who].has_run(check) => {
-        notes.push(Note {
-          author_id: people[who],
-          minute: team[who].clock(),
-          text: "!",
-          about: check,
-        })
+      :report(who, check) => if team[who].has_run(check) {
+        notes.push(Note { author_id: people[who], minute: team[who].clock(), text, about: check })
       }
-      :report(_, _) => {}
+      :remark(who) => notes.push(Note { author_id: people[who], minute: team[who].clock(), text })
+      :back(who, cause) => team[who].back(cause)
+      :announce => notes.push(Note { author_id: "Lee", minute: team_time(team), text })
+      :set_off(who, is_off) => team[who].is_off = is_off
     }
   }
 
-  names = Map.of(people, name => (Text(name), Text(name)))
+  names = Map.of(["Ann", "Bo", "Cy", "Lee"], name => (Text(name), Text(name)))
   Record { setup, findings: findings.map(it => Text(it)), answer, team, notes, names }
 }
 
-// The model keeps a stopwatch for each person, and writes down each time as it happens.
-test "the timeline matches a plain model" (steps: List<Step>) {
-  var clocks = [0; 3], ran = Map<(Int, Int), Int>(), told = Map<Int, Int>(), repeated = 0
-  for step in steps {
-    match step {
-      :run(who, check) if not ran.has((who, check)) => {
-        if ran.any((key, _) => key.1 == check) { repeated += costs[check] }
-        clocks[who] += costs[check]
-        ran[(who, check)] = clocks[who]
-      }
-      :report(who, check) if ran.has((who, check)) => {
-        told[check] = min(told.get(check) else 999, clocks[who])
-      }
-      else => {}
-    }
-  }
-
+fn expect_like_model(steps: [Step]) {
+  var model = Model {}
+  for number, step in steps { _ = model.take_step(step, "Note {number}") }
   record = played(steps)
-  timeline = record.timeline()
-  expect team_time(record.team) == clocks.max() and timeline.repeated_minutes() == repeated
-  for who, lane in timeline.lanes {
-    for fact in timeline.facts {
-      (ran_at, told_at) = (ran.get((who, fact.check)) else 999, told.get(fact.check) else 999)
-      for minute in 0..=40 {
-        expected: Knowledge = if ran_at <= minute {
-          :ran(ran_at)
-        } else if told_at <= minute {
-          :on_board(told_at)
-        } else {
-          :unknown
-        }
-
-        expect lane.knowledge(fact, minute) == expected
-      }
-    }
-  }
+  expect team_time(record.team) == model.team_time()
+  model.expect_timeline(record.timeline())
 }
+
+test "the timeline matches a plain model" (steps: List<Step>) { expect_like_model(steps) }
+
+// Ann changes her mind and changes it back within a minute. Bo is taken off with the highest clock,
+// which stamps the leader's note, and Cy with only a remark to his name.
+pub const winding_steps: [Step] = [
+  :back(0, 2), :remark(2), :run(0, 0), :back(0, 0), :back(0, 2), :run(1, 3), :run(1, 0),
+  :report(1, 0), :back(1, 0), :set_off(1, true), :set_off(2, true), :run(1, 1), :announce,
+  :report(0, 0), :report(0, 1), :run(0, 0), :run(0, 2), :back(0, 0), :back(0, 1),
+]
+
+test "so does that of a drill with a bit of everything" { expect_like_model(winding_steps) }
 
 test "no finding is shared before it's found, and nothing happens after the end" (
   steps: List<Step>,
