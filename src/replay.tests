@@ -22,7 +22,7 @@ const last_minute = 40
 
 // ## The model
 
-data Post { name: Text, minute: Int, text: Text, about: Int? }
+pub data Post { name: Text, minute: Int, text: Text, about: Int? }
 
 // The model keeps a stopwatch for each person, and writes down each time as it happens.
 pub data Model {

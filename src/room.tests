@@ -1,0 +1,135 @@
+// These play two drills at once on the real server, with the same people in both, and compare all
+// that each person is sent with replay.tests's model.
+import server/scenarios { TestClient }
+import ../share/scenario { Paragraph }
+import ./drills { open_outage }
+import ./main { play }
+import ./replay { CauseNumber, Model, Step, people, winding_steps }
+import ./team { Party, code_of, running_drill }
+import ./board
+import ./causes
+import ./checks
+import ./debrief
+import ./home
+
+with scenarios
+
+type DrillNumber = Int where 0 <= it < 2
+type Steps = List<(DrillNumber, Step)> where it.size <= 24
+
+const findings: [Str] = ["It says 8:15.", "A write failed.", "No bytes are free.", "They sent it."]
+
+fn Party.responder(self, who: Int) -> TestClient { copy [@ann, @bo, @cy][who] }
+
+fn second_drill(party: Party) -> Party {
+  id = open_outage(party.lee)
+  for who in 0..3 {
+    _ = party.responder(who).send(Server.team.join(code_of(party.lee, id)))
+  }
+
+  party.lee.send(Server.drills.start(id))
+  Party { ..party, id }
+}
+
+fn take_step(party: Party, step: Step, text: Paragraph) {
+  Party { id, lee, .. } = party
+  match step {
+    :run(who, check) => party.responder(who).send(Server.checks.run(id, check))
+    :report(who, check) => party.responder(who).send(Server.board.post(id, check, text))
+    :remark(who) => party.responder(who).send(Server.board.post(id, none, text))
+    :back(who, cause) => party.responder(who).send(Server.causes.back(id, cause))
+    :announce => lee.send(Server.board.post(id, none, text))
+    :set_off(who, is_off) => {
+      lee.send(Server.team.set_off(id, lee.send(Server.room.get(id)).team[who].id, is_off))
+    }
+  }
+}
+
+fn backers(model: Model, cause: Int) -> List<Int> {
+  [0, 1, 2].filter(who => not model.is_off[who] and model.cause_at(who, model.clocks[who]) == cause)
+}
+
+fn expect_rooms(party: Party, model: Model) {
+  for who in 0..3 {
+    (viewer, asking) = (party.responder(who), Server.room.get(party.id))
+    if model.is_off[who] {
+      expect viewer.send(asking) fails e and e.kind is :not_found
+      continue
+    }
+
+    seen = viewer.send(asking)
+    expect seen.team.map(it => it.clock) == model.clocks and seen.my_clock == model.clocks[who]
+    expect seen.team_time == model.team_time() and seen.solution is none
+    for number, check in seen.checks {
+      has_run = model.ran.has((who, number))
+      others = [0, 1, 2].filter(other => other != who and model.ran.has((other, number)))
+      expect check.finding == if has_run { some(Text(findings[number])) } else { none }
+      expect check.is_mine == has_run and check.others == others.map(it => Text(people[it]))
+      expect check.is_on_board == model.posts.any(it => it.about == number)
+    }
+
+    for cause, suspect in seen.suspects {
+      expect suspect.backers == backers(model, cause).map(it => Text(people[it]))
+    }
+
+    notes =
+      viewer.send(Server.board.notes(party.id)).map(it => (copy it.author, it.minute, copy it.text))
+    expect notes == model.posts.map(it => (copy it.name, it.minute, copy it.text))
+  }
+}
+
+// Ann tries to name the cause, and if she can't, Lee stops the drill.
+fn expect_ending(party: Party, model: Model, cause: Int) {
+  Party { id, lee, ann, .. } = party
+  head_count = model.is_off.count(it => not it)
+  may_name = not model.is_off[0] and 2 * backers(model, cause).size > head_count
+  expect (ann.send(Server.causes.name(id, cause)) succeeds) == may_name
+  if not may_name { lee.send(Server.drills.stop(id)) }
+
+  verdict: drill.Verdict = if not may_name {
+    :stopped
+  } else if cause == 1 {
+    :solved
+  } else {
+    :missed
+  }
+
+  ended = lee.send(Server.debrief.get(id))
+  expect ended.verdict == verdict and ended.team_time == model.team_time()
+  model.expect_timeline(ended.timeline)
+  for who in 0..3 {
+    listed = party.responder(who).send(Server.home.past()).filter(it => it.id == id)
+    expect listed.map(it => (it.verdict, it.team_time, it.team_size))
+      == if model.is_off[who] { [] } else { [(verdict, model.team_time(), head_count)] }
+  }
+}
+
+fn expect_like_model(steps: [(DrillNumber, Step)], cause: Int) {
+  play(() => {
+    first = running_drill()
+    parties = [copy first, second_drill(first)]
+    var models = [Model {}, Model {}]
+    for number, (which, step) in steps {
+      text: Paragraph = "Note {number}"
+      is_allowed = models[which].take_step(step, text)
+      expect (take_step(parties[which], step, text) succeeds) == is_allowed
+      expect_rooms(parties[which], models[which])
+    }
+
+    // Ending the first drill mustn't open up the second.
+    expect_ending(parties[0], models[0], cause)
+    expect_rooms(parties[1], models[1])
+    expect_ending(parties[1], models[1], cause)
+  })
+}
+
+test "two drills at once each match the model" (steps: Steps, cause: CauseNumber) {
+  set_time_limit(2m)
+  expect_like_model(steps, cause)
+}
+
+test "so do two that have a bit of everything, whichever cause is named" {
+  var steps: List<(DrillNumber, Step)> = [(1, :run(2, 2)), (1, :back(0, 0)), (1, :back(2, 0))]
+  for step in winding_steps { steps.push((0, step)) }
+  expect_like_model(steps, each(0..3))
+}
