@@ -74,6 +74,13 @@ export mutation stop(edit db: State, edit tx: Tx, id: Text) {
 
 // Deletes a drill that hasn't started, without showing its secrets to anyone.
 export mutation cancel(edit db: State, edit tx: Tx, id: Text) {
+  claim if succeeds {
+    db.drills.row(id) is none
+      and db.answers.row(id) is none
+      and (every check: Int { db.findings.row((id, check)) is none })
+      and (every user_id: Text { db.seats.row((id, user_id)) is none })
+  }
+
   if access.led_drill(db, tx.user_id, id).stage is not :waiting {
     fail calls.invalid("This drill has already started, so it can't be canceled.")
   }

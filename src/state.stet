@@ -126,10 +126,11 @@ pub State is saved_state.Stored {
       answers: _,
     } = after
 
-    tx.guard_rule(
+    kept_names = tx.keeps_rule(
       "only a leader can set someone else's name",
       rules.only_own_name(before, after, tx),
     )
+    proved require kept_names
 
     kept_scenarios = tx.keeps_rule(
       "a leader writes only their own scenarios",
