@@ -5,6 +5,7 @@ import ../share/scenario { Scenario, outage }
 import ./account { joined, signed_in }
 import ./main { play }
 import ./people { invited }
+import ./secrecy { play_elsewhere, with_changed_password }
 import ./team { code_of }
 import ./library
 import ./drills
@@ -30,7 +31,7 @@ test "each route keeps teams apart" with scenarios {
 test "only leaders can tell what a responder's email address is" with scenarios {
   set_time_limit(5m)
   two_worlds.run(play, worlds => {
-    (admin, (bo, _)) = (signed_in("admin"), invited("bo"))
+    (admin, bo) = (signed_in("admin"), with_changed_password(invited("bo").0))
     _ = worlds.secretly_either(
       owner: admin,
       outsiders: [bo, anonymous()],
@@ -38,6 +39,7 @@ test "only leaders can tell what a responder's email address is" with scenarios 
       () => admin.post_call(Server.people.invite("Ann", "amy@example.com", :responder)),
     )
 
+    play_elsewhere(admin, bo)  // so that each route has arguments that work
     expect bo.send(Server.team.join("ann@example.com")) fails e and e.kind is :invalid
   })
 }
@@ -58,8 +60,12 @@ fn set_up_team(name: Str) -> Customer {
   ((leader, _), (leaver, leaver_id)) =
     (invited("leader-{name}", :leader), invited("left-{name}", :leader))
   scenario_id = leader.send(Server.library.add(Scenario { ..outage(), title: "{name} outage" }))
+  (spare, spare_id) = invited("spare-{name}")
   _ = open_drill_for(leader, scenario_id, [responder, leaver])
-  id = open_drill_for(leader, scenario_id, [responder, leaver])
+  id = open_drill_for(leader, scenario_id, [responder, leaver, spare])
+
+  // The test copies this call, and so takes off a spare, and not someone whom it still needs.
+  leader.send(Server.team.set_off(id, spare_id, true))
   leader.send(Server.drills.start(id))
   responder.send(Server.checks.run(id, 0))
   responder.send(Server.board.post(id, 0, "{name} says it's stuck."))

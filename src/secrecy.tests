@@ -27,12 +27,13 @@ fn start_drill(leader: TestClient, team: [TestClient]) -> Text {
 
 // Max leads three drills of the usual scenario, with a team of one. One is stopped, one is solved
 // and one is still running. What either of them may see there mustn't open up Lee's drill.
-fn play_elsewhere(max: TestClient, responder: TestClient) {
+pub fn play_elsewhere(max: TestClient, responder: TestClient) {
   _ = max.send(Server.library.add(outage()))
   max.send(Server.drills.stop(start_drill(max, [responder])))
   (ended, running) = (start_drill(max, [responder]), start_drill(max, [responder]))
   for id in [ended, running] {
     run_checks(responder, id, [disk_space])
+    post_note(responder, id, "It's full.", about: disk_space)
     back_cause(responder, id, full_disk)
   }
 
@@ -42,7 +43,7 @@ fn play_elsewhere(max: TestClient, responder: TestClient) {
 }
 
 // Among this many words, two_worlds only finds how to change a password if it has seen that done.
-fn with_changed_password(person: TestClient) -> TestClient {
+pub fn with_changed_password(person: TestClient) -> TestClient {
   person.with_login(person.post_call(Server.account.change_password("a-password", "a-password")))
 }
 
