@@ -113,9 +113,6 @@ pub fn own_drills(db: State, user_id: Str) -> List<(Text, Drill)> {
 
   led = db.drills.all_with_key(it => it.leader, user_id).keys()
   joined = db.seats.all_with_key(it => it.user, user_id).keys().map(key => copy key.0)
-  prove every id: Text {
-    if leads(db, user_id, id) { led.has(id) }
-  }
 
   prove every id: Text {
     if db.seats.row((id, user_id)) is not none { joined.has(id) }

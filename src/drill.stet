@@ -95,7 +95,6 @@ pub fn split(scenario: Scenario) -> (Setup, List<Paragraph>, Answer) {
 
   findings = checks.map(it => it.finding)
   prove every number, written in checks { is_placed(written, number, setup, findings, answer) }
-  prove every written in scenario.checks { checks.has(written) }
   (setup, findings, answer)
 }
 

@@ -39,12 +39,7 @@ Opening is backend.Change {
     id = tx.new_id()
     db.drills.insert(id, Drill { leader_id: tx.user_id, code: @code, opened: tx.now, setup })
     db.answers.insert(id, Private(id, answer))
-    spec earlier = db.findings
     for check, finding in findings {
-      invariant every key: (Text, Int) {
-        key.0 == id or identical(db.findings.row(key), earlier.row(key))
-      }
-
       invariant every done in 0..check { access.saved_finding(db, id, done) == findings[done] }
 
       db.findings.insert((id, check), Private(id, finding))

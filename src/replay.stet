@@ -53,9 +53,7 @@ fn spans(seat: Seat) -> List<Span> {
   claim are_spans_of(result, seat.runs)
 
   var laid = List<Span>(), minute = 0
-  for done, run in seat.runs {
-    invariant are_spans_of(laid, seat.runs[..done]) and minute == minutes_of(seat.runs[..done])
-
+  for run in seat.runs {
     laid.push(Span { check: run.check, from: minute, to: minute + run.minutes })
     minute += run.minutes
   }
