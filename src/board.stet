@@ -25,6 +25,13 @@ pub data PostedNote {
 // In the order that they were posted.
 export query notes(user: User, db: State, id: Text) -> List<PostedNote> {
   claim succeeds == access.belongs(db, user.id, id)
+  claim if succeeds {
+    result.size == db.notes.count_in(:under(id)) and every shown in result {
+      db.notes.row((id, shown.id)) is some(saved)
+        and saved.text == shown.text
+        and saved.minute == shown.minute
+    }
+  }
 
   found = access.drill(db, user.id, id)
   db.notes.all().under(id).to_list().map(((key, note)) => PostedNote {

@@ -13,6 +13,11 @@ pub data ListedLesson { key id: Text, author: Text, text: Text, may_remove: Bool
 
 export query list(user: User, db: State, id: Text) -> List<ListedLesson> {
   claim succeeds == (access.belongs(db, user.id, id) and access.has_ended(db, id))
+  claim if succeeds {
+    result.size == db.lessons.count_in(:under(id)) and every shown in result {
+      db.lessons.row((id, shown.id)) is some(saved) and saved.text == shown.text
+    }
+  }
 
   (ended, _) = access.ended_drill(db, user.id, id)
   db.lessons.all().under(id).to_list().map(((key, lesson)) => ListedLesson {
