@@ -17,24 +17,51 @@ The server starts with no settings too, but nobody can lead until there's an adm
     stet accept            # records the stored types, after they change
 
 ## What's proved
-These hold for every change to the saved data, including any mutation that's added later. They're also checked as each change is saved (src/rules.stet).
+### Every change to the saved data
+These hold for any mutation that's added later too, and are also checked as each change is saved (src/rules.stet).
 - Nobody is charged twice for a check, or anything but the menu's price, and no charge is taken back.
-- Responders run checks, post notes and back causes only in their own names, while they're on the team and the drill is running. A drill's leader never has a seat in it.
+- Responders run checks, post notes and back causes only in their own names, while they're on the team and the drill is running. A drill's leader can't take a seat in it.
 - A note has its author's clock, or the team's time if it's the leader's. It's only marked as a report on a check that they've run, and it never changes.
+- Backing a cause is dated by the backer's clock, and is of a cause on the list. Once their clock has moved on, that stays on the record.
 - A drill's menu, findings and cause never change once it's opened, and its stages only go forward. Only its leader starts, cancels or stops it, or takes someone off the team.
 - A cause is only named by someone on the team, while more than half of the team backs it.
-- Only its author changes a scenario. A lesson is in its author's name, and only they or the leader remove it.
+- Only its author changes a scenario. A lesson is in its author's name, and only they or the leader remove it. Only a leader or an admin can set someone else's name.
 
-These are proved of single functions.
-- Running a check adds its cost to that person's clock the first time, and nothing after that. The team's time is the highest of the clocks that it's given (src/seat.stet).
-- Only three functions can look inside a private row (src/access.stet). One gives a scenario just to its author. One gives a finding just to the leader, those who ran the check, and the team once the drill has ended. The third gives the true cause just to the leader, and to the team once it has ended.
-- Until a drill ends, the query behind its screen answers the same whatever a finding says, for anyone but the leader and those who ran that check. The same goes for the true cause and the key findings, for anyone but the leader (src/secrecy.stet).
+### Who sees what
+"The queries" are the six that read a drill: the room, the board, the debrief, the lessons, and the lists of current and past drills.
+- A drill's leader and its team are given its room and board, and its debrief and lessons once it has ended. Their lists have just the drills that they're in.
+- Anyone else, including someone who was taken off, is refused all four, in the same words as if there were no such drill (src/secrecy.stet).
+- The queries answer the same whatever a finding says, for anyone but the leader, those on the team who ran that check, and the rest of the team once the drill has ended. The same goes for the true cause and the key findings, for anyone but the leader, and the team once it has ended. No scenario makes a difference to them either.
+- Only the room, the debrief and the list of past drills can look inside a drill's saved findings or its answer. Only the library and the opening of a drill can look inside a scenario (src/main.stet), and the library's two queries read only the caller's own.
+- The board and the lessons list only that drill's own, as they were saved.
+
+### The right finding
+- Opening a drill keeps each written check's name, price, finding and key mark together, leaves no check out, and keeps the true cause (src/drill.stet, src/drills.stet). Canceling it removes its secrets and its seats.
+- Anyone on a running drill's team can run any check on its menu. They pay its price the first time, and can then read that check's finding, and no other new one in that drill (src/checks.stet).
+- The room and the debrief show each check with its own name, price and finding.
+
+### The right times
+- The team's time in the room, the debrief and the past drills is the highest clock among that drill's seats, including those of people who were taken off. The clocks in the room are those seats' too.
+- The rules for naming a cause and stamping a note are given all of that drill's seats, and no others (`State.team`).
+- Anyone on a running drill's team can back any listed cause, and can name one that has a majority. A note that's accepted is saved as it was written.
+
+### Who knew what and when
+- The verdict, in the debrief and the past drills, is "solved" just when the named cause is the true one, and "stopped" just when none was named.
+- The debrief's timeline comes from that drill's seats and notes (src/replay.stet). Each person's checks are laid end to end on their own clock, with their notes' minutes and the causes that they backed. Only someone who was taken off with no check or note is left out.
+- A finding is dated by the earliest minute that anyone finished its check, and by the earliest note that's marked as a report on it.
+- At any minute, someone is said to have seen a finding just when they had finished its check, or else to have had it on the board just when it had been reported. They're said to back the last cause that they had chosen by then (share/timeline.stet).
+
+### Where the proofs stop
+- They're about calls that return or are refused. That none panics is only tested, and they say nothing of how long a reply takes.
+- They take Stet's word for its store, and for who is signed in. They end at what a query returns, and not at what the page draws from it.
+- The rules are about changes that this build makes. Nothing checks the rows that are already saved when the server starts.
+- A new query has to be added to `Query` in src/secrecy.stet by hand. One that reads a secret won't compile until it's listed in src/main.stet, but one that only shows notes or seats is left to the tests.
 
 ## What's only tested
-- That what's allowed succeeds, and that a refusal says why.
-- That the other routes give no secret away, and that an outsider can't see a drill. src/secrecy.tests plays a drill with two different secrets, and compares the replies.
-- That opening a drill pairs each finding with its check, that the right seats are gathered as a drill's team, and that a screen is given the right clocks and findings.
-- The debrief. Its timeline is compared with a plain model, and its figures, table and chart are read back from the page.
+- That the mutations and the other routes give no secret away, and nor does the order of a drill's menu and causes. src/secrecy.tests plays a drill with two different secrets and compares the replies, for teammates, outsiders who are in other drills or lead them, and someone who was taken off.
+- That joining, starting, stopping, posting, and writing scenarios and lessons succeed when they're allowed, and that a refusal says why. So are the limits, such as 40 on a team.
+- People's names on each screen, who the room says has run a check or backs a cause, and the solution that it gives the leader.
+- The debrief's story, apart from its being in order, and its figures for time saved and repeated. src/replay.tests compares the timeline with a plain model, and src/room.tests does that for two drills at once on the real server. The figures, the table and the chart are read back from the page.
 - Everything on the page, accounts and roles, and what happens with lost replies, people acting at once, crashes and restarts.
 
 Nothing stops someone from typing a finding into a note, since sharing it is the point. Every leader can read the samples' findings.

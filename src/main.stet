@@ -26,8 +26,8 @@ import ./state { database }
 // Only these can look inside a private row, and each has a claim about whom it does that for.
 claim never uses private_rows.read_as except [access.read_scenario, access.finding, access.answer]
 
-// Only these routes reach a secret, so no other can show or copy one. Before you add to a list, add
-// the route to the proofs in secrecy.stet.
+// Only these routes can read a secret. Before you list another query about drills, add it to the
+// proofs in secrecy.stet.
 claim never uses access.finding except [room.get, debrief.get]
 claim never uses access.answer except [room.get, debrief.get, home.past]
 
