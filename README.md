@@ -38,7 +38,7 @@ These hold for any mutation that's added later too, and are also checked as each
 ### The right finding
 - Opening a drill keeps each written check's name, price, finding and key mark together, leaves no check out, and keeps the true cause (src/drill.stet, src/drills.stet). Canceling it removes its secrets and its seats.
 - Anyone on a running drill's team can run any check on its menu. They pay its price the first time, and can then read that check's finding, and no other new one in that drill (src/checks.stet).
-- The room and the debrief show each check with its own name, price and finding.
+- The room and the debrief show each check with its own name and price, and never with another check's finding.
 
 ### The right times
 - The team's time in the room, the debrief and the past drills is the highest clock among that drill's seats, including those of people who were taken off. The clocks in the room are those seats' too.
@@ -54,7 +54,7 @@ These hold for any mutation that's added later too, and are also checked as each
 ### Where the proofs stop
 - They're about calls that return or are refused. That none panics is only tested, and they say nothing of how long a reply takes.
 - They take Stet's word for its store, and for who is signed in. They end at what a query returns, and not at what the page draws from it.
-- The rules are about changes that this build makes. Nothing checks the rows that are already saved when the server starts.
+- The rules are about changes that this build makes. They aren't checked against the rows that are already saved when the server starts.
 - A new query has to be added to `Query` in src/secrecy.stet by hand. One that reads a secret won't compile until it's listed in src/main.stet, but one that only shows notes or seats is left to the tests.
 
 ## What's only tested
