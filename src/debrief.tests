@@ -7,7 +7,7 @@ import ./causes { agree_on, attack, back_cause, full_disk, stale_cache }
 import ./checks { disk_space, feed_log, home_page, run_checks, vendor }
 import ./drills
 import ./main { play }
-import ./team { Party, code_of, running_drill }
+import ./team { Party, code_of, running_drill, take_off }
 import ./library
 
 with scenarios
@@ -169,5 +169,19 @@ test "the table has a row for each check of the longest menu" with test_tabs {
     lee.send(Server.drills.start(id))
     lee.send(Server.drills.stop(id))
     expect lee.open_tab("/drills/{id}").count(css(".fact")) == 40
+  })
+}
+
+// ## People who were taken off
+
+test "someone who was taken off is still shown to have backed the true cause" with test_tabs {
+  play(() => {
+    party = running_drill()
+    back_cause(party.cy, party.id, full_disk)
+    take_off(party.lee, party.id, "Cy")
+    agree_on(party, attack)
+    tab = party.bo.open_tab("/drills/{party.id}")
+    expect tab.texts(css(".story .deed"))
+      == ["Ann backed “Attack”", "Bo backed “Attack”", "Cy backed “Full disk”"]
   })
 }
