@@ -110,8 +110,8 @@ fn event(minute: Int, name: Str, take deed: Deed) -> Event { Event { minute, nam
 
 // ## What the claims mean by a true timeline
 
-// Each lane is a seat's, only someone who was taken off with no check or note to their name has
-// none, and there's a fact for each check.
+// Each lane is a seat's, only someone who was taken off with nothing to their name has none, and
+// there's a fact for each check.
 pub spec fn is_replay_of(
   timeline: Timeline,
   team: [Seat],
@@ -125,6 +125,7 @@ pub spec fn is_replay_of(
     and (every seat in team {
       if not seat.is_off
           or seat.runs.size > 0
+          or seat.picks.size > 0
           or (any note in notes { note.author_id == seat.user_id }) {
         any lane in timeline.lanes { is_lane_of(lane, seat, notes, setup, answer) }
       }

@@ -74,16 +74,17 @@ fn Model.knowledge(self, who: Int, check: Int, minute: Int) -> Knowledge {
   :unknown
 }
 
+// The team, and anyone else who is in the story.
 fn Model.shown(self) -> List<Int> {
-  [0, 1, 2].filter(who => {
-    not @is_off[who] or @clocks[who] > 0 or @posts.any(post => post.name == people[who])
-  })
+  story = @story()
+  [0, 1, 2].filter(who => not @is_off[who] or story.any(it => it.name == people[who]))
 }
 
+// All that anyone did, whether or not they're still on the team.
 fn Model.story(self) -> List<Event> {
   var story = List<Event>()
   for minute in 0..=last_minute {
-    for who in @shown() {
+    for who in 0..3 {
       for check in 0..4 {
         if @ran.get((who, check)) == minute {
           story.push(Event { minute, name: people[who], deed: :found(check) })
@@ -97,7 +98,7 @@ fn Model.story(self) -> List<Event> {
       }
     }
 
-    for who in @shown() {
+    for who in 0..3 {
       if @cause_at(who, minute) is some(cause) and @cause_at(who, minute - 1) != cause {
         story.push(Event { minute, name: people[who], deed: :backed(cause_names[cause]) })
       }
