@@ -63,8 +63,8 @@
 - The leader can stop a running drill. It then ends with no cause named.
 - Until a drill ends, its leader can take someone off the team and put them back. While they're off,
   they can't see the drill or rejoin it, and don't count toward a majority. Their clock still counts
-  toward the team's time, and their checks and notes stay on the record. If they have neither,
-  the debrief leaves them out, along with any cause that they backed.
+  toward the team's time, and their checks, notes and picks stay on the record. If they have none,
+  the debrief leaves them out.
 - Whoever tries a drill's code is told if it has ended or its team is full, even if they aren't in it.
 - Once a drill has ended, those in it can write down up to 100 lessons between them. A lesson is
   removed by its author or the drill's leader.

@@ -24,7 +24,8 @@ pub fn Record.timeline(self) -> Timeline {
 
 // Someone who was taken off the team before they did anything is left out.
 fn took_part(lane: Lane) -> Bool {
-  not (lane.is_off and lane.spans.is_empty() and lane.note_minutes.is_empty())
+  did_nothing = lane.spans.is_empty() and lane.hunches.is_empty() and lane.note_minutes.is_empty()
+  not (lane.is_off and did_nothing)
 }
 
 fn Record.name(self, user_id: Str) -> Text { @names.get(user_id) else panic("everyone is named") }
