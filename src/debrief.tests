@@ -185,3 +185,23 @@ test "someone who was taken off is still shown to have backed the true cause" wi
       == ["Ann backed “Attack”", "Bo backed “Attack”", "Cy backed “Full disk”"]
   })
 }
+
+test "someone who was taken off isn't said to know what was reported after that" with test_tabs {
+  play(() => {
+    party = running_drill()
+    Party { id, lee, ann, bo, cy } = party
+    run_checks(cy, id, [vendor])
+    run_checks(ann, id, [feed_log])
+    post_note(ann, id, "It can't save.", about: feed_log)
+    take_off(lee, id, "Cy")
+    run_checks(bo, id, [disk_space])
+    post_note(bo, id, "It's full.", about: disk_space)
+    agree_on(party, full_disk)
+    expect knowledge(lee.open_tab("/drills/{id}")) == [
+      "– | – | –",
+      "Saw it at 5 | Board at 5 | Board at 5",
+      "Board at 12 | Saw it at 12 | –",
+      "– | – | Saw it at 20",
+    ]
+  })
+}
