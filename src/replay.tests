@@ -22,7 +22,8 @@ const last_minute = 40
 
 // ## The model
 
-pub data Post { name: Text, minute: Int, text: Text, about: Int? }
+// `readers` are the people who have had it in front of them.
+pub data Post { name: Text, minute: Int, text: Text, about: Int?, readers: Set<Int> = Set() }
 
 // The model keeps a stopwatch for each person, and writes down each time as it happens.
 pub data Model {
@@ -54,6 +55,10 @@ pub fn Model.take_step(edit self, step: Step, text: Str) -> Bool {
     :set_off(who, is_off) => @is_off[who] = is_off
   }
 
+  for who in [0, 1, 2].filter(it => not @is_off[it]) {
+    for edit post in @posts { _ = post.readers.add(who) }
+  }
+
   true
 }
 
@@ -67,8 +72,9 @@ pub fn Model.cause_at(self, who: Int, minute: Int) -> Int? {
 
 fn Model.knowledge(self, who: Int, check: Int, minute: Int) -> Knowledge {
   if @ran.get((who, check)) is some(at) and at <= minute { return :ran(at) }
+  reports = @posts.filter(post => post.about == check and post.readers.has(who))
   for at in 0..=minute {
-    if @posts.any(post => post.about == check and post.minute == at) { return :on_board(at) }
+    if reports.any(post => post.minute == at) { return :on_board(at) }
   }
 
   :unknown
@@ -146,7 +152,7 @@ fn Model.expect_lane(self, who: Int, lane: Lane, facts: [Fact]) {
 
 // ## The tests
 
-// Saves what the mutations would. debrief.tests takes the same steps on the real server.
+// Saves what the mutations would. room.tests takes the same steps on the real server.
 fn played(steps: [Step]) -> Record {
   (setup, findings, answer) = drill.split(outage())
   var team = people.map(name => Seat { user_id: name }), notes = List<Note>()
@@ -178,6 +184,16 @@ fn expect_like_model(steps: [Step]) {
 }
 
 test "the timeline matches a plain model" (steps: List<Step>) { expect_like_model(steps) }
+
+// A drawn report is often refused, since its check hasn't been run. Here everyone begins with the
+// first two checks, and with a different clock.
+test "so it does for a team that has plenty to report" (steps: List<Step>) {
+  opening: List<Step> = [
+    :run(0, 0), :run(0, 1), :run(0, 3), :run(1, 0), :run(1, 1), :run(2, 1), :run(2, 2), :run(2, 0),
+  ]
+
+  expect_like_model(opening + steps)
+}
 
 // Ann changes her mind and changes it back within a minute. Bo is taken off with the highest clock,
 // which stamps the leader's note, and Cy with only a remark to his name.

@@ -133,3 +133,14 @@ test "so do two that have a bit of everything, whichever cause is named" {
   for step in winding_steps { steps.push((0, step)) }
   expect_like_model(steps, each(0..3))
 }
+
+// Cy catches up on Ann's first report when he's put back. He then misses Bo's, though it has an
+// earlier minute, and taking him off once more, as from a second tab, doesn't show it to him.
+test "so does one where someone is taken off, put back and taken off again" {
+  steps: [Step] = [
+    :run(0, 1), :run(0, 0), :run(1, 0), :run(2, 3), :set_off(2, true), :report(0, 0),
+    :set_off(2, false), :set_off(2, true), :report(1, 0), :report(0, 1), :set_off(2, true),
+  ]
+
+  expect_like_model(steps.map(step => (DrillNumber(0), copy step)), 1)
+}
