@@ -42,6 +42,8 @@
 - A note is stamped with its author's clock, and can only report on a check that they've run.
 - A pick, which is someone's backing of a listed cause, is stamped with their clock. They can replace
   it until their clock moves on. After that it stays on the record, and a change of mind is a new pick.
+- The debrief never says that someone had a finding from a note that was posted after they were taken
+  off for good. The exception is a seat that was taken off before the app recorded when.
 - A cause is only named by a member of the team, while more than half of the team backs it.
 
 ## Other rules

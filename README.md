@@ -49,7 +49,7 @@ These hold for any mutation that's added later too, and are also checked as each
 - The verdict, in the debrief and the past drills, is "solved" just when the named cause is the true one, and "stopped" just when none was named.
 - The debrief's timeline comes from that drill's seats and notes (src/replay.stet). Each person's checks are laid end to end on their own clock, with their notes' minutes and the causes that they backed. Only someone who was taken off before running a check, posting a note or backing a cause is left out.
 - A finding is dated by the earliest minute that anyone finished its check, and by the earliest note that's marked as a report on it.
-- At any minute, someone is said to have seen a finding just when they had finished its check, or else to have had it on the board just when it had been reported. They're said to back the last cause that they had chosen by then (share/timeline.stet).
+- At any minute, someone is said to have seen a finding just when they had finished its check, or else to have had it on the board just when it had been reported. For someone who was taken off, only the notes that were on the board by then count. That count is proved, but the notes' being listed in the order that they were posted is only tested. They're said to back the last cause that they had chosen by then (share/timeline.stet).
 
 ### Where the proofs stop
 - They're about calls that return or are refused. That none panics is only tested, and they say nothing of how long a reply takes.

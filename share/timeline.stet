@@ -7,7 +7,8 @@ pub data Span { key check: Int, from: Int, to: Int }
 
 pub data Hunch { minute: Int, cause: Text, is_true: Bool }
 
-// One responder's night.
+// One responder's night. For each check on the menu, `board_minutes` has the earliest report on it
+// that they could read, which leaves out any that was posted after they were taken off.
 pub data Lane {
   key id: Text,
   name: Text,
@@ -16,6 +17,7 @@ pub data Lane {
   spans: List<Span>,
   hunches: List<Hunch>,
   note_minutes: List<Int>,
+  board_minutes: List<Int?>,
 }
 
 pub data Sighting { minute: Int, name: Text }
@@ -50,11 +52,12 @@ pub fn Lane.knowledge(self, fact: Fact, minute: Int) -> Knowledge {
     at <= minute and (any span in @spans { span.check == fact.check and span.to == at })
   }
 
-  claim if result is :on_board(at) { at <= minute and fact.shared?.minute == at }
+  spec reported = @board_minutes.get(fact.check) else none
+  claim if result is :on_board(at) { at <= minute and reported == at }
 
   // Nor is anything that they could know left out. Seeing it for themselves comes first.
   spec has_seen = any span in @spans { span.check == fact.check and span.to <= minute }
-  spec is_posted = fact.shared is some(first) and first.minute <= minute
+  spec is_posted = reported is some(first) and first <= minute
   claim (result is :ran(_)) == has_seen
   claim (result is :unknown) == not (has_seen or is_posted)
 
@@ -62,8 +65,8 @@ pub fn Lane.knowledge(self, fact: Fact, minute: Int) -> Knowledge {
     return :ran(span.to)
   }
 
-  if fact.shared is some(note) and note.minute <= minute {
-    :on_board(note.minute)
+  if @board_minutes[fact.check] is some(posted) and posted <= minute {
+    :on_board(posted)
   } else {
     :unknown
   }
@@ -71,7 +74,7 @@ pub fn Lane.knowledge(self, fact: Fact, minute: Int) -> Knowledge {
 
 // Moving the replay forward never makes anyone forget a finding.
 pub proof fn nothing_is_forgotten(lane: Lane, fact: Fact, earlier: Int, later: Int) {
-  require earlier <= later
+  require earlier <= later and 0 <= fact.check < lane.board_minutes.size
 
   claim if lane.knowledge(fact, later) is :unknown { lane.knowledge(fact, earlier) is :unknown }
 }

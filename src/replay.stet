@@ -3,7 +3,8 @@ import ../share/timeline { Deed, Event, Fact, Hunch, Lane, Sighting, Span, Timel
 import ./drill { Answer, Note, Setup }
 import ./seat { Run, Seat }
 
-// All that's known about a drill. `names` has its leader's and each responder's, by user id.
+// All that's known about a drill. `notes` are in the order that they were posted, and `names` has
+// its leader's and each responder's, by user id.
 pub data Record {
   setup: Setup,
   findings: List<Text>,
@@ -46,7 +47,15 @@ fn Record.lane(self, seat: Seat) -> Lane {
       is_true: pick.cause == @answer.true_cause,
     }),
     note_minutes: @notes.filter(note => note.author_id == seat.user_id).map(note => note.minute),
+    board_minutes: List.filled_by(@setup.menu.size, check => board_minute(check, seat, @notes)),
   }
+}
+
+fn board_minute(check: Int, seat: Seat, notes: [Note]) -> Int? {
+  claim is_first_readable(result, check, seat, notes)
+
+  readable = notes[..(seat.notes_seen else notes.size)]
+  readable.filter(note => note.about == check).map(note => note.minute).min()
 }
 
 // Lays someone's checks end to end, in the order that they ran them.
@@ -144,12 +153,23 @@ spec fn is_lane_of(lane: Lane, seat: Seat, notes: [Note], setup: Setup, answer: 
     and are_spans_of(lane.spans, seat.runs)
     and lane.note_minutes
       == notes.filter(note => note.author_id == seat.user_id).map(note => note.minute)
+    and lane.board_minutes.size == setup.menu.size
+    and (every check, first in lane.board_minutes { is_first_readable(first, check, seat, notes) })
     and lane.hunches.size == seat.picks.size
     and every i, pick in seat.picks {
       lane.hunches[i].minute == pick.minute
         and setup.causes.get(pick.cause) == lane.hunches[i].cause
         and lane.hunches[i].is_true == (pick.cause == answer.true_cause)
     }
+}
+
+// Of the reports on the check that were posted before this seat lost sight of the board, one has
+// that minute, and none has an earlier one.
+spec fn is_first_readable(minute: Int?, check: Int, seat: Seat, notes: [Note]) -> Bool {
+  seen = seat.notes_seen else notes.size
+  first = minute else return every i, note in notes { i >= seen or note.about != check }
+  is_posted = any i, note in notes { i < seen and note.about == check and note.minute == first }
+  is_posted and every i, note in notes { i >= seen or note.about != check or first <= note.minute }
 }
 
 spec fn minutes_of(runs: [Run]) -> Int { runs.sum(run => run.minutes) }

@@ -167,7 +167,7 @@ fn played(steps: [Step]) -> Record {
       :remark(who) => notes.push(Note { author_id: people[who], minute: team[who].clock(), text })
       :back(who, cause) => team[who].back(cause)
       :announce => notes.push(Note { author_id: "Lee", minute: team_time(team), text })
-      :set_off(who, is_off) => team[who].is_off = is_off
+      :set_off(who, is_off) => team[who].set_off(is_off, notes.size)
     }
   }
 
@@ -230,4 +230,11 @@ test "someone who was taken off is shown only if they had done something" {
   var record = played([:run(1, 0)])
   for who in [1, 2] { record.team[who].is_off = true }
   expect record.timeline().lanes.map(it => it.name) == ["Ann", "Bo"]
+}
+
+test "an older seat, which doesn't say when it was taken off, is given the whole board" {
+  var record = played([:run(0, 0), :run(1, 1), :report(1, 1)])
+  record.team[0].is_off = true
+  Timeline { lanes, facts, .. } = record.timeline()
+  expect lanes[0].knowledge(facts[1], 5) == :on_board(5)
 }

@@ -77,6 +77,18 @@ pub fn leader_picks_team(before: State, after: State, tx: Tx) -> Bool {
   })
 }
 
+// The debrief goes by this count to say which reports someone who was taken off could read.
+pub fn missed_notes_are_recorded(before: State, after: State) -> Bool {
+  after.seats.all_changes(before.seats, (key, old_seat, new_seat) => {
+    (some(was), some(now)) = (old_seat, new_seat) else return true
+    match (was.is_off, now.is_off) {
+      (false, true) => now.notes_seen == before.notes.count_under(key.0)
+      (true, false) => now.notes_seen is none
+      else => now.notes_seen == was.notes_seen
+    }
+  })
+}
+
 // A responder's runs only ever gain one more, of a check that isn't among them yet.
 pub fn checks_are_charged_once(before: State, after: State, tx: Tx) -> Bool {
   after.seats.all_changes(before.seats, (key, old_seat, new_seat) => {

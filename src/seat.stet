@@ -9,8 +9,15 @@ pub data Run { check: Int, minutes: Minutes }
 pub data Pick { cause: Int, minute: Int }
 
 // Someone whom the leader has taken off the team keeps their seat, so that the time they spent
-// still counts.
-pub data Seat { user_id: Text, runs: List<Run> = [], picks: List<Pick> = [], is_off: Bool = false }
+// still counts. While they're off, `notes_seen` is how many notes were on the board when they lost
+// sight of it. A seat that was taken off before that was recorded has none.
+pub data Seat {
+  user_id: Text,
+  runs: List<Run> = [],
+  picks: List<Pick> = [],
+  is_off: Bool = false,
+  notes_seen: Size? = none,
+}
 
 pub fn Seat.has_run(self, check: Int) -> Bool {
   claim result == (any run in @runs { run.check == check })
@@ -40,6 +47,13 @@ pub fn Seat.back(edit self, cause: Int) {
   minute = @clock()
   if @picks.last()?.minute == minute { _ = @picks.pop() }
   if not @backs(cause) { @picks.push(Pick { cause, minute }) }
+}
+
+// `note_count` is how many notes are on the board now.
+pub fn Seat.set_off(edit self, is_off: Bool, note_count: Size) {
+  if is_off == @is_off { return }
+  @is_off = is_off
+  @notes_seen = if is_off { note_count } else { none }
 }
 
 // ## The team

@@ -160,6 +160,12 @@ pub State is saved_state.Stored {
     )
     proved require kept_team
 
+    kept_count = tx.keeps_rule(
+      "someone who is off the team has seen just the notes from before they were taken off",
+      rules.missed_notes_are_recorded(before, after),
+    )
+    proved require kept_count
+
     kept_charges = tx.keeps_rule(
       "a responder pays the menu's price for each check that they run, and never pays twice",
       rules.checks_are_charged_once(before, after, tx),

@@ -189,14 +189,29 @@ test "a drill that has ended stays as it was" {
   expect not is_allowed(before, "ann", db => charge_ann(edit db, 0, 3))
 }
 
-fn take_ann_off(edit db: State) {
-  change_seat(edit db, "ann", it => { it.is_off = true })
-}
+fn take_ann_off(edit db: State) { change_seat(edit db, "ann", it => it.set_off(true, 0)) }
 
 test "only a drill's leader takes someone off its team, and not once it's ended" {
   expect is_allowed(drill_at(each(:waiting, :running)), "lee", db => take_ann_off(edit db))
   expect not is_allowed(drill_at(:running), each("ann", "bo", "max"), db => take_ann_off(edit db))
   expect not is_allowed(drill_at(ended("lee", none)), "lee", db => take_ann_off(edit db))
+}
+
+fn may_set_off(before: State, is_off: Bool, notes_seen: Size?) -> Bool {
+  seat = Seat { user_id: "ann", is_off, notes_seen }
+  is_allowed(before, "lee", db => db.seats.put(("d", "ann"), seat))
+}
+
+test "someone who is off the team has seen just the notes from before they were taken off" {
+  var before = drill_at(:running)
+  note = Note { author_id: "bo", minute: 0, text: "Hi." }
+  for drill_id in ["d", "another"] { before.notes.put((drill_id, "1"), note) }
+  expect may_set_off(before, true, 1) and not may_set_off(before, true, each(none, 0, 2))
+
+  change_seat(edit before, "ann", it => it.set_off(true, 1))
+  before.notes.put(("d", "2"), note)
+  expect not may_set_off(before, true, 2)
+  expect may_set_off(before, false, none) and not may_set_off(before, false, 1)
 }
 
 test "someone who is off the team can't act in it" {

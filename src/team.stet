@@ -30,9 +30,11 @@ export mutation set_off(edit db: State, edit tx: Tx, id: Text, user_id: Text, is
     fail calls.invalid("This drill has ended.")
   }
 
-  seat = db.seats.get((id, user_id)) else fail calls.not_found("They haven't joined this drill.")
+  var seat =
+    db.seats.get((id, user_id)) else fail calls.not_found("They haven't joined this drill.")
   if seat.is_off and not is_off { check_has_space(db, id) }
-  db.seats.put((id, user_id), Seat { ..seat, is_off })
+  seat.set_off(is_off, db.notes.count_under(id))
+  db.seats.put((id, user_id), seat)
 }
 
 fn check_has_space(db: State, id: Str) {
