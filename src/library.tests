@@ -86,6 +86,19 @@ test "an edit or a delete from a screen that's out of date is refused" {
   })
 }
 
+test "a delete is refused if a finding has been rewritten since the scenario was shown" {
+  play(() => {
+    lee = signed_in("admin")
+    id = lee.send(Server.library.add(outage()))
+    deleting = Server.library.delete(Seen.of(lee.send(Server.library.list())[0]))
+    var rewritten = outage()
+    rewritten.checks[0].finding = "The logs take up all of it."
+    _ = lee.send(Server.library.update(id, Edit.of(outage(), rewritten)))
+    expect lee.send(deleting) fails e and e.code == "changed_elsewhere"
+    expect lee.send(Server.library.one(id)) == rewritten
+  })
+}
+
 test "not even an admin can see or change another leader's scenario" {
   play(() => {
     (lee, admin) = (invited("lee", :leader).0, signed_in("admin"))
