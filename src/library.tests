@@ -1,6 +1,6 @@
 import test_tabs { BrowserTab, css }
 import server/scenarios
-import ../share/scenario { outage }
+import ../share/scenario { Cause, Check, Minutes, Story, Title, outage }
 import ./account { joined, signed_in }
 import ./main { play }
 import ./people { invited }
@@ -97,6 +97,30 @@ test "a delete is refused if a finding has been rewritten since the scenario was
     expect lee.send(deleting) fails e and e.code == "changed_elsewhere"
     expect lee.send(Server.library.one(id)) == rewritten
   })
+}
+
+type Rewrite =
+  | title(Title)
+  | briefing(Story)
+  | target(Minutes)
+  | cause(Cause)
+  | true_cause(Int?)
+  | explanation(Story)
+  | check(Check)
+
+test "what a delete compares is the same just when the whole scenario is" (rewrite: Rewrite) {
+  var edited = outage()
+  match rewrite {
+    :title(title) => edited.title = title
+    :briefing(briefing) => edited.briefing = briefing
+    :target(target) => edited.target = target
+    :cause(cause) => edited.causes[1] = cause
+    :true_cause(id) => edited.true_cause_id = id
+    :explanation(explanation) => edited.explanation = explanation
+    :check(check) => edited.checks[1] = check
+  }
+
+  expect (Listed("1", edited) == Listed("1", outage())) == (edited == outage())
 }
 
 test "not even an admin can see or change another leader's scenario" {
