@@ -1,5 +1,7 @@
 // A leader's own scenarios.
 import calls { Edit, Seen }
+import json
+import xxh
 import server/backend { Staff, Tx }
 import server/private_rows { Private }
 import ../share/scenario { Scenario }
@@ -14,6 +16,7 @@ pub data Listed {
   check_count: Int,
   target: Int,
   todo: List<Text>,
+  fingerprint: Text,  // so that a delete notices a change to the parts that aren't listed
 }
 
 fn Listed.new(id: Str, saved: Scenario) -> Listed {
@@ -24,6 +27,7 @@ fn Listed.new(id: Str, saved: Scenario) -> Listed {
     check_count: saved.checks.size,
     target: saved.target,
     todo: saved.todo(),
+    fingerprint: "{xxh.xxh64(json.encode(saved))}",
   }
 }
 
