@@ -1,5 +1,5 @@
 import test_tabs { BrowserTab, css }
-import server/scenarios
+import server/scenarios { wait }
 import ../share/scenario { Cause, Check, Minutes, Story, Title, outage }
 import ./account { joined, signed_in }
 import ./main { play }
@@ -69,6 +69,18 @@ test "Cancel throws an edit away, and Delete asks first" with test_tabs {
     tab.click("Delete Outage")
     tab.click("Delete")
     expect tab.is_visible("You have no scenarios yet")
+  })
+}
+
+test "unsaved writing can still be read after its scenario is deleted elsewhere" with test_tabs {
+  play(() => {
+    lee = signed_in("admin")
+    tab = lee.open_tab("/scenarios/{lee.send(Server.library.add(outage()))}")
+    tab.type("Finding of check 1", "The logs take up all of it.")
+    lee.send(Server.library.delete(Seen.of(lee.send(Server.library.list())[0])))
+    wait(3s)
+    tab.reload()
+    expect tab.screen().contains("The logs take up all of it.")
   })
 }
 
