@@ -71,6 +71,24 @@ test "a blank note is refused, and one whose reply is lost is posted once" with 
   })
 }
 
+test "a report that's begun while the last note is on its way is still a report" with test_tabs {
+  play(() => {
+    Party { id, ann, .. } = running_drill()
+    run_checks(ann, id, [home_page, feed_log])
+    tab = ann.open_tab("/drills/{id}")
+    tab.click("Tell the team about Home page")
+    tab.type("Your note", "It's stuck.")
+    tab.set_network(:late_request(1500ms))
+    tab.click("Post")
+    tab.click("Tell the team about Feed log")
+    wait(45s)
+    tab.set_network(:ok)
+    tab.type("Your note", "It can't save.")
+    tab.click("Post")
+    expect tab.texts(css(".topic")) == ["Home page", "Feed log"]
+  })
+}
+
 test "a note is refused before the start, from an outsider, or about someone else's check" {
   play(() => {
     Party { id, lee, ann, bo, .. } = waiting_drill()
