@@ -89,6 +89,28 @@ test "a report that's begun while the last note is on its way is still a report"
   })
 }
 
+// "" stands for a general note.
+test "each note has the topic that was chosen for it, however late the last one's reply is"
+    with test_tabs {
+  play(() => {
+    Party { id, ann, .. } = running_drill()
+    run_checks(ann, id, [home_page, feed_log])
+    tab = ann.open_tab("/drills/{id}")
+    topics: List<Text> = ["", each("", "Home page"), each("", "Feed log"), ""]
+    is_lost = each(false, true)
+    for number, chosen in topics {
+      if not chosen.is_empty() { tab.click("Tell the team about {chosen}") }
+      wait(45s)
+      tab.type("Your note", "Note {number}")
+      tab.set_network(if is_lost { :lost_reply(1) } else { :late_request(1500ms) })
+      tab.click("Post")
+    }
+
+    wait(45s)
+    expect ann.send(Server.board.notes(id)).map(it => Text(it.about?.name else "")) == topics
+  })
+}
+
 test "a note is refused before the start, from an outsider, or about someone else's check" {
   play(() => {
     Party { id, lee, ann, bo, .. } = waiting_drill()
