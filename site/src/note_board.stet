@@ -20,9 +20,13 @@ pub view NoteBoard(room: Room, notes: [PostedNote], edit about: Int?) {
     </div>
     <form
       on.submit={
-        await Server.board.post(room.id, @about, form)
+        sent = @about
+        await Server.board.post(room.id, sent, form)
+
+        // The menu may have chosen the next note's topic while this one was on its way.
+        next = if @about == sent { none } else { @about }
         form.reset()
-        @about = none
+        @about = next
         @posted_count += 1
       }
     >
