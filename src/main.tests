@@ -1,8 +1,14 @@
 // Scenes run the real main on a simulated network, disk and clock.
+import calls { Edit }
 import test_tabs { BrowserTab, css }
 import server/scenarios { TestClient }
 import ../share/scenario { Scenario, outage }
 import ./account { joined, signed_in }
+import ./board { post_note }
+import ./causes { back_cause }
+import ./checks { run_checks }
+import ./lessons
+import ./team { code_of }
 
 // Starts the server and runs a scene. Put any settings that the server needs here, as in "LIMIT=5".
 pub fn play(scene: fn()) {
@@ -35,5 +41,65 @@ test "a title with a web address in it fits a phone" with scenarios, test_tabs {
 
     id = lee.send(Server.drills.open(lee.send(Server.library.add(written))))
     expect not on_phone(lee, "/drills/{id}").overflows_horizontally(css("body"))
+  })
+}
+
+fn word(length: Size) -> Text { "W".repeat(length) }
+
+fn wordy_scenario() -> Scenario {
+  var wordy = Scenario { ..outage(), title: word(120), briefing: word(200), explanation: word(200) }
+  for edit cause in wordy.causes { cause.name = "{cause.id}{word(119)}" }
+  for edit check in wordy.checks {
+    (check.name, check.finding) = ("{check.id}{word(119)}", word(200))
+  }
+
+  wordy
+}
+
+fn expect_screens_to_fit(person: TestClient, addresses: [Text]) {
+  for address in addresses {
+    tab = person.open_tab(address)
+    for width in [390, 820, 1280] {
+      tab.resize(width, 800)
+      expect (address, width, tab.overflows_horizontally(css("body"))) == (address, width, false)
+    }
+
+    tab.close()
+  }
+}
+
+test "no text that people write makes a screen too wide" with scenarios, test_tabs {
+  set_time_limit(2m)
+  play(() => {
+    (lee, ann) = (signed_in("admin"), joined("Ann"))
+    for person in [lee, ann] {
+      name = person.send(Server.account.my_name())
+      _ = person.send(Server.account.rename(Edit.of(name, word(100))))
+    }
+
+    scenario_id = lee.send(Server.library.add(wordy_scenario()))
+    id = lee.send(Server.drills.open(scenario_id))
+    _ = ann.send(Server.team.join(code_of(lee, id)))
+    expect_screens_to_fit(lee, [
+      "/",
+      "/scenarios",
+      "/scenarios/{scenario_id}",
+      "/people",
+      "/account",
+    ])
+    for person in [lee, ann] { expect_screens_to_fit(person, ["/drills/{id}"]) }
+
+    lee.send(Server.drills.start(id))
+    run_checks(ann, id, [1])
+    post_note(ann, id, word(200), about: 1)
+    back_cause(ann, id, 1)
+    for person in [lee, ann] { expect_screens_to_fit(person, ["/drills/{id}"]) }
+    leading = on_phone(lee, "/drills/{id}")
+    leading.click("Show the findings and the cause")
+    expect not leading.overflows_horizontally(css("body"))
+
+    ann.send(Server.causes.name(id, 1))
+    ann.send(Server.lessons.add(id, word(200)))
+    expect_screens_to_fit(ann, ["/", "/drills/{id}"])
   })
 }
