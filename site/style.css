@@ -28,10 +28,12 @@ fieldset[name=code] { display: contents }
 
 /* Parts that several screens use */
 .account > a { display: flex; align-items: center; gap: .5rem; color: inherit; text-decoration: none }
+.account .wide-only { max-width: 10rem; overflow: hidden; text-overflow: ellipsis; white-space: nowrap }
+.status { white-space: normal; overflow-wrap: anywhere }
 .short-form { max-width: 28rem }
 .night { --muted-foreground: #b9c2ea; color-scheme: dark; padding: 1.5rem; border-radius: var(--radius); background: linear-gradient(120deg, var(--night), #232f6e); color: #fff; print-color-adjust: exact }
 .banner { display: flex; flex-wrap: wrap; gap: 1.5rem 3rem; align-items: center; justify-content: space-between }
-.banner > :first-child { --gap: .6rem; flex: 1 1 24rem; min-width: 0 }
+.banner > :first-child { --gap: .6rem; flex: 1 1 24rem; min-width: 0; overflow-wrap: anywhere }
 .prose { max-width: 46rem; white-space: pre-line; overflow-wrap: anywhere }
 button.amber { background: var(--amber); color: var(--night); font-weight: 650 }
 .night button:not(.amber) { background: #ffffff22; color: #fff }

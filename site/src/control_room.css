@@ -6,7 +6,7 @@
 .team-time .digits { color: var(--amber) }
 .late .digits { color: #ff8f87 }
 .leader-bar { padding-block: .6rem }
-.leader-bar .badge { height: auto; white-space: normal }
+.leader-bar .badge { max-width: 100%; height: auto; white-space: normal; overflow-wrap: anywhere }
 
 .desk { display: grid; grid-template-columns: minmax(0, 1.2fr) minmax(0, 1.05fr) minmax(0, .85fr); gap: 1.25rem; align-items: start }
 .pane { display: grid; grid-template-columns: minmax(0, 1fr); gap: .75rem }
