@@ -1,5 +1,5 @@
 import test_tabs { BrowserTab, css }
-import server/scenarios { becomes_true }
+import server/scenarios { becomes_true, wait }
 import ../share/scenario { Check, Scenario, outage }
 import ./account { joined, signed_in }
 import ./board { post_note }
@@ -169,6 +169,33 @@ test "the table has a row for each check of the longest menu" with test_tabs {
     lee.send(Server.drills.start(id))
     lee.send(Server.drills.stop(id))
     expect lee.open_tab("/drills/{id}").count(css(".fact")) == 40
+  })
+}
+
+// ## Printing
+
+// The debrief of a team in which everyone has called the vendor, as it's laid out on a sheet of A4.
+fn printed_debrief(team_size: Int) -> BrowserTab {
+  lee = signed_in("admin")
+  id = drills.open_outage(lee)
+  for number in 0..team_size {
+    wait(1m)  // The server slows down a burst of sign-ups.
+    responder = joined("Responder-{number}")
+    _ = responder.send(Server.team.join(code_of(lee, id)))
+    if number == 0 { lee.send(Server.drills.start(id)) }
+    run_checks(responder, id, [vendor])
+  }
+
+  lee.send(Server.drills.stop(id))
+  tab = lee.open_tab("/drills/{id}")
+  tab.resize(718, 1_047)
+  tab.set_printing(true)
+  tab
+}
+
+test "the debrief of a team of twelve fits the paper" with test_tabs {
+  play(() => {
+    expect not printed_debrief(12).overflows_horizontally(css("body"))
   })
 }
 
