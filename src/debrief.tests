@@ -199,6 +199,17 @@ test "the debrief of a team of twelve fits the paper" with test_tabs {
   })
 }
 
+test "all that each responder knew is on the paper, whatever the team's size" with test_tabs {
+  set_time_limit(2m)
+  team_size = each(1, 4, 5, 40)
+  play(() => {
+    tab = printed_debrief(team_size)
+    cells = tab.bounding_boxes(css(".knew"))
+    expect cells.count(it => it.x >= 0.0 and it.x + it.width <= 718.0) == 4 * team_size
+    expect not tab.overflows_horizontally(css("body"))
+  })
+}
+
 // ## People who were taken off
 
 test "someone who was taken off is still shown to have backed the true cause" with test_tabs {
