@@ -207,6 +207,7 @@ test "all that each responder knew is on the paper, whatever the team's size" wi
     cells = tab.bounding_boxes(css(".knew"))
     expect cells.count(it => it.x >= 0.0 and it.x + it.width <= 718.0) == 4 * team_size
     expect not tab.overflows_horizontally(css("body"))
+    expect tab.texts(css(".knower"))[..team_size] == List.filled_by(team_size, i => "Responder-{i}")
   })
 }
 

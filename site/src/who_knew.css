@@ -7,6 +7,7 @@ header { position: sticky; top: 3.25rem; z-index: 5; padding-block: .4rem; backg
 .fact small { display: block; color: var(--muted-foreground); font-weight: 400 }
 .key { display: flex; flex-wrap: wrap; gap: .25rem 1.5rem; max-width: none; font-size: .85rem }
 .key > span { display: flex; align-items: center; gap: .4rem }
+.knower { display: none }
 .words { white-space: pre }
 .knew:has(.words) { gap: 0 }
 .knew > :global(svg) { margin-inline-end: .3rem }
@@ -26,4 +27,12 @@ header { position: sticky; top: 3.25rem; z-index: 5; padding-block: .4rem; backg
 @media print {
   header { position: static }
   .replay input { display: none }
+
+  /* Paper doesn't scroll, so a check's cells wrap below it, and each says whose it is. */
+  .knowledge :global(:is(table, tbody, td)) { display: block; width: auto; min-width: 0 }
+  .knowledge :global(thead) { display: none }
+  .knowledge :global(tr) { display: grid; grid-template-columns: repeat(5, minmax(0, 1fr)); padding-block: .4rem; border-bottom: 1px solid var(--border); break-inside: avoid }
+  .knowledge :global(tr > *) { height: auto; padding: .2rem .5rem; border: 0; box-shadow: none }
+  .knowledge :global(tr > :first-child) { grid-column: span 4 }
+  .knower { display: block; white-space: normal; overflow-wrap: anywhere }
 }

@@ -62,6 +62,7 @@ view KnowledgeTable(timeline: Timeline, minute: Int) {
     view cell(row, field) {
       fact = timeline.facts[row.check]
       if timeline.lanes.first_where(it => it.id == field) is some(lane) {
+        <small class="knower">{lane.name}</small>
         <KnowledgeCell knowledge={lane.knowledge(fact, minute)}/>
       } else if field == "name" {
         <FactCell fact={fact}/>
