@@ -30,6 +30,13 @@ export query notes(user: User, db: State, id: Text) -> List<PostedNote> {
       db.notes.row((id, shown.id)) is some(saved)
         and saved.text == shown.text
         and saved.minute == shown.minute
+        and shown.author == (db.names.row(saved.author_id) else "")
+        and shown.is_from_leader == access.leads(db, saved.author_id, id)
+        and match saved.about {
+          some(check) => shown.about is some(about)
+            and db.drills.row(id)?.setup.menu.get(check)?.name == about.name
+          none => shown.about is none
+        }
     }
   }
 

@@ -24,13 +24,14 @@ export query get(user: User, db: State, id: Text) -> Debrief {
   claim succeeds == (access.belongs(db, user.id, id) and access.has_ended(db, id))
   claim if succeeds { db.is_team_time(id, result.team_time) }
 
-  // The verdict, the cause and the timeline are worked out from this drill's own rows.
+  // The verdict, the causes and the timeline are worked out from this drill's own rows.
   claim if succeeds {
     db.drills.row(id) is some(saved)
       and saved.stage is :ended(end)
       and access.saved_answer(db, id) is some(answer)
       and result.verdict == end.verdict(answer)
       and saved.setup.causes.get(answer.true_cause) == result.true_cause
+      and (if end.named is some(cause) { saved.setup.causes.get(cause) == result.named })
       and replay.is_replay_of(result.timeline, db.team(id), db.board(id), saved.setup, answer)
   }
 

@@ -69,6 +69,15 @@ export query get(user: User, db: State, id: Text) -> Room {
       }
   }
 
+  // Each cause is shown under the number that backs it and names it.
+  claim if succeeds {
+    db.drills.row(id) is some(played)
+      and result.suspects.size == played.setup.causes.size
+      and every number, cause in played.setup.causes {
+        result.suspects[number].number == number and result.suspects[number].name == cause
+      }
+  }
+
   // The team's time, each person's clock and the viewer's own all come from this drill's seats.
   claim if succeeds { db.is_team_time(id, result.team_time) }
   claim if succeeds { result.my_clock == db.seats.row((id, user.id))?.clock() }
