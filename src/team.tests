@@ -95,6 +95,7 @@ test "a responder can't start or cancel a drill, and an outsider can't see it, e
     expect anonymous().send(Server.room.get(id)) fails e and e.kind is :signed_out
     for outsider in [joined("Mal"), signed_in("admin")] {
       expect outsider.send(Server.room.get(id)) fails e and e.kind is :not_found
+      expect outsider.send(Server.drills.start(id)) fails e and e.kind is :not_found
       expect outsider.send(Server.home.current()).is_empty()
     }
   })
