@@ -1,9 +1,24 @@
 # Notes
 
 ## Open questions
-- **Does reading a note move your clock?** The brief only charges for checks, so it doesn't. Someone
-  at minute 5 can therefore read a note that was posted at minute 30. The debrief dates each note
-  by its author's clock, and says when a finding was on the board, not when anyone read it.
+- **Should reading a note move your clock? Please decide before a release.** The brief only charges
+  for checks, so it doesn't, and the debrief can then mislead. Say that Ann, at minute 3, backs
+  "Attack", reads Bo's report from minute 12, replies, and backs "Full disk". The debrief has her
+  backing "Full disk" at minute 3, before anyone had the evidence. It drops "Attack", and puts her
+  reply before his note. The alternatives are to move her clock up to 12, which can raise the team's
+  time, or only to date her note and pick at 12. Either makes the minutes depend on who clicks first.
+- **May two people have the same name?** They may, and anyone can change theirs during a drill. So
+  Ann can call herself "Bo", and her notes then look like his, on the board and in the debrief. The
+  alternative is to refuse a name that's taken, or to fix each name when its owner joins a drill.
+- **Should the leader admit each responder?** They don't. Anyone can create accounts, and the code
+  works until the end. So one person with the code and enough addresses can outvote the team, end the
+  drill and read every finding. The alternative is to admit latecomers by hand, or to allow only
+  invited accounts, in share/joining.stet.
+- **Who ends a drill whose leader has been disabled?** Its team can still name a cause if it's running.
+  If it's waiting, it stays on their lists, since nobody else can cancel it and they can't leave. The
+  alternative is to let an admin cancel it.
+- **May a code tell an outsider that its drill has ended or is full?** It does, so that a latecomer
+  knows why they can't join. The alternative is to say that no drill has that code.
 - **How does a team "name a cause"?** The leader lists the possible causes, and each responder backs
   one. Once more than half of the team backs the same cause, any of them can name it. There's one
   attempt, and it ends the drill.
@@ -30,7 +45,7 @@
 - A responder's clock is the total cost of the checks that they've run. Nothing else moves it.
 - Running a check twice never charges the same person twice. Each person who runs it pays once.
 - The team's time is the highest of its members' clocks.
-- Nobody runs a check, posts a note or backs a cause in someone else's name.
+- Nobody runs a check, posts a note or backs a cause for someone else's account.
 - A drill's leader knows the answer, so is never on its team.
 
 ### The record
@@ -52,10 +67,13 @@
 - A scenario has up to 12 causes and 40 checks, each costing 1 to 240 minutes. It can be saved
   unfinished. To be run, it needs a briefing, two causes, a true one and a check, and no two causes
   or checks with the same name.
+- Unsaved edits to a scenario stay on the device. Cancel and signing out both erase them without
+  asking. Deleting a scenario is refused if it has changed since it was shown.
 - Every leader can load the samples, and so can read their findings.
 - A drill lists its causes alphabetically, and its checks by area and cost, so that the order they
   were written in gives nothing away.
-- A team has 1 to 40 responders. Someone who joins after the start begins at minute 0.
+- A team has up to 40 responders, and needs one to start. Someone who joins after the start begins at
+  minute 0.
 - A drill can be canceled, which deletes it, only before it starts.
 - A note is free. Each person can post 200 in a drill. The leader can post too, and theirs are stamped
   with the team's time.
@@ -67,7 +85,6 @@
   they can't see the drill or rejoin it, and don't count toward a majority. Their clock still counts
   toward the team's time, and their checks, notes and picks stay on the record. If they have none,
   the debrief leaves them out.
-- Whoever tries a drill's code is told if it has ended or its team is full, even if they aren't in it.
 - Once a drill has ended, those in it can write down up to 100 lessons between them. A lesson is
   removed by its author or the drill's leader.
 - Anyone can change their own name, and past drills then show the new one.

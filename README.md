@@ -20,12 +20,12 @@ The server starts with no settings too, but nobody can lead until there's an adm
 ### Every change to the saved data
 These hold for any mutation that's added later too, and are also checked as each change is saved (src/rules.stet).
 - Nobody is charged twice for a check, or anything but the menu's price, and no charge is taken back.
-- Responders run checks, post notes and back causes only in their own names, while they're on the team and the drill is running. A drill's leader can't take a seat in it.
+- Responders run checks, post notes and back causes only for their own accounts, while they're on the team and the drill is running. A drill's leader can't take a seat in it.
 - A note has its author's clock, or the team's time if it's the leader's. It's only marked as a report on a check that they've run, and it never changes.
 - Backing a cause is dated by the backer's clock, and is of a cause on the list. Once their clock has moved on, that stays on the record.
 - A drill's menu, findings and cause never change once it's opened, and its stages only go forward. Only its leader starts, cancels or stops it, or takes someone off the team.
 - A cause is only named by someone on the team, while more than half of the team backs it.
-- Only its author changes a scenario. A lesson is in its author's name, and only they or the leader remove it. Only a leader or an admin can set someone else's name.
+- Only its author changes a scenario. A lesson is saved under its author's account, and only they or the leader remove it. Only a leader or an admin can set someone else's name.
 
 ### Who sees what
 "The queries" are the six that read a drill: the room, the board, the debrief, the lessons, and the lists of current and past drills.
@@ -33,12 +33,13 @@ These hold for any mutation that's added later too, and are also checked as each
 - Anyone else, including someone who was taken off, is refused all four, in the same words as if there were no such drill (src/secrecy.stet).
 - The queries answer the same whatever a finding says, for anyone but the leader, those on the team who ran that check, and the rest of the team once the drill has ended. The same goes for the true cause and the key findings, for anyone but the leader, and the team once it has ended. No scenario makes a difference to them either.
 - Only the room, the debrief and the list of past drills can look inside a drill's saved findings or its answer. Only the library and the opening of a drill can look inside a scenario (src/main.stet), and the library's two queries read only the caller's own.
-- The board and the lessons list only that drill's own, as they were saved.
+- The board and the lessons list only that drill's own, with the text that was saved. Each note also has its own minute and check, and its author's present name, which needn't be unique.
 
 ### The right finding
 - Opening a drill keeps each written check's name, price, finding and key mark together, leaves no check out, and keeps the true cause (src/drill.stet, src/drills.stet). Canceling it removes its secrets and its seats.
 - Anyone on a running drill's team can run any check on its menu. They pay its price the first time, and can then read that check's finding, and no other new one in that drill (src/checks.stet).
 - The room and the debrief show each check with its own name and price, and never with another check's finding.
+- The room shows each cause under the number that backs it, and the debrief quotes the cause that was named.
 
 ### The right times
 - The team's time in the room, the debrief and the past drills is the highest clock among that drill's seats, including those of people who were taken off. The clocks in the room are those seats' too.
@@ -53,6 +54,7 @@ These hold for any mutation that's added later too, and are also checked as each
 
 ### Where the proofs stop
 - They're about calls that return or are refused. That none panics is only tested, and they say nothing of how long a reply takes.
+- Every minute is on the clock of whoever acted. Nothing says that a reply or a pick is dated after the note that prompted it (NOTES.md's first question).
 - They take Stet's word for its store, and for who is signed in. They end at what a query returns, and not at what the page draws from it.
 - The rules are about changes that this build makes. They aren't checked against the rows that are already saved when the server starts.
 - A new query has to be added to `Query` in src/secrecy.stet by hand. One that reads a secret won't compile until it's listed in src/main.stet, but one that only shows notes or seats is left to the tests.
@@ -60,7 +62,7 @@ These hold for any mutation that's added later too, and are also checked as each
 ## What's only tested
 - That the mutations and the other routes give no secret away, and nor does the order of a drill's menu and causes. src/secrecy.tests plays a drill with two different secrets and compares the replies, for teammates, outsiders who are in other drills or lead them, and someone who was taken off.
 - That joining, starting, stopping, posting, and writing scenarios and lessons succeed when they're allowed, and that a refusal says why. So are the limits, such as 40 on a team.
-- People's names on each screen, who the room says has run a check or backs a cause, and the solution that it gives the leader.
+- People's names on the other screens, who the room says has run a check or backs a cause, and the solution that it gives the leader. So is the board's having every note once, in order.
 - The debrief's story, apart from its being in order, and its figures for time saved and repeated. src/replay.tests compares the timeline with a plain model, and src/room.tests does that for two drills at once on the real server. The figures, the table and the chart are read back from the page.
 - Everything on the page, accounts and roles, and what happens with lost replies, people acting at once, crashes and restarts.
 
