@@ -111,6 +111,25 @@ test "a delete is refused if a finding has been rewritten since the scenario was
   })
 }
 
+test "two causes, or two checks, with one id are refused, in a new scenario or an edit" {
+  var twinned = outage()
+  if each(true, false) {
+    (twinned.causes[0].id, twinned.causes[2].id, twinned.true_cause_id) = (1, 1, 1)
+  } else {
+    (twinned.checks[1].id, twinned.checks[3].id) = (0, 0)
+  }
+
+  play(() => {
+    lee = signed_in("admin")
+    id = lee.send(Server.library.add(outage()))
+    expect lee.send(Server.library.add(twinned)) fails e and e.kind is :invalid
+    expect lee.send(Server.library.update(id, Edit.of(outage(), twinned))) fails e
+      and e.kind is :invalid
+    expect lee.send(Server.library.list()).map(it => it.id) == [id]
+    expect lee.send(Server.library.one(id)) == outage()
+  })
+}
+
 type Rewrite =
   | title(Title)
   | briefing(Story)
