@@ -58,6 +58,26 @@ pub fn Scenario.true_cause(self) -> Cause? {
   @causes.first_where(cause => @true_cause_id == cause.id)
 }
 
+// The true cause, and each row of the editor, is found by its id. This isn't a `where`, since a
+// scenario that was saved without it still has to open.
+pub fn Scenario.has_distinct_ids(self) -> Bool {
+  claim result == (every i, cause in @causes {
+    every earlier in @causes[..i] { earlier.id != cause.id }
+  } and every i, check in @checks {
+    every earlier in @checks[..i] { earlier.id != check.id }
+  })
+
+  are_distinct(@causes.map(it => it.id)) and are_distinct(@checks.map(it => it.id))
+}
+
+fn are_distinct(ids: [Int]) -> Bool {
+  for i, id in ids {
+    if ids[..i].has(id) { return false }
+  }
+
+  true
+}
+
 // Says what's left to do before a drill can be opened from it.
 pub fn Scenario.todo(self) -> List<Text> {
   var steps = List<Text>()

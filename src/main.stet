@@ -38,6 +38,7 @@ claim never uses access.read_scenario except [
   library.delete,
   library.add_samples,
   drills.Opening.save,
+  state.State.rules,
 ]
 
 fn main() {

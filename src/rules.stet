@@ -1,6 +1,7 @@
 // How the saved rows may change. Each function tests one change, from `before` to `after`, and
 // `State.rules` lists them.
 import server/saved_state { Tx }
+import ./access
 import ./drill { Drill, Note }
 import ./roles { Role }
 import ./seat { Seat, has_majority, team_time }
@@ -15,6 +16,13 @@ pub fn only_own_name(before: State, after: State, tx: Tx) -> Bool {
 pub fn only_own_scenarios(before: State, after: State, tx: Tx) -> Bool {
   after.scenarios.all_changes(before.scenarios, (key, _, scenario) => {
     is_leader(tx) and key.0 == tx.user_id and (scenario is none or scenario?.owner == tx.user_id)
+  })
+}
+
+pub fn ids_are_distinct(before: State, after: State) -> Bool {
+  after.scenarios.all_changes(before.scenarios, (_, _, scenario) => {
+    stored = scenario else return true
+    access.read_scenario(stored.owner, stored)?.has_distinct_ids() == true
   })
 }
 

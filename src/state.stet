@@ -138,6 +138,12 @@ pub State is saved_state.Stored {
     )
     proved require kept_scenarios
 
+    kept_ids = tx.keeps_rule(
+      "no two of a scenario's causes, or of its checks, have one id",
+      rules.ids_are_distinct(before, after),
+    )
+    proved require kept_ids
+
     kept_stages = tx.keeps_rule(
       "a drill only moves forward, and only for those who may move it",
       rules.stages_in_order(before, after, tx),

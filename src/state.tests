@@ -33,6 +33,14 @@ test "a leader writes only their own scenarios" {
   expect not is_allowed(before, "max", db => db.scenarios.remove(("lee", "1")))
 }
 
+test "no two of a scenario's causes, or of its checks, have one id" {
+  var written = outage()
+  (cause_id, check_id) = (each(1, 7, 8, 9), each(1, 3, 4, 7))
+  (written.causes[2].id, written.checks[3].id) = (cause_id, check_id)
+  expect is_allowed(State {}, "lee", db => db.scenarios.put(("lee", "1"), Private("lee", written)))
+    == (cause_id is 1 | 9 and check_id is 4 | 7)
+}
+
 // ## Drills
 
 fn put_drill(edit db: State, leader_id: Str, stage: Stage) {
