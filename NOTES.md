@@ -53,6 +53,8 @@
   causes backed only while it's running.
 - A drill's briefing, menu, findings and cause never change once it's opened, even if its scenario
   is edited or deleted.
+- No scenario is saved with two causes, or two checks, that have one id. One that was saved like that
+  by an earlier build still opens and runs, but an edit has to mend it.
 - A check that has been run stays run, and a note is never edited or removed.
 - A note is stamped with its author's clock, and can only report on a check that they've run.
 - A pick, which is someone's backing of a listed cause, is stamped with their clock. They can replace

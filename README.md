@@ -25,14 +25,14 @@ These hold for any mutation that's added later too, and are also checked as each
 - Backing a cause is dated by the backer's clock, and is of a cause on the list. Once their clock has moved on, that stays on the record.
 - A drill's menu, findings and cause never change once it's opened, and its stages only go forward. Only its leader starts, cancels or stops it, or takes someone off the team.
 - A cause is only named by someone on the team, while more than half of the team backs it.
-- Only its author changes a scenario. A lesson is saved under its author's account, and only they or the leader remove it. Only a leader or an admin can set someone else's name.
+- Only its author changes a scenario, and none is saved with two causes, or two checks, that have one id. A lesson is saved under its author's account, and only they or the leader remove it. Only a leader or an admin can set someone else's name.
 
 ### Who sees what
 "The queries" are the six that read a drill: the room, the board, the debrief, the lessons, and the lists of current and past drills.
 - A drill's leader and its team are given its room and board, and its debrief and lessons once it has ended. Their lists have just the drills that they're in.
 - Anyone else, including someone who was taken off, is refused all four, in the same words as if there were no such drill (src/secrecy.stet).
 - The queries answer the same whatever a finding says, for anyone but the leader, those on the team who ran that check, and the rest of the team once the drill has ended. The same goes for the true cause and the key findings, for anyone but the leader, and the team once it has ended. No scenario makes a difference to them either.
-- Only the room, the debrief and the list of past drills can look inside a drill's saved findings or its answer. Only the library and the opening of a drill can look inside a scenario (src/main.stet), and the library's two queries read only the caller's own.
+- Only the room, the debrief and the list of past drills can look inside a drill's saved findings or its answer. Only the library, the opening of a drill and the store's rules can look inside a scenario (src/main.stet), and the library's two queries read only the caller's own.
 - The board and the lessons list only that drill's own, with the text that was saved. Each note also has its own minute and check, and its author's present name, which needn't be unique.
 
 ### The right finding

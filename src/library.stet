@@ -46,7 +46,7 @@ export query one(leader: Staff, db: State, id: Text) -> Scenario {
 // allow(mass-assignment): a scenario is all its author's to set, and its owner is kept outside it.
 export mutation add(_: Staff, edit db: State, edit tx: Tx, written: Scenario) -> Text {
   id = tx.new_id()
-  db.scenarios.insert((tx.user_id, id), Private(tx.user_id, written))
+  save(edit db, tx.user_id, id, written)
   id
 }
 
@@ -59,8 +59,16 @@ export mutation update(
   change: Edit<Scenario>,
 ) -> Scenario {
   edited = change.over(access.own_scenario(db, tx.user_id, id))
-  db.scenarios.put((tx.user_id, id), Private(tx.user_id, edited))
+  save(edit db, tx.user_id, id, edited)
   edited
+}
+
+fn save(edit db: State, author_id: Str, id: Str, written: Scenario) {
+  if not written.has_distinct_ids() {
+    fail calls.invalid("Two causes, or two checks, have the same id. Remove one and add it again.")
+  }
+
+  db.scenarios.put((author_id, id), Private(author_id, written))
 }
 
 export mutation delete(_: Staff, edit db: State, edit tx: Tx, seen: Seen<Listed>) {
@@ -75,6 +83,6 @@ export mutation add_samples(_: Staff, edit db: State, edit tx: Tx) {
   for sample in reverse samples.all() {
     if own.any(((_, saved)) => saved.title == sample.title) { continue }
     id = tx.new_id()
-    db.scenarios.insert((tx.user_id, id), Private(tx.user_id, sample))
+    save(edit db, tx.user_id, id, sample)
   }
 }
