@@ -121,6 +121,24 @@ test "a drill needs someone on its team to start, and takes no more than 40" {
   })
 }
 
+// ## Newcomers
+
+const has_started = "This drill has started. Ask its leader to let you in."
+
+test "newcomers can't join a running drill and outvote its team" {
+  play(() => {
+    Party { id, lee, .. } = running_drill()
+    for name in ["Mal", "Mel", "Mol", "Mul"] {
+      wait(1m)  // The server slows down a burst of sign-ups.
+      newcomer = joined(name)
+      expect newcomer.send(Server.team.join(code_of(lee, id))) fails e and e.message == has_started
+      expect back_cause(newcomer, id, attack) fails e and e.kind is :not_found
+    }
+
+    expect lee.send(Server.room.get(id)).team.map(it => it.name) == ["Ann", "Bo", "Cy"]
+  })
+}
+
 // ## Taking someone off the team
 
 pub fn take_off(leader: TestClient, id: Str, name: Str) {
