@@ -41,12 +41,14 @@ pub table Stage.phase(self) -> Phase {
   :ended(_) => :ended
 }
 
+// Starting a drill closes it to newcomers, unless its leader then reopens it.
 pub data Drill {
   leader_id: Text,
   code: Text,
   opened: Moment,
   setup: Setup,
   stage: Stage = :waiting,
+  is_reopened: Bool = false,
 }
 
 // `about` is the check whose finding it reports, if any.

@@ -43,13 +43,22 @@ pub fn stages_in_order(before: State, after: State, tx: Tx) -> Bool {
   })
 }
 
+// A drill is never reopened in advance, so it's always closed when it starts.
+pub fn leader_reopens(before: State, after: State, tx: Tx) -> Bool {
+  after.drills.all_changes(before.drills, (_, old_drill, new_drill) => {
+    now = new_drill else return true
+    was = old_drill else return not now.is_reopened
+    now.is_reopened == was.is_reopened or (was.leader_id == tx.user_id and was.stage is :running)
+  })
+}
+
 pub fn setup_is_fixed(before: State, after: State) -> Bool {
-  only_stage_changes = after.drills.all_changes(before.drills, (_, old_drill, new_drill) => {
+  is_same_drill = after.drills.all_changes(before.drills, (_, old_drill, new_drill) => {
     (some(was), some(now)) = (old_drill, new_drill) else return true
-    now == Drill { ..was, stage: now.stage }
+    now == Drill { ..was, stage: now.stage, is_reopened: now.is_reopened }
   })
 
-  only_stage_changes
+  is_same_drill
     and after.findings.all_changes(
       before.findings,
       (key, _, _) => comes_or_goes(before, after, key.0),
@@ -70,7 +79,7 @@ pub fn seats_are_taken_fairly(before: State, after: State, tx: Tx) -> Bool {
       and seat == Seat { user_id: tx.user_id }
       and before.drills.get(key.0) is some(joined)
       and joined.leader_id != tx.user_id
-      and joined.stage is not :ended(_)
+      and (joined.stage is :waiting or (joined.stage is :running and joined.is_reopened))
     (some(_), none) => not after.drills.has(key.0)
     (old_one, new_one) => old_one?.user_id == new_one?.user_id
   })

@@ -150,12 +150,18 @@ pub State is saved_state.Stored {
     )
     proved require kept_stages
 
+    kept_door = tx.keeps_rule(
+      "only a drill's leader reopens it or closes it again, and only while it runs",
+      rules.leader_reopens(before, after, tx),
+    )
+    proved require kept_door
+
     kept_setup =
       tx.keeps_rule("a drill's setup and secrets never change", rules.setup_is_fixed(before, after))
     proved require kept_setup
 
     kept_seats = tx.keeps_rule(
-      "people take their own seats, and never in a drill that they lead",
+      "people take their own seats, while a drill is open, and never in one that they lead",
       rules.seats_are_taken_fairly(before, after, tx),
     )
     proved require kept_seats

@@ -81,6 +81,23 @@ test "only its leader starts or cancels a drill, and one that has started stays 
   expect not is_allowed(drill_at(:running), "lee", db => db.drills.remove("d"))
 }
 
+fn set_reopened(edit db: State, is_reopened: Bool) {
+  change_drill(edit db, it => { it.is_reopened = is_reopened })
+}
+
+test "only a drill's leader reopens it or closes it again, and only while it runs" {
+  (user_id, stage) = (each("lee", "max", "ann"), each(:waiting, :running, ended("lee", none)))
+  var before = drill_at(stage)
+  was_reopened = each(false, true)
+  set_reopened(edit before, was_reopened)
+  expect is_allowed(before, user_id, db => set_reopened(edit db, not was_reopened))
+    == (user_id == "lee" and stage is :running)
+  expect not is_allowed(State {}, "lee", db => {
+    put_drill(edit db, "lee", :waiting)
+    set_reopened(edit db, true)
+  })
+}
+
 test "a drill's setup and secrets never change" {
   before = drill_at(each(Stage.waiting, Stage.running))
   expect not is_allowed(before, "lee", db => {
@@ -95,11 +112,21 @@ test "a drill's setup and secrets never change" {
 // ## Seats
 
 test "people take their own seats, and never in a drill that they lead" {
-  before = drill_at(each(Stage.waiting, Stage.running))
+  stage = each(Stage.waiting, Stage.running)
+  var before = drill_at(stage)
+  set_reopened(edit before, stage is :running)
   expect is_allowed(before, "cy", db => take_seat(edit db, "cy"))
   expect not is_allowed(before, each("ann", "lee"), db => take_seat(edit db, "cy"))
   expect not is_allowed(before, "lee", db => take_seat(edit db, "lee"))
   expect not is_allowed(before, each("ann", "lee"), db => db.seats.remove(("d", "ann")))
+}
+
+test "nobody takes a seat once a drill has started, unless it's running and has been reopened" {
+  (stage, is_reopened) = (each(:running, ended("lee", none)), each(false, true))
+  var before = drill_at(stage)
+  set_reopened(edit before, is_reopened)
+  expect is_allowed(before, "cy", db => take_seat(edit db, "cy"))
+    == (stage is :running and is_reopened)
 }
 
 fn change_seat(edit db: State, user_id: Str, change: fn(edit Seat)) {
