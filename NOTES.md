@@ -10,10 +10,6 @@
 - **May two people have the same name?** They may, and anyone can change theirs during a drill. So
   Ann can call herself "Bo", and her notes then look like his, on the board and in the debrief. The
   alternative is to refuse a name that's taken, or to fix each name when its owner joins a drill.
-- **Should the leader admit each responder?** They don't. Anyone can create accounts, and the code
-  works until the end. So one person with the code and enough addresses can outvote the team, end the
-  drill and read every finding. The alternative is to admit latecomers by hand, or to allow only
-  invited accounts, in share/joining.stet.
 - **Who ends a drill whose leader has been disabled?** Its team can still name a cause if it's running.
   If it's waiting, it stays on their lists, since nobody else can cancel it and they can't leave. The
   alternative is to let an admin cancel it.
@@ -33,6 +29,8 @@
   run checks, post notes, back a cause and name it.
 - A **leader** can also write scenarios and open drills from them. Only its author sees or changes a
   scenario. Only a drill's own leader starts it, stops it, or takes someone off its team.
+- Starting a drill closes it to newcomers. While it runs, only its leader can reopen it or close it
+  again. Its code still takes those who are in it there.
 - An **admin** is a leader who also gives out roles. No role shows anyone a drill that they aren't
   in, and a leader or admin who joins someone else's drill is a responder there like any other.
 
@@ -75,7 +73,7 @@
 - A drill lists its causes alphabetically, and its checks by area and cost, so that the order they
   were written in gives nothing away.
 - A team has up to 40 responders, and needs one to start. Someone who joins after the start begins at
-  minute 0.
+  minute 0. A drill that an earlier build started is closed too, until its leader reopens it.
 - A drill can be canceled, which deletes it, only before it starts.
 - A note is free. Each person can post 200 in a drill. The leader can post too, and theirs are stamped
   with the team's time.

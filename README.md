@@ -24,6 +24,7 @@ These hold for any mutation that's added later too, and are also checked as each
 - A note has its author's clock, or the team's time if it's the leader's. It's only marked as a report on a check that they've run, and it never changes.
 - Backing a cause is dated by the backer's clock, and is of a cause on the list. Once their clock has moved on, that stays on the record.
 - A drill's menu, findings and cause never change once it's opened, and its stages only go forward. Only its leader starts, cancels or stops it, or takes someone off the team.
+- Nobody joins a drill that has started, unless it's running and its leader has reopened it. Only they can reopen it or close it again.
 - A cause is only named by someone on the team, while more than half of the team backs it.
 - Only its author changes a scenario, and none is saved with two causes, or two checks, that have one id. A lesson is saved under its author's account, and only they or the leader remove it. Only a leader or an admin can set someone else's name.
 

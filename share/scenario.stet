@@ -61,11 +61,13 @@ pub fn Scenario.true_cause(self) -> Cause? {
 // The true cause, and each row of the editor, is found by its id. This isn't a `where`, since a
 // scenario that was saved without it still has to open.
 pub fn Scenario.has_distinct_ids(self) -> Bool {
-  claim result == (every i, cause in @causes {
-    every earlier in @causes[..i] { earlier.id != cause.id }
-  } and every i, check in @checks {
-    every earlier in @checks[..i] { earlier.id != check.id }
-  })
+  claim result
+    == (every i, cause in @causes {
+      every earlier in @causes[..i] { earlier.id != cause.id }
+    }
+      and every i, check in @checks {
+        every earlier in @checks[..i] { earlier.id != check.id }
+      })
 
   are_distinct(@causes.map(it => it.id)) and are_distinct(@checks.map(it => it.id))
 }

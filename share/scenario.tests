@@ -42,6 +42,20 @@ pub fn outage() -> Scenario {
   }
 }
 
+// Here the checks are Feed log (0), Firewall (1) and Disk space (2), and the causes are Attack (0)
+// and Full disk (1).
+pub fn short_outage() -> Scenario {
+  Scenario {
+    ..outage(),
+    causes: [Cause { id: 7, name: "Full disk" }, Cause { id: 9, name: "Attack" }],
+    checks: [
+      Check { id: 1, name: "Feed log", minutes: 3, finding: "A write failed." },
+      Check { id: 2, name: "Firewall", minutes: 8, finding: "It's quiet." },
+      Check { id: 3, name: "Disk space", minutes: 12, finding: "No bytes are free." },
+    ],
+  }
+}
+
 expect outage().todo().is_empty()
 
 test "an empty scenario lists all that's left to write" {

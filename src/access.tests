@@ -1,3 +1,4 @@
+import calls { Edit }
 import server/access_test { Customer }
 import server/scenarios { TestClient, anonymous }
 import server/two_worlds
@@ -59,7 +60,9 @@ fn set_up_team(name: Str) -> Customer {
   expect signed_out.post("/_calls/sign_out", "").status() == 204
   ((leader, _), (leaver, leaver_id)) =
     (invited("leader-{name}", :leader), invited("left-{name}", :leader))
-  scenario_id = leader.send(Server.library.add(Scenario { ..outage(), title: "{name} outage" }))
+  written = Scenario { ..outage(), title: "{name} outage" }
+  scenario_id = leader.send(Server.library.add(written))
+  _ = leader.send(Server.library.update(scenario_id, Edit.of(written, written)))
   (spare, spare_id) = invited("spare-{name}")
   _ = open_drill_for(leader, scenario_id, [responder, leaver])
   id = open_drill_for(leader, scenario_id, [responder, leaver, spare])

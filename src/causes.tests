@@ -7,7 +7,7 @@ import ./checks { home_page, run_checks }
 import ./drills
 import ./main { play }
 import ./room
-import ./team { Party, code_of, running_drill, waiting_drill }
+import ./team { Party, code_of, reopen, running_drill, waiting_drill }
 
 with scenarios
 
@@ -79,6 +79,7 @@ test "nor is it if they change their mind while the request is on its way" with 
 test "exactly half isn't enough, and neither the leader nor an outsider has a say" {
   play(() => {
     Party { id, lee, ann, bo, cy } = running_drill()
+    reopen(lee, id)
     _ = joined("Di").send(Server.team.join(code_of(lee, id)))
     for responder in [ann, bo] { back_cause(responder, id, full_disk) }
     naming = Server.causes.name(id, full_disk)

@@ -7,7 +7,7 @@ import ./causes { agree_on, attack, back_cause, full_disk, stale_cache }
 import ./checks { disk_space, feed_log, home_page, run_checks, vendor }
 import ./drills
 import ./main { play }
-import ./team { Party, code_of, running_drill, take_off }
+import ./team { Party, code_of, reopen, running_drill, take_off }
 import ./library
 
 with scenarios
@@ -182,7 +182,11 @@ fn printed_debrief(team_size: Int) -> BrowserTab {
     wait(1m)  // The server slows down a burst of sign-ups.
     responder = joined("Responder-{number}")
     _ = responder.send(Server.team.join(code_of(lee, id)))
-    if number == 0 { lee.send(Server.drills.start(id)) }
+    if number == 0 {
+      lee.send(Server.drills.start(id))
+      reopen(lee, id)
+    }
+
     run_checks(responder, id, [vendor])
   }
 

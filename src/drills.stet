@@ -59,6 +59,17 @@ export mutation start(edit db: State, edit tx: Tx, id: Text) {
   db.drills.put(id, Drill { ..led, stage: :running })
 }
 
+// Lets newcomers into a running drill, or closes it again. Those who have come in stay.
+export mutation set_reopened(edit db: State, edit tx: Tx, id: Text, is_reopened: Bool) {
+  claim succeeds
+    == (access.leads(old db, tx.user_id, id) and (old db).drills.row(id)?.stage is some(:running))
+  claim if succeeds { db.drills.row(id)?.is_reopened == is_reopened }
+
+  _ = access.led_drill(db, tx.user_id, id)
+  played = access.running_drill(db, tx.user_id, id)
+  db.drills.put(id, Drill { ..played, is_reopened })
+}
+
 // Ends the drill with no cause named, as when the meeting is out of time.
 export mutation stop(edit db: State, edit tx: Tx, id: Text) {
   _ = access.led_drill(db, tx.user_id, id)

@@ -38,6 +38,7 @@ pub data Room {
   briefing: Text,
   target: Int,
   phase: Phase,
+  is_reopened: Bool,
   leader: Text,
   is_leader: Bool,
   code: Text?,          // Only the leader is sent this.
@@ -99,6 +100,7 @@ export query get(user: User, db: State, id: Text) -> Room {
     briefing: found.setup.briefing,
     target: found.setup.target,
     phase: found.stage.phase(),
+    is_reopened: found.is_reopened,
     leader: account.name_of(db, found.leader_id),
     is_leader,
     code: if is_leader { found.code } else { none },

@@ -32,6 +32,7 @@ pub fn play_elsewhere(max: TestClient, responder: TestClient) {
   max.send(Server.drills.stop(start_drill(max, [responder])))
   (ended, running) = (start_drill(max, [responder]), start_drill(max, [responder]))
   for id in [ended, running] {
+    for is_reopened in [true, false] { max.send(Server.drills.set_reopened(id, is_reopened)) }
     run_checks(responder, id, [disk_space])
     post_note(responder, id, "It's full.", about: disk_space)
     back_cause(responder, id, full_disk)
@@ -98,22 +99,18 @@ test "no responder can tell the true cause, or which findings are key" {
 // Cy checks the disk in Lee's drill, and is taken off. Max was never in it.
 test "an outsider, or someone who was taken off, learns nothing before the end or after it" {
   set_time_limit(5m)
-  (has_ended, tries_max) = each((false, false), (false, true), (true, true))
+  has_ended = each(false, true)
   var other = Scenario { ..outage(), title: "Flood", true_cause_id: 9, explanation: "An attack." }
   for edit check in other.checks {
     (check.finding, check.is_key) = ("All is well.", not check.is_key)
     check.minutes += 1
   }
 
-  // While the drill runs, its code lets Max in, as it's meant to. So Cy is also tried alone, with
-  // no route left out.
-  except: List<Str> = if tries_max and not has_ended { ["POST /_calls/team/join"] } else { [] }
-  two_worlds.run(play, except: except, worlds => {
+  two_worlds.run(play, worlds => {
     (lee, max) = (invited("Lee", :leader).0, invited("Max", :leader).0)
     (ann, cy) = (joined("Ann"), with_changed_password(joined("Cy")))
     play_elsewhere(max, cy)
-    outsiders: List<TestClient> = if tries_max { [cy, max] } else { [cy] }
-    write_in_secret(edit worlds, lee, outsiders, other)
+    write_in_secret(edit worlds, lee, [copy cy, copy max], other)
     id = start_drill(lee, [ann, cy])
     run_checks(cy, id, [disk_space])
     take_off(lee, id, "Cy")

@@ -19,6 +19,10 @@ export mutation join(edit db: State, edit tx: Tx, code: Text) -> Text {
     fail calls.forbidden("The leader has taken you off that team. Ask them to put you back.")
   }
 
+  if found.stage is :running and not found.is_reopened {
+    fail calls.forbidden("This drill has started. Ask its leader to let you in.")
+  }
+
   check_has_space(db, id)
   db.seats.insert((id, tx.user_id), Seat { user_id: tx.user_id })
   id

@@ -1,11 +1,13 @@
-import test_tabs { css }
+import test_tabs { BrowserTab, css }
 import server/scenarios { TestClient, anonymous, becomes_true, wait }
+import ../share/scenario { short_outage }
 import ./account { joined, signed_in }
 import ./board { post_note }
 import ./causes { attack, back_cause, full_disk }
 import ./checks { home_page, run_checks, vendor }
 import ./drills { open_outage }
 import ./home
+import ./library
 import ./main { play }
 import ./people { invited }
 import ./room
@@ -33,6 +35,21 @@ pub fn running_drill() -> Party {
   party = waiting_drill()
   party.lee.send(Server.drills.start(party.id))
   party
+}
+
+pub data Pair { id: Text, lee: TestClient, ann: TestClient, bo: TestClient }
+
+// Lee is running a drill of the short scenario, for Ann and Bo.
+pub fn running_pair() -> Pair {
+  lee = invited("Lee", :leader).0
+  id = lee.send(Server.drills.open(lee.send(Server.library.add(short_outage()))))
+  pair = Pair { id, lee, ann: joined("Ann"), bo: joined("Bo") }
+  for responder in [pair.ann, pair.bo] {
+    _ = responder.send(Server.team.join(code_of(pair.lee, pair.id)))
+  }
+
+  pair.lee.send(Server.drills.start(pair.id))
+  pair
 }
 
 test "a leader opens a drill, people join by its code or its link, and it starts for them all"
@@ -136,6 +153,50 @@ test "newcomers can't join a running drill and outvote its team" {
     }
 
     expect lee.send(Server.room.get(id)).team.map(it => it.name) == ["Ann", "Bo", "Cy"]
+  })
+}
+
+pub fn reopen(leader: TestClient, id: Str) { leader.send(Server.drills.set_reopened(id, true)) }
+
+fn enter_code(person: TestClient, code: Str) -> BrowserTab {
+  tab = person.open_tab("/")
+  tab.type("Drill code", code)
+  tab.click("Join the team")
+  tab
+}
+
+test "only its leader reopens a running drill, and those who come in stay once it's closed again"
+    with test_tabs {
+  play(() => {
+    Pair { id, lee, ann, .. } = running_pair()
+    (code, leading) = (code_of(lee, id), lee.open_tab("/drills/{id}"))
+    cys = enter_code(joined("Cy"), code)
+    expect cys.is_visible(has_started) and leading.texts(css(".door")) == ["Closed to newcomers"]
+    anns = enter_code(ann, code)
+    expect anns.is_visible("Your clock") and not anns.is_visible("Reopen to newcomers")
+    expect reopen(ann, id) fails e and e.kind is :forbidden
+    expect reopen(signed_in("admin"), id) fails e and e.kind is :not_found
+
+    leading.click("Reopen to newcomers")
+    expect leading.texts(css(".door")) == ["Newcomers can join with {code}"]
+    cys.click("Join the team")
+    wait(2s)
+    leading.click("Close to newcomers")
+    expect enter_code(joined("Di"), code).is_visible(has_started)
+    expect cys.texts(css(".clock-row")) == ["Ann 0 min", "Bo 0 min", "Cy (you) 0 min"]
+  })
+}
+
+test "a drill can't be reopened before it starts or after it ends" {
+  play(() => {
+    Party { id, lee, .. } = waiting_drill()
+    expect reopen(lee, id) fails e and e.message == "This drill hasn't started yet."
+    lee.send(Server.drills.start(id))
+    reopen(lee, id)
+    lee.send(Server.drills.stop(id))
+    expect reopen(lee, id) fails e and e.message == "This drill has ended."
+    expect joined("Di").send(Server.team.join(code_of(lee, id))) fails e
+      and e.message == "That drill has ended."
   })
 }
 

@@ -104,9 +104,19 @@ view LeaderBar(room: Room, edit shows_secrets: Bool) {
     if @shows_secrets and room.solution is some(solution) {
       <p class="badge warning">"True cause: {solution.cause}"</p>
     }
-    if room.code is some(code) {
-      <p class="muted end">"Latecomers join with " <code>{code}</code></p>
-    }
+    <p class="muted end door">
+      if room.is_reopened and room.code is some(code) {
+        "Newcomers can join with " <code>{code}</code>
+      } else {
+        "Closed to newcomers"
+      }
+    </p>
+    <button
+      class="small"
+      on.click={await Server.drills.set_reopened(room.id, not room.is_reopened)}
+    >
+      if room.is_reopened { "Close to newcomers" } else { "Reopen to newcomers" }
+    </button>
     <button class="small" on.click={await stop()}>"Stop the drill"</button>
   </div>
 }
