@@ -1,7 +1,7 @@
 import test_tabs { BrowserTab, css }
 import server/scenarios { TestClient, anonymous, becomes_true, wait }
 import ../share/scenario { short_outage }
-import ./account { joined, signed_in }
+import ./account { joined, rename_to, signed_in }
 import ./board { post_note }
 import ./causes { attack, back_cause, full_disk }
 import ./checks { home_page, run_checks, vendor }
@@ -197,6 +197,37 @@ test "a drill can't be reopened before it starts or after it ends" {
     expect reopen(lee, id) fails e and e.message == "This drill has ended."
     expect joined("Di").send(Server.team.join(code_of(lee, id))) fails e
       and e.message == "That drill has ended."
+  })
+}
+
+// ## Names
+
+const name_is_taken = "Someone in that drill already has your name. To change yours, open your account by pressing your initials at the top of the page. Then join again."
+
+test "a drill keeps the name that someone joined with, and nobody joins with one that's taken"
+    with test_tabs {
+  play(() => {
+    Pair { id, lee, ann, bo } = running_pair()
+    post_note(ann, id, "Hello")
+    rename_to(ann, "Bo")
+    bos = bo.open_tab("/drills/{id}")
+    expect bos.texts(css(".clock-row")) == ["Ann 0 min", "Bo (you) 0 min"]
+    expect bos.texts(css(".byline")) == ["Ann · minute 0"]
+
+    reopen(lee, id)
+    (code, newcomer) = (code_of(lee, id), joined("Cy"))
+    rename_to(newcomer, "BO")
+    tab = enter_code(newcomer, code)
+    expect tab.is_visible(name_is_taken)
+    tab.click("Your account")
+    tab.type("Your name, as the team sees it", "Bo K")
+    tab.click("Save name")
+    expect enter_code(newcomer, code).texts(css(".clock-row"))
+      == ["Ann 0 min", "Bo 0 min", "Bo K (you) 0 min"]
+
+    lee.send(Server.drills.stop(id))
+    expect becomes_true(5s, () => bos.texts(css(".story .deed")) == ["Ann posted"])
+    expect bos.texts(css(".who strong")) == ["Ann", "Bo", "Bo K"]
   })
 }
 
