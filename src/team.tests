@@ -1,12 +1,14 @@
+import tasks
 import test_tabs { BrowserTab, css }
 import server/scenarios { TestClient, anonymous, becomes_true, wait }
 import ../share/scenario { short_outage }
-import ./account { joined, rename_to, signed_in }
+import ./account { UserName, joined, rename_to, signed_in }
 import ./board { post_note }
-import ./causes { attack, back_cause, full_disk }
+import ./causes { agree_on, attack, back_cause, full_disk }
 import ./checks { home_page, run_checks, vendor }
 import ./drills { open_outage }
 import ./home
+import ./lessons
 import ./library
 import ./main { play }
 import ./people { invited }
@@ -228,6 +230,83 @@ test "a drill keeps the name that someone joined with, and nobody joins with one
     lee.send(Server.drills.stop(id))
     expect becomes_true(5s, () => bos.texts(css(".story .deed")) == ["Ann posted"])
     expect bos.texts(css(".who strong")) == ["Ann", "Bo", "Bo K"]
+  })
+}
+
+// What every query about the drill sends each person in it.
+fn replies(party: Party) -> List<Text> {
+  Party { id, lee, ann, bo, cy } = party
+  [copy lee, ann, bo, cy].flat_map(viewer => [
+    viewer.post_call(Server.room.get(id)).body,
+    viewer.post_call(Server.board.notes(id)).body,
+    viewer.post_call(Server.debrief.get(id)).body,
+    viewer.post_call(Server.lessons.list(id)).body,
+    viewer.post_call(Server.home.current()).body,
+    viewer.post_call(Server.home.past()).body,
+  ])
+}
+
+fn expect_new_names_to_change_nothing(party: Party, name: UserName) {
+  before = replies(party)
+  for person in [party.lee, party.ann, party.bo, party.cy] { rename_to(person, name) }
+  expect replies(party) == before
+}
+
+test "a new name changes nothing that anyone is sent about a drill, at any stage" {
+  play(() => {
+    party = waiting_drill()
+    Party { id, lee, ann, bo, cy } = party
+    expect_new_names_to_change_nothing(party, "One")
+    lee.send(Server.drills.start(id))
+    for responder in [ann, bo, cy] {
+      run_checks(responder, id, [home_page])
+      post_note(responder, id, "It's stuck.", about: home_page)
+      back_cause(responder, id, attack)
+    }
+
+    post_note(lee, id, "Hurry.")
+    take_off(lee, id, "Cy")
+    expect_new_names_to_change_nothing(party, "Two")
+    if each(true, false) { agree_on(party, attack) } else { lee.send(Server.drills.stop(id)) }
+    for author in [lee, bo] { author.send(Server.lessons.add(id, "Rehearse.")) }
+    expect_new_names_to_change_nothing(party, "Three")
+  })
+}
+
+// Lee and Ann have both become Émile since they came, and Cy has been taken off.
+test "the names that are taken are those in the drill, whatever their case" {
+  choices: [(UserName, Bool)] = [
+    ("lee", true), ("ANN", true), (" Bo ", true), ("cy", true), ("Émile", false), ("Bo K", false),
+  ]
+
+  (name, is_taken) = choices[each(0..6)]
+  play(() => {
+    Party { id, lee, ann, .. } = waiting_drill()
+    for person in [lee, ann] { rename_to(person, "Émile") }
+    take_off(lee, id, "Cy")
+    (joining, di) = (Server.team.join(code_of(lee, id)), joined("Di"))
+    rename_to(di, name)
+    if is_taken {
+      expect di.send(joining) fails e and e.message == name_is_taken
+    } else {
+      expect di.send(joining) == id
+    }
+  })
+}
+
+test "of two people with one name who join at once, one gets in" {
+  play(() => {
+    Party { id, lee, .. } = waiting_drill()
+    (joining, twins) = (Server.team.join(code_of(lee, id)), [joined("Di"), joined("Ed")])
+    rename_to(twins[0], "Émile")
+    rename_to(twins[1], "éMILE")
+    simulate(only: [], () => {
+      answers = tasks.map_index(2, i => twins[i].post_call(joining))
+      expect answers.count(it => it.status() == 200) == 1
+      expect answers.count(it => it.contains(name_is_taken)) == 1
+    })
+
+    expect lee.send(Server.room.get(id)).team.size == 4
   })
 }
 
