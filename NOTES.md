@@ -7,9 +7,9 @@
   backing "Full disk" at minute 3, before anyone had the evidence. It drops "Attack", and puts her
   reply before his note. The alternatives are to move her clock up to 12, which can raise the team's
   time, or only to date her note and pick at 12. Either makes the minutes depend on who clicks first.
-- **May two people have the same name?** They may, and anyone can change theirs during a drill. So
-  Ann can call herself "Bo", and her notes then look like his, on the board and in the debrief. The
-  alternative is to refuse a name that's taken, or to fix each name when its owner joins a drill.
+- **Should names that only look alike be refused too?** They aren't. Case and spaces at the ends are
+  ignored, but "Bo" spelled with a Cyrillic "о", or with an invisible character, can join Bo's team.
+  The leader sees both on the roster, and can take one off.
 - **Who ends a drill whose leader has been disabled?** Its team can still name a cause if it's running.
   If it's waiting, it stays on their lists, since nobody else can cancel it and they can't leave. The
   alternative is to let an admin cancel it.
@@ -53,6 +53,8 @@
   is edited or deleted.
 - No scenario is saved with two causes, or two checks, that have one id. One that was saved like that
   by an earlier build still opens and runs, but an edit has to mend it.
+- A drill keeps the name that each person had when they joined or opened it. Joining is refused if its
+  leader, or anyone who has joined, even if they're off the team, has that name there, ignoring case.
 - A check that has been run stays run, and a note is never edited or removed.
 - A note is stamped with its author's clock, and can only report on a check that they've run.
 - A pick, which is someone's backing of a listed cause, is stamped with their clock. They can replace
@@ -87,4 +89,5 @@
   the debrief leaves them out.
 - Once a drill has ended, those in it can write down up to 100 lessons between them. A lesson is
   removed by its author or the drill's leader.
-- Anyone can change their own name, and past drills then show the new one.
+- Anyone can change their own name, for the drills that they join later. Someone who came to a drill
+  under an earlier build has no name kept there, so it shows their present one.

@@ -25,6 +25,7 @@ These hold for any mutation that's added later too, and are also checked as each
 - Backing a cause is dated by the backer's clock, and is of a cause on the list. Once their clock has moved on, that stays on the record.
 - A drill's menu, findings and cause never change once it's opened, and its stages only go forward. Only its leader starts, cancels or stops it, or takes someone off the team.
 - Nobody joins a drill that has started, unless it's running and its leader has reopened it. Only they can reopen it or close it again.
+- A drill saves the name that each person opened or joined it with, and never changes it. Nobody joins with a name that it has for someone else, ignoring case.
 - A cause is only named by someone on the team, while more than half of the team backs it.
 - Only its author changes a scenario, and none is saved with two causes, or two checks, that have one id. A lesson is saved under its author's account, and only they or the leader remove it. Only a leader or an admin can set someone else's name.
 
@@ -34,7 +35,7 @@ These hold for any mutation that's added later too, and are also checked as each
 - Anyone else, including someone who was taken off, is refused all four, in the same words as if there were no such drill (src/secrecy.stet).
 - The queries answer the same whatever a finding says, for anyone but the leader, those on the team who ran that check, and the rest of the team once the drill has ended. The same goes for the true cause and the key findings, for anyone but the leader, and the team once it has ended. No scenario makes a difference to them either.
 - Only the room, the debrief and the list of past drills can look inside a drill's saved findings or its answer. Only the library, the opening of a drill and the store's rules can look inside a scenario (src/main.stet), and the library's two queries read only the caller's own.
-- The board and the lessons list only that drill's own, with the text that was saved. Each note also has its own minute and check, and its author's present name, which needn't be unique.
+- The board and the lessons list only that drill's own, with the text that was saved. Each note also has its own minute and check, and the name that the drill has kept for its author.
 
 ### The right finding
 - Opening a drill keeps each written check's name, price, finding and key mark together, leaves no check out, and keeps the true cause (src/drill.stet, src/drills.stet). Canceling it removes its secrets and its seats.
@@ -63,7 +64,8 @@ These hold for any mutation that's added later too, and are also checked as each
 ## What's only tested
 - That the mutations and the other routes give no secret away, and nor does the order of a drill's menu and causes. src/secrecy.tests plays a drill with two different secrets and compares the replies, for teammates, outsiders who are in other drills or lead them, and someone who was taken off.
 - That joining, starting, stopping, posting, and writing scenarios and lessons succeed when they're allowed, and that a refusal says why. So are the limits, such as 40 on a team.
-- People's names on the other screens, who the room says has run a check or backs a cause, and the solution that it gives the leader. So is the board's having every note once, in order.
+- That the other screens show the kept names too. src/team.tests renames everyone at each stage, and compares all that they're sent.
+- Who the room says has run a check or backs a cause, and the solution that it gives the leader. So is the board's having every note once, in order.
 - The debrief's story, apart from its being in order, and its figures for time saved and repeated. src/replay.tests compares the timeline with a plain model, and src/room.tests does that for two drills at once on the real server. The figures, the table and the chart are read back from the page.
 - Everything on the page, accounts and roles, and what happens with lost replies, people acting at once, crashes and restarts.
 

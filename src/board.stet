@@ -3,7 +3,6 @@ import calls
 import server/backend { Tx, User }
 import ../share/scenario { Area, Paragraph }
 import ./access
-import ./account
 import ./drill { Drill, Note }
 import ./seat { team_time }
 import ./state { State }
@@ -30,7 +29,7 @@ export query notes(user: User, db: State, id: Text) -> List<PostedNote> {
       db.notes.row((id, shown.id)) is some(saved)
         and saved.text == shown.text
         and saved.minute == shown.minute
-        and shown.author == (db.names.row(saved.author_id) else "")
+        and shown.author == db.name_in(id, saved.author_id)
         and shown.is_from_leader == access.leads(db, saved.author_id, id)
         and match saved.about {
           some(check) => shown.about is some(about)
@@ -43,7 +42,7 @@ export query notes(user: User, db: State, id: Text) -> List<PostedNote> {
   found = access.drill(db, user.id, id)
   db.notes.all().under(id).to_list().map(((key, note)) => PostedNote {
     id: key.1,
-    author: account.name_of(db, note.author_id),
+    author: db.name_in(id, note.author_id),
     is_from_leader: note.author_id == found.leader_id,
     minute: note.minute,
     text: note.text,

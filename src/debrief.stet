@@ -2,7 +2,6 @@
 import server/backend { User }
 import ../share/timeline { Timeline }
 import ./access
-import ./account
 import ./drill { Drill, Verdict }
 import ./replay { Record }
 import ./seat { team_time }
@@ -46,7 +45,7 @@ export query get(user: User, db: State, id: Text) -> Debrief {
   Debrief {
     verdict: ending.verdict(record.answer),
     ended_at: ending.at,
-    ended_by: account.name_of(db, ending.by_id),
+    ended_by: db.name_in(id, ending.by_id),
     named: ending.named.map(cause => Text(played.setup.causes[cause])),
     true_cause: played.setup.causes[record.answer.true_cause],
     explanation: record.answer.explanation,
@@ -60,7 +59,7 @@ fn record_of(db: State, user_id: Str, id: Str, ended: Drill) -> Record {
   team = db.team(id)
   var people = team.map(seat => seat.user_id)
   people.push(ended.leader_id)
-  named = people.map(person => (copy person, account.name_of(db, person)))
+  named = people.map(person => (copy person, db.name_in(id, person)))
   Record {
     setup: ended.setup,
     findings: access.findings(db, user_id, id, ended.setup).map(it => it else hidden()),

@@ -41,7 +41,8 @@ pub table Stage.phase(self) -> Phase {
   :ended(_) => :ended
 }
 
-// Starting a drill closes it to newcomers, unless its leader then reopens it.
+// Starting a drill closes it to newcomers, unless its leader then reopens it. `leader_name` is the
+// name that they opened it with, or none if that was before names were kept.
 pub data Drill {
   leader_id: Text,
   code: Text,
@@ -49,6 +50,7 @@ pub data Drill {
   setup: Setup,
   stage: Stage = :waiting,
   is_reopened: Bool = false,
+  leader_name: Text? = none,
 }
 
 // `about` is the check whose finding it reports, if any.

@@ -3,6 +3,7 @@ import calls
 import server/backend { After, Staff, Tx, User }
 import server/private_rows { Private }
 import ./access
+import ./account
 import ./drill { Drill, Ending }
 import ./join_code
 import ./seat { head_count }
@@ -37,7 +38,15 @@ Opening is backend.Change {
 
     (setup, findings, answer) = drill.split(scenario)
     id = tx.new_id()
-    db.drills.insert(id, Drill { leader_id: tx.user_id, code: @code, opened: tx.now, setup })
+    leader_name = account.name_of(db, tx.user_id)
+    db.drills.insert(id, Drill {
+      leader_id: tx.user_id,
+      leader_name,
+      code: @code,
+      opened: tx.now,
+      setup,
+    })
+
     db.answers.insert(id, Private(id, answer))
     for check, finding in findings {
       invariant every done in 0..check { access.saved_finding(db, id, done) == findings[done] }

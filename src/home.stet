@@ -2,7 +2,6 @@
 import fields
 import server/backend { User }
 import ./access
-import ./account
 import ./drill { Drill, Phase, Verdict }
 import ./seat { head_count, team_time }
 import ./state { State }
@@ -26,7 +25,7 @@ export query current(user: User, db: State) -> List<Current> {
     id,
     title: found.setup.title,
     phase: found.stage.phase(),
-    leader: account.name_of(db, found.leader_id),
+    leader: db.name_in(id, found.leader_id),
     team_size: head_count(db.team(id)),
   })
 }
@@ -74,7 +73,7 @@ fn Past.new(db: State, user_id: Str, id: Str, found: Drill) -> Past {
     id,
     title: found.setup.title,
     ended_at: ending.at,
-    leader: account.name_of(db, found.leader_id),
+    leader: db.name_in(id, found.leader_id),
     team_size: head_count(team),
     verdict: ending.verdict(answer),
     team_time: team_time(team),

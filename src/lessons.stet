@@ -3,7 +3,6 @@ import calls
 import server/backend { Tx, User }
 import ../share/scenario { Paragraph }
 import ./access
-import ./account
 import ./drill { Lesson }
 import ./state { State }
 
@@ -22,7 +21,7 @@ export query list(user: User, db: State, id: Text) -> List<ListedLesson> {
   (ended, _) = access.ended_drill(db, user.id, id)
   db.lessons.all().under(id).to_list().map(((key, lesson)) => ListedLesson {
     id: key.1,
-    author: account.name_of(db, lesson.author_id),
+    author: db.name_in(id, lesson.author_id),
     text: lesson.text,
     may_remove: access.may_remove_lesson(user.id, ended, lesson),
   })

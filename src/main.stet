@@ -13,6 +13,7 @@ import server/http
 import server/private_rows
 import server/saved_state
 import ./access
+import ./account
 import ./debrief
 import ./drills
 import ./home
@@ -22,6 +23,7 @@ import ./room
 import ./routes
 import ./secrecy  // so that its proofs are part of a release
 import ./state { database }
+import ./team
 
 // Only these can look inside a private row, and each has a claim about whom it does that for.
 claim never uses private_rows.read_as except [access.read_scenario, access.finding, access.answer]
@@ -40,6 +42,9 @@ claim never uses access.read_scenario except [
   drills.Opening.save,
   state.State.rules,
 ]
+
+// A drill takes someone's name once, as they come. After that, it goes by `State.name_in`.
+claim never uses account.name_of except [people.list, drills.Opening.save, team.join]
 
 fn main() {
   system.private_file_modes()  // so that this machine's other users can't read what it saves

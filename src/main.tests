@@ -1,9 +1,8 @@
 // Scenes run the real main on a simulated network, disk and clock.
-import calls { Edit }
 import test_tabs { BrowserTab, css }
 import server/scenarios { TestClient }
 import ../share/scenario { Scenario, outage }
-import ./account { joined, signed_in }
+import ./account { joined, rename_to, signed_in }
 import ./board { post_note }
 import ./causes { back_cause }
 import ./checks { run_checks }
@@ -72,11 +71,8 @@ test "no text that people write makes a screen too wide" with scenarios, test_ta
   set_time_limit(2m)
   play(() => {
     (lee, ann) = (signed_in("admin"), joined("Ann"))
-    for person in [lee, ann] {
-      name = person.send(Server.account.my_name())
-      _ = person.send(Server.account.rename(Edit.of(name, word(100))))
-    }
-
+    rename_to(lee, word(100))
+    rename_to(ann, "M{word(99)}")
     scenario_id = lee.send(Server.library.add(wordy_scenario()))
     id = lee.send(Server.drills.open(scenario_id))
     _ = ann.send(Server.team.join(code_of(lee, id)))

@@ -2,7 +2,6 @@
 import server/backend { User }
 import ../share/scenario { Area }
 import ./access
-import ./account
 import ./drill { Answer, Note, Phase, Setup }
 import ./seat { Seat, backers_needed, has_majority, team_time }
 import ./state { State }
@@ -93,7 +92,7 @@ export query get(user: User, db: State, id: Text) -> Room {
   found = access.drill(db, user.id, id)
   is_leader = found.leader_id == user.id
   seats = db.team(id)
-  team = seats.map(seat => Teammate(seat, account.name_of(db, seat.user_id), user.id))
+  team = seats.map(seat => Teammate(seat, db.name_in(id, seat.user_id), user.id))
   Room {
     id,
     title: found.setup.title,
@@ -101,7 +100,7 @@ export query get(user: User, db: State, id: Text) -> Room {
     target: found.setup.target,
     phase: found.stage.phase(),
     is_reopened: found.is_reopened,
-    leader: account.name_of(db, found.leader_id),
+    leader: db.name_in(id, found.leader_id),
     is_leader,
     code: if is_leader { found.code } else { none },
     solution: access.answer(db, user.id, id).map(answer => Solution(found.setup, answer)),

@@ -76,12 +76,27 @@ fn comes_or_goes(before: State, after: State, drill_id: Str) -> Bool {
 pub fn seats_are_taken_fairly(before: State, after: State, tx: Tx) -> Bool {
   after.seats.all_changes(before.seats, (key, old_seat, new_seat) => match (old_seat, new_seat) {
     (none, some(seat)) => key.1 == tx.user_id
-      and seat == Seat { user_id: tx.user_id }
+      and seat == Seat { user_id: tx.user_id, name: seat.name }
       and before.drills.get(key.0) is some(joined)
       and joined.leader_id != tx.user_id
       and (joined.stage is :waiting or (joined.stage is :running and joined.is_reopened))
     (some(_), none) => not after.drills.has(key.0)
     (old_one, new_one) => old_one?.user_id == new_one?.user_id
+  })
+}
+
+// That a leader's name never changes is part of `setup_is_fixed`.
+pub fn names_are_kept(before: State, after: State) -> Bool {
+  leaders_are_named = after.drills.all_changes(before.drills, (_, old_drill, new_drill) => {
+    (none, some(opened)) = (old_drill, new_drill) else return true
+    opened.leader_name == (before.names.get(opened.leader_id) else "")
+  })
+
+  leaders_are_named and after.seats.all_changes(before.seats, (key, old_seat, new_seat) => {
+    now = new_seat else return true
+    if old_seat is some(was) { return now.name == was.name }
+    name = now.name else return false
+    name == (before.names.get(key.1) else "") and not before.is_name_taken(key.0, name)
   })
 }
 

@@ -10,13 +10,15 @@ pub data Pick { cause: Int, minute: Int }
 
 // Someone whom the leader has taken off the team keeps their seat, so that the time they spent
 // still counts. While they're off, `notes_seen` is how many notes were on the board when they lost
-// sight of it. A seat that was taken off before that was recorded has none.
+// sight of it. A seat that was taken off before that was recorded has none. `name` is the one that
+// they joined with, or none if that was before names were kept.
 pub data Seat {
   user_id: Text,
   runs: List<Run> = [],
   picks: List<Pick> = [],
   is_off: Bool = false,
   notes_seen: Size? = none,
+  name: Text? = none,
 }
 
 pub fn Seat.has_run(self, check: Int) -> Bool {

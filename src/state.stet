@@ -1,5 +1,6 @@
 // What the server saves. Rows are held in memory, and each change is synced to a log on disk before
 // the reply is sent. rules.stet says how they may change, and access.stet who may see them.
+import unicode
 import server/members
 import server/private_rows { Private }
 import server/saved_state
@@ -79,6 +80,30 @@ pub fn State.is_on_team(self, drill_id: Str, user_id: Str) -> Bool {
   claim result == (@seats.row((drill_id, user_id))?.is_off == false)
 
   @seats.get((drill_id, user_id)) is some(seat) and not seat.is_off
+}
+
+// What this drill calls someone. Only if it has kept no name for them is that their present one.
+pub fn State.name_in(self, drill_id: Str, user_id: Str) -> Text {
+  spec leads = @drills.row(drill_id)?.leader_id == user_id
+  claim if leads and @drills.row(drill_id)?.leader_name is some(name) { result == name }
+  claim if not leads and @seats.row((drill_id, user_id))?.name is some(name) { result == name }
+
+  // This runs for each note on a board, so it doesn't copy the rows.
+  kept = if @drills.read(drill_id, it => it.leader_id == user_id) == true {
+    @drills.read(drill_id, it => copy it.leader_name)
+  } else {
+    @seats.read((drill_id, user_id), it => copy it.name)
+  }
+
+  if kept is some(some(name)) { name } else { @names.get(user_id) else "" }
+}
+
+// Whether that's what the drill calls its leader or anyone who has joined it, ignoring case.
+pub fn State.is_name_taken(self, drill_id: Str, name: Str) -> Bool {
+  key = unicode.name_key(name)
+  (@drills.get(drill_id) is some(led)
+      and unicode.name_key(@name_in(drill_id, led.leader_id)) == key)
+    or @team(drill_id).any(seat => unicode.name_key(@name_in(drill_id, seat.user_id)) == key)
 }
 
 // All of this drill's notes, and no others.
@@ -165,6 +190,12 @@ pub State is saved_state.Stored {
       rules.seats_are_taken_fairly(before, after, tx),
     )
     proved require kept_seats
+
+    kept_own_names = tx.keeps_rule(
+      "a drill keeps the name that each person came with, and no two are alike",
+      rules.names_are_kept(before, after),
+    )
+    proved require kept_own_names
 
     kept_team = tx.keeps_rule(
       "only a drill's leader takes someone off its team or puts them back, and not once it's ended",

@@ -45,16 +45,21 @@ test "no two of a scenario's causes, or of its checks, have one id" {
 
 fn put_drill(edit db: State, leader_id: Str, stage: Stage) {
   (setup, findings, answer) = drill.split(outage())
-  db.drills.put("d", Drill { leader_id, code: "CODE", opened: Moment.epoch(), setup, stage })
+  leader_name = db.name_in("d", leader_id)
+  opened = Moment.epoch()
+  db.drills.put("d", Drill { leader_id, code: "CODE", opened, setup, stage, leader_name })
   db.answers.put("d", Private("d", answer))
   for check, finding in findings { db.findings.put(("d", check), Private("d", finding)) }
 }
 
-fn take_seat(edit db: State, user_id: Str) { db.seats.put(("d", user_id), Seat { user_id }) }
+fn take_seat(edit db: State, user_id: Str) {
+  db.seats.put(("d", user_id), Seat { user_id, name: db.name_in("d", user_id) })
+}
 
 // Lee leads the drill "d", and Ann and Bo are its team.
 fn drill_at(stage: Stage) -> State {
   var db = State {}
+  for user_id in ["lee", "ann", "bo", "cy"] { db.names.put(user_id, "{user_id.upper_ascii()}") }
   put_drill(edit db, "lee", stage)
   for user_id in ["ann", "bo"] { take_seat(edit db, user_id) }
   db
@@ -131,6 +136,39 @@ test "nobody takes a seat once a drill has started, unless it's running and has 
 
 fn change_seat(edit db: State, user_id: Str, change: fn(edit Seat)) {
   expect db.seats.update(("d", user_id), change)
+}
+
+test "a drill keeps the name that each person came with" {
+  (before, other) = (drill_at(:waiting), each(none, some(Text("Di"))))
+  expect not is_allowed(before, "cy", db => {
+    db.seats.put(("d", "cy"), Seat { user_id: "cy", name: other })
+  })
+
+  expect not is_allowed(before, "ann", db => change_seat(edit db, "ann", it => { it.name = other }))
+  expect not is_allowed(before, "lee", db => change_drill(edit db, it => {
+    it.leader_name = other
+  }))
+
+  expect not is_allowed(State {}, "lee", db => {
+    put_drill(edit db, "lee", :waiting)
+    change_drill(edit db, it => { it.leader_name = other })
+  })
+}
+
+test "a drill from before names were kept goes by present ones" {
+  var db = drill_at(:running)
+  change_drill(edit db, it => { it.leader_name = none })
+  change_seat(edit db, "ann", it => { it.name = none })
+  for user_id in ["lee", "ann", "bo"] { db.names.put(user_id, "New {user_id}") }
+  expect ["lee", "ann", "bo"].map(it => db.name_in("d", it)) == ["New lee", "New ann", "BO"]
+  expect db.is_name_taken("d", "new ANN") and not db.is_name_taken("d", "Ann")
+}
+
+test "nobody takes a seat with a name that the drill has for someone else" {
+  var before = drill_at(:waiting)
+  name: UserName = each("Lee", "Ann", "Bo", "Di")
+  for user_id in ["ann", "cy"] { before.names.put(user_id, name) }
+  expect is_allowed(before, "cy", db => take_seat(edit db, "cy")) == (name == "Di")
 }
 
 fn charge_ann(edit db: State, check: Int, minutes: scenario.Minutes) {
@@ -233,7 +271,7 @@ test "only a drill's leader takes someone off its team, and not once it's ended"
 }
 
 fn may_set_off(before: State, is_off: Bool, notes_seen: Size?) -> Bool {
-  seat = Seat { user_id: "ann", is_off, notes_seen }
+  seat = Seat { user_id: "ann", is_off, notes_seen, name: "ANN" }
   is_allowed(before, "lee", db => db.seats.put(("d", "ann"), seat))
 }
 

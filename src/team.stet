@@ -2,6 +2,7 @@
 import calls
 import server/backend { Tx }
 import ./access
+import ./account
 import ./join_code
 import ./seat { Seat, head_count }
 import ./state { State }
@@ -24,7 +25,14 @@ export mutation join(edit db: State, edit tx: Tx, code: Text) -> Text {
   }
 
   check_has_space(db, id)
-  db.seats.insert((id, tx.user_id), Seat { user_id: tx.user_id })
+  name = account.name_of(db, tx.user_id)
+  if db.is_name_taken(id, name) {
+    fail calls.invalid(
+      "Someone in that drill already has your name. To change yours, open your account by pressing your initials at the top of the page. Then join again."
+    )
+  }
+
+  db.seats.insert((id, tx.user_id), Seat { user_id: tx.user_id, name })
   id
 }
 

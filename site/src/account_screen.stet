@@ -54,6 +54,7 @@ view NameForm(name: account.UserName) {
     }
   >
     <Field label="Your name, as the team sees it" value={edit @draft} required autocomplete="name"/>
+    <small class="muted">"A drill keeps the name that you joined it with."</small>
     <button>"Save name"</button>
   </form>
 }
