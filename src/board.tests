@@ -147,3 +147,27 @@ test "someone who reaches the limit of notes doesn't silence the rest" {
     post_note(bo, id, "Enough")
   })
 }
+
+// ## When a note reaches someone
+
+fn texts(viewer: TestClient, id: Str) -> List<Text> {
+  viewer.send(Server.board.notes(id)).map(it => it.text)
+}
+
+test "a responder isn't sent a note from a minute that their clock hasn't reached" with test_tabs {
+  play(() => {
+    Party { id, lee, ann, bo, .. } = running_drill()
+    run_checks(ann, id, [home_page])
+    tab = ann.open_tab("/drills/{id}")
+    run_checks(bo, id, [disk_space])
+    post_note(bo, id, "It's full.", about: disk_space)
+    for viewer in [bo, lee] { expect texts(viewer, id) == ["It's full."] }
+    wait(2s)
+    expect not tab.received_text().contains("It's full.")
+    expect tab.texts(css(".runners")) == ["Run by you", "Run by Bo"]
+
+    run_checks(ann, id, [vendor])
+    expect becomes_true(2s, () => tab.texts(css(".note .prose")) == ["It's full."])
+    expect tab.is_visible("Run by Bo · on the board")
+  })
+}
