@@ -39,6 +39,11 @@ export query notes(user: User, db: State, id: Text) -> List<PostedNote> {
     }
   }
 
+  // Until the end, no responder is shown a note from a minute later than their clock.
+  claim if succeeds and not access.is_told_everything(db, user.id, id) {
+    db.seats.row((id, user.id)) is some(own) and every shown in result { shown.minute <= own.clock() }
+  }
+
   found = access.drill(db, user.id, id)
   db.notes.all().under(id).to_list().map(((key, note)) => PostedNote {
     id: key.1,

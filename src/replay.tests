@@ -22,8 +22,16 @@ const last_minute = 40
 
 // ## The model
 
-// `readers` are the people who have had it in front of them.
-pub data Post { name: Text, minute: Int, text: Text, about: Int?, readers: Set<Int> = Set() }
+// `reaches` has the minute that it reaches each person. `readers` have been on the team since it was
+// posted.
+pub data Post {
+  name: Text,
+  minute: Int,
+  text: Text,
+  about: Int?,
+  reaches: List<Int>,
+  readers: Set<Int> = Set(),
+}
 
 // The model keeps a stopwatch for each person, and writes down each time as it happens.
 pub data Model {
@@ -47,11 +55,10 @@ pub fn Model.take_step(edit self, step: Step, text: Str) -> Bool {
       @ran[(who, check)] = @clocks[who]
     }
     :report(who, check) if not @ran.has((who, check)) => return false
-    :report(who, check) =>
-      @posts.push(Post { name: people[who], minute: @clocks[who], text, about: check })
-    :remark(who) => @posts.push(Post { name: people[who], minute: @clocks[who], text, about: none })
+    :report(who, check) => @post(people[who], @clocks[who], text, check)
+    :remark(who) => @post(people[who], @clocks[who], text, none)
     :back(who, cause) => @backed[(who, @clocks[who])] = cause
-    :announce => @posts.push(Post { name: "Lee", minute: @team_time(), text, about: none })
+    :announce => @post("Lee", @team_time(), text, none)
     :set_off(who, is_off) => @is_off[who] = is_off
   }
 
@@ -60,6 +67,18 @@ pub fn Model.take_step(edit self, step: Step, text: Str) -> Bool {
   }
 
   true
+}
+
+fn Model.post(edit self, name: Str, minute: Int, text: Str, about: Int?) {
+  reaches = @clocks.map(clock => if clock > minute { clock } else { minute })
+  @posts.push(Post { name, minute, text, about, reaches })
+}
+
+// What a responder can read while the drill runs.
+pub fn Model.board(self, who: Int) -> List<Post> {
+  var board = List<Post>()
+  for minute in 0..=@clocks[who] { board.extend(@posts.filter(it => it.reaches[who] == minute)) }
+  board
 }
 
 pub fn Model.cause_at(self, who: Int, minute: Int) -> Int? {

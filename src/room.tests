@@ -4,7 +4,7 @@ import server/scenarios { TestClient }
 import ../share/scenario { Paragraph }
 import ./drills { open_outage }
 import ./main { play }
-import ./replay { CauseNumber, Model, Step, people, winding_steps }
+import ./replay { CauseNumber, Model, Post, Step, people, winding_steps }
 import ./team { Party, code_of, running_drill }
 import ./board
 import ./causes
@@ -65,17 +65,22 @@ fn expect_rooms(party: Party, model: Model) {
       others = [0, 1, 2].filter(other => other != who and model.ran.has((other, number)))
       expect check.finding == if has_run { some(Text(findings[number])) } else { none }
       expect check.is_mine == has_run and check.others == others.map(it => Text(people[it]))
-      expect check.is_on_board == model.posts.any(it => it.about == number)
+      expect check.is_on_board == model.board(who).any(it => it.about == number)
     }
 
     for cause, suspect in seen.suspects {
       expect suspect.backers == backers(model, cause).map(it => Text(people[it]))
     }
 
-    notes =
-      viewer.send(Server.board.notes(party.id)).map(it => (copy it.author, it.minute, copy it.text))
-    expect notes == model.posts.map(it => (copy it.name, it.minute, copy it.text))
+    expect_board(viewer, party.id, model.board(who))
   }
+
+  expect_board(party.lee, party.id, model.posts)
+}
+
+fn expect_board(viewer: TestClient, id: Str, posts: [Post]) {
+  notes = viewer.send(Server.board.notes(id)).map(it => (copy it.author, it.minute, copy it.text))
+  expect notes == posts.map(it => (copy it.name, it.minute, copy it.text))
 }
 
 // Ann tries to name the cause, and if she can't, Lee stops the drill.
@@ -98,6 +103,7 @@ fn expect_ending(party: Party, model: Model, cause: Int) {
   expect ended.verdict == verdict and ended.team_time == model.team_time()
   model.expect_timeline(ended.timeline)
   for who in 0..3 {
+    if not model.is_off[who] { expect_board(party.responder(who), id, model.posts) }
     listed = party.responder(who).send(Server.home.past()).filter(it => it.id == id)
     expect listed.map(it => (it.verdict, it.team_time, it.team_size))
       == if model.is_off[who] { [] } else { [(verdict, model.team_time(), head_count)] }
@@ -126,6 +132,14 @@ fn expect_like_model(steps: [(DrillNumber, Step)], cause: Int) {
 test "two drills at once each match the model" (steps: Steps, cause: CauseNumber) {
   set_time_limit(2m)
   expect_like_model(steps, cause)
+}
+
+// Drawn steps seldom post a note while the clocks are apart, so here they begin that way, with
+// notes that reach each person in a different order.
+test "so do two whose clocks begin apart" (steps: Steps) {
+  set_time_limit(2m)
+  opening: [Step] = [:run(0, 0), :run(1, 2), :report(1, 2), :announce, :report(0, 0)]
+  expect_like_model(opening.map(step => (DrillNumber(0), copy step)) + steps, 1)
 }
 
 test "so do two that have a bit of everything, whichever cause is named" {
