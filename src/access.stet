@@ -4,7 +4,7 @@ import calls
 import server/private_rows
 import server/private_rows { Private }
 import ../share/scenario { Paragraph, Scenario }
-import ./drill { Answer, Drill, Ending, Lesson, Setup }
+import ./drill { Answer, Drill, Ending, LaterNotes, Lesson, Note, Setup }
 import ./seat { Seat }
 import ./state { State }
 
@@ -192,4 +192,32 @@ pub fn answer(db: State, user_id: Str, id: Str) -> Answer? {
   if not sees_everything(db, user_id, id) { return none }
   stored = try db.answers.get(id)
   stored.read(private_rows.read_as(id))
+}
+
+// ## The board
+
+// Claims go by this, and not by the code's own test.
+pub spec fn may_read_note(db: State, user_id: Str, id: Str, note: Note) -> Bool {
+  is_told_everything(db, user_id, id)
+    or (db.seats.row((id, user_id)) is some(seat) and note.minute <= seat.clock())
+}
+
+// The notes that someone may read, each with its key, and what they're told of the rest.
+pub data Board { notes: List<((Text, Text), Note)>, later: LaterNotes? }
+
+// Call this once the user is known to be in the drill. Until it ends, a responder has the notes in
+// the order that they reached them, with ties as posted. Otherwise they're all as posted.
+pub fn board(db: State, user_id: Str, id: Str) -> Board {
+  posted = db.notes.all().under(id).to_list()
+  if sees_everything(db, user_id, id) { return Board { notes: posted, later: none } }
+
+  seat = own_seat(db, user_id, id)
+  clock = seat.clock()
+  arrivals = seat.arrivals(posted.map(((_, note)) => note.minute))
+  places = List.filled_by(posted.size, place => place).filter(place => arrivals[place] <= clock)
+  later = arrivals.filter(minute => minute > clock)
+  Board {
+    notes: places.sorted_by(place => arrivals[place]).map(place => posted[place]),
+    later: later.min().map(earliest => LaterNotes { count: later.size, earliest }),
+  }
 }

@@ -21,11 +21,11 @@ pub data PostedNote {
   about: Topic?,
 }
 
-// In the order that they were posted.
+// The notes that this person may read, in their board's order.
 export query notes(user: User, db: State, id: Text) -> List<PostedNote> {
   claim succeeds == access.belongs(db, user.id, id)
   claim if succeeds {
-    result.size == db.notes.count_in(:under(id)) and every shown in result {
+    every shown in result {
       db.notes.row((id, shown.id)) is some(saved)
         and saved.text == shown.text
         and saved.minute == shown.minute
@@ -41,11 +41,26 @@ export query notes(user: User, db: State, id: Text) -> List<PostedNote> {
 
   // Until the end, no responder is shown a note from a minute later than their clock.
   claim if succeeds and not access.is_told_everything(db, user.id, id) {
-    db.seats.row((id, user.id)) is some(own) and every shown in result { shown.minute <= own.clock() }
+    db.seats.row((id, user.id)) is some(own)
+      and every shown in result { shown.minute <= own.clock() }
+  }
+
+  // Nothing else is held back.
+  claim if succeeds and access.is_told_everything(db, user.id, id) {
+    result.size == db.notes.count_in(:under(id))
+  }
+
+  claim if succeeds {
+    every note_id: Text {
+      if db.notes.row((id, note_id)) is some(saved)
+          and access.may_read_note(db, user.id, id, saved) {
+        any shown in result { shown.id == note_id }
+      }
+    }
   }
 
   found = access.drill(db, user.id, id)
-  db.notes.all().under(id).to_list().map(((key, note)) => PostedNote {
+  access.board(db, user.id, id).notes.map(((key, note)) => PostedNote {
     id: key.1,
     author: db.name_in(id, note.author_id),
     is_from_leader: note.author_id == found.leader_id,

@@ -165,9 +165,10 @@ test "a responder isn't sent a note from a minute that their clock hasn't reache
     wait(2s)
     expect not tab.received_text().contains("It's full.")
     expect tab.texts(css(".runners")) == ["Run by you", "Run by Bo"]
+    expect tab.is_visible("1 later note, at minute 12")
 
     run_checks(ann, id, [vendor])
     expect becomes_true(2s, () => tab.texts(css(".note .prose")) == ["It's full."])
-    expect tab.is_visible("Run by Bo · on the board")
+    expect tab.is_visible("Run by Bo · on the board") and tab.count(css(".later")) == 0
   })
 }

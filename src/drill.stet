@@ -56,6 +56,9 @@ pub data Drill {
 // `about` is the check whose finding it reports, if any.
 pub data Note { author_id: Text, minute: Int, text: Paragraph, about: Int? = none }
 
+// All that a responder is told of the notes that haven't reached them.
+pub data LaterNotes { count: Int, earliest: Int }
+
 pub data Lesson { author_id: Text, text: Paragraph }
 
 // Splits a finished scenario into its setup, each check's finding, and the answer. People tend to

@@ -22,8 +22,8 @@ const last_minute = 40
 
 // ## The model
 
-// `reaches` has the minute that it reaches each person. `readers` have been on the team since it was
-// posted.
+// `reaches` has the minute that it reaches each person. `readers` have been on the team since it
+// was posted.
 pub data Post {
   name: Text,
   minute: Int,
@@ -179,7 +179,7 @@ fn played(steps: [Step]) -> Record {
     text: Paragraph = "Note {number}"
     match step {
       :run(who, _) | :report(who, _) | :remark(who) | :back(who, _) if team[who].is_off => {}
-      :run(who, check) => team[who].run(check, setup.menu[check].minutes)
+      :run(who, check) => team[who].run(check, setup.menu[check].minutes, notes.size)
       :report(who, check) => if team[who].has_run(check) {
         notes.push(Note { author_id: people[who], minute: team[who].clock(), text, about: check })
       }

@@ -2,7 +2,7 @@
 import server/backend { User }
 import ../share/scenario { Area }
 import ./access
-import ./drill { Answer, Note, Phase, Setup }
+import ./drill { Answer, LaterNotes, Phase, Setup }
 import ./seat { Seat, backers_needed, has_majority, team_time }
 import ./state { State }
 
@@ -45,6 +45,7 @@ pub data Room {
   team: List<Teammate>,
   team_time: Int,
   my_clock: Int?,  // The leader has none.
+  later_notes: LaterNotes?,
   checks: List<MenuCheck>,
   suspects: List<Suspect>,
   backers_needed: Int,
@@ -93,6 +94,7 @@ export query get(user: User, db: State, id: Text) -> Room {
   is_leader = found.leader_id == user.id
   seats = db.team(id)
   team = seats.map(seat => Teammate(seat, db.name_in(id, seat.user_id), user.id))
+  board = access.board(db, user.id, id)
   Room {
     id,
     title: found.setup.title,
@@ -107,12 +109,13 @@ export query get(user: User, db: State, id: Text) -> Room {
     team,
     team_time: team_time(seats),
     my_clock: db.seats.get((id, user.id))?.clock(),
+    later_notes: board.later,
     checks: menu(
       found.setup,
       access.findings(db, user.id, id, found.setup),
       seats,
       team,
-      db.board(id),
+      board.notes.filter_map(((_, note)) => note.about),
     ),
     suspects: suspects(found.setup, seats, team),
     backers_needed: backers_needed(seats),
@@ -148,7 +151,7 @@ fn menu(
   findings: [Text?],
   seats: [Seat],
   team: [Teammate],
-  notes: [Note],
+  reported: [Int],
 ) -> List<MenuCheck> {
   var checks = List<MenuCheck>()
   for number, item in setup.menu {
@@ -160,7 +163,7 @@ fn menu(
       minutes: item.minutes,
       is_mine: runners.any(it => it.is_me),
       others: runners.filter(it => not it.is_me).map(it => it.name),
-      is_on_board: notes.any(note => note.about == number),
+      is_on_board: reported.has(number),
       finding: findings[number],
     })
   }

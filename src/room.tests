@@ -60,6 +60,9 @@ fn expect_rooms(party: Party, model: Model) {
     seen = viewer.send(asking)
     expect seen.team.map(it => it.clock) == model.clocks and seen.my_clock == model.clocks[who]
     expect seen.team_time == model.team_time() and seen.solution is none
+    later = model.posts.map(it => it.reaches[who]).filter(it => it > model.clocks[who]).sorted()
+    expect seen.later_notes
+      == later.first().map(earliest => LaterNotes { count: later.size, earliest })
     for number, check in seen.checks {
       has_run = model.ran.has((who, number))
       others = [0, 1, 2].filter(other => other != who and model.ran.has((other, number)))

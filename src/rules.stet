@@ -131,6 +131,7 @@ pub fn checks_are_charged_once(before: State, after: State, tx: Tx) -> Bool {
       and not was.is_off
       and now.runs.size == was.runs.size + 1
       and now.runs[..was.runs.size] == was.runs
+      and run.notes_before == before.notes.count_under(key.0)
       and not was.has_run(run.check)
       and before.drills.get(key.0) is some(played)
       and played.stage is :running

@@ -2,8 +2,10 @@
 // checks that they've run, so the two can't disagree.
 import ../share/scenario { Minutes }
 
-// A check that someone ran, and what they were charged for it.
-pub data Run { check: Int, minutes: Minutes }
+// A check that someone ran, and what they were charged for it. `notes_before` is how many notes had
+// been posted by then. If it was run before that was recorded, it counts as coming before them all,
+// so that no note is said to have reached them too soon.
+pub data Run { check: Int, minutes: Minutes, notes_before: Size = 0 }
 
 // A cause that someone began to back, and their clock at the time.
 pub data Pick { cause: Int, minute: Int }
@@ -33,11 +35,12 @@ pub fn Seat.clock(self) -> Int {
   @runs.sum(run => Int(run.minutes))
 }
 
-pub fn Seat.run(edit self, check: Int, minutes: Minutes) {
+// Here and below, `note_count` is how many notes are on the board now.
+pub fn Seat.run(edit self, check: Int, minutes: Minutes, note_count: Size) {
   claim every other: Int { @has_run(other) == (other == check or old @has_run(other)) }
   claim @clock() == old @clock() + (if old @has_run(check) { 0 } else { minutes })
 
-  if not @has_run(check) { @runs.push(Run { check, minutes }) }
+  if not @has_run(check) { @runs.push(Run { check, minutes, notes_before: note_count }) }
 }
 
 pub fn Seat.backs(self, cause: Int) -> Bool { @picks.last()?.cause == cause }
@@ -51,11 +54,37 @@ pub fn Seat.back(edit self, cause: Int) {
   if not @backs(cause) { @picks.push(Pick { cause, minute }) }
 }
 
-// `note_count` is how many notes are on the board now.
 pub fn Seat.set_off(edit self, is_off: Bool, note_count: Size) {
   if is_off == @is_off { return }
   @is_off = is_off
   @notes_seen = if is_off { note_count } else { none }
+}
+
+// ## When notes reach them
+
+// Their clock when the note at this place on the board was posted.
+pub spec fn Seat.clock_at_note(self, place: Int) -> Int {
+  done = @runs.find_where(run => run.notes_before > place) else @runs.size
+  @runs[..done].sum(run => run.minutes)
+}
+
+// Given the minutes of all of a drill's notes, as they were posted, returns the minute that each
+// reaches this responder. That's its own, or their clock when it was posted if that's later.
+pub fn Seat.arrivals(self, stamps: [Int]) -> List<Int> {
+  claim result.size == stamps.size
+  claim every place, stamp in stamps { result[place] == max(stamp, @clock_at_note(place)) }
+
+  var arrivals = List<Int>(), done = 0, clock = 0
+  for place, stamp in stamps {
+    while done < @runs.size and @runs[done].notes_before <= place {
+      clock += @runs[done].minutes
+      done += 1
+    }
+
+    arrivals.push(max(stamp, clock))
+  }
+
+  arrivals
 }
 
 // ## The team

@@ -96,6 +96,26 @@ test "no responder can tell the true cause, or which findings are key" {
   two_worlds.run(play, worlds => play_in_secret(edit worlds, other))
 }
 
+// Ann is at minute 17 and Bo at 5. Her note differs in what it says and in what it reports on.
+test "a responder can't tell what's in a note that hasn't reached them" {
+  set_time_limit(5m)
+  two_worlds.run(play, except: ["POST /_calls/checks/run"], worlds => {
+    (lee, max) = (invited("Lee", :leader).0, invited("Max", :leader).0)
+    (ann, bo) = (joined("Ann"), with_changed_password(joined("Bo")))
+    play_elsewhere(max, bo)
+    _ = lee.send(Server.library.add(outage()))
+    id = start_drill(lee, [ann, bo])
+    run_checks(ann, id, [feed_log, disk_space])
+    run_checks(bo, id, [feed_log])
+    _ = worlds.secretly_either(
+      owner: ann,
+      outsiders: [bo],
+      () => ann.post_call(Server.board.post(id, disk_space, "It's full.")),
+      () => ann.post_call(Server.board.post(id, feed_log, "It can't save.")),
+    )
+  })
+}
+
 // Cy checks the disk in Lee's drill, and is taken off. Max was never in it.
 test "an outsider, or someone who was taken off, learns nothing before the end or after it" {
   set_time_limit(5m)

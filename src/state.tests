@@ -192,6 +192,20 @@ test "a responder pays the menu's price for each check that they run, and never 
   })
 }
 
+test "a check records how many of its drill's notes came before it" {
+  var before = drill_at(:running)
+  for id in ["d", "another"] {
+    before.notes.put((id, "1"), Note { author_id: "bo", minute: 0, text: "Hi." })
+  }
+
+  note_count: Size = each(0, 1, 2)
+  expect is_allowed(
+    before,
+    "ann",
+    db => change_seat(edit db, "ann", it => it.run(0, 3, note_count)),
+  ) == (note_count == 1)
+}
+
 // ## Causes
 
 fn ended(by_id: Str, named: Int?) -> Stage { :ended(Ending { at: Moment.epoch(), by_id, named }) }
@@ -208,9 +222,9 @@ fn may_set_picks(has_moved_on: Bool, picks: [(Int, Int)]) -> Bool {
   var before = drill_at(:running)
   change_seat(edit before, "ann", seat => {
     seat.back(0)
-    seat.run(0, 3)
+    seat.run(0, 3, 0)
     seat.back(1)
-    if has_moved_on { seat.run(1, 5) }
+    if has_moved_on { seat.run(1, 5, 0) }
   })
 
   is_allowed(before, "ann", db => change_seat(edit db, "ann", seat => {

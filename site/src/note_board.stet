@@ -2,6 +2,7 @@
 import avatar { Avatar }
 import icons { Icon }
 import ../../src/board { PostedNote }
+import ../../src/drill { LaterNotes }
 import ../../src/room { Room }
 
 // `about` is the check that the next note reports on. The menu sets it too.
@@ -11,12 +12,15 @@ pub view NoteBoard(room: Room, notes: [PostedNote], edit about: Int?) {
   <h2>"Board"</h2>
   <div class="card board">
     <div class="notes" role="log" aria-label="Notes" tabindex="0" follow={@posted_count}>
-      if notes.is_empty() {
+      if notes.is_empty() and room.later_notes is none {
         <p class="muted nothing">
           "No notes yet. Agree on who takes which checks, and report what you find."
         </p>
       }
       for note in notes { <NoteRow note={note}/> }
+    </div>
+    <div role="status">
+      if room.later_notes is some(later) { <p class="later">{announcement(later)}</p> }
     </div>
     <form
       on.submit={
@@ -58,6 +62,11 @@ pub view NoteBoard(room: Room, notes: [PostedNote], edit about: Int?) {
       </div>
     </form>
   </div>
+}
+
+fn announcement(later: LaterNotes) -> Text {
+  if later.count == 1 { return "1 later note, at minute {later.earliest}" }
+  "{later.count} later notes, the earliest at minute {later.earliest}"
 }
 
 view NoteRow(note: PostedNote) {
