@@ -42,8 +42,12 @@ pub fn outage() -> Scenario {
   }
 }
 
-// Here the checks are Feed log (0), Firewall (1) and Disk space (2), and the causes are Attack (0)
-// and Full disk (1).
+pub data ShortMenu { feed_log: Int = 0, firewall: Int = 1, disk_space: Int = 2 }
+
+pub const short_menu = ShortMenu {}
+
+// A drill numbers these checks as `short_menu` does, and its causes are Attack (0) and Full disk
+// (1).
 pub fn short_outage() -> Scenario {
   Scenario {
     ..outage(),

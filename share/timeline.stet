@@ -2,8 +2,9 @@
 // the clock of whoever acted.
 import ./scenario { Area }
 
-// Someone worked on a check from one minute to another, and had its finding at the second.
-pub data Span { key check: Int, from: Int, to: Int }
+// Someone worked on a check from one minute to another, and had its finding at the second. If
+// `check` is none, they waited.
+pub data Span { check: Int?, key from: Int, to: Int }
 
 pub data Hunch { minute: Int, cause: Text, is_true: Bool }
 
@@ -35,7 +36,7 @@ pub data Fact {
   shared: Sighting?,
 }
 
-pub type Deed = found(check: Int) | posted(text: Text) | backed(cause: Text)
+pub type Deed = found(check: Int) | waited(from: Int) | posted(text: Text) | backed(cause: Text)
 
 pub data Event { minute: Int, name: Text, deed: Deed }
 
@@ -97,4 +98,10 @@ pub fn Timeline.solo_minutes(self) -> Int {
 }
 
 // The minutes that went on checks which somebody else also ran.
-pub fn Timeline.repeated_minutes(self) -> Int { @lanes.sum(it => it.clock) - @solo_minutes() }
+pub fn Timeline.repeated_minutes(self) -> Int {
+  checks = @lanes.flat_map(lane => lane.spans.filter(span => span.check is not none))
+  checks.sum(span => span.to - span.from) - @solo_minutes()
+}
+
+// A team that waits and then repeats a check can take longer than one person would have.
+pub fn Timeline.saved_minutes(self, team_time: Int) -> Int { max(@solo_minutes() - team_time, 0) }

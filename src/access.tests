@@ -71,6 +71,7 @@ fn set_up_team(name: Str) -> Customer {
   leader.send(Server.team.set_off(id, spare_id, true))
   leader.send(Server.drills.start(id))
   responder.send(Server.checks.run(id, 0))
+  leaver.send(Server.checks.wait(id, 3))
   responder.send(Server.board.post(id, 0, "{name} says it's stuck."))
   for backer in [responder, leaver] { backer.send(Server.causes.back(id, 0)) }
   stopped = open_drill_for(leader, scenario_id, [responder, leaver])

@@ -1,7 +1,8 @@
-// Running a check.
+// The two things that move a responder's clock: running a check, and waiting.
 import calls
 import server/backend { Tx }
 import ./access
+import ./seat { team_time }
 import ./state { State }
 
 // This returns nothing, since the finding comes with the room.
@@ -30,5 +31,38 @@ export mutation run(edit db: State, edit tx: Tx, id: Text, check: Int) {
   var seat = access.own_seat(db, tx.user_id, id)
   item = menu.get(check) else fail calls.invalid("That check isn't on the menu.")
   seat.run(check, item.minutes, db.notes.count_under(id))
+  db.seats.put((id, tx.user_id), seat)
+}
+
+// `until` is the minute that the button showed, so a request that's late or repeated never takes
+// someone further than they chose.
+export mutation wait(edit db: State, edit tx: Tx, id: Text, until: Int) {
+  // Anyone on a running drill's team can wait until any minute that some clock there has reached.
+  claim succeeds
+    == (access.is_playing(old db, tx.user_id, id) and until <= team_time((old db).team(id)))
+  claim if succeeds {
+    (old db).seats.row((id, tx.user_id)) is some(was)
+      and db.seats.row((id, tx.user_id))?.clock() == max(was.clock(), until)
+  }
+
+  // It turns no clock back, and never raises the team's time.
+  claim if succeeds {
+    every key: (Text, Text) {
+      if (old db).seats.row(key) is some(was) {
+        db.seats.row(key) is some(now) and was.clock() <= now.clock()
+      }
+    }
+  }
+
+  claim if succeeds {
+    every user_id: Text {
+      if db.seats.row((id, user_id)) is some(now) { now.clock() <= team_time((old db).team(id)) }
+    }
+  }
+
+  _ = access.running_drill(db, tx.user_id, id)
+  var seat = access.own_seat(db, tx.user_id, id)
+  if until > team_time(db.team(id)) { fail calls.invalid("You can't wait past the team's time.") }
+  seat.wait(until, db.notes.count_under(id))
   db.seats.put((id, tx.user_id), seat)
 }

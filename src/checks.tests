@@ -1,12 +1,13 @@
 import tasks
 import test_tabs { BrowserTab, css }
 import server/scenarios { TestClient, becomes_true, kill, start, wait }
+import ../share/scenario { short_menu }
 import ./account { joined }
 import ./drills
 import ./library
 import ./main { play }
 import ./room
-import ./team { Party, code_of, running_drill, waiting_drill }
+import ./team { Pair, Party, code_of, running_drill, running_pair, waiting_drill }
 
 with scenarios
 
@@ -149,5 +150,62 @@ test "a drill outlives its scenario, and has its own clocks and findings" {
     expect ann.send(Server.room.get(id)).checks[vendor].finding == "They sent it."
     expect ann.send(Server.room.get(second)).checks[vendor].finding is none
     expect clocks(ann, second) == [0]
+  })
+}
+
+// ## Waiting
+
+pub fn wait_until(responder: TestClient, id: Str, minute: Int) {
+  responder.send(Server.checks.wait(id, minute))
+}
+
+test "a wait never turns a clock back or passes the team's time, and isn't a repeat"
+    with test_tabs {
+  play(() => {
+    Pair { id, lee, ann, bo } = running_pair()
+    run_checks(bo, id, [short_menu.disk_space])
+    for minute in [13, Int.max_value()] {
+      expect wait_until(ann, id, minute) fails e
+        and e.message == "You can't wait past the team's time."
+    }
+
+    expect wait_until(lee, id, each(0, 12)) fails e and e.kind is :forbidden
+    for minute in [12, 12, 5, -Int.max_value()] { wait_until(ann, id, minute) }
+    expect clocks(ann, id) == [12, 12]
+    run_checks(ann, id, [short_menu.disk_space, short_menu.disk_space])
+    expect clocks(ann, id) == [24, 12]
+
+    lee.send(Server.drills.stop(id))
+    for responder in [ann, bo] {
+      expect wait_until(responder, id, 24) fails e and e.message == "This drill has ended."
+    }
+
+    expect ann.open_tab("/drills/{id}").texts(css(".stats dd"))[..5]
+      == ["24 min", "4 over the target of 20", "0 min", "One person would have taken 12", "12 min"]
+  })
+}
+
+test "a wait is refused before the start, and to an outsider" {
+  play(() => {
+    Party { id, lee, ann, .. } = waiting_drill()
+    expect wait_until(ann, id, 0) fails e and e.message == "This drill hasn't started yet."
+    lee.send(Server.drills.start(id))
+    expect wait_until(joined("Mal"), id, 0) fails e and e.kind is :not_found
+  })
+}
+
+test "when several wait at once, each ends at the latest minute that they asked for" {
+  play(() => {
+    Party { id, ann, bo, cy, .. } = running_drill()
+    run_checks(cy, id, [vendor])
+    waits = [(copy ann, 12), (copy ann, 5), (copy ann, 12), (copy bo, 20), (copy bo, 3)]
+    simulate(only: [], () => {
+      replies = tasks.map_index(5, i => waits[i].0.post_call(Server.checks.wait(id, waits[i].1)))
+      expect replies.all(reply => reply.status() == 200)
+    })
+
+    kill()
+    start([])
+    expect clocks(ann, id) == [12, 20, 20]
   })
 }

@@ -1,7 +1,7 @@
 // Works out a drill's timeline from its saved rows.
 import ../share/timeline { Deed, Event, Fact, Hunch, Lane, Sighting, Span, Timeline }
 import ./drill { Answer, Note, Setup }
-import ./seat { Run, Seat }
+import ./seat { Seat, Stint }
 
 // All that's known about a drill. `notes` are in the order that they were posted, and `names` has
 // its leader's and each responder's, by user id.
@@ -58,14 +58,14 @@ fn board_minute(check: Int, seat: Seat, notes: [Note]) -> Int? {
   readable.filter(note => note.about == check).map(note => note.minute).min()
 }
 
-// Lays someone's checks end to end, in the order that they ran them.
+// Lays someone's checks and waits end to end, in the order that they took them.
 fn spans(seat: Seat) -> List<Span> {
-  claim are_spans_of(result, seat.runs)
+  claim are_spans_of(result, seat.stints)
 
   var laid = List<Span>(), minute = 0
-  for run in seat.runs {
-    laid.push(Span { check: run.check, from: minute, to: minute + run.minutes })
-    minute += run.minutes
+  for stint in seat.stints {
+    laid.push(Span { check: stint.check, from: minute, to: minute + stint.minutes })
+    minute += stint.minutes
   }
 
   laid
@@ -104,16 +104,20 @@ fn Record.fact(self, check: Int, lanes: [Lane]) -> Fact {
   }
 }
 
-// The sort is stable, so within a minute the findings come first, then the notes in the order that
-// they were posted, and then what people made of them.
+// The sort is stable, so within a minute the checks and waits that end there come first, then the
+// notes in the order that they were posted, and then what people made of them.
 fn Record.events(self, lanes: [Lane]) -> List<Event> {
   claim every i in 1..result.size { result[i - 1].minute <= result[i].minute }
 
-  finds = lanes.flat_map(lane => lane.spans.map(it => event(it.to, lane.name, :found(it.check))))
+  ends = lanes.flat_map(lane => lane.spans.map(it => event(it.to, lane.name, deed_of(it))))
   posts = @notes.map(note => event(note.minute, @name(note.author_id), :posted(note.text)))
   picks =
     lanes.flat_map(lane => lane.hunches.map(it => event(it.minute, lane.name, :backed(it.cause))))
-  (finds + posts + picks).sorted_by(it => it.minute)
+  (ends + posts + picks).sorted_by(it => it.minute)
+}
+
+fn deed_of(span: Span) -> Deed {
+  if span.check is some(check) { :found(check) } else { :waited(span.from) }
 }
 
 fn event(minute: Int, name: Str, take deed: Deed) -> Event { Event { minute, name, deed } }
@@ -134,7 +138,7 @@ pub spec fn is_replay_of(
   })
     and (every seat in team {
       if not seat.is_off
-          or seat.runs.size > 0
+          or seat.stints.size > 0
           or seat.picks.size > 0
           or (any note in notes { note.author_id == seat.user_id }) {
         any lane in timeline.lanes { is_lane_of(lane, seat, notes, setup, answer) }
@@ -149,8 +153,8 @@ pub spec fn is_replay_of(
 spec fn is_lane_of(lane: Lane, seat: Seat, notes: [Note], setup: Setup, answer: Answer) -> Bool {
   lane.id == seat.user_id
     and lane.is_off == seat.is_off
-    and lane.clock == minutes_of(seat.runs)
-    and are_spans_of(lane.spans, seat.runs)
+    and lane.clock == minutes_of(seat.stints)
+    and are_spans_of(lane.spans, seat.stints)
     and lane.note_minutes
       == notes.filter(note => note.author_id == seat.user_id).map(note => note.minute)
     and lane.board_minutes.size == setup.menu.size
@@ -172,14 +176,14 @@ spec fn is_first_readable(minute: Int?, check: Int, seat: Seat, notes: [Note]) -
   is_posted and every i, note in notes { i >= seen or note.about != check or first <= note.minute }
 }
 
-spec fn minutes_of(runs: [Run]) -> Int { runs.sum(run => run.minutes) }
+spec fn minutes_of(stints: [Stint]) -> Int { stints.sum(stint => stint.minutes) }
 
-// Each check begins when all those before it have been paid for, and lasts as long as it cost.
-spec fn are_spans_of(laid: [Span], runs: [Run]) -> Bool {
-  laid.size == runs.size and every i, span in laid {
-    span.check == runs[i].check
-      and span.from == minutes_of(runs[..i])
-      and span.to == span.from + runs[i].minutes
+// Each check or wait begins when all those before it are over, and lasts as long as it took.
+spec fn are_spans_of(laid: [Span], stints: [Stint]) -> Bool {
+  laid.size == stints.size and every i, span in laid {
+    span.check == stints[i].check
+      and span.from == minutes_of(stints[..i])
+      and span.to == span.from + stints[i].minutes
   }
 }
 

@@ -5,6 +5,7 @@ import ./seat { team_time }
 pub type Person = Int where 0 <= it < 3
 pub type CheckNumber = Int where 0 <= it < 4
 pub type CauseNumber = Int where 0 <= it < 3
+pub type Minute = Int where 0 <= it <= last_minute
 
 // The leader takes the last two.
 pub type Step =
@@ -12,13 +13,14 @@ pub type Step =
   | report(Person, CheckNumber)
   | remark(Person)
   | back(Person, CauseNumber)
+  | wait(Person, Minute)
   | announce
   | set_off(Person, Bool)
 
 pub const people: [Str] = ["Ann", "Bo", "Cy"]
 const costs = [3, 5, 12, 20]
 const cause_names: [Str] = ["Attack", "Full disk", "Stale cache"]
-const last_minute = 40
+const last_minute = 120  // if each waits for the last, and then runs every check
 
 // ## The model
 
@@ -39,6 +41,7 @@ pub data Model {
   is_off: List<Bool> = [false, false, false],
   ran: Map<(Int, Int), Int> = Map(),     // the minute, by person and check
   backed: Map<(Int, Int), Int> = Map(),  // the cause, by person and minute
+  waited: Map<(Int, Int), Int> = Map(),  // the first minute, by person and last minute
   posts: List<Post> = [],
   repeated: Int = 0,
 }
@@ -48,7 +51,8 @@ pub fn Model.team_time(self) -> Int { max(@clocks[0], max(@clocks[1], @clocks[2]
 // Returns false if the step has to be refused. `text` is what it says, if it's a note.
 pub fn Model.take_step(edit self, step: Step, text: Str) -> Bool {
   match step {
-    :run(who, _) | :report(who, _) | :remark(who) | :back(who, _) if @is_off[who] => return false
+    :run(who, _) | :report(who, _) | :remark(who) | :back(who, _) | :wait(who, _) if @is_off[who] =>
+      return false
     :run(who, check) => if not @ran.has((who, check)) {
       if @ran.any((key, _) => key.1 == check) { @repeated += costs[check] }
       @clocks[who] += costs[check]
@@ -58,6 +62,11 @@ pub fn Model.take_step(edit self, step: Step, text: Str) -> Bool {
     :report(who, check) => @post(people[who], @clocks[who], text, check)
     :remark(who) => @post(people[who], @clocks[who], text, none)
     :back(who, cause) => @backed[(who, @clocks[who])] = cause
+    :wait(_, until) if until > @team_time() => return false
+    :wait(who, until) => if until > @clocks[who] {
+      @waited[(who, until)] = @clocks[who]
+      @clocks[who] = until
+    }
     :announce => @post("Lee", @team_time(), text, none)
     :set_off(who, is_off) => @is_off[who] = is_off
   }
@@ -114,6 +123,10 @@ fn Model.story(self) -> List<Event> {
         if @ran.get((who, check)) == minute {
           story.push(Event { minute, name: people[who], deed: :found(check) })
         }
+      }
+
+      if @waited.get((who, minute)) is some(from) {
+        story.push(Event { minute, name: people[who], deed: :waited(from) })
       }
     }
 
@@ -178,13 +191,15 @@ fn played(steps: [Step]) -> Record {
   for number, step in steps {
     text: Paragraph = "Note {number}"
     match step {
-      :run(who, _) | :report(who, _) | :remark(who) | :back(who, _) if team[who].is_off => {}
+      :run(who, _) | :report(who, _) | :remark(who) | :back(who, _) | :wait(who, _)
+        if team[who].is_off => {}
       :run(who, check) => team[who].run(check, setup.menu[check].minutes, notes.size)
       :report(who, check) => if team[who].has_run(check) {
         notes.push(Note { author_id: people[who], minute: team[who].clock(), text, about: check })
       }
       :remark(who) => notes.push(Note { author_id: people[who], minute: team[who].clock(), text })
       :back(who, cause) => team[who].back(cause)
+      :wait(who, until) => if until <= team_time(team) { team[who].wait(until, notes.size) }
       :announce => notes.push(Note { author_id: "Lee", minute: team_time(team), text })
       :set_off(who, is_off) => team[who].set_off(is_off, notes.size)
     }
@@ -223,6 +238,17 @@ pub const winding_steps: [Step] = [
 ]
 
 test "so does that of a drill with a bit of everything" { expect_like_model(winding_steps) }
+
+// Ann and Cy catch up with Bo in different ways, and Ann goes on to pass him.
+pub const waiting_steps: [Step] = [
+  :run(0, 0), :back(0, 0), :run(1, 2), :report(1, 2), :wait(0, 13), :wait(0, 12), :wait(0, 5),
+  :back(0, 1), :run(0, 2), :announce, :wait(2, 7), :remark(2), :wait(2, 24), :report(0, 0),
+  :wait(1, 20), :set_off(1, true), :wait(1, 24),
+]
+
+test "so does that of one with waits" (steps: List<Step>) {
+  expect_like_model(waiting_steps + steps)
+}
 
 test "no finding is shared before it's found, and nothing happens after the end" (
   steps: List<Step>,

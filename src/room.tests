@@ -4,7 +4,7 @@ import server/scenarios { TestClient }
 import ../share/scenario { Paragraph }
 import ./drills { open_outage }
 import ./main { play }
-import ./replay { CauseNumber, Model, Post, Step, people, winding_steps }
+import ./replay { CauseNumber, Model, Post, Step, people, waiting_steps, winding_steps }
 import ./team { Party, code_of, running_drill }
 import ./board
 import ./causes
@@ -38,6 +38,7 @@ fn take_step(party: Party, step: Step, text: Paragraph) {
     :report(who, check) => party.responder(who).send(Server.board.post(id, check, text))
     :remark(who) => party.responder(who).send(Server.board.post(id, none, text))
     :back(who, cause) => party.responder(who).send(Server.causes.back(id, cause))
+    :wait(who, until) => party.responder(who).send(Server.checks.wait(id, until))
     :announce => lee.send(Server.board.post(id, none, text))
     :set_off(who, is_off) => {
       lee.send(Server.team.set_off(id, lee.send(Server.room.get(id)).team[who].id, is_off))
@@ -149,6 +150,10 @@ test "so do two that have a bit of everything, whichever cause is named" {
   var steps: List<(DrillNumber, Step)> = [(1, :run(2, 2)), (1, :back(0, 0)), (1, :back(2, 0))]
   for step in winding_steps { steps.push((0, step)) }
   expect_like_model(steps, each(0..3))
+}
+
+test "so does one with waits" {
+  expect_like_model(waiting_steps.map(step => (DrillNumber(0), copy step)), 1)
 }
 
 // Cy catches up on Ann's first report when he's put back. He then misses Bo's, though it has an

@@ -121,21 +121,26 @@ pub fn missed_notes_are_recorded(before: State, after: State) -> Bool {
   })
 }
 
-// A responder's runs only ever gain one more, of a check that isn't among them yet.
-pub fn checks_are_charged_once(before: State, after: State, tx: Tx) -> Bool {
+// A responder's stints only ever gain one more. It's a check that isn't among them yet, or a wait
+// that ends by the team's time.
+pub fn time_is_spent_fairly(before: State, after: State, tx: Tx) -> Bool {
   after.seats.all_changes(before.seats, (key, old_seat, new_seat) => {
     (some(was), some(now)) = (old_seat, new_seat) else return true
-    if now.runs == was.runs { return true }
-    run = now.runs.last() else return false
+    if now.stints == was.stints { return true }
+    stint = now.stints.last() else return false
     key.1 == tx.user_id
       and not was.is_off
-      and now.runs.size == was.runs.size + 1
-      and now.runs[..was.runs.size] == was.runs
-      and run.notes_before == before.notes.count_under(key.0)
-      and not was.has_run(run.check)
+      and now.stints.size == was.stints.size + 1
+      and now.stints[..was.stints.size] == was.stints
+      and stint.notes_before == before.notes.count_under(key.0)
       and before.drills.get(key.0) is some(played)
       and played.stage is :running
-      and played.setup.menu.get(run.check)?.minutes == run.minutes
+      and match stint.check {
+        some(check) => not was.has_run(check)
+          and played.setup.menu.get(check) is some(item)
+          and item.minutes == stint.minutes
+        none => now.clock() <= team_time(before.team(key.0))
+      }
   })
 }
 

@@ -1,11 +1,14 @@
-// A seat is one responder's part in one drill. Their clock isn't saved, but is added up from the
-// checks that they've run, so the two can't disagree.
+// A seat is one responder's part in one drill. Their clock isn't saved, but is added up from their
+// checks and their waits, so the two can't disagree.
+import server/store
 import ../share/scenario { Minutes }
 
-// A check that someone ran, and what they were charged for it. `notes_before` is how many notes had
-// been posted by then. If it was run before that was recorded, it counts as coming before them all,
-// so that no note is said to have reached them too soon.
-pub data Run { check: Int, minutes: Minutes, notes_before: Size = 0 }
+pub type Length = Int where it >= 1
+
+// Time that someone spent running a check, or waiting if `check` is none. `notes_before` is how
+// many notes had been posted by then. A check that was run before that was recorded counts as
+// coming before them all, so that no note is said to have reached them too soon.
+pub data Stint { check: Int?, minutes: Length, notes_before: Size = 0 }
 
 // A cause that someone began to back, and their clock at the time.
 pub data Pick { cause: Int, minute: Int }
@@ -16,23 +19,25 @@ pub data Pick { cause: Int, minute: Int }
 // they joined with, or none if that was before names were kept.
 pub data Seat {
   user_id: Text,
-  runs: List<Run> = [],
+  stints: List<Stint> = [],
   picks: List<Pick> = [],
   is_off: Bool = false,
   notes_seen: Size? = none,
   name: Text? = none,
 }
 
-pub fn Seat.has_run(self, check: Int) -> Bool {
-  claim result == (any run in @runs { run.check == check })
+pub Seat is store.Row { stints as "runs" }
 
-  @runs.any(run => run.check == check)
+pub fn Seat.has_run(self, check: Int) -> Bool {
+  claim result == (any stint in @stints { stint.check == check })
+
+  @stints.any(stint => stint.check == check)
 }
 
 pub fn Seat.clock(self) -> Int {
-  claim result == @runs.sum(run => run.minutes)
+  claim result == @stints.sum(stint => stint.minutes)
 
-  @runs.sum(run => Int(run.minutes))
+  @stints.sum(stint => Int(stint.minutes))
 }
 
 // Here and below, `note_count` is how many notes are on the board now.
@@ -40,7 +45,18 @@ pub fn Seat.run(edit self, check: Int, minutes: Minutes, note_count: Size) {
   claim every other: Int { @has_run(other) == (other == check or old @has_run(other)) }
   claim @clock() == old @clock() + (if old @has_run(check) { 0 } else { minutes })
 
-  if not @has_run(check) { @runs.push(Run { check, minutes, notes_before: note_count }) }
+  if not @has_run(check) {
+    @stints.push(Stint { check, minutes, notes_before: note_count })
+  }
+}
+
+pub fn Seat.wait(edit self, until: Int, note_count: Size) {
+  claim @clock() == max(old @clock(), until)
+
+  clock = @clock()
+  if until > clock {
+    @stints.push(Stint { check: none, minutes: until - clock, notes_before: note_count })
+  }
 }
 
 pub fn Seat.backs(self, cause: Int) -> Bool { @picks.last()?.cause == cause }
@@ -64,8 +80,8 @@ pub fn Seat.set_off(edit self, is_off: Bool, note_count: Size) {
 
 // Their clock when the note at this place on the board was posted.
 pub spec fn Seat.clock_at_note(self, place: Int) -> Int {
-  done = @runs.find_where(run => run.notes_before > place) else @runs.size
-  @runs[..done].sum(run => run.minutes)
+  done = @stints.find_where(stint => stint.notes_before > place) else @stints.size
+  @stints[..done].sum(stint => stint.minutes)
 }
 
 // Given the minutes of all of a drill's notes, as they were posted, returns the minute that each
@@ -76,8 +92,8 @@ pub fn Seat.arrivals(self, stamps: [Int]) -> List<Int> {
 
   var arrivals = List<Int>(), done = 0, clock = 0
   for place, stamp in stamps {
-    while done < @runs.size and @runs[done].notes_before <= place {
-      clock += @runs[done].minutes
+    while done < @stints.size and @stints[done].notes_before <= place {
+      clock += @stints[done].minutes
       done += 1
     }
 

@@ -7,7 +7,7 @@ import ../share/scenario { Scenario, outage }
 import ./account { joined, signed_in }
 import ./board { post_note }
 import ./causes { back_cause, full_disk }
-import ./checks { disk_space, feed_log, run_checks }
+import ./checks { disk_space, feed_log, run_checks, wait_until }
 import ./drills
 import ./library
 import ./main { play }
@@ -34,6 +34,7 @@ pub fn play_elsewhere(max: TestClient, responder: TestClient) {
   for id in [ended, running] {
     for is_reopened in [true, false] { max.send(Server.drills.set_reopened(id, is_reopened)) }
     run_checks(responder, id, [disk_space])
+    wait_until(responder, id, 12)
     post_note(responder, id, "It's full.", about: disk_space)
     back_cause(responder, id, full_disk)
   }
@@ -99,7 +100,9 @@ test "no responder can tell the true cause, or which findings are key" {
 // Ann is at minute 17 and Bo at 5. Her note differs in what it says and in what it reports on.
 test "a responder can't tell what's in a note that hasn't reached them" {
   set_time_limit(5m)
-  two_worlds.run(play, except: ["POST /_calls/checks/run"], worlds => {
+
+  // Moving his clock on is how Bo is meant to find out.
+  two_worlds.run(play, except: ["POST /_calls/checks/run", "POST /_calls/checks/wait"], worlds => {
     (lee, max) = (invited("Lee", :leader).0, invited("Max", :leader).0)
     (ann, bo) = (joined("Ann"), with_changed_password(joined("Bo")))
     play_elsewhere(max, bo)

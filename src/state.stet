@@ -210,8 +210,8 @@ pub State is saved_state.Stored {
     proved require kept_count
 
     kept_charges = tx.keeps_rule(
-      "a responder pays the menu's price for each check that they run, and never pays twice",
-      rules.checks_are_charged_once(before, after, tx),
+      "a responder pays the menu's price once for a check, and never waits past the team's time",
+      rules.time_is_spent_fairly(before, after, tx),
     )
     proved require kept_charges
 

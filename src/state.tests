@@ -3,7 +3,7 @@
 
 import ../share/scenario { outage }
 import ./drill { Ending, Stage }
-import ./seat { Pick, Run }
+import ./seat { Pick, Stint }
 
 // Returns whether the rules let `user_id` make this edit. Lee and Max are leaders.
 fn is_allowed(before: State, user_id: Str, make_edit: fn(edit State)) -> Bool {
@@ -172,7 +172,7 @@ test "nobody takes a seat with a name that the drill has for someone else" {
 }
 
 fn charge_ann(edit db: State, check: Int, minutes: scenario.Minutes) {
-  change_seat(edit db, "ann", seat => seat.runs.push(Run { check, minutes }))
+  change_seat(edit db, "ann", seat => seat.stints.push(Stint { check, minutes }))
 }
 
 test "a responder pays the menu's price for each check that they run, and never pays twice" {
@@ -185,11 +185,20 @@ test "a responder pays the menu's price for each check that they run, and never 
   expect not is_allowed(before, "ann", db => charge_ann(edit db, 1, each(4, 6)))
   expect not is_allowed(before, "ann", db => charge_ann(edit db, 9, 5))
   expect not is_allowed(before, each("bo", "lee"), db => charge_ann(edit db, 1, 5))
-  expect not is_allowed(before, "ann", db => change_seat(edit db, "ann", it => it.runs.clear()))
+  expect not is_allowed(before, "ann", db => change_seat(edit db, "ann", it => it.stints.clear()))
   expect not is_allowed(before, "ann", db => {
-    change_seat(edit db, "ann", it => { it.runs[0].minutes = 1 })
+    change_seat(edit db, "ann", it => { it.stints[0].minutes = 1 })
     charge_ann(edit db, 1, 5)
   })
+}
+
+test "a responder waits on their own clock, while the drill runs, and not past the team's time" {
+  (user_id, stage) = (each("bo", "ann", "lee"), each(:waiting, :running, ended("lee", none)))
+  until = each(1, 12, 13)
+  var before = drill_at(stage)
+  charge_ann(edit before, 2, 12)
+  expect is_allowed(before, user_id, db => change_seat(edit db, "bo", it => it.wait(until, 0)))
+    == (user_id == "bo" and stage is :running and until <= 12)
 }
 
 test "a check records how many of its drill's notes came before it" {

@@ -69,7 +69,7 @@ view Figures(ended: Debrief) {
     </div>
     <div>
       <dt>"Saved by dividing the work"</dt>
-      <dd>"{@solo - ended.team_time} min"</dd>
+      <dd>"{ended.timeline.saved_minutes(ended.team_time)} min"</dd>
       <dd>"One person would have taken {@solo}"</dd>
     </div>
     <div>

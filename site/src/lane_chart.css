@@ -8,6 +8,7 @@
 .axis .track { height: 1.5rem }
 .axis .track span { translate: -50%; font: .75rem var(--font-clock); color: var(--muted-foreground) }
 .bar { top: .6rem; display: flex; align-items: center; gap: .3rem; height: 2rem; border-radius: .35rem; background: var(--area); box-shadow: inset -2px 0 var(--card); color: #fff; font-size: .8rem; overflow: hidden }
+.wait { background: repeating-linear-gradient(135deg, var(--border) 0 2px, var(--muted) 2px 7px); color: var(--foreground) }
 .bar > :global(:first-child) { margin-inline-start: .5rem }
 .bar > :global(svg) { flex: none; color: #ffe29a }
 .bar > span { padding-inline-end: .4rem; overflow: hidden; text-overflow: ellipsis; white-space: nowrap }

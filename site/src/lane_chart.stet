@@ -1,4 +1,5 @@
-// Each responder's checks as bars along a line of pretend minutes, with their notes marked below.
+// Each responder's checks and waits as bars along a line of pretend minutes, with their notes
+// marked below.
 import icons { Icon }
 import ../../share/timeline { Fact, Lane, Span, Timeline }
 
@@ -16,7 +17,7 @@ pub view LaneChart(timeline: Timeline, length: Int, target: Int, minute: Int) {
         <LaneLabel lane={lane} minute={minute}/>
         <div class="track">
           for span in lane.spans {
-            <Bar span={span} fact={timeline.facts[span.check]} length={length}/>
+            <Bar span={span} fact={span.check.map(check => timeline.facts[check])} length={length}/>
           }
           for i, at in lane.note_minutes key i {
             <span
@@ -51,11 +52,13 @@ view LaneLabel(lane: Lane, minute: Int) {
   </div>
 }
 
-view Bar(span: Span, fact: Fact, length: Int) {
-  live description = "{fact.name}, minutes {span.from} to {span.to}"
+// A wait has no fact.
+view Bar(span: Span, fact: Fact?, length: Int) {
+  live name = fact?.name else "Waited"
+  live description = "{@name}, minutes {span.from} to {span.to}"
 
   <span
-    class="bar area-{fact.area.name}"
+    class={if fact is some(found) { "bar area-{found.area.name}" } else { "bar wait" }}
     role="img"
     tabindex="0"
     aria-label={@description}
@@ -63,8 +66,8 @@ view Bar(span: Span, fact: Fact, length: Int) {
     style.left="{percent(span.from, length)}%"
     style.width="{percent(span.to - span.from, length)}%"
   >
-    if fact.is_key { <Icon name={icons.key_round}/> }
-    <span>{fact.name}</span>
+    if fact?.is_key == true { <Icon name={icons.key_round}/> }
+    <span>{@name}</span>
   </span>
 }
 
@@ -72,9 +75,14 @@ fn percent(minutes: Int, length: Int) -> F64 { F64(minutes * 100) / F64(length) 
 
 // Round numbers of minutes, of which there are at most nine.
 fn ticks(length: Int) -> List<Int> {
-  step = [1, 2, 5, 10, 15, 30, 60, 120, 300, 600].first_where(it => length <= it * 8) else 1_200
+  short_step = [1, 2, 5, 10, 15, 30, 60, 120, 300, 600].first_where(it => length <= it * 8)
+  step = short_step else length.ceil_div(9_600) * 1_200
   List.filled_by(length / step + 1, i => i * step)
 }
 
 expect ticks(1) == [0, 1]
 expect ticks(23) == [0, 5, 10, 15, 20]
+expect ticks(9_600).size == 9
+
+// The largest team takes this long if each waits for the last, and then runs the whole menu.
+expect ticks(384_000).size == 9

@@ -37,6 +37,12 @@ view Happening(timeline: Timeline, happened: Event) {
         <p class="prose muted">{fact.finding}</p>
       </div>
     }
+    :waited(from) => {
+      <span class="plain-icon"><Icon name={icons.hourglass}/></span>
+      <p class="deed">
+        <strong>{happened.name}</strong>" waited from minute {from} to {happened.minute}"
+      </p>
+    }
     :posted(text) => {
       <span class="plain-icon"><Icon name={icons.message_square}/></span>
       <div>
