@@ -1,11 +1,13 @@
 import tasks
 import test_tabs { css }
 import server/scenarios { TestClient, becomes_true, wait }
+import ../share/scenario { short_menu }
 import ./account { joined }
 import ./checks { disk_space, feed_log, home_page, run_checks, vendor }
 import ./main { play }
-import ./team { Party, running_drill, waiting_drill }
+import ./team { Pair, Party, running_drill, running_pair, waiting_drill }
 import ./drills
+import ./room
 
 with scenarios
 
@@ -170,5 +172,71 @@ test "a responder isn't sent a note from a minute that their clock hasn't reache
     run_checks(ann, id, [vendor])
     expect becomes_true(2s, () => tab.texts(css(".note .prose")) == ["It's full."])
     expect tab.is_visible("Run by Bo · on the board") and tab.count(css(".later")) == 0
+  })
+}
+
+// Bo is at minute 12 and Ann at 3. The notes were posted in the order B, L, A.
+fn three_notes() -> Pair {
+  pair = running_pair()
+  Pair { id, lee, ann, bo } = pair
+  run_checks(bo, id, [short_menu.disk_space])
+  post_note(bo, id, "B")
+  post_note(lee, id, "L")
+  run_checks(ann, id, [short_menu.feed_log])
+  post_note(ann, id, "A")
+  pair
+}
+
+test "each responder has the notes in the order that they reached them" with test_tabs {
+  play(() => {
+    Pair { id, lee, ann, bo } = three_notes()
+    tab = ann.open_tab("/drills/{id}")
+    expect tab.texts(css(".note .prose")) == ["A"]
+    expect tab.is_visible("2 later notes, the earliest at minute 12")
+    tab.click("Wait until minute 12")
+    expect tab.texts(css(".note .prose")) == ["A", "B", "L"]
+    for viewer in [bo, lee] {
+      other = viewer.open_tab("/drills/{id}")
+      expect other.texts(css(".note .prose")) == ["B", "L", "A"]
+      expect not other.screen().contains("Wait until")
+    }
+  })
+}
+
+test "on a phone, the board's tab counts the later notes too" with test_tabs {
+  play(() => {
+    Pair { id, ann, .. } = three_notes()
+    tab = ann.open_tab("/drills/{id}")
+    tab.resize(390, 800)
+    tab.click("Board (1, 2 later)")
+    expect not tab.overflows_horizontally(css("body"))
+    tab.click("Wait until minute 12")
+    expect tab.is_visible("Board (3)")
+  })
+}
+
+test "a wait ends at the minute that its button showed, though the team has moved on"
+    with test_tabs {
+  play(() => {
+    Pair { id, ann, bo, .. } = three_notes()
+    tab = ann.open_tab("/drills/{id}")
+    tab.set_network(each(:late_request(5s), :lost_reply(1), :repeat(5s)))
+    tab.click("Wait until the team's time, 12 min")
+    run_checks(bo, id, [short_menu.firewall])
+    wait(45s)
+    expect tab.texts(css(".clock-row")) == ["Ann (you) 12 min", "Bo 20 min"]
+    expect tab.is_visible("Wait until the team's time, 20 min")
+  })
+}
+
+test "a double click waits for one note, and not for the next as well" with test_tabs {
+  play(() => {
+    Pair { id, ann, bo, .. } = three_notes()
+    run_checks(bo, id, [short_menu.firewall])
+    post_note(bo, id, "C")
+    tab = ann.open_tab("/drills/{id}")
+    tab.double_click("Wait until minute 12")
+    wait(2s)
+    expect ann.send(Server.room.get(id)).my_clock == 12
   })
 }

@@ -49,7 +49,13 @@ pub view ControlRoom(room: Room, notes: [PostedNote]) {
   >
     view label(item) {
       {item.label}
-      if item is :board and not notes.is_empty() { " ({notes.size})" }
+      if item is :board {
+        if room.later_notes is some(later) {
+          " ({notes.size}, {later.count} later)"
+        } else if not notes.is_empty() {
+          " ({notes.size})"
+        }
+      }
     }
   </tabs.Tabs>
   <tabs.Panel id="panes" class="desk">

@@ -10,4 +10,4 @@ form { gap: .5rem; max-width: none; padding: .75rem; border-top: 1px solid var(-
 textarea { width: 100%; min-height: 3.75rem }
 .send { display: flex; gap: .5rem; justify-content: end }
 .send select { flex: 1; min-width: 0; text-overflow: ellipsis }
-.later { padding: .6rem .75rem; border-top: 1px dashed var(--border); background: var(--muted); font-size: .85rem }
+.later { --gap: .4rem .75rem; justify-content: space-between; padding: .6rem .75rem; border-top: 1px dashed var(--border); background: var(--muted); font-size: .85rem }

@@ -4,6 +4,7 @@ import icons { Icon }
 import ../../src/board { PostedNote }
 import ../../src/drill { LaterNotes }
 import ../../src/room { Room }
+import ./team_clocks { WaitButton }
 
 // `about` is the check that the next note reports on. The menu sets it too.
 pub view NoteBoard(room: Room, notes: [PostedNote], edit about: Int?) {
@@ -20,7 +21,12 @@ pub view NoteBoard(room: Room, notes: [PostedNote], edit about: Int?) {
       for note in notes { <NoteRow note={note}/> }
     </div>
     <div role="status">
-      if room.later_notes is some(later) { <p class="later">{announcement(later)}</p> }
+      if room.later_notes is some(later) {
+        <div class="row later">
+          <p>{announcement(later)}</p>
+          <WaitButton drill_id={room.id} until={later.earliest}>"Wait until minute {later.earliest}"</WaitButton>
+        </div>
+      }
     </div>
     <form
       on.submit={

@@ -1,5 +1,6 @@
 // Everyone's clock, as a bar against the target.
 import icons { Icon }
+import ../../src/checks
 import ../../src/room { Room, Teammate }
 import ../../src/team
 
@@ -10,6 +11,18 @@ pub view TeamClocks(room: Room) {
       <ClockRow room={room} teammate={teammate}/>
     }
   </ul>
+  if room.my_clock is some(clock) and clock < room.team_time {
+    <WaitButton drill_id={room.id} until={room.team_time}>
+      "Wait until the team's time, {room.team_time} min"
+    </WaitButton>
+  }
+}
+
+pub view WaitButton(drill_id: Str, until: Int, children: view()) {
+  <button class="small" on.click={await Server.checks.wait(drill_id, until)}>
+    <Icon name={icons.hourglass}/>
+    children()
+  </button>
 }
 
 view ClockRow(room: Room, teammate: Teammate) {
