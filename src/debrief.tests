@@ -1,13 +1,13 @@
 import test_tabs { BrowserTab, css }
 import server/scenarios { becomes_true, wait }
-import ../share/scenario { Check, Scenario, outage }
+import ../share/scenario { Check, Scenario, outage, short_menu }
 import ./account { joined, signed_in }
 import ./board { post_note }
 import ./causes { agree_on, attack, back_cause, full_disk, stale_cache }
 import ./checks { disk_space, feed_log, home_page, run_checks, vendor }
 import ./drills
 import ./main { play }
-import ./team { Party, code_of, reopen, running_drill, take_off }
+import ./team { Pair, Party, code_of, reopen, running_drill, running_pair, take_off }
 import ./library
 
 with scenarios
@@ -109,9 +109,9 @@ test "a drill that's stopped before anything happens still has a debrief" with t
   })
 }
 
-// A row for each check, with a cell each for Ann, Bo and Cy.
+// A row for each check, with a cell for each responder.
 fn knowledge(tab: BrowserTab) -> List<Text> {
-  tab.texts(css(".knew")).chunks(3).map(row => row.join(" | "))
+  tab.texts(css(".knew")).chunks(tab.count(css(".who"))).map(row => row.join(" | "))
 }
 
 test "the replay shows what each person knew and suspected at any minute" with test_tabs {
@@ -169,6 +169,39 @@ test "the table has a row for each check of the longest menu" with test_tabs {
     lee.send(Server.drills.start(id))
     lee.send(Server.drills.stop(id))
     expect lee.open_tab("/drills/{id}").count(css(".fact")) == 40
+  })
+}
+
+// ## When a report reached someone
+
+test "someone who was ahead has a report from their own minute, and not from its stamp"
+    with test_tabs {
+  play(() => {
+    Pair { id, lee, ann, bo } = running_pair()
+    run_checks(bo, id, [short_menu.disk_space, short_menu.firewall])
+    run_checks(ann, id, [short_menu.feed_log])
+    post_note(ann, id, "It can't save.", about: short_menu.feed_log)
+    expect bo.open_tab("/drills/{id}").texts(css(".byline")) == ["Ann · minute 3"]
+
+    lee.send(Server.drills.stop(id))
+    expect lee.send(Server.debrief.get(id)).timeline.facts[short_menu.feed_log].shared?.minute == 3
+    tab = lee.open_tab("/drills/{id}")
+    expect knowledge(tab)[short_menu.feed_log] == "Saw it at 3 | Board at 20"
+    tab.type("Replay", "19")
+    expect knowledge(tab)[short_menu.feed_log] == "Saw it at 3 | –"
+  })
+}
+
+test "someone whose clock fell short of a report never had it" with test_tabs {
+  play(() => {
+    Pair { id, lee, ann, bo } = running_pair()
+    run_checks(ann, id, [short_menu.feed_log])
+    run_checks(bo, id, [short_menu.disk_space])
+    post_note(bo, id, "It's full.", about: short_menu.disk_space)
+    lee.send(Server.drills.stop(id))
+    tab = ann.open_tab("/drills/{id}")
+    expect tab.texts(css(".story .quote")) == ["It's full."] and tab.is_visible("minute 12")
+    expect knowledge(tab)[short_menu.disk_space] == "– | Saw it at 12"
   })
 }
 
