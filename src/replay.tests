@@ -101,8 +101,8 @@ pub fn Model.cause_at(self, who: Int, minute: Int) -> Int? {
 fn Model.knowledge(self, who: Int, check: Int, minute: Int) -> Knowledge {
   if @ran.get((who, check)) is some(at) and at <= minute { return :ran(at) }
   reports = @posts.filter(post => post.about == check and post.readers.has(who))
-  for at in 0..=minute {
-    if reports.any(post => post.minute == at) { return :on_board(at) }
+  for at in 0..=min(minute, @clocks[who]) {
+    if reports.any(post => post.reaches[who] == at) { return :on_board(at) }
   }
 
   :unknown
@@ -263,6 +263,27 @@ test "no finding is shared before it's found, and nothing happens after the end"
 
   minutes = events.map(it => it.minute)
   expect minutes == minutes.sorted() and (minutes.last() else 0) == team_time(record.team)
+}
+
+// This stops the drill after each step, and looks at what had been posted by then.
+test "nobody is said to have had a report at a minute that they got past without it" (
+  steps: List<Step>,
+) {
+  all_steps = waiting_steps + steps
+  Timeline { lanes, facts, .. } = played(all_steps).timeline()
+  for count in 0..=all_steps.size {
+    Record { team, notes, .. } = played(all_steps[..count])
+    for lane in lanes {
+      clock = team.first_where(it => it.user_id == lane.id)?.clock() else panic("it's a seat's")
+      for fact in facts {
+        at = lane.board_minutes[fact.check] else continue
+        expect at <= lane.clock
+        if at < clock {
+          expect notes.any(it => it.about == fact.check and it.minute <= at)
+        }
+      }
+    }
+  }
 }
 
 test "who was first goes by the pretend clocks, and not by who pressed first" {
