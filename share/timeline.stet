@@ -8,8 +8,8 @@ pub data Span { check: Int?, key from: Int, to: Int }
 
 pub data Hunch { minute: Int, cause: Text, is_true: Bool }
 
-// One responder's night. For each check on the menu, `board_minutes` has the earliest report on it
-// that they could read, which leaves out any that was posted after they were taken off.
+// One responder's night. For each check on the menu, `board_minutes` has the minute that a report
+// on it first reached them, which leaves out any that was posted after they were taken off.
 pub data Lane {
   key id: Text,
   name: Text,

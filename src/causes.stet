@@ -34,6 +34,6 @@ export mutation name(edit db: State, edit tx: Tx, id: Text, cause: Int) {
     )
   }
 
-  ending = Ending { at: tx.now, by_id: tx.user_id, named: cause }
+  ending = Ending { at: tx.now, by_id: tx.user_id, named: cause, goes_by_arrival: true }
   db.drills.put(id, Drill { ..played, stage: :ended(ending) })
 }

@@ -2,7 +2,7 @@
 import server/backend { User }
 import ../share/timeline { Timeline }
 import ./access
-import ./drill { Drill, Verdict }
+import ./drill { Drill, Ending, Verdict }
 import ./replay { Record }
 import ./seat { team_time }
 import ./state { State }
@@ -31,7 +31,14 @@ export query get(user: User, db: State, id: Text) -> Debrief {
       and result.verdict == end.verdict(answer)
       and saved.setup.causes.get(answer.true_cause) == result.true_cause
       and (if end.named is some(cause) { saved.setup.causes.get(cause) == result.named })
-      and replay.is_replay_of(result.timeline, db.team(id), db.board(id), saved.setup, answer)
+      and replay.is_replay_of(
+        result.timeline,
+        db.team(id),
+        db.board(id),
+        end.goes_by_arrival,
+        saved.setup,
+        answer,
+      )
   }
 
   claim if succeeds {
@@ -41,7 +48,7 @@ export query get(user: User, db: State, id: Text) -> Debrief {
   }
 
   (played, ending) = access.ended_drill(db, user.id, id)
-  record = record_of(db, user.id, id, played)
+  record = record_of(db, user.id, id, played, ending)
   Debrief {
     verdict: ending.verdict(record.answer),
     ended_at: ending.at,
@@ -55,7 +62,7 @@ export query get(user: User, db: State, id: Text) -> Debrief {
   }
 }
 
-fn record_of(db: State, user_id: Str, id: Str, ended: Drill) -> Record {
+fn record_of(db: State, user_id: Str, id: Str, ended: Drill, ending: Ending) -> Record {
   team = db.team(id)
   var people = team.map(seat => seat.user_id)
   people.push(ended.leader_id)
@@ -66,6 +73,7 @@ fn record_of(db: State, user_id: Str, id: Str, ended: Drill) -> Record {
     answer: access.answer(db, user_id, id) else hidden(),
     team,
     notes: db.board(id),
+    goes_by_arrival: ending.goes_by_arrival,
     names: Map.of(named, it => it),
   }
 }

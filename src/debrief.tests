@@ -4,7 +4,7 @@ import ../share/scenario { Check, Scenario, outage, short_menu }
 import ./account { joined, signed_in }
 import ./board { post_note }
 import ./causes { agree_on, attack, back_cause, full_disk, stale_cache }
-import ./checks { disk_space, feed_log, home_page, run_checks, vendor }
+import ./checks { disk_space, feed_log, home_page, run_checks, vendor, wait_until }
 import ./drills
 import ./main { play }
 import ./team { Pair, Party, code_of, reopen, running_drill, running_pair, take_off }
@@ -123,7 +123,7 @@ test "the replay shows what each person knew and suspected at any minute" with t
       == ["It says 8:15.", "A write failed.", "No bytes are free.", "They sent it."]
     expect knowledge(tab) == [
       "Saw it at 3 | Saw it at 23 | –",
-      "Saw it at 8 | Board at 8 | Board at 8",
+      "Saw it at 8 | Board at 23 | Board at 8",
       "– | – | Saw it at 12",
       "– | Saw it at 20 | –",
     ]
@@ -272,10 +272,11 @@ test "someone who was taken off isn't said to know what was reported after that"
     take_off(lee, id, "Cy")
     run_checks(bo, id, [disk_space])
     post_note(bo, id, "It's full.", about: disk_space)
+    wait_until(ann, id, 12)
     agree_on(party, full_disk)
     expect knowledge(lee.open_tab("/drills/{id}")) == [
       "– | – | –",
-      "Saw it at 5 | Board at 5 | Board at 5",
+      "Saw it at 5 | Board at 5 | Board at 20",
       "Board at 12 | Saw it at 12 | –",
       "– | – | Saw it at 20",
     ]

@@ -18,7 +18,9 @@ pub data Setup {
 pub data Answer { true_cause: Int, explanation: Story, key_checks: List<Int> }
 
 // `named` is the cause that the team named, or none if the leader stopped the drill.
-pub data Ending { at: Moment, by_id: Text, named: Int? }
+// `goes_by_arrival` is false only if it ended when every note was still shown at once. Its debrief
+// then stays as it was, and dates each report by its stamp.
+pub data Ending { at: Moment, by_id: Text, named: Int?, goes_by_arrival: Bool = false }
 
 pub type Verdict = solved | missed | stopped
 

@@ -83,7 +83,7 @@ export mutation set_reopened(edit db: State, edit tx: Tx, id: Text, is_reopened:
 export mutation stop(edit db: State, edit tx: Tx, id: Text) {
   _ = access.led_drill(db, tx.user_id, id)
   played = access.running_drill(db, tx.user_id, id)
-  ending = Ending { at: tx.now, by_id: tx.user_id, named: none }
+  ending = Ending { at: tx.now, by_id: tx.user_id, named: none, goes_by_arrival: true }
   db.drills.put(id, Drill { ..played, stage: :ended(ending) })
 }
 

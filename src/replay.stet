@@ -11,11 +11,12 @@ pub data Record {
   answer: Answer,
   team: List<Seat>,
   notes: List<Note>,
+  goes_by_arrival: Bool,  // See Ending.
   names: Map<Text, Text>,
 }
 
 pub fn Record.timeline(self) -> Timeline {
-  claim is_replay_of(result, @team, @notes, @setup, @answer)
+  claim is_replay_of(result, @team, @notes, @goes_by_arrival, @setup, @answer)
   claim every check, fact in result.facts { @findings.get(check) == fact.finding }
 
   lanes = @team.map(seat => @lane(seat)).filter(took_part)
@@ -32,7 +33,7 @@ fn took_part(lane: Lane) -> Bool {
 fn Record.name(self, user_id: Str) -> Text { @names.get(user_id) else panic("everyone is named") }
 
 fn Record.lane(self, seat: Seat) -> Lane {
-  claim is_lane_of(result, seat, @notes, @setup, @answer)
+  claim is_lane_of(result, seat, @notes, @goes_by_arrival, @setup, @answer)
   claim @names.get(seat.user_id) == result.name
 
   Lane {
@@ -47,15 +48,23 @@ fn Record.lane(self, seat: Seat) -> Lane {
       is_true: pick.cause == @answer.true_cause,
     }),
     note_minutes: @notes.filter(note => note.author_id == seat.user_id).map(note => note.minute),
-    board_minutes: List.filled_by(@setup.menu.size, check => board_minute(check, seat, @notes)),
+    board_minutes: @board_minutes(seat),
   }
 }
 
-fn board_minute(check: Int, seat: Seat, notes: [Note]) -> Int? {
-  claim is_first_readable(result, check, seat, notes)
+// For each check, the minute that a report on it first reached this responder.
+fn Record.board_minutes(self, seat: Seat) -> List<Int?> {
+  claim result.size == @setup.menu.size
+  claim every check, first in result { is_first_read(first, check, seat, @notes, @goes_by_arrival) }
 
-  readable = notes[..(seat.notes_seen else notes.size)]
-  readable.filter(note => note.about == check).map(note => note.minute).min()
+  stamps = @notes.map(note => note.minute)
+  minutes = if @goes_by_arrival { seat.arrivals(stamps) } else { copy stamps }
+  clock = seat.clock()
+  places = List.filled_by(seat.notes_seen else @notes.size, place => place)
+  read = places.filter(place => not @goes_by_arrival or minutes[place] <= clock)
+  List.filled_by(@setup.menu.size, check => {
+    read.filter(place => @notes[place].about == check).map(place => minutes[place]).min()
+  })
 }
 
 // Lays someone's checks and waits end to end, in the order that they took them.
@@ -130,18 +139,23 @@ pub spec fn is_replay_of(
   timeline: Timeline,
   team: [Seat],
   notes: [Note],
+  goes_by_arrival: Bool,
   setup: Setup,
   answer: Answer,
 ) -> Bool {
   (every lane in timeline.lanes {
-    any seat in team { is_lane_of(lane, seat, notes, setup, answer) }
+    any seat in team {
+      is_lane_of(lane, seat, notes, goes_by_arrival, setup, answer)
+    }
   })
     and (every seat in team {
       if not seat.is_off
           or seat.stints.size > 0
           or seat.picks.size > 0
           or (any note in notes { note.author_id == seat.user_id }) {
-        any lane in timeline.lanes { is_lane_of(lane, seat, notes, setup, answer) }
+        any lane in timeline.lanes {
+          is_lane_of(lane, seat, notes, goes_by_arrival, setup, answer)
+        }
       }
     })
     and timeline.facts.size == setup.menu.size
@@ -150,7 +164,14 @@ pub spec fn is_replay_of(
     }
 }
 
-spec fn is_lane_of(lane: Lane, seat: Seat, notes: [Note], setup: Setup, answer: Answer) -> Bool {
+spec fn is_lane_of(
+  lane: Lane,
+  seat: Seat,
+  notes: [Note],
+  goes_by_arrival: Bool,
+  setup: Setup,
+  answer: Answer,
+) -> Bool {
   lane.id == seat.user_id
     and lane.is_off == seat.is_off
     and lane.clock == minutes_of(seat.stints)
@@ -158,7 +179,9 @@ spec fn is_lane_of(lane: Lane, seat: Seat, notes: [Note], setup: Setup, answer: 
     and lane.note_minutes
       == notes.filter(note => note.author_id == seat.user_id).map(note => note.minute)
     and lane.board_minutes.size == setup.menu.size
-    and (every check, first in lane.board_minutes { is_first_readable(first, check, seat, notes) })
+    and (every check, first in lane.board_minutes {
+      is_first_read(first, check, seat, notes, goes_by_arrival)
+    })
     and lane.hunches.size == seat.picks.size
     and every i, pick in seat.picks {
       lane.hunches[i].minute == pick.minute
@@ -167,13 +190,39 @@ spec fn is_lane_of(lane: Lane, seat: Seat, notes: [Note], setup: Setup, answer: 
     }
 }
 
-// Of the reports on the check that were posted before this seat lost sight of the board, one has
-// that minute, and none has an earlier one.
-spec fn is_first_readable(minute: Int?, check: Int, seat: Seat, notes: [Note]) -> Bool {
-  seen = seat.notes_seen else notes.size
-  first = minute else return every i, note in notes { i >= seen or note.about != check }
-  is_posted = any i, note in notes { i < seen and note.about == check and note.minute == first }
-  is_posted and every i, note in notes { i >= seen or note.about != check or first <= note.minute }
+// Of the reports on the check that this seat had, they had one from that minute, and none sooner.
+spec fn is_first_read(
+  minute: Int?,
+  check: Int,
+  seat: Seat,
+  notes: [Note],
+  goes_by_arrival: Bool,
+) -> Bool {
+  first = minute else return every place, note in notes {
+    not (note.about == check and has_had(seat, place, note, goes_by_arrival))
+  }
+
+  is_had = any place, note in notes {
+    note.about == check
+      and has_had(seat, place, note, goes_by_arrival)
+      and had_from(seat, place, note, goes_by_arrival) == first
+  }
+
+  is_had and every place, note in notes {
+    if note.about == check and has_had(seat, place, note, goes_by_arrival) {
+      first <= had_from(seat, place, note, goes_by_arrival)
+    }
+  }
+}
+
+// It was posted before they lost sight of the board, and their clock didn't fall short of it.
+spec fn has_had(seat: Seat, place: Int, note: Note, goes_by_arrival: Bool) -> Bool {
+  (if seat.notes_seen is some(seen) { place < seen })
+    and (if goes_by_arrival { had_from(seat, place, note, true) <= minutes_of(seat.stints) })
+}
+
+spec fn had_from(seat: Seat, place: Int, note: Note, goes_by_arrival: Bool) -> Int {
+  if goes_by_arrival { max(note.minute, seat.clock_at_note(place)) } else { note.minute }
 }
 
 spec fn minutes_of(stints: [Stint]) -> Int { stints.sum(stint => stint.minutes) }

@@ -206,7 +206,15 @@ fn played(steps: [Step]) -> Record {
   }
 
   names = Map.of(["Ann", "Bo", "Cy", "Lee"], name => (Text(name), Text(name)))
-  Record { setup, findings: findings.map(it => Text(it)), answer, team, notes, names }
+  Record {
+    setup,
+    findings: findings.map(it => Text(it)),
+    answer,
+    team,
+    notes,
+    goes_by_arrival: true,
+    names,
+  }
 }
 
 fn expect_like_model(steps: [Step]) {
@@ -299,8 +307,23 @@ test "someone who was taken off is shown only if they had done something" {
 }
 
 test "an older seat, which doesn't say when it was taken off, is given the whole board" {
-  var record = played([:run(0, 0), :run(1, 1), :report(1, 1)])
+  var record = played([:run(0, 0), :run(1, 1), :report(1, 1), :wait(0, 5)])
   record.team[0].is_off = true
   Timeline { lanes, facts, .. } = record.timeline()
   expect lanes[0].knowledge(facts[1], 5) == :on_board(5)
+}
+
+// Ann is at minute 32 when Bo reports at 5, and Cy never leaves minute 0.
+const uneven_steps: [Step] = [:run(0, 3), :run(0, 2), :run(1, 1), :report(1, 1)]
+
+test "a drill that ended when notes were shown at once still dates a report by its stamp" {
+  record = Record { ..played(uneven_steps), goes_by_arrival: false }
+  expect record.timeline().lanes.map(it => it.board_minutes[1]) == [5, 5, 5]
+}
+
+test "a check that doesn't say when it was run counts as coming before every note" {
+  var record = played(uneven_steps + [:run(2, 3)])
+  expect record.timeline().lanes.map(it => it.board_minutes[1]) == [32, 5, 5]
+  record.team[2].stints[0].notes_before = 0
+  expect record.timeline().lanes.map(it => it.board_minutes[1]) == [32, 5, 20]
 }

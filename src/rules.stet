@@ -34,10 +34,12 @@ pub fn stages_in_order(before: State, after: State, tx: Tx) -> Bool {
     match (old_drill?.stage, new_drill?.stage) {
       (none, some(:waiting)) => leads and is_leader(tx)
       (some(:waiting), some(:running) | none) => leads
-      (some(:running), some(:ended(ending))) => ending.by_id == tx.user_id and match ending.named {
-        some(cause) => before.is_on_team(id, tx.user_id) and has_majority(before.team(id), cause)
-        none => leads
-      }
+      (some(:running), some(:ended(ending))) => ending.by_id == tx.user_id
+        and ending.goes_by_arrival
+        and match ending.named {
+          some(cause) => before.is_on_team(id, tx.user_id) and has_majority(before.team(id), cause)
+          none => leads
+        }
       (old_stage, new_stage) => old_stage == new_stage
     }
   })

@@ -217,7 +217,9 @@ test "a check records how many of its drill's notes came before it" {
 
 // ## Causes
 
-fn ended(by_id: Str, named: Int?) -> Stage { :ended(Ending { at: Moment.epoch(), by_id, named }) }
+fn ended(by_id: Str, named: Int?) -> Stage {
+  :ended(Ending { at: Moment.epoch(), by_id, named, goes_by_arrival: true })
+}
 
 test "responders choose for themselves which cause to back, while the drill runs" {
   (user_id, stage) = (each("ann", "bo", "lee"), each(:waiting, :running, ended("lee", none)))
@@ -276,6 +278,11 @@ test "a drill is ended by its leader, or by a responder with a cause that most o
   expect not is_allowed(before, "ann", db => set_stage(edit db, ended("ann", 2)))
   expect not is_allowed(before, "ann", db => set_stage(edit db, ended("bo", 1)))
   expect not is_allowed(before, "lee", db => set_stage(edit db, ended("lee", 1)))
+}
+
+test "a drill that ends now can't be given the old kind of debrief" {
+  ending = Ending { at: Moment.epoch(), by_id: "lee", named: none }
+  expect not is_allowed(drill_at(:running), "lee", db => set_stage(edit db, :ended(ending)))
 }
 
 test "a drill that has ended stays as it was" {

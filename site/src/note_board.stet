@@ -24,7 +24,9 @@ pub view NoteBoard(room: Room, notes: [PostedNote], edit about: Int?) {
       if room.later_notes is some(later) {
         <div class="row later">
           <p>{announcement(later)}</p>
-          <WaitButton drill_id={room.id} until={later.earliest}>"Wait until minute {later.earliest}"</WaitButton>
+          <WaitButton drill_id={room.id} until={later.earliest}>
+            "Wait until minute {later.earliest}"
+          </WaitButton>
         </div>
       }
     </div>

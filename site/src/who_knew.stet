@@ -29,7 +29,7 @@ pub view WhoKnew(timeline: Timeline, team_time: Int, target: Int) {
       <span><Icon name={icons.eye}/>"The minute that they saw it for themselves"</span>
       <span>
         <Icon name={icons.message_square}/>
-        "The minute of the first note that was marked as a report on it"
+        "The minute that they first had a note that was marked as a report on it"
       </span>
     </p>
   </section>
