@@ -203,6 +203,16 @@ test "each responder has the notes in the order that they reached them" with tes
   })
 }
 
+test "once a drill has ended, its team can read every note in the order posted" with test_tabs {
+  play(() => {
+    Pair { id, lee, ann, .. } = three_notes()
+    lee.send(Server.drills.stop(id))
+    tab = ann.open_tab("/drills/{id}")
+    tab.click("Show the notes")
+    expect tab.texts(css(".note .prose")) == ["B", "L", "A"]
+  })
+}
+
 test "on a phone, the board's tab counts the later notes too" with test_tabs {
   play(() => {
     Pair { id, ann, .. } = three_notes()

@@ -2,14 +2,16 @@
 import icons { Icon }
 import locale
 import ../../share/timeline { Fact }
+import ../../src/board { PostedNote }
 import ../../src/debrief { Debrief }
 import ../../src/room { Room }
 import ./areas { AreaIcon }
 import ./lesson_list { LessonList }
+import ./note_board { WholeBoard }
 import ./story { Story }
 import ./who_knew { WhoKnew }
 
-pub view DebriefView(room: Room) {
+pub view DebriefView(room: Room, notes: [PostedNote]) {
   live loaded = Server.debrief.get(room.id)
 
   if @loaded is some(ended) {
@@ -19,6 +21,7 @@ pub view DebriefView(room: Room) {
     <WhoKnew timeline={ended.timeline} team_time={ended.team_time} target={ended.target}/>
     <LessonList drill_id={room.id}/>
     <Story timeline={ended.timeline}/>
+    <WholeBoard notes={notes}/>
   } else {
     <p class="muted">"The drill has ended. Laying out what happened…"</p>
   }

@@ -14,6 +14,6 @@ view DrillScreen(id: Text) at "/drills/{id}" in Shell {
   match @room.phase {
     :waiting => <Lobby room={@room}/>
     :running => <ControlRoom room={@room} notes={@notes}/>
-    :ended => <DebriefView room={@room}/>
+    :ended => <DebriefView room={@room} notes={@notes}/>
   }
 }

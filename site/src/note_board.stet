@@ -72,6 +72,26 @@ pub view NoteBoard(room: Room, notes: [PostedNote], edit about: Int?) {
   </div>
 }
 
+// Once a drill has ended. The story has the same notes, but in the order of their minutes.
+pub view WholeBoard(notes: [PostedNote]) {
+  var is_shown = false
+
+  if notes.is_empty() { return }
+  <section class="no-print">
+    <header>
+      <h2>"The board, as it was posted"</h2>
+      <button class="small" aria-expanded={@is_shown} on.click={@is_shown = not @is_shown}>
+        if @is_shown { "Hide the notes" } else { "Show the notes" }
+      </button>
+    </header>
+    if @is_shown {
+      <div class="card board">
+        for note in notes { <NoteRow note={note}/> }
+      </div>
+    }
+  </section>
+}
+
 fn announcement(later: LaterNotes) -> Text {
   if later.count == 1 { return "1 later note, at minute {later.earliest}" }
   "{later.count} later notes, the earliest at minute {later.earliest}"
