@@ -9,6 +9,7 @@ import ./drills
 import ./main { play }
 import ./team { Pair, Party, code_of, reopen, running_drill, running_pair, take_off }
 import ./library
+import ./board
 
 with scenarios
 
@@ -156,8 +157,8 @@ test "the chart draws each check and note where it fell on its owner's clock" wi
   })
 }
 
-fn minute_at(track: test_tabs.BoundingBox, x: F64) -> Int {
-  ((x - track.x) / track.width * 23.0).round().to_int_clamped(-99, 99)
+fn minute_at(track: test_tabs.BoundingBox, x: F64, length: Int = 23) -> Int {
+  ((x - track.x) / track.width * F64(length)).round().to_int_clamped(-99, 99)
 }
 
 test "the table has a row for each check of the longest menu" with test_tabs {
@@ -173,6 +174,59 @@ test "the table has a row for each check of the longest menu" with test_tabs {
 }
 
 // ## When a report reached someone
+
+test "someone who waits for a report, and acts on it, is shown doing so in that order"
+    with test_tabs {
+  play(() => {
+    Pair { id, lee, ann, bo } = running_pair()
+    tab = ann.open_tab("/drills/{id}")
+    tab.click("Run Feed log, 3 min")
+    tab.click("Back Attack")
+    run_checks(bo, id, [short_menu.disk_space])
+    post_note(bo, id, "It's full.", about: short_menu.disk_space)
+    for viewer in [bo, lee] {
+      expect viewer.send(Server.board.notes(id)).map(it => it.text) == ["It's full."]
+    }
+
+    expect becomes_true(2s, () => tab.is_visible("1 later note, at minute 12"))
+    expect not tab.received_text().contains("It's full.")
+    expect tab.texts(css(".runners")) == ["Run by you", "Run by Bo"]
+
+    tab.click("Wait until minute 12")
+    expect tab.texts(css(".note .prose")) == ["It's full."]
+    tab.type("Your note", "Thanks")
+    tab.click("Post")
+    tab.click("Back Full disk")
+    tab.click("Run Firewall, 8 min")
+    expect tab.texts(css(".digits"))[0] == "20 min"
+    back_cause(bo, id, full_disk)
+    bo.send(Server.causes.name(id, full_disk))
+
+    expect becomes_true(5s, () => tab.is_visible("Team time") and tab.count(css(".stats")) == 1)
+    expect tab.texts(css(".stats dd"))[..5]
+      == ["20 min", "Within the target of 20", "3 min", "One person would have taken 23", "0 min"]
+    minutes = tab.texts(css(".story .minute"))
+    deeds = tab.texts(css(".story .deed"))
+    expect List.filled_by(deeds.size, i => "{minutes[i]}|{deeds[i]}") == [
+      "3 min|Ann finished “Feed log”",
+      "|Ann backed “Attack”",
+      "12 min|Ann waited from minute 3 to 12",
+      "|Bo finished “Disk space”",
+      "|Bo posted",
+      "|Ann posted",
+      "|Ann backed “Full disk”",
+      "|Bo backed “Full disk”",
+      "20 min|Ann finished “Firewall”",
+    ]
+
+    expect tab.is_visible("Waited, minutes 3 to 12")
+      and tab.is_visible("Firewall, minutes 12 to 20")
+    track = tab.bounding_box(css(".axis .track"))
+    box = tab.bounding_box(css(".bar.wait"))
+    expect [box.x, box.x + box.width].map(x => minute_at(track, x, length: 20)) == [3, 12]
+    expect knowledge(tab)[short_menu.disk_space] == "Board at 12 | Saw it at 12"
+  })
+}
 
 test "someone who was ahead has a report from their own minute, and not from its stamp"
     with test_tabs {
