@@ -173,7 +173,8 @@ test "only its leader reopens a running drill, and those who come in stay once i
     Pair { id, lee, ann, .. } = running_pair()
     (code, leading) = (code_of(lee, id), lee.open_tab("/drills/{id}"))
     cys = enter_code(joined("Cy"), code)
-    expect cys.is_visible(has_started) and leading.texts(css(".door")) == ["Closed to newcomers"]
+    expect cys.is_visible(has_started)
+      and leading.texts(css(".door")) == ["Closed to newcomers · {code}"]
     anns = enter_code(ann, code)
     expect anns.is_visible("Your clock") and not anns.is_visible("Reopen to newcomers")
     expect reopen(ann, id) fails e and e.kind is :forbidden

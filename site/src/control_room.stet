@@ -110,13 +110,12 @@ view LeaderBar(room: Room, edit shows_secrets: Bool) {
     if @shows_secrets and room.solution is some(solution) {
       <p class="badge warning">"True cause: {solution.cause}"</p>
     }
-    <p class="muted end door">
-      if room.is_reopened and room.code is some(code) {
-        "Newcomers can join with " <code>{code}</code>
-      } else {
-        "Closed to newcomers"
-      }
-    </p>
+    if room.code is some(code) {
+      <p class="muted end door">
+        if room.is_reopened { "Newcomers can join with " } else { "Closed to newcomers · " }
+        <code>{code}</code>
+      </p>
+    }
     <button
       class="small"
       on.click={await Server.drills.set_reopened(room.id, not room.is_reopened)}

@@ -2,6 +2,7 @@
 .notes { display: grid; grid-template-columns: minmax(0, 1fr); align-content: start; min-height: 9rem; max-height: max(12rem, 100dvh - 21rem); padding-block: .4rem; overflow-y: auto }
 .nothing { padding: 2rem 1.5rem; text-align: center }
 .note { display: grid; grid-template-columns: auto minmax(0, 1fr); gap: .65rem; padding: .55rem 1rem }
+.note .prose { margin: 0 }
 .from-leader { background: color-mix(in srgb, var(--amber) 20%, var(--card)) }
 .byline { font-size: .85rem; color: var(--muted-foreground); overflow-wrap: anywhere }
 .byline strong { color: var(--foreground) }
@@ -10,4 +11,5 @@ form { gap: .5rem; max-width: none; padding: .75rem; border-top: 1px solid var(-
 textarea { width: 100%; min-height: 3.75rem }
 .send { display: flex; gap: .5rem; justify-content: end }
 .send select { flex: 1; min-width: 0; text-overflow: ellipsis }
-.later { --gap: .4rem .75rem; justify-content: space-between; padding: .6rem .75rem; border-top: 1px dashed var(--border); background: var(--muted); font-size: .85rem }
+.later { --gap: .4rem .75rem; justify-content: space-between; padding: .6rem .75rem; border-top: 1px dashed var(--border); font-size: .85rem }
+.board:has(.later) .notes { max-height: max(9rem, 100dvh - 25.5rem) }
