@@ -1,8 +1,9 @@
 #!/usr/bin/env python3
 """Plays a drill of the largest scenario on the built server, with the largest team.
 
-Everyone runs every check twice, all at once. The server is then killed, and the debrief has to be
-right once it's back.
+Everyone runs every check twice, all at once. In a second drill they take turns, each waiting for the
+last, which is the longest that a drill can take. The server is then killed, and both debriefs have
+to be right once it's back.
 """
 import json
 import os
@@ -102,17 +103,34 @@ def respond(responder, drill):
     responder.call("causes/back", id=drill, cause=3)
 
 
-def play(leader):
+def start_drill(leader, team):
     scenario = leader.call("library/add", written=largest_scenario())
     drill = leader.call("drills/open", scenario_id=scenario)
     code = leader.call("room/get", id=drill)["code"]
-    team = [invited(leader, number) for number in range(TEAM_SIZE)]
     for responder in team:
         responder.call("team/join", code=code)
     leader.call("drills/start", id=drill)
+    return drill
+
+
+def play(leader, team):
+    drill = start_drill(leader, team)
     with ThreadPoolExecutor(TEAM_SIZE) as pool:
         list(pool.map(lambda responder: respond(responder, drill), team))
     team[0].call("causes/name", id=drill, cause=3)
+    return drill
+
+
+def play_in_turns(leader, team):
+    drill = start_drill(leader, team)
+    for turn, responder in enumerate(team):
+        responder.call("checks/wait", id=drill, until=turn * CHECKS * MINUTES)
+        for check in range(CHECKS):
+            responder.call("checks/run", id=drill, check=check)
+        responder.call("board/post", id=drill, about=turn, text="é" * 1000)
+    assert team[0].call("room/get", id=drill)["later_notes"] == {"count": TEAM_SIZE - 1, "earliest": 2 * CHECKS * MINUTES}
+    assert len(team[0].call("board/notes", id=drill)) == 1
+    leader.call("drills/stop", id=drill)
     return drill
 
 
@@ -121,12 +139,13 @@ def main():
     try:
         wait_for(is_up)
         leader = signed_in("lee@example.com")
-        drill = play(leader)
+        team = [invited(leader, number) for number in range(TEAM_SIZE)]
+        drills = [play(leader, team), play_in_turns(leader, team)]
         server.kill()
         server.wait()
         server = start_server()
         wait_for(is_up)
-        debrief = leader.call("debrief/get", id=drill)
+        debrief, longest = [leader.call("debrief/get", id=drill) for drill in drills]
     finally:
         server.kill()
         server.wait()
@@ -135,6 +154,11 @@ def main():
     assert debrief["team_time"] == CHECKS * MINUTES
     assert [lane["clock"] for lane in debrief["timeline"]["lanes"]] == [CHECKS * MINUTES] * TEAM_SIZE
     assert len(debrief["timeline"]["events"]) == TEAM_SIZE * (2 * CHECKS + 1)
+
+    ends = [(turn + 1) * CHECKS * MINUTES for turn in range(TEAM_SIZE)]
+    assert longest["team_time"] == ends[-1]
+    for lane in longest["timeline"]["lanes"]:
+        assert lane["board_minutes"] == [end if end <= lane["clock"] else None for end in ends]
 
 
 main()
