@@ -208,16 +208,69 @@ pub data Board { notes: List<((Text, Text), Note)>, later: LaterNotes? }
 // Call this once the user is known to be in the drill. Until it ends, a responder has the notes in
 // the order that they reached them, with ties as posted. Otherwise they're all as posted.
 pub fn board(db: State, user_id: Str, id: Str) -> Board {
+  claim succeeds
+    == (is_told_everything(db, user_id, id) or db.seats.row((id, user_id))?.is_off == false)
+  claim if succeeds and is_told_everything(db, user_id, id) {
+    result.notes.size == db.notes.count_in(:under(id)) and result.later is none
+  }
+
+  // It has just the notes that they may read.
+  claim if succeeds {
+    every (key, note) in result.notes {
+      key.0 == id and db.notes.row(key) == note and may_read_note(db, user_id, id, note)
+    }
+  }
+
+  claim if succeeds {
+    every note_id: Text {
+      if db.notes.row((id, note_id)) is some(note) and may_read_note(db, user_id, id, note) {
+        any (key, shown) in result.notes { key.1 == note_id and shown == note }
+      }
+    }
+  }
+
+  // They're told of the rest, and no note among those is earlier than the minute that they're
+  // given.
+  claim if succeeds {
+    every note_id: Text {
+      if db.notes.row((id, note_id)) is some(note) and not may_read_note(db, user_id, id, note) {
+        result.later is some(rest) and rest.earliest <= note.minute
+      }
+    }
+  }
+
   posted = db.notes.all().under(id).to_list()
   if sees_everything(db, user_id, id) { return Board { notes: posted, later: none } }
 
   seat = own_seat(db, user_id, id)
   clock = seat.clock()
   arrivals = seat.arrivals(posted.map(((_, note)) => note.minute))
-  places = List.filled_by(posted.size, place => place).filter(place => arrivals[place] <= clock)
+  places = reading_order(arrivals, clock)
+  notes = places.map(place => posted[place])
   later = arrivals.filter(minute => minute > clock)
-  Board {
-    notes: places.sorted_by(place => arrivals[place]).map(place => posted[place]),
-    later: later.min().map(earliest => LaterNotes { count: later.size, earliest }),
+  prove every place, row in posted {
+    if row.1.minute <= clock {
+      places.has(place) and notes.has(row)
+    } else {
+      later.has(row.1.minute)
+    }
   }
+
+  Board { notes, later: later.min().map(earliest => LaterNotes { count: later.size, earliest }) }
+}
+
+// The places of the notes that have arrived by `clock`, in the order of arriving, with ties as
+// posted.
+fn reading_order(arrivals: [Int], clock: Int) -> List<Int> {
+  claim every place in result { 0 <= place < arrivals.size and arrivals[place] <= clock }
+  claim every place, minute in arrivals {
+    if minute <= clock { result.has(place) }
+  }
+
+  claim every i in 1..result.size {
+    (arrivals[result[i - 1]], result[i - 1]) < (arrivals[result[i]], result[i])
+  }
+
+  places = List.filled_by(arrivals.size, place => place).filter(place => arrivals[place] <= clock)
+  places.sorted_by(place => arrivals[place])
 }

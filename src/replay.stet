@@ -57,6 +57,18 @@ fn Record.board_minutes(self, seat: Seat) -> List<Int?> {
   claim result.size == @setup.menu.size
   claim every check, first in result { is_first_read(first, check, seat, @notes, @goes_by_arrival) }
 
+  // Nobody is said to have had a report before it was made, before it reached them, or at a minute
+  // that their clock never got to.
+  claim if @goes_by_arrival {
+    every check, first in result {
+      if first is some(minute) {
+        minute <= seat.clock() and any place, note in @notes {
+          note.about == check and note.minute <= minute and seat.clock_at_note(place) <= minute
+        }
+      }
+    }
+  }
+
   stamps = @notes.map(note => note.minute)
   minutes = if @goes_by_arrival { seat.arrivals(stamps) } else { copy stamps }
   clock = seat.clock()

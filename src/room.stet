@@ -70,6 +70,15 @@ export query get(user: User, db: State, id: Text) -> Room {
       }
   }
 
+  // A check is "on the board" just when a note that this person may read reports on it.
+  claim if succeeds {
+    every number, shown in result.checks {
+      shown.is_on_board == (any (key, note) in db.notes.entries() {
+        key.0 == id and note.about == number and access.may_read_note(db, user.id, id, note)
+      })
+    }
+  }
+
   // Each cause is shown under the number that backs it and names it.
   claim if succeeds {
     db.drills.row(id) is some(played)

@@ -84,15 +84,37 @@ pub spec fn Seat.clock_at_note(self, place: Int) -> Int {
   @stints[..done].sum(stint => stint.minutes)
 }
 
+// That's their present clock for a note that's posted now, and no later check or wait changes it.
+pub proof fn clock_at_note_is_settled(seat: Seat, later: Seat, place: Int) {
+  require every stint in seat.stints { stint.notes_before <= place }
+  require later.stints.size >= seat.stints.size and later.stints[..seat.stints.size] == seat.stints
+  require every stint in later.stints[seat.stints.size..] { stint.notes_before > place }
+
+  claim later.clock_at_note(place) == seat.stints.sum(stint => stint.minutes)
+}
+
 // Given the minutes of all of a drill's notes, as they were posted, returns the minute that each
 // reaches this responder. That's its own, or their clock when it was posted if that's later.
 pub fn Seat.arrivals(self, stamps: [Int]) -> List<Int> {
   claim result.size == stamps.size
   claim every place, stamp in stamps { result[place] == max(stamp, @clock_at_note(place)) }
 
+  // So a note has reached them just when their clock has got to its own minute.
+  claim every place, stamp in stamps { (result[place] <= @clock()) == (stamp <= @clock()) }
+
   var arrivals = List<Int>(), done = 0, clock = 0
   for place, stamp in stamps {
+    invariant 0 <= done <= @stints.size and clock == @stints[..done].sum(stint => stint.minutes)
+    invariant every stint in @stints[..done] { stint.notes_before <= place }
+    invariant arrivals.size == place
+    invariant every earlier in 0..place {
+      arrivals[earlier] == max(stamps[earlier], @clock_at_note(earlier))
+    }
+
     while done < @stints.size and @stints[done].notes_before <= place {
+      invariant 0 <= done <= @stints.size and clock == @stints[..done].sum(stint => stint.minutes)
+      invariant every stint in @stints[..done] { stint.notes_before <= place }
+
       clock += @stints[done].minutes
       done += 1
     }
