@@ -1,32 +1,16 @@
 # Notes
 
 ## Open questions
-- **Should reading a note move your clock? Please decide before a release.** The brief only charges
-  for checks, so it doesn't, and the debrief can then mislead. Say that Ann, at minute 3, backs
-  "Attack", reads Bo's report from minute 12, replies, and backs "Full disk". The debrief has her
-  backing "Full disk" at minute 3, before anyone had the evidence. It drops "Attack", and puts her
-  reply before his note. The alternatives are to move her clock up to 12, which can raise the team's
-  time, or only to date her note and pick at 12. Either makes the minutes depend on who clicks first.
 - **Should names that only look alike be refused too?** They aren't. Case and spaces at the ends are
   ignored, but "Bo" spelled with a Cyrillic "о", or with an invisible character, can join Bo's team.
   The leader sees both on the roster, and can take one off.
-- **Who ends a drill whose leader has been disabled?** Its team can still name a cause if it's running.
-  If it's waiting, it stays on their lists, since nobody else can cancel it and they can't leave. The
-  alternative is to let an admin cancel it.
-- **May a code tell an outsider that its drill has ended or is full?** It does, so that a latecomer
-  knows why they can't join. The alternative is to say that no drill has that code.
-- **How does a team "name a cause"?** The leader lists the possible causes, and each responder backs
-  one. Once more than half of the team backs the same cause, any of them can name it. There's one
-  attempt, and it ends the drill.
-- **May responders see who has run which check?** Yes, since they need that to divide the work. It's
-  only the finding that's private.
 
 ## Rules that always hold
 
 ### Who may see and do what
 - A **visitor** can only sign in or create an account. A new account is a responder.
 - A **responder** joins a drill with its code. They see only the drills that they're in. There they
-  run checks, post notes, back a cause and name it.
+  run checks, wait, post notes, back a cause and name it.
 - A **leader** can also write scenarios and open drills from them. Only its author sees or changes a
   scenario. Only a drill's own leader starts it, stops it, or takes someone off its team.
 - Starting a drill closes it to newcomers. While it runs, only its leader can reopen it or close it
@@ -37,18 +21,22 @@
 ### Secrets
 - Until a drill ends, a finding is shown only to its leader and to those who ran that check.
 - Until a drill ends, only its leader can tell the true cause, or which findings are key.
-- Once it has ended, its leader and its team see everything. Nobody else sees anything.
+- Until a drill ends, no responder is shown a note from a minute later than their clock. Of those they
+  learn only how many there are, and the earliest minute.
+- Once it has ended, its leader and its team see everything. Nobody else sees anything, except that its
+  code tells them why they can't join.
 
 ### Clocks
-- A responder's clock is the total cost of the checks that they've run. Nothing else moves it.
+- A responder's clock is their checks plus their waits. Nothing else moves it.
+- Waiting never turns a clock back, and never raises the team's time.
 - Running a check twice never charges the same person twice. Each person who runs it pays once.
 - The team's time is the highest of its members' clocks.
-- Nobody runs a check, posts a note or backs a cause for someone else's account.
+- Nobody runs a check, waits, posts a note or backs a cause for someone else's account.
 - A drill's leader knows the answer, so is never on its team.
 
 ### The record
-- A drill goes from waiting to running to ended, and never back. Checks are run, notes posted and
-  causes backed only while it's running.
+- A drill goes from waiting to running to ended, and never back. People run checks, wait, post notes
+  and back causes only while it's running.
 - A drill's briefing, menu, findings and cause never change once it's opened, even if its scenario
   is edited or deleted.
 - No scenario is saved with two causes, or two checks, that have one id. One that was saved like that
@@ -57,6 +45,10 @@
   leader, or anyone who has joined, even if they're off the team, has that name there, ignoring case.
 - A check that has been run stays run, and a note is never edited or removed.
 - A note is stamped with its author's clock, and can only report on a check that they've run.
+- A note, including the leader's, **reaches** a responder at its own minute, or at their clock when
+  it's posted if that's later. It keeps its own stamp.
+- The debrief never says that someone had a report before it reached them, or at all if their clock
+  fell short. The exception is a drill that ended under an earlier build, which keeps its debrief.
 - A pick, which is someone's backing of a listed cause, is stamped with their clock. They can replace
   it until their clock moves on. After that it stays on the record, and a change of mind is a new pick.
 - The debrief never says that someone had a finding from a note that was posted after they were taken
@@ -79,14 +71,28 @@
 - A drill can be canceled, which deletes it, only before it starts.
 - A note is free. Each person can post 200 in a drill. The leader can post too, and theirs are stamped
   with the team's time.
-- A finding counts as "on the board" once someone who ran its check posts a note marked as being
-  about it. The app never copies a finding into a note.
-- A responder can change which cause they back until the drill ends, and everyone sees who backs what.
+- Until a drill ends, a responder's board is in the order that the notes reached them, with ties as
+  posted. The leader, and the team once it has ended, read every note in the order posted.
+- A finding counts as "on the board" for someone once they can read a note that's marked as a report
+  on it. The app never copies a finding into a note.
+- A responder can wait until the earliest note that hasn't reached them, or until the team's time. Their
+  clock moves to the minute that the button showed. If it's already there or beyond, nothing happens.
+  Waiting past the team's time is refused.
+- The debrief's chart and story show waits, and the story has each at the minute that it ended. Waits
+  aren't repeats, and time saved is never below zero.
+- In a drill that was running when this build took over, the checks that had been run count as coming
+  before every note. So its debrief may date an earlier report too late, but never too soon.
+- Responders see who has run which check, so that they can divide the work. Only the finding is private.
+- The leader lists the possible causes, and each responder can back one, or change their mind, until the
+  drill ends. Once more than half of the team backs the same cause, any of them can name it. There's one
+  attempt, and it ends the drill.
+- A code tells an outsider that its drill has started, has ended or is full.
+- If a drill's leader is disabled, the remedy is to enable them again. Nobody else can cancel or stop it.
 - The leader can stop a running drill. It then ends with no cause named.
 - Until a drill ends, its leader can take someone off the team and put them back. While they're off,
   they can't see the drill or rejoin it, and don't count toward a majority. Their clock still counts
-  toward the team's time, and their checks, notes and picks stay on the record. If they have none,
-  the debrief leaves them out.
+  toward the team's time, and their checks, waits, notes and picks stay on the record. If they have
+  none, the debrief leaves them out.
 - Once a drill has ended, those in it can write down up to 100 lessons between them. A lesson is
   removed by its author or the drill's leader.
 - Anyone can change their own name, for the drills that they join later. Someone who came to a drill

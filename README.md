@@ -2,7 +2,9 @@
 
 A tabletop drill for a county's results website team. A leader writes an imaginary failure, with a hidden cause and a menu of checks. Responders join by a code, pay for checks with minutes on their own pretend clocks, read the findings privately, and tell each other on a common board. When most of them agree, they name the cause. The debrief then replays who knew what and when, and the team writes down its lessons.
 
-[NOTES.md](NOTES.md) has the rules, and the questions that the brief left open.
+A note only reaches a responder once their clock gets to its minute, by running checks or by waiting. **Only notes are held back like that.** Everyone's clock, who ran which check and who backs what are visible at once. So someone at minute 3 can see that a teammate at minute 12 has changed their mind, and follow them, or name the cause, without waiting.
+
+[NOTES.md](NOTES.md) has the rules, and any question that's still open.
 
 ## Starting it
 
@@ -20,12 +22,13 @@ The server starts with no settings too, but nobody can lead until there's an adm
 ### Every change to the saved data
 These hold for any mutation that's added later too, and are also checked as each change is saved (src/rules.stet).
 - Nobody is charged twice for a check, or anything but the menu's price, and no charge is taken back.
-- Responders run checks, post notes and back causes only for their own accounts, while they're on the team and the drill is running. A drill's leader can't take a seat in it.
+- Waiting never turns a clock back, and never raises the team's time.
+- Responders run checks, wait, post notes and back causes only for their own accounts, while they're on the team and the drill is running. A drill's leader can't take a seat in it.
 - A note has its author's clock, or the team's time if it's the leader's. It's only marked as a report on a check that they've run, and it never changes.
 - Backing a cause is dated by the backer's clock, and is of a cause on the list. Once their clock has moved on, that stays on the record.
 - A drill's menu, findings and cause never change once it's opened, and its stages only go forward. Only its leader starts, cancels or stops it, or takes someone off the team.
 - Nobody joins a drill that has started, unless it's running and its leader has reopened it. Only they can reopen it or close it again.
-- A drill saves the name that each person opened or joined it with, and never changes it. Nobody joins with a name that it has for someone else, ignoring case.
+- A drill saves the name that each person opened or joined it with, and never changes it. Nobody joins with a name that's found to be taken there. Comparing the names, which ignores case, is only tested.
 - A cause is only named by someone on the team, while more than half of the team backs it.
 - Only its author changes a scenario, and none is saved with two causes, or two checks, that have one id. A lesson is saved under its author's account, and only they or the leader remove it. Only a leader or an admin can set someone else's name.
 
@@ -35,7 +38,8 @@ These hold for any mutation that's added later too, and are also checked as each
 - Anyone else, including someone who was taken off, is refused all four, in the same words as if there were no such drill (src/secrecy.stet).
 - The queries answer the same whatever a finding says, for anyone but the leader, those on the team who ran that check, and the rest of the team once the drill has ended. The same goes for the true cause and the key findings, for anyone but the leader, and the team once it has ended. No scenario makes a difference to them either.
 - Only the room, the debrief and the list of past drills can look inside a drill's saved findings or its answer. Only the library, the opening of a drill and the store's rules can look inside a scenario (src/main.stet), and the library's two queries read only the caller's own.
-- The board and the lessons list only that drill's own, with the text that was saved. Each note also has its own minute and check, and the name that the drill has kept for its author.
+- Until a drill ends, a responder's board has just the notes whose minute their clock has got to, and the menu says "on the board" just when one of those reports on the check (src/board.stet, src/room.stet). The leader, and the team once it has ended, are given every note.
+- The board and the lessons list only that drill's own, with the text that was saved. Each note also has its own minute and check, and the name that the drill has kept for its author, if it has one.
 
 ### The right finding
 - Opening a drill keeps each written check's name, price, finding and key mark together, leaves no check out, and keeps the true cause (src/drill.stet, src/drills.stet). Canceling it removes its secrets and its seats.
@@ -46,28 +50,33 @@ These hold for any mutation that's added later too, and are also checked as each
 ### The right times
 - The team's time in the room, the debrief and the past drills is the highest clock among that drill's seats, including those of people who were taken off. The clocks in the room are those seats' too.
 - The rules for naming a cause and stamping a note are given all of that drill's seats, and no others (`State.team`).
+- Anyone on a running drill's team can wait until any minute up to the team's time, and no further. Their clock is then at that minute, unless it was already beyond it (src/checks.stet).
 - Anyone on a running drill's team can back any listed cause, and can name one that has a majority. A note that's accepted is saved as it was written.
 
 ### Who knew what and when
 - The verdict, in the debrief and the past drills, is "solved" just when the named cause is the true one, and "stopped" just when none was named.
-- The debrief's timeline comes from that drill's seats and notes (src/replay.stet). Each person's checks are laid end to end on their own clock, with their notes' minutes and the causes that they backed. Only someone who was taken off before running a check, posting a note or backing a cause is left out.
+- The debrief's timeline comes from that drill's seats and notes (src/replay.stet). Each person's checks and waits are laid end to end on their own clock, with their notes' minutes and the causes that they backed. Only someone who was taken off before running a check, waiting, posting a note or backing a cause is left out.
 - A finding is dated by the earliest minute that anyone finished its check, and by the earliest note that's marked as a report on it.
-- At any minute, someone is said to have seen a finding just when they had finished its check, or else to have had it on the board just when it had been reported. For someone who was taken off, only the notes that were on the board by then count. That count is proved, but the notes' being listed in the order that they were posted is only tested. They're said to back the last cause that they had chosen by then (share/timeline.stet).
+- At any minute, someone is said to have seen a finding just when they had finished its check, or else to have had it on the board just when a report on it had reached them. They're said to back the last cause that they had chosen by then (share/timeline.stet).
+- Nobody is said to have had a report before its own minute, before the minute that they were at when it was posted, or at a minute that their clock never got to. For someone who was taken off, only the notes that were on the board by then count. A drill that ended under an earlier build still dates each report by its stamp.
+- Those rules go by how many notes there were at each check, wait and taking off. The counts are proved, but the notes' being listed in the order that they were posted is only tested.
 
 ### Where the proofs stop
 - They're about calls that return or are refused. That none panics is only tested, and they say nothing of how long a reply takes.
-- Every minute is on the clock of whoever acted. Nothing says that a reply or a pick is dated after the note that prompted it (NOTES.md's first question).
+- Every minute is on the clock of whoever acted. A reply or a pick is never dated before a note that its author could read, but it can be dated before a teammate's pick or check that prompted it.
 - They take Stet's word for its store, and for who is signed in. They end at what a query returns, and not at what the page draws from it.
 - The rules are about changes that this build makes. They aren't checked against the rows that are already saved when the server starts.
 - A new query has to be added to `Query` in src/secrecy.stet by hand. One that reads a secret won't compile until it's listed in src/main.stet, but one that only shows notes or seats is left to the tests.
 
 ## What's only tested
-- That the mutations and the other routes give no secret away, and nor does the order of a drill's menu and causes. src/secrecy.tests plays a drill with two different secrets and compares the replies, for teammates, outsiders who are in other drills or lead them, and someone who was taken off.
+- That the mutations and the other routes give no secret away, and nor does the order of a drill's menu and causes. src/secrecy.tests plays a drill with two different secrets and compares the replies, for teammates, someone whom a note hasn't reached, outsiders who are in other drills or lead them, and someone who was taken off.
 - That joining, starting, stopping, posting, and writing scenarios and lessons succeed when they're allowed, and that a refusal says why. So are the limits, such as 40 on a team.
 - That the other screens show the kept names too. src/team.tests renames everyone at each stage, and compares all that they're sent.
-- Who the room says has run a check or backs a cause, and the solution that it gives the leader. So is the board's having every note once, in order.
+- Who the room says has run a check or backs a cause, and the solution that it gives the leader. So are the board's having each note only once, and the count and the minute that the room gives for the later notes. The sorting of a board by arrival is proved, but that the board is sent in that order is only tested.
 - The debrief's story, apart from its being in order, and its figures for time saved and repeated. src/replay.tests compares the timeline with a plain model, and src/room.tests does that for two drills at once on the real server. The figures, the table and the chart are read back from the page.
 - Everything on the page, accounts and roles, and what happens with lost replies, people acting at once, crashes and restarts.
+
+Reading an earlier build's data was tried by hand. An earlier build refuses the data that this one has written, so take a backup before you upgrade.
 
 Nothing stops someone from typing a finding into a note, since sharing it is the point. Every leader can read the samples' findings.
 
