@@ -74,9 +74,26 @@ fn Record.board_minutes(self, seat: Seat) -> List<Int?> {
   clock = seat.clock()
   places = List.filled_by(seat.notes_seen else @notes.size, place => place)
   read = places.filter(place => not @goes_by_arrival or minutes[place] <= clock)
-  List.filled_by(@setup.menu.size, check => {
-    read.filter(place => @notes[place].about == check).map(place => minutes[place]).min()
-  })
+  prove every place, note in @notes {
+    minutes[place] == had_from(seat, place, note, @goes_by_arrival)
+      and read.has(place) == has_had(seat, place, note, @goes_by_arrival)
+  }
+
+  List.filled_by(@setup.menu.size, check => first_report(check, @notes, read, minutes))
+}
+
+// Of the notes at the places in `read`, the earliest of `minutes` for one that reports on the
+// check.
+fn first_report(check: Int, notes: [Note], read: [Int], minutes: [Int]) -> Int? {
+  claim every place in read {
+    if notes[place].about == check { result is some(first) and first <= minutes[place] }
+  }
+
+  claim if result is some(first) {
+    any place in read { notes[place].about == check and minutes[place] == first }
+  }
+
+  read.filter(place => notes[place].about == check).map(place => minutes[place]).min()
 }
 
 // Lays someone's checks and waits end to end, in the order that they took them.

@@ -104,6 +104,13 @@ export query get(user: User, db: State, id: Text) -> Room {
   seats = db.team(id)
   team = seats.map(seat => Teammate(seat, db.name_in(id, seat.user_id), user.id))
   board = access.board(db, user.id, id)
+  reported = board.notes.filter_map(((_, note)) => note.about)
+  prove every number in reported {
+    any (key, note) in db.notes.entries() {
+      key.0 == id and note.about == number and access.may_read_note(db, user.id, id, note)
+    }
+  }
+
   Room {
     id,
     title: found.setup.title,
@@ -119,13 +126,7 @@ export query get(user: User, db: State, id: Text) -> Room {
     team_time: team_time(seats),
     my_clock: db.seats.get((id, user.id))?.clock(),
     later_notes: board.later,
-    checks: menu(
-      found.setup,
-      access.findings(db, user.id, id, found.setup),
-      seats,
-      team,
-      board.notes.filter_map(((_, note)) => note.about),
-    ),
+    checks: menu(found.setup, access.findings(db, user.id, id, found.setup), seats, team, reported),
     suspects: suspects(found.setup, seats, team),
     backers_needed: backers_needed(seats),
   }
