@@ -2,9 +2,11 @@
 // checks. A form shows the message that follows each `where`.
 import json { Json }
 import unicode
+import ./leads { Outline, find_loop }
 
 pub const max_causes = 12
 pub const max_checks = 40
+pub const max_leads = 3
 
 pub type Title = Text
   where not it.is_blank() and it.char_count() <= 120, "Fill this in, with up to 120 characters."
@@ -27,7 +29,10 @@ pub table Area | label: Str {
 
 pub data Cause { key id: Int, name: Title }
 
+pub type Leads = List<Int> where it.size <= max_leads, "Choose up to three leads."
+
 // A key finding is one that points to the true cause. The debrief follows what became of each.
+// `leads` are the ids of the checks whose findings open this one, which is then a follow-up.
 pub data Check {
   key id: Int,
   name: Title,
@@ -35,6 +40,7 @@ pub data Check {
   minutes: Minutes = 5,
   finding: Paragraph,
   is_key: Bool = false,
+  leads: Leads = [],
 }
 
 pub type Causes = List<Cause> where it.size <= max_causes, "List up to 12 causes."
@@ -72,6 +78,22 @@ pub fn Scenario.has_distinct_ids(self) -> Bool {
   are_distinct(@causes.map(it => it.id)) and are_distinct(@checks.map(it => it.id))
 }
 
+// Leads that loop are valid, and only leave the scenario unfinished.
+pub fn Scenario.has_valid_leads(self) -> Bool {
+  claim result == every check in @checks {
+    every i, lead in check.leads {
+      lead != check.id
+        and (any other in @checks { other.id == lead })
+        and every earlier in check.leads[..i] { earlier != lead }
+    }
+  }
+
+  @checks.all(check => {
+    are_distinct(check.leads)
+      and check.leads.all(lead => lead != check.id and @checks.any(it => it.id == lead))
+  })
+}
+
 fn are_distinct(ids: [Int]) -> Bool {
   for i, id in ids {
     if ids[..i].has(id) { return false }
@@ -89,8 +111,12 @@ pub fn Scenario.todo(self) -> List<Text> {
   if has_repeats(@causes.map(it => it.name)) { steps.push("Give each cause its own name.") }
   if @checks.is_empty() { steps.push("Add at least one check.") }
   if has_repeats(@checks.map(it => it.name)) { steps.push("Give each check its own name.") }
+  outlines = @checks.map(it => Outline { id: it.id, minutes: it.minutes, leads: it.leads })
+  if find_loop(outlines) is some(position) { steps.push(loop_advice(@checks[position].name)) }
   steps
 }
+
+pub fn loop_advice(check_name: Str) -> Text { "Break the loop of leads that “{check_name}” is in." }
 
 fn has_repeats(names: [Title]) -> Bool {
   Set.of(names.map(name => unicode.name_key(name))).size < names.size

@@ -60,7 +60,40 @@ pub fn short_outage() -> Scenario {
   }
 }
 
-expect outage().todo().is_empty()
+// Feed log leads to Line 412, and that and Compare files lead to Test import.
+pub fn unfolding() -> Scenario {
+  Scenario {
+    ..short_outage(),
+    checks: [
+      Check { id: 1, name: "Feed log", minutes: 3, finding: "A line was refused." },
+      Check { id: 2, name: "Firewall", minutes: 8, finding: "It's quiet." },
+      Check { id: 3, name: "Compare files", minutes: 12, finding: "A write-in is new." },
+      Check { id: 4, name: "Line 412", area: :feed, finding: "It has an accent.", leads: [1] },
+      Check {
+        id: 5,
+        name: "Test import",
+        area: :servers,
+        minutes: 4,
+        finding: "Accents stop it.",
+        is_key: true,
+        leads: [4, 3],
+      },
+    ],
+  }
+}
+
+expect outage().todo().is_empty() and unfolding().todo().is_empty()
+
+test "leads that loop leave a scenario unfinished, and a check in the loop is named" {
+  var scenario = unfolding()
+  scenario.checks[0].leads = [3]
+  scenario.checks[2].leads = [2]
+  expect scenario.todo().is_empty()
+  scenario.checks[1].leads = [3]
+  expect scenario.todo() is [step] and ["Firewall", "Compare files"].any(name => {
+    step == "Break the loop of leads that “{name}” is in."
+  })
+}
 
 test "an empty scenario lists all that's left to write" {
   expect Scenario { title: "New" }.todo() == [

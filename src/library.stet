@@ -68,6 +68,12 @@ fn save(edit db: State, author_id: Str, id: Str, written: Scenario) {
     fail calls.invalid("Two causes, or two checks, have the same id. Remove one and add it again.")
   }
 
+  if not written.has_valid_leads() {
+    fail calls.invalid(
+      "Each lead has to be another check in this scenario, and be given only once."
+    )
+  }
+
   db.scenarios.put((author_id, id), Private(author_id, written))
 }
 

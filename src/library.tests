@@ -1,7 +1,8 @@
 import test_tabs { BrowserTab, css }
 import server/scenarios { wait }
-import ../share/scenario { Cause, Check, Minutes, Story, Title, outage }
+import ../share/scenario { Cause, Check, Minutes, Story, Title, outage, unfolding }
 import ./account { joined, signed_in }
+import ./drills
 import ./main { play }
 import ./people { invited }
 
@@ -127,6 +128,48 @@ test "two causes, or two checks, with one id are refused, in a new scenario or a
       and e.kind is :invalid
     expect lee.send(Server.library.list()).map(it => it.id) == [id]
     expect lee.send(Server.library.one(id)) == outage()
+  })
+}
+
+// Sends a scenario with `good` replaced in its JSON, as a caller who has no types could.
+fn expect_refusal(good: Str, bad: Str, message: Str) {
+  play(() => {
+    lee = signed_in("admin")
+    id = lee.send(Server.library.add(unfolding()))
+    saved = json.encode(unfolding())
+    written = saved.replace(good, bad)
+    for reply in [
+      lee.post("/_calls/library/add", `{"written":` + written + "}"),
+      lee.post(
+        "/_calls/library/update",
+        `{"id":"` + id + `","change":{"was":` + saved + `,"now":` + written + "}}",
+      ),
+    ] {
+      expect reply.status() == 400 and reply.contains(message)
+    }
+
+    expect lee.send(Server.library.list()).map(it => it.id) == [id]
+    expect lee.send(Server.library.one(id)) == unfolding()
+  })
+}
+
+test "a lead that's unknown, the check itself or repeated is refused" {
+  expect_refusal("[4,3]", each("[4,9]", "[4,5]", "[4,3,4]"), "Each lead has to be another check")
+}
+
+test "so is a fourth lead" {
+  expect_refusal("[4,3]", "[4,3,2,1]", "Choose up to three leads.")
+}
+
+test "leads that loop can be saved, but no drill can be opened from them" {
+  var looped = unfolding()
+  looped.checks[0].leads = [5]
+  play(() => {
+    lee = signed_in("admin")
+    id = lee.send(Server.library.add(looped))
+    expect lee.send(Server.library.one(id)) == looped
+    expect lee.send(Server.drills.open(id)) fails e
+      and e.message.starts_with("That scenario isn't finished. Break the loop of leads")
   })
 }
 

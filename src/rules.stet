@@ -26,6 +26,13 @@ pub fn ids_are_distinct(before: State, after: State) -> Bool {
   })
 }
 
+pub fn leads_are_valid(before: State, after: State) -> Bool {
+  after.scenarios.all_changes(before.scenarios, (_, _, scenario) => {
+    stored = scenario else return true
+    access.read_scenario(stored.owner, stored)?.has_valid_leads() == true
+  })
+}
+
 // ## Drills
 
 pub fn stages_in_order(before: State, after: State, tx: Tx) -> Bool {

@@ -169,6 +169,12 @@ pub State is saved_state.Stored {
     )
     proved require kept_ids
 
+    kept_leads = tx.keeps_rule(
+      "each of a check's leads is a different one of its scenario's other checks",
+      rules.leads_are_valid(before, after),
+    )
+    proved require kept_leads
+
     kept_stages = tx.keeps_rule(
       "a drill only moves forward, and only for those who may move it",
       rules.stages_in_order(before, after, tx),

@@ -41,6 +41,14 @@ test "no two of a scenario's causes, or of its checks, have one id" {
     == (cause_id is 1 | 9 and check_id is 4 | 7)
 }
 
+test "each of a check's leads is a different one of its scenario's other checks" {
+  var written = outage()
+  lead = each(1, 2, 3, 9)
+  written.checks[0].leads = [2, lead]
+  expect is_allowed(State {}, "lee", db => db.scenarios.put(("lee", "1"), Private("lee", written)))
+    == (lead == 3)
+}
+
 // ## Drills
 
 fn put_drill(edit db: State, leader_id: Str, stage: Stage) {
