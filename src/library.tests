@@ -1,4 +1,4 @@
-import test_tabs { BrowserTab, css }
+import test_tabs { BrowserTab, css, role }
 import server/scenarios { wait }
 import ../share/scenario { Cause, Check, Minutes, Story, Title, outage, unfolding }
 import ./account { joined, signed_in }
@@ -54,6 +54,75 @@ test "a leader writes a scenario, saves it unfinished, and finishes it later" wi
     saved = lee.send(Server.library.one(lee.send(Server.library.list())[0].id))
     expect saved.true_cause()?.name == "Bad deploy"
     expect saved.checks.map(it => (it.area, it.minutes, it.is_key)) == [(:servers, 7, true)]
+  })
+}
+
+fn choose_lead(tab: BrowserTab, check: Int, name: Str) {
+  tab.type("Leads of check {check}", name)
+  tab.click(role(:option, name))
+}
+
+fn chips(tab: BrowserTab, check: Int) -> List<Text> {
+  tab.texts(css("[aria-label='Check {check}'] .lead-name"))
+}
+
+fn earliest(minute: Int) -> Text {
+  "A large enough team could have every key finding by minute {minute}."
+}
+
+test "the editor gives the earliest minute for the key findings, and warns of a lower target"
+    with test_tabs {
+  play(() => {
+    lee = signed_in("admin")
+    id = lee.send(Server.library.add(unfolding()))
+    tab = lee.open_tab("/scenarios/{id}")
+    tab.type("Target, in minutes", "16")
+    expect tab.is_visible(earliest(16)) and tab.count(css(".status")) == 0
+    tab.type("Target, in minutes", "15")
+    expect tab.texts(css(".status")) == ["No team can have them within the target of 15 min."]
+    tab.click("Save scenario")
+    expect tab.is_enabled("Open a drill of Outage")
+    _ = lee.send(Server.drills.open(id))
+
+    tab.click("Edit Outage")
+    expect chips(tab, 5) == ["Line 412", "Compare files"]
+    tab.click("Remove check 3")
+    expect chips(tab, 4) == ["Line 412"] and tab.is_visible(earliest(12))
+
+    // The minute is still given while another check is half written.
+    tab.click("Add a check")
+    expect tab.is_visible(earliest(12))
+    tab.click("Remove check 5")
+    tab.click("Check 4 is key")
+    expect not tab.screen().contains("large enough team")
+    tab.click("Save scenario")
+    expect lee.send(Server.library.one(id)).checks.map(it => List<Int>() + it.leads)
+      == [[], [], [1], [4]]
+  })
+}
+
+test "the editor offers up to three other checks as leads, and names a check in a loop"
+    with test_tabs {
+  play(() => {
+    lee = signed_in("admin")
+    id = lee.send(Server.library.add(Scenario { ..unfolding(), briefing: "" }))
+    tab = lee.open_tab("/scenarios/{id}")
+    tab.type("Leads of check 5", "i")
+    expect tab.texts(role(:option)).filter(it => it is "Firewall" | "Test import") == ["Firewall"]
+    choose_lead(tab, 5, "Firewall")
+    tab.type("Leads of check 5", "Feed")
+    expect tab.is_visible("A check can have up to three leads.")
+    tab.press("escape")
+
+    choose_lead(tab, 2, "Test import")
+    expect ["Firewall", "Test import"].any(name => {
+      tab.is_visible("Break the loop of leads that “{name}” is in.")
+    })
+
+    expect not tab.screen().contains("large enough team")
+    tab.click("Save scenario")
+    expect lee.send(Server.library.one(id)).checks.map(it => List<Int>() + it.leads)
+      == [[], [5], [], [1], [4, 3, 2]]
   })
 }
 

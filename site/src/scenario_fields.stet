@@ -3,8 +3,14 @@ import editing { Draft }
 import icons { Icon }
 import ../../share/scenario { Area, Check, Scenario, max_causes, max_checks }
 import ./layout { Field }
+import ./lead_fields { LeadField, LeadSummary }
 
 pub view ScenarioFields(edit scenario: Draft<Scenario>) {
+  fn remove_check(position: Int) {
+    removed = @scenario.checks.remove(position).id.value()
+    for edit other in @scenario.checks { other.leads.retain(lead => lead.value() != removed) }
+  }
+
   <section>
     <hgroup>
       <h2>"The failure"</h2>
@@ -26,16 +32,18 @@ pub view ScenarioFields(edit scenario: Draft<Scenario>) {
         "Responders see each name and cost, and pay to read its finding. Include some dead ends."
       </p>
       <p>
+        "A check with leads is a follow-up. It's hidden from someone until they have their findings."
+      </p>
+      <p>
         "Running all of them takes {@scenario.checks.sum(it => it.minutes.value() else 0)} min."
       </p>
+      <LeadSummary checks={@scenario.checks} target={@scenario.target.value()}/>
     </hgroup>
     <div class="stack">
-      for i, _ in @scenario.checks {
-        <CheckFields
-          number={i + 1}
-          check={edit @scenario.checks[i]}
-          on.remove={_ = @scenario.checks.remove(i)}
-        />
+      for i, check in @scenario.checks {
+        <CheckFields number={i + 1} check={edit @scenario.checks[i]} on.remove={remove_check(i)}>
+          <LeadField label="Leads of check {i + 1}" check={check} checks={edit @scenario.checks}/>
+        </CheckFields>
       }
       <button
         type="button"
@@ -107,7 +115,7 @@ view CauseFields(edit scenario: Draft<Scenario>) {
   </section>
 }
 
-view CheckFields(number: Int, edit check: Draft<Check>, on.remove) {
+view CheckFields(number: Int, edit check: Draft<Check>, children: view(), on.remove) {
   <div class="card stack" role="group" aria-label="Check {number}">
     <div class="check-fields">
       <Field label="Check {number}" value={edit @check.name} required/>
@@ -133,6 +141,7 @@ view CheckFields(number: Int, edit check: Draft<Check>, on.remove) {
         required
       ></textarea>
     </label>
+    children()
     <div class="row">
       <label>
         <input type="checkbox" aria-label="Check {number} is key" checked={edit @check.is_key}/>

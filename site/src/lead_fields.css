@@ -1,0 +1,2 @@
+.leads { display: grid; grid-template-columns: minmax(0, 1fr); gap: .4rem }
+.lead-name { overflow-wrap: anywhere }
