@@ -194,6 +194,38 @@ pub fn answer(db: State, user_id: Str, id: Str) -> Answer? {
   stored.read(private_rows.read_as(id))
 }
 
+// ## The menu
+
+// They've run the check, or their clock has got to a report on it. Claims go by this and the next,
+// and not by the code's own test.
+pub spec fn has_finding(db: State, user_id: Str, id: Str, check: Int) -> Bool {
+  db.seats.row((id, user_id)) is some(seat)
+    and (seat.has_run(check)
+      or (any (key, note) in db.notes.entries() {
+        key.0 == id and note.about == check and note.minute <= seat.clock()
+      }))
+}
+
+pub spec fn is_on_menu(db: State, user_id: Str, id: Str, check: Int) -> Bool {
+  db.drills.row(id)?.setup.menu.get(check) is some(item)
+    and (is_told_everything(db, user_id, id)
+      or every lead in item.leads { has_finding(db, user_id, id, lead) })
+}
+
+// The numbers of the checks that aren't hidden from the user, in order.
+pub fn menu(db: State, user_id: Str, id: Str) -> List<Int> {
+  claim succeeds == belongs(db, user_id, id)
+  claim if succeeds {
+    every check: Int { result.has(check) == is_on_menu(db, user_id, id, check) }
+  }
+
+  items = drill(db, user_id, id).setup.menu
+  numbers = List.filled_by(items.size, number => number)
+  if sees_everything(db, user_id, id) or items.all(it => it.leads.is_empty()) { return numbers }
+  had = own_seat(db, user_id, id).findings_had(db.board(id))
+  numbers.filter(number => items[number].is_open(had))
+}
+
 // ## The board
 
 // Claims go by this, and not by the code's own test.

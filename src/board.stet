@@ -10,7 +10,8 @@ import ./state { State }
 // This is for each person, so that nobody can fill the board and silence the rest.
 const max_notes = 200
 
-pub data Topic { name: Text, area: Area }
+// A report on a follow-up that's hidden from its reader gives only the name.
+pub data Topic { name: Text, area: Area? }
 
 pub data PostedNote {
   key id: Text,
@@ -60,19 +61,20 @@ export query notes(user: User, db: State, id: Text) -> List<PostedNote> {
   }
 
   found = access.drill(db, user.id, id)
+  menu = access.menu(db, user.id, id)
   access.board(db, user.id, id).notes.map(((key, note)) => PostedNote {
     id: key.1,
     author: db.name_in(id, note.author_id),
     is_from_leader: note.author_id == found.leader_id,
     minute: note.minute,
     text: note.text,
-    about: note.about.map(check => topic(found, check)),
+    about: note.about.map(check => topic(found, check, menu)),
   })
 }
 
-fn topic(found: Drill, check: Int) -> Topic {
+fn topic(found: Drill, check: Int, menu: [Int]) -> Topic {
   item = found.setup.menu[check]
-  Topic { name: item.name, area: item.area }
+  Topic { name: item.name, area: if menu.has(check) { item.area } else { none } }
 }
 
 // `about` is the check whose finding the note reports, if any. A leader's note is news from the

@@ -7,9 +7,11 @@ import ./state { State }
 
 // This returns nothing, since the finding comes with the room.
 export mutation run(edit db: State, edit tx: Tx, id: Text, check: Int) {
-  // Anyone on a running drill's team can run any check on its menu.
+  // Anyone on a running drill's team can run any check that's on their menu, and no hidden one.
   spec listed = (old db).drills.row(id)?.setup.menu.get(check)
-  claim succeeds == (access.is_playing(old db, tx.user_id, id) and listed is not none)
+  claim succeeds
+    == (access.is_playing(old db, tx.user_id, id)
+      and access.is_on_menu(old db, tx.user_id, id, check))
 
   // They can then read that check's finding, and no other new one. They pay its price, unless they
   // had already.
@@ -29,8 +31,11 @@ export mutation run(edit db: State, edit tx: Tx, id: Text, check: Int) {
 
   menu = access.running_drill(db, tx.user_id, id).setup.menu
   var seat = access.own_seat(db, tx.user_id, id)
-  item = menu.get(check) else fail calls.invalid("That check isn't on the menu.")
-  seat.run(check, item.minutes, db.notes.count_under(id))
+  if not access.menu(db, tx.user_id, id).has(check) {
+    fail calls.invalid("That check isn't on the menu.")
+  }
+
+  seat.run(check, menu[check].minutes, db.notes.count_under(id))
   db.seats.put((id, tx.user_id), seat)
 }
 

@@ -1,11 +1,20 @@
 // A drill is one team's attempt at a scenario. It has its own copy of that, split into what the
 // team may see and what's hidden. A check or a cause is known by its position in the drill's list.
 import unicode
+import xxh
 import ../share/scenario { Area, Check, Minutes, Paragraph, Scenario, Story, Title }
 
-pub data MenuItem { name: Title, area: Area, minutes: Minutes }
+// One with `leads` is a follow-up.
+pub data MenuItem { name: Title, area: Area, minutes: Minutes, leads: List<Int> = [] }
 
-// What the whole team may see.
+// Whether it's on the menu of someone who has these checks' findings.
+pub fn MenuItem.is_open(self, had: Set<Int>) -> Bool {
+  claim result == every lead in @leads { had.has(lead) }
+
+  @leads.all(lead => had.has(lead))
+}
+
+// What the whole team may see, apart from the follow-ups, for which see `access.menu`.
 pub data Setup {
   title: Title,
   briefing: Story,
@@ -65,7 +74,8 @@ pub data Lesson { author_id: Text, text: Paragraph }
 
 // Splits a finished scenario into its setup, each check's finding, and the answer. People tend to
 // write the true cause and the key checks first, so both lists are sorted by what the team can see.
-pub fn split(scenario: Scenario) -> (Setup, List<Paragraph>, Answer) {
+// Follow-ups come last, shuffled by the secret `seed`, so that no number tells of a hidden one.
+pub fn split(scenario: Scenario, seed: u64) -> (Setup, List<Paragraph>, Answer) {
   // Each place on the menu has the name, price and finding of one written check, and says whether
   // that one is key. No check is left out.
   claim result.0.menu.size == scenario.checks.size and result.1.size == scenario.checks.size
@@ -85,14 +95,23 @@ pub fn split(scenario: Scenario) -> (Setup, List<Paragraph>, Answer) {
     scenario.true_cause_id == cause.id and result.0.causes.get(result.2.true_cause) == cause.name
   }
 
-  checks = scenario.checks.sorted_by(it => (Int(it.area), it.minutes, unicode.name_key(it.name)))
+  checks = scenario.checks.sorted_by(it => {
+    lot = if it.leads.is_empty() { 0 } else { xxh.xxh64("{it.id}", seed) }
+    (not it.leads.is_empty(), lot, Int(it.area), it.minutes, unicode.name_key(it.name))
+  })
+
   causes = scenario.causes.map(it => it.name).sorted_by(name => unicode.name_key(name))
   true_cause = scenario.true_cause() else panic("a finished scenario has a true cause")
   setup = Setup {
     title: scenario.title,
     briefing: scenario.briefing,
     target: scenario.target,
-    menu: checks.map(it => MenuItem { name: it.name, area: it.area, minutes: it.minutes }),
+    menu: checks.map(it => MenuItem {
+      name: it.name,
+      area: it.area,
+      minutes: it.minutes,
+      leads: it.leads.map(id => number_of(checks, id)),
+    }),
     causes,
   }
 
@@ -107,6 +126,10 @@ pub fn split(scenario: Scenario) -> (Setup, List<Paragraph>, Answer) {
   (setup, findings, answer)
 }
 
+fn number_of(checks: [Check], id: Int) -> Int {
+  checks.find_where(it => it.id == id) else panic("a saved lead is one of its scenario's checks")
+}
+
 spec fn is_placed(
   written: Check,
   number: Int,
@@ -114,8 +137,10 @@ spec fn is_placed(
   findings: [Paragraph],
   answer: Answer,
 ) -> Bool {
-  setup.menu.get(number)
-      == MenuItem { name: written.name, area: written.area, minutes: written.minutes }
+  setup.menu.get(number) is some(item)
+    and item.name == written.name
+    and item.area == written.area
+    and item.minutes == written.minutes
     and findings.get(number) == written.finding
     and answer.key_checks.has(number) == written.is_key
 }

@@ -12,17 +12,17 @@ import ./state { State }
 // A transaction can't draw a random code, so Opening's `save` is the transaction. It returns the
 // drill's id.
 export mutation open(_: Staff, scenario_id: Text) -> After<Opening, Text> {
-  After(Opening { scenario_id, code: join_code.random() })
+  After(Opening { scenario_id, code: join_code.random(), seed: u64(Random.below(1 << 62)) })
 }
 
-data Opening { scenario_id: Text, code: Text }
+data Opening { scenario_id: Text, code: Text, seed: u64 }
 
 Opening is backend.Change {
   fn save(self, _: Staff, edit db: State, edit tx: Tx) -> Text {
     // What's saved is the split of the leader's own scenario, with each finding under its check.
     claim if succeeds {
       access.saved_scenario(old db, tx.user_id, @scenario_id) is some(written)
-        and if drill.split(written) returns parts {
+        and if drill.split(written, @seed) returns parts {
           db.drills.row(result)?.setup == parts.0
             and access.saved_answer(db, result) == parts.2
             and every check, finding in parts.1 {
@@ -36,7 +36,7 @@ Opening is backend.Change {
       fail calls.invalid("That scenario isn't finished. {step}")
     }
 
-    (setup, findings, answer) = drill.split(scenario)
+    (setup, findings, answer) = drill.split(scenario, @seed)
     id = tx.new_id()
     leader_name = account.name_of(db, tx.user_id)
     db.drills.insert(id, Drill {

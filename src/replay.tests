@@ -186,7 +186,7 @@ fn Model.expect_lane(self, who: Int, lane: Lane, facts: [Fact]) {
 
 // Saves what the mutations would. room.tests takes the same steps on the real server.
 fn played(steps: [Step]) -> Record {
-  (setup, findings, answer) = drill.split(outage())
+  (setup, findings, answer) = drill.split(outage(), 0)
   var team = people.map(name => Seat { user_id: name }), notes = List<Note>()
   for number, step in steps {
     text: Paragraph = "Note {number}"

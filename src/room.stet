@@ -9,11 +9,13 @@ import ./state { State }
 pub data Teammate { key id: Text, name: Text, is_me: Bool, is_off: Bool, clock: Int }
 
 // `finding` is none unless this person may read it, and `others` are the rest who have run it.
+// `leads` are the names of a follow-up's leads.
 pub data MenuCheck {
   key number: Int,
   name: Text,
   area: Area,
   minutes: Int,
+  leads: List<Text>,
   is_mine: Bool,
   others: List<Text>,
   is_on_board: Bool,
@@ -47,6 +49,7 @@ pub data Room {
   my_clock: Int?,  // The leader has none.
   later_notes: LaterNotes?,
   checks: List<MenuCheck>,
+  hidden_count: Int,
   suspects: List<Suspect>,
   backers_needed: Int,
 }
@@ -54,27 +57,38 @@ pub data Room {
 export query get(user: User, db: State, id: Text) -> Room {
   claim succeeds == access.belongs(db, user.id, id)
 
-  // Each check is shown with its own name, price and finding, under the number that runs it.
+  // Just the checks that aren't hidden from this person are shown, and the rest are counted.
   claim if succeeds {
-    db.drills.row(id) is some(played)
-      and result.checks.size == played.setup.menu.size
-      and every number, item in played.setup.menu {
-        result.checks[number].number == number
-          and result.checks[number].name == item.name
-          and result.checks[number].minutes == item.minutes
-          and if access.may_read(db, user.id, id, number) {
-            result.checks[number].finding == access.saved_finding(db, id, number)
-          } else {
-            result.checks[number].finding is none
-          }
-      }
+    every number: Int {
+      (any shown in result.checks { shown.number == number })
+        == access.is_on_menu(db, user.id, id, number)
+    }
+  }
+
+  claim if succeeds {
+    db.drills.row(id)?.setup.menu.size == result.checks.size + result.hidden_count
+      and every i in 1..result.checks.size { result.checks[i - 1].number < result.checks[i].number }
+  }
+
+  // Each is shown with its own name, price and finding, under the number that runs it.
+  claim if succeeds {
+    every shown in result.checks {
+      db.drills.row(id)?.setup.menu.get(shown.number) is some(item)
+        and shown.name == item.name
+        and shown.minutes == item.minutes
+        and if access.may_read(db, user.id, id, shown.number) {
+          shown.finding == access.saved_finding(db, id, shown.number)
+        } else {
+          shown.finding is none
+        }
+    }
   }
 
   // A check is "on the board" just when a note that this person may read reports on it.
   claim if succeeds {
-    every number, shown in result.checks {
+    every shown in result.checks {
       shown.is_on_board == (any (key, note) in db.notes.entries() {
-        key.0 == id and note.about == number and access.may_read_note(db, user.id, id, note)
+        key.0 == id and note.about == shown.number and access.may_read_note(db, user.id, id, note)
       })
     }
   }
@@ -111,6 +125,11 @@ export query get(user: User, db: State, id: Text) -> Room {
     }
   }
 
+  findings = access.findings(db, user.id, id, found.setup)
+  checks = access.menu(db, user.id, id).map(number => {
+    MenuCheck(found.setup, number, findings[number], seats, team, reported)
+  })
+
   Room {
     id,
     title: found.setup.title,
@@ -126,7 +145,8 @@ export query get(user: User, db: State, id: Text) -> Room {
     team_time: team_time(seats),
     my_clock: db.seats.get((id, user.id))?.clock(),
     later_notes: board.later,
-    checks: menu(found.setup, access.findings(db, user.id, id, found.setup), seats, team, reported),
+    hidden_count: found.setup.menu.size - checks.size,
+    checks,
     suspects: suspects(found.setup, seats, team),
     backers_needed: backers_needed(seats),
   }
@@ -156,29 +176,27 @@ fn those_who(seats: [Seat], team: [Teammate], fits: fn(Seat) -> Bool) -> List<Te
   found
 }
 
-fn menu(
+fn MenuCheck.new(
   setup: Setup,
-  findings: [Text?],
+  number: Int,
+  finding: Text?,
   seats: [Seat],
   team: [Teammate],
   reported: [Int],
-) -> List<MenuCheck> {
-  var checks = List<MenuCheck>()
-  for number, item in setup.menu {
-    runners = those_who(seats, team, seat => seat.has_run(number))
-    checks.push(MenuCheck {
-      number,
-      name: item.name,
-      area: item.area,
-      minutes: item.minutes,
-      is_mine: runners.any(it => it.is_me),
-      others: runners.filter(it => not it.is_me).map(it => it.name),
-      is_on_board: reported.has(number),
-      finding: findings[number],
-    })
+) -> MenuCheck {
+  item = setup.menu[number]
+  runners = those_who(seats, team, seat => seat.has_run(number))
+  MenuCheck {
+    number,
+    name: item.name,
+    area: item.area,
+    minutes: item.minutes,
+    leads: item.leads.map(lead => Text(setup.menu[lead].name)),
+    is_mine: runners.any(it => it.is_me),
+    others: runners.filter(it => not it.is_me).map(it => it.name),
+    is_on_board: reported.has(number),
+    finding,
   }
-
-  checks
 }
 
 fn suspects(setup: Setup, seats: [Seat], team: [Teammate]) -> List<Suspect> {

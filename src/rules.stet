@@ -153,6 +153,22 @@ pub fn time_is_spent_fairly(before: State, after: State, tx: Tx) -> Bool {
   })
 }
 
+// That a change adds at most one stint is part of `time_is_spent_fairly`.
+pub fn leads_come_first(before: State, after: State) -> Bool {
+  after.seats.all_changes(before.seats, (key, old_seat, new_seat) => {
+    (some(was), some(now)) = (old_seat, new_seat) else return true
+    if now.stints == was.stints { return true }
+    check = now.stints.last()?.check else return true
+    played = before.drills.get(key.0) else return false
+    item = played.setup.menu.get(check) else return false
+    if item.leads.is_empty() { return true }
+    (notes, start) = (before.board(key.0), was.clock())
+    item.leads.all(lead => {
+      was.has_run(lead) or notes.any(note => note.about == lead and note.minute <= start)
+    })
+  })
+}
+
 pub fn picks_are_their_own(before: State, after: State, tx: Tx) -> Bool {
   after.seats.all_changes(before.seats, (key, old_seat, new_seat) => {
     (some(was), some(now)) = (old_seat, new_seat) else return true

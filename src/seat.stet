@@ -2,6 +2,7 @@
 // checks and their waits, so the two can't disagree.
 import server/store
 import ../share/scenario { Minutes }
+import ./drill { Note }
 
 pub type Length = Int where it >= 1
 
@@ -123,6 +124,19 @@ pub fn Seat.arrivals(self, stamps: [Int]) -> List<Int> {
   }
 
   arrivals
+}
+
+// The checks whose findings they have, given the notes that were posted while they could read them.
+pub fn Seat.findings_had(self, notes: [Note]) -> Set<Int> {
+  claim every check: Int {
+    result.has(check)
+      == (@has_run(check)
+        or (any note in notes { note.about == check and note.minute <= @clock() }))
+  }
+
+  clock = @clock()
+  reported = notes.filter_map(note => if note.minute <= clock { note.about } else { none })
+  Set.of(@stints.filter_map(stint => stint.check) + reported)
 }
 
 // ## The team

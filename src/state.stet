@@ -221,6 +221,12 @@ pub State is saved_state.Stored {
     )
     proved require kept_charges
 
+    kept_order = tx.keeps_rule(
+      "nobody starts a follow-up before they have every one of its leads' findings",
+      rules.leads_come_first(before, after),
+    )
+    proved require kept_order
+
     kept_picks = tx.keeps_rule(
       "responders choose for themselves which cause to back, while the drill runs",
       rules.picks_are_their_own(before, after, tx),

@@ -52,7 +52,7 @@ test "each of a check's leads is a different one of its scenario's other checks"
 // ## Drills
 
 fn put_drill(edit db: State, leader_id: Str, stage: Stage) {
-  (setup, findings, answer) = drill.split(outage())
+  (setup, findings, answer) = drill.split(outage(), 0)
   leader_name = db.name_in("d", leader_id)
   opened = Moment.epoch()
   db.drills.put("d", Drill { leader_id, code: "CODE", opened, setup, stage, leader_name })
@@ -207,6 +207,21 @@ test "a responder waits on their own clock, while the drill runs, and not past t
   charge_ann(edit before, 2, 12)
   expect is_allowed(before, user_id, db => change_seat(edit db, "bo", it => it.wait(until, 0)))
     == (user_id == "bo" and stage is :running and until <= 12)
+}
+
+test "nobody starts a follow-up before they have every one of its leads' findings" {
+  var before = drill_at(:running)
+  change_drill(edit before, it => { it.setup.menu[3].leads = [0, 1] })
+  first = each(0, 2)
+  charge_ann(edit before, first, 3)
+  (drill_id, minute, about) = (each("d", "another"), each(3, 4), each(none, 1, 2))
+  before.notes.put((drill_id, "1"), Note { author_id: "bo", minute, text: "Hi.", about })
+  note_count = before.board("d").size
+  expect is_allowed(
+    before,
+    "ann",
+    db => change_seat(edit db, "ann", it => it.run(3, 20, note_count)),
+  ) == (first == 0 and drill_id == "d" and minute == 3 and about == 1)
 }
 
 test "a check records how many of its drill's notes came before it" {

@@ -1,7 +1,7 @@
 import tasks
 import test_tabs { BrowserTab, css }
 import server/scenarios { TestClient, anonymous, becomes_true, wait }
-import ../share/scenario { short_outage }
+import ../share/scenario { Scenario, short_outage }
 import ./account { UserName, joined, rename_to, signed_in }
 import ./board { post_note }
 import ./causes { agree_on, attack, back_cause, full_disk }
@@ -41,10 +41,10 @@ pub fn running_drill() -> Party {
 
 pub data Pair { id: Text, lee: TestClient, ann: TestClient, bo: TestClient }
 
-// Lee is running a drill of the short scenario, for Ann and Bo.
-pub fn running_pair() -> Pair {
+// Lee is running a drill for Ann and Bo.
+pub fn running_pair(scenario: Scenario = short_outage()) -> Pair {
   lee = invited("Lee", :leader).0
-  id = lee.send(Server.drills.open(lee.send(Server.library.add(short_outage()))))
+  id = lee.send(Server.drills.open(lee.send(Server.library.add(scenario))))
   pair = Pair { id, lee, ann: joined("Ann"), bo: joined("Bo") }
   for responder in [pair.ann, pair.bo] {
     _ = responder.send(Server.team.join(code_of(pair.lee, pair.id)))
@@ -52,6 +52,20 @@ pub fn running_pair() -> Pair {
 
   pair.lee.send(Server.drills.start(pair.id))
   pair
+}
+
+// Follow-ups are numbered at random, so their tests go by names.
+pub fn Pair.number(self, name: Str) -> Int {
+  @lee.send(Server.room.get(@id)).checks.first_where(it => it.name == name)?.number
+    else panic("the leader is sent every check")
+}
+
+pub fn Pair.run(self, responder: TestClient, names: [Str]) {
+  for name in names { responder.send(Server.checks.run(@id, @number(name))) }
+}
+
+pub fn Pair.report(self, responder: TestClient, name: Str) {
+  post_note(responder, @id, "I've looked.", about: @number(name))
 }
 
 test "a leader opens a drill, people join by its code or its link, and it starts for them all"

@@ -7,12 +7,24 @@ import ../../src/room { MenuCheck, Room }
 import ./areas { AreaIcon }
 
 pub view CheckMenu(room: Room, shows_findings: Bool, on.report: Int) {
+  // A follow-up's name gives a finding away, so the leader's are hidden along with the findings.
+  live shown =
+    room.checks.filter(it => shows_findings or it.leads.is_empty()).sorted_by(it => it.minutes)
+  live hidden_count = room.hidden_count + room.checks.size - @shown.size
+
   <h2>"Checks"</h2>
-  for area in Area.all if room.checks.any(check => check.area == area) {
+  <p class="muted hidden-count" role="status">
+    if @hidden_count == 1 {
+      "1 check is hidden, until the right findings open it."
+    } else if @hidden_count > 1 {
+      "{@hidden_count} checks are hidden, until the right findings open them."
+    }
+  </p>
+  for area in Area.all if @shown.any(check => check.area == area) {
     <div class="card area-{area.name}">
       <h3><AreaIcon area={area}/>{area.label}</h3>
       <ul>
-        for check in room.checks if check.area == area {
+        for check in @shown if check.area == area {
           <CheckRow
             room={room}
             check={check}
@@ -44,6 +56,11 @@ view CheckRow(room: Room, check: MenuCheck, shows_finding: Bool, on.report) {
     <div class="summary">
       <div>
         <p class="check-name">{check.name}</p>
+        if not check.leads.is_empty() {
+          <small class="leads">
+            <span class="badge primary">"Follow-up"</span>" to {check.leads.join(" + ")}"
+          </small>
+        }
         if check.is_mine or not check.others.is_empty() {
           <small class="runners">{progress(check)}</small>
         }

@@ -6,7 +6,7 @@
 .from-leader { background: color-mix(in srgb, var(--amber) 20%, var(--card)) }
 .byline { font-size: .85rem; color: var(--muted-foreground); overflow-wrap: anywhere }
 .byline strong { color: var(--foreground) }
-.topic { width: fit-content; margin-block: .2rem; padding: .05rem .45rem; border-radius: .3rem; background: color-mix(in srgb, var(--area) 16%, var(--card)); font-size: .8rem; font-weight: 550; overflow-wrap: anywhere }
+.topic { width: fit-content; margin-block: .2rem; padding: .05rem .45rem; border-radius: .3rem; background: color-mix(in srgb, var(--area, var(--muted-foreground)) 16%, var(--card)); font-size: .8rem; font-weight: 550; overflow-wrap: anywhere }
 form { gap: .5rem; max-width: none; padding: .75rem; border-top: 1px solid var(--border) }
 textarea { width: 100%; min-height: 3.75rem }
 .send { display: flex; gap: .5rem; justify-content: end }

@@ -106,7 +106,11 @@ view NoteRow(note: PostedNote) {
         if note.is_from_leader { " (leader)" }
         " · minute {note.minute}"
       </p>
-      if note.about is some(topic) { <p class="topic area-{topic.area.name}">{topic.name}</p> }
+      if note.about is some(topic) {
+        <p class={if topic.area is some(area) { "topic area-{area.name}" } else { "topic" }}>
+          {topic.name}
+        </p>
+      }
       <p class="prose">{note.text}</p>
     </div>
   </div>

@@ -1,0 +1,154 @@
+// These play the scenario in which Feed log leads to Line 412, and that and Compare files lead to
+// Test import.
+import tasks
+import test_tabs { BrowserTab, css }
+import server/scenarios { TestClient, becomes_true, wait }
+import ../share/scenario { unfolding }
+import ./account { joined }
+import ./board { post_note }
+import ./checks { wait_until }
+import ./main { play }
+import ./room
+import ./team { Pair, code_of, reopen, running_pair, take_off }
+
+with scenarios
+
+const first_menu: List<Text> = ["Feed log", "Firewall", "Compare files"]
+
+fn Pair.menu(self, viewer: TestClient) -> List<Text> {
+  viewer.send(Server.room.get(@id)).checks.map(it => it.name)
+}
+
+fn Pair.expect_hidden(self, responder: TestClient, name: Str) {
+  expect not @menu(responder).has(Text(name))
+  refusals = [@number(name), 99].map(it => responder.post_call(Server.checks.run(@id, it)))
+  expect refusals[0].body == refusals[1].body and refusals[0].status() == 400
+}
+
+fn names(tab: BrowserTab) -> List<Text> { tab.texts(css(".check-name")) }
+
+test "a follow-up is hidden until its lead has been run, and then works like any check"
+    with test_tabs {
+  play(() => {
+    pair = running_pair(scenario: unfolding())
+    Pair { id, ann, bo, .. } = pair
+    tab = ann.open_tab("/drills/{id}")
+    expect names(tab) == first_menu
+    expect tab.is_visible("2 checks are hidden, until the right findings open them.")
+    expect ["Line 412", "Test import"].all(it => not tab.received_text().contains(it))
+    pair.expect_hidden(ann, "Line 412")
+    expect ann.send(Server.room.get(id)).my_clock == 0
+
+    tab.click("Run Feed log, 3 min")
+    expect names(tab) == first_menu + ["Line 412"]
+    expect tab.texts(css(".leads")) == ["Follow-up to Feed log"]
+    expect tab.is_visible("1 check is hidden, until the right findings open it.")
+    tab.click("Run Line 412, 5 min")
+    pair.run(ann, ["Line 412"])
+    expect ann.send(Server.room.get(id)).my_clock == 8 and tab.is_visible("It has an accent.")
+    expect pair.menu(bo) == first_menu
+  })
+}
+
+test "a report on a hidden follow-up gives its finding, and leaves it hidden" with test_tabs {
+  play(() => {
+    pair = running_pair(scenario: unfolding())
+    Pair { id, ann, bo, .. } = pair
+    pair.run(ann, ["Feed log", "Line 412"])
+    pair.report(ann, "Line 412")
+    pair.run(bo, ["Compare files"])
+    tab = bo.open_tab("/drills/{id}")
+    expect tab.texts(css(".topic")) == ["Line 412"] and names(tab) == first_menu + ["Test import"]
+    expect tab.texts(css(".leads")) == ["Follow-up to Line 412 + Compare files"]
+    pair.expect_hidden(bo, "Line 412")
+    expect [copy ann, copy bo].map(it => it.send(Server.board.notes(id)).last()?.about?.area)
+      == [some(:feed), none]
+
+    tab.click("Run Test import, 4 min")
+    expect tab.is_visible("1 check is hidden, until the right findings open it.")
+    expect not tab.received_text().contains("It has an accent.")
+  })
+}
+
+test "a follow-up opens when a report on its lead arrives, and never for a general note"
+    with test_tabs {
+  is_reported = each(true, false)
+  play(() => {
+    pair = running_pair(scenario: unfolding())
+    Pair { id, ann, bo, .. } = pair
+    tab = ann.open_tab("/drills/{id}")
+    pair.run(bo, ["Firewall", "Feed log"])
+    post_note(bo, id, "The feed log is odd.")
+    if is_reported { pair.report(bo, "Feed log") }
+    for minute in [5, 11] {
+      pair.expect_hidden(ann, "Line 412")
+      wait_until(ann, id, minute)
+    }
+
+    if not is_reported {
+      pair.expect_hidden(ann, "Line 412")
+      return
+    }
+
+    wait(2s)
+    tab.click("Run Line 412, 5 min")
+    expect tab.texts(css(".digits"))[0] == "16 min"
+    expect not tab.received_text().contains("A line was refused.")
+  })
+}
+
+test "a follow-up opens at once for someone who is ahead of the report" with test_tabs {
+  play(() => {
+    pair = running_pair(scenario: unfolding())
+    Pair { id, ann, bo, .. } = pair
+    pair.run(bo, ["Compare files"])
+    tab = bo.open_tab("/drills/{id}")
+    pair.run(ann, ["Feed log"])
+    pair.report(ann, "Feed log")
+    expect becomes_true(2s, () => names(tab) == first_menu + ["Line 412"])
+  })
+}
+
+test "a follow-up opens for a newcomer, and stays open once its lead's reporter is off" {
+  play(() => {
+    pair = running_pair(scenario: unfolding())
+    Pair { id, lee, ann, .. } = pair
+    take_off(lee, id, "Bo")
+    pair.run(ann, ["Feed log"])
+    pair.report(ann, "Feed log")
+    reopen(lee, id)
+    cy = joined("Cy")
+    _ = cy.send(Server.team.join(code_of(lee, id)))
+    pair.expect_hidden(cy, "Line 412")
+    wait_until(cy, id, 3)
+    expect pair.menu(cy) == first_menu + ["Line 412"]
+    take_off(lee, id, "Ann")
+    pair.run(cy, ["Line 412"])
+    expect cy.send(Server.room.get(id)).my_clock == 8
+  })
+}
+
+test "a follow-up that races the report on its lead is run after it, or is refused for free" {
+  play(() => {
+    pair = running_pair(scenario: unfolding())
+    Pair { id, ann, bo, .. } = pair
+    pair.run(ann, ["Feed log"])
+    pair.run(bo, ["Firewall"])
+    (lead, follow_up) = (pair.number("Feed log"), pair.number("Line 412"))
+    simulate(only: [], () => {
+      statuses = tasks.map_index(2, i => {
+        if i == 0 {
+          return ann.post_call(Server.board.post(id, lead, "It's odd.")).status()
+        }
+
+        bo.post_call(Server.checks.run(id, follow_up)).status()
+      })
+
+      expect (statuses[0], statuses[1], bo.send(Server.room.get(id)).my_clock else 0) is (
+        200,
+        200,
+        13,
+      ) | (200, 400, 8)
+    })
+  })
+}
