@@ -152,3 +152,28 @@ test "a follow-up that races the report on its lead is run after it, or is refus
     })
   })
 }
+
+// ## The leader
+
+test "the leader's switch shows the follow-ups, and whom each has opened for" with test_tabs {
+  play(() => {
+    pair = running_pair(scenario: unfolding())
+    Pair { id, lee, ann, bo } = pair
+    pair.run(bo, ["Firewall"])
+    take_off(lee, id, "Bo")
+    pair.run(ann, ["Feed log"])
+    pair.report(ann, "Feed log")
+    tab = lee.open_tab("/drills/{id}")
+    expect names(tab) == first_menu and not tab.screen().contains("Opened for")
+    expect tab.is_visible("2 checks are hidden, until the right findings open them.")
+
+    tab.click("Show the findings and the cause")
+    expect names(tab) == first_menu + ["Line 412", "Test import"]
+    expect tab.texts(css(".opened")) == ["Opened for Ann", "Not open for anyone yet"]
+    expect not tab.screen().contains("hidden")
+    tab.click("Put Bo back")
+    expect tab.texts(css(".opened"))[0] == "Opened for Ann, Bo"
+    tab.click("Take Bo off the team")
+    expect tab.texts(css(".opened"))[0] == "Opened for Ann, Bo"
+  })
+}

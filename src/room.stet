@@ -31,7 +31,8 @@ pub data Suspect {
   has_majority: Bool,
 }
 
-pub data Solution { cause: Text, key_checks: List<Int> }
+// `opened_for` has the names of those whom each follow-up has opened for, by its number.
+pub data Solution { cause: Text, key_checks: List<Int>, opened_for: Map<Int, List<Text>> }
 
 pub data Room {
   id: Text,
@@ -140,7 +141,8 @@ export query get(user: User, db: State, id: Text) -> Room {
     leader: db.name_in(id, found.leader_id),
     is_leader,
     code: if is_leader { found.code } else { none },
-    solution: access.answer(db, user.id, id).map(answer => Solution(found.setup, answer)),
+    solution: access.answer(db, user.id, id)
+      .map(answer => Solution(found.setup, answer, opened_for(db, id, found.setup, seats, team))),
     team,
     team_time: team_time(seats),
     my_clock: db.seats.get((id, user.id))?.clock(),
@@ -162,8 +164,27 @@ fn Teammate.new(seat: Seat, name: Str, viewer_id: Str) -> Teammate {
   }
 }
 
-fn Solution.new(setup: Setup, answer: Answer) -> Solution {
-  Solution { cause: setup.causes[answer.true_cause], key_checks: answer.key_checks }
+fn Solution.new(setup: Setup, answer: Answer, opened_for: Map<Int, List<Text>>) -> Solution {
+  Solution { cause: setup.causes[answer.true_cause], key_checks: answer.key_checks, opened_for }
+}
+
+// Nothing that was posted after someone was taken off opens a follow-up for them.
+fn opened_for(
+  db: State,
+  id: Str,
+  setup: Setup,
+  seats: [Seat],
+  team: [Teammate],
+) -> Map<Int, List<Text>> {
+  follow_ups =
+    List.filled_by(setup.menu.size, it => it).filter(it => not setup.menu[it].leads.is_empty())
+  if follow_ups.is_empty() { return Map() }
+  notes = db.board(id)
+  had = seats.map(seat => seat.findings_had(notes[..(seat.notes_seen else notes.size)]))
+  Map.of(follow_ups, number => {
+    places = List.filled_by(team.size, it => it).filter(it => setup.menu[number].is_open(had[it]))
+    (number, places.map(it => team[it].name))
+  })
 }
 
 // `seats` and `team` have the same people in the same order.

@@ -126,7 +126,7 @@ pub fn Seat.arrivals(self, stamps: [Int]) -> List<Int> {
   arrivals
 }
 
-// The checks whose findings they have, given the notes that were posted while they could read them.
+// The checks whose findings they have, given the notes that were posted before any taking off.
 pub fn Seat.findings_had(self, notes: [Note]) -> Set<Int> {
   claim every check: Int {
     result.has(check)

@@ -5,7 +5,7 @@ ul { margin: 0; padding: 0; list-style: none }
 .summary { display: flex; gap: .75rem; align-items: center; justify-content: space-between; min-height: 1.9rem; overflow-wrap: anywhere }
 .summary button { flex: none; min-width: 6.5rem; font-variant-numeric: tabular-nums }
 .hidden-count:empty { position: absolute }
-.leads, .runners { display: block; margin: 0; color: var(--muted-foreground) }
+.leads, .opened, .runners { display: block; margin: 0; color: var(--muted-foreground) }
 .cost { display: flex; flex: none; align-items: center; gap: .25rem; font-variant-numeric: tabular-nums }
 .finding { display: grid; justify-items: start; gap: .4rem; margin-block: .4rem .2rem; padding: .6rem .75rem; border-inline-start: 3px solid var(--area); border-radius: 0 .4rem .4rem 0; background: color-mix(in srgb, var(--area) 10%, var(--card)) }
 .finding button { background: var(--card); box-shadow: 0 0 0 1px var(--border) }

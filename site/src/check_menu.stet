@@ -61,6 +61,15 @@ view CheckRow(room: Room, check: MenuCheck, shows_finding: Bool, on.report) {
             <span class="badge primary">"Follow-up"</span>" to {check.leads.join(" + ")}"
           </small>
         }
+        if room.solution?.opened_for.get(check.number) is some(names) {
+          <small class="opened">
+            if names.is_empty() {
+              "Not open for anyone yet"
+            } else {
+              "Opened for {names.join(", ")}"
+            }
+          </small>
+        }
         if check.is_mine or not check.others.is_empty() {
           <small class="runners">{progress(check)}</small>
         }
