@@ -24,12 +24,13 @@ pub data Lane {
 pub data Sighting { minute: Int, name: Text }
 
 // A check's finding. `found` is the earliest that anyone had it, and `shared` the earliest note
-// about it.
+// about it. A check with `leads` is a follow-up.
 pub data Fact {
   key check: Int,
   name: Text,
   area: Area,
   minutes: Int,
+  leads: List<Int>,
   finding: Text,
   is_key: Bool,
   found: Sighting?,
@@ -80,6 +81,36 @@ pub proof fn nothing_is_forgotten(lane: Lane, fact: Fact, earlier: Int, later: I
   claim if lane.knowledge(fact, later) is :unknown { lane.knowledge(fact, earlier) is :unknown }
 }
 
+// By this minute, they had finished the check, or a report on it had reached them.
+spec fn Lane.has_finding(self, check: Int, minute: Int) -> Bool {
+  (any span in @spans { span.check == check and span.to <= minute })
+    or (@board_minutes.get(check) is some(some(reached)) and reached <= minute)
+}
+
+// The minute that they first had this check's finding.
+fn Lane.had_from(self, check: Int) -> Int? {
+  claim every minute: Int {
+    @has_finding(check, minute) == (result is some(first) and first <= minute)
+  }
+
+  var minutes = @spans.filter(span => span.check == check).map(span => span.to)
+  if @board_minutes[check] is some(reached) { minutes.push(reached) }
+  minutes.min()
+}
+
+// The minute that a follow-up opened for them, or none if it never did.
+pub fn Lane.opened_at(self, follow_up: Fact) -> Int? {
+  // It's said to be open at just the minutes when they had all its leads' findings.
+  claim every minute: Size {
+    (result is some(opened) and opened <= minute)
+      == every lead in follow_up.leads { @has_finding(lead, minute) }
+  }
+
+  var opened = 0
+  for lead in follow_up.leads { opened = max(opened, try @had_from(lead)) }
+  opened
+}
+
 // The last cause that they had backed by this minute.
 pub fn Lane.hunch_at(self, minute: Int) -> Hunch? {
   claim (result is none) == (every hunch in @hunches { hunch.minute > minute })
@@ -90,6 +121,11 @@ pub fn Lane.hunch_at(self, minute: Int) -> Hunch? {
   }
 
   @hunches.last_where(it => it.minute <= minute)
+}
+
+// By area and cost, as the menu showed them.
+pub fn Timeline.listed_facts(self) -> List<Fact> {
+  @facts.sorted_by(fact => (Int(fact.area), fact.minutes))
 }
 
 // How long one person would have taken to run each check that the team ran.

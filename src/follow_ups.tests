@@ -7,6 +7,7 @@ import ../share/scenario { unfolding }
 import ./account { joined }
 import ./board { post_note }
 import ./checks { wait_until }
+import ./drills
 import ./main { play }
 import ./room
 import ./team { Pair, code_of, reopen, running_pair, take_off }
@@ -26,6 +27,16 @@ fn Pair.expect_hidden(self, responder: TestClient, name: Str) {
 }
 
 fn names(tab: BrowserTab) -> List<Text> { tab.texts(css(".check-name")) }
+
+// Has Lee stop the drill, and opens Ann's debrief.
+fn Pair.debrief(self) -> BrowserTab {
+  @lee.send(Server.drills.stop(@id))
+  @ann.open_tab("/drills/{@id}")
+}
+
+fn openings(tab: BrowserTab, name: Str) -> List<Text> {
+  tab.texts(css("[aria-label='When {name} opened'] li"))
+}
 
 test "a follow-up is hidden until its lead has been run, and then works like any check"
     with test_tabs {
@@ -67,6 +78,12 @@ test "a report on a hidden follow-up gives its finding, and leaves it hidden" wi
     tab.click("Run Test import, 4 min")
     expect tab.is_visible("1 check is hidden, until the right findings open it.")
     expect not tab.received_text().contains("It has an accent.")
+
+    ended = pair.debrief()
+    expect ended.texts(css(".stats dd"))[..5]
+      == ["16 min", "Within the target of 20", "8 min", "One person would have taken 24", "0 min"]
+    expect openings(ended, "Line 412") == ["Opened for Ann at minute 3", "Never opened for Bo"]
+    expect openings(ended, "Test import") == ["Opened for Bo at minute 12", "Never opened for Ann"]
   })
 }
 
@@ -94,6 +111,10 @@ test "a follow-up opens when a report on its lead arrives, and never for a gener
     tab.click("Run Line 412, 5 min")
     expect tab.texts(css(".digits"))[0] == "16 min"
     expect not tab.received_text().contains("A line was refused.")
+
+    ended = pair.debrief()
+    expect ended.is_visible("Line 412, minutes 11 to 16")
+    expect openings(ended, "Line 412") == ["Opened for Ann, Bo at minute 11"]
   })
 }
 
@@ -106,6 +127,13 @@ test "a follow-up opens at once for someone who is ahead of the report" with tes
     pair.run(ann, ["Feed log"])
     pair.report(ann, "Feed log")
     expect becomes_true(2s, () => names(tab) == first_menu + ["Line 412"])
+
+    ended = pair.debrief()
+    for viewer in [ann, bo] { expect pair.menu(viewer).size == 5 }
+    expect ended.texts(css(".fact strong")) == first_menu + ["Line 412", "Test import"]
+    expect openings(ended, "Line 412")
+      == ["Opened for Ann at minute 3", "Opened for Bo at minute 12"]
+    expect ended.texts(css(".fate")) == ["Nobody ran this follow-up. It never opened for anyone."]
   })
 }
 
@@ -150,6 +178,31 @@ test "a follow-up that races the report on its lead is run after it, or is refus
         13,
       ) | (200, 400, 8)
     })
+  })
+}
+
+test "the debrief says when a key follow-up that nobody ran first opened" with test_tabs {
+  play(() => {
+    pair = running_pair(scenario: unfolding())
+    pair.run(pair.bo, ["Compare files"])
+    pair.report(pair.bo, "Compare files")
+    pair.run(pair.ann, ["Feed log", "Firewall", "Line 412"])
+    pair.report(pair.ann, "Line 412")
+    pair.run(pair.bo, ["Firewall"])
+    expect pair.debrief().texts(css(".fate"))
+      == ["Nobody ran this follow-up, though it first opened at minute 16."]
+  })
+}
+
+test "a report that's posted after someone was taken off opens nothing for them" with test_tabs {
+  play(() => {
+    pair = running_pair(scenario: unfolding())
+    pair.run(pair.bo, ["Firewall"])
+    take_off(pair.lee, pair.id, "Bo")
+    pair.run(pair.ann, ["Feed log"])
+    pair.report(pair.ann, "Feed log")
+    expect openings(pair.debrief(), "Line 412")
+      == ["Opened for Ann at minute 3", "Never opened for Bo"]
   })
 }
 

@@ -135,6 +135,7 @@ fn Record.fact(self, check: Int, lanes: [Lane]) -> Fact {
     name: item.name,
     area: item.area,
     minutes: item.minutes,
+    leads: item.leads,
     finding: @findings[check],
     is_key: @answer.key_checks.has(check),
     found: finds.min_by(it => it.minute),
@@ -277,6 +278,7 @@ spec fn is_fact_of(
     and setup.menu.get(check) is some(item)
     and fact.name == item.name
     and fact.minutes == item.minutes
+    and fact.leads == item.leads
     and fact.is_key == answer.key_checks.has(check)
     and is_first_find(fact.found, check, lanes)
     and is_first_report(fact.shared, check, notes)

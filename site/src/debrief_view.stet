@@ -1,11 +1,12 @@
 // A drill that has ended: how it came out, and how the team got there.
 import icons { Icon }
 import locale
-import ../../share/timeline { Fact }
+import ../../share/timeline { Fact, Lane, Timeline }
 import ../../src/board { PostedNote }
 import ../../src/debrief { Debrief }
 import ../../src/room { Room }
 import ./areas { AreaIcon }
+import ./follow_ups { FollowUps }
 import ./lesson_list { LessonList }
 import ./note_board { WholeBoard }
 import ./story { Story }
@@ -17,7 +18,8 @@ pub view DebriefView(room: Room, notes: [PostedNote]) {
   if @loaded is some(ended) {
     <Outcome room={room} ended={ended}/>
     <Figures ended={ended}/>
-    <KeyFindings facts={ended.timeline.facts.filter(fact => fact.is_key)}/>
+    <KeyFindings timeline={ended.timeline}/>
+    <FollowUps timeline={ended.timeline}/>
     <WhoKnew timeline={ended.timeline} team_time={ended.team_time} target={ended.target}/>
     <LessonList drill_id={room.id}/>
     <Story timeline={ended.timeline}/>
@@ -88,7 +90,9 @@ view Figures(ended: Debrief) {
   </dl>
 }
 
-view KeyFindings(facts: [Fact]) {
+view KeyFindings(timeline: Timeline) {
+  facts = timeline.listed_facts().filter(fact => fact.is_key)
+
   if facts.is_empty() { return }
   <section>
     <h2>"What became of the key findings"</h2>
@@ -97,16 +101,16 @@ view KeyFindings(facts: [Fact]) {
         <li class="card stack">
           <h3><AreaIcon area={fact.area}/>{fact.name}</h3>
           <p class="prose">{fact.finding}</p>
-          <footer class="fate"><Fate fact={fact}/></footer>
+          <footer class="fate"><Fate fact={fact} lanes={timeline.lanes}/></footer>
         </li>
       }
     </ul>
   </section>
 }
 
-view Fate(fact: Fact) {
+view Fate(fact: Fact, lanes: [Lane]) {
   match (fact.found, fact.shared) {
-    (none, _) => <p class="status warning">"Nobody ran this check."</p>
+    (none, _) => <p class="status warning">{why_unrun(fact, lanes)}</p>
     (some(found), none) => {
       <p class="status danger">
         "{found.name} had it at minute {found.minute}. It never reached the board."
@@ -122,5 +126,13 @@ view Fate(fact: Fact) {
         "{found.name} had it at minute {found.minute}. {shared.name} shared it at minute {shared.minute}."
       </p>
     }
+  }
+}
+
+fn why_unrun(fact: Fact, lanes: [Lane]) -> Text {
+  if fact.leads.is_empty() { return "Nobody ran this check." }
+  match lanes.filter_map(lane => lane.opened_at(fact)).min() {
+    some(minute) => "Nobody ran this follow-up, though it first opened at minute {minute}."
+    none => "Nobody ran this follow-up. It never opened for anyone."
   }
 }

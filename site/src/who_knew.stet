@@ -44,8 +44,8 @@ FactRow is fields.Fields
 // There's a column for each responder, whose field is their id.
 view KnowledgeTable(timeline: Timeline, minute: Int) {
   var query = data_table.Query { page_size: 50 }  // One page holds the longest menu.
-  live rows =
-    timeline.facts.map(it => FactRow { check: it.check, name: it.name, minutes: it.minutes })
+  live rows = timeline.listed_facts()
+    .map(it => FactRow { check: it.check, name: it.name, minutes: it.minutes })
   live columns = [
     data_table.column(
       "name",
