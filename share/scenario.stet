@@ -7,6 +7,7 @@ import ./leads { Outline, find_loop }
 pub const max_causes = 12
 pub const max_checks = 40
 pub const max_leads = 3
+pub const max_updates = 10
 
 pub type Title = Text
   where not it.is_blank() and it.char_count() <= 120, "Fill this in, with up to 120 characters."
@@ -43,8 +44,12 @@ pub data Check {
   leads: Leads = [],
 }
 
+// News that's posted to the board when the team's time gets to its minute.
+pub data Update { key id: Int, minute: Minutes, text: Paragraph }
+
 pub type Causes = List<Cause> where it.size <= max_causes, "List up to 12 causes."
 pub type Checks = List<Check> where it.size <= max_checks, "List up to 40 checks."
+pub type Updates = List<Update> where it.size <= max_updates, "List up to 10 updates."
 
 // A scenario can be saved before it's finished.
 pub data Scenario {
@@ -55,6 +60,7 @@ pub data Scenario {
   true_cause_id: Int? = none,
   explanation: Story = "",
   checks: Checks = [],
+  updates: Updates = [],
 }
 
 // Its author reads and writes the whole of it, so it has no owner or status among its fields.
@@ -73,9 +79,14 @@ pub fn Scenario.has_distinct_ids(self) -> Bool {
     }
       and every i, check in @checks {
         every earlier in @checks[..i] { earlier.id != check.id }
+      }
+      and every i, update in @updates {
+        every earlier in @updates[..i] { earlier.id != update.id }
       })
 
-  are_distinct(@causes.map(it => it.id)) and are_distinct(@checks.map(it => it.id))
+  are_distinct(@causes.map(it => it.id))
+    and are_distinct(@checks.map(it => it.id))
+    and are_distinct(@updates.map(it => it.id))
 }
 
 // Leads that loop are valid, and only leave the scenario unfinished.

@@ -79,6 +79,11 @@ pub fn unfolding() -> Scenario {
         leads: [4, 3],
       },
     ],
+    updates: [
+      Update { id: 7, minute: 12, text: "Clerk arrives" },
+      Update { id: 8, minute: 5, text: "Reporter calls" },
+      Update { id: 9, minute: 60, text: "Governor calls" },
+    ],
   }
 }
 

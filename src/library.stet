@@ -65,7 +65,9 @@ export mutation update(
 
 fn save(edit db: State, author_id: Str, id: Str, written: Scenario) {
   if not written.has_distinct_ids() {
-    fail calls.invalid("Two causes, or two checks, have the same id. Remove one and add it again.")
+    fail calls.invalid(
+      "Two causes, checks or updates have the same id. Remove one and add it again."
+    )
   }
 
   if not written.has_valid_leads() {

@@ -1,6 +1,6 @@
 import test_tabs { BrowserTab, css, role }
 import server/scenarios { wait }
-import ../share/scenario { Cause, Check, Minutes, Story, Title, outage, unfolding }
+import ../share/scenario { Cause, Check, Minutes, Story, Title, Update, outage, unfolding }
 import ./account { joined, signed_in }
 import ./drills
 import ./main { play }
@@ -126,6 +126,28 @@ test "the editor offers up to three other checks as leads, and names a check in 
   })
 }
 
+test "a leader writes up to ten updates, each with a minute" with test_tabs {
+  play(() => {
+    lee = signed_in("admin")
+    id = lee.send(Server.library.add(unfolding()))
+    tab = lee.open_tab("/scenarios/{id}")
+    tab.click("Remove update 2")
+    tab.click("Add an update")
+    tab.type("Update 3", "The radio has it.")
+    tab.type("Minute of update 3", "0")
+    tab.click("Save scenario")
+    expect tab.is_visible("Enter from 1 to 240 minutes.")
+    tab.type("Minute of update 3", "240")
+    tab.click("Save scenario")
+    expect lee.send(Server.library.one(id)).updates.map(it => "{it.minute} {it.text}")
+      == ["12 Clerk arrives", "60 Governor calls", "240 The radio has it."]
+
+    tab.click("Edit Outage")
+    for _ in 3..10 { tab.click("Add an update") }
+    expect tab.is_disabled("Add an update")
+  })
+}
+
 test "Cancel throws an edit away, and Delete asks first" with test_tabs {
   play(() => {
     lee = signed_in("admin")
@@ -230,6 +252,24 @@ test "so is a fourth lead" {
   expect_refusal("[4,3]", "[4,3,2,1]", "Choose up to three leads.")
 }
 
+test "an update that's outside minutes 1 to 240, blank, too long or repeats an id is refused" {
+  cases: [(Text, Text, Text)] = [
+    (`"minute":60`, `"minute":0`, "Enter from 1 to 240 minutes."),
+    (`"minute":60`, `"minute":241`, "Enter from 1 to 240 minutes."),
+    ("Governor calls", " ", "up to 1,000 characters"),
+    ("Governor calls", "é".repeat(1_001), "up to 1,000 characters"),
+    (`"id":9,"minute"`, `"id":8,"minute"`, "have the same id"),
+  ]
+
+  (good, bad, message) = cases[each(0..5)]
+  expect_refusal(good, bad, message)
+}
+
+test "so is an eleventh update" {
+  more = List.filled_by(8, i => `{"minute":9,"text":"More","id":` + "{20 + i}},")
+  expect_refusal(`"updates":[`, `"updates":[` + more.join(""), "List up to 10 updates.")
+}
+
 test "leads that loop can be saved, but no drill can be opened from them" {
   var looped = unfolding()
   looped.checks[0].leads = [5]
@@ -250,6 +290,7 @@ type Rewrite =
   | true_cause(Int?)
   | explanation(Story)
   | check(Check)
+  | update(Update)
 
 test "what a delete compares is the same just when the whole scenario is" (rewrite: Rewrite) {
   var edited = outage()
@@ -261,6 +302,7 @@ test "what a delete compares is the same just when the whole scenario is" (rewri
     :true_cause(id) => edited.true_cause_id = id
     :explanation(explanation) => edited.explanation = explanation
     :check(check) => edited.checks[1] = check
+    :update(update) => edited.updates = [update]
   }
 
   expect (Listed("1", edited) == Listed("1", outage())) == (edited == outage())

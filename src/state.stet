@@ -164,7 +164,7 @@ pub State is saved_state.Stored {
     proved require kept_scenarios
 
     kept_ids = tx.keeps_rule(
-      "no two of a scenario's causes, or of its checks, have one id",
+      "no two of a scenario's causes, of its checks or of its updates have one id",
       rules.ids_are_distinct(before, after),
     )
     proved require kept_ids

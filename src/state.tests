@@ -1,7 +1,7 @@
 // These tests break each rule in `State.rules` on purpose. The mutations never do, so nothing else
 // would notice if a rule were weakened or removed.
 
-import ../share/scenario { outage }
+import ../share/scenario { outage, unfolding }
 import ./drill { Ending, Stage }
 import ./seat { Pick, Stint }
 
@@ -39,6 +39,13 @@ test "no two of a scenario's causes, or of its checks, have one id" {
   (written.causes[2].id, written.checks[3].id) = (cause_id, check_id)
   expect is_allowed(State {}, "lee", db => db.scenarios.put(("lee", "1"), Private("lee", written)))
     == (cause_id is 1 | 9 and check_id is 4 | 7)
+}
+
+test "nor do two of its updates" {
+  var written = unfolding()
+  written.updates[2].id = each(1, 7)
+  expect is_allowed(State {}, "lee", db => db.scenarios.put(("lee", "1"), Private("lee", written)))
+    == (written.updates[2].id == 1)
 }
 
 test "each of a check's leads is a different one of its scenario's other checks" {

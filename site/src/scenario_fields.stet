@@ -1,7 +1,7 @@
 // The fields of the form that a scenario is written in.
 import editing { Draft }
 import icons { Icon }
-import ../../share/scenario { Area, Check, Scenario, max_causes, max_checks }
+import ../../share/scenario { Area, Check, Scenario, max_causes, max_checks, max_updates }
 import ./layout { Field }
 import ./lead_fields { LeadField, LeadSummary }
 
@@ -56,6 +56,7 @@ pub view ScenarioFields(edit scenario: Draft<Scenario>) {
       </button>
     </div>
   </section>
+  <UpdateFields scenario={edit @scenario}/>
 }
 
 // Edits from two devices are matched by a row's id, so one that was removed mustn't be used again.
@@ -157,4 +158,51 @@ view CheckFields(number: Int, edit check: Draft<Check>, children: view(), on.rem
       </button>
     </div>
   </div>
+}
+
+view UpdateFields(edit scenario: Draft<Scenario>) {
+  <section>
+    <hgroup>
+      <h2>"The updates"</h2>
+      <p>
+        "News and pressure from outside. Each is posted when the team's time gets to its minute."
+      </p>
+    </hgroup>
+    <div class="stack">
+      for i, _ in @scenario.updates {
+        <div class="card update-fields">
+          <Field
+            label="At minute"
+            aria-label="Minute of update {i + 1}"
+            type="number"
+            value={edit @scenario.updates[i].minute}
+            required
+          />
+          <div>
+            <label>
+              "Update {i + 1}"
+              <textarea value={edit @scenario.updates[i].text} required></textarea>
+            </label>
+          </div>
+          <button
+            type="button"
+            class="ghost icon"
+            aria-label="Remove update {i + 1}"
+            on.click={_ = @scenario.updates.remove(i)}
+          >
+            <Icon name={icons.x}/>
+          </button>
+        </div>
+      }
+      <button
+        type="button"
+        class="add-row"
+        disabled={@scenario.updates.size >= max_updates}
+        on.click={@scenario.updates.add().id.set(new_row_id())}
+      >
+        <Icon name={icons.plus}/>
+        "Add an update"
+      </button>
+    </div>
+  </section>
 }
