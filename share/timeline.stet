@@ -39,7 +39,8 @@ pub data Fact {
 
 pub type Deed = found(check: Int) | waited(from: Int) | posted(text: Text) | backed(cause: Text)
 
-pub data Event { minute: Int, name: Text, deed: Deed }
+// Only an update has no name. It's something that was posted.
+pub data Event { minute: Int, name: Text?, deed: Deed }
 
 // `facts` is in the menu's order, so a check's number is its position there.
 pub data Timeline { lanes: List<Lane>, facts: List<Fact>, events: List<Event> }

@@ -50,6 +50,7 @@ button.amber { background: var(--amber); color: var(--night); font-weight: 650 }
 .area-servers { --area: #7b4bc4 }
 .area-network { --area: #b85c10 }
 .area-people { --area: #b93a72 }
+.update-icon { --area: #c2410c }
 .area-icon { display: inline-grid; flex: none; place-items: center; width: 1.6rem; height: 1.6rem; border-radius: .4rem; background: var(--area); color: #fff; print-color-adjust: exact }
 
 .steps { display: grid; margin-top: 1rem; grid-template-columns: repeat(auto-fit, minmax(14rem, 1fr)); gap: 1.25rem; padding: 0; list-style: none; counter-reset: step }

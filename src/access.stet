@@ -3,9 +3,9 @@
 import calls
 import server/private_rows
 import server/private_rows { Private }
-import ../share/scenario { Paragraph, Scenario }
+import ../share/scenario { Paragraph, Scenario, Update }
 import ./drill { Answer, Drill, Ending, LaterNotes, Lesson, Note, Setup }
-import ./seat { Seat }
+import ./seat { Seat, team_time }
 import ./state { State }
 
 // ## Scenarios
@@ -192,6 +192,18 @@ pub fn answer(db: State, user_id: Str, id: Str) -> Answer? {
   if not sees_everything(db, user_id, id) { return none }
   stored = try db.answers.get(id)
   stored.read(private_rows.read_as(id))
+}
+
+// The drill's updates that the team's time has got to, in order. They're no longer secret.
+pub fn due_updates(db: State, id: Str) -> List<Update> {
+  spec scheduled = saved_answer(db, id)?.updates else []
+  claim result == scheduled.filter(it => it.minute <= team_time(db.team(id)))
+
+  stored = db.answers.get(id) else return []
+  updates = stored.read(private_rows.read_as(id))?.updates else return []
+  if updates.is_empty() { return [] }
+  now = team_time(db.team(id))
+  updates.filter(it => it.minute <= now)
 }
 
 // ## The menu

@@ -13,9 +13,10 @@ const max_notes = 200
 // A report on a follow-up that's hidden from its reader gives only the name.
 pub data Topic { name: Text, area: Area? }
 
+// An update has no author.
 pub data PostedNote {
   key id: Text,
-  author: Text,
+  author: Text?,
   is_from_leader: Bool,
   minute: Int,
   text: Text,
@@ -30,8 +31,11 @@ export query notes(user: User, db: State, id: Text) -> List<PostedNote> {
       db.notes.row((id, shown.id)) is some(saved)
         and saved.text == shown.text
         and saved.minute == shown.minute
-        and shown.author == db.name_in(id, saved.author_id)
-        and shown.is_from_leader == access.leads(db, saved.author_id, id)
+        and match saved.author_id {
+          some(author_id) => shown.author == db.name_in(id, author_id)
+            and shown.is_from_leader == access.leads(db, author_id, id)
+          none => shown.author is none and not shown.is_from_leader
+        }
         and match saved.about {
           some(check) => shown.about is some(about)
             and db.drills.row(id)?.setup.menu.get(check)?.name == about.name
@@ -64,7 +68,7 @@ export query notes(user: User, db: State, id: Text) -> List<PostedNote> {
   menu = access.menu(db, user.id, id)
   access.board(db, user.id, id).notes.map(((key, note)) => PostedNote {
     id: key.1,
-    author: db.name_in(id, note.author_id),
+    author: note.author_id.map(author_id => db.name_in(id, author_id)),
     is_from_leader: note.author_id == found.leader_id,
     minute: note.minute,
     text: note.text,

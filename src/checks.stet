@@ -2,6 +2,7 @@
 import calls
 import server/backend { Tx }
 import ./access
+import ./drill { Note }
 import ./seat { team_time }
 import ./state { State }
 
@@ -37,6 +38,13 @@ export mutation run(edit db: State, edit tx: Tx, id: Text, check: Int) {
 
   seat.run(check, menu[check].minutes, db.notes.count_under(id))
   db.seats.put((id, tx.user_id), seat)
+
+  // Only a check can raise the team's time, so only here can an update come due.
+  for update in access.due_updates(db, id) {
+    if db.times_posted(id, update.id) > 0 { continue }
+    note_id = tx.new_id()
+    db.notes.insert((id, note_id), Note.of_update(update))
+  }
 }
 
 // `until` is the minute that the button showed, so a request that's late or repeated never takes

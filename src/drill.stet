@@ -2,7 +2,7 @@
 // team may see and what's hidden. A check or a cause is known by its position in the drill's list.
 import unicode
 import xxh
-import ../share/scenario { Area, Check, Minutes, Paragraph, Scenario, Story, Title }
+import ../share/scenario { Area, Check, Minutes, Paragraph, Scenario, Story, Title, Update }
 
 // One with `leads` is a follow-up.
 pub data MenuItem { name: Title, area: Area, minutes: Minutes, leads: List<Int> = [] }
@@ -23,8 +23,14 @@ pub data Setup {
   causes: List<Title>,
 }
 
-// What only the leader may see until the drill ends.
-pub data Answer { true_cause: Int, explanation: Story, key_checks: List<Int> }
+// What only the leader may see until the drill ends. `updates` are in the order that they're
+// posted, and each is copied to the board when it's due.
+pub data Answer {
+  true_cause: Int,
+  explanation: Story,
+  key_checks: List<Int>,
+  updates: List<Update> = [],
+}
 
 // `named` is the cause that the team named, or none if the leader stopped the drill.
 // `goes_by_arrival` is false only if it ended when every note was still shown at once. Its debrief
@@ -64,8 +70,19 @@ pub data Drill {
   leader_name: Text? = none,
 }
 
-// `about` is the check whose finding it reports, if any.
-pub data Note { author_id: Text, minute: Int, text: Paragraph, about: Int? = none }
+// `about` is the check whose finding it reports, if any. An update has its id in place of an
+// author.
+pub data Note {
+  author_id: Text?,
+  minute: Int,
+  text: Paragraph,
+  about: Int? = none,
+  update_id: Int? = none,
+}
+
+pub fn Note.of_update(update: Update) -> Note {
+  Note { author_id: none, minute: update.minute, text: update.text, update_id: update.id }
+}
 
 // All that a responder is told of the notes that haven't reached them.
 pub data LaterNotes { count: Int, earliest: Int }
@@ -95,6 +112,12 @@ pub fn split(scenario: Scenario, seed: u64) -> (Setup, List<Paragraph>, Answer) 
     scenario.true_cause_id == cause.id and result.0.causes.get(result.2.true_cause) == cause.name
   }
 
+  // No update is left out, and they're in order of minute.
+  claim is_permutation(result.2.updates, scenario.updates)
+  claim every i in 1..result.2.updates.size {
+    result.2.updates[i - 1].minute <= result.2.updates[i].minute
+  }
+
   checks = scenario.checks.sorted_by(it => {
     lot = if it.leads.is_empty() { 0 } else { xxh.xxh64("{it.id}", seed) }
     (not it.leads.is_empty(), lot, Int(it.area), it.minutes, unicode.name_key(it.name))
@@ -119,6 +142,7 @@ pub fn split(scenario: Scenario, seed: u64) -> (Setup, List<Paragraph>, Answer) 
     true_cause: causes.find(true_cause.name) else panic("it's one of the causes"),
     explanation: scenario.explanation,
     key_checks: List.filled_by(checks.size, i => i).filter(i => checks[i].is_key),
+    updates: scenario.updates.sorted_by(it => it.minute),
   }
 
   findings = checks.map(it => it.finding)

@@ -14,6 +14,7 @@ import server/private_rows
 import server/saved_state
 import ./access
 import ./account
+import ./checks
 import ./debrief
 import ./drills
 import ./home
@@ -26,12 +27,18 @@ import ./state { database }
 import ./team
 
 // Only these can look inside a private row, and each has a claim about whom it does that for.
-claim never uses private_rows.read_as except [access.read_scenario, access.finding, access.answer]
+claim never uses private_rows.read_as except [
+  access.read_scenario,
+  access.finding,
+  access.answer,
+  access.due_updates,
+]
 
 // Only these routes can read a secret. Before you list another query about drills, add it to the
 // proofs in secrecy.stet.
 claim never uses access.finding except [room.get, debrief.get]
 claim never uses access.answer except [room.get, debrief.get, home.past]
+claim never uses access.due_updates except [checks.run, state.State.rules]
 
 claim never uses access.read_scenario except [
   library.list,

@@ -32,6 +32,8 @@ fn took_part(lane: Lane) -> Bool {
 
 fn Record.name(self, user_id: Str) -> Text { @names.get(user_id) else panic("everyone is named") }
 
+fn Record.author(self, note: Note) -> Text? { note.author_id.map(user_id => @name(user_id)) }
+
 fn Record.lane(self, seat: Seat) -> Lane {
   claim is_lane_of(result, seat, @notes, @goes_by_arrival, @setup, @answer)
   claim @names.get(seat.user_id) == result.name
@@ -116,7 +118,8 @@ fn Record.fact(self, check: Int, lanes: [Lane]) -> Fact {
     any note in @notes {
       note.about == check
         and note.minute == first.minute
-        and @names.get(note.author_id) == first.name
+        and note.author_id is some(author_id)
+        and @names.get(author_id) == first.name
     }
   }
 
@@ -125,9 +128,10 @@ fn Record.fact(self, check: Int, lanes: [Lane]) -> Fact {
     own.map(span => Sighting { minute: span.to, name: lane.name })
   })
 
-  reports = @notes
-    .filter(note => note.about == check)
-    .map(note => Sighting { minute: note.minute, name: @name(note.author_id) })
+  reports = @notes.filter(note => note.about == check).map(note => Sighting {
+    minute: note.minute,
+    name: @author(note) else panic("a report has an author"),
+  })
 
   item = @setup.menu[check]
   Fact {
@@ -149,7 +153,7 @@ fn Record.events(self, lanes: [Lane]) -> List<Event> {
   claim every i in 1..result.size { result[i - 1].minute <= result[i].minute }
 
   ends = lanes.flat_map(lane => lane.spans.map(it => event(it.to, lane.name, deed_of(it))))
-  posts = @notes.map(note => event(note.minute, @name(note.author_id), :posted(note.text)))
+  posts = @notes.map(note => event(note.minute, @author(note), :posted(note.text)))
   picks =
     lanes.flat_map(lane => lane.hunches.map(it => event(it.minute, lane.name, :backed(it.cause))))
   (ends + posts + picks).sorted_by(it => it.minute)
@@ -159,7 +163,7 @@ fn deed_of(span: Span) -> Deed {
   if span.check is some(check) { :found(check) } else { :waited(span.from) }
 }
 
-fn event(minute: Int, name: Str, take deed: Deed) -> Event { Event { minute, name, deed } }
+fn event(minute: Int, take name: Text?, take deed: Deed) -> Event { Event { minute, name, deed } }
 
 // ## What the claims mean by a true timeline
 

@@ -84,7 +84,7 @@ fn expect_rooms(party: Party, model: Model) {
 
 fn expect_board(viewer: TestClient, id: Str, posts: [Post]) {
   notes = viewer.send(Server.board.notes(id)).map(it => (copy it.author, it.minute, copy it.text))
-  expect notes == posts.map(it => (copy it.name, it.minute, copy it.text))
+  expect notes == posts.map(it => (some(copy it.name), it.minute, copy it.text))
 }
 
 // Ann tries to name the cause, and if she can't, Lee stops the drill.

@@ -197,23 +197,37 @@ pub fn picks_stay_on_record(before: State, after: State) -> Bool {
 
 // ## Notes and lessons
 
+// A new note that's marked as an update is left to `updates_are_posted_once`.
 pub fn notes_are_genuine(before: State, after: State, tx: Tx) -> Bool {
   after.notes.all_changes(before.notes, (key, old_note, new_note) => {
     (none, some(note)) = (old_note, new_note) else return false
-    note.author_id == tx.user_id and may_be_posted(before, key.0, note)
+    note.update_id is not none
+      or (note.author_id == tx.user_id and may_be_posted(before, key.0, note))
   })
 }
 
 fn may_be_posted(db: State, drill_id: Str, note: Note) -> Bool {
   played = db.drills.get(drill_id) else return false
   if played.stage is not :running { return false }
-  if note.author_id == played.leader_id {
+  author_id = note.author_id else return false
+  if author_id == played.leader_id {
     return note.minute == team_time(db.team(drill_id)) and note.about is none
   }
 
-  seat = db.seats.get((drill_id, note.author_id)) else return false
+  seat = db.seats.get((drill_id, author_id)) else return false
   has_run_it = note.about.map(check => seat.has_run(check)) else true
   not seat.is_off and note.minute == seat.clock() and has_run_it
+}
+
+pub fn updates_are_posted_once(before: State, after: State) -> Bool {
+  after.notes.all_changes(before.notes, (key, _, new_note) => {
+    note = new_note else return true
+    update_id = note.update_id else return true
+    before.drills.get(key.0)?.stage is some(:running)
+      and access.due_updates(after, key.0).any(it => note == Note.of_update(it))
+      and note.minute <= team_time(after.team(key.0))
+      and after.times_posted(key.0, update_id) == 1
+  })
 }
 
 pub fn lessons_are_genuine(before: State, after: State, tx: Tx) -> Bool {

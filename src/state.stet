@@ -29,6 +29,14 @@ pub SeatIndexes is store.Indexes<(Text, Text), Seat> {
   fn add_keys(edit self, key: (Text, Text), _seat: Seat) { @user.add(key.1) }
 }
 
+pub data NoteIndexes { update: store.Index<(Text, Int)> }  // by drill and update
+
+pub NoteIndexes is store.Indexes<(Text, Text), Note> {
+  fn add_keys(edit self, key: (Text, Text), note: Note) {
+    if note.update_id is some(update_id) { @update.add((key.0, update_id)) }
+  }
+}
+
 pub type State {
   // By user id. Show these to others, and not email addresses.
   pub names: store.Table<Text, UserName> = store.Table(),
@@ -42,7 +50,7 @@ pub type State {
   pub seats: store.Table<(Text, Text), Seat, store.InMemory, SeatIndexes> = store.Table(),
 
   // By drill and id, so each drill's are in the order that they were posted.
-  pub notes: store.Table<(Text, Text), Note> = store.Table(),
+  pub notes: store.Table<(Text, Text), Note, store.InMemory, NoteIndexes> = store.Table(),
   pub lessons: store.Table<(Text, Text), Lesson> = store.Table(),
 
   // These are a drill's secrets, so each is private, and its owner is the drill's id.
@@ -118,6 +126,10 @@ pub fn State.board(self, drill_id: Str) -> List<Note> {
   }
 
   @notes.all().under(drill_id).values()
+}
+
+pub fn State.times_posted(self, drill_id: Str, update_id: Int) -> Int {
+  @notes.count_by(it => it.update, (drill_id, update_id))
 }
 
 pub const database = saved_state.Database<State>.new()
@@ -244,6 +256,12 @@ pub State is saved_state.Stored {
       rules.notes_are_genuine(before, after, tx),
     )
     proved require kept_notes
+
+    kept_updates = tx.keeps_rule(
+      "no update is posted twice, or before the team's time gets to its minute",
+      rules.updates_are_posted_once(before, after),
+    )
+    proved require kept_updates
 
     kept_lessons = tx.keeps_rule(
       "a lesson is in its author's name, and only they or the drill's leader can remove it",

@@ -1,7 +1,7 @@
 // These tests break each rule in `State.rules` on purpose. The mutations never do, so nothing else
 // would notice if a rule were weakened or removed.
 
-import ../share/scenario { outage, unfolding }
+import ../share/scenario { Update, outage, unfolding }
 import ./drill { Ending, Stage }
 import ./seat { Pick, Stint }
 
@@ -379,6 +379,58 @@ test "a note has its author's name and clock, reports only what they've run, and
   before.notes.put(("d", "1"), note)
   expect not may_post(before, "ann", Note { ..note, text: "It's fine." })
   expect not is_allowed(before, each("ann", "lee"), db => db.notes.remove(("d", "1")))
+}
+
+// Bo is at minute 12, and the drill has updates for minutes 12 and 13.
+fn with_updates(stage: Stage) -> State {
+  var db = drill_at(stage)
+  updates: List<Update> = [
+    Update { id: 1, minute: 12, text: "Now" },
+    Update { id: 2, minute: 13, text: "Next" },
+  ]
+  db.answers.put("d", Private("d", Answer {
+    true_cause: 0,
+    explanation: "",
+    key_checks: [],
+    updates,
+  }))
+
+  change_seat(edit db, "bo", it => it.run(2, 12, 0))
+  db
+}
+
+test "no update is posted twice, or before the team's time gets to its minute" {
+  var before = with_updates(:running)
+  due = Note { author_id: none, minute: 12, text: "Now", update_id: 1 }
+  expect may_post(before, "bo", due)
+  expect not may_post(before, "bo", Note {
+    ..due,
+    minute: each(12, 13),
+    text: "Next",
+    update_id: 2,
+  })
+
+  expect not is_allowed(before, "bo", db => {
+    for id in ["1", "2"] { db.notes.put(("d", id), due) }
+  })
+
+  before.notes.put(("d", "0"), due)
+  expect not may_post(before, "bo", due)
+}
+
+test "an update is posted as it was written, while the drill runs, and nothing else lacks an author" {
+  due = Note { author_id: none, minute: 12, text: "Now", update_id: 1 }
+  expect not may_post(with_updates(ended("lee", none)), "bo", due)
+  for forged in [
+    Note { ..due, minute: 11 },
+    Note { ..due, text: "Then" },
+    Note { ..due, author_id: "bo" },
+    Note { ..due, about: 2 },
+    Note { ..due, update_id: 3 },
+    Note { ..due, update_id: none },
+  ] {
+    expect not may_post(with_updates(:running), "bo", forged)
+  }
 }
 
 fn put_lesson(edit db: State, author_id: Str, text: Paragraph = "Rehearse.") {

@@ -4,6 +4,7 @@
 .note { display: grid; grid-template-columns: auto minmax(0, 1fr); gap: .65rem; padding: .55rem 1rem }
 .note .prose { margin: 0 }
 .from-leader { background: color-mix(in srgb, var(--amber) 20%, var(--card)) }
+.update { margin: .3rem .5rem; padding: .55rem .65rem }
 .byline { font-size: .85rem; color: var(--muted-foreground); overflow-wrap: anywhere }
 .byline strong { color: var(--foreground) }
 .topic { width: fit-content; margin-block: .2rem; padding: .05rem .45rem; border-radius: .3rem; background: color-mix(in srgb, var(--area, var(--muted-foreground)) 16%, var(--card)); font-size: .8rem; font-weight: 550; overflow-wrap: anywhere }

@@ -4,6 +4,7 @@ import icons { Icon }
 import ../../src/board { PostedNote }
 import ../../src/drill { LaterNotes }
 import ../../src/room { Room }
+import ./areas { UpdateIcon }
 import ./team_clocks { WaitButton }
 
 // `about` is the check that the next note reports on. The menu sets it too.
@@ -98,11 +99,29 @@ fn announcement(later: LaterNotes) -> Text {
 }
 
 view NoteRow(note: PostedNote) {
+  if note.author is some(author) {
+    <WrittenNote note={note} author={author}/>
+  } else {
+    <UpdateNote note={note}/>
+  }
+}
+
+view UpdateNote(note: PostedNote) {
+  <div class="note night update">
+    <UpdateIcon/>
+    <div>
+      <p class="byline eyebrow">"Update · minute {note.minute}"</p>
+      <p class="prose">{note.text}</p>
+    </div>
+  </div>
+}
+
+view WrittenNote(note: PostedNote, author: Str) {
   <div class="note" class.from-leader={note.is_from_leader}>
-    <Avatar name={note.author}/>
+    <Avatar name={author}/>
     <div>
       <p class="byline">
-        <strong>{note.author}</strong>
+        <strong>{author}</strong>
         if note.is_from_leader { " (leader)" }
         " · minute {note.minute}"
       </p>

@@ -5,3 +5,4 @@ p { margin: 0 }
 .minute { font: 600 .85rem / 1.6rem var(--font-clock); text-align: end; white-space: nowrap }
 .plain-icon { display: grid; place-items: center; height: 1.6rem; border-radius: .4rem; background: var(--muted); color: var(--muted-foreground) }
 .quote { width: fit-content; margin-top: .2rem; padding: .35rem .7rem; border: 1px solid var(--border); border-radius: 0 .6rem .6rem; background: var(--card) }
+.update { font-weight: 550 }

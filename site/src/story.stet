@@ -1,7 +1,7 @@
 // Everything that was found, posted and suspected, in the order of the pretend clocks.
 import icons { Icon }
 import ../../share/timeline { Event, Timeline }
-import ./areas { AreaIcon }
+import ./areas { AreaIcon, UpdateIcon }
 
 pub view Story(timeline: Timeline) {
   <section>
@@ -16,21 +16,33 @@ pub view Story(timeline: Timeline) {
           <span class="minute">
             if is_new_minute { "{event.minute} min" }
           </span>
-          <Happening timeline={timeline} happened={event}/>
+          if event.name is some(name) {
+            <Happening timeline={timeline} name={name} happened={event}/>
+          } else if event.deed is :posted(text) {
+            <PostedUpdate text={text}/>
+          }
         </li>
       }
     </ol>
   </section>
 }
 
-view Happening(timeline: Timeline, happened: Event) {
+view PostedUpdate(text: Str) {
+  <UpdateIcon/>
+  <div>
+    <p class="deed"><span class="eyebrow">"Update"</span></p>
+    <p class="prose update">{text}</p>
+  </div>
+}
+
+view Happening(timeline: Timeline, name: Str, happened: Event) {
   match happened.deed {
     :found(check) => {
       fact = timeline.facts[check]
       <AreaIcon area={fact.area}/>
       <div>
         <p class="deed">
-          <strong>{happened.name}</strong>
+          <strong>{name}</strong>
           " finished “{fact.name}”"
           if fact.is_key { " " <span class="badge warning">"Key finding"</span> }
         </p>
@@ -40,19 +52,19 @@ view Happening(timeline: Timeline, happened: Event) {
     :waited(from) => {
       <span class="plain-icon"><Icon name={icons.hourglass}/></span>
       <p class="deed">
-        <strong>{happened.name}</strong>" waited from minute {from} to {happened.minute}"
+        <strong>{name}</strong>" waited from minute {from} to {happened.minute}"
       </p>
     }
     :posted(text) => {
       <span class="plain-icon"><Icon name={icons.message_square}/></span>
       <div>
-        <p class="deed"><strong>{happened.name}</strong>" posted"</p>
+        <p class="deed"><strong>{name}</strong>" posted"</p>
         <p class="prose quote">{text}</p>
       </div>
     }
     :backed(cause) => {
       <span class="plain-icon"><Icon name={icons.vote}/></span>
-      <p class="deed"><strong>{happened.name}</strong>" backed “{cause}”"</p>
+      <p class="deed"><strong>{name}</strong>" backed “{cause}”"</p>
     }
   }
 }

@@ -1,0 +1,102 @@
+// These play the scenario whose updates are written as "Clerk arrives" at minute 12, "Reporter
+// calls" at 5 and "Governor calls" at 60.
+import tasks
+import test_tabs { css }
+import server/scenarios { TestClient, kill, start, wait }
+import ../share/scenario { Scenario, Update, unfolding }
+import ./board { post_note }
+import ./checks { wait_until }
+import ./main { play }
+import ./team { Pair, running_pair }
+import ./room
+
+with scenarios
+
+fn Pair.board(self, viewer: TestClient) -> List<Text> {
+  viewer.send(Server.board.notes(@id)).map(it => "{it.minute} {it.text}")
+}
+
+const first_two: List<Text> = ["5 Reporter calls", "12 Clerk arrives"]
+
+test "updates are posted once, as the team's time gets to them, and reach people like any note"
+    with test_tabs {
+  play(() => {
+    pair = running_pair(scenario: unfolding())
+    Pair { id, lee, ann, bo } = pair
+    tab = ann.open_tab("/drills/{id}")
+    tab.click("Run Feed log, 3 min")
+    expect pair.board(lee).is_empty() and tab.count(css(".later")) == 0
+
+    pair.run(bo, ["Compare files"])
+    for viewer in [bo, lee] { expect pair.board(viewer) == first_two }
+    wait(2s)
+    expect tab.is_visible("2 later notes, the earliest at minute 5")
+    expect ["Reporter", "Clerk", "Governor"].all(it => not tab.received_text().contains(it))
+    tab.click("Wait until minute 5")
+    expect tab.texts(css(".note p")) == ["Update · minute 5", "Reporter calls"]
+    expect tab.count(css(".note .avatar")) == 0
+
+    kill()
+    start([])
+    pair.run(bo, ["Firewall"])
+    for viewer in [bo, lee] { expect pair.board(viewer) == first_two }
+  })
+}
+
+test "updates of one minute go as written, and after a note that was posted before their check" {
+  updates = [(9, "B"), (3, "Z"), (9, "A"), (9, "C")]
+  written = Scenario {
+    ..unfolding(),
+    updates: List.filled_by(4, i => Update { id: 9 - i, minute: updates[i].0, text: updates[i].1 }),
+  }
+
+  play(() => {
+    pair = running_pair(scenario: written)
+    Pair { id, lee, ann, bo } = pair
+    pair.run(ann, ["Firewall"])
+    post_note(ann, id, "Mine")
+    pair.run(ann, ["Feed log"])
+    wait_until(bo, id, 11)
+    for viewer in [lee, ann, bo] {
+      expect pair.board(viewer) == ["3 Z", "8 Mine", "9 B", "9 A", "9 C"]
+    }
+  })
+}
+
+test "an update counts toward nobody's 200 notes, and is posted though they've used them up" {
+  set_time_limit(2m)
+  play(() => {
+    pair = running_pair(scenario: unfolding())
+    Pair { id, lee, ann, .. } = pair
+    pair.run(ann, ["Firewall"])
+    for _ in 0..200 { post_note(ann, id, "More") }
+    pair.run(ann, ["Compare files"])
+    expect pair.board(lee).filter(it => it != "8 More") == first_two
+  })
+}
+
+test "when several checks pass an update's minute at once, it's posted once" {
+  play(() => {
+    pair = running_pair(scenario: unfolding())
+    (team, check) = ([copy pair.ann, copy pair.bo], pair.number("Compare files"))
+    simulate(only: [], () => {
+      replies = tasks.map_index(3, i => team[i % 2].post_call(Server.checks.run(pair.id, check)))
+      expect replies.all(reply => reply.status() == 200)
+    })
+
+    expect pair.board(pair.lee) == first_two
+  })
+}
+
+test "a check and its updates are saved together, even if the server crashes or its disk fails" {
+  play(() => {
+    pair = running_pair(scenario: unfolding())
+    Pair { id, lee, bo, .. } = pair
+    check = pair.number("Compare files")
+    _ = simulate(() => bo.post_call(Server.checks.run(id, check)))
+    is_saved = lee.send(Server.room.get(id)).team_time == 12
+    expect pair.board(lee) == if is_saved { first_two } else { [] }
+    pair.run(bo, ["Compare files"])
+    expect pair.board(lee) == first_two
+  })
+}
