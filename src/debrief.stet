@@ -1,5 +1,6 @@
 // What the team is shown once a drill has ended.
 import server/backend { User }
+import ../share/scenario { Update }
 import ../share/timeline { Timeline }
 import ./access
 import ./drill { Drill, Ending, Verdict }
@@ -17,6 +18,7 @@ pub data Debrief {
   team_time: Int,
   target: Int,
   timeline: Timeline,
+  never_posted: List<Update>,
 }
 
 export query get(user: User, db: State, id: Text) -> Debrief {
@@ -59,6 +61,7 @@ export query get(user: User, db: State, id: Text) -> Debrief {
     team_time: team_time(record.team),
     target: played.setup.target,
     timeline: record.timeline(),
+    never_posted: db.unposted(id, record.answer.updates),
   }
 }
 

@@ -1,8 +1,8 @@
 // A drill as one of the people in it sees it, while it waits and while it runs.
 import server/backend { User }
-import ../share/scenario { Area }
+import ../share/scenario { Area, Update }
 import ./access
-import ./drill { Answer, LaterNotes, Phase, Setup }
+import ./drill { LaterNotes, Phase, Setup }
 import ./seat { Seat, backers_needed, has_majority, team_time }
 import ./state { State }
 
@@ -32,7 +32,12 @@ pub data Suspect {
 }
 
 // `opened_for` has the names of those whom each follow-up has opened for, by its number.
-pub data Solution { cause: Text, key_checks: List<Int>, opened_for: Map<Int, List<Text>> }
+pub data Solution {
+  cause: Text,
+  key_checks: List<Int>,
+  opened_for: Map<Int, List<Text>>,
+  updates_to_come: List<Update>,
+}
 
 pub data Room {
   id: Text,
@@ -141,8 +146,12 @@ export query get(user: User, db: State, id: Text) -> Room {
     leader: db.name_in(id, found.leader_id),
     is_leader,
     code: if is_leader { found.code } else { none },
-    solution: access.answer(db, user.id, id)
-      .map(answer => Solution(found.setup, answer, opened_for(db, id, found.setup, seats, team))),
+    solution: access.answer(db, user.id, id).map(answer => Solution {
+      cause: found.setup.causes[answer.true_cause],
+      key_checks: answer.key_checks,
+      opened_for: opened_for(db, id, found.setup, seats, team),
+      updates_to_come: db.unposted(id, answer.updates),
+    }),
     team,
     team_time: team_time(seats),
     my_clock: db.seats.get((id, user.id))?.clock(),
@@ -162,10 +171,6 @@ fn Teammate.new(seat: Seat, name: Str, viewer_id: Str) -> Teammate {
     is_off: seat.is_off,
     clock: seat.clock(),
   }
-}
-
-fn Solution.new(setup: Setup, answer: Answer, opened_for: Map<Int, List<Text>>) -> Solution {
-  Solution { cause: setup.causes[answer.true_cause], key_checks: answer.key_checks, opened_for }
 }
 
 // Nothing that was posted after someone was taken off opens a follow-up for them.

@@ -5,7 +5,7 @@ import server/members
 import server/private_rows { Private }
 import server/saved_state
 import server/store
-import ../share/scenario { Paragraph, Scenario }
+import ../share/scenario { Paragraph, Scenario, Update }
 import ./drill { Answer, Drill, Lesson, Note }
 import ./roles { Role }
 import ./rules
@@ -130,6 +130,10 @@ pub fn State.board(self, drill_id: Str) -> List<Note> {
 
 pub fn State.times_posted(self, drill_id: Str, update_id: Int) -> Int {
   @notes.count_by(it => it.update, (drill_id, update_id))
+}
+
+pub fn State.unposted(self, drill_id: Str, updates: [Update]) -> List<Update> {
+  updates.filter(it => @times_posted(drill_id, it.id) == 0)
 }
 
 pub const database = saved_state.Database<State>.new()

@@ -1,5 +1,6 @@
 // These play the scenario whose updates are written as "Clerk arrives" at minute 12, "Reporter
 // calls" at 5 and "Governor calls" at 60.
+import calls
 import tasks
 import test_tabs { css }
 import server/scenarios { TestClient, kill, start, wait }
@@ -9,6 +10,8 @@ import ./checks { wait_until }
 import ./main { play }
 import ./team { Pair, running_pair }
 import ./room
+import ./drills
+import ./library
 
 with scenarios
 
@@ -40,6 +43,44 @@ test "updates are posted once, as the team's time gets to them, and reach people
     start([])
     pair.run(bo, ["Firewall"])
     for viewer in [bo, lee] { expect pair.board(viewer) == first_two }
+
+    lee.send(Server.drills.stop(id))
+    ended = ann.open_tab("/drills/{id}")
+    (minutes, deeds) = (ended.texts(css(".story .minute")), ended.texts(css(".story .deed")))
+    expect List.filled_by(deeds.size, i => "{minutes[i]}|{deeds[i]}") == [
+      "3 min|Ann finished “Feed log”",
+      "5 min|Ann waited from minute 3 to 5",
+      "|Update",
+      "12 min|Bo finished “Compare files”",
+      "|Update",
+      "20 min|Bo finished “Firewall”",
+    ]
+    expect ended.texts(css(".story .update")) == ["Reporter calls", "Clerk arrives"]
+    expect ended.is_visible("Updates that were never posted")
+    expect ended.texts(css(".updates p")) == ["Minute 60", "Governor calls"]
+  })
+}
+
+test "the leader's switch shows the updates still to come, which editing the scenario doesn't change"
+    with test_tabs {
+  play(() => {
+    pair = running_pair(scenario: unfolding())
+    Pair { id, lee, ann, .. } = pair
+    var edited = Scenario { ..unfolding(), updates: [Update { id: 7, minute: 1, text: "New" }] }
+    edited.checks[3].leads = [2]
+    scenario_id = copy lee.send(Server.library.list())[0].id
+    _ = lee.send(Server.library.update(scenario_id, calls.Edit.of(unfolding(), edited)))
+
+    tab = lee.open_tab("/drills/{id}")
+    expect not tab.screen().contains("Reporter calls")
+    tab.click("Show the findings and the cause")
+    expect tab.texts(css(".updates .prose"))
+      == ["Reporter calls", "Clerk arrives", "Governor calls"]
+    pair.run(ann, ["Feed log", "Line 412"])
+    wait(2s)
+    expect tab.texts(css(".updates p"))
+      == ["Minute 12", "Clerk arrives", "Minute 60", "Governor calls"]
+    expect pair.board(lee) == ["5 Reporter calls"]
   })
 }
 

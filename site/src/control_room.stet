@@ -8,6 +8,7 @@ import ./cause_ballot { CauseBallot }
 import ./check_menu { CheckMenu }
 import ./note_board { NoteBoard }
 import ./team_clocks { TeamClocks }
+import ./update_list { UpdateList }
 
 // A wide screen shows these side by side, and a narrow one has a tab for each.
 table Pane | label: Str {
@@ -68,6 +69,12 @@ pub view ControlRoom(room: Room, notes: [PostedNote]) {
     </div>
     <div class="pane pinned" class.chosen={@pane is :board}>
       <NoteBoard room={room} notes={notes} about={edit @about}/>
+      if @shows_secrets
+          and room.solution is some(solution)
+          and not solution.updates_to_come.is_empty() {
+        <h2>"Updates still to come"</h2>
+        <UpdateList updates={solution.updates_to_come}/>
+      }
     </div>
     <div class="pane pinned" class.chosen={@pane is :team}>
       <TeamClocks room={room}/>

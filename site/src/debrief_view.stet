@@ -10,6 +10,7 @@ import ./follow_ups { FollowUps }
 import ./lesson_list { LessonList }
 import ./note_board { WholeBoard }
 import ./story { Story }
+import ./update_list { UpdateList }
 import ./who_knew { WhoKnew }
 
 pub view DebriefView(room: Room, notes: [PostedNote]) {
@@ -23,6 +24,12 @@ pub view DebriefView(room: Room, notes: [PostedNote]) {
     <WhoKnew timeline={ended.timeline} team_time={ended.team_time} target={ended.target}/>
     <LessonList drill_id={room.id}/>
     <Story timeline={ended.timeline}/>
+    if not ended.never_posted.is_empty() {
+      <section>
+        <h2>"Updates that were never posted"</h2>
+        <UpdateList updates={ended.never_posted}/>
+      </section>
+    }
     <WholeBoard notes={notes}/>
   } else {
     <p class="muted">"The drill has ended. Laying out what happened…"</p>
