@@ -27,6 +27,7 @@ test "a responder reports a finding in their own words, stamped with their own c
     anns.type("Your note", "It can't save.")
     anns.click("Post")
     anns.type("Your note", "Who has the disk?")
+    anns.type("What it reports on", "A general note")
     anns.click("Post")
     post_note(lee, id, "The clerk is here.")
 
@@ -40,6 +41,52 @@ test "a responder reports a finding in their own words, stamped with their own c
     expect not bos.received_text().contains("A write failed.")
     expect anns.is_visible("Tell the team about Home page")
     expect not anns.is_visible("Tell the team about Feed log")
+  })
+}
+
+const choose_a_kind = "Choose whether this is a report or a general note."
+
+fn posted_topics(viewer: TestClient, id: Str) -> List<Text> {
+  viewer.send(Server.board.notes(id)).map(it => Text(it.about?.name else ""))
+}
+
+test "someone with a check to report has to say what kind their note is" with test_tabs {
+  play(() => {
+    Pair { id, ann, .. } = running_pair()
+    tab = ann.open_tab("/drills/{id}")
+    tab.click("Run Feed log, 3 min")
+    tab.type("Your note", "It can't save.")
+    tab.click("Post")
+    expect tab.is_visible(choose_a_kind) and tab.value("Your note") == "It can't save."
+    expect posted_topics(ann, id).is_empty()
+
+    tab.click("Tell the team about Feed log")
+    tab.click("Post")
+    tab.type("Your note", "Who has the disk?")
+    tab.click("Post")
+    expect not tab.is_visible(choose_a_kind)
+    tab.type("Your note", "It still can't.")
+    tab.type("What it reports on", "Feed log")
+    tab.click("Post")
+    expect posted_topics(ann, id) == ["Feed log", "", "Feed log"]
+  })
+}
+
+test "they're asked for each note, until they've reported it themselves" with test_tabs {
+  play(() => {
+    Pair { id, ann, bo, .. } = running_pair()
+    for responder in [ann, bo] { run_checks(responder, id, [short_menu.feed_log]) }
+    post_note(bo, id, "It can't save.", about: short_menu.feed_log)
+    tab = ann.open_tab("/drills/{id}")
+    for text in ["One", "Two"] {
+      tab.type("Your note", text)
+      tab.click("Post")
+      expect tab.is_visible(choose_a_kind)
+      tab.type("What it reports on", "A general note")
+      tab.click("Post")
+    }
+
+    expect posted_topics(ann, id) == ["Feed log", "", ""]
   })
 }
 
@@ -85,6 +132,7 @@ test "a report that's begun while the last note is on its way is still a report"
     tab.click("Tell the team about Feed log")
     wait(45s)
     tab.set_network(:ok)
+    expect tab.value("What it reports on") == "{feed_log}"
     tab.type("Your note", "It can't save.")
     tab.click("Post")
     expect tab.texts(css(".topic")) == ["Home page", "Feed log"]
@@ -103,13 +151,17 @@ test "each note has the topic that was chosen for it, however late the last one'
     for number, chosen in topics {
       if not chosen.is_empty() { tab.click("Tell the team about {chosen}") }
       wait(45s)
+      if chosen.is_empty() and tab.value("What it reports on") == "" {
+        tab.type("What it reports on", "A general note")
+      }
+
       tab.type("Your note", "Note {number}")
       tab.set_network(if is_lost { :lost_reply(1) } else { :late_request(1500ms) })
       tab.click("Post")
     }
 
     wait(45s)
-    expect ann.send(Server.board.notes(id)).map(it => Text(it.about?.name else "")) == topics
+    expect posted_topics(ann, id) == topics
   })
 }
 

@@ -55,7 +55,7 @@ test "the debrief comes up by itself, with the result, the figures and the story
     expect tab.texts(css(".tiles .prose")) == ["A write failed.", "No bytes are free."]
     expect tab.texts(css(".fate")) == [
       "Ann had it at minute 8, and shared it at once.",
-      "Cy had it at minute 12. It never reached the board.",
+      "Cy had it at minute 12. It was never reported.",
     ]
     expect tab.texts(css(".story .minute")).filter(it => not it.is_empty())
       == ["3 min", "8 min", "12 min", "20 min", "23 min"]
@@ -195,6 +195,7 @@ test "someone who waits for a report, and acts on it, is shown doing so in that 
     tab.click("Wait until minute 12")
     expect tab.texts(css(".note .prose")) == ["It's full."]
     tab.type("Your note", "Thanks")
+    tab.type("What it reports on", "A general note")
     tab.click("Post")
     tab.click("Back Full disk")
     tab.click("Run Firewall, 8 min")

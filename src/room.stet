@@ -54,6 +54,7 @@ pub data Room {
   team_time: Int,
   my_clock: Int?,  // The leader has none.
   later_notes: LaterNotes?,
+  has_unreported: Bool,  // They've run a check that they haven't reported themselves.
   checks: List<MenuCheck>,
   hidden_count: Int,
   suspects: List<Suspect>,
@@ -131,6 +132,8 @@ export query get(user: User, db: State, id: Text) -> Room {
     }
   }
 
+  own_reports =
+    board.notes.filter_map(((_, note)) => if note.author_id == user.id { note.about } else { none })
   findings = access.findings(db, user.id, id, found.setup)
   checks = access.menu(db, user.id, id).map(number => {
     MenuCheck(found.setup, number, findings[number], seats, team, reported)
@@ -156,6 +159,7 @@ export query get(user: User, db: State, id: Text) -> Room {
     team_time: team_time(seats),
     my_clock: db.seats.get((id, user.id))?.clock(),
     later_notes: board.later,
+    has_unreported: checks.any(it => it.is_mine and not own_reports.has(it.number)),
     hidden_count: found.setup.menu.size - checks.size,
     checks,
     suspects: suspects(found.setup, seats, team),

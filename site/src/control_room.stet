@@ -6,7 +6,7 @@ import ../../src/drills
 import ../../src/room { Room }
 import ./cause_ballot { CauseBallot }
 import ./check_menu { CheckMenu }
-import ./note_board { NoteBoard }
+import ./note_board { NoteBoard, NoteKind }
 import ./team_clocks { TeamClocks }
 import ./update_list { UpdateList }
 
@@ -21,10 +21,10 @@ pub view ControlRoom(room: Room, notes: [PostedNote]) {
   // This starts off, since the leader's screen may still be on the wall from the lobby.
   var shows_secrets = false
   var pane = Pane.checks
-  var about: Int? = none
+  var kind: NoteKind? = none
 
   fn start_report(check: Int) {
-    @about = check
+    @kind = :report(check)
     @pane = :board
     Window.focus("note-text")
   }
@@ -68,7 +68,7 @@ pub view ControlRoom(room: Room, notes: [PostedNote]) {
       />
     </div>
     <div class="pane pinned" class.chosen={@pane is :board}>
-      <NoteBoard room={room} notes={notes} about={edit @about}/>
+      <NoteBoard room={room} notes={notes} kind={edit @kind}/>
       if @shows_secrets
           and room.solution is some(solution)
           and not solution.updates_to_come.is_empty() {

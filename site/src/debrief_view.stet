@@ -120,7 +120,7 @@ view Fate(fact: Fact, lanes: [Lane]) {
     (none, _) => <p class="status warning">{why_unrun(fact, lanes)}</p>
     (some(found), none) => {
       <p class="status danger">
-        "{found.name} had it at minute {found.minute}. It never reached the board."
+        "{found.name} had it at minute {found.minute}. It was never reported."
       </p>
     }
     (some(found), some(shared)) if found == shared => {

@@ -1,15 +1,36 @@
 // The common board, and the form that posts to it.
 import avatar { Avatar }
+import calls
 import icons { Icon }
+import ../../share/scenario { Paragraph }
 import ../../src/board { PostedNote }
 import ../../src/drill { LaterNotes }
 import ../../src/room { Room }
 import ./areas { UpdateIcon }
 import ./team_clocks { WaitButton }
 
-// `about` is the check that the next note reports on. The menu sets it too.
-pub view NoteBoard(room: Room, notes: [PostedNote], edit about: Int?) {
+pub type NoteKind = general | report(check: Int)
+
+// `kind` is what has been chosen for the next note, if anything. The menu sets it too.
+pub view NoteBoard(room: Room, notes: [PostedNote], edit kind: NoteKind?) {
   var posted_count = 0
+
+  // Only a report can open a follow-up, so someone who has one to make mustn't skip it by accident.
+  live shown_kind: NoteKind? = if @kind is none and not room.has_unreported {
+    :general
+  } else {
+    @kind
+  }
+
+  fn post(text: Paragraph) {
+    about = match @shown_kind {
+      some(:report(check)) => some(check)
+      some(:general) => none
+      none => fail calls.invalid("Choose whether this is a report or a general note.")
+    }
+
+    await Server.board.post(room.id, about, text)
+  }
 
   <h2>"Board"</h2>
   <div class="card board">
@@ -33,13 +54,13 @@ pub view NoteBoard(room: Room, notes: [PostedNote], edit about: Int?) {
     </div>
     <form
       on.submit={
-        sent = @about
-        await Server.board.post(room.id, sent, form)
+        sent = copy @kind
+        await post(form)
 
         // The menu may have chosen the next note's topic while this one was on its way.
-        next = if @about == sent { none } else { @about }
+        next = if @kind == sent { none } else { copy @kind }
         form.reset()
-        @about = next
+        @kind = next
         @posted_count += 1
       }
     >
@@ -60,8 +81,13 @@ pub view NoteBoard(room: Room, notes: [PostedNote], edit about: Int?) {
       </div>
       <div class="send">
         if not room.is_leader {
-          <select aria-label="What it reports on" value={edit @about}>
-            <option value="">"A general note"</option>
+          <select
+            aria-label="What it reports on"
+            value={option_of(@shown_kind)}
+            on.change={@kind = kind_of(value)}
+          >
+            if room.has_unreported { <option value="">"A report, or a general note?"</option> }
+            <option value="general">"A general note"</option>
             for check in room.checks if check.is_mine {
               <option value={check.number}>{check.name}</option>
             }
@@ -71,6 +97,16 @@ pub view NoteBoard(room: Room, notes: [PostedNote], edit about: Int?) {
       </div>
     </form>
   </div>
+}
+
+table option_of(kind: NoteKind?) -> Text {
+  none                 => ""
+  some(:general)       => "general"
+  some(:report(check)) => "{check}"
+}
+
+fn kind_of(option: Str) -> NoteKind? {
+  if option == "general" { :general } else { :report(try option.to_int()) }
 }
 
 // Once a drill has ended. The story has the same notes, but in the order of their minutes.
