@@ -161,15 +161,20 @@ fn minute_at(track: test_tabs.BoundingBox, x: F64, length: Int = 23) -> Int {
   ((x - track.x) / track.width * F64(length)).round().to_int_clamped(-99, 99)
 }
 
-test "the table has a row for each check of the longest menu" with test_tabs {
+test "the table shows a row for each check, with none cut off, up to the longest menu"
+    with test_tabs {
+  size = each(10, 40)
   play(() => {
-    checks = List.filled_by(40, id => Check { id, name: "Check {id}", finding: "Nothing." })
+    checks = List.filled_by(size, id => Check { id, name: "Check {id}", finding: "Nothing." })
     lee = signed_in("admin")
     id = lee.send(Server.drills.open(lee.send(Server.library.add(Scenario { ..outage(), checks }))))
     _ = joined("Ann").send(Server.team.join(code_of(lee, id)))
     lee.send(Server.drills.start(id))
     lee.send(Server.drills.stop(id))
-    expect lee.open_tab("/drills/{id}").count(css(".fact")) == 40
+    tab = lee.open_tab("/drills/{id}")
+    tab.resize(1280, 720)
+    (frame, rows) = (tab.bounding_box(css(".knowledge")), tab.bounding_boxes(css(".fact")))
+    expect rows.size == size and rows.all(it => it.y + it.height <= frame.y + frame.height)
   })
 }
 

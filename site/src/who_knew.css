@@ -19,11 +19,6 @@ header { position: sticky; top: 3.25rem; z-index: 5; padding-block: .4rem; backg
   .crowded .words { position: absolute; width: 1px; overflow: hidden; clip-path: inset(50%) }
 }
 
-/* With a height of its own, the table keeps the responders' names in view. */
-@media screen and (min-width: 50rem) {
-  .knowledge { max-height: calc(100dvh - 8rem) }
-}
-
 @media print {
   header { position: static }
   .replay input { display: none }
