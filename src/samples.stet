@@ -1,6 +1,6 @@
 // Ready-made scenarios, set in an imaginary county. They're here, and not in share/, so that a
 // responder can't read the findings out of the page's script.
-import ../share/scenario { Area, Cause, Check, Minutes, Paragraph, Scenario, Title }
+import ../share/scenario { Area, Cause, Check, Leads, Minutes, Paragraph, Scenario, Title, Update }
 
 pub fn all() -> List<Scenario> { [frozen_totals(), shrinking_lead(), vanishing_site()] }
 
@@ -79,7 +79,26 @@ fn frozen_totals() -> Scenario {
         "Call the hosting company",
         "After a long hold: “Everything's green on our side.”",
       ),
+      key_follow_up(
+        :feed,
+        5,
+        "Import a copy without the write-ins",
+        "It goes through, with all 61 precincts. Put back one name that has an accent, and it fails again.",
+        leads: [3, 8],
+      ),
     ]),
+    updates: [
+      Update {
+        id: 0,
+        minute: 6,
+        text: "Channel 9 says on air that the county has “stopped counting”.",
+      },
+      Update {
+        id: 1,
+        minute: 15,
+        text: "The clerk is at your desk. She wants to know what to tell the press.",
+      },
+    ],
   }
 }
 
@@ -152,7 +171,26 @@ fn shrinking_lead() -> Scenario {
         "Call the canvass supervisor",
         "“We haven't pulled or rerun a single batch tonight.”",
       ),
+      key_follow_up(
+        :servers,
+        5,
+        "See which replica web-3 reads",
+        "It reads only replica C, where the candidate still has 29,571 votes. The other two servers read A and B.",
+        leads: [1, 5],
+      ),
     ]),
+    updates: [
+      Update {
+        id: 0,
+        minute: 5,
+        text: "The post has now been shared 11,000 times, and the other campaign has replied.",
+      },
+      Update {
+        id: 1,
+        minute: 13,
+        text: "The campaign's lawyer is on the phone, asking for the count to be halted.",
+      },
+    ],
   }
 }
 
@@ -231,7 +269,26 @@ fn vanishing_site() -> Scenario {
         "Call the state's security center",
         "They see no attack on any county tonight.",
       ),
+      key_follow_up(
+        :network,
+        6,
+        "Connect to the old IPv6 address",
+        "It belongs to the old host, which accepts the connection and then sends nothing.",
+        leads: [4, 5],
+      ),
     ]),
+    updates: [
+      Update {
+        id: 0,
+        minute: 7,
+        text: "The front desk has taken eighty calls, and has stopped answering.",
+      },
+      Update {
+        id: 1,
+        minute: 16,
+        text: "The Secretary of State's office asks whether to report an attack.",
+      },
+    ],
   }
 }
 
@@ -240,6 +297,7 @@ fn causes(names: [Title]) -> List<Cause> {
   List.filled_by(names.size, id => Cause { id, name: names[id] })
 }
 
+// So is each check's, which is how a follow-up names its leads.
 fn numbered(checks: [Check]) -> List<Check> {
   List.filled_by(checks.size, id => Check { ..checks[id], id })
 }
@@ -250,6 +308,16 @@ fn check(area: Area, minutes: Minutes, name: Title, finding: Paragraph) -> Check
 
 fn key_check(area: Area, minutes: Minutes, name: Title, finding: Paragraph) -> Check {
   Check { ..check(area, minutes, name, finding), is_key: true }
+}
+
+fn key_follow_up(
+  area: Area,
+  minutes: Minutes,
+  name: Title,
+  finding: Paragraph,
+  leads: Leads = [],
+) -> Check {
+  Check { ..key_check(area, minutes, name, finding), leads }
 }
 
 expect all().all(sample => sample.todo().is_empty() and sample.checks.any(it => it.is_key))
