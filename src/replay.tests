@@ -1,4 +1,4 @@
-import ../share/scenario { Paragraph, outage }
+import ../share/scenario { Paragraph, Scenario, Update, outage }
 import ../share/timeline { Knowledge }
 import ./seat { team_time }
 
@@ -22,12 +22,31 @@ const costs = [3, 5, 12, 20]
 const cause_names: [Str] = ["Attack", "Full disk", "Stale cache"]
 const last_minute = 120  // if each waits for the last, and then runs every check
 
+// The usual scenario, in which the feed log leads to the disk, and that and the home page lead to
+// the vendor.
+pub fn branching() -> Scenario {
+  var scenario = outage()
+  (scenario.checks[0].leads, scenario.checks[1].leads) = ([4], [3, 1])
+  for id, (minute, text) in branching_model().updates {
+    scenario.updates.push(Update { id, minute, text })
+  }
+
+  scenario
+}
+
+pub fn branching_model() -> Model {
+  Model {
+    leads: [[], [], [1], [0, 2]],
+    updates: [(17, "Clerk"), (4, "Radio"), (17, "Another"), (8, "Paper"), (45, "Governor")],
+  }
+}
+
 // ## The model
 
 // `reaches` has the minute that it reaches each person. `readers` have been on the team since it
-// was posted.
+// was posted. An update has no name.
 pub data Post {
-  name: Text,
+  name: Text?,
   minute: Int,
   text: Text,
   about: Int?,
@@ -37,11 +56,14 @@ pub data Post {
 
 // The model keeps a stopwatch for each person, and writes down each time as it happens.
 pub data Model {
+  leads: List<List<Int>> = [[], [], [], []],  // by check
+  updates: List<(Int, Text)> = [],            // those still to come, as written
   clocks: List<Int> = [0, 0, 0],
   is_off: List<Bool> = [false, false, false],
   ran: Map<(Int, Int), Int> = Map(),     // the minute, by person and check
   backed: Map<(Int, Int), Int> = Map(),  // the cause, by person and minute
   waited: Map<(Int, Int), Int> = Map(),  // the first minute, by person and last minute
+  opened: Map<(Int, Int), Int> = Map(),  // the minute, by person and follow-up
   posts: List<Post> = [],
   repeated: Int = 0,
 }
@@ -53,6 +75,7 @@ pub fn Model.take_step(edit self, step: Step, text: Str) -> Bool {
   match step {
     :run(who, _) | :report(who, _) | :remark(who) | :back(who, _) | :wait(who, _) if @is_off[who] =>
       return false
+    :run(who, check) if @is_hidden(who, check) => return false
     :run(who, check) => if not @ran.has((who, check)) {
       if @ran.any((key, _) => key.1 == check) { @repeated += costs[check] }
       @clocks[who] += costs[check]
@@ -71,14 +94,34 @@ pub fn Model.take_step(edit self, step: Step, text: Str) -> Bool {
     :set_off(who, is_off) => @is_off[who] = is_off
   }
 
+  for minute in 0..=@team_time() {
+    for (_, news) in @updates.filter(it => it.0 == minute) { @post(none, minute, news, none) }
+    @updates.retain(it => it.0 != minute)
+  }
+
   for who in [0, 1, 2].filter(it => not @is_off[it]) {
     for edit post in @posts { _ = post.readers.add(who) }
+    for check in 0..4 { @try_opening(who, check) }
   }
 
   true
 }
 
-fn Model.post(edit self, name: Str, minute: Int, text: Str, about: Int?) {
+pub fn Model.is_hidden(self, who: Int, check: Int) -> Bool {
+  not @leads[check].is_empty() and not @opened.has((who, check))
+}
+
+fn Model.try_opening(edit self, who: Int, check: Int) {
+  if not @is_hidden(who, check) { return }
+  for minute in 0..=@clocks[who] {
+    if @leads[check].all(lead => @knowledge(who, lead, minute) is not :unknown) {
+      @opened[(who, check)] = minute
+      return
+    }
+  }
+}
+
+fn Model.post(edit self, name: Text?, minute: Int, text: Str, about: Int?) {
   reaches = @clocks.map(clock => if clock > minute { clock } else { minute })
   @posts.push(Post { name, minute, text, about, reaches })
 }
@@ -160,7 +203,7 @@ pub fn Model.expect_timeline(self, timeline: Timeline) {
 
     reports = @posts
       .filter(it => it.about == check)
-      .map(it => Sighting { minute: it.minute, name: it.name })
+      .map(it => Sighting { minute: it.minute, name: it.name else panic("it has an author") })
     expect is_first_of(fact.found, finds) and is_first_of(fact.shared, reports)
   }
 }
@@ -173,6 +216,10 @@ fn is_first_of(named: Sighting?, all: [Sighting]) -> Bool {
 fn Model.expect_lane(self, who: Int, lane: Lane, facts: [Fact]) {
   expect lane.clock == @clocks[who] and lane.is_off == @is_off[who]
   expect lane.note_minutes == @posts.filter(it => it.name == people[who]).map(it => it.minute)
+  for fact in facts.filter(it => not it.leads.is_empty()) {
+    expect lane.opened_at(fact) == @opened.get((who, fact.check))
+  }
+
   for minute in 0..=last_minute {
     held = @cause_at(who, minute).map(cause => (Text(cause_names[cause]), cause == 1))
     expect lane.hunch_at(minute).map(it => (copy it.cause, it.is_true)) == held
@@ -185,15 +232,25 @@ fn Model.expect_lane(self, who: Int, lane: Lane, facts: [Fact]) {
 // ## The tests
 
 // Saves what the mutations would. room.tests takes the same steps on the real server.
-fn played(steps: [Step]) -> Record {
-  (setup, findings, answer) = drill.split(outage(), 0)
+fn played(steps: [Step], scenario: Scenario = outage()) -> Record {
+  // The model has the vendor last, so this takes a seed that puts it there.
+  (setup, findings, answer) = List
+      .filled_by(8, seed => drill.split(scenario, u64(seed)))
+      .first_where(it => it.0.menu[3].name == "Call the vendor")
+    else panic("half of all seeds do")
   var team = people.map(name => Seat { user_id: name }), notes = List<Note>()
   for number, step in steps {
     text: Paragraph = "Note {number}"
     match step {
       :run(who, _) | :report(who, _) | :remark(who) | :back(who, _) | :wait(who, _)
         if team[who].is_off => {}
-      :run(who, check) => team[who].run(check, setup.menu[check].minutes, notes.size)
+      :run(who, check) => if setup.menu[check].is_open(team[who].findings_had(notes)) {
+        before = team_time(team)
+        team[who].run(check, setup.menu[check].minutes, notes.size)
+        notes += answer.updates
+          .filter(it => before < it.minute <= team_time(team))
+          .map(it => Note.of_update(it))
+      }
       :report(who, check) => if team[who].has_run(check) {
         notes.push(Note { author_id: people[who], minute: team[who].clock(), text, about: check })
       }
@@ -217,10 +274,10 @@ fn played(steps: [Step]) -> Record {
   }
 }
 
-fn expect_like_model(steps: [Step]) {
-  var model = Model {}
+fn expect_like_model(steps: [Step], is_branching: Bool = false) {
+  var model = if is_branching { branching_model() } else { Model {} }
   for number, step in steps { _ = model.take_step(step, "Note {number}") }
-  record = played(steps)
+  record = played(steps, scenario: if is_branching { branching() } else { outage() })
   expect team_time(record.team) == model.team_time()
   model.expect_timeline(record.timeline())
 }
@@ -256,6 +313,29 @@ pub const waiting_steps: [Step] = [
 
 test "so does that of one with waits" (steps: List<Step>) {
   expect_like_model(waiting_steps + steps)
+}
+
+// The vendor opens for Cy by Bo's report on the disk, which itself stays hidden from him, since
+// he's off by the time that Ann reports its lead.
+pub const branching_steps: [Step] = [
+  :run(0, 2), :run(1, 0), :run(1, 1), :run(2, 0), :run(1, 2), :report(1, 2), :run(2, 3),
+  :wait(2, 20), :run(2, 2), :set_off(2, true), :run(0, 1), :report(0, 1), :run(0, 3), :run(0, 2),
+]
+
+test "so does that of one with follow-ups and updates" (steps: List<Step>) {
+  expect_like_model(branching_steps[..each(0, 6, 14)] + steps, is_branching: true)
+}
+
+test "the debrief never has someone start a follow-up before it opened for them" (
+  steps: List<Step>,
+) {
+  Timeline { lanes, facts, .. } = played(branching_steps + steps, scenario: branching()).timeline()
+  for lane in lanes {
+    for span in lane.spans {
+      check = span.check else continue
+      expect lane.opened_at(facts[check]) is some(opened) and opened <= span.from
+    }
+  }
 }
 
 test "no finding is shared before it's found, and nothing happens after the end" (

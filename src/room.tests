@@ -1,10 +1,14 @@
 // These play two drills at once on the real server, with the same people in both, and compare all
 // that each person is sent with replay.tests's model.
 import server/scenarios { TestClient }
-import ../share/scenario { Paragraph }
-import ./drills { open_outage }
+import ../share/scenario { Paragraph, Scenario, outage }
+import ./drills
+import ./library
 import ./main { play }
-import ./replay { CauseNumber, Model, Post, Step, people, waiting_steps, winding_steps }
+import ./replay {
+  CauseNumber, Model, Post, Step, branching, branching_model, branching_steps, people,
+  waiting_steps, winding_steps,
+}
 import ./team { Party, code_of, running_drill }
 import ./board
 import ./causes
@@ -21,8 +25,18 @@ const findings: [Str] = ["It says 8:15.", "A write failed.", "No bytes are free.
 
 fn Party.responder(self, who: Int) -> TestClient { copy [@ann, @bo, @cy][who] }
 
-fn second_drill(party: Party) -> Party {
-  id = open_outage(party.lee)
+// Follow-ups are numbered at random, so this opens drills until the vendor is last, as in the
+// model.
+fn open_in_order(lee: TestClient, scenario: Scenario) -> Text {
+  opening = Server.drills.open(lee.send(Server.library.add(scenario)))
+  loop {
+    id = lee.send(opening)
+    if lee.send(Server.room.get(id)).checks[3].name == "Call the vendor" { return id }
+  }
+}
+
+fn second_drill(party: Party, scenario: Scenario) -> Party {
+  id = open_in_order(party.lee, scenario)
   for who in 0..3 {
     _ = party.responder(who).send(Server.team.join(code_of(party.lee, id)))
   }
@@ -64,7 +78,15 @@ fn expect_rooms(party: Party, model: Model) {
     later = model.posts.map(it => it.reaches[who]).filter(it => it > model.clocks[who]).sorted()
     expect seen.later_notes
       == later.first().map(earliest => LaterNotes { count: later.size, earliest })
-    for number, check in seen.checks {
+    expect seen.checks.map(it => it.number)
+      == [0, 1, 2, 3].filter(it => not model.is_hidden(who, it))
+    expect seen.hidden_count == 4 - seen.checks.size
+    expect seen.has_unreported == model.ran.any((key, _) => {
+      key.0 == who and not model.posts.any(it => it.name == people[who] and it.about == key.1)
+    })
+
+    for check in seen.checks {
+      number = check.number
       has_run = model.ran.has((who, number))
       others = [0, 1, 2].filter(other => other != who and model.ran.has((other, number)))
       expect check.finding == if has_run { some(Text(findings[number])) } else { none }
@@ -80,11 +102,21 @@ fn expect_rooms(party: Party, model: Model) {
   }
 
   expect_board(party.lee, party.id, model.posts)
+  solution = party.lee.send(Server.room.get(party.id)).solution else panic("the leader is sent it")
+  expect_unposted(solution.updates_to_come, model)
+  for check in [0, 1, 2, 3].filter(it => not model.leads[it].is_empty()) {
+    expect solution.opened_for.get(check)
+      == [0, 1, 2].filter(who => model.opened.has((who, check))).map(it => Text(people[it]))
+  }
+}
+
+fn expect_unposted(updates: [Update], model: Model) {
+  expect updates.map(it => (Int(it.minute), Text(it.text))) == model.updates.sorted_by(it => it.0)
 }
 
 fn expect_board(viewer: TestClient, id: Str, posts: [Post]) {
   notes = viewer.send(Server.board.notes(id)).map(it => (copy it.author, it.minute, copy it.text))
-  expect notes == posts.map(it => (some(copy it.name), it.minute, copy it.text))
+  expect notes == posts.map(it => (copy it.name, it.minute, copy it.text))
 }
 
 // Ann tries to name the cause, and if she can't, Lee stops the drill.
@@ -106,6 +138,7 @@ fn expect_ending(party: Party, model: Model, cause: Int) {
   ended = lee.send(Server.debrief.get(id))
   expect ended.verdict == verdict and ended.team_time == model.team_time()
   model.expect_timeline(ended.timeline)
+  expect_unposted(ended.never_posted, model)
   for who in 0..3 {
     if not model.is_off[who] { expect_board(party.responder(who), id, model.posts) }
     listed = party.responder(who).send(Server.home.past()).filter(it => it.id == id)
@@ -114,11 +147,12 @@ fn expect_ending(party: Party, model: Model, cause: Int) {
   }
 }
 
-fn expect_like_model(steps: [(DrillNumber, Step)], cause: Int) {
+// If `is_branching`, the second drill has follow-ups and updates.
+fn expect_like_model(steps: [(DrillNumber, Step)], cause: Int, is_branching: Bool = false) {
   play(() => {
     first = running_drill()
-    parties = [copy first, second_drill(first)]
-    var models = [Model {}, Model {}]
+    parties = [copy first, second_drill(first, if is_branching { branching() } else { outage() })]
+    var models = [Model {}, if is_branching { branching_model() } else { Model {} }]
     for number, (which, step) in steps {
       text: Paragraph = "Note {number}"
       is_allowed = models[which].take_step(step, text)
@@ -154,6 +188,14 @@ test "so do two that have a bit of everything, whichever cause is named" {
 
 test "so does one with waits" {
   expect_like_model(waiting_steps.map(step => (DrillNumber(0), copy step)), 1)
+}
+
+// The first drill has reports on the same checks, which mustn't open anything in the second.
+test "so does one with follow-ups and updates" (steps: Steps) {
+  set_time_limit(2m)
+  elsewhere: List<(DrillNumber, Step)> = [(0, :run(0, 1)), (0, :report(0, 1))]
+  opening = branching_steps.map(step => (DrillNumber(1), copy step))
+  expect_like_model(elsewhere + opening + steps, 1, is_branching: true)
 }
 
 // Cy catches up on Ann's first report when he's put back. He then misses Bo's, though it has an
