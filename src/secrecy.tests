@@ -3,7 +3,7 @@
 // of the drill.
 import server/scenarios { TestClient, anonymous }
 import server/two_worlds { Worlds }
-import ../share/scenario { Scenario, outage }
+import ../share/scenario { Check, Scenario, Update, outage, unfolding }
 import ./account { joined, signed_in }
 import ./board { post_note }
 import ./causes { back_cause, full_disk }
@@ -12,7 +12,7 @@ import ./drills
 import ./library
 import ./main { play }
 import ./people { invited }
-import ./team { code_of, take_off }
+import ./team { Pair, code_of, take_off }
 import ./lessons
 
 with scenarios
@@ -117,6 +117,49 @@ test "a responder can't tell what's in a note that hasn't reached them" {
       () => ann.post_call(Server.board.post(id, feed_log, "It can't save.")),
     )
   })
+}
+
+// Lee writes `unfolding` in one world, and `other` in the second. Line 412 opens for Bo, and Ann
+// goes on to run Test import, which stays hidden from him. The team's time ends at 24.
+fn unfold_in_secret(other: Scenario) {
+  // Running checks is how Bo is meant to find out.
+  two_worlds.run(play, except: ["POST /_calls/checks/run"], worlds => {
+    (lee, max) = (invited("Lee", :leader).0, invited("Max", :leader).0)
+    (ann, bo) = (joined("Ann"), with_changed_password(joined("Bo")))
+    play_elsewhere(max, bo)
+    _ = worlds.secretly_either(
+      owner: lee,
+      outsiders: [bo],
+      () => lee.post_call(Server.library.add(unfolding())),
+      () => lee.post_call(Server.library.add(other)),
+    )
+
+    pair = Pair { id: start_drill(lee, [ann, bo]), lee, ann, bo }
+    pair.run(bo, ["Feed log"])
+    pair.run(ann, ["Feed log", "Line 412", "Compare files"])
+    run_checks(ann, pair.id, [3, 4])
+  })
+}
+
+// Its new name and area would sort it first, ahead of the checks that Bo can see.
+test "a responder can't tell what a hidden follow-up is, or what its leads are" {
+  set_time_limit(5m)
+  var other = unfolding()
+  other.checks[4] = Check { id: 5, name: "A look", minutes: 4, finding: "It's odd.", leads: [3] }
+  unfold_in_secret(other)
+}
+
+test "a responder can't tell what updates are to come, or whether any are" {
+  set_time_limit(5m)
+  var other = unfolding()
+  _ = other.updates.pop()
+  if each(false, true) {
+    for id in [1, 2] {
+      other.updates.insert(0, Update { id, minute: 25, text: "Power fails" })
+    }
+  }
+
+  unfold_in_secret(other)
 }
 
 // Cy checks the disk in Lee's drill, and is taken off. Max was never in it.
