@@ -61,6 +61,7 @@ test "someone with a check to report has to say what kind their note is" with te
     expect posted_topics(ann, id).is_empty()
 
     tab.click("Tell the team about Feed log")
+    expect not tab.is_visible(choose_a_kind)
     tab.click("Post")
     tab.type("Your note", "Who has the disk?")
     tab.click("Post")

@@ -1,8 +1,6 @@
 // The common board, and the form that posts to it.
 import avatar { Avatar }
-import calls
 import icons { Icon }
-import ../../share/scenario { Paragraph }
 import ../../src/board { PostedNote }
 import ../../src/drill { LaterNotes }
 import ../../src/room { Room }
@@ -14,22 +12,13 @@ pub type NoteKind = general | report(check: Int)
 // `kind` is what has been chosen for the next note, if anything. The menu sets it too.
 pub view NoteBoard(room: Room, notes: [PostedNote], edit kind: NoteKind?) {
   var posted_count = 0
+  var was_asked = false
 
   // Only a report can open a follow-up, so someone who has one to make mustn't skip it by accident.
   live shown_kind: NoteKind? = if @kind is none and not room.has_unreported {
     :general
   } else {
     @kind
-  }
-
-  fn post(text: Paragraph) {
-    about = match @shown_kind {
-      some(:report(check)) => some(check)
-      some(:general) => none
-      none => fail calls.invalid("Choose whether this is a report or a general note.")
-    }
-
-    await Server.board.post(room.id, about, text)
   }
 
   <h2>"Board"</h2>
@@ -54,13 +43,21 @@ pub view NoteBoard(room: Room, notes: [PostedNote], edit kind: NoteKind?) {
     </div>
     <form
       on.submit={
+        if @shown_kind is none {
+          @was_asked = true
+          Window.focus("note-kind")
+          return
+        }
+
         sent = copy @kind
-        await post(form)
+        about = if sent is some(:report(check)) { some(check) } else { none }
+        await Server.board.post(room.id, about, form)
 
         // The menu may have chosen the next note's topic while this one was on its way.
         next = if @kind == sent { none } else { copy @kind }
         form.reset()
         @kind = next
+        @was_asked = false
         @posted_count += 1
       }
     >
@@ -82,6 +79,7 @@ pub view NoteBoard(room: Room, notes: [PostedNote], edit kind: NoteKind?) {
       <div class="send">
         if not room.is_leader {
           <select
+            id="note-kind"
             aria-label="What it reports on"
             value={option_of(@shown_kind)}
             on.change={@kind = kind_of(value)}
@@ -95,6 +93,11 @@ pub view NoteBoard(room: Room, notes: [PostedNote], edit kind: NoteKind?) {
         }
         <button class="primary"><Icon name={icons.send}/>"Post"</button>
       </div>
+      if @was_asked and @shown_kind is none {
+        <p class="alert warning" role="alert">
+          "Choose whether this is a report or a general note."
+        </p>
+      }
     </form>
   </div>
 }
