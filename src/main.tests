@@ -1,7 +1,7 @@
 // Scenes run the real main on a simulated network, disk and clock.
 import test_tabs { BrowserTab, css }
 import server/scenarios { TestClient }
-import ../share/scenario { Scenario, outage }
+import ../share/scenario { Scenario, Update, outage }
 import ./account { joined, rename_to, signed_in }
 import ./board { post_note }
 import ./causes { back_cause }
@@ -52,6 +52,12 @@ fn wordy_scenario() -> Scenario {
     (check.name, check.finding) = ("{check.id}{word(119)}", word(200))
   }
 
+  wordy.checks[0].leads = [4]
+  wordy.checks[1].leads = [1, 3, 4]
+  wordy.updates = [
+    Update { id: 1, minute: 1, text: word(200) },
+    Update { id: 2, minute: 240, text: word(200) },
+  ]
   wordy
 }
 

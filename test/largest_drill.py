@@ -2,8 +2,9 @@
 """Plays a drill of the largest scenario on the built server, with the largest team.
 
 Everyone runs every check twice, all at once. In a second drill they take turns, each waiting for the
-last, which is the longest that a drill can take. The server is then killed, and both debriefs have
-to be right once it's back.
+last, which is the longest that a drill can take. In a third, every check but the first is a follow-up
+to those before it, and there are ten updates. The server is then killed, and each debrief has to be
+right once it's back.
 """
 import json
 import os
@@ -19,7 +20,7 @@ from pathlib import Path
 URL = os.environ["URL"]
 LOG = Path("server.log")
 PASSWORD = "a-long-password"
-TEAM_SIZE, CHECKS, CAUSES, MINUTES = 40, 40, 12, 240
+TEAM_SIZE, CHECKS, CAUSES, MINUTES, UPDATES = 40, 40, 12, 240, 10
 
 
 def wait_for(find):
@@ -95,16 +96,24 @@ def largest_scenario():
     }
 
 
-def respond(responder, drill):
-    for check in range(CHECKS):
+def unfolding_scenario():
+    scenario = largest_scenario()
+    for check in scenario["checks"]:
+        check["leads"] = list(range(check["id"]))[-3:]
+    scenario["updates"] = [{"id": i, "minute": MINUTES - i, "text": "é" * 1000} for i in range(UPDATES)]
+    return scenario
+
+
+def respond(responder, drill, numbers):
+    for check in numbers:
         for _ in range(2):
             responder.call("checks/run", id=drill, check=check)
         responder.call("board/post", id=drill, about=check, text="é" * 1000)
     responder.call("causes/back", id=drill, cause=3)
 
 
-def start_drill(leader, team):
-    scenario = leader.call("library/add", written=largest_scenario())
+def start_drill(leader, team, written):
+    scenario = leader.call("library/add", written=written)
     drill = leader.call("drills/open", scenario_id=scenario)
     code = leader.call("room/get", id=drill)["code"]
     for responder in team:
@@ -113,16 +122,17 @@ def start_drill(leader, team):
     return drill
 
 
-def play(leader, team):
-    drill = start_drill(leader, team)
+def play(leader, team, written):
+    drill = start_drill(leader, team, written)
+    numbers = [check["number"] for check in sorted(leader.call("room/get", id=drill)["checks"], key=lambda it: it["name"])]
     with ThreadPoolExecutor(TEAM_SIZE) as pool:
-        list(pool.map(lambda responder: respond(responder, drill), team))
+        list(pool.map(lambda responder: respond(responder, drill, numbers), team))
     team[0].call("causes/name", id=drill, cause=3)
     return drill
 
 
 def play_in_turns(leader, team):
-    drill = start_drill(leader, team)
+    drill = start_drill(leader, team, largest_scenario())
     for turn, responder in enumerate(team):
         responder.call("checks/wait", id=drill, until=turn * CHECKS * MINUTES)
         for check in range(CHECKS):
@@ -140,12 +150,12 @@ def main():
         wait_for(is_up)
         leader = signed_in("lee@example.com")
         team = [invited(leader, number) for number in range(TEAM_SIZE)]
-        drills = [play(leader, team), play_in_turns(leader, team)]
+        drills = [play(leader, team, largest_scenario()), play_in_turns(leader, team), play(leader, team, unfolding_scenario())]
         server.kill()
         server.wait()
         server = start_server()
         wait_for(is_up)
-        debrief, longest = [leader.call("debrief/get", id=drill) for drill in drills]
+        debrief, longest, unfolded = [leader.call("debrief/get", id=drill) for drill in drills]
     finally:
         server.kill()
         server.wait()
@@ -159,6 +169,10 @@ def main():
     assert longest["team_time"] == ends[-1]
     for lane in longest["timeline"]["lanes"]:
         assert lane["board_minutes"] == [end if end <= lane["clock"] else None for end in ends]
+
+    assert unfolded["team_time"] == CHECKS * MINUTES and unfolded["never_posted"] == []
+    updates = [event["minute"] for event in unfolded["timeline"]["events"] if event.get("name") is None]
+    assert updates == list(range(MINUTES - UPDATES + 1, MINUTES + 1))
 
 
 main()

@@ -32,7 +32,7 @@ pub view ScenarioFields(edit scenario: Draft<Scenario>) {
         "Responders see each name and cost, and pay to read its finding. Include some dead ends."
       </p>
       <p>
-        "A check with leads is a follow-up. It's hidden from someone until they have their findings."
+        "A check with leads is a follow-up. It stays hidden from each person until they have every lead's finding."
       </p>
       <p>
         "Running all of them takes {@scenario.checks.sum(it => it.minutes.value() else 0)} min."

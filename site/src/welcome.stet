@@ -23,7 +23,7 @@ pub view HowToPlay() {
     </li>
     <li>
       <strong>"Share what you learn."</strong>
-      "A finding is shown only to whoever ran the check, so put what matters on the board. A note from a later minute appears once your clock gets there."
+      "A finding is shown only to whoever ran the check, so report what matters on the board, where it can open a follow-up check for a teammate. A note from a later minute appears once your clock gets there."
     </li>
     <li>
       <strong>"Name the cause."</strong>
