@@ -4,7 +4,7 @@ import calls
 import server/private_rows
 import server/private_rows { Private }
 import ../share/scenario { Paragraph, Scenario, Update }
-import ./drill { Answer, Drill, Ending, LaterNotes, Lesson, Note, Setup }
+import ./drill { Answer, Drill, Ending, LaterNotes, Lesson, MenuItem, Note, Setup }
 import ./seat { Seat, team_time }
 import ./state { State }
 
@@ -198,6 +198,7 @@ pub fn answer(db: State, user_id: Str, id: Str) -> Answer? {
 pub fn due_updates(db: State, id: Str) -> List<Update> {
   spec scheduled = saved_answer(db, id)?.updates else []
   claim result == scheduled.filter(it => it.minute <= team_time(db.team(id)))
+  claim every update in result { update.minute <= team_time(db.team(id)) }
 
   stored = db.answers.get(id) else return []
   updates = stored.read(private_rows.read_as(id))?.updates else return []
@@ -208,8 +209,8 @@ pub fn due_updates(db: State, id: Str) -> List<Update> {
 
 // ## The menu
 
-// They've run the check, or their clock has got to a report on it. Claims go by this and the next,
-// and not by the code's own test.
+// They've run the check, or their clock has got to a report on it. Claims go by this and the next
+// two, and not by the code's own test.
 pub spec fn has_finding(db: State, user_id: Str, id: Str, check: Int) -> Bool {
   db.seats.row((id, user_id)) is some(seat)
     and (seat.has_run(check)
@@ -218,10 +219,25 @@ pub spec fn has_finding(db: State, user_id: Str, id: Str, check: Int) -> Bool {
       }))
 }
 
-pub spec fn is_on_menu(db: State, user_id: Str, id: Str, check: Int) -> Bool {
+pub spec fn is_open_for(db: State, user_id: Str, id: Str, check: Int) -> Bool {
   db.drills.row(id)?.setup.menu.get(check) is some(item)
-    and (is_told_everything(db, user_id, id)
-      or every lead in item.leads { has_finding(db, user_id, id, lead) })
+    and every lead in item.leads { has_finding(db, user_id, id, lead) }
+}
+
+pub spec fn is_on_menu(db: State, user_id: Str, id: Str, check: Int) -> Bool {
+  is_open_for(db, user_id, id, check)
+    or (is_told_everything(db, user_id, id)
+      and db.drills.row(id)?.setup.menu.get(check) is not none)
+}
+
+// Returns a check that this responder may run. To them, a hidden one doesn't exist.
+pub fn open_check(db: State, id: Str, setup: Setup, seat: Seat, check: Int) -> MenuItem {
+  if setup.menu.get(check) is some(item)
+      and (item.leads.is_empty() or item.is_open(seat.findings_had(db.board(id)))) {
+    return item
+  }
+
+  fail calls.invalid("That check isn't on the menu.")
 }
 
 // The numbers of the checks that aren't hidden from the user, in order.

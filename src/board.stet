@@ -1,7 +1,7 @@
 // The notes that a team posts for each other.
 import calls
 import server/backend { Tx, User }
-import ../share/scenario { Area, Paragraph }
+import ../share/scenario { Area, Paragraph, Update }
 import ./access
 import ./drill { Drill, Note }
 import ./seat { team_time }
@@ -113,4 +113,38 @@ export mutation post(edit db: State, edit tx: Tx, id: Text, about: Int?, text: P
   minute = own_seat?.clock() else team_time(db.team(id))
   note_id = tx.new_id()
   db.notes.insert((id, note_id), Note { author_id: tx.user_id, minute, text, about })
+}
+
+// Posts those of `due` that aren't on the board yet, in order.
+pub fn post_updates(edit db: State, edit tx: Tx, id: Str, due: [Update]) {
+  claim identical(db, State { ..old db, notes: db.notes })
+  claim every update in due { db.is_posted(id, update.id) }
+  claim adds_only_updates(old db, db, id, due)
+
+  fresh = db.unposted(id, due)
+  for done, update in fresh {
+    invariant every earlier in fresh[..done] { db.is_posted(id, earlier.id) }
+    invariant adds_only_updates(old db, db, id, fresh[..done])
+
+    if fresh[..done].any(it => it.id == update.id) { panic("no two updates have one id") }
+    note_id = tx.new_id()
+    db.notes.insert((id, note_id), Note.of_update(update))
+  }
+}
+
+// No note is changed, and each new one is one of `updates` that no other note on this board is.
+spec fn adds_only_updates(before: State, after: State, id: Str, updates: [Update]) -> Bool {
+  every key: (Text, Text) {
+    if before.notes.row(key) is none and after.notes.row(key) is some(added) {
+      key.0 == id
+        and (any update in updates { added == Note.of_update(update) })
+        and every other: (Text, Text) {
+          if other != key and other.0 == id and after.notes.row(other) is some(note) {
+            note.update_id != added.update_id
+          }
+        }
+    } else {
+      after.notes.row(key) == before.notes.row(key)
+    }
+  }
 }

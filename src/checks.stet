@@ -2,7 +2,7 @@
 import calls
 import server/backend { Tx }
 import ./access
-import ./drill { Note }
+import ./board
 import ./seat { team_time }
 import ./state { State }
 
@@ -12,7 +12,7 @@ export mutation run(edit db: State, edit tx: Tx, id: Text, check: Int) {
   spec listed = (old db).drills.row(id)?.setup.menu.get(check)
   claim succeeds
     == (access.is_playing(old db, tx.user_id, id)
-      and access.is_on_menu(old db, tx.user_id, id, check))
+      and access.is_open_for(old db, tx.user_id, id, check))
 
   // They can then read that check's finding, and no other new one. They pay its price, unless they
   // had already.
@@ -30,21 +30,23 @@ export mutation run(edit db: State, edit tx: Tx, id: Text, check: Int) {
         == was.clock() + (if was.has_run(check) { 0 } else { bought.minutes })
   }
 
-  menu = access.running_drill(db, tx.user_id, id).setup.menu
-  var seat = access.own_seat(db, tx.user_id, id)
-  if not access.menu(db, tx.user_id, id).has(check) {
-    fail calls.invalid("That check isn't on the menu.")
+  // Every update that the team's time has got to is then on the board.
+  claim if succeeds and access.saved_answer(db, id) is some(answer) {
+    every update in answer.updates {
+      if update.minute <= team_time(db.team(id)) { db.is_posted(id, update.id) }
+    }
   }
 
-  seat.run(check, menu[check].minutes, db.notes.count_under(id))
+  setup = access.running_drill(db, tx.user_id, id).setup
+  var seat = access.own_seat(db, tx.user_id, id)
+  item = access.open_check(db, id, setup, seat, check)
+  seat.run(check, item.minutes, db.notes.count_under(id))
   db.seats.put((id, tx.user_id), seat)
 
   // Only a check can raise the team's time, so only here can an update come due.
-  for update in access.due_updates(db, id) {
-    if db.times_posted(id, update.id) > 0 { continue }
-    note_id = tx.new_id()
-    db.notes.insert((id, note_id), Note.of_update(update))
-  }
+  due = access.due_updates(db, id)
+  board.post_updates(edit db, edit tx, id, due)
+  prove access.due_updates(db, id) == due
 }
 
 // `until` is the minute that the button showed, so a request that's late or repeated never takes

@@ -47,8 +47,10 @@ Opening is backend.Change {
       setup,
     })
 
+    spec kept = answer
     db.answers.insert(id, Private(id, answer))
     for check, finding in findings {
+      invariant access.saved_answer(db, id) == kept
       invariant every done in 0..check { access.saved_finding(db, id, done) == findings[done] }
 
       db.findings.insert((id, check), Private(id, finding))

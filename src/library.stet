@@ -64,6 +64,13 @@ export mutation update(
 }
 
 fn save(edit db: State, author_id: Str, id: Str, written: Scenario) {
+  claim succeeds == (written.has_distinct_ids() and written.has_valid_leads())
+  claim if succeeds {
+    db.scenarios.differs_only_at((old db).scenarios, (author_id, id))
+      and db.scenarios.row((author_id, id))?.owner == author_id
+      and identical(access.saved_scenario(db, author_id, id), some(written))
+  }
+
   if not written.has_distinct_ids() {
     fail calls.invalid(
       "Two causes, checks or updates have the same id. Remove one and add it again."
@@ -89,6 +96,13 @@ export mutation delete(_: Staff, edit db: State, edit tx: Tx, seen: Seen<Listed>
 export mutation add_samples(_: Staff, edit db: State, edit tx: Tx) {
   own = access.own_scenarios(db, tx.user_id)
   for sample in reverse samples.all() {
+    invariant every key: (Text, Text) {
+      db.scenarios.row(key) == (old db).scenarios.row(key)
+        or (access.saved_scenario(db, key.0, key.1) is some(added)
+          and added.has_distinct_ids()
+          and added.has_valid_leads())
+    }
+
     if own.any(((_, saved)) => saved.title == sample.title) { continue }
     id = tx.new_id()
     save(edit db, tx.user_id, id, sample)

@@ -226,8 +226,17 @@ pub fn updates_are_posted_once(before: State, after: State) -> Bool {
     before.drills.get(key.0)?.stage is some(:running)
       and access.due_updates(after, key.0).any(it => note == Note.of_update(it))
       and note.minute <= team_time(after.team(key.0))
-      and after.times_posted(key.0, update_id) == 1
+      and is_only_posting(after, key, update_id)
   })
+}
+
+fn is_only_posting(db: State, key: (Text, Text), update_id: Int) -> Bool {
+  claim result == every other: (Text, Text) {
+    if other != key and other.0 == key.0 { db.notes.row(other)?.update_id != update_id }
+  }
+
+  notes = db.notes.all().under(key.0).to_list()
+  notes.all(((other, note)) => other == key or note.update_id != update_id)
 }
 
 pub fn lessons_are_genuine(before: State, after: State, tx: Tx) -> Bool {

@@ -29,14 +29,6 @@ pub SeatIndexes is store.Indexes<(Text, Text), Seat> {
   fn add_keys(edit self, key: (Text, Text), _seat: Seat) { @user.add(key.1) }
 }
 
-pub data NoteIndexes { update: store.Index<(Text, Int)> }  // by drill and update
-
-pub NoteIndexes is store.Indexes<(Text, Text), Note> {
-  fn add_keys(edit self, key: (Text, Text), note: Note) {
-    if note.update_id is some(update_id) { @update.add((key.0, update_id)) }
-  }
-}
-
 pub type State {
   // By user id. Show these to others, and not email addresses.
   pub names: store.Table<Text, UserName> = store.Table(),
@@ -50,7 +42,7 @@ pub type State {
   pub seats: store.Table<(Text, Text), Seat, store.InMemory, SeatIndexes> = store.Table(),
 
   // By drill and id, so each drill's are in the order that they were posted.
-  pub notes: store.Table<(Text, Text), Note, store.InMemory, NoteIndexes> = store.Table(),
+  pub notes: store.Table<(Text, Text), Note> = store.Table(),
   pub lessons: store.Table<(Text, Text), Lesson> = store.Table(),
 
   // These are a drill's secrets, so each is private, and its owner is the drill's id.
@@ -128,12 +120,18 @@ pub fn State.board(self, drill_id: Str) -> List<Note> {
   @notes.all().under(drill_id).values()
 }
 
-pub fn State.times_posted(self, drill_id: Str, update_id: Int) -> Int {
-  @notes.count_by(it => it.update, (drill_id, update_id))
+pub spec fn State.is_posted(self, drill_id: Str, update_id: Int) -> Bool {
+  any (key, note) in @notes.entries() { key.0 == drill_id and note.update_id == update_id }
 }
 
+// Those of `updates` that aren't on this drill's board.
 pub fn State.unposted(self, drill_id: Str, updates: [Update]) -> List<Update> {
-  updates.filter(it => @times_posted(drill_id, it.id) == 0)
+  claim every update in result { updates.has(update) and not @is_posted(drill_id, update.id) }
+  claim every update in updates { @is_posted(drill_id, update.id) or result.has(update) }
+
+  if updates.is_empty() { return [] }
+  posted = @board(drill_id).filter_map(note => note.update_id)
+  updates.filter(it => not posted.has(it.id))
 }
 
 pub const database = saved_state.Database<State>.new()
