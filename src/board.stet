@@ -39,6 +39,7 @@ export query notes(user: User, db: State, id: Text) -> List<PostedNote> {
         and match saved.about {
           some(check) => shown.about is some(about)
             and db.drills.row(id)?.setup.menu.get(check)?.name == about.name
+            and (about.area is not none) == access.is_on_menu(db, user.id, id, check)
           none => shown.about is none
         }
     }

@@ -106,6 +106,19 @@ pub fn split(scenario: Scenario, seed: u64) -> (Setup, List<Paragraph>, Answer) 
     }
   }
 
+  // Each of its leads is the place of the check that was written as that lead.
+  claim every number, item in result.0.menu {
+    any written in scenario.checks {
+      is_placed(written, number, result.0, result.1, result.2)
+        and item.leads.size == written.leads.size
+        and every i, lead in item.leads {
+          any target in scenario.checks {
+            target.id == written.leads[i] and is_placed(target, lead, result.0, result.1, result.2)
+          }
+        }
+    }
+  }
+
   // The answer points at the cause that the author chose.
   claim is_permutation(result.0.causes, scenario.causes.map(it => it.name))
   claim any cause in scenario.causes {
@@ -147,10 +160,20 @@ pub fn split(scenario: Scenario, seed: u64) -> (Setup, List<Paragraph>, Answer) 
 
   findings = checks.map(it => it.finding)
   prove every number, written in checks { is_placed(written, number, setup, findings, answer) }
+  prove every number, written in checks {
+    setup.menu[number].leads.size == written.leads.size
+      and every i, lead in setup.menu[number].leads {
+        0 <= lead < checks.size and checks[lead].id == written.leads[i]
+      }
+  }
+
+  prove every written in checks { scenario.checks.has(written) }
   (setup, findings, answer)
 }
 
 fn number_of(checks: [Check], id: Int) -> Int {
+  claim checks.get(result)?.id == id
+
   checks.find_where(it => it.id == id) else panic("a saved lead is one of its scenario's checks")
 }
 

@@ -77,12 +77,16 @@ export query get(user: User, db: State, id: Text) -> Room {
       and every i in 1..result.checks.size { result.checks[i - 1].number < result.checks[i].number }
   }
 
-  // Each is shown with its own name, price and finding, under the number that runs it.
+  // Each is shown with its own name, price, leads and finding, under the number that runs it.
   claim if succeeds {
     every shown in result.checks {
       db.drills.row(id)?.setup.menu.get(shown.number) is some(item)
         and shown.name == item.name
         and shown.minutes == item.minutes
+        and shown.leads.size == item.leads.size
+        and (every i, lead in item.leads {
+          db.drills.row(id)?.setup.menu.get(lead)?.name == shown.leads[i]
+        })
         and if access.may_read(db, user.id, id, shown.number) {
           shown.finding == access.saved_finding(db, id, shown.number)
         } else {
@@ -90,6 +94,9 @@ export query get(user: User, db: State, id: Text) -> Room {
         }
     }
   }
+
+  // Until the end, a responder isn't told whom a follow-up has opened for, or of an update to come.
+  claim if succeeds and not access.is_told_everything(db, user.id, id) { result.solution is none }
 
   // A check is "on the board" just when a note that this person may read reports on it.
   claim if succeeds {

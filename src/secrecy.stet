@@ -88,8 +88,8 @@ pub fn finding_is_hidden(
   proof_only(identical(before, after))
 }
 
-// Nor does the true cause, or which findings are key, to anyone but its leader, and its team once
-// it has ended.
+// Nor does the true cause, which findings are key, or the list of updates, to anyone but its
+// leader, and its team once it has ended.
 pub fn answer_is_hidden(
   edit db: State,
   user: User,
