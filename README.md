@@ -2,7 +2,9 @@
 
 A tabletop drill for a county's results website team. A leader writes an imaginary failure, with a hidden cause and a menu of checks. Responders join by a code, pay for checks with minutes on their own pretend clocks, read the findings privately, and tell each other on a common board. When most of them agree, they name the cause. The debrief then replays who knew what and when, and the team writes down its lessons.
 
-A note only reaches a responder once their clock gets to its minute, by running checks or by waiting. **Only notes are held back like that.** Everyone's clock, who ran which check and who backs what are visible at once. So someone at minute 3 can see that a teammate at minute 12 has changed their mind, and follow them, or name the cause, without waiting.
+A check can be a **follow-up**, which is hidden from a responder until they have its leads' findings, from their own checks or from a teammate's report. A scenario can also have **updates**, which are posted to the board as the team's time gets to them.
+
+A note only reaches a responder once their clock gets to its minute, by running checks or by waiting. **Only notes are held back like that.** Everyone's clock, who ran each check on their menu and who backs what are visible at once. So someone at minute 3 can see that a teammate at minute 12 has changed their mind, and follow them, or name the cause, without waiting.
 
 [NOTES.md](NOTES.md) has the rules, and any question that's still open.
 
@@ -23,27 +25,30 @@ The server starts with no settings too, but nobody can lead until there's an adm
 These hold for any mutation that's added later too, and are also checked as each change is saved (src/rules.stet).
 - Nobody is charged twice for a check, or anything but the menu's price, and no charge is taken back.
 - Waiting never turns a clock back, and never raises the team's time.
+- Nobody starts a follow-up before they have every one of its leads' findings, by having run it or by their clock having got to a report on it.
+- No update is posted twice, or before the team's time gets to its minute. It's posted while the drill runs, with the text and the minute that the drill has for it, and has no author and reports on nothing.
 - Responders run checks, wait, post notes and back causes only for their own accounts, while they're on the team and the drill is running. A drill's leader can't take a seat in it.
-- A note has its author's clock, or the team's time if it's the leader's. It's only marked as a report on a check that they've run, and it never changes.
+- Any other note has its author's clock, or the team's time if it's the leader's. It's only marked as a report on a check that they've run, and it never changes.
 - Backing a cause is dated by the backer's clock, and is of a cause on the list. Once their clock has moved on, that stays on the record.
-- A drill's menu, findings and cause never change once it's opened, and its stages only go forward. Only its leader starts, cancels or stops it, or takes someone off the team.
+- A drill's menu, leads, findings, updates and cause never change once it's opened, and its stages only go forward. Only its leader starts, cancels or stops it, or takes someone off the team.
 - Nobody joins a drill that has started, unless it's running and its leader has reopened it. Only they can reopen it or close it again.
 - A drill saves the name that each person opened or joined it with, and never changes it. Nobody joins with a name that's found to be taken there. Comparing the names, which ignores case, is only tested.
 - A cause is only named by someone on the team, while more than half of the team backs it.
-- Only its author changes a scenario, and none is saved with two causes, or two checks, that have one id. A lesson is saved under its author's account, and only they or the leader remove it. Only a leader or an admin can set someone else's name.
+- Only its author changes a scenario, and none is saved with two causes, two checks or two updates that have one id, or with a lead that's repeated or isn't another of its checks. A lesson is saved under its author's account, and only they or the leader remove it. Only a leader or an admin can set someone else's name.
 
 ### Who sees what
 "The queries" are the six that read a drill: the room, the board, the debrief, the lessons, and the lists of current and past drills.
 - A drill's leader and its team are given its room and board, and its debrief and lessons once it has ended. Their lists have just the drills that they're in.
 - Anyone else, including someone who was taken off, is refused all four, in the same words as if there were no such drill (src/secrecy.stet).
-- The queries answer the same whatever a finding says, for anyone but the leader, those on the team who ran that check, and the rest of the team once the drill has ended. The same goes for the true cause and the key findings, for anyone but the leader, and the team once it has ended. No scenario makes a difference to them either.
-- Only the room, the debrief and the list of past drills can look inside a drill's saved findings or its answer. Only the library, the opening of a drill and the store's rules can look inside a scenario (src/main.stet), and the library's two queries read only the caller's own.
+- The queries answer the same whatever a finding says, for anyone but the leader, those on the team who ran that check, and the rest of the team once the drill has ended. The same goes for the true cause, the key findings and the drill's list of updates, for anyone but the leader, and the team once it has ended. No scenario makes a difference to them either.
+- Until a drill ends, a responder's menu has just the checks that are open for them, with their leads' names, and a count of the rest. A report on a hidden one comes with its name but not its area. They aren't given the leader's view of whom each has opened for (src/room.stet, src/board.stet). That nothing else in a reply depends on a hidden follow-up is only tested.
+- Only the room, the debrief and the list of past drills can look inside a drill's saved findings or its answer, except that running a check and the store's rules are given the updates that are due. Only the library, the opening of a drill and the store's rules can look inside a scenario (src/main.stet), and the library's two queries read only the caller's own.
 - Until a drill ends, a responder's board has just the notes whose minute their clock has got to, and the menu says "on the board" just when one of those reports on the check (src/board.stet, src/room.stet). The leader, and the team once it has ended, are given every note.
 - The board and the lessons list only that drill's own, with the text that was saved. Each note also has its own minute and check, and the name that the drill has kept for its author, if it has one.
 
 ### The right finding
-- Opening a drill keeps each written check's name, price, finding and key mark together, leaves no check out, and keeps the true cause (src/drill.stet, src/drills.stet). Canceling it removes its secrets and its seats.
-- Anyone on a running drill's team can run any check on its menu. They pay its price the first time, and can then read that check's finding, and no other new one in that drill (src/checks.stet).
+- Opening a drill keeps each written check's name, price, leads, finding and key mark together, leaves no check or update out, and keeps the true cause (src/drill.stet, src/drills.stet). Canceling it removes its secrets and its seats.
+- Anyone on a running drill's team can run any check that's open for them, and no other. They pay its price the first time, and can then read that check's finding, and no other new one in that drill (src/checks.stet).
 - The room and the debrief show each check with its own name and price, and never with another check's finding.
 - The room shows each cause under the number that backs it, and the debrief quotes the cause that was named.
 
@@ -51,6 +56,7 @@ These hold for any mutation that's added later too, and are also checked as each
 - The team's time in the room, the debrief and the past drills is the highest clock among that drill's seats, including those of people who were taken off. The clocks in the room are those seats' too.
 - The rules for naming a cause and stamping a note are given all of that drill's seats, and no others (`State.team`).
 - Anyone on a running drill's team can wait until any minute up to the team's time, and no further. Their clock is then at that minute, unless it was already beyond it (src/checks.stet).
+- Once a check has been run, every update that the team's time has got to is on the board. A drill lists its updates by minute, but the order that they're posted in is only tested.
 - Anyone on a running drill's team can back any listed cause, and can name one that has a majority. A note that's accepted is saved as it was written.
 
 ### Who knew what and when
@@ -58,6 +64,7 @@ These hold for any mutation that's added later too, and are also checked as each
 - The debrief's timeline comes from that drill's seats and notes (src/replay.stet). Each person's checks and waits are laid end to end on their own clock, with their notes' minutes and the causes that they backed. Only someone who was taken off before running a check, waiting, posting a note or backing a cause is left out.
 - A finding is dated by the earliest minute that anyone finished its check, and by the earliest note that's marked as a report on it.
 - At any minute, someone is said to have seen a finding just when they had finished its check, or else to have had it on the board just when a report on it had reached them. They're said to back the last cause that they had chosen by then (share/timeline.stet).
+- A follow-up is said to have opened for someone at the first minute that they had all its leads' findings, or else never.
 - Nobody is said to have had a report before its own minute, before the minute that they were at when it was posted, or at a minute that their clock never got to. For someone who was taken off, only the notes that were on the board by then count. A drill that ended under an earlier build still dates each report by its stamp.
 - Those rules go by how many notes there were at each check, wait and taking off. The counts are proved, but the notes' being listed in the order that they were posted is only tested.
 
@@ -69,11 +76,12 @@ These hold for any mutation that's added later too, and are also checked as each
 - A new query has to be added to `Query` in src/secrecy.stet by hand. One that reads a secret won't compile until it's listed in src/main.stet, but one that only shows notes or seats is left to the tests.
 
 ## What's only tested
-- That the mutations and the other routes give no secret away, and nor does the order of a drill's menu and causes. src/secrecy.tests plays a drill with two different secrets and compares the replies, for teammates, someone whom a note hasn't reached, outsiders who are in other drills or lead them, and someone who was taken off.
+- That the mutations and the other routes give no secret away, and nor does the order or the numbering of a drill's menu and causes. src/secrecy.tests plays a drill with two different secrets and compares the replies, for teammates, someone whom a note hasn't reached, someone from whom a follow-up or an update is hidden, outsiders who are in other drills or lead them, and someone who was taken off.
 - That joining, starting, stopping, posting, and writing scenarios and lessons succeed when they're allowed, and that a refusal says why. So are the limits, such as 40 on a team.
 - That the other screens show the kept names too. src/team.tests renames everyone at each stage, and compares all that they're sent.
-- Who the room says has run a check or backs a cause, and the solution that it gives the leader. So are the board's having each note only once, and the count and the minute that the room gives for the later notes. The sorting of a board by arrival is proved, but that the board is sent in that order is only tested.
-- The debrief's story, apart from its being in order, and its figures for time saved and repeated. src/replay.tests compares the timeline with a plain model, and src/room.tests does that for two drills at once on the real server. The figures, the table and the chart are read back from the page.
+- Who the room says has run a check or backs a cause, whether someone has a check left to report, and the solution that it gives the leader, with whom each follow-up has opened for and the updates to come. So are the board's having each note only once, and the count and the minute that the room gives for the later notes. The sorting of a board by arrival is proved, but that the board is sent in that order is only tested.
+- The editor's earliest minute and its finding of loops, which share/leads.tests compares with a night played minute by minute. So is each sample's needing a team that reports.
+- The debrief's story, apart from its being in order, its list of updates never posted, and its figures for time saved and repeated. src/replay.tests compares the timeline with a plain model, and src/room.tests does that for two drills at once on the real server. The figures, the table and the chart are read back from the page.
 - Everything on the page, accounts and roles, and what happens with lost replies, people acting at once, crashes and restarts.
 
 Reading an earlier build's data was tried by hand. An earlier build refuses the data that this one has written, so take a backup before you upgrade.
@@ -81,14 +89,14 @@ Reading an earlier build's data was tried by hand. An earlier build refuses the 
 Nothing stops someone from typing a finding into a note, since sharing it is the point. Every leader can read the samples' findings.
 
 ## Finding your way
-- src/ is the server. Start with state.stet, drill.stet and seat.stet for the data, then rules.stet and access.stet. The other files export what the page calls, and each .tests file tests its neighbor.
+- src/ is the server. Start with state.stet, drill.stet and seat.stet for the data, then rules.stet and access.stet. The other files export what the page calls, and each .tests file tests its neighbor. follow_ups.tests and updates.tests play those two features from end to end.
 - site/ is the page, which starts in site/src/app.stet. share/ has the types that both sides use.
 
-The page uses Stet's look, data_table, tabs, dialog, toasts, tooltips, avatar and icons. It leaves out these parts:
+The page uses Stet's look, data_table, tabs, dialog, toasts, tooltips, combobox's MultiSelect for a check's leads, avatar and icons. It leaves out these parts:
 - sortable, since a drill sorts its own menu and causes, so that their order gives nothing away.
 - panes, since the three columns turn into tabs on a narrow screen, and don't need resizing.
 - zoomable, since the chart always fits its width, and each bar has a tooltip.
-- combobox, since a note can only report on the few checks that its author has run.
+- combobox on the board, since a note can only report on the few checks that its author has run.
 
 ## Putting it online
 Stet's pages are experimental, and `stet doc KNOWN.pages` lists their known bugs.

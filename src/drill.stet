@@ -14,7 +14,7 @@ pub fn MenuItem.is_open(self, had: Set<Int>) -> Bool {
   @leads.all(lead => had.has(lead))
 }
 
-// What the whole team may see, apart from the follow-ups, for which see `access.menu`.
+// What the whole team may see, apart from the follow-ups. `access.menu` says who may see those.
 pub data Setup {
   title: Title,
   briefing: Story,
