@@ -247,6 +247,10 @@ pub fn menu(db: State, user_id: Str, id: Str) -> List<Int> {
     every check: Int { result.has(check) == is_on_menu(db, user_id, id, check) }
   }
 
+  claim if succeeds {
+    every i in 1..result.size { result[i - 1] < result[i] }
+  }
+
   items = drill(db, user_id, id).setup.menu
   numbers = List.filled_by(items.size, number => number)
   if sees_everything(db, user_id, id) or items.all(it => it.leads.is_empty()) { return numbers }

@@ -2,7 +2,7 @@ import calls { Edit }
 import server/access_test { Customer }
 import server/scenarios { TestClient, anonymous }
 import server/two_worlds
-import ../share/scenario { Scenario, outage }
+import ../share/scenario { Scenario, outage, unfolding }
 import ./account { joined, signed_in }
 import ./main { play }
 import ./people { invited }
@@ -60,7 +60,7 @@ fn set_up_team(name: Str) -> Customer {
   expect signed_out.post("/_calls/sign_out", "").status() == 204
   ((leader, _), (leaver, leaver_id)) =
     (invited("leader-{name}", :leader), invited("left-{name}", :leader))
-  written = Scenario { ..outage(), title: "{name} outage" }
+  written = Scenario { ..outage(), title: "{name} outage", updates: unfolding().updates }
   scenario_id = leader.send(Server.library.add(written))
   _ = leader.send(Server.library.update(scenario_id, Edit.of(written, written)))
   (spare, spare_id) = invited("spare-{name}")

@@ -142,9 +142,12 @@ export query get(user: User, db: State, id: Text) -> Room {
   own_reports =
     board.notes.filter_map(((_, note)) => if note.author_id == user.id { note.about } else { none })
   findings = access.findings(db, user.id, id, found.setup)
-  checks = access.menu(db, user.id, id).map(number => {
+  numbers = access.menu(db, user.id, id)
+  checks = numbers.map(number => {
     MenuCheck(found.setup, number, findings[number], seats, team, reported)
   })
+
+  prove every i, number in numbers { checks[i].number == number }
 
   Room {
     id,
