@@ -1,14 +1,17 @@
 # Notes
 
 ## Open questions
-None.
+- **What should happen when someone is asked to run a follow-up that's hidden from them?** The ticket
+  gives the person asked a line that names the check, but a hidden follow-up is a secret. For now the
+  request is accepted, and they're shown nothing of it until the follow-up opens for them. Refusing it
+  would tell the asker whether it has opened, and so what a note that hasn't reached them reports on.
 
 ## Rules that always hold
 
 ### Who may see and do what
 - A **visitor** can only sign in or create an account. A new account is a responder.
 - A **responder** joins a drill with its code. They see only the drills that they're in. There they
-  run checks, wait, post notes, back a cause and name it.
+  run checks, ask each other to, wait, post notes, back a cause and name it.
 - A **leader** can also write scenarios and open drills from them. Only its author sees or changes a
   scenario. Only a drill's own leader starts it, stops it, or takes someone off its team.
 - Starting a drill closes it to newcomers. While it runs, only its leader can reopen it or close it
@@ -22,7 +25,7 @@ None.
 - Until a drill ends, no responder is shown a note from a minute later than their clock. Of those they
   learn only how many there are, and the earliest minute.
 - Until a drill ends, a responder is shown nothing of an unposted update, and nothing of a hidden
-  follow-up beyond the count and the reports that have reached them.
+  follow-up beyond the count and the reports that have reached them. That includes a request to run it.
 - Once it has ended, its leader and its team see everything. Nobody else sees anything, except that its
   code tells them why they can't join.
 
@@ -43,6 +46,14 @@ None.
 - An **update** is posted by the check that takes the team's time to its minute or past it, and is
   stamped with its own minute. Several go after that check, in order of minute and then as written.
 - No update is posted twice, or before the team's time gets to its minute.
+
+### Requests
+- A **request** is one responder's asking another to run a check that's on the asker's menu.
+- Asking, declining and withdrawing never move a clock or run a check. A request reserves nothing.
+- Nobody asks, declines or withdraws in someone else's name. Only the person asked declines, and only
+  the asker withdraws. The leader can't ask or be asked.
+- A check has at most one request. It's in a running drill, from someone on the team to someone else
+  on the team who hasn't run that check.
 
 ### The record
 - A drill goes from waiting to running to ended, and never back. People run checks, wait, post notes
@@ -113,6 +124,17 @@ None.
 - In a drill that was running before waits were added, the checks that had been run count as coming
   before every note. So its debrief may date an earlier report too late, but never too soon.
 - Responders see who has run which check, so that they can divide the work. Only the finding is private.
+- An asker chooses from the rest of the team, by clock and then by name, ignoring case. They can ask for a
+  check that they've run themselves. Asking themselves, someone who isn't on the team or someone who has
+  run it is refused with the reason, and asking for a hidden one as if it weren't on the menu.
+- A request is free, isn't a note, has no minute to wait for and isn't in the debrief. Every menu that
+  shows its check says who asked whom. The person asked also has a line above their menu, cheapest first
+  and then by the check's name, and on a phone the Checks tab counts those lines.
+- A new request for a check, from anyone, replaces the last. A request goes for good when the person asked
+  runs the check or says no, the asker withdraws it, either is taken off, or the drill ends. It stays if
+  somebody else runs the check.
+- "No thanks" and "Withdraw" apply to the request that was on the screen. If that has gone, or is now
+  from or to someone else, they're refused and change nothing.
 - The leader lists the possible causes, and each responder can back one, or change their mind, until the
   drill ends. Once more than half of the team backs the same cause, any of them can name it. There's one
   attempt, and it ends the drill.
