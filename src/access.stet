@@ -99,6 +99,17 @@ pub fn own_seat(db: State, user_id: Str, id: Str) -> Seat {
   fail calls.forbidden("You lead this drill, so that's up to the team.")
 }
 
+// Returns the seat of someone whom this responder may ask to run a check.
+pub fn seat_to_ask(db: State, user_id: Str, id: Str, asked_id: Str) -> Seat {
+  if asked_id == user_id { fail calls.invalid("You can't ask yourself.") }
+  if db.seats.get((id, asked_id)) is some(seat) and not seat.is_off { return seat }
+  if db.drills.get(id)?.leader_id == asked_id {
+    fail calls.invalid("The leader knows the answer, so can't be asked.")
+  }
+
+  fail calls.invalid("That person isn't on the team.")
+}
+
 // Returns each drill that the user is in, with its id, newest first.
 pub fn own_drills(db: State, user_id: Str) -> List<(Text, Drill)> {
   claim every (id, found) in result {

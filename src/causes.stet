@@ -36,4 +36,5 @@ export mutation name(edit db: State, edit tx: Tx, id: Text, cause: Int) {
 
   ending = Ending { at: tx.now, by_id: tx.user_id, named: cause, goes_by_arrival: true }
   db.drills.put(id, Drill { ..played, stage: :ended(ending) })
+  _ = db.requests.remove_range(:under(id))
 }

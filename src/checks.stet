@@ -42,6 +42,7 @@ export mutation run(edit db: State, edit tx: Tx, id: Text, check: Int) {
   item = access.open_check(db, id, setup, seat, check)
   seat.run(check, item.minutes, db.notes.count_under(id))
   db.seats.put((id, tx.user_id), seat)
+  if db.requests.get((id, check))?.asked_id == tx.user_id { db.requests.remove((id, check)) }
 
   // Only a check can raise the team's time, so only here can an update come due.
   due = access.due_updates(db, id)

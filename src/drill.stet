@@ -87,6 +87,11 @@ pub fn Note.of_update(update: Update) -> Note {
 // All that a responder is told of the notes that haven't reached them.
 pub data LaterNotes { count: Int, earliest: Int }
 
+// One responder has asked another to run a check.
+pub data Request { asker_id: Text, asked_id: Text }
+
+pub fn Request.involves(self, user_id: Str) -> Bool { @asker_id == user_id or @asked_id == user_id }
+
 pub data Lesson { author_id: Text, text: Paragraph }
 
 // Splits a finished scenario into its setup, each check's finding, and the answer. People tend to

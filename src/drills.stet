@@ -87,6 +87,7 @@ export mutation stop(edit db: State, edit tx: Tx, id: Text) {
   played = access.running_drill(db, tx.user_id, id)
   ending = Ending { at: tx.now, by_id: tx.user_id, named: none, goes_by_arrival: true }
   db.drills.put(id, Drill { ..played, stage: :ended(ending) })
+  _ = db.requests.remove_range(:under(id))
 }
 
 // Deletes a drill that hasn't started, without showing its secrets to anyone.

@@ -2,11 +2,14 @@
 import server/backend { User }
 import ../share/scenario { Area, Update }
 import ./access
-import ./drill { LaterNotes, Phase, Setup }
+import ./drill { LaterNotes, Phase, Request, Setup }
 import ./seat { Seat, backers_needed, has_majority, team_time }
 import ./state { State }
 
 pub data Teammate { key id: Text, name: Text, is_me: Bool, is_off: Bool, clock: Int }
+
+pub data Person { id: Text, name: Text, is_me: Bool }
+pub data MenuRequest { asker: Person, asked: Person }
 
 // `finding` is none unless this person may read it, and `others` are the rest who have run it.
 // `leads` are the names of a follow-up's leads.
@@ -20,6 +23,7 @@ pub data MenuCheck {
   others: List<Text>,
   is_on_board: Bool,
   finding: Text?,
+  request: MenuRequest?,
 }
 
 // A possible cause.
@@ -144,7 +148,8 @@ export query get(user: User, db: State, id: Text) -> Room {
   findings = access.findings(db, user.id, id, found.setup)
   numbers = access.menu(db, user.id, id)
   checks = numbers.map(number => {
-    MenuCheck(found.setup, number, findings[number], seats, team, reported)
+    request = request_for(db, user.id, id, number)
+    MenuCheck(found.setup, number, findings[number], request, seats, team, reported)
   })
 
   prove every i, number in numbers { checks[i].number == number }
@@ -187,6 +192,14 @@ fn Teammate.new(seat: Seat, name: Str, viewer_id: Str) -> Teammate {
   }
 }
 
+fn request_for(db: State, viewer_id: Str, id: Str, check: Int) -> MenuRequest? {
+  Request { asker_id, asked_id } = try db.requests.get((id, check))
+  MenuRequest {
+    asker: Person { id: asker_id, name: db.name_in(id, asker_id), is_me: asker_id == viewer_id },
+    asked: Person { id: asked_id, name: db.name_in(id, asked_id), is_me: asked_id == viewer_id },
+  }
+}
+
 // Nothing that was posted after someone was taken off opens a follow-up for them.
 fn opened_for(
   db: State,
@@ -220,6 +233,7 @@ fn MenuCheck.new(
   setup: Setup,
   number: Int,
   finding: Text?,
+  request: MenuRequest?,
   seats: [Seat],
   team: [Teammate],
   reported: [Int],
@@ -236,6 +250,7 @@ fn MenuCheck.new(
     others: runners.filter(it => not it.is_me).map(it => it.name),
     is_on_board: reported.has(number),
     finding,
+    request,
   }
 }
 

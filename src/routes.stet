@@ -12,6 +12,7 @@ import ./home
 import ./lessons
 import ./library
 import ./people
+import ./requests
 import ./reset
 import ./room
 import ./state { database }
@@ -36,6 +37,7 @@ pub fn add(edit router: backend.Router) {
   lessons.add_routes(edit router)
   library.add_routes(edit router)
   people.add_routes(edit router)
+  requests.add_routes(edit router)
   reset.add_routes(edit router)
   room.add_routes(edit router)
   team.add_routes(edit router)

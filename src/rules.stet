@@ -252,3 +252,43 @@ pub fn lessons_are_genuine(before: State, after: State, tx: Tx) -> Bool {
     }
   })
 }
+
+// ## Requests
+
+// Apart from being replaced, a request is only removed by one of its two people, or along with one
+// of them or with the drill.
+pub fn requests_are_genuine(before: State, after: State, tx: Tx) -> Bool {
+  after.requests.all_changes(before.requests, (key, old_request, new_request) => {
+    if new_request is some(made) { return made.asker_id == tx.user_id }
+    removed = old_request else return true
+    removed.involves(tx.user_id)
+      or not after.is_on_team(key.0, removed.asker_id)
+      or not after.is_on_team(key.0, removed.asked_id)
+      or not is_running(after, key.0)
+  })
+}
+
+// A change to a seat or a drill can break this too, so that has all of its drill's requests tested.
+pub fn requests_can_be_met(before: State, after: State) -> Bool {
+  after.requests.all_changes(before.requests, (key, _, _) => can_be_met(after, key))
+    and after.seats.all_changes(before.seats, (key, _, _) => all_can_be_met(after, key.0))
+    and after.drills.all_changes(before.drills, (id, _, _) => all_can_be_met(after, id))
+}
+
+fn all_can_be_met(db: State, drill_id: Str) -> Bool {
+  db.requests.keys_in(:under(drill_id)).all(key => can_be_met(db, key))
+}
+
+// This runs for each request when a seat changes, so it doesn't copy the other rows.
+fn can_be_met(db: State, key: (Text, Int)) -> Bool {
+  request = db.requests.get(key) else return true
+  is_running(db, key.0)
+    and request.asker_id != request.asked_id
+    and db.seats.read((key.0, request.asker_id), it => not it.is_off) == true
+    and db.seats.read((key.0, request.asked_id), it => not it.is_off and not it.has_run(key.1))
+      == true
+}
+
+fn is_running(db: State, drill_id: Str) -> Bool {
+  db.drills.read(drill_id, it => it.stage is :running) == true
+}

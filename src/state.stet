@@ -6,7 +6,7 @@ import server/private_rows { Private }
 import server/saved_state
 import server/store
 import ../share/scenario { Paragraph, Scenario, Update }
-import ./drill { Answer, Drill, Lesson, Note }
+import ./drill { Answer, Drill, Lesson, Note, Request }
 import ./roles { Role }
 import ./rules
 import ./seat { Seat }
@@ -44,6 +44,9 @@ pub type State {
   // By drill and id, so each drill's are in the order that they were posted.
   pub notes: store.Table<(Text, Text), Note> = store.Table(),
   pub lessons: store.Table<(Text, Text), Lesson> = store.Table(),
+
+  // By drill and check, so a check has at most one.
+  pub requests: store.Table<(Text, Int), Request> = store.Table(),
 
   // These are a drill's secrets, so each is private, and its owner is the drill's id.
   pub findings: store.Table<(Text, Int), Private<Paragraph>> = store.Table(),  // by drill and check
@@ -134,6 +137,13 @@ pub fn State.unposted(self, drill_id: Str, updates: [Update]) -> List<Update> {
   updates.filter(it => not posted.has(it.id))
 }
 
+// Removes this drill's requests that are from this person or to them.
+pub fn State.drop_requests_of(edit self, drill_id: Str, user_id: Str) {
+  for key in @requests.keys_in(:under(drill_id)) {
+    if @requests.get(key)?.involves(user_id) == true { @requests.remove(key) }
+  }
+}
+
 pub const database = saved_state.Database<State>.new()
 
 // Users sign in with an email address that they've shown is theirs. Their session is in a cookie.
@@ -161,6 +171,7 @@ pub State is saved_state.Stored {
       seats: _,
       notes: _,
       lessons: _,
+      requests: _,
       findings: _,
       answers: _,
     } = after
@@ -270,5 +281,19 @@ pub State is saved_state.Stored {
       rules.lessons_are_genuine(before, after, tx),
     )
     proved require kept_lessons
+
+    kept_requests = tx.keeps_rule(
+      "nobody asks, declines or withdraws in someone else's name",
+      rules.requests_are_genuine(before, after, tx),
+    )
+    proved require kept_requests
+  }
+
+  // This runs after every change too, and on the saved rows when a new build starts.
+  fn invariants(before: State, after: State, edit checks: saved_state.Checks) {
+    checks.guard_rule(
+      "a request is between two people on a running drill's team, for a check that's left to run",
+      rules.requests_can_be_met(before, after),
+    )
   }
 }

@@ -449,3 +449,56 @@ test "a lesson is in its author's name, and only they or the drill's leader can 
   expect not is_allowed(before, "bo", db => db.lessons.remove(("d", "1")))
   expect not is_allowed(before, "lee", db => put_lesson(edit db, "ann", text: "Don't."))
 }
+
+// ## Requests
+
+fn put_request(edit db: State, asker_id: Str, asked_id: Str) {
+  db.requests.put(("d", 1), Request { asker_id, asked_id })
+}
+
+// Cy is on the team too, and Ann has asked Bo to run check 1.
+fn with_request() -> State {
+  var db = drill_at(:running)
+  take_seat(edit db, "cy")
+  put_request(edit db, "ann", "bo")
+  db
+}
+
+test "nobody asks, declines or withdraws in someone else's name" {
+  user_id = each("ann", "bo", "cy", "lee")
+  expect is_allowed(drill_at(:running), user_id, db => put_request(edit db, "ann", "bo"))
+    == (user_id == "ann")
+  expect is_allowed(with_request(), user_id, db => put_request(edit db, "cy", "bo"))
+    == (user_id == "cy")
+  expect is_allowed(with_request(), user_id, db => db.requests.remove(("d", 1)))
+    == (user_id is "ann" | "bo")
+}
+
+test "a request is between two people on a running drill's team, for a check that's left to run" {
+  (stage, run) = (each(:waiting, :running, ended("lee", none)), each(0, 1))
+  (asker_id, asked_id) = (each("ann", "cy", "lee"), each("ann", "bo", "cy", "lee", "max"))
+  var before = drill_at(stage)
+  take_seat(edit before, "cy")
+  change_seat(edit before, "cy", it => it.set_off(true, 0))
+  change_seat(edit before, "bo", it => it.run(run, 3, 0))
+  expect is_allowed(before, asker_id, db => put_request(edit db, asker_id, asked_id))
+    == (stage is :running and asker_id == "ann" and asked_id == "bo" and run == 0)
+}
+
+test "a request can't outlast its check's being run, either of its people or its drill" {
+  (who, is_removed) = (each("ann", "bo", "cy"), each(false, true))
+  expect is_allowed(with_request(), who, db => {
+    change_seat(edit db, who, it => it.run(1, 5, 0))
+    if is_removed { db.requests.remove(("d", 1)) }
+  }) == if is_removed { who != "cy" } else { who != "bo" }
+
+  expect is_allowed(with_request(), "lee", db => {
+    change_seat(edit db, who, it => it.set_off(true, 0))
+    if is_removed { db.requests.remove(("d", 1)) }
+  }) == (is_removed == (who != "cy"))
+
+  expect is_allowed(with_request(), "lee", db => {
+    set_stage(edit db, ended("lee", none))
+    if is_removed { db.requests.remove(("d", 1)) }
+  }) == is_removed
+}

@@ -47,6 +47,7 @@ export mutation set_off(edit db: State, edit tx: Tx, id: Text, user_id: Text, is
   if seat.is_off and not is_off { check_has_space(db, id) }
   seat.set_off(is_off, db.notes.count_under(id))
   db.seats.put((id, user_id), seat)
+  if is_off { db.drop_requests_of(id, user_id) }
 }
 
 fn check_has_space(db: State, id: Str) {

@@ -1,7 +1,7 @@
 import tasks
 import test_tabs { BrowserTab, css }
 import server/scenarios { TestClient, anonymous, becomes_true, wait }
-import ../share/scenario { Scenario, short_outage }
+import ../share/scenario { Scenario, outage, short_outage }
 import ./account { UserName, joined, rename_to, signed_in }
 import ./board { post_note }
 import ./causes { agree_on, attack, back_cause, full_disk }
@@ -24,19 +24,24 @@ pub fn code_of(leader: TestClient, id: Str) -> Text {
 pub data Party { id: Text, lee: TestClient, ann: TestClient, bo: TestClient, cy: TestClient }
 
 // Lee has opened a drill of the usual scenario, and Ann, Bo and Cy have joined it.
-pub fn waiting_drill() -> Party {
+pub fn waiting_drill(scenario: Scenario = outage()) -> Party {
   lee = invited("Lee", :leader).0
-  id = open_outage(lee)
+  id = lee.send(Server.drills.open(lee.send(Server.library.add(scenario))))
   party = Party { id, lee, ann: joined("Ann"), bo: joined("Bo"), cy: joined("Cy") }
   joining = Server.team.join(code_of(party.lee, party.id))
   for responder in [party.ann, party.bo, party.cy] { _ = responder.send(joining) }
   party
 }
 
-pub fn running_drill() -> Party {
-  party = waiting_drill()
+pub fn running_drill(scenario: Scenario = outage()) -> Party {
+  party = waiting_drill(scenario: scenario)
   party.lee.send(Server.drills.start(party.id))
   party
+}
+
+pub fn teammate_id(viewer: TestClient, id: Str, name: Str) -> Text {
+  viewer.send(Server.room.get(id)).team.first_where(it => it.name == name)?.id
+    else panic("they haven't joined")
 }
 
 pub data Pair { id: Text, lee: TestClient, ann: TestClient, bo: TestClient }
@@ -328,9 +333,7 @@ test "of two people with one name who join at once, one gets in" {
 // ## Taking someone off the team
 
 pub fn take_off(leader: TestClient, id: Str, name: Str) {
-  team = leader.send(Server.room.get(id)).team
-  teammate = team.first_where(it => it.name == name) else panic("they haven't joined")
-  leader.send(Server.team.set_off(id, teammate.id, true))
+  leader.send(Server.team.set_off(id, teammate_id(leader, id, name), true))
 }
 
 test "someone who is taken off is shut out until they're put back, and their time still counts"

@@ -1,0 +1,114 @@
+import server/scenarios { TestClient }
+import ../share/scenario { Scenario, unfolding }
+import ./account { joined, signed_in }
+import ./causes { agree_on, attack }
+import ./checks { run_checks }
+import ./drills
+import ./main { play }
+import ./people { invited }
+import ./room
+import ./team { Party, running_drill, take_off, teammate_id, waiting_drill }
+
+with scenarios
+
+// These cost 3, 8 and 12 minutes.
+const feed_log = 0
+const firewall = 1
+const compare_files = 2
+
+fn three_checks() -> Scenario {
+  Scenario { ..unfolding(), checks: unfolding().checks[..3], updates: [] }
+}
+
+fn fresh_drill() -> Party { running_drill(scenario: three_checks()) }
+
+fn Party.id_of(self, name: Str) -> Text { teammate_id(@lee, @id, name) }
+
+fn Party.ask(self, asker: TestClient, name: Str, check: Int) {
+  asker.send(Server.requests.ask(@id, check, @id_of(name)))
+}
+
+fn Party.requests(self, viewer: TestClient) -> List<Text> {
+  viewer.send(Server.room.get(@id)).checks.filter_map(check => {
+    check.request.map(it => "{it.asker.name} asked {it.asked.name} for {check.name}")
+  })
+}
+
+fn Party.clocks(self) -> List<Int> { @lee.send(Server.room.get(@id)).team.map(it => it.clock) }
+
+test "a request goes for good when either of its people is taken off" {
+  play(() => {
+    party = fresh_drill()
+    Party { id, lee, ann, bo, .. } = party
+    party.ask(ann, "Bo", firewall)
+    party.ask(bo, "Cy", feed_log)
+    party.ask(ann, "Cy", compare_files)
+    take_off(lee, id, "Bo")
+    expect party.requests(lee) == ["Ann asked Cy for Compare files"]
+    expect party.ask(ann, "Bo", firewall) fails e and e.message == "That person isn't on the team."
+    expect party.ask(bo, "Cy", firewall) fails e and e.kind is :not_found
+
+    for name in ["Bo", "Cy"] { lee.send(Server.team.set_off(id, party.id_of(name), false)) }
+    for viewer in [lee, bo] {
+      expect party.requests(viewer) == ["Ann asked Cy for Compare files"]
+    }
+  })
+}
+
+test "a request that isn't between two teammates is refused with the reason, and changes nothing" {
+  play(() => {
+    party = fresh_drill()
+    Party { id, lee, ann, cy, .. } = party
+    (mal, mal_id) = invited("Mal")
+    lee_id = signed_in("admin").send(Server.people.list()).first_where(it => it.name == "Lee")?.id
+      else panic("everyone is listed")
+    party.ask(cy, "Ann", firewall)
+    before = lee.send(Server.room.get(id))
+
+    expect party.ask(ann, "Ann", firewall) fails e and e.message == "You can't ask yourself."
+    expect ann.send(Server.requests.ask(id, firewall, lee_id)) fails e
+      and e.message == "The leader knows the answer, so can't be asked."
+    for stranger_id in [mal_id, "nobody"] {
+      expect ann.send(Server.requests.ask(id, firewall, stranger_id)) fails e
+        and e.message == "That person isn't on the team."
+    }
+
+    expect party.ask(lee, "Bo", firewall) fails e
+      and e.message == "You lead this drill, so that's up to the team."
+    expect party.ask(mal, "Bo", firewall) fails e and e.kind is :not_found
+    for number in [-1, 3] {
+      expect party.ask(ann, "Bo", number) fails e and e.message == "That check isn't on the menu."
+    }
+
+    expect lee.send(Server.room.get(id)) == before
+  })
+}
+
+test "nobody asks before a drill starts or after it ends, and its requests end with it" {
+  play(() => {
+    party = waiting_drill(scenario: three_checks())
+    Party { id, lee, ann, .. } = party
+    expect party.ask(ann, "Bo", firewall) fails e and e.message == "This drill hasn't started yet."
+    lee.send(Server.drills.start(id))
+    expect party.requests(lee).is_empty()
+    party.ask(ann, "Bo", firewall)
+    if each(true, false) { agree_on(party, attack) } else { lee.send(Server.drills.stop(id)) }
+    expect party.ask(ann, "Bo", firewall) fails e and e.message == "This drill has ended."
+    for viewer in [lee, ann] { expect party.requests(viewer).is_empty() }
+  })
+}
+
+test "a request stays until the person asked runs that check, whatever else is run" {
+  play(() => {
+    party = fresh_drill()
+    Party { id, ann, bo, cy, .. } = party
+    party.ask(ann, "Bo", firewall)
+    run_checks(bo, id, [feed_log])
+    for other in [ann, cy] { run_checks(other, id, [firewall]) }
+    expect party.requests(cy) == ["Ann asked Bo for Firewall"]
+    party.ask(cy, "Bo", firewall)
+    run_checks(bo, id, [firewall])
+    expect party.requests(cy).is_empty() and party.clocks() == [8, 11, 8]
+    expect party.ask(ann, "Bo", firewall) fails e and e.message == "Bo has already run that check."
+  })
+}
