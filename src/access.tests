@@ -7,13 +7,14 @@ import ./account { joined, signed_in }
 import ./main { play }
 import ./people { invited }
 import ./secrecy { play_elsewhere, with_changed_password }
-import ./team { code_of }
+import ./team { code_of, teammate_id }
 import ./library
 import ./drills
 import ./checks
 import ./board
 import ./causes
 import ./lessons
+import ./requests
 
 // This fails if a user can see or change what's another's, or use what's only for leaders. It
 // finds each export by itself. Whatever is meant to be shared is listed here.
@@ -73,6 +74,10 @@ fn set_up_team(name: Str) -> Customer {
   responder.send(Server.checks.run(id, 0))
   leaver.send(Server.checks.wait(id, 3))
   responder.send(Server.board.post(id, 0, "{name} says it's stuck."))
+  leaver.send(Server.requests.ask(id, 1, teammate_id(leader, id, name)))
+  responder.send(Server.requests.decline(id, 1, leaver_id))
+  responder.send(Server.requests.ask(id, 2, leaver_id))
+  responder.send(Server.requests.withdraw(id, 2, leaver_id))
   for backer in [responder, leaver] { backer.send(Server.causes.back(id, 0)) }
   stopped = open_drill_for(leader, scenario_id, [responder, leaver])
   leader.send(Server.drills.start(stopped))

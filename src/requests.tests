@@ -28,6 +28,14 @@ fn Party.ask(self, asker: TestClient, name: Str, check: Int) {
   asker.send(Server.requests.ask(@id, check, @id_of(name)))
 }
 
+fn Party.decline(self, asked: TestClient, name: Str, check: Int) {
+  asked.send(Server.requests.decline(@id, check, @id_of(name)))
+}
+
+fn Party.withdraw(self, asker: TestClient, name: Str, check: Int) {
+  asker.send(Server.requests.withdraw(@id, check, @id_of(name)))
+}
+
 fn Party.requests(self, viewer: TestClient) -> List<Text> {
   viewer.send(Server.room.get(@id)).checks.filter_map(check => {
     check.request.map(it => "{it.asker.name} asked {it.asked.name} for {check.name}")
@@ -110,5 +118,47 @@ test "a request stays until the person asked runs that check, whatever else is r
     run_checks(bo, id, [firewall])
     expect party.requests(cy).is_empty() and party.clocks() == [8, 11, 8]
     expect party.ask(ann, "Bo", firewall) fails e and e.message == "Bo has already run that check."
+  })
+}
+
+// ## Declining and withdrawing
+
+const has_gone = "That request has gone, or has been replaced."
+
+test "only the person asked declines a request, and only the asker withdraws it" {
+  play(() => {
+    party = fresh_drill()
+    Party { lee, ann, bo, cy, .. } = party
+    party.ask(ann, "Bo", firewall)
+    for other in [ann, cy, lee, joined("Mal")] {
+      for name in ["Ann", "Bo"] { expect party.decline(other, name, firewall) fails _ }
+    }
+
+    for other in [bo, cy, lee, signed_in("mal")] {
+      for name in ["Ann", "Bo"] { expect party.withdraw(other, name, firewall) fails _ }
+    }
+
+    expect party.requests(lee) == ["Ann asked Bo for Firewall"]
+    if each(true, false) {
+      party.decline(bo, "Ann", firewall)
+    } else {
+      party.withdraw(ann, "Bo", firewall)
+    }
+
+    expect party.requests(lee).is_empty() and party.clocks() == [0, 0, 0]
+    expect party.decline(bo, "Ann", firewall) fails e and e.message == has_gone
+  })
+}
+
+test "a late press leaves a newer request standing, even one that's to or from the same person" {
+  play(() => {
+    party = fresh_drill()
+    Party { lee, ann, bo, cy, .. } = party
+    for check in [feed_log, firewall] { party.ask(ann, "Bo", check) }
+    party.ask(cy, "Bo", feed_log)
+    party.ask(ann, "Cy", firewall)
+    expect party.decline(bo, "Ann", feed_log) fails e and e.message == has_gone
+    expect party.withdraw(ann, "Bo", firewall) fails e and e.message == has_gone
+    expect party.requests(lee) == ["Cy asked Bo for Feed log", "Ann asked Cy for Firewall"]
   })
 }

@@ -12,8 +12,9 @@ import ./drills
 import ./library
 import ./main { play }
 import ./people { invited }
-import ./team { Pair, code_of, take_off }
+import ./team { Pair, code_of, take_off, teammate_id }
 import ./lessons
+import ./requests
 
 with scenarios
 
@@ -26,7 +27,8 @@ fn start_drill(leader: TestClient, team: [TestClient]) -> Text {
 }
 
 // Max leads three drills of the usual scenario, with a team of one. One is stopped, one is solved
-// and one is still running. What either of them may see there mustn't open up Lee's drill.
+// and one is still running. In a fourth, the responder has a teammate to ask. What either of them
+// may see there mustn't open up Lee's drill.
 pub fn play_elsewhere(max: TestClient, responder: TestClient) {
   _ = max.send(Server.library.add(outage()))
   max.send(Server.drills.stop(start_drill(max, [responder])))
@@ -42,6 +44,17 @@ pub fn play_elsewhere(max: TestClient, responder: TestClient) {
   responder.send(Server.causes.name(ended, full_disk))
   for text in ["Start sooner.", "Say more."] { responder.send(Server.lessons.add(ended, text)) }
   responder.send(Server.lessons.remove(ended, responder.send(Server.lessons.list(ended))[0].id))
+  ask_elsewhere(max, responder)
+}
+
+fn ask_elsewhere(max: TestClient, responder: TestClient) {
+  (pat, pat_id) = invited("Pat")
+  id = start_drill(max, [responder, pat])
+  responder_id = teammate_id(max, id, responder.send(Server.account.my_name()))
+  responder.send(Server.requests.ask(id, feed_log, pat_id))
+  responder.send(Server.requests.withdraw(id, feed_log, pat_id))
+  pat.send(Server.requests.ask(id, feed_log, responder_id))
+  responder.send(Server.requests.decline(id, feed_log, pat_id))
 }
 
 // Among this many words, two_worlds only finds how to change a password if it has seen that done.
