@@ -1,13 +1,15 @@
-import server/scenarios { TestClient }
+import test_tabs { BrowserTab, css }
+import server/scenarios { TestClient, becomes_true, wait }
 import ../share/scenario { Scenario, unfolding }
-import ./account { joined, signed_in }
+import ./account { joined, rename_to, signed_in }
 import ./causes { agree_on, attack }
 import ./checks { run_checks }
 import ./drills
 import ./main { play }
 import ./people { invited }
 import ./room
-import ./team { Party, running_drill, take_off, teammate_id, waiting_drill }
+import ./team { Party, code_of, reopen, running_drill, take_off, teammate_id, waiting_drill }
+import ./board
 
 with scenarios
 
@@ -160,5 +162,65 @@ test "a late press leaves a newer request standing, even one that's to or from t
     expect party.decline(bo, "Ann", feed_log) fails e and e.message == has_gone
     expect party.withdraw(ann, "Bo", firewall) fails e and e.message == has_gone
     expect party.requests(lee) == ["Cy asked Bo for Feed log", "Ann asked Cy for Firewall"]
+  })
+}
+
+// ## The page
+
+fn Party.tab(self, viewer: TestClient) -> BrowserTab { viewer.open_tab("/drills/{@id}") }
+
+fn offered(tab: BrowserTab) -> List<Text> { tab.texts(css("[role=menuitem]")) }
+
+// What the menu says of requests under each of the three checks.
+fn under_checks(tab: BrowserTab) -> List<Text> {
+  [1, 2, 3].map(place => tab.texts(css(".check:nth-child({place}) .asked")).join(" and "))
+}
+
+test "a request is free, and every menu shows it at once" with test_tabs {
+  play(() => {
+    party = fresh_drill()
+    Party { id, lee, ann, bo, cy } = party
+    run_checks(ann, id, [compare_files])
+    run_checks(bo, id, [feed_log])
+    (anns, bos, cys, lees) = (party.tab(ann), party.tab(bo), party.tab(cy), party.tab(lee))
+    anns.click("Ask a teammate to run Firewall")
+    expect offered(anns) == ["Cy (0 min)", "Bo (3 min)"]
+    anns.click("Bo (3 min)")
+    wait(2s)
+    for tab in [anns, bos, cys, lees] { expect under_checks(tab) == ["", "Ann asked Bo", ""] }
+    expect party.clocks() == [12, 3, 0] and lee.send(Server.board.notes(id)).is_empty()
+    expect not lees.is_visible("Ask a teammate to run Firewall")
+
+    withdraw = "Withdraw your request for Firewall"
+    for tab in [bos, cys, lees] { expect not tab.is_visible(withdraw) }
+    anns.click(withdraw)
+    wait(2s)
+    for tab in [anns, bos, cys, lees] { expect under_checks(tab) == ["", "", ""] }
+  })
+}
+
+test "teammates with one clock are offered by name, and nobody who is off the team is"
+    with test_tabs {
+  play(() => {
+    party = fresh_drill()
+    Party { id, lee, ann, bo, .. } = party
+    reopen(lee, id)
+    newcomer = joined("Di")
+    rename_to(newcomer, "al")
+    _ = newcomer.send(Server.team.join(code_of(lee, id)))
+    run_checks(ann, id, [feed_log])
+    take_off(lee, id, "Bo")
+    tab = party.tab(party.cy)
+    tab.click("Ask a teammate to run Feed log")
+    expect offered(tab) == ["al (0 min)", "Ann (3 min)"]
+    tab.click("Ann (3 min)")
+    expect tab.screen().contains("Ann has already run that check.")
+
+    lee.send(Server.team.set_off(id, party.id_of("Bo"), false))
+    wait(2s)
+    tab.click("Ask a teammate to run Feed log")
+    expect offered(tab) == ["al (0 min)", "Bo (0 min)", "Ann (3 min)"]
+    for name in ["al", "Ann", "Bo"] { take_off(lee, id, name) }
+    expect becomes_true(2s, () => not tab.is_visible("Ask a teammate to run Feed log"))
   })
 }

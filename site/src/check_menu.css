@@ -3,6 +3,7 @@ h3 { display: flex; align-items: center; gap: .5rem; margin: 0 0 .5rem; font-siz
 ul { margin: 0; padding: 0; list-style: none }
 .check { margin: 0; padding-block: .55rem; border-top: 1px solid var(--border); outline: none }
 .summary { display: flex; gap: .75rem; align-items: center; justify-content: space-between; min-height: 1.9rem; overflow-wrap: anywhere }
+.summary > :first-child { flex: 1; min-width: 0 }
 .summary button { flex: none; min-width: 6.5rem; font-variant-numeric: tabular-nums }
 .hidden-count:empty { position: absolute }
 .leads, .opened, .runners { display: block; margin: 0; color: var(--muted-foreground) }

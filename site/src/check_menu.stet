@@ -5,6 +5,7 @@ import ../../share/scenario { Area }
 import ../../src/checks
 import ../../src/room { MenuCheck, Room }
 import ./areas { AreaIcon }
+import ./request_controls { AskButton, WhoAsked }
 
 pub view CheckMenu(room: Room, shows_findings: Bool, on.report: Int) {
   // A follow-up's name gives a finding away, so the leader's are hidden along with the findings.
@@ -73,7 +74,9 @@ view CheckRow(room: Room, check: MenuCheck, shows_finding: Bool, on.report) {
         if check.is_mine or not check.others.is_empty() {
           <small class="runners">{progress(check)}</small>
         }
+        <WhoAsked drill_id={room.id} check={check}/>
       </div>
+      <AskButton room={room} check={check}/>
       if check.is_mine {
         <span class="cost success"><Icon name={icons.check}/>"{check.minutes} min"</span>
       } else if room.is_leader {
