@@ -1,5 +1,5 @@
 import test_tabs { BrowserTab, css }
-import server/scenarios { TestClient, becomes_true, wait }
+import server/scenarios { TestClient, becomes_true, kill, start, wait }
 import ../share/scenario { Scenario, unfolding }
 import ./account { joined, rename_to, signed_in }
 import ./causes { agree_on, attack }
@@ -176,6 +176,8 @@ fn under_checks(tab: BrowserTab) -> List<Text> {
   [1, 2, 3].map(place => tab.texts(css(".check:nth-child({place}) .asked")).join(" and "))
 }
 
+fn lines(tab: BrowserTab) -> List<Text> { tab.texts(css(".request p")) }
+
 test "a request is free, and every menu shows it at once" with test_tabs {
   play(() => {
     party = fresh_drill()
@@ -188,6 +190,8 @@ test "a request is free, and every menu shows it at once" with test_tabs {
     anns.click("Bo (3 min)")
     wait(2s)
     for tab in [anns, bos, cys, lees] { expect under_checks(tab) == ["", "Ann asked Bo", ""] }
+    expect [copy anns, copy bos, copy cys, copy lees].map(tab => lines(tab))
+      == [[], ["Ann asks you to run Firewall"], [], []]
     expect party.clocks() == [12, 3, 0] and lee.send(Server.board.notes(id)).is_empty()
     expect not lees.is_visible("Ask a teammate to run Firewall")
 
@@ -222,5 +226,102 @@ test "teammates with one clock are offered by name, and nobody who is off the te
     expect offered(tab) == ["al (0 min)", "Bo (0 min)", "Ann (3 min)"]
     for name in ["al", "Ann", "Bo"] { take_off(lee, id, name) }
     expect becomes_true(2s, () => not tab.is_visible("Ask a teammate to run Feed log"))
+  })
+}
+
+test "running a check from its line shows the finding, and ends the request" with test_tabs {
+  play(() => {
+    party = fresh_drill()
+    Party { lee, ann, bo, cy, .. } = party
+    party.ask(ann, "Bo", firewall)
+    (anns, bos, cys, lees) = (party.tab(ann), party.tab(bo), party.tab(cy), party.tab(lee))
+    bos.click(css(".request button", text: "Run · 8 min"))
+    wait(2s)
+    expect bos.texts(css(".finding p")) == ["It's quiet."] and party.clocks() == [0, 8, 0]
+    expect bos.is_focused(css(".check:has(.finding)"))
+    for tab in [anns, bos, cys, lees] {
+      expect under_checks(tab) == ["", "", ""] and lines(tab).is_empty()
+    }
+
+    expect anns.texts(css(".runners")) == ["Run by Bo"] and anns.count(css(".finding")) == 0
+    expect party.ask(ann, "Bo", firewall) fails e and e.message == "Bo has already run that check."
+    party.ask(ann, "Cy", firewall)
+    expect becomes_true(2s, () => lines(cys) == ["Ann asks you to run Firewall"])
+  })
+}
+
+test "requests are listed cheapest first, are counted on a phone, and survive a restart"
+    with test_tabs {
+  play(() => {
+    party = fresh_drill()
+    Party { ann, bo, cy, .. } = party
+    party.ask(ann, "Bo", compare_files)
+    party.ask(cy, "Bo", feed_log)
+    both: List<Text> = ["Cy asks you to run Feed log", "Ann asks you to run Compare files"]
+    (anns, bos) = (party.tab(ann), party.tab(bo))
+    for tab in [anns, bos] { tab.resize(390, 800) }
+    expect lines(bos) == both and bos.is_visible("Checks (2)")
+    expect anns.texts(css("[role=tab]"))[0] == "Checks"
+
+    kill()
+    start([])
+    bos.reload()
+    expect lines(bos) == both and bos.is_visible("Checks (2)")
+    bos.click("No thanks to Feed log")
+    expect lines(bos) == both[1..] and bos.is_visible("Checks (1)")
+    anns.click("Withdraw your request for Compare files")
+    expect becomes_true(5s, () => lines(bos).is_empty())
+    expect bos.texts(css("[role=tab]"))[0] == "Checks" and party.clocks() == [0, 0, 0]
+  })
+}
+
+// The drill numbers these by area, which is neither order.
+test "requests that cost the same are listed by the check's name" with test_tabs {
+  var scenario = three_checks()
+  for edit check in scenario.checks { check.minutes = 8 }
+  (scenario.checks[0].area, scenario.checks[2].area) = (:people, :servers)
+  scenario.checks[2].name = "compare files"
+  play(() => {
+    party = running_drill(scenario: scenario)
+    for check in 0..3 { party.ask(party.ann, "Bo", check) }
+    expect party.tab(party.bo).texts(css(".request strong"))
+      == ["compare files", "Feed log", "Firewall"]
+  })
+}
+
+test "a new request replaces the last, and a late no leaves it standing" with test_tabs {
+  play(() => {
+    party = fresh_drill()
+    Party { lee, ann, bo, cy, .. } = party
+    party.ask(ann, "Bo", firewall)
+    (anns, bos, cys, lees) = (party.tab(ann), party.tab(bo), party.tab(cy), party.tab(lee))
+    bos.set_network(:late_request(5s))
+    bos.click("No thanks to Firewall")
+    party.ask(cy, "Ann", firewall)
+    bos.set_network(:ok)
+    expect becomes_true(10s, () => bos.screen().contains(has_gone))
+    expect party.withdraw(lee, "Ann", firewall) fails e and e.kind is :forbidden
+    wait(10s)
+    expect lines(bos).is_empty() and lines(anns) == ["Cy asks you to run Firewall"]
+    for tab in [anns, bos, cys, lees] { expect under_checks(tab) == ["", "Cy asked Ann", ""] }
+  })
+}
+
+test "a line stays when somebody else runs its check, and then warns of a repeat" with test_tabs {
+  play(() => {
+    party = fresh_drill()
+    Party { id, lee, ann, bo, cy } = party
+    party.ask(ann, "Bo", firewall)
+    run_checks(cy, id, [firewall])
+    tab = party.tab(bo)
+    expect lines(tab) == ["Ann asks you to run Firewall"]
+    tab.click(css(".request button", text: "Run · 8 min"))
+    expect tab.is_visible("This has already been run by Cy") and party.clocks() == [0, 0, 8]
+    tab.click("Run it anyway")
+    expect lines(tab).is_empty() and party.clocks() == [0, 8, 8]
+
+    lee.send(Server.drills.stop(id))
+    ended = party.tab(ann)
+    expect ended.texts(css(".stats > div:nth-child(3) > *"))[..2] == ["Spent on repeats", "8 min"]
   })
 }

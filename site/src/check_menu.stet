@@ -1,8 +1,10 @@
 // The menu of checks, with the findings that this person has paid for.
 import icons { Icon }
+import unicode
 import widgets/dialog
 import ../../share/scenario { Area }
 import ../../src/checks
+import ../../src/requests
 import ../../src/room { MenuCheck, Room }
 import ./areas { AreaIcon }
 import ./request_controls { AskButton, WhoAsked }
@@ -14,6 +16,7 @@ pub view CheckMenu(room: Room, shows_findings: Bool, on.report: Int) {
   live hidden_count = room.hidden_count + room.checks.size - @shown.size
 
   <h2>"Checks"</h2>
+  <RequestLines room={room}/>
   <p class="muted hidden-count" role="status">
     if @hidden_count == 1 {
       "1 check is hidden, until the right findings open it."
@@ -38,22 +41,41 @@ pub view CheckMenu(room: Room, shows_findings: Bool, on.report: Int) {
   }
 }
 
-view CheckRow(room: Room, check: MenuCheck, shows_finding: Bool, on.report) {
-  fn run() {
-    if not check.others.is_empty() {
-      is_sure = await dialog.confirm(
-        "This has already been run by {check.others.join(", ")}",
-        detail: "Asking on the board is free. Seeing it for yourself costs you {check.minutes} min.",
-        accept: "Run it anyway",
-      )
+// The checks that this person has been asked to run.
+pub fn asked_of_me(room: Room) -> List<MenuCheck> {
+  room.checks
+    .filter(it => it.request?.asked.is_me == true)
+    .sorted_by(it => (it.minutes, unicode.name_key(it.name)))
+}
 
-      if not is_sure { return }
+view RequestLines(room: Room) {
+  <ul class="requests" aria-label="Requests for you" aria-live="polite" tabindex="-1">
+    for check in asked_of_me(room) {
+      asker = check.request?.asker else continue
+      <li class="summary request">
+        <p>"{asker.name} asks you to run " <strong>{check.name}</strong></p>
+        <div class="row">
+          // The finding is shown with the check, which may be far down the menu.
+          <RunButton
+            drill_id={room.id}
+            check={check}
+            on.ran={Window.focus("check-{check.number}")}
+          />
+          <button
+            class="ghost small"
+            aria-label="No thanks to {check.name}"
+            on.click={await Server.requests.decline(room.id, check.number, asker.id)}
+          >
+            "No thanks"
+          </button>
+        </div>
+      </li>
     }
+  </ul>
+}
 
-    await Server.checks.run(room.id, check.number)
-  }
-
-  <li class="check" tabindex="-1">
+view CheckRow(room: Room, check: MenuCheck, shows_finding: Bool, on.report) {
+  <li id="check-{check.number}" class="check" tabindex="-1">
     <div class="summary">
       <div>
         <p class="check-name">{check.name}</p>
@@ -82,13 +104,7 @@ view CheckRow(room: Room, check: MenuCheck, shows_finding: Bool, on.report) {
       } else if room.is_leader {
         <span class="cost muted">"{check.minutes} min"</span>
       } else {
-        <button
-          class="small"
-          aria-label="Run {check.name}, {check.minutes} min"
-          on.click={await run()}
-        >
-          "Run · {check.minutes} min"
-        </button>
+        <RunButton drill_id={room.id} check={check}/>
       }
     </div>
     <div aria-live="polite">
@@ -112,6 +128,27 @@ view CheckRow(room: Room, check: MenuCheck, shows_finding: Bool, on.report) {
       }
     </div>
   </li>
+}
+
+view RunButton(drill_id: Str, check: MenuCheck, on.ran) {
+  fn run() {
+    if not check.others.is_empty() {
+      is_sure = await dialog.confirm(
+        "This has already been run by {check.others.join(", ")}",
+        detail: "Asking on the board is free. Seeing it for yourself costs you {check.minutes} min.",
+        accept: "Run it anyway",
+      )
+
+      if not is_sure { return }
+    }
+
+    await Server.checks.run(drill_id, check.number)
+    await on.ran()
+  }
+
+  <button class="small" aria-label="Run {check.name}, {check.minutes} min" on.click={await run()}>
+    "Run · {check.minutes} min"
+  </button>
 }
 
 fn progress(check: MenuCheck) -> Text {

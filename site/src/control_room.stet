@@ -5,7 +5,7 @@ import ../../src/board { PostedNote }
 import ../../src/drills
 import ../../src/room { Room }
 import ./cause_ballot { CauseBallot }
-import ./check_menu { CheckMenu }
+import ./check_menu { CheckMenu, asked_of_me }
 import ./note_board { NoteBoard, NoteKind }
 import ./team_clocks { TeamClocks }
 import ./update_list { UpdateList }
@@ -22,6 +22,7 @@ pub view ControlRoom(room: Room, notes: [PostedNote]) {
   var shows_secrets = false
   var pane = Pane.checks
   var kind: NoteKind? = none
+  live request_count = asked_of_me(room).size
 
   fn start_report(check: Int) {
     @kind = :report(check)
@@ -50,6 +51,7 @@ pub view ControlRoom(room: Room, notes: [PostedNote]) {
   >
     view label(item) {
       {item.label}
+      if item is :checks and @request_count > 0 { " ({@request_count})" }
       if item is :board {
         if room.later_notes is some(later) {
           " ({notes.size}, {later.count} later)"

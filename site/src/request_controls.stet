@@ -26,7 +26,7 @@ pub view WhoAsked(drill_id: Str, check: MenuCheck) {
   <small>
     <span class="asked">"{request.asker.name} asked {request.asked.name}"</span>
     if request.asker.is_me {
-      " · "
+      " "
       <button
         class="link"
         aria-label="Withdraw your request for {check.name}"
