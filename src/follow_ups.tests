@@ -9,8 +9,9 @@ import ./board { post_note }
 import ./checks { wait_until }
 import ./drills
 import ./main { play }
+import ./requests
 import ./room
-import ./team { Pair, code_of, reopen, running_pair, take_off }
+import ./team { Pair, code_of, reopen, running_pair, take_off, teammate_id }
 
 with scenarios
 
@@ -203,6 +204,57 @@ test "a report that's posted after someone was taken off opens nothing for them"
     pair.report(pair.ann, "Feed log")
     expect openings(pair.debrief(), "Line 412")
       == ["Opened for Ann at minute 3", "Never opened for Bo"]
+  })
+}
+
+// ## Requests
+
+test "a request for a follow-up isn't shown to the person asked until it opens for them"
+    with test_tabs {
+  play(() => {
+    pair = running_pair(scenario: unfolding())
+    Pair { id, lee, ann, bo } = pair
+    pair.run(ann, ["Feed log"])
+    before = bo.send(Server.room.get(id))
+    (anns, bos) = (ann.open_tab("/drills/{id}"), bo.open_tab("/drills/{id}"))
+    anns.click("Ask a teammate to run Line 412")
+    anns.click("Bo (0 min)")
+    wait(2s)
+    expect anns.texts(css(".asked")) == ["Ann asked Bo"]
+    expect anns.is_visible("Bo only sees this once the follow-up is open for them.")
+    expect bo.send(Server.room.get(id)) == before and not bos.received_text().contains("Line 412")
+    pair.expect_hidden(bo, "Line 412")
+
+    lees = lee.open_tab("/drills/{id}")
+    expect lees.count(css(".asked")) == 0
+    lees.click("Show the findings and the cause")
+    expect lees.texts(css(".asked")) == ["Ann asked Bo"]
+
+    pair.report(ann, "Feed log")
+    wait_until(bo, id, 3)
+    expect becomes_true(2s, () => bos.texts(css(".request p")) == ["Ann asks you to run Line 412"])
+  })
+}
+
+// Ann has run Line 412, and has asked Bo to.
+test "asking, declining or withdrawing a hidden follow-up is refused as if it weren't on the menu" {
+  play(() => {
+    pair = running_pair(scenario: unfolding())
+    Pair { id, lee, ann, bo } = pair
+    pair.run(ann, ["Feed log", "Line 412"])
+    (hidden, ann_id) = (pair.number("Line 412"), teammate_id(lee, id, "Ann"))
+    ann.send(Server.requests.ask(id, hidden, teammate_id(lee, id, "Bo")))
+    for check in [hidden, pair.number("Test import"), 99] {
+      for reply in [
+        bo.post_call(Server.requests.ask(id, check, ann_id)),
+        bo.post_call(Server.requests.decline(id, check, ann_id)),
+        bo.post_call(Server.requests.withdraw(id, check, ann_id)),
+      ] {
+        expect reply.body == bo.post_call(Server.checks.run(id, 99)).body
+      }
+    }
+
+    expect lee.send(Server.room.get(id)).checks[hidden].request?.asked.name == "Bo"
   })
 }
 

@@ -162,6 +162,30 @@ test "a responder can't tell what a hidden follow-up is, or what its leads are" 
   unfold_in_secret(other)
 }
 
+// Bo is at minute 3. Ann's later note may have opened Line 412 for Cy, whom Bo then asks to run it.
+test "asking for a follow-up doesn't tell a responder what a later note reports on" {
+  set_time_limit(5m)
+  two_worlds.run(play, except: ["POST /_calls/checks/run", "POST /_calls/checks/wait"], worlds => {
+    (lee, max) = (invited("Lee", :leader).0, invited("Max", :leader).0)
+    (ann, bo, cy) = (joined("Ann"), with_changed_password(joined("Bo")), joined("Cy"))
+    play_elsewhere(max, bo)
+    _ = lee.send(Server.library.add(unfolding()))
+    pair = Pair { id: start_drill(lee, [ann, bo, cy]), lee, ann, bo }
+    pair.run(ann, ["Feed log", "Firewall"])
+    pair.run(bo, ["Feed log"])
+    pair.run(cy, ["Compare files"])
+    lead = pair.number("Feed log")
+    _ = worlds.secretly_either(
+      owner: ann,
+      outsiders: [bo],
+      () => ann.post_call(Server.board.post(pair.id, lead, "It's odd.")),
+      () => ann.post_call(Server.board.post(pair.id, none, "It's odd.")),
+    )
+
+    bo.send(Server.requests.ask(pair.id, pair.number("Line 412"), teammate_id(lee, pair.id, "Cy")))
+  })
+}
+
 test "a responder can't tell what updates are to come, or whether any are" {
   set_time_limit(5m)
   var other = unfolding()
