@@ -7,13 +7,16 @@ pub type CheckNumber = Int where 0 <= it < 4
 pub type CauseNumber = Int where 0 <= it < 3
 pub type Minute = Int where 0 <= it <= last_minute
 
-// The leader takes the last two.
+// The first person in a step is the one who takes it. The leader takes the last two.
 pub type Step =
   | run(Person, CheckNumber)
   | report(Person, CheckNumber)
   | remark(Person)
   | back(Person, CauseNumber)
   | wait(Person, Minute)
+  | ask(Person, Person, CheckNumber)
+  | decline(Person, Person, CheckNumber)
+  | withdraw(Person, Person, CheckNumber)
   | announce
   | set_off(Person, Bool)
 
@@ -60,10 +63,11 @@ pub data Model {
   updates: List<(Int, Text)> = [],            // those still to come, as written
   clocks: List<Int> = [0, 0, 0],
   is_off: List<Bool> = [false, false, false],
-  ran: Map<(Int, Int), Int> = Map(),     // the minute, by person and check
-  backed: Map<(Int, Int), Int> = Map(),  // the cause, by person and minute
-  waited: Map<(Int, Int), Int> = Map(),  // the first minute, by person and last minute
-  opened: Map<(Int, Int), Int> = Map(),  // the minute, by person and follow-up
+  ran: Map<(Int, Int), Int> = Map(),       // the minute, by person and check
+  backed: Map<(Int, Int), Int> = Map(),    // the cause, by person and minute
+  waited: Map<(Int, Int), Int> = Map(),    // the first minute, by person and last minute
+  opened: Map<(Int, Int), Int> = Map(),    // the minute, by person and follow-up
+  requests: Map<Int, (Int, Int)> = Map(),  // who asked whom, by check
   posts: List<Post> = [],
   repeated: Int = 0,
 }
@@ -90,8 +94,23 @@ pub fn Model.take_step(edit self, step: Step, text: Str) -> Bool {
       @waited[(who, until)] = @clocks[who]
       @clocks[who] = until
     }
+    :ask(who, _, check) | :decline(who, _, check) | :withdraw(who, _, check)
+      if @is_off[who] or @is_hidden(who, check) => return false
+    :ask(who, whom, check) if who == whom or @is_off[whom] or @ran.has((whom, check)) =>
+      return false
+    :ask(who, whom, check) => @requests[check] = (who, whom)
+    :decline(asked, asker, check) | :withdraw(asker, asked, check) => {
+      if @requests.get(check) != (Int(asker), Int(asked)) { return false }
+      _ = @requests.swap_remove(check)
+    }
     :announce => @post("Lee", @team_time(), text, none)
     :set_off(who, is_off) => @is_off[who] = is_off
+  }
+
+  for check, (asker, asked) in copy @requests {
+    if @is_off[asker] or @is_off[asked] or @ran.has((asked, check)) {
+      _ = @requests.swap_remove(check)
+    }
   }
 
   for minute in 0..=@team_time() {
@@ -257,6 +276,8 @@ fn played(steps: [Step], scenario: Scenario = outage()) -> Record {
       :remark(who) => notes.push(Note { author_id: people[who], minute: team[who].clock(), text })
       :back(who, cause) => team[who].back(cause)
       :wait(who, until) => if until <= team_time(team) { team[who].wait(until, notes.size) }
+      // The debrief isn't given these.
+      :ask(_, _, _) | :decline(_, _, _) | :withdraw(_, _, _) => {}
       :announce => notes.push(Note { author_id: "Lee", minute: team_time(team), text })
       :set_off(who, is_off) => team[who].set_off(is_off, notes.size)
     }

@@ -1,3 +1,4 @@
+import tasks
 import test_tabs { BrowserTab, css }
 import server/scenarios { TestClient, becomes_true, kill, start, wait }
 import ../share/scenario { Scenario, unfolding }
@@ -162,6 +163,54 @@ test "a late press leaves a newer request standing, even one that's to or from t
     expect party.decline(bo, "Ann", feed_log) fails e and e.message == has_gone
     expect party.withdraw(ann, "Bo", firewall) fails e and e.message == has_gone
     expect party.requests(lee) == ["Cy asked Bo for Feed log", "Ann asked Cy for Firewall"]
+  })
+}
+
+// ## At once
+
+test "a request that races the person asked's running it, or their being taken off, doesn't stand" {
+  is_run = each(true, false)
+  play(() => {
+    party = fresh_drill()
+    Party { id, lee, ann, bo, .. } = party
+    bo_id = party.id_of("Bo")
+    simulate(only: [], () => {
+      statuses = tasks.map_index(2, i => {
+        if i == 0 {
+          return ann.post_call(Server.requests.ask(id, firewall, bo_id)).status()
+        }
+
+        if is_run {
+          return bo.post_call(Server.checks.run(id, firewall)).status()
+        }
+
+        lee.post_call(Server.team.set_off(id, bo_id, true)).status()
+      })
+
+      expect statuses[0] is 200 | 400 and statuses[1] == 200
+    })
+
+    expect party.requests(lee).is_empty() and party.clocks() == [0, if is_run { 8 } else { 0 }, 0]
+  })
+}
+
+test "when a request is declined, withdrawn and replaced at once, the new one stands" {
+  play(() => {
+    party = fresh_drill()
+    Party { id, lee, ann, bo, cy } = party
+    party.ask(ann, "Bo", firewall)
+    (ann_id, bo_id) = (party.id_of("Ann"), party.id_of("Bo"))
+    simulate(only: [], () => {
+      statuses = tasks.map_index(3, i => match i {
+        0 => bo.post_call(Server.requests.decline(id, firewall, ann_id)).status()
+        1 => ann.post_call(Server.requests.withdraw(id, firewall, bo_id)).status()
+        else => cy.post_call(Server.requests.ask(id, firewall, bo_id)).status()
+      })
+
+      expect statuses is [200, 400, 200] | [400, 200, 200] | [400, 400, 200]
+    })
+
+    expect party.requests(lee) == ["Cy asked Bo for Firewall"] and party.clocks() == [0, 0, 0]
   })
 }
 

@@ -9,12 +9,13 @@ import ./replay {
   CauseNumber, Model, Post, Step, branching, branching_model, branching_steps, people,
   waiting_steps, winding_steps,
 }
-import ./team { Party, code_of, running_drill }
+import ./team { Party, code_of, running_drill, teammate_id }
 import ./board
 import ./causes
 import ./checks
 import ./debrief
 import ./home
+import ./requests
 
 with scenarios
 
@@ -24,6 +25,8 @@ type Steps = List<(DrillNumber, Step)> where it.size <= 24
 const findings: [Str] = ["It says 8:15.", "A write failed.", "No bytes are free.", "They sent it."]
 
 fn Party.responder(self, who: Int) -> TestClient { copy [@ann, @bo, @cy][who] }
+
+fn Party.user_id(self, who: Int) -> Text { teammate_id(@lee, @id, people[who]) }
 
 // Follow-ups are numbered at random, so this opens drills until the vendor is last, as in the
 // model.
@@ -53,10 +56,14 @@ fn take_step(party: Party, step: Step, text: Paragraph) {
     :remark(who) => party.responder(who).send(Server.board.post(id, none, text))
     :back(who, cause) => party.responder(who).send(Server.causes.back(id, cause))
     :wait(who, until) => party.responder(who).send(Server.checks.wait(id, until))
+    :ask(who, whom, check) =>
+      party.responder(who).send(Server.requests.ask(id, check, party.user_id(whom)))
+    :decline(who, whom, check) =>
+      party.responder(who).send(Server.requests.decline(id, check, party.user_id(whom)))
+    :withdraw(who, whom, check) =>
+      party.responder(who).send(Server.requests.withdraw(id, check, party.user_id(whom)))
     :announce => lee.send(Server.board.post(id, none, text))
-    :set_off(who, is_off) => {
-      lee.send(Server.team.set_off(id, lee.send(Server.room.get(id)).team[who].id, is_off))
-    }
+    :set_off(who, is_off) => lee.send(Server.team.set_off(id, party.user_id(who), is_off))
   }
 }
 
@@ -92,6 +99,7 @@ fn expect_rooms(party: Party, model: Model) {
       expect check.finding == if has_run { some(Text(findings[number])) } else { none }
       expect check.is_mine == has_run and check.others == others.map(it => Text(people[it]))
       expect check.is_on_board == model.board(who).any(it => it.about == number)
+      expect_request(check, model, who)
     }
 
     for cause, suspect in seen.suspects {
@@ -102,12 +110,23 @@ fn expect_rooms(party: Party, model: Model) {
   }
 
   expect_board(party.lee, party.id, model.posts)
-  solution = party.lee.send(Server.room.get(party.id)).solution else panic("the leader is sent it")
+  led = party.lee.send(Server.room.get(party.id))
+  for check in led.checks { expect_request(check, model, none) }
+  solution = led.solution else panic("the leader is sent it")
   expect_unposted(solution.updates_to_come, model)
   for check in [0, 1, 2, 3].filter(it => not model.leads[it].is_empty()) {
     expect solution.opened_for.get(check)
       == [0, 1, 2].filter(who => model.opened.has((who, check))).map(it => Text(people[it]))
   }
+}
+
+fn expect_request(check: MenuCheck, model: Model, viewer: Int?) {
+  expect check.request.map(it => [
+    (copy it.asker.name, it.asker.is_me),
+    (copy it.asked.name, it.asked.is_me),
+  ])
+    == model.requests.get(check.number)
+      .map(it => [it.0, it.1].map(who => (Text(people[who]), viewer == who)))
 }
 
 fn expect_unposted(updates: [Update], model: Model) {
@@ -196,6 +215,19 @@ test "so does one with follow-ups and updates" (steps: Steps) {
   elsewhere: List<(DrillNumber, Step)> = [(0, :run(0, 1)), (0, :report(0, 1))]
   opening = branching_steps.map(step => (DrillNumber(1), copy step))
   expect_like_model(elsewhere + opening + steps, 1, is_branching: true)
+}
+
+// Drawn steps seldom meet a request, so here both drills begin with some. In the second, the disk
+// is hidden from Bo and Cy.
+test "so do two with requests" (steps: Steps) {
+  set_time_limit(2m)
+  opening: List<(DrillNumber, Step)> = [
+    (0, :ask(0, 1, 0)), (0, :ask(1, 2, 1)), (0, :ask(2, 0, 2)), (0, :ask(0, 2, 3)),
+    (1, :ask(0, 1, 0)), (1, :run(0, 1)), (1, :ask(0, 2, 2)), (1, :ask(2, 1, 1)), (1, :run(1, 0)),
+    (1, :decline(2, 0, 2)), (1, :withdraw(2, 1, 1)), (0, :decline(2, 0, 3)), (1, :ask(1, 2, 1)),
+  ]
+
+  expect_like_model(opening + steps, 1, is_branching: true)
 }
 
 // Cy catches up on Ann's first report when he's put back. He then misses Bo's, though it has an

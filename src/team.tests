@@ -12,6 +12,7 @@ import ./lessons
 import ./library
 import ./main { play }
 import ./people { invited }
+import ./requests
 import ./room
 import ./debrief
 
@@ -285,6 +286,7 @@ test "a new name changes nothing that anyone is sent about a drill, at any stage
     }
 
     post_note(lee, id, "Hurry.")
+    ann.send(Server.requests.ask(id, vendor, teammate_id(lee, id, "Bo")))
     take_off(lee, id, "Cy")
     expect_new_names_to_change_nothing(party, "Two")
     if each(true, false) { agree_on(party, attack) } else { lee.send(Server.drills.stop(id)) }
