@@ -7,7 +7,8 @@ import ./board { post_note }
 import ./causes { back_cause }
 import ./checks { run_checks }
 import ./lessons
-import ./team { code_of }
+import ./requests
+import ./team { code_of, teammate_id }
 
 // Starts the server and runs a scene. Put any settings that the server needs here, as in "LIMIT=5".
 pub fn play(scene: fn()) {
@@ -103,5 +104,28 @@ test "no text that people write makes a screen too wide" with scenarios, test_ta
     ann.send(Server.causes.name(id, 1))
     ann.send(Server.lessons.add(id, word(200)))
     expect_screens_to_fit(ann, ["/", "/drills/{id}"])
+  })
+}
+
+test "nor does a request, or the list of teammates to ask" with scenarios, test_tabs {
+  play(() => {
+    (lee, ann, bo) = (signed_in("admin"), joined("Ann"), joined("Bo"))
+    id = lee.send(Server.drills.open(lee.send(Server.library.add(wordy_scenario()))))
+    for (responder, initial) in [(copy ann, "A"), (copy bo, "B")] {
+      rename_to(responder, "{initial}{word(99)}")
+      _ = responder.send(Server.team.join(code_of(lee, id)))
+    }
+
+    lee.send(Server.drills.start(id))
+    run_checks(ann, id, [1])
+    ann.send(Server.requests.ask(id, 1, teammate_id(lee, id, "B{word(99)}")))
+    for person in [lee, ann, bo] { expect_screens_to_fit(person, ["/drills/{id}"]) }
+
+    tab = on_phone(bo, "/drills/{id}")
+    expect tab.count(css(".request")) == 1
+    tab.click("Ask a teammate to run 4{word(119)}")
+    for part in [css("body"), css(".request"), css("[role=menu]"), css("[role=menuitem]")] {
+      expect not tab.overflows_horizontally(part)
+    }
   })
 }

@@ -3,8 +3,8 @@
 
 Everyone runs every check twice, all at once. In a second drill they take turns, each waiting for the
 last, which is the longest that a drill can take. In a third, every check but the first is a follow-up
-to those before it, and there are ten updates. The server is then killed, and each debrief has to be
-right once it's back.
+to those before it, and there are ten updates. A fourth is left running, with a request for every
+check. The server is then killed, and each debrief and request has to be right once it's back.
 """
 import json
 import os
@@ -144,6 +144,21 @@ def play_in_turns(leader, team):
     return drill
 
 
+def pass_checks_around(leader, team):
+    """Everyone at once asks the last responder for every check, and the first then does so again."""
+    drill = start_drill(leader, team, largest_scenario())
+    asked_id = next(it["id"] for it in team[-1].call("room/get", id=drill)["team"] if it["is_me"])
+
+    def ask_for_all(responder):
+        for check in range(CHECKS):
+            responder.call("requests/ask", id=drill, check=check, asked_id=asked_id)
+
+    with ThreadPoolExecutor(TEAM_SIZE) as pool:
+        list(pool.map(ask_for_all, team[:-1]))
+    ask_for_all(team[0])
+    return drill
+
+
 def main():
     server = start_server()
     try:
@@ -151,11 +166,13 @@ def main():
         leader = signed_in("lee@example.com")
         team = [invited(leader, number) for number in range(TEAM_SIZE)]
         drills = [play(leader, team, largest_scenario()), play_in_turns(leader, team), play(leader, team, unfolding_scenario())]
+        running = pass_checks_around(leader, team)
         server.kill()
         server.wait()
         server = start_server()
         wait_for(is_up)
         debrief, longest, unfolded = [leader.call("debrief/get", id=drill) for drill in drills]
+        room = leader.call("room/get", id=running)
     finally:
         server.kill()
         server.wait()
@@ -173,6 +190,9 @@ def main():
     assert unfolded["team_time"] == CHECKS * MINUTES and unfolded["never_posted"] == []
     updates = [event["minute"] for event in unfolded["timeline"]["events"] if event.get("name") is None]
     assert updates == list(range(MINUTES - UPDATES + 1, MINUTES + 1))
+
+    requests = [(it["request"]["asker"]["name"], it["request"]["asked"]["name"]) for it in room["checks"]]
+    assert requests == [("Responder 0", f"Responder {TEAM_SIZE - 1}")] * CHECKS and room["team_time"] == 0
 
 
 main()

@@ -1,5 +1,4 @@
 // What a check on the menu has for asking a teammate to run it.
-import icons { Icon }
 import unicode
 import widgets/menus
 import ../../src/requests
@@ -15,7 +14,7 @@ pub view AskButton(room: Room, check: MenuCheck) {
     view label() { "Ask" }
     for teammate in @teammates {
       <menus.MenuItem on.click={await Server.requests.ask(room.id, check.number, teammate.id)}>
-        "{teammate.name} ({teammate.clock} min)"
+        <span class="teammate">"{teammate.name} ({teammate.clock} min)"</span>
       </menus.MenuItem>
     }
   </menus.Menu>
@@ -23,6 +22,7 @@ pub view AskButton(room: Room, check: MenuCheck) {
 
 pub view WhoAsked(drill_id: Str, check: MenuCheck) {
   request = check.request else return
+
   <small>
     <span class="asked">"{request.asker.name} asked {request.asked.name}"</span>
     if request.asker.is_me {
