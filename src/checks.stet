@@ -37,6 +37,15 @@ export mutation run(edit db: State, edit tx: Tx, id: Text, check: Int) {
     }
   }
 
+  // A request goes if it was for them to run this check, and any other stays.
+  claim if succeeds {
+    every key: (Text, Int) {
+      was = (old db).requests.row(key)
+      is_met = key.0 == id and key.1 == check and was?.asked_id == tx.user_id
+      db.requests.row(key) == if is_met { none } else { was }
+    }
+  }
+
   setup = access.running_drill(db, tx.user_id, id).setup
   var seat = access.own_seat(db, tx.user_id, id)
   item = access.open_check(db, id, setup, seat, check)

@@ -111,6 +111,18 @@ export query get(user: User, db: State, id: Text) -> Room {
     }
   }
 
+  // Each check is shown with its own request, whatever anyone's clock says.
+  claim if succeeds {
+    every shown in result.checks {
+      match db.requests.row((id, shown.number)) {
+        some(saved) => shown.request is some(request)
+          and request.asker.stands_for(db, id, saved.asker_id, user.id)
+          and request.asked.stands_for(db, id, saved.asked_id, user.id)
+        none => shown.request is none
+      }
+    }
+  }
+
   // Each cause is shown under the number that backs it and names it.
   claim if succeeds {
     db.drills.row(id) is some(played)
@@ -147,9 +159,9 @@ export query get(user: User, db: State, id: Text) -> Room {
     board.notes.filter_map(((_, note)) => if note.author_id == user.id { note.about } else { none })
   findings = access.findings(db, user.id, id, found.setup)
   numbers = access.menu(db, user.id, id)
+  requests = shown_requests(db, user.id, id, found.setup, numbers)
   checks = numbers.map(number => {
-    request = request_for(db, user.id, id, number)
-    MenuCheck(found.setup, number, findings[number], request, seats, team, reported)
+    MenuCheck(found.setup, number, findings[number], requests[number], seats, team, reported)
   })
 
   prove every i, number in numbers { checks[i].number == number }
@@ -192,12 +204,28 @@ fn Teammate.new(seat: Seat, name: Str, viewer_id: Str) -> Teammate {
   }
 }
 
+// Returns one for each of the drill's checks, which is none unless it's among `menu`.
+pub fn shown_requests(
+  db: State,
+  viewer_id: Str,
+  id: Str,
+  setup: Setup,
+  menu: [Int],
+) -> List<MenuRequest?> {
+  checks = List.filled_by(setup.menu.size, check => check)
+  checks.map(check => if menu.has(check) { request_for(db, viewer_id, id, check) } else { none })
+}
+
 fn request_for(db: State, viewer_id: Str, id: Str, check: Int) -> MenuRequest? {
   Request { asker_id, asked_id } = try db.requests.get((id, check))
   MenuRequest {
     asker: Person { id: asker_id, name: db.name_in(id, asker_id), is_me: asker_id == viewer_id },
     asked: Person { id: asked_id, name: db.name_in(id, asked_id), is_me: asked_id == viewer_id },
   }
+}
+
+spec fn Person.stands_for(self, db: State, drill_id: Str, user_id: Str, viewer_id: Str) -> Bool {
+  @id == user_id and @name == db.name_in(drill_id, user_id) and @is_me == (user_id == viewer_id)
 }
 
 // Nothing that was posted after someone was taken off opens a follow-up for them.

@@ -276,11 +276,17 @@ pub fn requests_can_be_met(before: State, after: State) -> Bool {
 }
 
 fn all_can_be_met(db: State, drill_id: Str) -> Bool {
+  claim result == every key: (Text, Int) {
+    if key.0 == drill_id { db.is_valid_request(key) }
+  }
+
   db.requests.keys_in(:under(drill_id)).all(key => can_be_met(db, key))
 }
 
 // This runs for each request when a seat changes, so it doesn't copy the other rows.
 fn can_be_met(db: State, key: (Text, Int)) -> Bool {
+  claim result == db.is_valid_request(key)
+
   request = db.requests.get(key) else return true
   is_running(db, key.0)
     and request.asker_id != request.asked_id

@@ -9,7 +9,7 @@ import ../share/scenario { Paragraph, Scenario }
 import ./access
 import ./board
 import ./debrief
-import ./drill { Answer, Setup }
+import ./drill { Answer, Request, Setup }
 import ./home
 import ./lessons
 import ./room
@@ -139,6 +139,50 @@ pub fn scenario_is_hidden(
   before = reply_to(db, user, asked)
   db.scenarios.put(key, other)
   after = reply_to(db, user, asked)
+  proof_only(identical(before, after))
+}
+
+// Nor does a request, except to the room of someone who has its check on their menu. So it can't
+// give away a hidden follow-up, or change the board or the debrief.
+pub fn request_is_hidden(
+  edit db: State,
+  user: User,
+  asked: Query,
+  id: Text,
+  check: Int,
+  other: Request,
+) -> ProofOnly<Bool> fails nothing {
+  claim result
+
+  is_on_menu = access.menu(db, user.id, id).has(check) catch _ { false }
+  if is_on_menu and asked == :room(id) { return proof_only(true) }
+  before = reply_to(db, user, asked)
+  spec earlier = db
+  db.requests.put((id, check), other)
+  prove every asked_id: Text {
+    every setup: Setup {
+      identical(
+        access.findings(db, user.id, asked_id, setup),
+        access.findings(earlier, user.id, asked_id, setup),
+      )
+    }
+  }
+
+  prove every asked_id: Text {
+    every setup: Setup {
+      every menu: List<Int> {
+        if asked_id != id or not menu.has(check) {
+          identical(
+            room.shown_requests(db, user.id, asked_id, setup, menu),
+            room.shown_requests(earlier, user.id, asked_id, setup, menu),
+          )
+        }
+      }
+    }
+  }
+
+  after = reply_to(db, user, asked)
+  prove identical(before, after) by { cases asked }
   proof_only(identical(before, after))
 }
 

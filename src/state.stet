@@ -139,10 +139,42 @@ pub fn State.unposted(self, drill_id: Str, updates: [Update]) -> List<Update> {
 
 // Removes this drill's requests that are from this person or to them.
 pub fn State.drop_requests_of(edit self, drill_id: Str, user_id: Str) {
-  for key in @requests.keys_in(:under(drill_id)) {
+  claim identical(self, State { ..old self, requests: @requests })
+  claim every key: (Text, Int) {
+    was = (old @requests).row(key)
+    @requests.row(key)
+      == if key.0 == drill_id and was?.involves(user_id) == true { none } else { was }
+  }
+
+  keys = @requests.keys_in(:under(drill_id))
+  for done, key in keys {
+    invariant every other: (Text, Int) {
+      was = (old @requests).row(other)
+      @requests.row(other)
+        == if keys[..done].has(other) and was?.involves(user_id) == true { none } else { was }
+    }
+
     if @requests.get(key)?.involves(user_id) == true { @requests.remove(key) }
   }
 }
+
+// A request is in a running drill, from someone on its team to someone else on it who hasn't run
+// that check.
+pub spec fn State.is_valid_request(self, key: (Text, Int)) -> Bool {
+  request = @requests.row(key) else return true
+  @drills.row(key.0)?.stage is some(:running)
+    and request.asker_id != request.asked_id
+    and @seats.row((key.0, request.asker_id))?.is_off == false
+    and @seats.row((key.0, request.asked_id)) is some(asked)
+    and not asked.is_off
+    and not asked.has_run(key.1)
+}
+
+pub spec fn State.has_valid_requests(self) -> Bool {
+  every key: (Text, Int) { @is_valid_request(key) }
+}
+
+pub proof fn new_state_has_valid_requests() { claim State {}.has_valid_requests() }
 
 pub const database = saved_state.Database<State>.new()
 
@@ -287,13 +319,23 @@ pub State is saved_state.Stored {
       rules.requests_are_genuine(before, after, tx),
     )
     proved require kept_requests
+
+    // So no mutation runs into the guard in `invariants`.
+    if not tx.skips_proof {
+      proved require if before.has_valid_requests() { after.has_valid_requests() }
+    }
   }
 
   // This runs after every change too, and on the saved rows when a new build starts.
   fn invariants(before: State, after: State, edit checks: saved_state.Checks) {
+    can_be_met = rules.requests_can_be_met(before, after)
     checks.guard_rule(
       "a request is between two people on a running drill's team, for a check that's left to run",
-      rules.requests_can_be_met(before, after),
+      can_be_met,
     )
+
+    proved require if before.has_valid_requests() and can_be_met and checks.have_passed() {
+      after.has_valid_requests()
+    }
   }
 }

@@ -38,6 +38,15 @@ export mutation join(edit db: State, edit tx: Tx, code: Text) -> Text {
 
 // For someone who has left the room, or shouldn't be in it. The rest can then agree without them.
 export mutation set_off(edit db: State, edit tx: Tx, id: Text, user_id: Text, is_off: Bool) {
+  // Taking someone off ends the requests from them and to them, and no others.
+  claim if succeeds {
+    every key: (Text, Int) {
+      was = (old db).requests.row(key)
+      is_theirs = key.0 == id and (was?.asker_id == user_id or was?.asked_id == user_id)
+      db.requests.row(key) == if is_off and is_theirs { none } else { was }
+    }
+  }
+
   if access.led_drill(db, tx.user_id, id).stage is :ended(_) {
     fail calls.invalid("This drill has ended.")
   }
