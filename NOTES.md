@@ -133,6 +133,8 @@
 - A new request for a check, from anyone, replaces the last. A request goes for good when the person asked
   runs the check or says no, the asker withdraws it, either is taken off, or the drill ends. It stays if
   somebody else runs the check.
+- Under a follow-up, the asker is told that the person asked only sees the request once it's open for
+  them, whether or not it is. The leader sees such a request only while the switch is on.
 - "No thanks" and "Withdraw" apply to the request that was on the screen. If that has gone, or is now
   from or to someone else, they're refused and change nothing.
 - The leader lists the possible causes, and each responder can back one, or change their mind, until the

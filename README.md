@@ -4,7 +4,9 @@ A tabletop drill for a county's results website team. A leader writes an imagina
 
 A check can be a **follow-up**, which is hidden from a responder until they have its leads' findings, from their own checks or from a teammate's report. A scenario can also have **updates**, which are posted to the board as the team's time gets to them.
 
-A note only reaches a responder once their clock gets to its minute, by running checks or by waiting. **Only notes are held back like that.** Everyone's clock, who ran each check on their menu and who backs what are visible at once. So someone at minute 3 can see that a teammate at minute 12 has changed their mind, and follow them, or name the cause, without waiting.
+A responder can **ask** a teammate to run a check, which is free and reserves nothing. The teammate gets a line above their menu, to run it or say no. If it's a follow-up, they see nothing until it has opened for them.
+
+A note only reaches a responder once their clock gets to its minute, by running checks or by waiting. **Only notes are held back like that.** Everyone's clock, who ran each check on their menu, who was asked to, and who backs what are visible at once. So someone at minute 3 can see that a teammate at minute 12 has changed their mind, and follow them, or name the cause, without waiting.
 
 [NOTES.md](NOTES.md) has the rules, and any question that's still open.
 
@@ -30,6 +32,7 @@ These hold for any mutation that's added later too, and are also checked as each
 - Responders run checks, wait, post notes and back causes only for their own accounts, while they're on the team and the drill is running. A drill's leader can't take a seat in it.
 - Any other note has its author's clock, or the team's time if it's the leader's. It's only marked as a report on a check that they've run, and it never changes.
 - Backing a cause is dated by the backer's clock, and is of a cause on the list. Once their clock has moved on, that stays on the record.
+- A request is saved in its asker's name, and a check has at most one. It's in a running drill, from someone on the team to someone else on it who hasn't run that check. Unless a new one replaces it, it's only removed by one of those two, or when one of them is taken off or the drill ends.
 - A drill's menu, leads, findings, updates and cause never change once it's opened, and its stages only go forward. Only its leader starts, cancels or stops it, or takes someone off the team.
 - Nobody joins a drill that has started, unless it's running and its leader has reopened it. Only they can reopen it or close it again.
 - A drill saves the name that each person opened or joined it with, and never changes it. Nobody joins with a name that's found to be taken there. Comparing the names, which ignores case, is only tested.
@@ -42,6 +45,7 @@ These hold for any mutation that's added later too, and are also checked as each
 - Anyone else, including someone who was taken off, is refused all four, in the same words as if there were no such drill (src/secrecy.stet).
 - The queries answer the same whatever a finding says, for anyone but the leader, those on the team who ran that check, and the rest of the team once the drill has ended. The same goes for the true cause, the key findings and the drill's list of updates, for anyone but the leader, and the team once it has ended. No scenario makes a difference to them either.
 - Until a drill ends, a responder's menu has just the checks that are open for them, with their leads' names, and a count of the rest. A report on a hidden one comes with its name but not its area. They aren't given the leader's view of whom each has opened for (src/room.stet, src/board.stet). That nothing else in a reply depends on a hidden follow-up is only tested.
+- A request makes no difference to any query but the room of someone who has its check on their menu. So it gives away no hidden follow-up, and the board and the debrief don't depend on it.
 - Only the room, the debrief and the list of past drills can look inside a drill's saved findings or its answer, except that running a check and the store's rules are given the updates that are due. Only the library, the opening of a drill and the store's rules can look inside a scenario (src/main.stet), and the library's two queries read only the caller's own.
 - Until a drill ends, a responder's board has just the notes whose minute their clock has got to, and the menu says "on the board" just when one of those reports on the check (src/board.stet, src/room.stet). The leader, and the team once it has ended, are given every note.
 - The board and the lessons list only that drill's own, with the text that was saved. Each note also has its own minute and check, and the name that the drill has kept for its author, if it has one.
@@ -51,6 +55,13 @@ These hold for any mutation that's added later too, and are also checked as each
 - Anyone on a running drill's team can run any check that's open for them, and no other. They pay its price the first time, and can then read that check's finding, and no other new one in that drill (src/checks.stet).
 - The room and the debrief show each check with its own name and price, and never with another check's finding.
 - The room shows each cause under the number that backs it, and the debrief quotes the cause that was named.
+
+### Requests
+- Anyone on a running drill's team can ask for a check that's open for them, of anyone else on the team who hasn't run it. Nothing else is accepted (src/requests.stet).
+- The person asked can decline once the check is open for them, and the asker can withdraw while it's open for them. Nobody else can do either.
+- Asking, declining and withdrawing change none of the drill's other data, so they move no clock, run no check and post no note.
+- Running a check ends the runner's being asked to run it, and no other request. Taking someone off ends the requests from them and to them, and no others.
+- The room gives each check on someone's menu with its own request, and the names that the drill has kept for its two people.
 
 ### The right times
 - The team's time in the room, the debrief and the past drills is the highest clock among that drill's seats, including those of people who were taken off. The clocks in the room are those seats' too.
@@ -72,27 +83,28 @@ These hold for any mutation that's added later too, and are also checked as each
 - They're about calls that return or are refused. That none panics is only tested, and they say nothing of how long a reply takes.
 - Every minute is on the clock of whoever acted. A reply or a pick is never dated before a note that its author could read, but it can be dated before a teammate's pick or check that prompted it.
 - They take Stet's word for its store, and for who is signed in. They end at what a query returns, and not at what the page draws from it.
-- The rules are about changes that this build makes. They aren't checked against the rows that are already saved when the server starts.
+- The rules are about changes that this build makes. They aren't checked against the rows that are already saved when the server starts, apart from the rule about whom a request is between.
 - A new query has to be added to `Query` in src/secrecy.stet by hand. One that reads a secret won't compile until it's listed in src/main.stet, but one that only shows notes or seats is left to the tests.
 
 ## What's only tested
-- That the mutations and the other routes give no secret away, and nor does the order or the numbering of a drill's menu and causes. src/secrecy.tests plays a drill with two different secrets and compares the replies, for teammates, someone whom a note hasn't reached, someone from whom a follow-up or an update is hidden, outsiders who are in other drills or lead them, and someone who was taken off.
+- That the mutations and the other routes give no secret away, and nor does the order or the numbering of a drill's menu and causes. src/secrecy.tests plays a drill with two different secrets and compares the replies, for teammates, someone whom a note hasn't reached, even if they ask for a follow-up that it may have opened, someone from whom a follow-up or an update is hidden, outsiders who are in other drills or lead them, and someone who was taken off.
 - That joining, starting, stopping, posting, and writing scenarios and lessons succeed when they're allowed, and that a refusal says why. So are the limits, such as 40 on a team.
 - That the other screens show the kept names too. src/team.tests renames everyone at each stage, and compares all that they're sent.
 - Who the room says has run a check or backs a cause, whether someone has a check left to report, and the solution that it gives the leader, with whom each follow-up has opened for and the updates to come. So are the board's having each note only once, and the count and the minute that the room gives for the later notes. The sorting of a board by arrival is proved, but that the board is sent in that order is only tested.
+- The order of the teammates to ask and of someone's requests, and the count on the Checks tab. src/requests.tests reads them back from the page.
 - The editor's earliest minute and its finding of loops, which share/leads.tests compares with a night played minute by minute. So is each sample's needing a team that reports.
 - The debrief's story, apart from its being in order, its list of updates never posted, and its figures for time saved and repeated. src/replay.tests compares the timeline with a plain model, and src/room.tests does that for two drills at once on the real server. The figures, the table and the chart are read back from the page.
 - Everything on the page, accounts and roles, and what happens with lost replies, people acting at once, crashes and restarts.
 
-Reading an earlier build's data was tried by hand. An earlier build refuses the data that this one has written, so take a backup before you upgrade.
+Reading an earlier build's data was tried by hand. An earlier build may refuse the data that this one has written, so take a backup before you upgrade.
 
 Nothing stops someone from typing a finding into a note, since sharing it is the point. Every leader can read the samples' findings.
 
 ## Finding your way
-- src/ is the server. Start with state.stet, drill.stet and seat.stet for the data, then rules.stet and access.stet. The other files export what the page calls, and each .tests file tests its neighbor. follow_ups.tests and updates.tests play those two features from end to end.
+- src/ is the server. Start with state.stet, drill.stet and seat.stet for the data, then rules.stet and access.stet. The other files export what the page calls, and each .tests file tests its neighbor. follow_ups.tests, updates.tests and requests.tests play those features from end to end.
 - site/ is the page, which starts in site/src/app.stet. share/ has the types that both sides use.
 
-The page uses Stet's look, data_table, tabs, dialog, toasts, tooltips, combobox's MultiSelect for a check's leads, avatar and icons. It leaves out these parts:
+The page uses Stet's look, data_table, tabs, dialog, toasts, tooltips, menus for the teammates to ask, combobox's MultiSelect for a check's leads, avatar and icons. It leaves out these parts:
 - sortable, since a drill sorts its own menu and causes, so that their order gives nothing away.
 - panes, since the three columns turn into tabs on a narrow screen, and don't need resizing.
 - zoomable, since the chart always fits its width, and each bar has a tooltip.
