@@ -23,6 +23,8 @@ The server starts with no settings too, but nobody can lead until there's an adm
     stet accept            # records the stored types, after they change
 
 ## What's proved
+The **room** is what the server sends for a drill's main screen: its menu, clocks and causes. A **seat** is one responder's record in one drill, and a **pick** is their backing of a cause.
+
 ### Every change to the saved data
 These hold for any mutation that's added later too, and are also checked as each change is saved (src/rules.stet).
 - Nobody is charged twice for a check, or anything but the menu's price, and no charge is taken back.
@@ -32,10 +34,11 @@ These hold for any mutation that's added later too, and are also checked as each
 - Responders run checks, wait, post notes and back causes only for their own accounts, while they're on the team and the drill is running. A drill's leader can't take a seat in it.
 - Any other note has its author's clock, or the team's time if it's the leader's. It's only marked as a report on a check that they've run, and it never changes.
 - Backing a cause is dated by the backer's clock, and is of a cause on the list. Once their clock has moved on, that stays on the record.
-- A request is saved in its asker's name, and a check has at most one. It's in a running drill, from someone on the team to someone else on it who hasn't run that check. Unless a new one replaces it, it's only removed by one of those two, or when one of them is taken off or the drill ends.
+- A request is saved in its asker's name, and a check has at most one. It's in a running drill, from someone on the team to someone else on it who hasn't run that check.
+- A request only goes if a new one replaces it, one of its two people removes it, either is taken off, or the drill ends.
 - A drill's menu, leads, findings, updates and cause never change once it's opened, and its stages only go forward. Only its leader starts, cancels or stops it, or takes someone off the team.
 - Nobody joins a drill that has started, unless it's running and its leader has reopened it. Only they can reopen it or close it again.
-- A drill saves the name that each person opened or joined it with, and never changes it. Nobody joins with a name that's found to be taken there. Comparing the names, which ignores case, is only tested.
+- A drill saves the name that each person opened or joined it with, and never changes it. Nobody joins with a name that's found to be taken there. Comparing the names, which ignores case, is only tested, and two that merely look alike are allowed.
 - A cause is only named by someone on the team, while more than half of the team backs it.
 - Only its author changes a scenario, and none is saved with two causes, two checks or two updates that have one id, or with a lead that's repeated or isn't another of its checks. A lesson is saved under its author's account, and only they or the leader remove it. Only a leader or an admin can set someone else's name.
 
@@ -44,8 +47,8 @@ These hold for any mutation that's added later too, and are also checked as each
 - A drill's leader and its team are given its room and board, and its debrief and lessons once it has ended. Their lists have just the drills that they're in.
 - Anyone else, including someone who was taken off, is refused all four, in the same words as if there were no such drill (src/secrecy.stet).
 - The queries answer the same whatever a finding says, for anyone but the leader, those on the team who ran that check, and the rest of the team once the drill has ended. The same goes for the true cause, the key findings and the drill's list of updates, for anyone but the leader, and the team once it has ended. No scenario makes a difference to them either.
-- Until a drill ends, a responder's menu has just the checks that are open for them, with their leads' names, and a count of the rest. A report on a hidden one comes with its name but not its area. They aren't given the leader's view of whom each has opened for (src/room.stet, src/board.stet). That nothing else in a reply depends on a hidden follow-up is only tested.
-- A request makes no difference to any query but the room of someone who has its check on their menu. So it gives away no hidden follow-up, and the board and the debrief don't depend on it.
+- Until a drill ends, a responder's menu has just the checks that are open for them, with their leads' names, and a count of the rest. A report on a hidden one comes with its name but not its area. They aren't given the leader's view of whom each has opened for (src/room.stet, src/board.stet). That they learn no more of a hidden follow-up is only tested. They can work out its price from the clock of a teammate who runs it.
+- A request shows only in the room, and only to those who have its check on their menu. So no query gives away a hidden follow-up through a request, and the board and the debrief don't depend on one.
 - Only the room, the debrief and the list of past drills can look inside a drill's saved findings or its answer, except that running a check and the store's rules are given the updates that are due. Only the library, the opening of a drill and the store's rules can look inside a scenario (src/main.stet), and the library's two queries read only the caller's own.
 - Until a drill ends, a responder's board has just the notes whose minute their clock has got to, and the menu says "on the board" just when one of those reports on the check (src/board.stet, src/room.stet). The leader, and the team once it has ended, are given every note.
 - The board and the lessons list only that drill's own, with the text that was saved. Each note also has its own minute and check, and the name that the drill has kept for its author, if it has one.
@@ -58,14 +61,14 @@ These hold for any mutation that's added later too, and are also checked as each
 
 ### Requests
 - Anyone on a running drill's team can ask for a check that's open for them, of anyone else on the team who hasn't run it. Nothing else is accepted (src/requests.stet).
-- The person asked can decline once the check is open for them, and the asker can withdraw while it's open for them. Nobody else can do either.
+- The person asked can decline, and the asker can withdraw, if the check is open for them. Nobody else can do either.
 - Asking, declining and withdrawing change none of the drill's other data, so they move no clock, run no check and post no note.
-- Running a check ends the runner's being asked to run it, and no other request. Taking someone off ends the requests from them and to them, and no others.
+- When the person asked runs the check, that request goes. Running a check ends no other. Taking someone off ends the requests from them and to them, and no others.
 - The room gives each check on someone's menu with its own request, and the names that the drill has kept for its two people.
 
 ### The right times
 - The team's time in the room, the debrief and the past drills is the highest clock among that drill's seats, including those of people who were taken off. The clocks in the room are those seats' too.
-- The rules for naming a cause and stamping a note are given all of that drill's seats, and no others (`State.team`).
+- A majority, and the minute on a leader's note, are worked out from all of that drill's seats, and no others (`State.team`).
 - Anyone on a running drill's team can wait until any minute up to the team's time, and no further. Their clock is then at that minute, unless it was already beyond it (src/checks.stet).
 - Once a check has been run, every update that the team's time has got to is on the board. A drill lists its updates by minute, but the order that they're posted in is only tested.
 - Anyone on a running drill's team can back any listed cause, and can name one that has a majority. A note that's accepted is saved as it was written.
@@ -76,13 +79,15 @@ These hold for any mutation that's added later too, and are also checked as each
 - A finding is dated by the earliest minute that anyone finished its check, and by the earliest note that's marked as a report on it.
 - At any minute, someone is said to have seen a finding just when they had finished its check, or else to have had it on the board just when a report on it had reached them. They're said to back the last cause that they had chosen by then (share/timeline.stet).
 - A follow-up is said to have opened for someone at the first minute that they had all its leads' findings, or else never.
-- Nobody is said to have had a report before its own minute, before the minute that they were at when it was posted, or at a minute that their clock never got to. For someone who was taken off, only the notes that were on the board by then count. A drill that ended under an earlier build still dates each report by its stamp.
-- Those rules go by how many notes there were at each check, wait and taking off. The counts are proved, but the notes' being listed in the order that they were posted is only tested.
+- Nobody is said to have had a report before its own minute, before the minute that they were at when it was posted, or at a minute that their clock never got to. For someone who was taken off and not put back, only the notes that were on the board by then count.
+- Two things behind those rules are only tested: that the debrief puts the right name on each person's record, and that it reads the notes in the order that they were posted.
+- A drill that was played under an earlier build may be dated less exactly. It can have a report too soon or too late, or credit one to someone who had been taken off. NOTES.md says when.
 
 ### Where the proofs stop
 - They're about calls that return or are refused. That none panics is only tested, and they say nothing of how long a reply takes.
 - Every minute is on the clock of whoever acted. A reply or a pick is never dated before a note that its author could read, but it can be dated before a teammate's pick or check that prompted it.
-- They take Stet's word for its store, and for who is signed in. They end at what a query returns, and not at what the page draws from it.
+- They take Stet's word for its store, and for who is signed in.
+- They're about what the server is sent and what it returns. They don't cover what the page draws, whether a press lands on the button that was meant, or who else can see the leader's screen. [REVIEWS.md](REVIEWS.md) has cases of the last two.
 - The rules are about changes that this build makes. They aren't checked against the rows that are already saved when the server starts, apart from the rule about whom a request is between.
 - A new query has to be added to `Query` in src/secrecy.stet by hand. One that reads a secret won't compile until it's listed in src/main.stet, but one that only shows notes or seats is left to the tests.
 
@@ -91,6 +96,7 @@ These hold for any mutation that's added later too, and are also checked as each
 - That joining, starting, stopping, posting, and writing scenarios and lessons succeed when they're allowed, and that a refusal says why. So are the limits, such as 40 on a team.
 - That the other screens show the kept names too. src/team.tests renames everyone at each stage, and compares all that they're sent.
 - Who the room says has run a check or backs a cause, whether someone has a check left to report, and the solution that it gives the leader, with whom each follow-up has opened for and the updates to come. So are the board's having each note only once, and the count and the minute that the room gives for the later notes. The sorting of a board by arrival is proved, but that the board is sent in that order is only tested.
+- That a request stays when one of its two people waits, posts a note or backs a cause.
 - The order of the teammates to ask and of someone's requests, and the count on the Checks tab. src/requests.tests reads them back from the page.
 - The editor's earliest minute and its finding of loops, which share/leads.tests compares with a night played minute by minute. So is each sample's needing a team that reports.
 - The debrief's story, apart from its being in order, its list of updates never posted, and its figures for time saved and repeated. src/replay.tests compares the timeline with a plain model, and src/room.tests does that for two drills at once on the real server. The figures, the table and the chart are read back from the page.
