@@ -50,3 +50,62 @@ Each of these was seen, and none breaks a written rule.
    counts toward its majority and can be asked, until the drill's own leader takes them off.
 10. **A waiting drill whose leader is disabled stays on its team's lists.** An admin can't cancel it.
 11. **The build before this one won't start on data that has a request in it,** as README.md warns.
+
+## 2027-01-09, a second review, of commit 1289c40
+The code is the same as above. Two bugs were found, both on the page, and both like the one above: a
+teammate's note puts a button that can't be undone under someone's press. The server gave no wrong answer.
+
+### What was tried
+- **Accounts:** invitations that meet sign-ups, resets, disabling and demoting, two admins who disable
+  each other at once, a changed ADMIN_EMAIL, 40 sign-ups at once, and calls from another site.
+- **A shared computer, and a local network over plain http with a mail relay:** joining by link, Back after
+  someone else has signed out, a session that ends under the leader's screen, and lost replies.
+- **45 random sittings in the editor,** in Chromium, with rows and leads added and removed between reloads
+  and Back. Each saved just what a separate model had.
+- **The board's form** through reloads and a change of drill, held keys, a slow network, a majority that
+  changes while its question is open, and lessons that race for the last place.
+- **The debrief,** checked against a sample that six people played, with its slider and sorting, on a phone
+  and in its print layout. The list of past drills was sorted and paged.
+- **The release build's data.** It refused a log that was damaged, empty or missing, and a second server
+  waited for the first. With a log cut short, it started with what was left and logged a warning. With 2,000
+  drills, it listed them in 12 ms and restarted in 0.1 s.
+- **Not tried:** out/backup and the Dockerfile, since `stet deploy` doesn't run in this copy of Stet.
+
+### Bugs
+1. **Clicking in the note box as a later note arrives can move someone's clock forward for good.**
+   - Input: a running drill with an empty board, in Chromium at 1300 by 850. Ann has run Compare files
+     (12 min), and Bo is at minute 0. He goes to click the first line of "Tell the team, in your own words",
+     right of its middle. Ann posts a note, and 0.2 s later he clicks.
+   - Right answer: he can type, or nothing happens, and his clock stays at 0. He didn't go to press any
+     button, and a wait is never taken back.
+   - What it did: "Wait until minute 12" appeared where that line was, and took the click. His clock went
+     to 12, with no question or notice.
+   - Unlike the bug above, it also happens with a resting pointer, and with a tap on a phone (390 by 800).
+     It was seen at 0.2 and 0.4 s, and with up to four notes on the board. With 30, the box didn't move.
+2. **A report that opens a follow-up can make someone run it in place of the check that they chose.**
+   - Input: Feed log (3 min), Line 412 (5), Firewall (8) and Compare files (12) are in one area, and Line
+     412's lead is Feed log. Another area has a 4-minute check, which Bo has run, and a second hidden
+     follow-up. At 1300 by 850, he's moving his mouse toward "Run · 8 min" beside Firewall. Ann reports
+     Feed log from minute 3. About 0.3 s later, he gets to where that button was, and clicks.
+   - Right answer: he runs Firewall, or nothing happens. He hadn't even seen Line 412.
+   - What it did: he ran Line 412, with no warning, and his clock went from 4 to 9, in three tries of three.
+     So the bug above doesn't need a request.
+
+### For the owner to decide
+Each of these was seen, and an owner could have wanted it.
+1. **An unsaved scenario is erased when its author's session ends,** though NOTES.md names only Cancel and
+   signing out. A leader closed the tab in mid-draft, and changed their password on another device. When they
+   signed in again, the form was blank, with "Your last change may not have been saved". Every session also
+   ends 30 days after its sign-in.
+2. **A scenario with a half-written check can't be saved,** though it "can be saved unfinished". A check with
+   a name and no finding yet stops the whole save, so the work stays as a draft on that device.
+3. **Over plain http, a second tab takes the first one's unsaved scenario.** Opening "Write a scenario" again
+   moved the writing there and blanked the first tab's form. Cancel in the second then erased it from both.
+   On 127.0.0.1, the first tab kept it.
+4. **Any leader can enable a responder whom an admin has disabled.**
+5. **On a slow network, a quick change of mind can be dropped.** With 1.5 s of delay, Ann pressed Attack, Typo
+   and Attack again, 0.7 s apart. She was left backing Typo, with no notice.
+6. **A cause's button doesn't tell a screen reader who backs it.** With Ann's name showing on it, its name was
+   just "Back Attack", and it had no description.
+7. **One person can use up a drill's 100 lessons.** The rest are then refused until that person or the leader
+   removes one.
