@@ -1,9 +1,11 @@
 // The leader's switch for the findings and the cause. Their screen may be on the wall.
-import test_tabs { BrowserTab }
+import test_tabs { BrowserTab, css }
 import server/scenarios { becomes_true, wait }
 import ../share/scenario { unfolding }
+import ./account { sign_in_by_form, signed_in }
 import ./main { play }
-import ./team { running_pair }
+import ./people { id_of }
+import ./team { Pair, running_pair }
 
 with scenarios, test_tabs
 
@@ -61,5 +63,91 @@ test "the switch is off in a new tab, after a reload and after Back, but the not
     pair.run(pair.ann, ["Feed log"])
     expect becomes_true(1s, () => tab.is_visible("Run by Ann"))
     expect tab.is_checked(switch) and shows_a_secret(tab)
+  })
+}
+
+type Activity = nothing | typing_first | typing | posting | teammate_runs
+type WayBack = reload | new_tab | second_tab | back | forward | link | back_from_another_page
+
+// Returns the tab that then has the drill.
+fn come_back(pair: Pair, tab: BrowserTab, way: WayBack) -> BrowserTab {
+  match way {
+    :reload => tab.reload()
+    :new_tab | :second_tab => {
+      if way is :new_tab { tab.close() }
+      return pair.lee.open_tab("/drills/{pair.id}")
+    }
+    :back => {
+      tab.click("Scenarios")
+      always(() => not shows_a_secret(tab), () => tab.back())
+    }
+    :forward => {
+      tab.back()
+      always(() => not shows_a_secret(tab), () => tab.forward())
+    }
+    :link => {
+      tab.click("Drills")
+      always(() => not shows_a_secret(tab), () => tab.click(css("a[href='/drills/{pair.id}']")))
+    }
+    :back_from_another_page => {
+      tab.visit("/account")
+      tab.back()
+    }
+  }
+
+  tab
+}
+
+test "whatever the leader was doing, and however they come back, they have to ask again" {
+  set_time_limit(2m)
+  (activity, way) = (each(Activity.all), each(WayBack.all))
+  play(() => {
+    pair = running_pair(scenario: unfolding())
+    tab = pair.lee.open_tab("/")
+    tab.click(css("a[href='/drills/{pair.id}']"))
+    if activity is :typing_first { tab.type("Your note", "A hint") }
+    turn_on(tab)
+    if activity is :typing | :posting | :teammate_runs { tab.type("Your note", "A hint") }
+    if activity is :posting { tab.click("Post") }
+    if activity is :teammate_runs { pair.run(pair.ann, ["Feed log"]) }
+    wait(3s)
+    expect tab.is_checked(switch)
+
+    again = come_back(pair, tab, way)
+    expect_off(again)
+    is_unsent = activity is :typing_first | :typing | :teammate_runs
+    if way is not :second_tab {
+      expect again.value("Your note") == if is_unsent { "A hint" } else { "" }
+    }
+
+    turn_on(again)
+  })
+}
+
+// A browser may keep the whole page, vars and all, while another site is in its tab.
+test "the switch goes off as the browser puts the page away" {
+  play(() => {
+    pair = running_pair(scenario: unfolding())
+    tab = pair.lee.open_tab("/drills/{pair.id}")
+    turn_on(tab)
+    tab.fire_event(css("body"), "pagehide")
+    expect_off(tab)
+  })
+}
+
+test "the switch is off for a leader who signs in again under the same screen" {
+  play(() => {
+    pair = running_pair(scenario: unfolding())
+    tab = pair.lee.open_tab("/drills/{pair.id}")
+    turn_on(tab)
+    admin = signed_in("admin")
+    for is_disabled in [true, false] {
+      admin.send(Server.people.set_disabled(id_of(admin, "lee"), is_disabled))
+    }
+
+    expect becomes_true(1m, () => tab.is_visible("Your session has ended."))
+    wait(1s)
+    sign_in_by_form(tab, "lee", "a-password")
+    expect_off(tab)
   })
 }
