@@ -26,6 +26,8 @@
   learn only how many there are, and the earliest minute.
 - Until a drill ends, a responder is shown nothing of an unposted update, and nothing of a hidden
   follow-up beyond the count and the reports that have reached them. That includes a request to run it.
+- The leader's screen shows a running drill's findings and cause only if they've turned the switch on
+  since opening it.
 - Once it has ended, its leader and its team see everything. Nobody else sees anything, except that its
   code tells them why they can't join.
 
@@ -102,6 +104,10 @@
   but not its area's color.
 - The leader's screen shows the follow-ups, whom each has opened for and the updates still to come only
   while the switch for the findings is on. "Opened for" goes by the debrief's rule for those taken off.
+- That switch is off whenever the screen is opened, reloaded or come back to, including by signing in
+  again. It stays as it is while the team acts, and while the leader looks at another tab or window.
+- An unsent note stays on the device, and goes back in its box, until it's posted or discarded, or its
+  author's session ends.
 - A team has up to 40 responders, and needs one to start. Someone who joins after the start begins at
   minute 0. A drill that an earlier build started is closed too, until its leader reopens it.
 - A drill can be canceled, which deletes it, only before it starts.

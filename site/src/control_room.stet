@@ -1,4 +1,5 @@
 // A drill that's running.
+import page
 import widgets/dialog
 import widgets/tabs
 import ../../src/board { PostedNote }
@@ -112,10 +113,7 @@ view LeaderBar(room: Room, edit shows_secrets: Bool) {
   }
 
   <div class="card row leader-bar">
-    <label>
-      <input type="checkbox" role="switch" checked={edit @shows_secrets}/>
-      "Show the findings and the cause"
-    </label>
+    <SecretsSwitch is_on={edit @shows_secrets}/>
     if @shows_secrets and room.solution is some(solution) {
       <p class="badge warning">"True cause: {solution.cause}"</p>
     }
@@ -133,4 +131,31 @@ view LeaderBar(room: Room, edit shows_secrets: Bool) {
     </button>
     <button class="small" on.click={await stop()}>"Stop the drill"</button>
   </div>
+}
+
+// The leader's screen may be on the wall by the time that they come back to it, so this is only
+// ever on for the visit in which they turned it on.
+view SecretsSwitch(edit is_on: Bool) {
+  // After Back, the page refills even a field that's never stored, unless its key has changed.
+  var visit = page.uuid()
+
+  // A browser can keep the whole page for Back, with its vars.
+  task off_on_leaving {
+    loop {
+      await Window.wait_for(["pagehide"])
+      @is_on = false
+    }
+  }
+
+  // Signing in again keeps the vars too.
+  task off_when_signed_out {
+    run while Server.session_ended
+
+    @is_on = false
+  }
+
+  <label>
+    <input type="checkbox" role="switch" key={@visit} autocomplete="off" data-never-store="" checked={edit @is_on}/>
+    "Show the findings and the cause"
+  </label>
 }

@@ -1,6 +1,9 @@
 // The common board, and the form that posts to it.
 import avatar { Avatar }
+import drafts
+import editing { Draft }
 import icons { Icon }
+import ../../share/scenario { Paragraph }
 import ../../src/board { PostedNote }
 import ../../src/drill { LaterNotes }
 import ../../src/room { Room }
@@ -11,6 +14,7 @@ pub type NoteKind = general | report(check: Int)
 
 // `kind` is what has been chosen for the next note, if anything. The menu sets it too.
 pub view NoteBoard(room: Room, notes: [PostedNote], edit kind: NoteKind?) {
+  var draft = Draft<Paragraph>.blank()
   var posted_count = 0
   var was_asked = false
 
@@ -42,6 +46,8 @@ pub view NoteBoard(room: Room, notes: [PostedNote], edit kind: NoteKind?) {
       }
     </div>
     <form
+      edits={edit @draft}
+      key={room.id}
       on.submit={
         if @shown_kind is none {
           @was_asked = true
@@ -64,7 +70,7 @@ pub view NoteBoard(room: Room, notes: [PostedNote], edit kind: NoteKind?) {
       <div>
         <textarea
           id="note-text"
-          name="text"
+          value={edit @draft}
           aria-label="Your note"
           placeholder={
             if room.is_leader {
@@ -76,6 +82,8 @@ pub view NoteBoard(room: Room, notes: [PostedNote], edit kind: NoteKind?) {
           required
         ></textarea>
       </div>
+      // Without this, a note only goes back in its box if the leader's switch is put back too.
+      <drafts.Autosave name="note"/>
       <div class="send">
         if not room.is_leader {
           <select
