@@ -15,37 +15,21 @@ import ./board
 with scenarios
 
 // These cost 3, 8 and 12 minutes.
-const feed_log = 0
-const firewall = 1
-const compare_files = 2
+pub const feed_log = 0
+pub const firewall = 1
+pub const compare_files = 2
 
-fn three_checks() -> Scenario {
+pub fn three_checks() -> Scenario {
   Scenario { ..unfolding(), checks: unfolding().checks[..3], updates: [] }
 }
 
-fn fresh_drill() -> Party { running_drill(scenario: three_checks()) }
-
-fn Party.id_of(self, name: Str) -> Text { teammate_id(@lee, @id, name) }
-
-fn Party.ask(self, asker: TestClient, name: Str, check: Int) {
-  asker.send(Server.requests.ask(@id, check, @id_of(name)))
-}
-
-fn Party.decline(self, asked: TestClient, name: Str, check: Int) {
-  asked.send(Server.requests.decline(@id, check, @id_of(name)))
-}
-
-fn Party.withdraw(self, asker: TestClient, name: Str, check: Int) {
-  asker.send(Server.requests.withdraw(@id, check, @id_of(name)))
-}
+pub fn fresh_drill() -> Party { running_drill(scenario: three_checks()) }
 
 fn Party.requests(self, viewer: TestClient) -> List<Text> {
   viewer.send(Server.room.get(@id)).checks.filter_map(check => {
     check.request.map(it => "{it.asker.name} asked {it.asked.name} for {check.name}")
   })
 }
-
-fn Party.clocks(self) -> List<Int> { @lee.send(Server.room.get(@id)).team.map(it => it.clock) }
 
 test "a request goes for good when either of its people is taken off" {
   play(() => {

@@ -45,6 +45,22 @@ pub fn teammate_id(viewer: TestClient, id: Str, name: Str) -> Text {
     else panic("they haven't joined")
 }
 
+pub fn Party.id_of(self, name: Str) -> Text { teammate_id(@lee, @id, name) }
+
+pub fn Party.ask(self, asker: TestClient, name: Str, check: Int) {
+  asker.send(Server.requests.ask(@id, check, @id_of(name)))
+}
+
+pub fn Party.decline(self, asked: TestClient, name: Str, check: Int) {
+  asked.send(Server.requests.decline(@id, check, @id_of(name)))
+}
+
+pub fn Party.withdraw(self, asker: TestClient, name: Str, check: Int) {
+  asker.send(Server.requests.withdraw(@id, check, @id_of(name)))
+}
+
+pub fn Party.clocks(self) -> List<Int> { @lee.send(Server.room.get(@id)).team.map(it => it.clock) }
+
 pub data Pair { id: Text, lee: TestClient, ann: TestClient, bo: TestClient }
 
 // Lee is running a drill for Ann and Bo.

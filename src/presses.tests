@@ -1,0 +1,112 @@
+// A press on a button that costs minutes, just after someone else has changed the screen.
+import test_tabs { BoundingBox, BrowserTab, css }
+import server/scenarios { wait }
+import ../share/scenario { Check, unfolding }
+import ./board { post_note }
+import ./checks { run_checks }
+import ./main { play }
+import ./requests { compare_files, feed_log, fresh_drill, three_checks }
+import ./team { Party, running_drill }
+
+with scenarios, test_tabs
+
+type Hand = moving_mouse | resting_mouse | finger
+data Point { x: F64, y: F64 }
+
+fn middle(box: BoundingBox) -> Point {
+  Point { x: box.x + box.width / 2.0, y: box.y + box.height / 2.0 }
+}
+
+fn bos_clock(party: Party) -> Int { party.clocks()[1] }
+
+fn bos_tab(party: Party, hand: Hand = :moving_mouse) -> BrowserTab {
+  tab = party.bo.open_tab("/drills/{party.id}")
+  if hand is :finger { tab.resize(390, 800) } else { tab.resize(1300, 850) }
+  wait(2s)
+  tab
+}
+
+// Bo goes to press at `aim`, but someone else acts first, by `delay`.
+fn press_after(tab: BrowserTab, hand: Hand, aim: Point, delay: Duration, act: fn()) {
+  whole = css("html")
+  if hand is :moving_mouse { tab.point_at(whole, aim.x - 200.0, aim.y - 100.0) }
+  if hand is :resting_mouse { tab.point_at(whole, aim.x, aim.y) }
+  act()
+  wait(delay)
+  if hand is :finger {
+    tab.finger_down(whole, aim.x, aim.y)
+    tab.finger_up()
+  } else {
+    if hand is :moving_mouse { tab.point_at(whole, aim.x, aim.y) }
+    tab.pointer_down()
+    tab.pointer_up()
+  }
+
+  wait(2s)
+}
+
+test "a click in the note box doesn't wait for a note that has just come" {
+  (hand, delay) = (each(Hand.all), each(200ms, 500ms))
+  play(() => {
+    party = fresh_drill()
+    run_checks(party.ann, party.id, [compare_files])
+    tab = bos_tab(party, hand: hand)
+    if hand is :finger { tab.tap("Board") }
+    wait(1s)
+    box = tab.bounding_box("Your note")
+    aim = Point { x: box.x + box.width * 0.75, y: box.y + 14.0 }
+    press_after(tab, hand, aim, delay, () => post_note(party.ann, party.id, "Look at this."))
+    expect bos_clock(party) == 0
+
+    tab.press("escape")
+    tab.click("Wait until minute 12")
+    expect bos_clock(party) == 12
+  })
+}
+
+test "a request that has just come doesn't take a click that was meant for another check" {
+  (was_asked, delay) = (each(false, true), each(200ms, 500ms))
+  play(() => {
+    party = fresh_drill()
+    if was_asked { party.ask(party.ann, "Bo", compare_files) }
+    tab = bos_tab(party)
+    place = if was_asked { ".request" } else { ".check" }
+    aim = middle(tab.bounding_box(css("{place} button", text: "Run · 12 min")))
+    press_after(tab, :moving_mouse, aim, delay, () => party.ask(party.cy, "Bo", feed_log))
+    expect bos_clock(party) is 0 | 12
+  })
+}
+
+test "nor does a follow-up that a teammate's report has just opened" {
+  var scenario = three_checks()
+  scenario.checks.extend([
+    Check { ..unfolding().checks[3], area: :website },
+    Check { id: 5, name: "Call the vendor", area: :people, minutes: 4, finding: "It was sent." },
+    Check { id: 6, name: "Call the clerk", area: :people, finding: "She added it.", leads: [3] },
+  ])
+
+  (vendor, delay) = (3, each(200ms, 500ms))
+  play(() => {
+    party = running_drill(scenario: scenario)
+    Party { id, ann, bo, .. } = party
+    run_checks(bo, id, [vendor])
+    run_checks(ann, id, [feed_log])
+    tab = bos_tab(party)
+    aim = middle(tab.bounding_box("Run Firewall, 8 min"))
+    press_after(tab, :moving_mouse, aim, delay, () => post_note(ann, id, "Bad.", about: feed_log))
+    expect bos_clock(party) is 4 | 12
+  })
+}
+
+test "a wait for the team's time doesn't go to a minute that has just changed" {
+  delay = each(200ms, 500ms)
+  play(() => {
+    party = fresh_drill()
+    Party { id, ann, .. } = party
+    run_checks(ann, id, [feed_log])
+    tab = bos_tab(party)
+    aim = middle(tab.bounding_box("Wait until the team's time, 3 min"))
+    press_after(tab, :resting_mouse, aim, delay, () => run_checks(ann, id, [compare_files]))
+    expect bos_clock(party) is 0 | 3
+  })
+}
