@@ -1,12 +1,16 @@
 // A press on a button that costs minutes, just after someone else has changed the screen.
+import random
 import test_tabs { BoundingBox, BrowserTab, css }
 import server/scenarios { wait }
 import ../share/scenario { Check, unfolding }
 import ./board { post_note }
-import ./checks { run_checks }
+import ./causes { back_cause }
+import ./checks { run_checks, wait_until }
 import ./main { play }
 import ./requests { compare_files, feed_log, fresh_drill, three_checks }
-import ./team { Party, running_drill }
+import ./team { Party, running_drill, waiting_drill }
+import ./drills
+import ./room
 
 with scenarios, test_tabs
 
@@ -108,5 +112,74 @@ test "a wait for the team's time doesn't go to a minute that has just changed" {
     aim = middle(tab.bounding_box("Wait until the team's time, 3 min"))
     press_after(tab, :resting_mouse, aim, delay, () => run_checks(ann, id, [compare_files]))
     expect bos_clock(party) is 0 | 3
+  })
+}
+
+// ## Any action, and any button
+
+type Deed = run | wait | note | report | hint | ask | ask_bo | withdraw | back | off_or_on
+
+// Someone other than Bo tries something, which the server may refuse.
+fn act_at_random(party: Party, edit rng: random.Rng) {
+  Party { id, lee, ann, cy, .. } = party
+  (actor, other) = if rng.below(2) == 0 { (ann, "Cy") } else { (cy, "Ann") }
+  shown = actor.send(Server.room.get(id)) catch _ { lee.send(Server.room.get(id)) }
+  check = shown.checks[rng.below(shown.checks.size)].number
+  deed = Deed.all[rng.below(Deed.all.size)]
+  match deed {
+    :run => run_checks(actor, id, [check])
+    :wait => wait_until(actor, id, shown.team_time)
+    :note => post_note(actor, id, "Who has what?")
+    :report => post_note(actor, id, "I've looked.", about: check)
+    :hint => post_note(lee, id, "Hurry up.")
+    :ask => party.ask(actor, other, check)
+    :ask_bo => party.ask(actor, "Bo", check)
+    :withdraw => party.withdraw(actor, "Bo", check)
+    :back => back_cause(actor, id, rng.below(2))
+    :off_or_on => lee.send(Server.team.set_off(id, party.id_of("Cy"), not shown.team[2].is_off))
+  } catch _ {}
+}
+
+data Priced { label: Text, box: BoundingBox }
+
+// These are found by their words, so that a new kind of button is tried too.
+fn priced_buttons(tab: BrowserTab) -> List<Priced> {
+  (labels, boxes) = (tab.texts(css("button")), tab.bounding_boxes(css("button")))
+  List
+    .filled_by(labels.size, i => Priced { label: labels[i], box: boxes[i] })
+    .filter(it => it.label.contains(" min") and it.box.y + it.box.height < 700.0)
+}
+
+test "no button that someone else has brought up, moved or changed charges for a second" {
+  set_time_limit(2m)
+  (hand, seed) = (each(Hand.all), each(0..3))
+  play(() => {
+    party = waiting_drill(scenario: unfolding())
+    tab = bos_tab(party, hand: hand)
+    var rng = random.new(u64(seed * 3 + Int(hand))), press_count = 0
+    for turn in 0..30 {
+      before = priced_buttons(tab)
+      if turn == 0 {
+        party.lee.send(Server.drills.start(party.id))
+      } else {
+        act_at_random(party, edit rng)
+      }
+
+      wait(100ms)
+      changed = priced_buttons(tab).filter(it => not before.has(it))
+      if not changed.is_empty() {
+        aim = middle(changed[rng.below(changed.size)].box)
+        press_after(tab, hand, aim, Duration.from_ms(rng.below(900)), () => {})
+        expect (turn, bos_clock(party)) == (turn, 0)
+        tab.press("escape")
+        press_count += 1
+      }
+
+      // A phone shows one part of the drill at a time.
+      if turn == 0 and hand is :finger { tab.tap(css("[role=tab]:nth-child({seed + 1})")) }
+      wait(2s)
+    }
+
+    expect press_count > 1
   })
 }
