@@ -36,6 +36,8 @@
 - Waiting never turns a clock back, and never raises the team's time.
 - Running a check twice never charges the same person twice. Each person who runs it pays once.
 - The team's time is the highest of its members' clocks.
+- Nobody loses minutes, unasked, to a button that someone else brought up, moved or changed within the
+  last second. A busy team never keeps anyone from running a check or waiting.
 - Nobody runs a check, waits, posts a note or backs a cause for someone else's account.
 - A drill's leader knows the answer, so is never on its team.
 
@@ -122,6 +124,11 @@
 - A responder can wait until the earliest note that hasn't reached them, or until the team's time. Their
   clock moves to the minute that the button showed. If it's already there or beyond, nothing happens.
   Waiting past the team's time is refused.
+- The second in which Run and Wait ask first follows anything of someone else's that shows on the screen,
+  whether or not that button moved. That includes the drill's start, being put back on the team and an
+  update. It doesn't follow one's own actions, apart from "No thanks" and "Withdraw".
+- A press counts from when it began. A repeat gets its usual question and no other, which then names the
+  check. A question that came from a request's line goes, with a notice, if that line does.
 - The debrief's chart and story show waits, and the story has each at the minute that it ended. Waits
   aren't repeats, and time saved is never below zero.
 - The debrief gives the minute that each follow-up opened for each responder, or that it never did. For a

@@ -8,6 +8,8 @@ A responder can **ask** a teammate to run a check, which is free and reserves no
 
 A note only reaches a responder once their clock gets to its minute, by running checks or by waiting. **Only notes are held back like that.** Everyone's clock, who ran each check on their menu, who was asked to, and who backs what are visible at once. So someone at minute 3 can see that a teammate at minute 12 has changed their mind, and follow them, or name the cause, without waiting.
 
+Minutes are never given back. So **for one second** after someone else's action changes a responder's screen, pressing Run or Wait first asks them to confirm, and says what it's for and how many minutes it costs. After that second it takes no extra press.
+
 [NOTES.md](NOTES.md) has the rules, and any question that's still open.
 
 ## Starting it

@@ -34,6 +34,7 @@ test "each person reads only their own findings, and the team's time is the high
     (anns, bos) = (ann.open_tab("/drills/{id}"), bo.open_tab("/drills/{id}"))
     anns.click("Run Home page, 3 min")
     anns.click("Run Feed log, 5 min")
+    expect becomes_true(1s, () => bos.texts(css(".digits"))[1] == "8 min")
     wait(1s)
     bos.click("Run Disk space, 12 min")
     expect becomes_true(2s, () => anns.is_visible("Run by Bo"))

@@ -197,6 +197,7 @@ test "someone who waits for a report, and acts on it, is shown doing so in that 
     expect not tab.received_text().contains("It's full.")
     expect tab.texts(css(".runners")) == ["Run by you", "Run by Bo"]
 
+    wait(1s)
     tab.click("Wait until minute 12")
     expect tab.texts(css(".note .prose")) == ["It's full."]
     tab.type("Your note", "Thanks")

@@ -1,14 +1,14 @@
 // A press on a button that costs minutes, just after someone else has changed the screen.
 import random
-import test_tabs { BoundingBox, BrowserTab, css }
-import server/scenarios { wait }
-import ../share/scenario { Check, unfolding }
+import test_tabs { BoundingBox, BrowserTab, css, role }
+import server/scenarios { becomes_true, wait }
+import ../share/scenario { Check, Scenario, unfolding }
 import ./board { post_note }
 import ./causes { back_cause }
 import ./checks { run_checks, wait_until }
 import ./main { play }
-import ./requests { compare_files, feed_log, fresh_drill, three_checks }
-import ./team { Party, running_drill, waiting_drill }
+import ./requests { compare_files, feed_log, firewall, fresh_drill, three_checks }
+import ./team { Party, running_drill, take_off, waiting_drill }
 import ./drills
 import ./room
 
@@ -33,7 +33,7 @@ fn bos_tab(party: Party, hand: Hand = :moving_mouse) -> BrowserTab {
 // Bo goes to press at `aim`, but someone else acts first, by `delay`.
 fn press_after(tab: BrowserTab, hand: Hand, aim: Point, delay: Duration, act: fn()) {
   whole = css("html")
-  if hand is :moving_mouse { tab.point_at(whole, aim.x - 200.0, aim.y - 100.0) }
+  if hand is :moving_mouse { tab.point_at(whole, aim.x / 2.0, aim.y / 2.0) }
   if hand is :resting_mouse { tab.point_at(whole, aim.x, aim.y) }
   act()
   wait(delay)
@@ -115,6 +115,181 @@ test "a wait for the team's time doesn't go to a minute that has just changed" {
   })
 }
 
+// ## The question
+
+fn question(tab: BrowserTab) -> Text { tab.texts(css("dialog :is(h2, p)")).join(" ") }
+
+const about_firewall =
+  "Run “Firewall”? The screen changed just as you pressed. This check costs you 8 min."
+
+test "the question is asked for one second after a change, and no longer" {
+  (delay, is_asked) = each((950ms, true), (1050ms, false))
+  play(() => {
+    party = fresh_drill()
+    tab = bos_tab(party)
+    party.ask(party.cy, "Bo", feed_log)
+    wait(delay)
+    tab.press_in("Run Firewall, 8 min", "enter")
+    expect (question(tab), bos_clock(party)) == if is_asked { (about_firewall, 0) } else { ("", 8) }
+  })
+}
+
+test "a press that begins within the second is asked about, however long it's held" {
+  play(() => {
+    party = fresh_drill()
+    tab = bos_tab(party)
+    party.ask(party.cy, "Bo", feed_log)
+    wait(900ms)
+    tab.hover("Run Firewall, 8 min")
+    tab.pointer_down()
+    wait(2s)
+    tab.pointer_up()
+    expect question(tab) == about_firewall
+    tab.click("Cancel")
+    expect bos_clock(party) == 0
+  })
+}
+
+test "a yes waits until the minute that was asked about, though the team has moved on" {
+  play(() => {
+    party = fresh_drill()
+    Party { id, ann, bo, .. } = party
+    run_checks(bo, id, [feed_log])
+    tab = bos_tab(party)
+    run_checks(ann, id, [firewall])
+    wait(500ms)
+    tab.click("Wait until the team's time, 8 min")
+    run_checks(ann, id, [compare_files])
+    wait(500ms)
+    expect question(tab)
+      == "Wait until minute 8? The screen changed just as you pressed. This wait costs you 5 min."
+    tab.click("Wait")
+    expect bos_clock(party) == 8
+  })
+}
+
+test "a repeat is asked about once, and by name if it may not be the one that was meant" {
+  play(() => {
+    party = fresh_drill()
+    tab = bos_tab(party)
+    run_checks(party.ann, party.id, [firewall])
+    wait(500ms)
+    tab.click("Run Firewall, 8 min")
+    expect question(tab).ends_with("Seeing “Firewall” for yourself costs you 8 min.")
+    tab.click("Run it anyway")
+    expect bos_clock(party) == 8
+  })
+}
+
+test "a team that posts every half second doesn't keep anyone from running a check or waiting" {
+  play(() => {
+    party = fresh_drill()
+    run_checks(party.ann, party.id, [compare_files])
+    tab = bos_tab(party)
+    for turn in 0..20 {
+      post_note(party.ann, party.id, "Note {turn}")
+      wait(500ms)
+      match turn {
+        4 => tab.click("Run Firewall, 8 min")
+        6 => tab.click("Run it")
+        8 => expect bos_clock(party) == 8 and tab.is_visible("It's quiet.")
+        10 => tab.click("Wait until minute 12")
+        12 => tab.click("Wait")
+        else => {}
+      }
+    }
+
+    expect bos_clock(party) == 12
+  })
+}
+
+test "a question goes with its request's line, and the check can still be run from the menu" {
+  play(() => {
+    party = fresh_drill()
+    tab = bos_tab(party)
+    party.ask(party.cy, "Bo", firewall)
+    wait(500ms)
+    tab.click(css(".request button", text: "Run · 8 min"))
+    party.withdraw(party.cy, "Bo", firewall)
+    wait(500ms)
+    expect tab.screen().contains("changed before you could answer") and bos_clock(party) == 0
+    tab.press_in("Run Firewall, 8 min", "enter")
+    tab.click("Run it")
+    expect bos_clock(party) == 8
+  })
+}
+
+test "someone's own checks, waits, notes, picks and requests bring no question" {
+  play(() => {
+    party = running_drill(scenario: Scenario { ..unfolding(), updates: [] })
+    Party { id, ann, .. } = party
+    run_checks(ann, id, [compare_files])
+    post_note(ann, id, "It's new.", about: compare_files)
+    party.ask(ann, "Bo", feed_log)
+    tab = bos_tab(party)
+    tab.type("Your note", "I'll start.")
+    for target in [
+      "Post",
+      "Back Attack",
+      "Ask a teammate to run Firewall",
+      "Cy (0 min)",
+      css(".request button", text: "Run · 3 min"),
+      "Wait until minute 12",
+      "Run Line 412, 5 min",
+      "Run Test import, 4 min",
+    ] {
+      tab.click(target)
+    }
+
+    expect bos_clock(party) == 21
+  })
+}
+
+// Back first shows the screen as it was left.
+test "a change that's caught up with after Back counts too" {
+  play(() => {
+    party = fresh_drill()
+    tab = bos_tab(party)
+    tab.click("Drills")
+    party.ask(party.cy, "Bo", feed_log)
+    wait(5s)
+    tab.back()
+    tab.press_in("Run Firewall, 8 min", "enter")
+    expect question(tab) == about_firewall and bos_clock(party) == 0
+  })
+}
+
+test "so does being put back on the team" {
+  play(() => {
+    party = fresh_drill()
+    tab = bos_tab(party)
+    take_off(party.lee, party.id, "Bo")
+    wait(5s)
+    party.lee.send(Server.team.set_off(party.id, party.id_of("Bo"), false))
+    expect becomes_true(1m, () => tab.is_visible("Run Firewall, 8 min"))
+    tab.press_in("Run Firewall, 8 min", "enter")
+    expect question(tab) == about_firewall and bos_clock(party) == 0
+  })
+}
+
+test "so does a report that gets to the menu before it gets to the board" {
+  play(() => {
+    party = running_drill(scenario: unfolding())
+    Party { id, ann, bo, .. } = party
+    run_checks(bo, id, [firewall])
+    run_checks(ann, id, [feed_log])
+    tab = bos_tab(party)
+    tab.hide()
+    wait(1m)
+    post_note(ann, id, "Bad.", about: feed_log)
+    tab.set_network(:late_request(3s), only: "board/notes")
+    tab.show()
+    tab.press_in("Run Line 412, 5 min", "enter")
+    wait(5s)
+    expect question(tab).starts_with("Run “Line 412”?") and bos_clock(party) == 8
+  })
+}
+
 // ## Any action, and any button
 
 type Deed = run | wait | note | report | hint | ask | ask_bo | withdraw | back | off_or_on
@@ -140,14 +315,19 @@ fn act_at_random(party: Party, edit rng: random.Rng) {
   } catch _ {}
 }
 
-data Priced { label: Text, box: BoundingBox }
+// A button shrinks round its middle while it's pressed, so only that says where it is.
+data Priced { label: Text, at: Point }
 
-// These are found by their words, so that a new kind of button is tried too.
+fn Priced.is_like(self, other: Priced) -> Bool {
+  @label == other.label and (@at.x - other.at.x).abs() + (@at.y - other.at.y).abs() < 0.1
+}
+
+// Those that are in sight. They're found by their words, so that a new kind is tried too.
 fn priced_buttons(tab: BrowserTab) -> List<Priced> {
   (labels, boxes) = (tab.texts(css("button")), tab.bounding_boxes(css("button")))
   List
-    .filled_by(labels.size, i => Priced { label: labels[i], box: boxes[i] })
-    .filter(it => it.label.contains(" min") and it.box.y + it.box.height < 700.0)
+    .filled_by(labels.size, i => Priced { label: labels[i], at: middle(boxes[i]) })
+    .filter(it => it.label.contains(" min") and it.at.y < 700.0)
 }
 
 test "no button that someone else has brought up, moved or changed charges for a second" {
@@ -166,9 +346,9 @@ test "no button that someone else has brought up, moved or changed charges for a
       }
 
       wait(100ms)
-      changed = priced_buttons(tab).filter(it => not before.has(it))
+      changed = priced_buttons(tab).filter(it => not before.any(was => was.is_like(it)))
       if not changed.is_empty() {
-        aim = middle(changed[rng.below(changed.size)].box)
+        aim = changed[rng.below(changed.size)].at
         press_after(tab, hand, aim, Duration.from_ms(rng.below(900)), () => {})
         expect (turn, bos_clock(party)) == (turn, 0)
         tab.press("escape")

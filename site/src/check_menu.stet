@@ -7,6 +7,7 @@ import ../../src/checks
 import ../../src/requests
 import ../../src/room { MenuCheck, Room }
 import ./areas { AreaIcon }
+import ./presses { PricedButton }
 import ./request_controls { AskButton, WhoAsked }
 
 pub view CheckMenu(room: Room, shows_findings: Bool, on.report: Int) {
@@ -131,12 +132,22 @@ view CheckRow(room: Room, check: MenuCheck, shows_finding: Bool, on.report) {
 }
 
 view RunButton(drill_id: Str, check: MenuCheck, on.ran) {
-  fn run() {
+  fn run(began: MonotonicTime) {
+    is_too_soon = presses.is_too_soon(began)
     if not check.others.is_empty() {
+      what = if is_too_soon { "“{check.name}”" } else { "it" }
       is_sure = await dialog.confirm(
         "This has already been run by {check.others.join(", ")}",
-        detail: "Asking on the board is free. Seeing it for yourself costs you {check.minutes} min.",
+        detail: "Asking on the board is free. Seeing {what} for yourself costs you {check.minutes} min.",
         accept: "Run it anyway",
+      )
+
+      if not is_sure { return }
+    } else if is_too_soon {
+      is_sure = await dialog.confirm(
+        "Run “{check.name}”?",
+        detail: "The screen changed just as you pressed. This check costs you {check.minutes} min.",
+        accept: "Run it",
       )
 
       if not is_sure { return }
@@ -146,9 +157,9 @@ view RunButton(drill_id: Str, check: MenuCheck, on.ran) {
     await on.ran()
   }
 
-  <button class="small" aria-label="Run {check.name}, {check.minutes} min" on.click={await run()}>
+  <PricedButton aria-label="Run {check.name}, {check.minutes} min" on.press={await run(value)}>
     "Run · {check.minutes} min"
-  </button>
+  </PricedButton>
 }
 
 fn progress(check: MenuCheck) -> Text {

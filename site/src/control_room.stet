@@ -155,7 +155,14 @@ view SecretsSwitch(edit is_on: Bool) {
   }
 
   <label>
-    <input type="checkbox" role="switch" key={@visit} autocomplete="off" data-never-store="" checked={edit @is_on}/>
+    <input
+      type="checkbox"
+      role="switch"
+      key={@visit}
+      autocomplete="off"
+      data-never-store=""
+      checked={edit @is_on}
+    />
     "Show the findings and the cause"
   </label>
 }

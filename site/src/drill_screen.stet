@@ -5,10 +5,17 @@ import ./control_room { ControlRoom }
 import ./debrief_view { DebriefView }
 import ./layout { Shell }
 import ./lobby { Lobby }
+import ./presses
 
 view DrillScreen(id: Text) at "/drills/{id}" in Shell {
   live room = await Server.room.get(id)
   live notes = await Server.board.notes(id)
+
+  task watch {
+    restart on @room, @notes
+
+    presses.watch(@room, @notes)
+  }
 
   <title>{@room.title}</title>
   match @room.phase {

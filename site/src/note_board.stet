@@ -39,7 +39,7 @@ pub view NoteBoard(room: Room, notes: [PostedNote], edit kind: NoteKind?) {
       if room.later_notes is some(later) {
         <div class="row later">
           <p>{announcement(later)}</p>
-          <WaitButton drill_id={room.id} until={later.earliest}>
+          <WaitButton room={room} until={later.earliest}>
             "Wait until minute {later.earliest}"
           </WaitButton>
         </div>

@@ -1,8 +1,10 @@
 // Everyone's clock, as a bar against the target.
 import icons { Icon }
+import widgets/dialog
 import ../../src/checks
 import ../../src/room { Room, Teammate }
 import ../../src/team
+import ./presses { PricedButton }
 
 pub view TeamClocks(room: Room) {
   <h2>"Clocks"</h2>
@@ -12,17 +14,33 @@ pub view TeamClocks(room: Room) {
     }
   </ul>
   if room.my_clock is some(clock) and clock < room.team_time {
-    <WaitButton drill_id={room.id} until={room.team_time}>
+    <WaitButton room={room} until={room.team_time}>
       "Wait until the team's time, {room.team_time} min"
     </WaitButton>
   }
 }
 
-pub view WaitButton(drill_id: Str, until: Int, children: view()) {
-  <button class="small" on.click={await Server.checks.wait(drill_id, until)}>
+pub view WaitButton(room: Room, until: Int, children: view()) {
+  // `until` may move on while they're being asked, so the minute that they pressed is passed in.
+  fn wait(minute: Int, began: MonotonicTime) {
+    if presses.is_too_soon(began) {
+      clock = room.my_clock else panic("only a responder is offered a wait")
+      is_sure = await dialog.confirm(
+        "Wait until minute {minute}?",
+        detail: "The screen changed just as you pressed. This wait costs you {minute - clock} min.",
+        accept: "Wait",
+      )
+
+      if not is_sure { return }
+    }
+
+    await Server.checks.wait(room.id, minute)
+  }
+
+  <PricedButton on.press={await wait(until, value)}>
     <Icon name={icons.hourglass}/>
     children()
-  </button>
+  </PricedButton>
 }
 
 view ClockRow(room: Room, teammate: Teammate) {
