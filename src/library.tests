@@ -1,10 +1,12 @@
 import test_tabs { BrowserTab, css, role }
-import server/scenarios { wait }
+import server/scenarios { kill, start, wait }
 import ../share/scenario { Cause, Check, Minutes, Story, Title, Update, outage, unfolding }
 import ./account { joined, signed_in }
 import ./drills
 import ./main { play }
 import ./people { invited }
+import ./room
+import ./team { running_pair }
 
 with scenarios
 
@@ -328,5 +330,74 @@ test "the samples are added once" with test_tabs {
     tab.click("Add any missing samples")
     expect tab.texts(css(".tiles h2"))
       == ["The totals are frozen", "The votes go backward", "Half the county can't get in"]
+  })
+}
+
+// ## Findings that are still to be written
+
+fn to_run_it(steps: Str) -> Text { "You can save it unfinished. To run it: {steps}" }
+
+test "a scenario is saved with findings still to write, and is only run once they're written"
+    with test_tabs {
+  play(() => {
+    lee = signed_in("admin")
+    tab = lee.open_tab("/scenarios/new")
+    tab.type("Title", "Frozen")
+    tab.type("Briefing", "It has stopped.")
+    write_causes(tab, ["Attack", "Typo"])
+    tab.click("Cause 2 is true")
+    for i, name in ["Feed log", "Firewall", "Compare files"] {
+      tab.click("Add a check")
+      tab.type("Check {i + 1}", name)
+    }
+
+    tab.type("Finding of check 1", "A line was refused.")
+    tab.click("Save scenario")
+    expect lee.send(Server.library.list()).size == 1
+
+    kill()
+    start([])
+    id = copy lee.send(Server.library.list())[0].id
+    expect lee.send(Server.library.one(id)).checks.map(it => Text(it.finding))
+      == ["A line was refused.", "", ""]
+    expect lee.send(Server.drills.open(id)) fails e
+      and e.message == "That scenario isn't finished. Write the finding for “Firewall”."
+
+    phone = lee.open_tab("/scenarios/{id}", browser: "phone")
+    expect phone.is_visible(to_run_it("Write the finding for “Firewall”."))
+    phone.type("Finding of check 2", "It's quiet.")
+    phone.type("Finding of check 3", "   ")
+    phone.click("Save scenario")
+    expect phone.is_disabled("Open a drill of Frozen")
+    expect lee.send(Server.drills.open(id)) fails e and e.message.ends_with("“Compare files”.")
+
+    phone.click("Edit Frozen")
+    expect phone.is_visible(to_run_it("Write the finding for “Compare files”."))
+    phone.type("Finding of check 3", "A write-in is new.")
+    phone.click("Save scenario")
+    phone.click("Open a drill of Frozen")
+    expect phone.is_visible("Start the drill")
+  })
+}
+
+test "emptying a finding leaves an open drill as it was, and a check still needs its name"
+    with test_tabs {
+  play(() => {
+    pair = running_pair()
+    tab = pair.lee.open_tab("/scenarios")
+    tab.click("Edit Outage")
+    for field in ["Finding of check 1", "Briefing"] { tab.type(field, "") }
+    expect tab.texts(css(".status"))
+      == [to_run_it("Write the briefing. Write the finding for “Feed log”.")]
+    tab.type("Check 2", "")
+    tab.click("Save scenario")
+    expect tab.count(css(".field-error")) == 1
+    expect pair.lee.send(Server.library.list())[0].todo.is_empty()
+
+    tab.type("Check 2", "Firewall")
+    tab.click("Save scenario")
+    expect pair.lee.send(Server.library.list())[0].todo.size == 2
+    pair.run(pair.ann, ["Feed log"])
+    expect pair.ann.send(Server.room.get(pair.id)).checks[0].finding == "A write failed."
   })
 }
