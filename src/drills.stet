@@ -31,6 +31,13 @@ Opening is backend.Change {
         }
     }
 
+    // Every check in a drill has a finding.
+    claim if succeeds {
+      db.drills.row(result) is some(opened) and every check in 0..opened.setup.menu.size {
+        access.saved_finding(db, result, check) is some(finding) and not finding.is_blank()
+      }
+    }
+
     scenario = access.own_scenario(db, tx.user_id, @scenario_id)
     if scenario.todo().first() is some(step) {
       fail calls.invalid("That scenario isn't finished. {step}")

@@ -1,9 +1,10 @@
 import server/scenarios { TestClient }
-import ../share/scenario { Scenario, outage }
+import ../share/scenario { Scenario, outage, short_outage }
 import ./account { joined, signed_in }
 import ./library
 import ./main { play }
 import ./people { invited }
+import ./room
 import ./team { Party, code_of, running_drill }
 
 with scenarios
@@ -45,5 +46,34 @@ test "a leader who is made a responder finishes their drill, but can't open anot
     lee.send(Server.drills.start(id))
     lee.send(Server.drills.stop(id))
     expect open_outage(lee) fails e and e.kind is :forbidden
+  })
+}
+
+type Progress = written | empty | blank
+
+table Progress.text(self) -> Text {
+  :written => "It has stopped."
+  :empty   => ""
+  :blank   => " \n\t"
+}
+
+test "a scenario saves with any of its findings unwritten, and opens just when none is" {
+  var written = short_outage()
+  progress = [each(Progress.all), each(Progress.all), each(Progress.all)]
+  for i, made in progress { written.checks[i].finding = made.text() }
+  first_unwritten = progress.find_where(it => it is not :written)
+  play(() => {
+    lee = signed_in("admin")
+    id = lee.send(Server.library.add(written))
+    expect lee.send(Server.library.one(id)) == written
+    if first_unwritten is some(position) {
+      expect lee.send(Server.drills.open(id)) fails e
+        and e.message.ends_with(
+          "finished. Write the finding for “{written.checks[position].name}”."
+        )
+    } else {
+      opened = lee.send(Server.room.get(lee.send(Server.drills.open(id))))
+      expect opened.checks.all(it => it.finding == "It has stopped.")
+    }
   })
 }
