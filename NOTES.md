@@ -64,6 +64,7 @@
   and back causes only while it's running.
 - A drill's briefing, menu, leads, findings, updates and cause never change once it's opened, even if
   its scenario is edited or deleted.
+- Every check in a drill has a finding.
 - No scenario is saved with two causes, two checks or two updates that have one id. One that was saved
   like that by an earlier build still opens and runs, but an edit has to mend it.
 - A check is saved with at most three leads, each a different one of its scenario's other checks.
@@ -87,8 +88,9 @@
   leads the drills that they had opened, and loses their scenarios until they're a leader again.
 - A scenario has up to 12 causes and 40 checks, each costing 1 to 240 minutes. It has up to 10 updates,
   each with a minute from 1 to 240 and up to 1,000 characters. It can be saved unfinished. To be run, it
-  needs a briefing, two causes, a true one and a check, no two causes or checks with the same name, and
-  no leads that loop. The editor names a check that's in the loop.
+  needs a briefing, two causes, a true one and a check, no two causes or checks with the same name, no
+  leads that loop, and no finding that's empty or blank. The editor names a check that's in the loop, and
+  the first with no finding. A check can't be saved without its name and its cost.
 - Removing a check in the editor removes it as a lead.
 - The editor gives the earliest minute that a large enough team could have every key finding, and warns
   if the target is lower, which doesn't stop a drill. It gives none if no check is key, a cost is missing

@@ -15,6 +15,9 @@ pub type Title = Text
 pub type Paragraph = Text
   where not it.is_blank() and it.char_count() <= 1_000, "Fill this in, with up to 1,000 characters."
 
+// This is blank until it's written. A drill's findings are Paragraphs, which can't be.
+pub type Finding = Text where it.char_count() <= 1_000, "Keep this to 1,000 characters."
+
 pub type Story = Text where it.char_count() <= 4_000, "Keep this to 4,000 characters."
 
 pub type Minutes = Int where 1 <= it <= 240, "Enter from 1 to 240 minutes."
@@ -39,7 +42,7 @@ pub data Check {
   name: Title,
   area: Area = :website,
   minutes: Minutes = 5,
-  finding: Paragraph,
+  finding: Finding,
   is_key: Bool = false,
   leads: Leads = [],
 }
@@ -115,6 +118,10 @@ fn are_distinct(ids: [Int]) -> Bool {
 
 // Says what's left to do before a drill can be opened from it.
 pub fn Scenario.todo(self) -> List<Text> {
+  claim if result.is_empty() {
+    every check in @checks { not check.finding.is_blank() }
+  }
+
   var steps = List<Text>()
   if @briefing.is_blank() { steps.push("Write the briefing.") }
   if @causes.size < 2 { steps.push("List at least two possible causes.") }
@@ -124,7 +131,14 @@ pub fn Scenario.todo(self) -> List<Text> {
   if has_repeats(@checks.map(it => it.name)) { steps.push("Give each check its own name.") }
   outlines = @checks.map(it => Outline { id: it.id, minutes: it.minutes, leads: it.leads })
   if find_loop(outlines) is some(position) { steps.push(loop_advice(@checks[position].name)) }
+  if @finding_advice() is some(advice) { steps.push(advice) }
   steps
+}
+
+// Names the first check whose finding is still to be written.
+pub fn Scenario.finding_advice(self) -> Text? {
+  unwritten = try @checks.first_where(it => it.finding.is_blank())
+  "Write the finding for “{unwritten.name}”."
 }
 
 pub fn loop_advice(check_name: Str) -> Text { "Break the loop of leads that “{check_name}” is in." }

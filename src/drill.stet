@@ -163,7 +163,7 @@ pub fn split(scenario: Scenario, seed: u64) -> (Setup, List<Paragraph>, Answer) 
     updates: scenario.updates.sorted_by(it => it.minute),
   }
 
-  findings = checks.map(it => it.finding)
+  findings = checks.map(it => Paragraph.of(it.finding) else panic("a finished check has a finding"))
   prove every number, written in checks { is_placed(written, number, setup, findings, answer) }
   prove every number, written in checks {
     setup.menu[number].leads.size == written.leads.size

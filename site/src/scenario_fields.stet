@@ -136,11 +136,7 @@ view CheckFields(number: Int, edit check: Draft<Check>, children: view(), on.rem
     </div>
     <label>
       "Finding"
-      <textarea
-        aria-label="Finding of check {number}"
-        value={edit @check.finding}
-        required
-      ></textarea>
+      <textarea aria-label="Finding of check {number}" value={edit @check.finding}></textarea>
     </label>
     children()
     <div class="row">

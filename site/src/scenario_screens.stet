@@ -26,7 +26,7 @@ view NewScenarioScreen() at "/scenarios/new" in Shell {
     <drafts.Autosave name="scenario"/>
     <ScenarioFields scenario={edit @draft}/>
     <EditorButtons
-      todo={@draft.value()?.todo() else []}
+      scenario={@draft.value()}
       on.click={
         form.reset()
         router.push("/scenarios")
@@ -56,7 +56,7 @@ view EditScenarioScreen(id: Text) at "/scenarios/{id}" in Shell {
     <drafts.Autosave name="scenario"/>
     <ScenarioFields scenario={edit @draft}/>
     <EditorButtons
-      todo={@draft.value()?.todo() else []}
+      scenario={@draft.value()}
       on.click={
         form.reset()
         router.push("/scenarios")
@@ -70,13 +70,21 @@ fn finish() {
   router.push("/scenarios")
 }
 
+// The first thing that's left to do, and the first finding to write, if that's another.
+fn next_steps(scenario: Scenario) -> Text? {
+  todo = scenario.todo()
+  first = try todo.first()
+  if scenario.finding_advice() is some(advice) and advice != first { return "{first} {advice}" }
+  first
+}
+
 // Any other attributes go to the Cancel button.
-view EditorButtons(todo: [Text], ...button) {
+view EditorButtons(scenario: Scenario?, ...button) {
   <footer>
     <button class="primary">"Save scenario"</button>
     <button type="button" ...>"Cancel"</button>
-    if todo.first() is some(step) {
-      <p class="status warning">"You can save it unfinished. To run it: {step}"</p>
+    if scenario is some(written) and next_steps(written) is some(steps) {
+      <p class="status warning">"You can save it unfinished. To run it: {steps}"</p>
     }
   </footer>
 }
