@@ -1,10 +1,7 @@
 # Notes
 
 ## Open questions
-- **What should happen when someone is asked to run a follow-up that's hidden from them?** The ticket
-  gives the person asked a line that names the check, but a hidden follow-up is a secret. For now the
-  request is accepted, and they're shown nothing of it until the follow-up opens for them. Refusing it
-  would tell the asker whether it has opened, and so what a note that hasn't reached them reports on.
+None.
 
 ## Rules that always hold
 
@@ -148,6 +145,8 @@
 - A new request for a check, from anyone, replaces the last. A request goes for good when the person asked
   runs the check or says no, the asker withdraws it, either is taken off, or the drill ends. It stays if
   somebody else runs the check.
+- A request for a follow-up that's hidden from the person asked is accepted, replaces any earlier one, and
+  is shown to them once the follow-up opens for them.
 - Under a follow-up, the asker is told that the person asked only sees the request once it's open for
   them, whether or not it is. The leader sees such a request only while the switch is on.
 - "No thanks" and "Withdraw" apply to the request that was on the screen. If that has gone, or is now

@@ -57,6 +57,7 @@ These hold for any mutation that's added later too, and are also checked as each
 
 ### The right finding
 - Opening a drill keeps each written check's name, price, leads, finding and key mark together, leaves no check or update out, and keeps the true cause (src/drill.stet, src/drills.stet). Canceling it removes its secrets and its seats.
+- Every check in a drill has a finding that isn't blank. A scenario with one still to write always has something left to do (share/scenario.stet).
 - Anyone on a running drill's team can run any check that's open for them, and no other. They pay its price the first time, and can then read that check's finding, and no other new one in that drill (src/checks.stet).
 - The room and the debrief show each check with its own name and price, and never with another check's finding.
 - The room shows each cause under the number that backs it, and the debrief quotes the cause that was named.
@@ -85,11 +86,14 @@ These hold for any mutation that's added later too, and are also checked as each
 - Two things behind those rules are only tested: that the debrief puts the right name on each person's record, and that it reads the notes in the order that they were posted.
 - A drill that was played under an earlier build may be dated less exactly. It can have a report too soon or too late, or credit one to someone who had been taken off. NOTES.md says when.
 
+### Spending minutes
+- The page never runs a check or waits unless it has found that the press wasn't too soon after someone else's action, or the person has said yes to a question (site/src/app.stet). Noticing those actions, timing the second and what the question says are only tested.
+
 ### Where the proofs stop
 - They're about calls that return or are refused. That none panics is only tested, and they say nothing of how long a reply takes.
 - Every minute is on the clock of whoever acted. A reply or a pick is never dated before a note that its author could read, but it can be dated before a teammate's pick or check that prompted it.
 - They take Stet's word for its store, and for who is signed in.
-- They're about what the server is sent and what it returns. They don't cover what the page draws, whether a press lands on the button that was meant, or who else can see the leader's screen. [REVIEWS.md](REVIEWS.md) has cases of the last two.
+- Apart from the one on spending minutes, they're about what the server is sent and what it returns. They don't cover what the page draws, whether a press lands on the button that was meant, or who else can see the leader's screen. Even with the switch off, that screen has every note ([REVIEWS.md](REVIEWS.md)).
 - The rules are about changes that this build makes. They aren't checked against the rows that are already saved when the server starts, apart from the rule about whom a request is between.
 - A new query has to be added to `Query` in src/secrecy.stet by hand. One that reads a secret won't compile until it's listed in src/main.stet, but one that only shows notes or seats is left to the tests.
 
@@ -102,7 +106,10 @@ These hold for any mutation that's added later too, and are also checked as each
 - The order of the teammates to ask and of someone's requests, and the count on the Checks tab. src/requests.tests reads them back from the page.
 - The editor's earliest minute and its finding of loops, which share/leads.tests compares with a night played minute by minute. So is each sample's needing a team that reports.
 - The debrief's story, apart from its being in order, its list of updates never posted, and its figures for time saved and repeated. src/replay.tests compares the timeline with a plain model, and src/room.tests does that for two drills at once on the real server. The figures, the table and the chart are read back from the page.
-- Everything on the page, accounts and roles, and what happens with lost replies, people acting at once, crashes and restarts.
+- That a button which someone else has just brought up, moved or changed charges nothing unasked. src/presses.tests has the others act at random, measures the buttons in Chromium, and presses them by mouse and by finger.
+- That the leader's switch is off however they come back to a drill, and that their unsent note is back (src/secrets_switch.tests).
+- That a scenario saves with findings still to write, and that the first of those is named.
+- Everything else on the page, accounts and roles, and what happens with lost replies, people acting at once, crashes and restarts.
 
 Reading an earlier build's data was tried by hand. An earlier build may refuse the data that this one has written, so take a backup before you upgrade.
 
