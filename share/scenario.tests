@@ -42,12 +42,7 @@ pub fn outage() -> Scenario {
   }
 }
 
-pub data ShortMenu { feed_log: Int = 0, firewall: Int = 1, disk_space: Int = 2 }
-
-pub const short_menu = ShortMenu {}
-
-// A drill numbers these checks as `short_menu` does, and its causes are Attack (0) and Full disk
-// (1).
+// A drill numbers these causes as Attack (0) and Full disk (1).
 pub fn short_outage() -> Scenario {
   Scenario {
     ..outage(),

@@ -1,9 +1,8 @@
 import tasks
 import test_tabs { css }
 import server/scenarios { TestClient, becomes_true, wait }
-import ../share/scenario { short_menu }
 import ./account { joined }
-import ./checks { disk_space, feed_log, home_page, run_checks, vendor }
+import ./checks { check_number, run_checks }
 import ./main { play }
 import ./team { Pair, Party, running_drill, running_pair, waiting_drill }
 import ./drills
@@ -11,16 +10,21 @@ import ./room
 
 with scenarios
 
-pub fn post_note(author: TestClient, id: Str, text: Paragraph, about: Int? = none) {
-  author.send(Server.board.post(id, about, text))
+// `about` is the name of the check that it reports on.
+pub fn post_note(author: TestClient, id: Str, text: Paragraph, about: Str? = none) {
+  author.send(Server.board.post(id, about.map(name => check_number(author, id, name)), text))
+}
+
+pub fn report_on(responder: TestClient, id: Str, name: Str) {
+  post_note(responder, id, "I've looked.", about: name)
 }
 
 test "a responder reports a finding in their own words, stamped with their own clock"
     with test_tabs {
   play(() => {
     Party { id, lee, ann, bo, .. } = running_drill()
-    run_checks(ann, id, [home_page, feed_log])
-    run_checks(bo, id, [vendor])
+    run_checks(ann, id, ["Home page", "Feed log"])
+    run_checks(bo, id, ["Call the vendor"])
     (anns, bos) = (ann.open_tab("/drills/{id}"), bo.open_tab("/drills/{id}"))
     anns.click("Tell the team about Feed log")
     expect anns.is_focused("Your note")
@@ -76,8 +80,8 @@ test "someone with a check to report has to say what kind their note is" with te
 test "they're asked for each note, until they've reported it themselves" with test_tabs {
   play(() => {
     Pair { id, ann, bo, .. } = running_pair()
-    for responder in [ann, bo] { run_checks(responder, id, [short_menu.feed_log]) }
-    post_note(bo, id, "It can't save.", about: short_menu.feed_log)
+    for responder in [ann, bo] { run_checks(responder, id, ["Feed log"]) }
+    post_note(bo, id, "It can't save.", about: "Feed log")
     tab = ann.open_tab("/drills/{id}")
     for text in ["One", "Two"] {
       tab.type("Your note", text)
@@ -94,7 +98,7 @@ test "they're asked for each note, until they've reported it themselves" with te
 test "on a phone, telling the team goes to the board's tab" with test_tabs {
   play(() => {
     Party { id, ann, .. } = running_drill()
-    run_checks(ann, id, [feed_log])
+    run_checks(ann, id, ["Feed log"])
     tab = ann.open_tab("/drills/{id}")
     tab.resize(390, 800)
     expect not tab.is_visible("Your note") and not tab.overflows_horizontally(css("body"))
@@ -124,7 +128,7 @@ test "a blank note is refused, and one whose reply is lost is posted once" with 
 test "a report that's begun while the last note is on its way is still a report" with test_tabs {
   play(() => {
     Party { id, ann, .. } = running_drill()
-    run_checks(ann, id, [home_page, feed_log])
+    run_checks(ann, id, ["Home page", "Feed log"])
     tab = ann.open_tab("/drills/{id}")
     tab.click("Tell the team about Home page")
     tab.type("Your note", "It's stuck.")
@@ -133,7 +137,7 @@ test "a report that's begun while the last note is on its way is still a report"
     tab.click("Tell the team about Feed log")
     wait(45s)
     tab.set_network(:ok)
-    expect tab.value("What it reports on") == "{feed_log}"
+    expect tab.value("What it reports on") == "{check_number(ann, id, "Feed log")}"
     tab.type("Your note", "It can't save.")
     tab.click("Post")
     expect tab.texts(css(".topic")) == ["Home page", "Feed log"]
@@ -145,7 +149,7 @@ test "each note has the topic that was chosen for it, however late the last one'
     with test_tabs {
   play(() => {
     Party { id, ann, .. } = running_drill()
-    run_checks(ann, id, [home_page, feed_log])
+    run_checks(ann, id, ["Home page", "Feed log"])
     tab = ann.open_tab("/drills/{id}")
     topics: List<Text> = ["", each("", "Home page"), each("", "Feed log"), ""]
     is_lost = each(false, true)
@@ -171,9 +175,9 @@ test "a note is refused before the start, from an outsider, or about someone els
     Party { id, lee, ann, bo, .. } = waiting_drill()
     expect post_note(ann, id, "Hello") fails e and e.message.contains("hasn't started")
     lee.send(Server.drills.start(id))
-    run_checks(bo, id, [disk_space])
+    run_checks(bo, id, ["Disk space"])
     for author in [ann, lee] {
-      expect post_note(author, id, "It's full.", about: disk_space) fails e
+      expect post_note(author, id, "It's full.", about: "Disk space") fails e
         and e.message == "You can only report on a check that you've run."
     }
 
@@ -212,17 +216,17 @@ fn texts(viewer: TestClient, id: Str) -> List<Text> {
 test "a responder isn't sent a note from a minute that their clock hasn't reached" with test_tabs {
   play(() => {
     Party { id, lee, ann, bo, .. } = running_drill()
-    run_checks(ann, id, [home_page])
+    run_checks(ann, id, ["Home page"])
     tab = ann.open_tab("/drills/{id}")
-    run_checks(bo, id, [disk_space])
-    post_note(bo, id, "It's full.", about: disk_space)
+    run_checks(bo, id, ["Disk space"])
+    post_note(bo, id, "It's full.", about: "Disk space")
     for viewer in [bo, lee] { expect texts(viewer, id) == ["It's full."] }
     wait(2s)
     expect not tab.received_text().contains("It's full.")
     expect tab.texts(css(".runners")) == ["Run by you", "Run by Bo"]
     expect tab.is_visible("1 later note, at minute 12")
 
-    run_checks(ann, id, [vendor])
+    run_checks(ann, id, ["Call the vendor"])
     expect becomes_true(2s, () => tab.texts(css(".note .prose")) == ["It's full."])
     expect tab.is_visible("Run by Bo · on the board") and tab.count(css(".later")) == 0
   })
@@ -232,10 +236,10 @@ test "a responder isn't sent a note from a minute that their clock hasn't reache
 fn three_notes() -> Pair {
   pair = running_pair()
   Pair { id, lee, ann, bo } = pair
-  run_checks(bo, id, [short_menu.disk_space])
+  run_checks(bo, id, ["Disk space"])
   post_note(bo, id, "B")
   post_note(lee, id, "L")
-  run_checks(ann, id, [short_menu.feed_log])
+  run_checks(ann, id, ["Feed log"])
   post_note(ann, id, "A")
   pair
 }
@@ -285,7 +289,7 @@ test "a wait ends at the minute that its button showed, though the team has move
     tab = ann.open_tab("/drills/{id}")
     tab.set_network(each(:late_request(5s), :lost_reply(1), :repeat(5s)))
     tab.click("Wait until the team's time, 12 min")
-    run_checks(bo, id, [short_menu.firewall])
+    run_checks(bo, id, ["Firewall"])
     wait(45s)
     expect tab.texts(css(".clock-row")) == ["Ann (you) 12 min", "Bo 20 min"]
     expect tab.is_visible("Wait until the team's time, 20 min")
@@ -295,7 +299,7 @@ test "a wait ends at the minute that its button showed, though the team has move
 test "a double click waits for one note, and not for the next as well" with test_tabs {
   play(() => {
     Pair { id, ann, bo, .. } = three_notes()
-    run_checks(bo, id, [short_menu.firewall])
+    run_checks(bo, id, ["Firewall"])
     post_note(bo, id, "C")
     tab = ann.open_tab("/drills/{id}")
     tab.double_click("Wait until minute 12")

@@ -3,7 +3,7 @@ import test_tabs { css }
 import server/scenarios { TestClient, becomes_true, wait }
 import ./account { joined }
 import ./board { post_note }
-import ./checks { home_page, run_checks }
+import ./checks { run_checks }
 import ./drills
 import ./main { play }
 import ./room
@@ -117,7 +117,7 @@ test "once a drill has ended, the team sees every finding, and nothing more can 
     agree_on(party, attack)
     Party { id, lee, cy, .. } = party
     expect cy.send(Server.room.get(id)).checks.all(check => check.finding is not none)
-    expect run_checks(cy, id, [home_page]) fails e and e.message == "This drill has ended."
+    expect run_checks(cy, id, ["Home page"]) fails e and e.message == "This drill has ended."
     expect post_note(cy, id, "Wait!") fails e and e.message == "This drill has ended."
     expect back_cause(cy, id, full_disk) fails e and e.message == "This drill has ended."
     expect joined("Mal").send(Server.team.join(code_of(lee, id))) fails e

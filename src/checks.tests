@@ -1,7 +1,6 @@
 import tasks
 import test_tabs { BrowserTab, css }
 import server/scenarios { TestClient, becomes_true, kill, start, wait }
-import ../share/scenario { short_menu }
 import ./account { joined }
 import ./drills
 import ./library
@@ -11,17 +10,20 @@ import ./team { Pair, Party, code_of, running_drill, running_pair, waiting_drill
 
 with scenarios
 
-// The checks of the usual scenario, which cost 3, 5, 12 and 20 minutes.
-pub const home_page = 0
-pub const feed_log = 1
-pub const disk_space = 2
-pub const vendor = 3
-
-pub fn run_checks(responder: TestClient, id: Str, numbers: [Int]) {
-  for number in numbers { responder.send(Server.checks.run(id, number)) }
+// Tests go by a check's name, since its number depends on the scenario and on chance. This panics
+// if the viewer can't see it, so that a test never takes that for the refusal which it expects.
+pub fn check_number(viewer: TestClient, id: Str, name: Str) -> Int {
+  seen = viewer.send(Server.room.get(id)) catch _ { panic("they aren't in the drill") }
+  seen.checks.first_where(it => it.name == name)?.number else panic("it isn't on their menu")
 }
 
-fn clocks(viewer: TestClient, id: Str) -> List<Int> {
+pub fn run_checks(responder: TestClient, id: Str, names: [Str]) {
+  for name in names {
+    responder.send(Server.checks.run(id, check_number(responder, id, name)))
+  }
+}
+
+pub fn clocks(viewer: TestClient, id: Str) -> List<Int> {
   viewer.send(Server.room.get(id)).team.map(it => it.clock)
 }
 
@@ -51,8 +53,8 @@ test "each person reads only their own findings, and the team's time is the high
 test "repeating a teammate's check asks first, and then costs its full price" with test_tabs {
   play(() => {
     Party { id, ann, bo, .. } = running_drill()
-    run_checks(ann, id, [vendor])
-    run_checks(bo, id, [home_page])
+    run_checks(ann, id, ["Call the vendor"])
+    run_checks(bo, id, ["Home page"])
     tab = bo.open_tab("/drills/{id}")
     tab.click("Run Call the vendor, 20 min")
     expect tab.is_visible("This has already been run by Ann") and clocks(bo, id) == [20, 3, 0]
@@ -103,8 +105,9 @@ test "when everyone runs every check twice at once, each pays for each once" {
 test "a check that's pressed on two devices at once is charged once" {
   play(() => {
     Party { id, ann, .. } = running_drill()
+    running = Server.checks.run(id, check_number(ann, id, "Feed log"))
     simulate(only: [], () => {
-      replies = tasks.map_index(2, _ => ann.post_call(Server.checks.run(id, feed_log)))
+      replies = tasks.map_index(2, _ => ann.post_call(running))
       expect replies.all(reply => reply.status() == 200)
     })
 
@@ -115,11 +118,12 @@ test "a check that's pressed on two devices at once is charged once" {
 test "a check is charged once, even if the server crashes or its disk fails" {
   play(() => {
     Party { id, ann, .. } = running_drill()
-    _ = simulate(() => ann.post_call(Server.checks.run(id, disk_space)))
-    run_checks(ann, id, [disk_space])
+    running = Server.checks.run(id, check_number(ann, id, "Disk space"))
+    _ = simulate(() => ann.post_call(running))
+    run_checks(ann, id, ["Disk space"])
     kill()
     start([])
-    run_checks(ann, id, [disk_space])
+    run_checks(ann, id, ["Disk space"])
     expect clocks(ann, id) == [12, 0, 0]
   })
 }
@@ -127,7 +131,7 @@ test "a check is charged once, even if the server crashes or its disk fails" {
 test "a check is refused before the start, off the menu, and to anyone who isn't on the team" {
   play(() => {
     Party { id, lee, ann, .. } = waiting_drill()
-    running = Server.checks.run(id, home_page)
+    running = Server.checks.run(id, check_number(lee, id, "Home page"))
     expect ann.send(running) fails e and e.message == "This drill hasn't started yet."
     lee.send(Server.drills.start(id))
     expect lee.send(running) fails e and e.kind is :forbidden
@@ -147,9 +151,10 @@ test "a drill outlives its scenario, and has its own clocks and findings" {
     second = lee.send(Server.drills.open(scenario.id))
     lee.send(Server.library.delete(calls.Seen.of(scenario)))
     _ = ann.send(Server.team.join(code_of(lee, second)))
-    run_checks(ann, id, [vendor])
-    expect ann.send(Server.room.get(id)).checks[vendor].finding == "They sent it."
-    expect ann.send(Server.room.get(second)).checks[vendor].finding is none
+    run_checks(ann, id, ["Call the vendor"])
+    number = check_number(ann, id, "Call the vendor")
+    expect ann.send(Server.room.get(id)).checks[number].finding == "They sent it."
+    expect ann.send(Server.room.get(second)).checks[number].finding is none
     expect clocks(ann, second) == [0]
   })
 }
@@ -164,7 +169,7 @@ test "a wait never turns a clock back or passes the team's time, and isn't a rep
     with test_tabs {
   play(() => {
     Pair { id, lee, ann, bo } = running_pair()
-    run_checks(bo, id, [short_menu.disk_space])
+    run_checks(bo, id, ["Disk space"])
     for minute in [13, Int.max_value()] {
       expect wait_until(ann, id, minute) fails e
         and e.message == "You can't wait past the team's time."
@@ -173,7 +178,7 @@ test "a wait never turns a clock back or passes the team's time, and isn't a rep
     expect wait_until(lee, id, each(0, 12)) fails e and e.kind is :forbidden
     for minute in [12, 12, 5, -Int.max_value()] { wait_until(ann, id, minute) }
     expect clocks(ann, id) == [12, 12]
-    run_checks(ann, id, [short_menu.disk_space, short_menu.disk_space])
+    run_checks(ann, id, ["Disk space", "Disk space"])
     expect clocks(ann, id) == [24, 12]
 
     lee.send(Server.drills.stop(id))
@@ -198,7 +203,7 @@ test "a wait is refused before the start, and to an outsider" {
 test "when several wait at once, each ends at the latest minute that they asked for" {
   play(() => {
     Party { id, ann, bo, cy, .. } = running_drill()
-    run_checks(cy, id, [vendor])
+    run_checks(cy, id, ["Call the vendor"])
     waits = [(copy ann, 12), (copy ann, 5), (copy ann, 12), (copy bo, 20), (copy bo, 3)]
     simulate(only: [], () => {
       replies = tasks.map_index(5, i => waits[i].0.post_call(Server.checks.wait(id, waits[i].1)))

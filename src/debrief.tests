@@ -1,10 +1,10 @@
 import test_tabs { BrowserTab, css }
 import server/scenarios { becomes_true, wait }
-import ../share/scenario { Check, Scenario, outage, short_menu }
+import ../share/scenario { Check, Scenario, outage }
 import ./account { joined, signed_in }
 import ./board { post_note }
 import ./causes { agree_on, attack, back_cause, full_disk, stale_cache }
-import ./checks { disk_space, feed_log, home_page, run_checks, vendor, wait_until }
+import ./checks { check_number, run_checks, wait_until }
 import ./drills
 import ./main { play }
 import ./team { Pair, Party, code_of, reopen, running_drill, running_pair, take_off }
@@ -29,12 +29,12 @@ test "there's no debrief until the end, and none for an outsider" {
 pub fn eventful_drill() -> Party {
   party = running_drill()
   Party { id, ann, bo, cy, .. } = party
-  run_checks(bo, id, [vendor, home_page])
-  run_checks(ann, id, [home_page])
+  run_checks(bo, id, ["Call the vendor", "Home page"])
+  run_checks(ann, id, ["Home page"])
   back_cause(ann, id, stale_cache)
-  run_checks(ann, id, [feed_log])
-  post_note(ann, id, "It can't save.", about: feed_log)
-  run_checks(cy, id, [disk_space])
+  run_checks(ann, id, ["Feed log"])
+  post_note(ann, id, "It can't save.", about: "Feed log")
+  run_checks(cy, id, ["Disk space"])
   party
 }
 
@@ -78,8 +78,8 @@ test "the debrief comes up by itself, with the result, the figures and the story
 test "a key finding that was shared late has both of its minutes" with test_tabs {
   play(() => {
     party = eventful_drill()
-    run_checks(party.cy, party.id, [home_page])
-    post_note(party.cy, party.id, "Oh, and the disk is full.", about: disk_space)
+    run_checks(party.cy, party.id, ["Home page"])
+    post_note(party.cy, party.id, "Oh, and the disk is full.", about: "Disk space")
     agree_on(party, full_disk)
     tab = party.bo.open_tab("/drills/{party.id}")
     expect tab.is_visible("Cy had it at minute 12. Cy shared it at minute 15.")
@@ -89,7 +89,7 @@ test "a key finding that was shared late has both of its minutes" with test_tabs
 test "a wrong cause is shown beside the true one, and unrun checks aren't counted" with test_tabs {
   play(() => {
     party = running_drill()
-    run_checks(party.cy, party.id, [vendor])
+    run_checks(party.cy, party.id, ["Call the vendor"])
     agree_on(party, attack)
     tab = party.bo.open_tab("/drills/{party.id}")
     expect tab.is_visible("Missed. Ann named “Attack” for the team at minute 20.")
@@ -113,6 +113,11 @@ test "a drill that's stopped before anything happens still has a debrief" with t
 // A row for each check, with a cell for each responder.
 fn knowledge(tab: BrowserTab) -> List<Text> {
   tab.texts(css(".knew")).chunks(tab.count(css(".who"))).map(row => row.join(" | "))
+}
+
+fn knowledge_of(tab: BrowserTab, name: Str) -> Text {
+  row = tab.texts(css(".fact strong")).find(Text(name)) else panic("each check has a row")
+  copy knowledge(tab)[row]
 }
 
 test "the replay shows what each person knew and suspected at any minute" with test_tabs {
@@ -187,8 +192,8 @@ test "someone who waits for a report, and acts on it, is shown doing so in that 
     tab = ann.open_tab("/drills/{id}")
     tab.click("Run Feed log, 3 min")
     tab.click("Back Attack")
-    run_checks(bo, id, [short_menu.disk_space])
-    post_note(bo, id, "It's full.", about: short_menu.disk_space)
+    run_checks(bo, id, ["Disk space"])
+    post_note(bo, id, "It's full.", about: "Disk space")
     for viewer in [bo, lee] {
       expect viewer.send(Server.board.notes(id)).map(it => it.text) == ["It's full."]
     }
@@ -231,7 +236,7 @@ test "someone who waits for a report, and acts on it, is shown doing so in that 
     track = tab.bounding_box(css(".axis .track"))
     box = tab.bounding_box(css(".bar.wait"))
     expect [box.x, box.x + box.width].map(x => minute_at(track, x, length: 20)) == [3, 12]
-    expect knowledge(tab)[short_menu.disk_space] == "Board at 12 | Saw it at 12"
+    expect knowledge_of(tab, "Disk space") == "Board at 12 | Saw it at 12"
   })
 }
 
@@ -239,30 +244,31 @@ test "someone who was ahead has a report from their own minute, and not from its
     with test_tabs {
   play(() => {
     Pair { id, lee, ann, bo } = running_pair()
-    run_checks(bo, id, [short_menu.disk_space, short_menu.firewall])
-    run_checks(ann, id, [short_menu.feed_log])
-    post_note(ann, id, "It can't save.", about: short_menu.feed_log)
+    run_checks(bo, id, ["Disk space", "Firewall"])
+    run_checks(ann, id, ["Feed log"])
+    post_note(ann, id, "It can't save.", about: "Feed log")
     expect bo.open_tab("/drills/{id}").texts(css(".byline")) == ["Ann · minute 3"]
 
     lee.send(Server.drills.stop(id))
-    expect lee.send(Server.debrief.get(id)).timeline.facts[short_menu.feed_log].shared?.minute == 3
+    facts = lee.send(Server.debrief.get(id)).timeline.facts
+    expect facts[check_number(lee, id, "Feed log")].shared?.minute == 3
     tab = lee.open_tab("/drills/{id}")
-    expect knowledge(tab)[short_menu.feed_log] == "Saw it at 3 | Board at 20"
+    expect knowledge_of(tab, "Feed log") == "Saw it at 3 | Board at 20"
     tab.type("Replay", "19")
-    expect knowledge(tab)[short_menu.feed_log] == "Saw it at 3 | –"
+    expect knowledge_of(tab, "Feed log") == "Saw it at 3 | –"
   })
 }
 
 test "someone whose clock fell short of a report never had it" with test_tabs {
   play(() => {
     Pair { id, lee, ann, bo } = running_pair()
-    run_checks(ann, id, [short_menu.feed_log])
-    run_checks(bo, id, [short_menu.disk_space])
-    post_note(bo, id, "It's full.", about: short_menu.disk_space)
+    run_checks(ann, id, ["Feed log"])
+    run_checks(bo, id, ["Disk space"])
+    post_note(bo, id, "It's full.", about: "Disk space")
     lee.send(Server.drills.stop(id))
     tab = ann.open_tab("/drills/{id}")
     expect tab.texts(css(".story .quote")) == ["It's full."] and tab.is_visible("minute 12")
-    expect knowledge(tab)[short_menu.disk_space] == "– | Saw it at 12"
+    expect knowledge_of(tab, "Disk space") == "– | Saw it at 12"
   })
 }
 
@@ -281,7 +287,7 @@ fn printed_debrief(team_size: Int) -> BrowserTab {
       reopen(lee, id)
     }
 
-    run_checks(responder, id, [vendor])
+    run_checks(responder, id, ["Call the vendor"])
   }
 
   lee.send(Server.drills.stop(id))
@@ -327,12 +333,12 @@ test "someone who was taken off isn't said to know what was reported after that"
   play(() => {
     party = running_drill()
     Party { id, lee, ann, bo, cy } = party
-    run_checks(cy, id, [vendor])
-    run_checks(ann, id, [feed_log])
-    post_note(ann, id, "It can't save.", about: feed_log)
+    run_checks(cy, id, ["Call the vendor"])
+    run_checks(ann, id, ["Feed log"])
+    post_note(ann, id, "It can't save.", about: "Feed log")
     take_off(lee, id, "Cy")
-    run_checks(bo, id, [disk_space])
-    post_note(bo, id, "It's full.", about: disk_space)
+    run_checks(bo, id, ["Disk space"])
+    post_note(bo, id, "It's full.", about: "Disk space")
     wait_until(ann, id, 12)
     agree_on(party, full_disk)
     expect knowledge(lee.open_tab("/drills/{id}")) == [

@@ -5,8 +5,8 @@ import test_tabs { BrowserTab, css }
 import server/scenarios { TestClient, becomes_true, wait }
 import ../share/scenario { unfolding }
 import ./account { joined }
-import ./board { post_note }
-import ./checks { wait_until }
+import ./board { post_note, report_on }
+import ./checks { check_number, run_checks, wait_until }
 import ./drills
 import ./main { play }
 import ./requests
@@ -23,7 +23,8 @@ fn Pair.menu(self, viewer: TestClient) -> List<Text> {
 
 fn Pair.expect_hidden(self, responder: TestClient, name: Str) {
   expect not @menu(responder).has(Text(name))
-  refusals = [@number(name), 99].map(it => responder.post_call(Server.checks.run(@id, it)))
+  refusals =
+    [check_number(@lee, @id, name), 99].map(it => responder.post_call(Server.checks.run(@id, it)))
   expect refusals[0].body == refusals[1].body and refusals[0].status() == 400
 }
 
@@ -56,7 +57,7 @@ test "a follow-up is hidden until its lead has been run, and then works like any
     expect tab.texts(css(".leads")) == ["Follow-up to Feed log"]
     expect tab.is_visible("1 check is hidden, until the right findings open it.")
     tab.click("Run Line 412, 5 min")
-    pair.run(ann, ["Line 412"])
+    run_checks(ann, id, ["Line 412"])
     expect ann.send(Server.room.get(id)).my_clock == 8 and tab.is_visible("It has an accent.")
     expect pair.menu(bo) == first_menu
   })
@@ -66,9 +67,9 @@ test "a report on a hidden follow-up gives its finding, and leaves it hidden" wi
   play(() => {
     pair = running_pair(scenario: unfolding())
     Pair { id, ann, bo, .. } = pair
-    pair.run(ann, ["Feed log", "Line 412"])
-    pair.report(ann, "Line 412")
-    pair.run(bo, ["Compare files"])
+    run_checks(ann, id, ["Feed log", "Line 412"])
+    report_on(ann, id, "Line 412")
+    run_checks(bo, id, ["Compare files"])
     tab = bo.open_tab("/drills/{id}")
     expect tab.texts(css(".topic")) == ["Line 412"] and names(tab) == first_menu + ["Test import"]
     expect tab.texts(css(".leads")) == ["Follow-up to Line 412 + Compare files"]
@@ -95,9 +96,9 @@ test "a follow-up opens when a report on its lead arrives, and never for a gener
     pair = running_pair(scenario: unfolding())
     Pair { id, ann, bo, .. } = pair
     tab = ann.open_tab("/drills/{id}")
-    pair.run(bo, ["Firewall", "Feed log"])
+    run_checks(bo, id, ["Firewall", "Feed log"])
     post_note(bo, id, "The feed log is odd.")
-    if is_reported { pair.report(bo, "Feed log") }
+    if is_reported { report_on(bo, id, "Feed log") }
     for minute in [5, 11] {
       pair.expect_hidden(ann, "Line 412")
       wait_until(ann, id, minute)
@@ -123,10 +124,10 @@ test "a follow-up opens at once for someone who is ahead of the report" with tes
   play(() => {
     pair = running_pair(scenario: unfolding())
     Pair { id, ann, bo, .. } = pair
-    pair.run(bo, ["Compare files"])
+    run_checks(bo, id, ["Compare files"])
     tab = bo.open_tab("/drills/{id}")
-    pair.run(ann, ["Feed log"])
-    pair.report(ann, "Feed log")
+    run_checks(ann, id, ["Feed log"])
+    report_on(ann, id, "Feed log")
     expect becomes_true(2s, () => names(tab) == first_menu + ["Line 412"])
 
     ended = pair.debrief()
@@ -143,8 +144,8 @@ test "a follow-up opens for a newcomer, and stays open once its lead's reporter 
     pair = running_pair(scenario: unfolding())
     Pair { id, lee, ann, .. } = pair
     take_off(lee, id, "Bo")
-    pair.run(ann, ["Feed log"])
-    pair.report(ann, "Feed log")
+    run_checks(ann, id, ["Feed log"])
+    report_on(ann, id, "Feed log")
     reopen(lee, id)
     cy = joined("Cy")
     _ = cy.send(Server.team.join(code_of(lee, id)))
@@ -152,7 +153,7 @@ test "a follow-up opens for a newcomer, and stays open once its lead's reporter 
     wait_until(cy, id, 3)
     expect pair.menu(cy) == first_menu + ["Line 412"]
     take_off(lee, id, "Ann")
-    pair.run(cy, ["Line 412"])
+    run_checks(cy, id, ["Line 412"])
     expect cy.send(Server.room.get(id)).my_clock == 8
   })
 }
@@ -161,9 +162,10 @@ test "a follow-up that races the report on its lead is run after it, or is refus
   play(() => {
     pair = running_pair(scenario: unfolding())
     Pair { id, ann, bo, .. } = pair
-    pair.run(ann, ["Feed log"])
-    pair.run(bo, ["Firewall"])
-    (lead, follow_up) = (pair.number("Feed log"), pair.number("Line 412"))
+    run_checks(ann, id, ["Feed log"])
+    run_checks(bo, id, ["Firewall"])
+    (lead, follow_up) =
+      (check_number(pair.lee, id, "Feed log"), check_number(pair.lee, id, "Line 412"))
     simulate(only: [], () => {
       statuses = tasks.map_index(2, i => {
         if i == 0 {
@@ -185,11 +187,11 @@ test "a follow-up that races the report on its lead is run after it, or is refus
 test "the debrief says when a key follow-up that nobody ran first opened" with test_tabs {
   play(() => {
     pair = running_pair(scenario: unfolding())
-    pair.run(pair.bo, ["Compare files"])
-    pair.report(pair.bo, "Compare files")
-    pair.run(pair.ann, ["Feed log", "Firewall", "Line 412"])
-    pair.report(pair.ann, "Line 412")
-    pair.run(pair.bo, ["Firewall"])
+    run_checks(pair.bo, pair.id, ["Compare files"])
+    report_on(pair.bo, pair.id, "Compare files")
+    run_checks(pair.ann, pair.id, ["Feed log", "Firewall", "Line 412"])
+    report_on(pair.ann, pair.id, "Line 412")
+    run_checks(pair.bo, pair.id, ["Firewall"])
     expect pair.debrief().texts(css(".fate"))
       == ["Nobody ran this follow-up, though it first opened at minute 16."]
   })
@@ -198,10 +200,10 @@ test "the debrief says when a key follow-up that nobody ran first opened" with t
 test "a report that's posted after someone was taken off opens nothing for them" with test_tabs {
   play(() => {
     pair = running_pair(scenario: unfolding())
-    pair.run(pair.bo, ["Firewall"])
+    run_checks(pair.bo, pair.id, ["Firewall"])
     take_off(pair.lee, pair.id, "Bo")
-    pair.run(pair.ann, ["Feed log"])
-    pair.report(pair.ann, "Feed log")
+    run_checks(pair.ann, pair.id, ["Feed log"])
+    report_on(pair.ann, pair.id, "Feed log")
     expect openings(pair.debrief(), "Line 412")
       == ["Opened for Ann at minute 3", "Never opened for Bo"]
   })
@@ -214,7 +216,7 @@ test "a request for a follow-up isn't shown to the person asked until it opens f
   play(() => {
     pair = running_pair(scenario: unfolding())
     Pair { id, lee, ann, bo } = pair
-    pair.run(ann, ["Feed log"])
+    run_checks(ann, id, ["Feed log"])
     before = bo.send(Server.room.get(id))
     (anns, bos) = (ann.open_tab("/drills/{id}"), bo.open_tab("/drills/{id}"))
     anns.click("Ask a teammate to run Line 412")
@@ -230,7 +232,7 @@ test "a request for a follow-up isn't shown to the person asked until it opens f
     lees.click("Show the findings and the cause")
     expect lees.texts(css(".asked")) == ["Ann asked Bo"]
 
-    pair.report(ann, "Feed log")
+    report_on(ann, id, "Feed log")
     wait_until(bo, id, 3)
     expect becomes_true(2s, () => bos.texts(css(".request p")) == ["Ann asks you to run Line 412"])
   })
@@ -241,10 +243,10 @@ test "asking, declining or withdrawing a hidden follow-up is refused as if it we
   play(() => {
     pair = running_pair(scenario: unfolding())
     Pair { id, lee, ann, bo } = pair
-    pair.run(ann, ["Feed log", "Line 412"])
-    (hidden, ann_id) = (pair.number("Line 412"), teammate_id(lee, id, "Ann"))
+    run_checks(ann, id, ["Feed log", "Line 412"])
+    (hidden, ann_id) = (check_number(lee, id, "Line 412"), teammate_id(lee, id, "Ann"))
     ann.send(Server.requests.ask(id, hidden, teammate_id(lee, id, "Bo")))
-    for check in [hidden, pair.number("Test import"), 99] {
+    for check in [hidden, check_number(lee, id, "Test import"), 99] {
       for reply in [
         bo.post_call(Server.requests.ask(id, check, ann_id)),
         bo.post_call(Server.requests.decline(id, check, ann_id)),
@@ -264,10 +266,10 @@ test "the leader's switch shows the follow-ups, and whom each has opened for" wi
   play(() => {
     pair = running_pair(scenario: unfolding())
     Pair { id, lee, ann, bo } = pair
-    pair.run(bo, ["Firewall"])
+    run_checks(bo, id, ["Firewall"])
     take_off(lee, id, "Bo")
-    pair.run(ann, ["Feed log"])
-    pair.report(ann, "Feed log")
+    run_checks(ann, id, ["Feed log"])
+    report_on(ann, id, "Feed log")
     tab = lee.open_tab("/drills/{id}")
     expect names(tab) == first_menu and not tab.screen().contains("Opened for")
     expect tab.is_visible("2 checks are hidden, until the right findings open them.")

@@ -7,6 +7,7 @@ import ./main { play }
 import ./people { invited }
 import ./room
 import ./team { running_pair }
+import ./checks { run_checks }
 
 with scenarios
 
@@ -397,7 +398,7 @@ test "emptying a finding leaves an open drill as it was, and a check still needs
     tab.type("Check 2", "Firewall")
     tab.click("Save scenario")
     expect pair.lee.send(Server.library.list())[0].todo.size == 2
-    pair.run(pair.ann, ["Feed log"])
+    run_checks(pair.ann, pair.id, ["Feed log"])
     expect pair.ann.send(Server.room.get(pair.id)).checks[0].finding == "A write failed."
   })
 }

@@ -5,7 +5,7 @@ import ../share/scenario { Scenario, Update, outage }
 import ./account { joined, rename_to, signed_in }
 import ./board { post_note }
 import ./causes { back_cause }
-import ./checks { run_checks }
+import ./checks { check_number, run_checks }
 import ./lessons
 import ./requests
 import ./team { code_of, teammate_id }
@@ -62,6 +62,9 @@ fn wordy_scenario() -> Scenario {
   wordy
 }
 
+// The name of the check there that leads to a follow-up by itself.
+fn wordy_lead() -> Text { "4{word(119)}" }
+
 fn expect_screens_to_fit(person: TestClient, addresses: [Text]) {
   for address in addresses {
     tab = person.open_tab(address)
@@ -93,8 +96,8 @@ test "no text that people write makes a screen too wide" with scenarios, test_ta
     for person in [lee, ann] { expect_screens_to_fit(person, ["/drills/{id}"]) }
 
     lee.send(Server.drills.start(id))
-    run_checks(ann, id, [1])
-    post_note(ann, id, word(200), about: 1)
+    run_checks(ann, id, [wordy_lead()])
+    post_note(ann, id, word(200), about: wordy_lead())
     back_cause(ann, id, 1)
     for person in [lee, ann] { expect_screens_to_fit(person, ["/drills/{id}"]) }
     leading = on_phone(lee, "/drills/{id}")
@@ -117,13 +120,14 @@ test "nor does a request, or the list of teammates to ask" with scenarios, test_
     }
 
     lee.send(Server.drills.start(id))
-    run_checks(ann, id, [1])
-    ann.send(Server.requests.ask(id, 1, teammate_id(lee, id, "B{word(99)}")))
+    run_checks(ann, id, [wordy_lead()])
+    lead = check_number(lee, id, wordy_lead())
+    ann.send(Server.requests.ask(id, lead, teammate_id(lee, id, "B{word(99)}")))
     for person in [lee, ann, bo] { expect_screens_to_fit(person, ["/drills/{id}"]) }
 
     tab = on_phone(bo, "/drills/{id}")
     expect tab.count(css(".request")) == 1
-    tab.click("Ask a teammate to run 4{word(119)}")
+    tab.click("Ask a teammate to run {wordy_lead()}")
     for part in [css("body"), css(".request"), css("[role=menu]"), css("[role=menuitem]")] {
       expect not tab.overflows_horizontally(part)
     }

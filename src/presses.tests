@@ -5,9 +5,9 @@ import server/scenarios { becomes_true, wait }
 import ../share/scenario { Check, Scenario, unfolding }
 import ./board { post_note }
 import ./causes { back_cause }
-import ./checks { run_checks, wait_until }
+import ./checks { clocks, run_checks, wait_until }
 import ./main { play }
-import ./requests { compare_files, feed_log, firewall, fresh_drill, three_checks }
+import ./requests { fresh_drill, three_checks }
 import ./team { Party, running_drill, take_off, waiting_drill }
 import ./drills
 import ./room
@@ -21,7 +21,7 @@ fn middle(box: BoundingBox) -> Point {
   Point { x: box.x + box.width / 2.0, y: box.y + box.height / 2.0 }
 }
 
-fn bos_clock(party: Party) -> Int { party.clocks()[1] }
+fn bos_clock(party: Party) -> Int { clocks(party.lee, party.id)[1] }
 
 fn bos_tab(party: Party, hand: Hand = :moving_mouse) -> BrowserTab {
   tab = party.bo.open_tab("/drills/{party.id}")
@@ -53,7 +53,7 @@ test "a click in the note box doesn't wait for a note that has just come" {
   (hand, delay) = (each(Hand.all), each(200ms, 500ms))
   play(() => {
     party = fresh_drill()
-    run_checks(party.ann, party.id, [compare_files])
+    run_checks(party.ann, party.id, ["Compare files"])
     tab = bos_tab(party, hand: hand)
     if hand is :finger { tab.tap("Board") }
     wait(1s)
@@ -72,11 +72,11 @@ test "a request that has just come doesn't take a click that was meant for anoth
   (was_asked, delay) = (each(false, true), each(200ms, 500ms))
   play(() => {
     party = fresh_drill()
-    if was_asked { party.ask(party.ann, "Bo", compare_files) }
+    if was_asked { party.ask(party.ann, "Bo", "Compare files") }
     tab = bos_tab(party)
     place = if was_asked { ".request" } else { ".check" }
     aim = middle(tab.bounding_box(css("{place} button", text: "Run · 12 min")))
-    press_after(tab, :moving_mouse, aim, delay, () => party.ask(party.cy, "Bo", feed_log))
+    press_after(tab, :moving_mouse, aim, delay, () => party.ask(party.cy, "Bo", "Feed log"))
     expect bos_clock(party) is 0 | 12
   })
 }
@@ -89,15 +89,15 @@ test "nor does a follow-up that a teammate's report has just opened" {
     Check { id: 6, name: "Call the clerk", area: :people, finding: "She added it.", leads: [3] },
   ])
 
-  (vendor, delay) = (3, each(200ms, 500ms))
+  delay = each(200ms, 500ms)
   play(() => {
     party = running_drill(scenario: scenario)
     Party { id, ann, bo, .. } = party
-    run_checks(bo, id, [vendor])
-    run_checks(ann, id, [feed_log])
+    run_checks(bo, id, ["Call the vendor"])
+    run_checks(ann, id, ["Feed log"])
     tab = bos_tab(party)
     aim = middle(tab.bounding_box("Run Firewall, 8 min"))
-    press_after(tab, :moving_mouse, aim, delay, () => post_note(ann, id, "Bad.", about: feed_log))
+    press_after(tab, :moving_mouse, aim, delay, () => post_note(ann, id, "Bad.", about: "Feed log"))
     expect bos_clock(party) is 4 | 12
   })
 }
@@ -107,10 +107,10 @@ test "a wait for the team's time doesn't go to a minute that has just changed" {
   play(() => {
     party = fresh_drill()
     Party { id, ann, .. } = party
-    run_checks(ann, id, [feed_log])
+    run_checks(ann, id, ["Feed log"])
     tab = bos_tab(party)
     aim = middle(tab.bounding_box("Wait until the team's time, 3 min"))
-    press_after(tab, :resting_mouse, aim, delay, () => run_checks(ann, id, [compare_files]))
+    press_after(tab, :resting_mouse, aim, delay, () => run_checks(ann, id, ["Compare files"]))
     expect bos_clock(party) is 0 | 3
   })
 }
@@ -127,7 +127,7 @@ test "the question is asked for one second after a change, and no longer" {
   play(() => {
     party = fresh_drill()
     tab = bos_tab(party)
-    party.ask(party.cy, "Bo", feed_log)
+    party.ask(party.cy, "Bo", "Feed log")
     wait(delay)
     tab.press_in("Run Firewall, 8 min", "enter")
     expect (question(tab), bos_clock(party)) == if is_asked { (about_firewall, 0) } else { ("", 8) }
@@ -138,7 +138,7 @@ test "a press that begins within the second is asked about, however long it's he
   play(() => {
     party = fresh_drill()
     tab = bos_tab(party)
-    party.ask(party.cy, "Bo", feed_log)
+    party.ask(party.cy, "Bo", "Feed log")
     wait(900ms)
     tab.hover("Run Firewall, 8 min")
     tab.pointer_down()
@@ -154,12 +154,12 @@ test "a yes waits until the minute that was asked about, though the team has mov
   play(() => {
     party = fresh_drill()
     Party { id, ann, bo, .. } = party
-    run_checks(bo, id, [feed_log])
+    run_checks(bo, id, ["Feed log"])
     tab = bos_tab(party)
-    run_checks(ann, id, [firewall])
+    run_checks(ann, id, ["Firewall"])
     wait(500ms)
     tab.click("Wait until the team's time, 8 min")
-    run_checks(ann, id, [compare_files])
+    run_checks(ann, id, ["Compare files"])
     wait(500ms)
     expect question(tab)
       == "Wait until minute 8? The screen changed just as you pressed. This wait costs you 5 min."
@@ -172,7 +172,7 @@ test "a repeat is asked about once, and by name if it may not be the one that wa
   play(() => {
     party = fresh_drill()
     tab = bos_tab(party)
-    run_checks(party.ann, party.id, [firewall])
+    run_checks(party.ann, party.id, ["Firewall"])
     wait(500ms)
     tab.click("Run Firewall, 8 min")
     expect question(tab).ends_with("Seeing “Firewall” for yourself costs you 8 min.")
@@ -184,7 +184,7 @@ test "a repeat is asked about once, and by name if it may not be the one that wa
 test "a team that posts every half second doesn't keep anyone from running a check or waiting" {
   play(() => {
     party = fresh_drill()
-    run_checks(party.ann, party.id, [compare_files])
+    run_checks(party.ann, party.id, ["Compare files"])
     tab = bos_tab(party)
     for turn in 0..20 {
       post_note(party.ann, party.id, "Note {turn}")
@@ -207,10 +207,10 @@ test "a question goes with its request's line, and the check can still be run fr
   play(() => {
     party = fresh_drill()
     tab = bos_tab(party)
-    party.ask(party.cy, "Bo", firewall)
+    party.ask(party.cy, "Bo", "Firewall")
     wait(500ms)
     tab.click(css(".request button", text: "Run · 8 min"))
-    party.withdraw(party.cy, "Bo", firewall)
+    party.withdraw(party.cy, "Bo", "Firewall")
     wait(500ms)
     expect tab.screen().contains("changed before you could answer") and bos_clock(party) == 0
     tab.press_in("Run Firewall, 8 min", "enter")
@@ -223,9 +223,9 @@ test "someone's own checks, waits, notes, picks and requests bring no question" 
   play(() => {
     party = running_drill(scenario: Scenario { ..unfolding(), updates: [] })
     Party { id, ann, .. } = party
-    run_checks(ann, id, [compare_files])
-    post_note(ann, id, "It's new.", about: compare_files)
-    party.ask(ann, "Bo", feed_log)
+    run_checks(ann, id, ["Compare files"])
+    post_note(ann, id, "It's new.", about: "Compare files")
+    party.ask(ann, "Bo", "Feed log")
     tab = bos_tab(party)
     tab.type("Your note", "I'll start.")
     for target in [
@@ -251,7 +251,7 @@ test "a change that's caught up with after Back counts too" {
     party = fresh_drill()
     tab = bos_tab(party)
     tab.click("Drills")
-    party.ask(party.cy, "Bo", feed_log)
+    party.ask(party.cy, "Bo", "Feed log")
     wait(5s)
     tab.back()
     tab.press_in("Run Firewall, 8 min", "enter")
@@ -276,12 +276,12 @@ test "so does a report that gets to the menu before it gets to the board" {
   play(() => {
     party = running_drill(scenario: unfolding())
     Party { id, ann, bo, .. } = party
-    run_checks(bo, id, [firewall])
-    run_checks(ann, id, [feed_log])
+    run_checks(bo, id, ["Firewall"])
+    run_checks(ann, id, ["Feed log"])
     tab = bos_tab(party)
     tab.hide()
     wait(1m)
-    post_note(ann, id, "Bad.", about: feed_log)
+    post_note(ann, id, "Bad.", about: "Feed log")
     tab.set_network(:late_request(3s), only: "board/notes")
     tab.show()
     tab.press_in("Run Line 412, 5 min", "enter")
@@ -299,17 +299,17 @@ fn act_at_random(party: Party, edit rng: random.Rng) {
   Party { id, lee, ann, cy, .. } = party
   (actor, other) = if rng.below(2) == 0 { (ann, "Cy") } else { (cy, "Ann") }
   shown = actor.send(Server.room.get(id)) catch _ { lee.send(Server.room.get(id)) }
-  check = shown.checks[rng.below(shown.checks.size)].number
+  check = shown.checks[rng.below(shown.checks.size)]
   deed = Deed.all[rng.below(Deed.all.size)]
   match deed {
-    :run => run_checks(actor, id, [check])
+    :run => actor.send(Server.checks.run(id, check.number))
     :wait => wait_until(actor, id, shown.team_time)
     :note => post_note(actor, id, "Who has what?")
-    :report => post_note(actor, id, "I've looked.", about: check)
+    :report => actor.send(Server.board.post(id, check.number, "I've looked."))
     :hint => post_note(lee, id, "Hurry up.")
-    :ask => party.ask(actor, other, check)
-    :ask_bo => party.ask(actor, "Bo", check)
-    :withdraw => party.withdraw(actor, "Bo", check)
+    :ask => party.ask(actor, other, check.name)
+    :ask_bo => party.ask(actor, "Bo", check.name)
+    :withdraw => party.withdraw(actor, "Bo", check.name)
     :back => back_cause(actor, id, rng.below(2))
     :off_or_on => lee.send(Server.team.set_off(id, party.id_of("Cy"), not shown.team[2].is_off))
   } catch _ {}

@@ -4,7 +4,7 @@ import server/scenarios { TestClient, becomes_true, kill, start, wait }
 import ../share/scenario { Scenario, unfolding }
 import ./account { joined, rename_to, signed_in }
 import ./causes { agree_on, attack }
-import ./checks { run_checks }
+import ./checks { check_number, clocks, run_checks }
 import ./drills
 import ./main { play }
 import ./people { invited }
@@ -13,11 +13,6 @@ import ./team { Party, code_of, reopen, running_drill, take_off, teammate_id, wa
 import ./board
 
 with scenarios
-
-// These cost 3, 8 and 12 minutes.
-pub const feed_log = 0
-pub const firewall = 1
-pub const compare_files = 2
 
 pub fn three_checks() -> Scenario {
   Scenario { ..unfolding(), checks: unfolding().checks[..3], updates: [] }
@@ -35,13 +30,14 @@ test "a request goes for good when either of its people is taken off" {
   play(() => {
     party = fresh_drill()
     Party { id, lee, ann, bo, .. } = party
-    party.ask(ann, "Bo", firewall)
-    party.ask(bo, "Cy", feed_log)
-    party.ask(ann, "Cy", compare_files)
+    party.ask(ann, "Bo", "Firewall")
+    party.ask(bo, "Cy", "Feed log")
+    party.ask(ann, "Cy", "Compare files")
     take_off(lee, id, "Bo")
     expect party.requests(lee) == ["Ann asked Cy for Compare files"]
-    expect party.ask(ann, "Bo", firewall) fails e and e.message == "That person isn't on the team."
-    expect party.ask(bo, "Cy", firewall) fails e and e.kind is :not_found
+    expect party.ask(ann, "Bo", "Firewall") fails e
+      and e.message == "That person isn't on the team."
+    expect party.ask(bo, "Cy", "Firewall") fails e and e.kind is :not_found
 
     for name in ["Bo", "Cy"] { lee.send(Server.team.set_off(id, party.id_of(name), false)) }
     for viewer in [lee, bo] {
@@ -57,22 +53,23 @@ test "a request that isn't between two teammates is refused with the reason, and
     (mal, mal_id) = invited("Mal")
     lee_id = signed_in("admin").send(Server.people.list()).first_where(it => it.name == "Lee")?.id
       else panic("everyone is listed")
-    party.ask(cy, "Ann", firewall)
-    before = lee.send(Server.room.get(id))
+    party.ask(cy, "Ann", "Firewall")
+    (before, check) = (lee.send(Server.room.get(id)), check_number(lee, id, "Firewall"))
 
-    expect party.ask(ann, "Ann", firewall) fails e and e.message == "You can't ask yourself."
-    expect ann.send(Server.requests.ask(id, firewall, lee_id)) fails e
+    expect party.ask(ann, "Ann", "Firewall") fails e and e.message == "You can't ask yourself."
+    expect ann.send(Server.requests.ask(id, check, lee_id)) fails e
       and e.message == "The leader knows the answer, so can't be asked."
     for stranger_id in [mal_id, "nobody"] {
-      expect ann.send(Server.requests.ask(id, firewall, stranger_id)) fails e
+      expect ann.send(Server.requests.ask(id, check, stranger_id)) fails e
         and e.message == "That person isn't on the team."
     }
 
-    expect party.ask(lee, "Bo", firewall) fails e
+    expect party.ask(lee, "Bo", "Firewall") fails e
       and e.message == "You lead this drill, so that's up to the team."
-    expect party.ask(mal, "Bo", firewall) fails e and e.kind is :not_found
+    expect party.ask(mal, "Bo", "Firewall") fails e and e.kind is :not_found
     for number in [-1, 3] {
-      expect party.ask(ann, "Bo", number) fails e and e.message == "That check isn't on the menu."
+      expect ann.send(Server.requests.ask(id, number, party.id_of("Bo"))) fails e
+        and e.message == "That check isn't on the menu."
     }
 
     expect lee.send(Server.room.get(id)) == before
@@ -83,12 +80,13 @@ test "nobody asks before a drill starts or after it ends, and its requests end w
   play(() => {
     party = waiting_drill(scenario: three_checks())
     Party { id, lee, ann, .. } = party
-    expect party.ask(ann, "Bo", firewall) fails e and e.message == "This drill hasn't started yet."
+    expect party.ask(ann, "Bo", "Firewall") fails e
+      and e.message == "This drill hasn't started yet."
     lee.send(Server.drills.start(id))
     expect party.requests(lee).is_empty()
-    party.ask(ann, "Bo", firewall)
+    party.ask(ann, "Bo", "Firewall")
     if each(true, false) { agree_on(party, attack) } else { lee.send(Server.drills.stop(id)) }
-    expect party.ask(ann, "Bo", firewall) fails e and e.message == "This drill has ended."
+    expect party.ask(ann, "Bo", "Firewall") fails e and e.message == "This drill has ended."
     for viewer in [lee, ann] { expect party.requests(viewer).is_empty() }
   })
 }
@@ -97,14 +95,15 @@ test "a request stays until the person asked runs that check, whatever else is r
   play(() => {
     party = fresh_drill()
     Party { id, ann, bo, cy, .. } = party
-    party.ask(ann, "Bo", firewall)
-    run_checks(bo, id, [feed_log])
-    for other in [ann, cy] { run_checks(other, id, [firewall]) }
+    party.ask(ann, "Bo", "Firewall")
+    run_checks(bo, id, ["Feed log"])
+    for other in [ann, cy] { run_checks(other, id, ["Firewall"]) }
     expect party.requests(cy) == ["Ann asked Bo for Firewall"]
-    party.ask(cy, "Bo", firewall)
-    run_checks(bo, id, [firewall])
-    expect party.requests(cy).is_empty() and party.clocks() == [8, 11, 8]
-    expect party.ask(ann, "Bo", firewall) fails e and e.message == "Bo has already run that check."
+    party.ask(cy, "Bo", "Firewall")
+    run_checks(bo, id, ["Firewall"])
+    expect party.requests(cy).is_empty() and clocks(party.lee, id) == [8, 11, 8]
+    expect party.ask(ann, "Bo", "Firewall") fails e
+      and e.message == "Bo has already run that check."
   })
 }
 
@@ -116,24 +115,24 @@ test "only the person asked declines a request, and only the asker withdraws it"
   play(() => {
     party = fresh_drill()
     Party { lee, ann, bo, cy, .. } = party
-    party.ask(ann, "Bo", firewall)
+    party.ask(ann, "Bo", "Firewall")
     for other in [ann, cy, lee, joined("Mal")] {
-      for name in ["Ann", "Bo"] { expect party.decline(other, name, firewall) fails _ }
+      for name in ["Ann", "Bo"] { expect party.decline(other, name, "Firewall") fails _ }
     }
 
     for other in [bo, cy, lee, signed_in("mal")] {
-      for name in ["Ann", "Bo"] { expect party.withdraw(other, name, firewall) fails _ }
+      for name in ["Ann", "Bo"] { expect party.withdraw(other, name, "Firewall") fails _ }
     }
 
     expect party.requests(lee) == ["Ann asked Bo for Firewall"]
     if each(true, false) {
-      party.decline(bo, "Ann", firewall)
+      party.decline(bo, "Ann", "Firewall")
     } else {
-      party.withdraw(ann, "Bo", firewall)
+      party.withdraw(ann, "Bo", "Firewall")
     }
 
-    expect party.requests(lee).is_empty() and party.clocks() == [0, 0, 0]
-    expect party.decline(bo, "Ann", firewall) fails e and e.message == has_gone
+    expect party.requests(lee).is_empty() and clocks(lee, party.id) == [0, 0, 0]
+    expect party.decline(bo, "Ann", "Firewall") fails e and e.message == has_gone
   })
 }
 
@@ -141,11 +140,11 @@ test "a late press leaves a newer request standing, even one that's to or from t
   play(() => {
     party = fresh_drill()
     Party { lee, ann, bo, cy, .. } = party
-    for check in [feed_log, firewall] { party.ask(ann, "Bo", check) }
-    party.ask(cy, "Bo", feed_log)
-    party.ask(ann, "Cy", firewall)
-    expect party.decline(bo, "Ann", feed_log) fails e and e.message == has_gone
-    expect party.withdraw(ann, "Bo", firewall) fails e and e.message == has_gone
+    for check in ["Feed log", "Firewall"] { party.ask(ann, "Bo", check) }
+    party.ask(cy, "Bo", "Feed log")
+    party.ask(ann, "Cy", "Firewall")
+    expect party.decline(bo, "Ann", "Feed log") fails e and e.message == has_gone
+    expect party.withdraw(ann, "Bo", "Firewall") fails e and e.message == has_gone
     expect party.requests(lee) == ["Cy asked Bo for Feed log", "Ann asked Cy for Firewall"]
   })
 }
@@ -157,16 +156,14 @@ test "a request that races the person asked's running it, or their being taken o
   play(() => {
     party = fresh_drill()
     Party { id, lee, ann, bo, .. } = party
-    bo_id = party.id_of("Bo")
+    (bo_id, check) = (party.id_of("Bo"), check_number(lee, id, "Firewall"))
     simulate(only: [], () => {
       statuses = tasks.map_index(2, i => {
         if i == 0 {
-          return ann.post_call(Server.requests.ask(id, firewall, bo_id)).status()
+          return ann.post_call(Server.requests.ask(id, check, bo_id)).status()
         }
 
-        if is_run {
-          return bo.post_call(Server.checks.run(id, firewall)).status()
-        }
+        if is_run { return bo.post_call(Server.checks.run(id, check)).status() }
 
         lee.post_call(Server.team.set_off(id, bo_id, true)).status()
       })
@@ -174,7 +171,7 @@ test "a request that races the person asked's running it, or their being taken o
       expect statuses[0] is 200 | 400 and statuses[1] == 200
     })
 
-    expect party.requests(lee).is_empty() and party.clocks() == [0, if is_run { 8 } else { 0 }, 0]
+    expect party.requests(lee).is_empty() and clocks(lee, id) == [0, if is_run { 8 } else { 0 }, 0]
   })
 }
 
@@ -182,19 +179,20 @@ test "when a request is declined, withdrawn and replaced at once, the new one st
   play(() => {
     party = fresh_drill()
     Party { id, lee, ann, bo, cy } = party
-    party.ask(ann, "Bo", firewall)
+    party.ask(ann, "Bo", "Firewall")
     (ann_id, bo_id) = (party.id_of("Ann"), party.id_of("Bo"))
+    check = check_number(lee, id, "Firewall")
     simulate(only: [], () => {
       statuses = tasks.map_index(3, i => match i {
-        0 => bo.post_call(Server.requests.decline(id, firewall, ann_id)).status()
-        1 => ann.post_call(Server.requests.withdraw(id, firewall, bo_id)).status()
-        else => cy.post_call(Server.requests.ask(id, firewall, bo_id)).status()
+        0 => bo.post_call(Server.requests.decline(id, check, ann_id)).status()
+        1 => ann.post_call(Server.requests.withdraw(id, check, bo_id)).status()
+        else => cy.post_call(Server.requests.ask(id, check, bo_id)).status()
       })
 
       expect statuses is [200, 400, 200] | [400, 200, 200] | [400, 400, 200]
     })
 
-    expect party.requests(lee) == ["Cy asked Bo for Firewall"] and party.clocks() == [0, 0, 0]
+    expect party.requests(lee) == ["Cy asked Bo for Firewall"] and clocks(lee, id) == [0, 0, 0]
   })
 }
 
@@ -215,8 +213,8 @@ test "a request is free, and every menu shows it at once" with test_tabs {
   play(() => {
     party = fresh_drill()
     Party { id, lee, ann, bo, cy } = party
-    run_checks(ann, id, [compare_files])
-    run_checks(bo, id, [feed_log])
+    run_checks(ann, id, ["Compare files"])
+    run_checks(bo, id, ["Feed log"])
     (anns, bos, cys, lees) = (party.tab(ann), party.tab(bo), party.tab(cy), party.tab(lee))
     anns.click("Ask a teammate to run Firewall")
     expect offered(anns) == ["Cy (0 min)", "Bo (3 min)"]
@@ -225,7 +223,7 @@ test "a request is free, and every menu shows it at once" with test_tabs {
     for tab in [anns, bos, cys, lees] { expect under_checks(tab) == ["", "Ann asked Bo", ""] }
     expect [copy anns, copy bos, copy cys, copy lees].map(tab => lines(tab))
       == [[], ["Ann asks you to run Firewall"], [], []]
-    expect party.clocks() == [12, 3, 0] and lee.send(Server.board.notes(id)).is_empty()
+    expect clocks(lee, id) == [12, 3, 0] and lee.send(Server.board.notes(id)).is_empty()
     expect not lees.is_visible("Ask a teammate to run Firewall")
 
     withdraw = "Withdraw your request for Firewall"
@@ -245,7 +243,7 @@ test "teammates with one clock are offered by name, and nobody who is off the te
     newcomer = joined("Di")
     rename_to(newcomer, "al")
     _ = newcomer.send(Server.team.join(code_of(lee, id)))
-    run_checks(ann, id, [feed_log])
+    run_checks(ann, id, ["Feed log"])
     take_off(lee, id, "Bo")
     tab = party.tab(party.cy)
     tab.click("Ask a teammate to run Feed log")
@@ -266,19 +264,20 @@ test "running a check from its line shows the finding, and ends the request" wit
   play(() => {
     party = fresh_drill()
     Party { lee, ann, bo, cy, .. } = party
-    party.ask(ann, "Bo", firewall)
+    party.ask(ann, "Bo", "Firewall")
     (anns, bos, cys, lees) = (party.tab(ann), party.tab(bo), party.tab(cy), party.tab(lee))
     bos.click(css(".request button", text: "Run · 8 min"))
     wait(2s)
-    expect bos.texts(css(".finding p")) == ["It's quiet."] and party.clocks() == [0, 8, 0]
+    expect bos.texts(css(".finding p")) == ["It's quiet."] and clocks(lee, party.id) == [0, 8, 0]
     expect bos.is_focused(css(".check:has(.finding)"))
     for tab in [anns, bos, cys, lees] {
       expect under_checks(tab) == ["", "", ""] and lines(tab).is_empty()
     }
 
     expect anns.texts(css(".runners")) == ["Run by Bo"] and anns.count(css(".finding")) == 0
-    expect party.ask(ann, "Bo", firewall) fails e and e.message == "Bo has already run that check."
-    party.ask(ann, "Cy", firewall)
+    expect party.ask(ann, "Bo", "Firewall") fails e
+      and e.message == "Bo has already run that check."
+    party.ask(ann, "Cy", "Firewall")
     expect becomes_true(2s, () => lines(cys) == ["Ann asks you to run Firewall"])
   })
 }
@@ -288,8 +287,8 @@ test "requests are listed cheapest first, are counted on a phone, and survive a 
   play(() => {
     party = fresh_drill()
     Party { ann, bo, cy, .. } = party
-    party.ask(ann, "Bo", compare_files)
-    party.ask(cy, "Bo", feed_log)
+    party.ask(ann, "Bo", "Compare files")
+    party.ask(cy, "Bo", "Feed log")
     both: List<Text> = ["Cy asks you to run Feed log", "Ann asks you to run Compare files"]
     (anns, bos) = (party.tab(ann), party.tab(bo))
     for tab in [anns, bos] { tab.resize(390, 800) }
@@ -304,7 +303,7 @@ test "requests are listed cheapest first, are counted on a phone, and survive a 
     expect lines(bos) == both[1..] and bos.is_visible("Checks (1)")
     anns.click("Withdraw your request for Compare files")
     expect becomes_true(5s, () => lines(bos).is_empty())
-    expect bos.texts(css("[role=tab]"))[0] == "Checks" and party.clocks() == [0, 0, 0]
+    expect bos.texts(css("[role=tab]"))[0] == "Checks" and clocks(party.lee, party.id) == [0, 0, 0]
   })
 }
 
@@ -316,7 +315,7 @@ test "requests that cost the same are listed by the check's name" with test_tabs
   scenario.checks[2].name = "compare files"
   play(() => {
     party = running_drill(scenario: scenario)
-    for check in 0..3 { party.ask(party.ann, "Bo", check) }
+    for check in scenario.checks { party.ask(party.ann, "Bo", check.name) }
     expect party.tab(party.bo).texts(css(".request strong"))
       == ["compare files", "Feed log", "Firewall"]
   })
@@ -326,14 +325,14 @@ test "a new request replaces the last, and a late no leaves it standing" with te
   play(() => {
     party = fresh_drill()
     Party { lee, ann, bo, cy, .. } = party
-    party.ask(ann, "Bo", firewall)
+    party.ask(ann, "Bo", "Firewall")
     (anns, bos, cys, lees) = (party.tab(ann), party.tab(bo), party.tab(cy), party.tab(lee))
     bos.set_network(:late_request(5s))
     bos.click("No thanks to Firewall")
-    party.ask(cy, "Ann", firewall)
+    party.ask(cy, "Ann", "Firewall")
     bos.set_network(:ok)
     expect becomes_true(10s, () => bos.screen().contains(has_gone))
-    expect party.withdraw(lee, "Ann", firewall) fails e and e.kind is :forbidden
+    expect party.withdraw(lee, "Ann", "Firewall") fails e and e.kind is :forbidden
     wait(10s)
     expect lines(bos).is_empty() and lines(anns) == ["Cy asks you to run Firewall"]
     for tab in [anns, bos, cys, lees] { expect under_checks(tab) == ["", "Cy asked Ann", ""] }
@@ -344,14 +343,14 @@ test "a line stays when somebody else runs its check, and then warns of a repeat
   play(() => {
     party = fresh_drill()
     Party { id, lee, ann, bo, cy } = party
-    party.ask(ann, "Bo", firewall)
-    run_checks(cy, id, [firewall])
+    party.ask(ann, "Bo", "Firewall")
+    run_checks(cy, id, ["Firewall"])
     tab = party.tab(bo)
     expect lines(tab) == ["Ann asks you to run Firewall"]
     tab.click(css(".request button", text: "Run · 8 min"))
-    expect tab.is_visible("This has already been run by Cy") and party.clocks() == [0, 0, 8]
+    expect tab.is_visible("This has already been run by Cy") and clocks(lee, id) == [0, 0, 8]
     tab.click("Run it anyway")
-    expect lines(tab).is_empty() and party.clocks() == [0, 8, 8]
+    expect lines(tab).is_empty() and clocks(lee, id) == [0, 8, 8]
 
     lee.send(Server.drills.stop(id))
     ended = party.tab(ann)

@@ -1,8 +1,9 @@
 import server/scenarios
 import ./main { play }
 import ./team { running_pair }
-import ./checks { wait_until }
+import ./checks { run_checks, wait_until }
 import ./room
+import ./board { report_on }
 
 // A silent responder has to run all of a follow-up's leads, and theirs, before it.
 fn silent_minutes(sample: Scenario, check: Check) -> Int {
@@ -34,15 +35,17 @@ test "two people who report can have every key finding of a sample within its ta
   (anns, bos) = (copy sample.checks[follow_up.leads[0]], copy sample.checks[follow_up.leads[1]])
   play(() => {
     pair = running_pair(scenario: sample)
-    pair.run(pair.ann, [anns.name])
-    pair.report(pair.ann, anns.name)
+    run_checks(pair.ann, pair.id, [anns.name])
+    report_on(pair.ann, pair.id, anns.name)
     for check in sample.checks {
-      if check.is_key and check != bos and check != follow_up { pair.run(pair.ann, [check.name]) }
+      if check.is_key and check != bos and check != follow_up {
+        run_checks(pair.ann, pair.id, [check.name])
+      }
     }
 
-    pair.run(pair.bo, [bos.name])
+    run_checks(pair.bo, pair.id, [bos.name])
     wait_until(pair.bo, pair.id, anns.minutes)
-    pair.run(pair.bo, [follow_up.name])
+    run_checks(pair.bo, pair.id, [follow_up.name])
 
     seen = pair.lee.send(Server.room.get(pair.id))
     run = seen.checks.filter(it => not it.others.is_empty()).map(it => it.name)

@@ -7,7 +7,7 @@ import ../share/scenario { Check, Scenario, Update, outage, unfolding }
 import ./account { joined, signed_in }
 import ./board { post_note }
 import ./causes { back_cause, full_disk }
-import ./checks { disk_space, feed_log, run_checks, wait_until }
+import ./checks { check_number, run_checks, wait_until }
 import ./drills
 import ./library
 import ./main { play }
@@ -35,9 +35,9 @@ pub fn play_elsewhere(max: TestClient, responder: TestClient) {
   (ended, running) = (start_drill(max, [responder]), start_drill(max, [responder]))
   for id in [ended, running] {
     for is_reopened in [true, false] { max.send(Server.drills.set_reopened(id, is_reopened)) }
-    run_checks(responder, id, [disk_space])
+    run_checks(responder, id, ["Disk space"])
     wait_until(responder, id, 12)
-    post_note(responder, id, "It's full.", about: disk_space)
+    post_note(responder, id, "It's full.", about: "Disk space")
     back_cause(responder, id, full_disk)
   }
 
@@ -51,10 +51,11 @@ fn ask_elsewhere(max: TestClient, responder: TestClient) {
   (pat, pat_id) = invited("Pat")
   id = start_drill(max, [responder, pat])
   responder_id = teammate_id(max, id, responder.send(Server.account.my_name()))
-  responder.send(Server.requests.ask(id, feed_log, pat_id))
-  responder.send(Server.requests.withdraw(id, feed_log, pat_id))
-  pat.send(Server.requests.ask(id, feed_log, responder_id))
-  responder.send(Server.requests.decline(id, feed_log, pat_id))
+  check = check_number(max, id, "Feed log")
+  responder.send(Server.requests.ask(id, check, pat_id))
+  responder.send(Server.requests.withdraw(id, check, pat_id))
+  pat.send(Server.requests.ask(id, check, responder_id))
+  responder.send(Server.requests.decline(id, check, pat_id))
 }
 
 // Among this many words, two_worlds only finds how to change a password if it has seen that done.
@@ -83,9 +84,9 @@ fn play_in_secret(edit worlds: Worlds, other: Scenario) {
 
   // With four on the team, Bo and Max can't end the drill between them.
   id = start_drill(lee, [ann, bo, max, joined("Di")])
-  run_checks(ann, id, [disk_space])
-  post_note(ann, id, "I've looked.", about: disk_space)
-  run_checks(bo, id, [feed_log])
+  run_checks(ann, id, ["Disk space"])
+  post_note(ann, id, "I've looked.", about: "Disk space")
+  run_checks(bo, id, ["Feed log"])
   back_cause(bo, id, full_disk)
   expect bo.send(Server.causes.name(id, full_disk)) fails e and e.kind is :invalid
   expect bo.send(Server.lessons.add(id, "Too soon.")) fails e and e.kind is :invalid
@@ -121,13 +122,14 @@ test "a responder can't tell what's in a note that hasn't reached them" {
     play_elsewhere(max, bo)
     _ = lee.send(Server.library.add(outage()))
     id = start_drill(lee, [ann, bo])
-    run_checks(ann, id, [feed_log, disk_space])
-    run_checks(bo, id, [feed_log])
+    run_checks(ann, id, ["Feed log", "Disk space"])
+    run_checks(bo, id, ["Feed log"])
+    (disk, feed) = (check_number(lee, id, "Disk space"), check_number(lee, id, "Feed log"))
     _ = worlds.secretly_either(
       owner: ann,
       outsiders: [bo],
-      () => ann.post_call(Server.board.post(id, disk_space, "It's full.")),
-      () => ann.post_call(Server.board.post(id, feed_log, "It can't save.")),
+      () => ann.post_call(Server.board.post(id, disk, "It's full.")),
+      () => ann.post_call(Server.board.post(id, feed, "It can't save.")),
     )
   })
 }
@@ -147,10 +149,12 @@ fn unfold_in_secret(other: Scenario) {
       () => lee.post_call(Server.library.add(other)),
     )
 
-    pair = Pair { id: start_drill(lee, [ann, bo]), lee, ann, bo }
-    pair.run(bo, ["Feed log"])
-    pair.run(ann, ["Feed log", "Line 412", "Compare files"])
-    run_checks(ann, pair.id, [3, 4])
+    id = start_drill(lee, [ann, bo])
+    run_checks(bo, id, ["Feed log"])
+    run_checks(ann, id, ["Feed log", "Line 412", "Compare files"])
+
+    // The last follow-up's name is a secret too, so this goes by their numbers.
+    for follow_up in [3, 4] { ann.send(Server.checks.run(id, follow_up)) }
   })
 }
 
@@ -170,19 +174,19 @@ test "asking for a follow-up doesn't tell a responder what a later note reports 
     (ann, bo, cy) = (joined("Ann"), with_changed_password(joined("Bo")), joined("Cy"))
     play_elsewhere(max, bo)
     _ = lee.send(Server.library.add(unfolding()))
-    pair = Pair { id: start_drill(lee, [ann, bo, cy]), lee, ann, bo }
-    pair.run(ann, ["Feed log", "Firewall"])
-    pair.run(bo, ["Feed log"])
-    pair.run(cy, ["Compare files"])
-    lead = pair.number("Feed log")
+    id = start_drill(lee, [ann, bo, cy])
+    run_checks(ann, id, ["Feed log", "Firewall"])
+    run_checks(bo, id, ["Feed log"])
+    run_checks(cy, id, ["Compare files"])
+    lead = check_number(lee, id, "Feed log")
     _ = worlds.secretly_either(
       owner: ann,
       outsiders: [bo],
-      () => ann.post_call(Server.board.post(pair.id, lead, "It's odd.")),
-      () => ann.post_call(Server.board.post(pair.id, none, "It's odd.")),
+      () => ann.post_call(Server.board.post(id, lead, "It's odd.")),
+      () => ann.post_call(Server.board.post(id, none, "It's odd.")),
     )
 
-    bo.send(Server.requests.ask(pair.id, pair.number("Line 412"), teammate_id(lee, pair.id, "Cy")))
+    bo.send(Server.requests.ask(id, check_number(lee, id, "Line 412"), teammate_id(lee, id, "Cy")))
   })
 }
 
@@ -215,14 +219,17 @@ test "an outsider, or someone who was taken off, learns nothing before the end o
     play_elsewhere(max, cy)
     write_in_secret(edit worlds, lee, [copy cy, copy max], other)
     id = start_drill(lee, [ann, cy])
-    run_checks(cy, id, [disk_space])
+
+    // Cy's own room differs between the worlds, so he mustn't read it.
+    cy.send(Server.checks.run(id, check_number(lee, id, "Disk space")))
     take_off(lee, id, "Cy")
     expect cy.send(Server.team.join(code_of(lee, id))) fails e and e.kind is :forbidden
 
     // Ann repeats her finding, so the board and the lessons differ between the worlds too.
-    run_checks(ann, id, [feed_log])
-    finding = ann.send(Server.room.get(id)).checks[feed_log].finding else panic("she ran it")
-    post_note(ann, id, finding, about: feed_log)
+    run_checks(ann, id, ["Feed log"])
+    check = check_number(ann, id, "Feed log")
+    finding = ann.send(Server.room.get(id)).checks[check].finding else panic("she ran it")
+    post_note(ann, id, finding, about: "Feed log")
     back_cause(ann, id, full_disk)
     if has_ended {
       ann.send(Server.causes.name(id, full_disk))

@@ -6,6 +6,7 @@ import ./account { sign_in_by_form, signed_in }
 import ./main { play }
 import ./people { id_of }
 import ./team { Pair, running_pair }
+import ./checks { run_checks }
 
 with scenarios, test_tabs
 
@@ -60,7 +61,7 @@ test "the switch is off in a new tab, after a reload and after Back, but the not
     expect tab.value("Your note") == "A hint"
 
     turn_on(tab)
-    pair.run(pair.ann, ["Feed log"])
+    run_checks(pair.ann, pair.id, ["Feed log"])
     expect becomes_true(1s, () => tab.is_visible("Run by Ann"))
     expect tab.is_checked(switch) and shows_a_secret(tab)
   })
@@ -109,7 +110,7 @@ test "whatever the leader was doing, and however they come back, they have to as
     turn_on(tab)
     if activity is :typing | :posting | :teammate_runs { tab.type("Your note", "A hint") }
     if activity is :posting { tab.click("Post") }
-    if activity is :teammate_runs { pair.run(pair.ann, ["Feed log"]) }
+    if activity is :teammate_runs { run_checks(pair.ann, pair.id, ["Feed log"]) }
     wait(3s)
     expect tab.is_checked(switch)
 

@@ -5,7 +5,7 @@ import ../share/scenario { Scenario, outage, short_outage }
 import ./account { UserName, joined, rename_to, signed_in }
 import ./board { post_note }
 import ./causes { agree_on, attack, back_cause, full_disk }
-import ./checks { home_page, run_checks, vendor }
+import ./checks { check_number, run_checks }
 import ./drills { open_outage }
 import ./home
 import ./lessons
@@ -47,19 +47,17 @@ pub fn teammate_id(viewer: TestClient, id: Str, name: Str) -> Text {
 
 pub fn Party.id_of(self, name: Str) -> Text { teammate_id(@lee, @id, name) }
 
-pub fn Party.ask(self, asker: TestClient, name: Str, check: Int) {
-  asker.send(Server.requests.ask(@id, check, @id_of(name)))
+pub fn Party.ask(self, asker: TestClient, name: Str, check: Str) {
+  asker.send(Server.requests.ask(@id, check_number(@lee, @id, check), @id_of(name)))
 }
 
-pub fn Party.decline(self, asked: TestClient, name: Str, check: Int) {
-  asked.send(Server.requests.decline(@id, check, @id_of(name)))
+pub fn Party.decline(self, asked: TestClient, name: Str, check: Str) {
+  asked.send(Server.requests.decline(@id, check_number(@lee, @id, check), @id_of(name)))
 }
 
-pub fn Party.withdraw(self, asker: TestClient, name: Str, check: Int) {
-  asker.send(Server.requests.withdraw(@id, check, @id_of(name)))
+pub fn Party.withdraw(self, asker: TestClient, name: Str, check: Str) {
+  asker.send(Server.requests.withdraw(@id, check_number(@lee, @id, check), @id_of(name)))
 }
-
-pub fn Party.clocks(self) -> List<Int> { @lee.send(Server.room.get(@id)).team.map(it => it.clock) }
 
 pub data Pair { id: Text, lee: TestClient, ann: TestClient, bo: TestClient }
 
@@ -74,20 +72,6 @@ pub fn running_pair(scenario: Scenario = short_outage()) -> Pair {
 
   pair.lee.send(Server.drills.start(pair.id))
   pair
-}
-
-// Follow-ups are numbered at random, so their tests go by names.
-pub fn Pair.number(self, name: Str) -> Int {
-  @lee.send(Server.room.get(@id)).checks.first_where(it => it.name == name)?.number
-    else panic("the leader is sent every check")
-}
-
-pub fn Pair.run(self, responder: TestClient, names: [Str]) {
-  for name in names { responder.send(Server.checks.run(@id, @number(name))) }
-}
-
-pub fn Pair.report(self, responder: TestClient, name: Str) {
-  post_note(responder, @id, "I've looked.", about: @number(name))
 }
 
 test "a leader opens a drill, people join by its code or its link, and it starts for them all"
@@ -296,13 +280,13 @@ test "a new name changes nothing that anyone is sent about a drill, at any stage
     expect_new_names_to_change_nothing(party, "One")
     lee.send(Server.drills.start(id))
     for responder in [ann, bo, cy] {
-      run_checks(responder, id, [home_page])
-      post_note(responder, id, "It's stuck.", about: home_page)
+      run_checks(responder, id, ["Home page"])
+      post_note(responder, id, "It's stuck.", about: "Home page")
       back_cause(responder, id, attack)
     }
 
     post_note(lee, id, "Hurry.")
-    ann.send(Server.requests.ask(id, vendor, teammate_id(lee, id, "Bo")))
+    party.ask(ann, "Bo", "Call the vendor")
     take_off(lee, id, "Cy")
     expect_new_names_to_change_nothing(party, "Two")
     if each(true, false) { agree_on(party, attack) } else { lee.send(Server.drills.stop(id)) }
@@ -358,13 +342,14 @@ test "someone who is taken off is shut out until they're put back, and their tim
     with test_tabs {
   play(() => {
     Party { id, lee, cy, .. } = running_drill()
-    run_checks(cy, id, [vendor])
+    run_checks(cy, id, ["Call the vendor"])
     (leading, playing) = (lee.open_tab("/drills/{id}"), cy.open_tab("/drills/{id}"))
     leading.click("Take Cy off the team")
     expect leading.texts(css(".clock-row"))[2] == "Cy (off the team) 20 min"
     expect leading.texts(css(".team-time .digits")) == ["20 min"]
     expect becomes_true(5s, () => playing.screen().contains("You aren't in that drill"))
-    expect run_checks(cy, id, [home_page]) fails e and e.kind is :not_found
+    running = Server.checks.run(id, check_number(lee, id, "Home page"))
+    expect cy.send(running) fails e and e.kind is :not_found
     expect post_note(cy, id, "Hello?") fails e and e.kind is :not_found
     expect cy.send(Server.team.join(code_of(lee, id))) fails e and e.kind is :forbidden
     expect cy.send(Server.home.current()).is_empty()

@@ -6,7 +6,7 @@ import test_tabs { css }
 import server/scenarios { TestClient, kill, start, wait }
 import ../share/scenario { Scenario, Update, unfolding }
 import ./board { post_note }
-import ./checks { wait_until }
+import ./checks { check_number, run_checks, wait_until }
 import ./main { play }
 import ./team { Pair, running_pair }
 import ./room
@@ -30,7 +30,7 @@ test "updates are posted once, as the team's time gets to them, and reach people
     tab.click("Run Feed log, 3 min")
     expect pair.board(lee).is_empty() and tab.count(css(".later")) == 0
 
-    pair.run(bo, ["Compare files"])
+    run_checks(bo, id, ["Compare files"])
     for viewer in [bo, lee] { expect pair.board(viewer) == first_two }
     wait(2s)
     expect tab.is_visible("2 later notes, the earliest at minute 5")
@@ -41,7 +41,7 @@ test "updates are posted once, as the team's time gets to them, and reach people
 
     kill()
     start([])
-    pair.run(bo, ["Firewall"])
+    run_checks(bo, id, ["Firewall"])
     for viewer in [bo, lee] { expect pair.board(viewer) == first_two }
 
     lee.send(Server.drills.stop(id))
@@ -76,7 +76,7 @@ test "the leader's switch shows the updates still to come, which editing the sce
     tab.click("Show the findings and the cause")
     expect tab.texts(css(".updates .prose"))
       == ["Reporter calls", "Clerk arrives", "Governor calls"]
-    pair.run(ann, ["Feed log", "Line 412"])
+    run_checks(ann, id, ["Feed log", "Line 412"])
     wait(2s)
     expect tab.texts(css(".updates p"))
       == ["Minute 12", "Clerk arrives", "Minute 60", "Governor calls"]
@@ -94,9 +94,9 @@ test "updates of one minute go as written, and after a note that was posted befo
   play(() => {
     pair = running_pair(scenario: written)
     Pair { id, lee, ann, bo } = pair
-    pair.run(ann, ["Firewall"])
+    run_checks(ann, id, ["Firewall"])
     post_note(ann, id, "Mine")
-    pair.run(ann, ["Feed log"])
+    run_checks(ann, id, ["Feed log"])
     wait_until(bo, id, 11)
     for viewer in [lee, ann, bo] {
       expect pair.board(viewer) == ["3 Z", "8 Mine", "9 B", "9 A", "9 C"]
@@ -109,9 +109,9 @@ test "an update counts toward nobody's 200 notes, and is posted though they've u
   play(() => {
     pair = running_pair(scenario: unfolding())
     Pair { id, lee, ann, .. } = pair
-    pair.run(ann, ["Firewall"])
+    run_checks(ann, id, ["Firewall"])
     for _ in 0..200 { post_note(ann, id, "More") }
-    pair.run(ann, ["Compare files"])
+    run_checks(ann, id, ["Compare files"])
     expect pair.board(lee).filter(it => it != "8 More") == first_two
   })
 }
@@ -119,7 +119,8 @@ test "an update counts toward nobody's 200 notes, and is posted though they've u
 test "when several checks pass an update's minute at once, it's posted once" {
   play(() => {
     pair = running_pair(scenario: unfolding())
-    (team, check) = ([copy pair.ann, copy pair.bo], pair.number("Compare files"))
+    (team, check) =
+      ([copy pair.ann, copy pair.bo], check_number(pair.lee, pair.id, "Compare files"))
     simulate(only: [], () => {
       replies = tasks.map_index(3, i => team[i % 2].post_call(Server.checks.run(pair.id, check)))
       expect replies.all(reply => reply.status() == 200)
@@ -133,11 +134,11 @@ test "a check and its updates are saved together, even if the server crashes or 
   play(() => {
     pair = running_pair(scenario: unfolding())
     Pair { id, lee, bo, .. } = pair
-    check = pair.number("Compare files")
+    check = check_number(lee, id, "Compare files")
     _ = simulate(() => bo.post_call(Server.checks.run(id, check)))
     is_saved = lee.send(Server.room.get(id)).team_time == 12
     expect pair.board(lee) == if is_saved { first_two } else { [] }
-    pair.run(bo, ["Compare files"])
+    run_checks(bo, id, ["Compare files"])
     expect pair.board(lee) == first_two
   })
 }
