@@ -82,6 +82,11 @@ pub fn unfolding() -> Scenario {
   }
 }
 
+// Just Feed log (3 min), Firewall (8) and Compare files (12).
+pub fn three_checks() -> Scenario {
+  Scenario { ..unfolding(), checks: unfolding().checks[..3], updates: [] }
+}
+
 expect outage().todo().is_empty() and unfolding().todo().is_empty()
 
 test "leads that loop leave a scenario unfinished, and a check in the loop is named" {

@@ -7,7 +7,7 @@ import ./account { joined, signed_in }
 import ./main { play }
 import ./people { invited }
 import ./secrecy { play_elsewhere, with_changed_password }
-import ./team { code_of, teammate_id }
+import ./team { open_drill, start_drill, teammate_id }
 import ./library
 import ./drills
 import ./checks
@@ -65,8 +65,8 @@ fn set_up_team(name: Str) -> Customer {
   scenario_id = leader.send(Server.library.add(written))
   _ = leader.send(Server.library.update(scenario_id, Edit.of(written, written)))
   (spare, spare_id) = invited("spare-{name}")
-  _ = open_drill_for(leader, scenario_id, [responder, leaver])
-  id = open_drill_for(leader, scenario_id, [responder, leaver, spare])
+  _ = open_drill(leader, scenario_id, [responder, leaver])
+  id = open_drill(leader, scenario_id, [responder, leaver, spare])
 
   // The test copies this call, and so takes off a spare, and not someone whom it still needs.
   leader.send(Server.team.set_off(id, spare_id, true))
@@ -79,8 +79,7 @@ fn set_up_team(name: Str) -> Customer {
   responder.send(Server.requests.ask(id, 2, leaver_id))
   responder.send(Server.requests.withdraw(id, 2, leaver_id))
   for backer in [responder, leaver] { backer.send(Server.causes.back(id, 0)) }
-  stopped = open_drill_for(leader, scenario_id, [responder, leaver])
-  leader.send(Server.drills.start(stopped))
+  stopped = start_drill(leader, scenario_id, [responder, leaver])
   leader.send(Server.drills.stop(stopped))
   responder.send(Server.lessons.add(stopped, "{name} will be quicker."))
   Customer {
@@ -93,10 +92,4 @@ fn set_up_team(name: Str) -> Customer {
     ],
     leavers: [(leaver, admin.new_call(Server.people.set_disabled(leaver_id, true)))],
   }
-}
-
-fn open_drill_for(leader: TestClient, scenario_id: Str, team: [TestClient]) -> Text {
-  id = leader.send(Server.drills.open(scenario_id))
-  for responder in team { _ = responder.send(Server.team.join(code_of(leader, id))) }
-  id
 }

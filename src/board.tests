@@ -4,9 +4,10 @@ import server/scenarios { TestClient, becomes_true, wait }
 import ./account { joined }
 import ./checks { check_number, run_checks }
 import ./main { play }
-import ./team { Pair, Party, running_drill, running_pair, waiting_drill }
+import ./team { Party, running_drill, waiting_drill }
 import ./drills
 import ./room
+import ../share/scenario { short_outage }
 
 with scenarios
 
@@ -56,7 +57,7 @@ fn posted_topics(viewer: TestClient, id: Str) -> List<Text> {
 
 test "someone with a check to report has to say what kind their note is" with test_tabs {
   play(() => {
-    Pair { id, ann, .. } = running_pair()
+    Party { id, ann, .. } = running_drill(scenario: short_outage(), team_size: 2)
     tab = ann.open_tab("/drills/{id}")
     tab.click("Run Feed log, 3 min")
     tab.type("Your note", "It can't save.")
@@ -79,7 +80,7 @@ test "someone with a check to report has to say what kind their note is" with te
 
 test "they're asked for each note, until they've reported it themselves" with test_tabs {
   play(() => {
-    Pair { id, ann, bo, .. } = running_pair()
+    Party { id, ann, bo, .. } = running_drill(scenario: short_outage(), team_size: 2)
     for responder in [ann, bo] { run_checks(responder, id, ["Feed log"]) }
     post_note(bo, id, "It can't save.", about: "Feed log")
     tab = ann.open_tab("/drills/{id}")
@@ -233,20 +234,20 @@ test "a responder isn't sent a note from a minute that their clock hasn't reache
 }
 
 // Bo is at minute 12 and Ann at 3. The notes were posted in the order B, L, A.
-fn three_notes() -> Pair {
-  pair = running_pair()
-  Pair { id, lee, ann, bo } = pair
+fn three_notes() -> Party {
+  party = running_drill(scenario: short_outage(), team_size: 2)
+  Party { id, lee, ann, bo, .. } = party
   run_checks(bo, id, ["Disk space"])
   post_note(bo, id, "B")
   post_note(lee, id, "L")
   run_checks(ann, id, ["Feed log"])
   post_note(ann, id, "A")
-  pair
+  party
 }
 
 test "each responder has the notes in the order that they reached them" with test_tabs {
   play(() => {
-    Pair { id, lee, ann, bo } = three_notes()
+    Party { id, lee, ann, bo, .. } = three_notes()
     tab = ann.open_tab("/drills/{id}")
     expect tab.texts(css(".note .prose")) == ["A"]
     expect tab.is_visible("2 later notes, the earliest at minute 12")
@@ -262,7 +263,7 @@ test "each responder has the notes in the order that they reached them" with tes
 
 test "once a drill has ended, its team can read every note in the order posted" with test_tabs {
   play(() => {
-    Pair { id, lee, ann, .. } = three_notes()
+    Party { id, lee, ann, .. } = three_notes()
     lee.send(Server.drills.stop(id))
     tab = ann.open_tab("/drills/{id}")
     tab.click("Show the notes")
@@ -272,7 +273,7 @@ test "once a drill has ended, its team can read every note in the order posted" 
 
 test "on a phone, the board's tab counts the later notes too" with test_tabs {
   play(() => {
-    Pair { id, ann, .. } = three_notes()
+    Party { id, ann, .. } = three_notes()
     tab = ann.open_tab("/drills/{id}")
     tab.resize(390, 800)
     tab.click("Board (1, 2 later)")
@@ -285,7 +286,7 @@ test "on a phone, the board's tab counts the later notes too" with test_tabs {
 test "a wait ends at the minute that its button showed, though the team has moved on"
     with test_tabs {
   play(() => {
-    Pair { id, ann, bo, .. } = three_notes()
+    Party { id, ann, bo, .. } = three_notes()
     tab = ann.open_tab("/drills/{id}")
     tab.set_network(each(:late_request(5s), :lost_reply(1), :repeat(5s)))
     tab.click("Wait until the team's time, 12 min")
@@ -298,7 +299,7 @@ test "a wait ends at the minute that its button showed, though the team has move
 
 test "a double click waits for one note, and not for the next as well" with test_tabs {
   play(() => {
-    Pair { id, ann, bo, .. } = three_notes()
+    Party { id, ann, bo, .. } = three_notes()
     run_checks(bo, id, ["Firewall"])
     post_note(bo, id, "C")
     tab = ann.open_tab("/drills/{id}")

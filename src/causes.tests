@@ -7,7 +7,7 @@ import ./checks { run_checks }
 import ./drills
 import ./main { play }
 import ./room
-import ./team { Party, code_of, reopen, running_drill, waiting_drill }
+import ./team { Party, join_drill, reopen, running_drill, waiting_drill }
 
 with scenarios
 
@@ -80,7 +80,7 @@ test "exactly half isn't enough, and neither the leader nor an outsider has a sa
   play(() => {
     Party { id, lee, ann, bo, cy } = running_drill()
     reopen(lee, id)
-    _ = joined("Di").send(Server.team.join(code_of(lee, id)))
+    join_drill(joined("Di"), lee, id)
     for responder in [ann, bo] { back_cause(responder, id, full_disk) }
     naming = Server.causes.name(id, full_disk)
     expect ann.send(naming) fails e and e.message.contains("More than half")
@@ -120,8 +120,7 @@ test "once a drill has ended, the team sees every finding, and nothing more can 
     expect run_checks(cy, id, ["Home page"]) fails e and e.message == "This drill has ended."
     expect post_note(cy, id, "Wait!") fails e and e.message == "This drill has ended."
     expect back_cause(cy, id, full_disk) fails e and e.message == "This drill has ended."
-    expect joined("Mal").send(Server.team.join(code_of(lee, id))) fails e
-      and e.message == "That drill has ended."
+    expect join_drill(joined("Mal"), lee, id) fails e and e.message == "That drill has ended."
     lee.send(Server.drills.start(id))
     expect phase(cy, id) is :ended
   })

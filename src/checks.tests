@@ -6,7 +6,8 @@ import ./drills
 import ./library
 import ./main { play }
 import ./room
-import ./team { Pair, Party, code_of, running_drill, running_pair, waiting_drill }
+import ./team { Party, join_drill, open_drill, running_drill, waiting_drill }
+import ../share/scenario { short_outage }
 
 with scenarios
 
@@ -148,9 +149,9 @@ test "a drill outlives its scenario, and has its own clocks and findings" {
   play(() => {
     Party { id, lee, ann, .. } = running_drill()
     scenario = copy lee.send(Server.library.list())[0]
-    second = lee.send(Server.drills.open(scenario.id))
+    second = open_drill(lee, scenario.id, [])
     lee.send(Server.library.delete(calls.Seen.of(scenario)))
-    _ = ann.send(Server.team.join(code_of(lee, second)))
+    join_drill(ann, lee, second)
     run_checks(ann, id, ["Call the vendor"])
     number = check_number(ann, id, "Call the vendor")
     expect ann.send(Server.room.get(id)).checks[number].finding == "They sent it."
@@ -168,7 +169,7 @@ pub fn wait_until(responder: TestClient, id: Str, minute: Int) {
 test "a wait never turns a clock back or passes the team's time, and isn't a repeat"
     with test_tabs {
   play(() => {
-    Pair { id, lee, ann, bo } = running_pair()
+    Party { id, lee, ann, bo, .. } = running_drill(scenario: short_outage(), team_size: 2)
     run_checks(bo, id, ["Disk space"])
     for minute in [13, Int.max_value()] {
       expect wait_until(ann, id, minute) fails e

@@ -1,14 +1,14 @@
 import test_tabs { BrowserTab, css }
 import server/scenarios { becomes_true, wait }
-import ../share/scenario { Check, Scenario, outage }
+import ../share/scenario { Check, Scenario, outage, short_outage }
 import ./account { joined, signed_in }
 import ./board { post_note }
 import ./causes { agree_on, attack, back_cause, full_disk, stale_cache }
 import ./checks { check_number, run_checks, wait_until }
 import ./drills
 import ./main { play }
-import ./team { Pair, Party, code_of, reopen, running_drill, running_pair, take_off }
-import ./library
+import ./team { Party, running_drill, start_drill, take_off }
+import ./library { add_scenario }
 import ./board
 
 with scenarios
@@ -172,9 +172,7 @@ test "the table shows a row for each check, with none cut off, up to the longest
   play(() => {
     checks = List.filled_by(size, id => Check { id, name: "Check {id}", finding: "Nothing." })
     lee = signed_in("admin")
-    id = lee.send(Server.drills.open(lee.send(Server.library.add(Scenario { ..outage(), checks }))))
-    _ = joined("Ann").send(Server.team.join(code_of(lee, id)))
-    lee.send(Server.drills.start(id))
+    id = start_drill(lee, add_scenario(lee, Scenario { ..outage(), checks }), [joined("Ann")])
     lee.send(Server.drills.stop(id))
     tab = lee.open_tab("/drills/{id}")
     tab.resize(1280, 720)
@@ -188,7 +186,7 @@ test "the table shows a row for each check, with none cut off, up to the longest
 test "someone who waits for a report, and acts on it, is shown doing so in that order"
     with test_tabs {
   play(() => {
-    Pair { id, lee, ann, bo } = running_pair()
+    Party { id, lee, ann, bo, .. } = running_drill(scenario: short_outage(), team_size: 2)
     tab = ann.open_tab("/drills/{id}")
     tab.click("Run Feed log, 3 min")
     tab.click("Back Attack")
@@ -243,7 +241,7 @@ test "someone who waits for a report, and acts on it, is shown doing so in that 
 test "someone who was ahead has a report from their own minute, and not from its stamp"
     with test_tabs {
   play(() => {
-    Pair { id, lee, ann, bo } = running_pair()
+    Party { id, lee, ann, bo, .. } = running_drill(scenario: short_outage(), team_size: 2)
     run_checks(bo, id, ["Disk space", "Firewall"])
     run_checks(ann, id, ["Feed log"])
     post_note(ann, id, "It can't save.", about: "Feed log")
@@ -261,7 +259,7 @@ test "someone who was ahead has a report from their own minute, and not from its
 
 test "someone whose clock fell short of a report never had it" with test_tabs {
   play(() => {
-    Pair { id, lee, ann, bo } = running_pair()
+    Party { id, lee, ann, bo, .. } = running_drill(scenario: short_outage(), team_size: 2)
     run_checks(ann, id, ["Feed log"])
     run_checks(bo, id, ["Disk space"])
     post_note(bo, id, "It's full.", about: "Disk space")
@@ -277,19 +275,13 @@ test "someone whose clock fell short of a report never had it" with test_tabs {
 // The debrief of a team in which everyone has called the vendor, as it's laid out on a sheet of A4.
 fn printed_debrief(team_size: Int) -> BrowserTab {
   lee = signed_in("admin")
-  id = drills.open_outage(lee)
-  for number in 0..team_size {
+  responders = List.filled_by(team_size, number => {
     wait(1m)  // The server slows down a burst of sign-ups.
-    responder = joined("Responder-{number}")
-    _ = responder.send(Server.team.join(code_of(lee, id)))
-    if number == 0 {
-      lee.send(Server.drills.start(id))
-      reopen(lee, id)
-    }
+    joined("Responder-{number}")
+  })
 
-    run_checks(responder, id, ["Call the vendor"])
-  }
-
+  id = start_drill(lee, add_scenario(lee, outage()), responders)
+  for responder in responders { run_checks(responder, id, ["Call the vendor"]) }
   lee.send(Server.drills.stop(id))
   tab = lee.open_tab("/drills/{id}")
   tab.resize(718, 1_047)

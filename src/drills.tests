@@ -1,18 +1,13 @@
-import server/scenarios { TestClient }
+import server/scenarios
 import ../share/scenario { Scenario, outage, short_outage }
 import ./account { joined, signed_in }
-import ./library
+import ./library { add_scenario, newest_scenario_id }
 import ./main { play }
 import ./people { invited }
 import ./room
-import ./team { Party, code_of, running_drill }
+import ./team { Party, open_drill, running_drill }
 
 with scenarios
-
-// Opens a drill of the usual scenario, and returns its id.
-pub fn open_outage(leader: TestClient) -> Text {
-  leader.send(Server.drills.open(leader.send(Server.library.add(outage()))))
-}
 
 test "a drill is opened only by a leader, from a finished scenario of their own" {
   play(() => {
@@ -30,7 +25,7 @@ test "a drill is opened only by a leader, from a finished scenario of their own"
 test "a drill can be canceled until it starts" {
   play(() => {
     Party { id: started, lee, .. } = running_drill()
-    canceled = open_outage(lee)
+    canceled = open_drill(lee, newest_scenario_id(lee), [])
     lee.send(Server.drills.cancel(canceled))
     expect lee.send(Server.drills.cancel(started)) fails e and e.message.contains("already started")
     expect lee.send(Server.drills.start(canceled)) fails e and e.kind is :not_found
@@ -40,12 +35,13 @@ test "a drill can be canceled until it starts" {
 test "a leader who is made a responder finishes their drill, but can't open another" {
   play(() => {
     (lee, lee_id) = invited("Lee", :leader)
-    id = open_outage(lee)
-    _ = joined("Ann").send(Server.team.join(code_of(lee, id)))
+    scenario_id = add_scenario(lee, outage())
+    id = open_drill(lee, scenario_id, [joined("Ann")])
     signed_in("admin").send(Server.people.set_role(lee_id, :responder))
     lee.send(Server.drills.start(id))
     lee.send(Server.drills.stop(id))
-    expect open_outage(lee) fails e and e.kind is :forbidden
+    expect add_scenario(lee, outage()) fails e and e.kind is :forbidden
+    expect open_drill(lee, scenario_id, []) fails e and e.kind is :forbidden
   })
 }
 

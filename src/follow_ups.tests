@@ -4,24 +4,23 @@ import tasks
 import test_tabs { BrowserTab, css }
 import server/scenarios { TestClient, becomes_true, wait }
 import ../share/scenario { unfolding }
-import ./account { joined }
 import ./board { post_note, report_on }
 import ./checks { check_number, run_checks, wait_until }
 import ./drills
 import ./main { play }
 import ./requests
 import ./room
-import ./team { Pair, code_of, reopen, running_pair, take_off, teammate_id }
+import ./team { Party, join_drill, reopen, running_drill, take_off, teammate_id }
 
 with scenarios
 
 const first_menu: List<Text> = ["Feed log", "Firewall", "Compare files"]
 
-fn Pair.menu(self, viewer: TestClient) -> List<Text> {
+fn Party.menu(self, viewer: TestClient) -> List<Text> {
   viewer.send(Server.room.get(@id)).checks.map(it => it.name)
 }
 
-fn Pair.expect_hidden(self, responder: TestClient, name: Str) {
+fn Party.expect_hidden(self, responder: TestClient, name: Str) {
   expect not @menu(responder).has(Text(name))
   refusals =
     [check_number(@lee, @id, name), 99].map(it => responder.post_call(Server.checks.run(@id, it)))
@@ -31,7 +30,7 @@ fn Pair.expect_hidden(self, responder: TestClient, name: Str) {
 fn names(tab: BrowserTab) -> List<Text> { tab.texts(css(".check-name")) }
 
 // Has Lee stop the drill, and opens Ann's debrief.
-fn Pair.debrief(self) -> BrowserTab {
+fn Party.debrief(self) -> BrowserTab {
   @lee.send(Server.drills.stop(@id))
   @ann.open_tab("/drills/{@id}")
 }
@@ -43,13 +42,13 @@ fn openings(tab: BrowserTab, name: Str) -> List<Text> {
 test "a follow-up is hidden until its lead has been run, and then works like any check"
     with test_tabs {
   play(() => {
-    pair = running_pair(scenario: unfolding())
-    Pair { id, ann, bo, .. } = pair
+    party = running_drill(scenario: unfolding(), team_size: 2)
+    Party { id, ann, bo, .. } = party
     tab = ann.open_tab("/drills/{id}")
     expect names(tab) == first_menu
     expect tab.is_visible("2 checks are hidden, until the right findings open them.")
     expect ["Line 412", "Test import"].all(it => not tab.received_text().contains(it))
-    pair.expect_hidden(ann, "Line 412")
+    party.expect_hidden(ann, "Line 412")
     expect ann.send(Server.room.get(id)).my_clock == 0
 
     tab.click("Run Feed log, 3 min")
@@ -59,21 +58,21 @@ test "a follow-up is hidden until its lead has been run, and then works like any
     tab.click("Run Line 412, 5 min")
     run_checks(ann, id, ["Line 412"])
     expect ann.send(Server.room.get(id)).my_clock == 8 and tab.is_visible("It has an accent.")
-    expect pair.menu(bo) == first_menu
+    expect party.menu(bo) == first_menu
   })
 }
 
 test "a report on a hidden follow-up gives its finding, and leaves it hidden" with test_tabs {
   play(() => {
-    pair = running_pair(scenario: unfolding())
-    Pair { id, ann, bo, .. } = pair
+    party = running_drill(scenario: unfolding(), team_size: 2)
+    Party { id, ann, bo, .. } = party
     run_checks(ann, id, ["Feed log", "Line 412"])
     report_on(ann, id, "Line 412")
     run_checks(bo, id, ["Compare files"])
     tab = bo.open_tab("/drills/{id}")
     expect tab.texts(css(".topic")) == ["Line 412"] and names(tab) == first_menu + ["Test import"]
     expect tab.texts(css(".leads")) == ["Follow-up to Line 412 + Compare files"]
-    pair.expect_hidden(bo, "Line 412")
+    party.expect_hidden(bo, "Line 412")
     expect [copy ann, copy bo].map(it => it.send(Server.board.notes(id)).last()?.about?.area)
       == [some(:feed), none]
 
@@ -81,7 +80,7 @@ test "a report on a hidden follow-up gives its finding, and leaves it hidden" wi
     expect tab.is_visible("1 check is hidden, until the right findings open it.")
     expect not tab.received_text().contains("It has an accent.")
 
-    ended = pair.debrief()
+    ended = party.debrief()
     expect ended.texts(css(".stats dd"))[..5]
       == ["16 min", "Within the target of 20", "8 min", "One person would have taken 24", "0 min"]
     expect openings(ended, "Line 412") == ["Opened for Ann at minute 3", "Never opened for Bo"]
@@ -93,19 +92,19 @@ test "a follow-up opens when a report on its lead arrives, and never for a gener
     with test_tabs {
   is_reported = each(true, false)
   play(() => {
-    pair = running_pair(scenario: unfolding())
-    Pair { id, ann, bo, .. } = pair
+    party = running_drill(scenario: unfolding(), team_size: 2)
+    Party { id, ann, bo, .. } = party
     tab = ann.open_tab("/drills/{id}")
     run_checks(bo, id, ["Firewall", "Feed log"])
     post_note(bo, id, "The feed log is odd.")
     if is_reported { report_on(bo, id, "Feed log") }
     for minute in [5, 11] {
-      pair.expect_hidden(ann, "Line 412")
+      party.expect_hidden(ann, "Line 412")
       wait_until(ann, id, minute)
     }
 
     if not is_reported {
-      pair.expect_hidden(ann, "Line 412")
+      party.expect_hidden(ann, "Line 412")
       return
     }
 
@@ -114,7 +113,7 @@ test "a follow-up opens when a report on its lead arrives, and never for a gener
     expect tab.texts(css(".digits"))[0] == "16 min"
     expect not tab.received_text().contains("A line was refused.")
 
-    ended = pair.debrief()
+    ended = party.debrief()
     expect ended.is_visible("Line 412, minutes 11 to 16")
     expect openings(ended, "Line 412") == ["Opened for Ann, Bo at minute 11"]
   })
@@ -122,16 +121,16 @@ test "a follow-up opens when a report on its lead arrives, and never for a gener
 
 test "a follow-up opens at once for someone who is ahead of the report" with test_tabs {
   play(() => {
-    pair = running_pair(scenario: unfolding())
-    Pair { id, ann, bo, .. } = pair
+    party = running_drill(scenario: unfolding(), team_size: 2)
+    Party { id, ann, bo, .. } = party
     run_checks(bo, id, ["Compare files"])
     tab = bo.open_tab("/drills/{id}")
     run_checks(ann, id, ["Feed log"])
     report_on(ann, id, "Feed log")
     expect becomes_true(2s, () => names(tab) == first_menu + ["Line 412"])
 
-    ended = pair.debrief()
-    for viewer in [ann, bo] { expect pair.menu(viewer).size == 5 }
+    ended = party.debrief()
+    for viewer in [ann, bo] { expect party.menu(viewer).size == 5 }
     expect ended.texts(css(".fact strong")) == first_menu + ["Line 412", "Test import"]
     expect openings(ended, "Line 412")
       == ["Opened for Ann at minute 3", "Opened for Bo at minute 12"]
@@ -141,17 +140,16 @@ test "a follow-up opens at once for someone who is ahead of the report" with tes
 
 test "a follow-up opens for a newcomer, and stays open once its lead's reporter is off" {
   play(() => {
-    pair = running_pair(scenario: unfolding())
-    Pair { id, lee, ann, .. } = pair
+    party = running_drill(scenario: unfolding(), team_size: 2)
+    Party { id, lee, ann, cy, .. } = party
     take_off(lee, id, "Bo")
     run_checks(ann, id, ["Feed log"])
     report_on(ann, id, "Feed log")
     reopen(lee, id)
-    cy = joined("Cy")
-    _ = cy.send(Server.team.join(code_of(lee, id)))
-    pair.expect_hidden(cy, "Line 412")
+    join_drill(cy, lee, id)
+    party.expect_hidden(cy, "Line 412")
     wait_until(cy, id, 3)
-    expect pair.menu(cy) == first_menu + ["Line 412"]
+    expect party.menu(cy) == first_menu + ["Line 412"]
     take_off(lee, id, "Ann")
     run_checks(cy, id, ["Line 412"])
     expect cy.send(Server.room.get(id)).my_clock == 8
@@ -160,12 +158,12 @@ test "a follow-up opens for a newcomer, and stays open once its lead's reporter 
 
 test "a follow-up that races the report on its lead is run after it, or is refused for free" {
   play(() => {
-    pair = running_pair(scenario: unfolding())
-    Pair { id, ann, bo, .. } = pair
+    party = running_drill(scenario: unfolding(), team_size: 2)
+    Party { id, ann, bo, .. } = party
     run_checks(ann, id, ["Feed log"])
     run_checks(bo, id, ["Firewall"])
     (lead, follow_up) =
-      (check_number(pair.lee, id, "Feed log"), check_number(pair.lee, id, "Line 412"))
+      (check_number(party.lee, id, "Feed log"), check_number(party.lee, id, "Line 412"))
     simulate(only: [], () => {
       statuses = tasks.map_index(2, i => {
         if i == 0 {
@@ -186,25 +184,25 @@ test "a follow-up that races the report on its lead is run after it, or is refus
 
 test "the debrief says when a key follow-up that nobody ran first opened" with test_tabs {
   play(() => {
-    pair = running_pair(scenario: unfolding())
-    run_checks(pair.bo, pair.id, ["Compare files"])
-    report_on(pair.bo, pair.id, "Compare files")
-    run_checks(pair.ann, pair.id, ["Feed log", "Firewall", "Line 412"])
-    report_on(pair.ann, pair.id, "Line 412")
-    run_checks(pair.bo, pair.id, ["Firewall"])
-    expect pair.debrief().texts(css(".fate"))
+    party = running_drill(scenario: unfolding(), team_size: 2)
+    run_checks(party.bo, party.id, ["Compare files"])
+    report_on(party.bo, party.id, "Compare files")
+    run_checks(party.ann, party.id, ["Feed log", "Firewall", "Line 412"])
+    report_on(party.ann, party.id, "Line 412")
+    run_checks(party.bo, party.id, ["Firewall"])
+    expect party.debrief().texts(css(".fate"))
       == ["Nobody ran this follow-up, though it first opened at minute 16."]
   })
 }
 
 test "a report that's posted after someone was taken off opens nothing for them" with test_tabs {
   play(() => {
-    pair = running_pair(scenario: unfolding())
-    run_checks(pair.bo, pair.id, ["Firewall"])
-    take_off(pair.lee, pair.id, "Bo")
-    run_checks(pair.ann, pair.id, ["Feed log"])
-    report_on(pair.ann, pair.id, "Feed log")
-    expect openings(pair.debrief(), "Line 412")
+    party = running_drill(scenario: unfolding(), team_size: 2)
+    run_checks(party.bo, party.id, ["Firewall"])
+    take_off(party.lee, party.id, "Bo")
+    run_checks(party.ann, party.id, ["Feed log"])
+    report_on(party.ann, party.id, "Feed log")
+    expect openings(party.debrief(), "Line 412")
       == ["Opened for Ann at minute 3", "Never opened for Bo"]
   })
 }
@@ -214,8 +212,8 @@ test "a report that's posted after someone was taken off opens nothing for them"
 test "a request for a follow-up isn't shown to the person asked until it opens for them"
     with test_tabs {
   play(() => {
-    pair = running_pair(scenario: unfolding())
-    Pair { id, lee, ann, bo } = pair
+    party = running_drill(scenario: unfolding(), team_size: 2)
+    Party { id, lee, ann, bo, .. } = party
     run_checks(ann, id, ["Feed log"])
     before = bo.send(Server.room.get(id))
     (anns, bos) = (ann.open_tab("/drills/{id}"), bo.open_tab("/drills/{id}"))
@@ -225,7 +223,7 @@ test "a request for a follow-up isn't shown to the person asked until it opens f
     expect anns.texts(css(".asked")) == ["Ann asked Bo"]
     expect anns.is_visible("Bo only sees this once the follow-up is open for them.")
     expect bo.send(Server.room.get(id)) == before and not bos.received_text().contains("Line 412")
-    pair.expect_hidden(bo, "Line 412")
+    party.expect_hidden(bo, "Line 412")
 
     lees = lee.open_tab("/drills/{id}")
     expect lees.count(css(".asked")) == 0
@@ -241,8 +239,7 @@ test "a request for a follow-up isn't shown to the person asked until it opens f
 // Ann has run Line 412, and has asked Bo to.
 test "asking, declining or withdrawing a hidden follow-up is refused as if it weren't on the menu" {
   play(() => {
-    pair = running_pair(scenario: unfolding())
-    Pair { id, lee, ann, bo } = pair
+    Party { id, lee, ann, bo, .. } = running_drill(scenario: unfolding(), team_size: 2)
     run_checks(ann, id, ["Feed log", "Line 412"])
     (hidden, ann_id) = (check_number(lee, id, "Line 412"), teammate_id(lee, id, "Ann"))
     ann.send(Server.requests.ask(id, hidden, teammate_id(lee, id, "Bo")))
@@ -264,8 +261,7 @@ test "asking, declining or withdrawing a hidden follow-up is refused as if it we
 
 test "the leader's switch shows the follow-ups, and whom each has opened for" with test_tabs {
   play(() => {
-    pair = running_pair(scenario: unfolding())
-    Pair { id, lee, ann, bo } = pair
+    Party { id, lee, ann, bo, .. } = running_drill(scenario: unfolding(), team_size: 2)
     run_checks(bo, id, ["Firewall"])
     take_off(lee, id, "Bo")
     run_checks(ann, id, ["Feed log"])

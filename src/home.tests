@@ -3,9 +3,10 @@ import server/scenarios { kill, start, wait }
 import ./account { signed_in }
 import ./causes { agree_on, full_disk }
 import ./debrief { eventful_drill }
-import ./drills { open_outage }
+import ./drills
 import ./main { play }
-import ./team { Party, code_of }
+import ./team { Party, open_drill, start_drill }
+import ./library { newest_scenario_id }
 
 with scenarios
 
@@ -16,10 +17,8 @@ test "past drills are listed newest first, after a restart, for those who were i
     agree_on(party, full_disk)
     Party { lee, ann, bo, .. } = party
     wait(24h)
-    (stopped, waiting) = (open_outage(lee), open_outage(lee))
-    for id in [stopped, waiting] { _ = ann.send(Server.team.join(code_of(lee, id))) }
-    lee.send(Server.drills.start(stopped))
-    lee.send(Server.drills.stop(stopped))
+    lee.send(Server.drills.stop(start_drill(lee, newest_scenario_id(lee), [ann])))
+    _ = open_drill(lee, newest_scenario_id(lee), [ann])
     kill()
     start([])
 

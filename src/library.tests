@@ -1,15 +1,26 @@
 import test_tabs { BrowserTab, css, role }
-import server/scenarios { kill, start, wait }
-import ../share/scenario { Cause, Check, Minutes, Story, Title, Update, outage, unfolding }
+import server/scenarios { TestClient, kill, start, wait }
+import ../share/scenario {
+  Cause, Check, Minutes, Story, Title, Update, outage, short_outage, unfolding,
+}
 import ./account { joined, signed_in }
 import ./drills
 import ./main { play }
 import ./people { invited }
 import ./room
-import ./team { running_pair }
+import ./team { running_drill }
 import ./checks { run_checks }
 
 with scenarios
+
+// Returns its id.
+pub fn add_scenario(leader: TestClient, written: Scenario) -> Text {
+  leader.send(Server.library.add(written))
+}
+
+pub fn newest_scenario_id(leader: TestClient) -> Text {
+  copy leader.send(Server.library.list())[0].id
+}
 
 test "a leader starts with no scenarios, and a responder has no library" with test_tabs {
   play(() => {
@@ -384,8 +395,8 @@ test "a scenario is saved with findings still to write, and is only run once the
 test "emptying a finding leaves an open drill as it was, and a check still needs its name"
     with test_tabs {
   play(() => {
-    pair = running_pair()
-    tab = pair.lee.open_tab("/scenarios")
+    party = running_drill(scenario: short_outage(), team_size: 2)
+    tab = party.lee.open_tab("/scenarios")
     tab.click("Edit Outage")
     for field in ["Finding of check 1", "Briefing"] { tab.type(field, "") }
     expect tab.texts(css(".status"))
@@ -393,12 +404,12 @@ test "emptying a finding leaves an open drill as it was, and a check still needs
     tab.type("Check 2", "")
     tab.click("Save scenario")
     expect tab.count(css(".field-error")) == 1
-    expect pair.lee.send(Server.library.list())[0].todo.is_empty()
+    expect party.lee.send(Server.library.list())[0].todo.is_empty()
 
     tab.type("Check 2", "Firewall")
     tab.click("Save scenario")
-    expect pair.lee.send(Server.library.list())[0].todo.size == 2
-    run_checks(pair.ann, pair.id, ["Feed log"])
-    expect pair.ann.send(Server.room.get(pair.id)).checks[0].finding == "A write failed."
+    expect party.lee.send(Server.library.list())[0].todo.size == 2
+    run_checks(party.ann, party.id, ["Feed log"])
+    expect party.ann.send(Server.room.get(party.id)).checks[0].finding == "A write failed."
   })
 }

@@ -8,7 +8,8 @@ import ./causes { back_cause }
 import ./checks { check_number, run_checks }
 import ./lessons
 import ./requests
-import ./team { code_of, teammate_id }
+import ./team { open_drill, start_drill, teammate_id }
+import ./library { add_scenario }
 
 // Starts the server and runs a scene. Put any settings that the server needs here, as in "LIMIT=5".
 pub fn play(scene: fn()) {
@@ -39,7 +40,7 @@ test "a title with a web address in it fits a phone" with scenarios, test_tabs {
       title: "results.elections.county.example/2026/general is down",
     }
 
-    id = lee.send(Server.drills.open(lee.send(Server.library.add(written))))
+    id = open_drill(lee, add_scenario(lee, written), [])
     expect not on_phone(lee, "/drills/{id}").overflows_horizontally(css("body"))
   })
 }
@@ -83,9 +84,8 @@ test "no text that people write makes a screen too wide" with scenarios, test_ta
     (lee, ann) = (signed_in("admin"), joined("Ann"))
     rename_to(lee, word(100))
     rename_to(ann, "M{word(99)}")
-    scenario_id = lee.send(Server.library.add(wordy_scenario()))
-    id = lee.send(Server.drills.open(scenario_id))
-    _ = ann.send(Server.team.join(code_of(lee, id)))
+    scenario_id = add_scenario(lee, wordy_scenario())
+    id = open_drill(lee, scenario_id, [ann])
     expect_screens_to_fit(lee, [
       "/",
       "/scenarios",
@@ -113,13 +113,9 @@ test "no text that people write makes a screen too wide" with scenarios, test_ta
 test "nor does a request, or the list of teammates to ask" with scenarios, test_tabs {
   play(() => {
     (lee, ann, bo) = (signed_in("admin"), joined("Ann"), joined("Bo"))
-    id = lee.send(Server.drills.open(lee.send(Server.library.add(wordy_scenario()))))
-    for (responder, initial) in [(copy ann, "A"), (copy bo, "B")] {
-      rename_to(responder, "{initial}{word(99)}")
-      _ = responder.send(Server.team.join(code_of(lee, id)))
-    }
-
-    lee.send(Server.drills.start(id))
+    rename_to(ann, "A{word(99)}")
+    rename_to(bo, "B{word(99)}")
+    id = start_drill(lee, add_scenario(lee, wordy_scenario()), [ann, bo])
     run_checks(ann, id, [wordy_lead()])
     lead = check_number(lee, id, wordy_lead())
     ann.send(Server.requests.ask(id, lead, teammate_id(lee, id, "B{word(99)}")))

@@ -2,12 +2,11 @@
 import random
 import test_tabs { BoundingBox, BrowserTab, css, role }
 import server/scenarios { becomes_true, wait }
-import ../share/scenario { Check, Scenario, unfolding }
+import ../share/scenario { Check, Scenario, three_checks, unfolding }
 import ./board { post_note }
 import ./causes { back_cause }
 import ./checks { clocks, run_checks, wait_until }
 import ./main { play }
-import ./requests { fresh_drill, three_checks }
 import ./team { Party, running_drill, take_off, waiting_drill }
 import ./drills
 import ./room
@@ -52,7 +51,7 @@ fn press_after(tab: BrowserTab, hand: Hand, aim: Point, delay: Duration, act: fn
 test "a click in the note box doesn't wait for a note that has just come" {
   (hand, delay) = (each(Hand.all), each(200ms, 500ms))
   play(() => {
-    party = fresh_drill()
+    party = running_drill(scenario: three_checks())
     run_checks(party.ann, party.id, ["Compare files"])
     tab = bos_tab(party, hand: hand)
     if hand is :finger { tab.tap("Board") }
@@ -71,7 +70,7 @@ test "a click in the note box doesn't wait for a note that has just come" {
 test "a request that has just come doesn't take a click that was meant for another check" {
   (was_asked, delay) = (each(false, true), each(200ms, 500ms))
   play(() => {
-    party = fresh_drill()
+    party = running_drill(scenario: three_checks())
     if was_asked { party.ask(party.ann, "Bo", "Compare files") }
     tab = bos_tab(party)
     place = if was_asked { ".request" } else { ".check" }
@@ -105,7 +104,7 @@ test "nor does a follow-up that a teammate's report has just opened" {
 test "a wait for the team's time doesn't go to a minute that has just changed" {
   delay = each(200ms, 500ms)
   play(() => {
-    party = fresh_drill()
+    party = running_drill(scenario: three_checks())
     Party { id, ann, .. } = party
     run_checks(ann, id, ["Feed log"])
     tab = bos_tab(party)
@@ -125,7 +124,7 @@ const about_firewall =
 test "the question is asked for one second after a change, and no longer" {
   (delay, is_asked) = each((950ms, true), (1050ms, false))
   play(() => {
-    party = fresh_drill()
+    party = running_drill(scenario: three_checks())
     tab = bos_tab(party)
     party.ask(party.cy, "Bo", "Feed log")
     wait(delay)
@@ -136,7 +135,7 @@ test "the question is asked for one second after a change, and no longer" {
 
 test "a press that begins within the second is asked about, however long it's held" {
   play(() => {
-    party = fresh_drill()
+    party = running_drill(scenario: three_checks())
     tab = bos_tab(party)
     party.ask(party.cy, "Bo", "Feed log")
     wait(900ms)
@@ -152,7 +151,7 @@ test "a press that begins within the second is asked about, however long it's he
 
 test "a yes waits until the minute that was asked about, though the team has moved on" {
   play(() => {
-    party = fresh_drill()
+    party = running_drill(scenario: three_checks())
     Party { id, ann, bo, .. } = party
     run_checks(bo, id, ["Feed log"])
     tab = bos_tab(party)
@@ -170,7 +169,7 @@ test "a yes waits until the minute that was asked about, though the team has mov
 
 test "a repeat is asked about once, and by name if it may not be the one that was meant" {
   play(() => {
-    party = fresh_drill()
+    party = running_drill(scenario: three_checks())
     tab = bos_tab(party)
     run_checks(party.ann, party.id, ["Firewall"])
     wait(500ms)
@@ -183,7 +182,7 @@ test "a repeat is asked about once, and by name if it may not be the one that wa
 
 test "a team that posts every half second doesn't keep anyone from running a check or waiting" {
   play(() => {
-    party = fresh_drill()
+    party = running_drill(scenario: three_checks())
     run_checks(party.ann, party.id, ["Compare files"])
     tab = bos_tab(party)
     for turn in 0..20 {
@@ -205,7 +204,7 @@ test "a team that posts every half second doesn't keep anyone from running a che
 
 test "a question goes with its request's line, and the check can still be run from the menu" {
   play(() => {
-    party = fresh_drill()
+    party = running_drill(scenario: three_checks())
     tab = bos_tab(party)
     party.ask(party.cy, "Bo", "Firewall")
     wait(500ms)
@@ -248,7 +247,7 @@ test "someone's own checks, waits, notes, picks and requests bring no question" 
 // Back first shows the screen as it was left.
 test "a change that's caught up with after Back counts too" {
   play(() => {
-    party = fresh_drill()
+    party = running_drill(scenario: three_checks())
     tab = bos_tab(party)
     tab.click("Drills")
     party.ask(party.cy, "Bo", "Feed log")
@@ -261,7 +260,7 @@ test "a change that's caught up with after Back counts too" {
 
 test "so does being put back on the team" {
   play(() => {
-    party = fresh_drill()
+    party = running_drill(scenario: three_checks())
     tab = bos_tab(party)
     take_off(party.lee, party.id, "Bo")
     wait(5s)

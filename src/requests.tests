@@ -1,7 +1,7 @@
 import tasks
 import test_tabs { BrowserTab, css }
 import server/scenarios { TestClient, becomes_true, kill, start, wait }
-import ../share/scenario { Scenario, unfolding }
+import ../share/scenario { three_checks }
 import ./account { joined, rename_to, signed_in }
 import ./causes { agree_on, attack }
 import ./checks { check_number, clocks, run_checks }
@@ -9,16 +9,10 @@ import ./drills
 import ./main { play }
 import ./people { invited }
 import ./room
-import ./team { Party, code_of, reopen, running_drill, take_off, teammate_id, waiting_drill }
+import ./team { Party, join_drill, reopen, running_drill, take_off, waiting_drill }
 import ./board
 
 with scenarios
-
-pub fn three_checks() -> Scenario {
-  Scenario { ..unfolding(), checks: unfolding().checks[..3], updates: [] }
-}
-
-pub fn fresh_drill() -> Party { running_drill(scenario: three_checks()) }
 
 fn Party.requests(self, viewer: TestClient) -> List<Text> {
   viewer.send(Server.room.get(@id)).checks.filter_map(check => {
@@ -28,7 +22,7 @@ fn Party.requests(self, viewer: TestClient) -> List<Text> {
 
 test "a request goes for good when either of its people is taken off" {
   play(() => {
-    party = fresh_drill()
+    party = running_drill(scenario: three_checks())
     Party { id, lee, ann, bo, .. } = party
     party.ask(ann, "Bo", "Firewall")
     party.ask(bo, "Cy", "Feed log")
@@ -48,7 +42,7 @@ test "a request goes for good when either of its people is taken off" {
 
 test "a request that isn't between two teammates is refused with the reason, and changes nothing" {
   play(() => {
-    party = fresh_drill()
+    party = running_drill(scenario: three_checks())
     Party { id, lee, ann, cy, .. } = party
     (mal, mal_id) = invited("Mal")
     lee_id = signed_in("admin").send(Server.people.list()).first_where(it => it.name == "Lee")?.id
@@ -93,7 +87,7 @@ test "nobody asks before a drill starts or after it ends, and its requests end w
 
 test "a request stays until the person asked runs that check, whatever else is run" {
   play(() => {
-    party = fresh_drill()
+    party = running_drill(scenario: three_checks())
     Party { id, ann, bo, cy, .. } = party
     party.ask(ann, "Bo", "Firewall")
     run_checks(bo, id, ["Feed log"])
@@ -113,7 +107,7 @@ const has_gone = "That request has gone, or has been replaced."
 
 test "only the person asked declines a request, and only the asker withdraws it" {
   play(() => {
-    party = fresh_drill()
+    party = running_drill(scenario: three_checks())
     Party { lee, ann, bo, cy, .. } = party
     party.ask(ann, "Bo", "Firewall")
     for other in [ann, cy, lee, joined("Mal")] {
@@ -138,7 +132,7 @@ test "only the person asked declines a request, and only the asker withdraws it"
 
 test "a late press leaves a newer request standing, even one that's to or from the same person" {
   play(() => {
-    party = fresh_drill()
+    party = running_drill(scenario: three_checks())
     Party { lee, ann, bo, cy, .. } = party
     for check in ["Feed log", "Firewall"] { party.ask(ann, "Bo", check) }
     party.ask(cy, "Bo", "Feed log")
@@ -154,7 +148,7 @@ test "a late press leaves a newer request standing, even one that's to or from t
 test "a request that races the person asked's running it, or their being taken off, doesn't stand" {
   is_run = each(true, false)
   play(() => {
-    party = fresh_drill()
+    party = running_drill(scenario: three_checks())
     Party { id, lee, ann, bo, .. } = party
     (bo_id, check) = (party.id_of("Bo"), check_number(lee, id, "Firewall"))
     simulate(only: [], () => {
@@ -177,7 +171,7 @@ test "a request that races the person asked's running it, or their being taken o
 
 test "when a request is declined, withdrawn and replaced at once, the new one stands" {
   play(() => {
-    party = fresh_drill()
+    party = running_drill(scenario: three_checks())
     Party { id, lee, ann, bo, cy } = party
     party.ask(ann, "Bo", "Firewall")
     (ann_id, bo_id) = (party.id_of("Ann"), party.id_of("Bo"))
@@ -211,7 +205,7 @@ fn lines(tab: BrowserTab) -> List<Text> { tab.texts(css(".request p")) }
 
 test "a request is free, and every menu shows it at once" with test_tabs {
   play(() => {
-    party = fresh_drill()
+    party = running_drill(scenario: three_checks())
     Party { id, lee, ann, bo, cy } = party
     run_checks(ann, id, ["Compare files"])
     run_checks(bo, id, ["Feed log"])
@@ -237,12 +231,12 @@ test "a request is free, and every menu shows it at once" with test_tabs {
 test "teammates with one clock are offered by name, and nobody who is off the team is"
     with test_tabs {
   play(() => {
-    party = fresh_drill()
+    party = running_drill(scenario: three_checks())
     Party { id, lee, ann, bo, .. } = party
     reopen(lee, id)
     newcomer = joined("Di")
     rename_to(newcomer, "al")
-    _ = newcomer.send(Server.team.join(code_of(lee, id)))
+    join_drill(newcomer, lee, id)
     run_checks(ann, id, ["Feed log"])
     take_off(lee, id, "Bo")
     tab = party.tab(party.cy)
@@ -262,7 +256,7 @@ test "teammates with one clock are offered by name, and nobody who is off the te
 
 test "running a check from its line shows the finding, and ends the request" with test_tabs {
   play(() => {
-    party = fresh_drill()
+    party = running_drill(scenario: three_checks())
     Party { lee, ann, bo, cy, .. } = party
     party.ask(ann, "Bo", "Firewall")
     (anns, bos, cys, lees) = (party.tab(ann), party.tab(bo), party.tab(cy), party.tab(lee))
@@ -285,7 +279,7 @@ test "running a check from its line shows the finding, and ends the request" wit
 test "requests are listed cheapest first, are counted on a phone, and survive a restart"
     with test_tabs {
   play(() => {
-    party = fresh_drill()
+    party = running_drill(scenario: three_checks())
     Party { ann, bo, cy, .. } = party
     party.ask(ann, "Bo", "Compare files")
     party.ask(cy, "Bo", "Feed log")
@@ -323,7 +317,7 @@ test "requests that cost the same are listed by the check's name" with test_tabs
 
 test "a new request replaces the last, and a late no leaves it standing" with test_tabs {
   play(() => {
-    party = fresh_drill()
+    party = running_drill(scenario: three_checks())
     Party { lee, ann, bo, cy, .. } = party
     party.ask(ann, "Bo", "Firewall")
     (anns, bos, cys, lees) = (party.tab(ann), party.tab(bo), party.tab(cy), party.tab(lee))
@@ -341,7 +335,7 @@ test "a new request replaces the last, and a late no leaves it standing" with te
 
 test "a line stays when somebody else runs its check, and then warns of a repeat" with test_tabs {
   play(() => {
-    party = fresh_drill()
+    party = running_drill(scenario: three_checks())
     Party { id, lee, ann, bo, cy } = party
     party.ask(ann, "Bo", "Firewall")
     run_checks(cy, id, ["Firewall"])

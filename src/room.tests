@@ -3,16 +3,16 @@
 import server/scenarios { TestClient }
 import ../share/scenario { Paragraph, Scenario, outage }
 import ./drills
-import ./library
+import ./library { add_scenario }
 import ./main { play }
 import ./replay {
   CauseNumber, Model, Post, Step, branching, branching_model, branching_steps, people,
   waiting_steps, winding_steps,
 }
-import ./team { Party, code_of, running_drill, teammate_id }
+import ./team { Party, running_drill, start_drill }
 import ./board
 import ./causes
-import ./checks
+import ./checks { check_number }
 import ./debrief
 import ./home
 import ./requests
@@ -26,26 +26,17 @@ const findings: [Str] = ["It says 8:15.", "A write failed.", "No bytes are free.
 
 fn Party.responder(self, who: Int) -> TestClient { copy [@ann, @bo, @cy][who] }
 
-fn Party.user_id(self, who: Int) -> Text { teammate_id(@lee, @id, people[who]) }
+fn Party.user_id(self, who: Int) -> Text { @id_of(people[who]) }
 
-// Follow-ups are numbered at random, so this opens drills until the vendor is last, as in the
-// model.
-fn open_in_order(lee: TestClient, scenario: Scenario) -> Text {
-  opening = Server.drills.open(lee.send(Server.library.add(scenario)))
+// Follow-ups are numbered at random, so this starts drills until the vendor is last, as in the
+// model. Returns that drill's id.
+fn start_in_order(party: Party, scenario: Scenario) -> Text {
+  Party { lee, ann, bo, cy, .. } = party
+  scenario_id = add_scenario(lee, scenario)
   loop {
-    id = lee.send(opening)
-    if lee.send(Server.room.get(id)).checks[3].name == "Call the vendor" { return id }
+    id = start_drill(lee, scenario_id, [ann, bo, cy])
+    if check_number(lee, id, "Call the vendor") == 3 { return id }
   }
-}
-
-fn second_drill(party: Party, scenario: Scenario) -> Party {
-  id = open_in_order(party.lee, scenario)
-  for who in 0..3 {
-    _ = party.responder(who).send(Server.team.join(code_of(party.lee, id)))
-  }
-
-  party.lee.send(Server.drills.start(id))
-  Party { ..party, id }
 }
 
 fn take_step(party: Party, step: Step, text: Paragraph) {
@@ -170,7 +161,8 @@ fn expect_ending(party: Party, model: Model, cause: Int) {
 fn expect_like_model(steps: [(DrillNumber, Step)], cause: Int, is_branching: Bool = false) {
   play(() => {
     first = running_drill()
-    parties = [copy first, second_drill(first, if is_branching { branching() } else { outage() })]
+    second_id = start_in_order(first, if is_branching { branching() } else { outage() })
+    parties = [copy first, Party { ..first, id: second_id }]
     var models = [Model {}, if is_branching { branching_model() } else { Model {} }]
     for number, (which, step) in steps {
       text: Paragraph = "Note {number}"

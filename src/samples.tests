@@ -1,6 +1,6 @@
 import server/scenarios
 import ./main { play }
-import ./team { running_pair }
+import ./team { running_drill }
 import ./checks { run_checks, wait_until }
 import ./room
 import ./board { report_on }
@@ -34,20 +34,20 @@ test "two people who report can have every key finding of a sample within its ta
   follow_up = sample.checks.first_where(it => not it.leads.is_empty()) else panic("it has one")
   (anns, bos) = (copy sample.checks[follow_up.leads[0]], copy sample.checks[follow_up.leads[1]])
   play(() => {
-    pair = running_pair(scenario: sample)
-    run_checks(pair.ann, pair.id, [anns.name])
-    report_on(pair.ann, pair.id, anns.name)
+    party = running_drill(scenario: sample, team_size: 2)
+    run_checks(party.ann, party.id, [anns.name])
+    report_on(party.ann, party.id, anns.name)
     for check in sample.checks {
       if check.is_key and check != bos and check != follow_up {
-        run_checks(pair.ann, pair.id, [check.name])
+        run_checks(party.ann, party.id, [check.name])
       }
     }
 
-    run_checks(pair.bo, pair.id, [bos.name])
-    wait_until(pair.bo, pair.id, anns.minutes)
-    run_checks(pair.bo, pair.id, [follow_up.name])
+    run_checks(party.bo, party.id, [bos.name])
+    wait_until(party.bo, party.id, anns.minutes)
+    run_checks(party.bo, party.id, [follow_up.name])
 
-    seen = pair.lee.send(Server.room.get(pair.id))
+    seen = party.lee.send(Server.room.get(party.id))
     run = seen.checks.filter(it => not it.others.is_empty()).map(it => it.name)
     expect sample.checks.all(it => not it.is_key or run.has(it.name))
     expect seen.team_time <= sample.target

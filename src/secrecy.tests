@@ -9,30 +9,27 @@ import ./board { post_note }
 import ./causes { back_cause, full_disk }
 import ./checks { check_number, run_checks, wait_until }
 import ./drills
-import ./library
+import ./library { add_scenario, newest_scenario_id }
 import ./main { play }
 import ./people { invited }
-import ./team { Pair, code_of, take_off, teammate_id }
+import ./team { join_drill, start_drill, take_off, teammate_id }
 import ./lessons
 import ./requests
 
 with scenarios
 
-// Opens and starts a drill of the leader's newest scenario.
-fn start_drill(leader: TestClient, team: [TestClient]) -> Text {
-  id = leader.send(Server.drills.open(leader.send(Server.library.list())[0].id))
-  for responder in team { _ = responder.send(Server.team.join(code_of(leader, id))) }
-  leader.send(Server.drills.start(id))
-  id
-}
-
 // Max leads three drills of the usual scenario, with a team of one. One is stopped, one is solved
 // and one is still running. In a fourth, the responder has a teammate to ask. What either of them
 // may see there mustn't open up Lee's drill.
 pub fn play_elsewhere(max: TestClient, responder: TestClient) {
-  _ = max.send(Server.library.add(outage()))
-  max.send(Server.drills.stop(start_drill(max, [responder])))
-  (ended, running) = (start_drill(max, [responder]), start_drill(max, [responder]))
+  _ = add_scenario(max, outage())
+
+  // Unless two_worlds has seen Max read his list, the tests where he's an outsider outgrow its
+  // limits.
+  scenario_id = newest_scenario_id(max)
+  max.send(Server.drills.stop(start_drill(max, scenario_id, [responder])))
+  ended = start_drill(max, scenario_id, [responder])
+  running = start_drill(max, scenario_id, [responder])
   for id in [ended, running] {
     for is_reopened in [true, false] { max.send(Server.drills.set_reopened(id, is_reopened)) }
     run_checks(responder, id, ["Disk space"])
@@ -49,7 +46,7 @@ pub fn play_elsewhere(max: TestClient, responder: TestClient) {
 
 fn ask_elsewhere(max: TestClient, responder: TestClient) {
   (pat, pat_id) = invited("Pat")
-  id = start_drill(max, [responder, pat])
+  id = start_drill(max, newest_scenario_id(max), [responder, pat])
   responder_id = teammate_id(max, id, responder.send(Server.account.my_name()))
   check = check_number(max, id, "Feed log")
   responder.send(Server.requests.ask(id, check, pat_id))
@@ -83,7 +80,7 @@ fn play_in_secret(edit worlds: Worlds, other: Scenario) {
   write_in_secret(edit worlds, lee, [copy bo, copy max, signed_in("admin"), anonymous()], other)
 
   // With four on the team, Bo and Max can't end the drill between them.
-  id = start_drill(lee, [ann, bo, max, joined("Di")])
+  id = start_drill(lee, newest_scenario_id(lee), [ann, bo, max, joined("Di")])
   run_checks(ann, id, ["Disk space"])
   post_note(ann, id, "I've looked.", about: "Disk space")
   run_checks(bo, id, ["Feed log"])
@@ -120,8 +117,7 @@ test "a responder can't tell what's in a note that hasn't reached them" {
     (lee, max) = (invited("Lee", :leader).0, invited("Max", :leader).0)
     (ann, bo) = (joined("Ann"), with_changed_password(joined("Bo")))
     play_elsewhere(max, bo)
-    _ = lee.send(Server.library.add(outage()))
-    id = start_drill(lee, [ann, bo])
+    id = start_drill(lee, add_scenario(lee, outage()), [ann, bo])
     run_checks(ann, id, ["Feed log", "Disk space"])
     run_checks(bo, id, ["Feed log"])
     (disk, feed) = (check_number(lee, id, "Disk space"), check_number(lee, id, "Feed log"))
@@ -149,7 +145,7 @@ fn unfold_in_secret(other: Scenario) {
       () => lee.post_call(Server.library.add(other)),
     )
 
-    id = start_drill(lee, [ann, bo])
+    id = start_drill(lee, newest_scenario_id(lee), [ann, bo])
     run_checks(bo, id, ["Feed log"])
     run_checks(ann, id, ["Feed log", "Line 412", "Compare files"])
 
@@ -173,8 +169,7 @@ test "asking for a follow-up doesn't tell a responder what a later note reports 
     (lee, max) = (invited("Lee", :leader).0, invited("Max", :leader).0)
     (ann, bo, cy) = (joined("Ann"), with_changed_password(joined("Bo")), joined("Cy"))
     play_elsewhere(max, bo)
-    _ = lee.send(Server.library.add(unfolding()))
-    id = start_drill(lee, [ann, bo, cy])
+    id = start_drill(lee, add_scenario(lee, unfolding()), [ann, bo, cy])
     run_checks(ann, id, ["Feed log", "Firewall"])
     run_checks(bo, id, ["Feed log"])
     run_checks(cy, id, ["Compare files"])
@@ -218,12 +213,12 @@ test "an outsider, or someone who was taken off, learns nothing before the end o
     (ann, cy) = (joined("Ann"), with_changed_password(joined("Cy")))
     play_elsewhere(max, cy)
     write_in_secret(edit worlds, lee, [copy cy, copy max], other)
-    id = start_drill(lee, [ann, cy])
+    id = start_drill(lee, newest_scenario_id(lee), [ann, cy])
 
     // Cy's own room differs between the worlds, so he mustn't read it.
     cy.send(Server.checks.run(id, check_number(lee, id, "Disk space")))
     take_off(lee, id, "Cy")
-    expect cy.send(Server.team.join(code_of(lee, id))) fails e and e.kind is :forbidden
+    expect join_drill(cy, lee, id) fails e and e.kind is :forbidden
 
     // Ann repeats her finding, so the board and the lessons differ between the worlds too.
     run_checks(ann, id, ["Feed log"])

@@ -5,7 +5,7 @@ import ../share/scenario { unfolding }
 import ./account { sign_in_by_form, signed_in }
 import ./main { play }
 import ./people { id_of }
-import ./team { Pair, running_pair }
+import ./team { Party, running_drill }
 import ./checks { run_checks }
 
 with scenarios, test_tabs
@@ -38,14 +38,14 @@ fn expect_off(tab: BrowserTab) {
 
 test "the switch is off in a new tab, after a reload and after Back, but the note comes back" {
   play(() => {
-    pair = running_pair(scenario: unfolding())
-    first = pair.lee.open_tab("/drills/{pair.id}")
+    party = running_drill(scenario: unfolding(), team_size: 2)
+    first = party.lee.open_tab("/drills/{party.id}")
     turn_on(first)
     first.type("Your note", "A hint")
     wait(3s)
     first.close()
 
-    tab = pair.lee.open_tab("/drills/{pair.id}")
+    tab = party.lee.open_tab("/drills/{party.id}")
     expect_off(tab)
     expect tab.value("Your note") == "A hint"
 
@@ -61,7 +61,7 @@ test "the switch is off in a new tab, after a reload and after Back, but the not
     expect tab.value("Your note") == "A hint"
 
     turn_on(tab)
-    run_checks(pair.ann, pair.id, ["Feed log"])
+    run_checks(party.ann, party.id, ["Feed log"])
     expect becomes_true(1s, () => tab.is_visible("Run by Ann"))
     expect tab.is_checked(switch) and shows_a_secret(tab)
   })
@@ -71,12 +71,12 @@ type Activity = nothing | typing_first | typing | posting | teammate_runs
 type WayBack = reload | new_tab | second_tab | back | forward | link | back_from_another_page
 
 // Returns the tab that then has the drill.
-fn come_back(pair: Pair, tab: BrowserTab, way: WayBack) -> BrowserTab {
+fn come_back(party: Party, tab: BrowserTab, way: WayBack) -> BrowserTab {
   match way {
     :reload => tab.reload()
     :new_tab | :second_tab => {
       if way is :new_tab { tab.close() }
-      return pair.lee.open_tab("/drills/{pair.id}")
+      return party.lee.open_tab("/drills/{party.id}")
     }
     :back => {
       tab.click("Scenarios")
@@ -88,7 +88,7 @@ fn come_back(pair: Pair, tab: BrowserTab, way: WayBack) -> BrowserTab {
     }
     :link => {
       tab.click("Drills")
-      always(() => not shows_a_secret(tab), () => tab.click(css("a[href='/drills/{pair.id}']")))
+      always(() => not shows_a_secret(tab), () => tab.click(css("a[href='/drills/{party.id}']")))
     }
     :back_from_another_page => {
       tab.visit("/account")
@@ -103,18 +103,18 @@ test "whatever the leader was doing, and however they come back, they have to as
   set_time_limit(2m)
   (activity, way) = (each(Activity.all), each(WayBack.all))
   play(() => {
-    pair = running_pair(scenario: unfolding())
-    tab = pair.lee.open_tab("/")
-    tab.click(css("a[href='/drills/{pair.id}']"))
+    party = running_drill(scenario: unfolding(), team_size: 2)
+    tab = party.lee.open_tab("/")
+    tab.click(css("a[href='/drills/{party.id}']"))
     if activity is :typing_first { tab.type("Your note", "A hint") }
     turn_on(tab)
     if activity is :typing | :posting | :teammate_runs { tab.type("Your note", "A hint") }
     if activity is :posting { tab.click("Post") }
-    if activity is :teammate_runs { run_checks(pair.ann, pair.id, ["Feed log"]) }
+    if activity is :teammate_runs { run_checks(party.ann, party.id, ["Feed log"]) }
     wait(3s)
     expect tab.is_checked(switch)
 
-    again = come_back(pair, tab, way)
+    again = come_back(party, tab, way)
     expect_off(again)
     is_unsent = activity is :typing_first | :typing | :teammate_runs
     if way is not :second_tab {
@@ -128,8 +128,8 @@ test "whatever the leader was doing, and however they come back, they have to as
 // A browser may keep the whole page, vars and all, while another site is in its tab.
 test "the switch goes off as the browser puts the page away" {
   play(() => {
-    pair = running_pair(scenario: unfolding())
-    tab = pair.lee.open_tab("/drills/{pair.id}")
+    party = running_drill(scenario: unfolding(), team_size: 2)
+    tab = party.lee.open_tab("/drills/{party.id}")
     turn_on(tab)
     tab.fire_event(css("body"), "pagehide")
     expect_off(tab)
@@ -138,8 +138,8 @@ test "the switch goes off as the browser puts the page away" {
 
 test "the switch is off for a leader who signs in again under the same screen" {
   play(() => {
-    pair = running_pair(scenario: unfolding())
-    tab = pair.lee.open_tab("/drills/{pair.id}")
+    party = running_drill(scenario: unfolding(), team_size: 2)
+    tab = party.lee.open_tab("/drills/{party.id}")
     turn_on(tab)
     admin = signed_in("admin")
     for is_disabled in [true, false] {

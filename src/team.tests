@@ -6,10 +6,10 @@ import ./account { UserName, joined, rename_to, signed_in }
 import ./board { post_note }
 import ./causes { agree_on, attack, back_cause, full_disk }
 import ./checks { check_number, run_checks }
-import ./drills { open_outage }
+import ./drills
 import ./home
 import ./lessons
-import ./library
+import ./library { add_scenario }
 import ./main { play }
 import ./people { invited }
 import ./requests
@@ -18,26 +18,45 @@ import ./debrief
 
 with scenarios
 
-pub fn code_of(leader: TestClient, id: Str) -> Text {
-  leader.send(Server.room.get(id)).code else panic("the leader is sent the code")
-}
+// ## Setting up a drill
 
 pub data Party { id: Text, lee: TestClient, ann: TestClient, bo: TestClient, cy: TestClient }
 
-// Lee has opened a drill of the usual scenario, and Ann, Bo and Cy have joined it.
-pub fn waiting_drill(scenario: Scenario = outage()) -> Party {
+// Lee has opened a drill, and Ann, Bo and Cy have joined it. A smaller team leaves out the last of
+// those, who still has an account.
+pub fn waiting_drill(scenario: Scenario = outage(), team_size: Int = 3) -> Party {
   lee = invited("Lee", :leader).0
-  id = lee.send(Server.drills.open(lee.send(Server.library.add(scenario))))
-  party = Party { id, lee, ann: joined("Ann"), bo: joined("Bo"), cy: joined("Cy") }
-  joining = Server.team.join(code_of(party.lee, party.id))
-  for responder in [party.ann, party.bo, party.cy] { _ = responder.send(joining) }
+  (ann, bo, cy) = (joined("Ann"), joined("Bo"), joined("Cy"))
+  responders = [copy ann, copy bo, copy cy]
+  id = open_drill(lee, add_scenario(lee, scenario), responders[..team_size])
+  Party { id, lee, ann, bo, cy }
+}
+
+pub fn running_drill(scenario: Scenario = outage(), team_size: Int = 3) -> Party {
+  party = waiting_drill(scenario: scenario, team_size: team_size)
+  party.lee.send(Server.drills.start(party.id))
   party
 }
 
-pub fn running_drill(scenario: Scenario = outage()) -> Party {
-  party = waiting_drill(scenario: scenario)
-  party.lee.send(Server.drills.start(party.id))
-  party
+// This and the next are for other people, or for a second drill. Each returns the drill's id.
+pub fn open_drill(leader: TestClient, scenario_id: Str, responders: [TestClient]) -> Text {
+  id = leader.send(Server.drills.open(scenario_id))
+  for responder in responders { join_drill(responder, leader, id) }
+  id
+}
+
+pub fn start_drill(leader: TestClient, scenario_id: Str, responders: [TestClient]) -> Text {
+  id = open_drill(leader, scenario_id, responders)
+  leader.send(Server.drills.start(id))
+  id
+}
+
+pub fn join_drill(person: TestClient, leader: TestClient, id: Str) {
+  _ = person.send(Server.team.join(code_of(leader, id)))
+}
+
+pub fn code_of(leader: TestClient, id: Str) -> Text {
+  leader.send(Server.room.get(id)).code else panic("the leader is sent the code")
 }
 
 pub fn teammate_id(viewer: TestClient, id: Str, name: Str) -> Text {
@@ -59,20 +78,7 @@ pub fn Party.withdraw(self, asker: TestClient, name: Str, check: Str) {
   asker.send(Server.requests.withdraw(@id, check_number(@lee, @id, check), @id_of(name)))
 }
 
-pub data Pair { id: Text, lee: TestClient, ann: TestClient, bo: TestClient }
-
-// Lee is running a drill for Ann and Bo.
-pub fn running_pair(scenario: Scenario = short_outage()) -> Pair {
-  lee = invited("Lee", :leader).0
-  id = lee.send(Server.drills.open(lee.send(Server.library.add(scenario))))
-  pair = Pair { id, lee, ann: joined("Ann"), bo: joined("Bo") }
-  for responder in [pair.ann, pair.bo] {
-    _ = responder.send(Server.team.join(code_of(pair.lee, pair.id)))
-  }
-
-  pair.lee.send(Server.drills.start(pair.id))
-  pair
-}
+// ## Joining
 
 test "a leader opens a drill, people join by its code or its link, and it starts for them all"
     with test_tabs {
@@ -143,7 +149,7 @@ test "a responder can't start or cancel a drill, and an outsider can't see it, e
 test "a drill needs someone on its team to start, and takes no more than 40" {
   play(() => {
     lee = signed_in("admin")
-    id = open_outage(lee)
+    id = open_drill(lee, add_scenario(lee, outage()), [])
     expect lee.send(Server.drills.start(id)) fails e and e.message.contains("Wait for")
     joining = Server.team.join(code_of(lee, id))
     for number in 1..=40 {
@@ -170,7 +176,7 @@ test "newcomers can't join a running drill and outvote its team" {
     for name in ["Mal", "Mel", "Mol", "Mul"] {
       wait(1m)  // The server slows down a burst of sign-ups.
       newcomer = joined(name)
-      expect newcomer.send(Server.team.join(code_of(lee, id))) fails e and e.message == has_started
+      expect join_drill(newcomer, lee, id) fails e and e.message == has_started
       expect back_cause(newcomer, id, attack) fails e and e.kind is :not_found
     }
 
@@ -190,9 +196,9 @@ fn enter_code(person: TestClient, code: Str) -> BrowserTab {
 test "only its leader reopens a running drill, and those who come in stay once it's closed again"
     with test_tabs {
   play(() => {
-    Pair { id, lee, ann, .. } = running_pair()
+    Party { id, lee, ann, cy, .. } = running_drill(scenario: short_outage(), team_size: 2)
     (code, leading) = (code_of(lee, id), lee.open_tab("/drills/{id}"))
-    cys = enter_code(joined("Cy"), code)
+    cys = enter_code(cy, code)
     expect cys.is_visible(has_started)
       and leading.texts(css(".door")) == ["Closed to newcomers · {code}"]
     anns = enter_code(ann, code)
@@ -218,8 +224,7 @@ test "a drill can't be reopened before it starts or after it ends" {
     reopen(lee, id)
     lee.send(Server.drills.stop(id))
     expect reopen(lee, id) fails e and e.message == "This drill has ended."
-    expect joined("Di").send(Server.team.join(code_of(lee, id))) fails e
-      and e.message == "That drill has ended."
+    expect join_drill(joined("Di"), lee, id) fails e and e.message == "That drill has ended."
   })
 }
 
@@ -230,7 +235,7 @@ const name_is_taken = "Someone in that drill already has your name. To change yo
 test "a drill keeps the name that someone joined with, and nobody joins with one that's taken"
     with test_tabs {
   play(() => {
-    Pair { id, lee, ann, bo } = running_pair()
+    Party { id, lee, ann, bo, cy: newcomer } = running_drill(scenario: short_outage(), team_size: 2)
     post_note(ann, id, "Hello")
     rename_to(ann, "Bo")
     bos = bo.open_tab("/drills/{id}")
@@ -238,7 +243,7 @@ test "a drill keeps the name that someone joined with, and nobody joins with one
     expect bos.texts(css(".byline")) == ["Ann · minute 0"]
 
     reopen(lee, id)
-    (code, newcomer) = (code_of(lee, id), joined("Cy"))
+    code = code_of(lee, id)
     rename_to(newcomer, "BO")
     tab = enter_code(newcomer, code)
     expect tab.is_visible(name_is_taken)
@@ -351,7 +356,7 @@ test "someone who is taken off is shut out until they're put back, and their tim
     running = Server.checks.run(id, check_number(lee, id, "Home page"))
     expect cy.send(running) fails e and e.kind is :not_found
     expect post_note(cy, id, "Hello?") fails e and e.kind is :not_found
-    expect cy.send(Server.team.join(code_of(lee, id))) fails e and e.kind is :forbidden
+    expect join_drill(cy, lee, id) fails e and e.kind is :forbidden
     expect cy.send(Server.home.current()).is_empty()
     expect lee.send(Server.home.current())[0].team_size == 2
 

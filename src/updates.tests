@@ -8,14 +8,14 @@ import ../share/scenario { Scenario, Update, unfolding }
 import ./board { post_note }
 import ./checks { check_number, run_checks, wait_until }
 import ./main { play }
-import ./team { Pair, running_pair }
+import ./team { Party, running_drill }
 import ./room
 import ./drills
-import ./library
+import ./library { newest_scenario_id }
 
 with scenarios
 
-fn Pair.board(self, viewer: TestClient) -> List<Text> {
+fn Party.board(self, viewer: TestClient) -> List<Text> {
   viewer.send(Server.board.notes(@id)).map(it => "{it.minute} {it.text}")
 }
 
@@ -24,14 +24,14 @@ const first_two: List<Text> = ["5 Reporter calls", "12 Clerk arrives"]
 test "updates are posted once, as the team's time gets to them, and reach people like any note"
     with test_tabs {
   play(() => {
-    pair = running_pair(scenario: unfolding())
-    Pair { id, lee, ann, bo } = pair
+    party = running_drill(scenario: unfolding(), team_size: 2)
+    Party { id, lee, ann, bo, .. } = party
     tab = ann.open_tab("/drills/{id}")
     tab.click("Run Feed log, 3 min")
-    expect pair.board(lee).is_empty() and tab.count(css(".later")) == 0
+    expect party.board(lee).is_empty() and tab.count(css(".later")) == 0
 
     run_checks(bo, id, ["Compare files"])
-    for viewer in [bo, lee] { expect pair.board(viewer) == first_two }
+    for viewer in [bo, lee] { expect party.board(viewer) == first_two }
     wait(2s)
     expect tab.is_visible("2 later notes, the earliest at minute 5")
     expect ["Reporter", "Clerk", "Governor"].all(it => not tab.received_text().contains(it))
@@ -42,7 +42,7 @@ test "updates are posted once, as the team's time gets to them, and reach people
     kill()
     start([])
     run_checks(bo, id, ["Firewall"])
-    for viewer in [bo, lee] { expect pair.board(viewer) == first_two }
+    for viewer in [bo, lee] { expect party.board(viewer) == first_two }
 
     lee.send(Server.drills.stop(id))
     ended = ann.open_tab("/drills/{id}")
@@ -64,11 +64,11 @@ test "updates are posted once, as the team's time gets to them, and reach people
 test "the leader's switch shows the updates still to come, which editing the scenario doesn't change"
     with test_tabs {
   play(() => {
-    pair = running_pair(scenario: unfolding())
-    Pair { id, lee, ann, .. } = pair
+    party = running_drill(scenario: unfolding(), team_size: 2)
+    Party { id, lee, ann, .. } = party
     var edited = Scenario { ..unfolding(), updates: [Update { id: 7, minute: 1, text: "New" }] }
     edited.checks[3].leads = [2]
-    scenario_id = copy lee.send(Server.library.list())[0].id
+    scenario_id = newest_scenario_id(lee)
     _ = lee.send(Server.library.update(scenario_id, calls.Edit.of(unfolding(), edited)))
 
     tab = lee.open_tab("/drills/{id}")
@@ -80,7 +80,7 @@ test "the leader's switch shows the updates still to come, which editing the sce
     wait(2s)
     expect tab.texts(css(".updates p"))
       == ["Minute 12", "Clerk arrives", "Minute 60", "Governor calls"]
-    expect pair.board(lee) == ["5 Reporter calls"]
+    expect party.board(lee) == ["5 Reporter calls"]
   })
 }
 
@@ -92,14 +92,14 @@ test "updates of one minute go as written, and after a note that was posted befo
   }
 
   play(() => {
-    pair = running_pair(scenario: written)
-    Pair { id, lee, ann, bo } = pair
+    party = running_drill(scenario: written, team_size: 2)
+    Party { id, lee, ann, bo, .. } = party
     run_checks(ann, id, ["Firewall"])
     post_note(ann, id, "Mine")
     run_checks(ann, id, ["Feed log"])
     wait_until(bo, id, 11)
     for viewer in [lee, ann, bo] {
-      expect pair.board(viewer) == ["3 Z", "8 Mine", "9 B", "9 A", "9 C"]
+      expect party.board(viewer) == ["3 Z", "8 Mine", "9 B", "9 A", "9 C"]
     }
   })
 }
@@ -107,38 +107,38 @@ test "updates of one minute go as written, and after a note that was posted befo
 test "an update counts toward nobody's 200 notes, and is posted though they've used them up" {
   set_time_limit(2m)
   play(() => {
-    pair = running_pair(scenario: unfolding())
-    Pair { id, lee, ann, .. } = pair
+    party = running_drill(scenario: unfolding(), team_size: 2)
+    Party { id, lee, ann, .. } = party
     run_checks(ann, id, ["Firewall"])
     for _ in 0..200 { post_note(ann, id, "More") }
     run_checks(ann, id, ["Compare files"])
-    expect pair.board(lee).filter(it => it != "8 More") == first_two
+    expect party.board(lee).filter(it => it != "8 More") == first_two
   })
 }
 
 test "when several checks pass an update's minute at once, it's posted once" {
   play(() => {
-    pair = running_pair(scenario: unfolding())
+    party = running_drill(scenario: unfolding(), team_size: 2)
     (team, check) =
-      ([copy pair.ann, copy pair.bo], check_number(pair.lee, pair.id, "Compare files"))
+      ([copy party.ann, copy party.bo], check_number(party.lee, party.id, "Compare files"))
     simulate(only: [], () => {
-      replies = tasks.map_index(3, i => team[i % 2].post_call(Server.checks.run(pair.id, check)))
+      replies = tasks.map_index(3, i => team[i % 2].post_call(Server.checks.run(party.id, check)))
       expect replies.all(reply => reply.status() == 200)
     })
 
-    expect pair.board(pair.lee) == first_two
+    expect party.board(party.lee) == first_two
   })
 }
 
 test "a check and its updates are saved together, even if the server crashes or its disk fails" {
   play(() => {
-    pair = running_pair(scenario: unfolding())
-    Pair { id, lee, bo, .. } = pair
+    party = running_drill(scenario: unfolding(), team_size: 2)
+    Party { id, lee, bo, .. } = party
     check = check_number(lee, id, "Compare files")
     _ = simulate(() => bo.post_call(Server.checks.run(id, check)))
     is_saved = lee.send(Server.room.get(id)).team_time == 12
-    expect pair.board(lee) == if is_saved { first_two } else { [] }
+    expect party.board(lee) == if is_saved { first_two } else { [] }
     run_checks(bo, id, ["Compare files"])
-    expect pair.board(lee) == first_two
+    expect party.board(lee) == first_two
   })
 }
