@@ -78,7 +78,7 @@ test "someone with a check to report has to say what kind their note is" with te
   })
 }
 
-test "they're asked for each note, until they've reported it themselves" with test_tabs {
+test "someone is asked each note's kind until they've reported their check themselves" with test_tabs {
   play(() => {
     Party { id, ann, bo, .. } = running_drill(scenario: short_outage(), team_size: 2)
     for responder in [ann, bo] { run_checks(responder, id, ["Feed log"]) }

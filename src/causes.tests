@@ -62,7 +62,8 @@ test "a cause isn't named if a backer changes their mind while the question is o
   })
 }
 
-test "nor is it if they change their mind while the request is on its way" with test_tabs {
+test "a cause isn't named if a backer changes their mind while the naming is on its way"
+    with test_tabs {
   play(() => {
     Party { id, ann, bo, .. } = running_drill()
     for responder in [ann, bo] { back_cause(responder, id, full_disk) }

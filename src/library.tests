@@ -262,7 +262,7 @@ test "a lead that's unknown, the check itself or repeated is refused" {
   expect_refusal("[4,3]", each("[4,9]", "[4,5]", "[4,3,4]"), "Each lead has to be another check")
 }
 
-test "so is a fourth lead" {
+test "a fourth lead is refused" {
   expect_refusal("[4,3]", "[4,3,2,1]", "Choose up to three leads.")
 }
 
@@ -279,7 +279,7 @@ test "an update that's outside minutes 1 to 240, blank, too long or repeats an i
   expect_refusal(good, bad, message)
 }
 
-test "so is an eleventh update" {
+test "an eleventh update is refused" {
   more = List.filled_by(8, i => `{"minute":9,"text":"More","id":` + "{20 + i}},")
   expect_refusal(`"updates":[`, `"updates":[` + more.join(""), "List up to 10 updates.")
 }

@@ -110,7 +110,7 @@ test "no text that people write makes a screen too wide" with scenarios, test_ta
   })
 }
 
-test "nor does a request, or the list of teammates to ask" with scenarios, test_tabs {
+test "no request, or list of teammates to ask, makes a screen too wide" with scenarios, test_tabs {
   play(() => {
     (lee, ann, bo) = (signed_in("admin"), joined("Ann"), joined("Bo"))
     rename_to(ann, "A{word(99)}")

@@ -80,7 +80,7 @@ test "a request that has just come doesn't take a click that was meant for anoth
   })
 }
 
-test "nor does a follow-up that a teammate's report has just opened" {
+test "a follow-up that has just opened doesn't take a click that was meant for another check" {
   var scenario = three_checks()
   scenario.checks.extend([
     Check { ..unfolding().checks[3], area: :website },
@@ -245,7 +245,7 @@ test "someone's own checks, waits, notes, picks and requests bring no question" 
 }
 
 // Back first shows the screen as it was left.
-test "a change that's caught up with after Back counts too" {
+test "a press just after catching up from Back is asked about" {
   play(() => {
     party = running_drill(scenario: three_checks())
     tab = bos_tab(party)
@@ -258,7 +258,7 @@ test "a change that's caught up with after Back counts too" {
   })
 }
 
-test "so does being put back on the team" {
+test "a press just after being put back on the team is asked about" {
   play(() => {
     party = running_drill(scenario: three_checks())
     tab = bos_tab(party)
@@ -271,7 +271,7 @@ test "so does being put back on the team" {
   })
 }
 
-test "so does a report that gets to the menu before it gets to the board" {
+test "a press is asked about if a report has got to the menu, and not yet to the board" {
   play(() => {
     party = running_drill(scenario: unfolding())
     Party { id, ann, bo, .. } = party

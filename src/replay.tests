@@ -307,7 +307,7 @@ test "the timeline matches a plain model" (steps: List<Step>) { expect_like_mode
 
 // A drawn report is often refused, since its check hasn't been run. Here everyone begins with the
 // first two checks, and with a different clock.
-test "so it does for a team that has plenty to report" (steps: List<Step>) {
+test "the timeline matches the model for a team that has plenty to report" (steps: List<Step>) {
   opening: List<Step> = [
     :run(0, 0), :run(0, 1), :run(0, 3), :run(1, 0), :run(1, 1), :run(2, 1), :run(2, 2), :run(2, 0),
   ]
@@ -323,7 +323,9 @@ pub const winding_steps: [Step] = [
   :report(0, 0), :report(0, 1), :run(0, 0), :run(0, 2), :back(0, 0), :back(0, 1),
 ]
 
-test "so does that of a drill with a bit of everything" { expect_like_model(winding_steps) }
+test "the timeline matches the model for a drill with a bit of everything" {
+  expect_like_model(winding_steps)
+}
 
 // Ann and Cy catch up with Bo in different ways, and Ann goes on to pass him.
 pub const waiting_steps: [Step] = [
@@ -332,7 +334,7 @@ pub const waiting_steps: [Step] = [
   :wait(1, 20), :set_off(1, true), :wait(1, 24),
 ]
 
-test "so does that of one with waits" (steps: List<Step>) {
+test "the timeline matches the model for a drill with waits" (steps: List<Step>) {
   expect_like_model(waiting_steps + steps)
 }
 
@@ -343,7 +345,7 @@ pub const branching_steps: [Step] = [
   :wait(2, 20), :run(2, 2), :set_off(2, true), :run(0, 1), :report(0, 1), :run(0, 3), :run(0, 2),
 ]
 
-test "so does that of one with follow-ups and updates" (steps: List<Step>) {
+test "the timeline matches the model for a drill with follow-ups and updates" (steps: List<Step>) {
   expect_like_model(branching_steps[..each(0, 6, 14)] + steps, is_branching: true)
 }
 

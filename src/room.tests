@@ -185,24 +185,24 @@ test "two drills at once each match the model" (steps: Steps, cause: CauseNumber
 
 // Drawn steps seldom post a note while the clocks are apart, so here they begin that way, with
 // notes that reach each person in a different order.
-test "so do two whose clocks begin apart" (steps: Steps) {
+test "two drills match the model when the clocks begin apart" (steps: Steps) {
   set_time_limit(2m)
   opening: [Step] = [:run(0, 0), :run(1, 2), :report(1, 2), :announce, :report(0, 0)]
   expect_like_model(opening.map(step => (DrillNumber(0), copy step)) + steps, 1)
 }
 
-test "so do two that have a bit of everything, whichever cause is named" {
+test "two drills with a bit of everything match the model, whichever cause is named" {
   var steps: List<(DrillNumber, Step)> = [(1, :run(2, 2)), (1, :back(0, 0)), (1, :back(2, 0))]
   for step in winding_steps { steps.push((0, step)) }
   expect_like_model(steps, each(0..3))
 }
 
-test "so does one with waits" {
+test "a drill with waits matches the model" {
   expect_like_model(waiting_steps.map(step => (DrillNumber(0), copy step)), 1)
 }
 
 // The first drill has reports on the same checks, which mustn't open anything in the second.
-test "so does one with follow-ups and updates" (steps: Steps) {
+test "a drill with follow-ups and updates matches the model" (steps: Steps) {
   set_time_limit(2m)
   elsewhere: List<(DrillNumber, Step)> = [(0, :run(0, 1)), (0, :report(0, 1))]
   opening = branching_steps.map(step => (DrillNumber(1), copy step))
@@ -211,7 +211,7 @@ test "so does one with follow-ups and updates" (steps: Steps) {
 
 // Drawn steps seldom meet a request, so here both drills begin with some. In the second, the disk
 // is hidden from Bo and Cy.
-test "so do two with requests" (steps: Steps) {
+test "two drills with requests match the model" (steps: Steps) {
   set_time_limit(2m)
   opening: List<(DrillNumber, Step)> = [
     (0, :ask(0, 1, 0)), (0, :ask(1, 2, 1)), (0, :ask(2, 0, 2)), (0, :ask(0, 2, 3)),
@@ -224,7 +224,7 @@ test "so do two with requests" (steps: Steps) {
 
 // Cy catches up on Ann's first report when he's put back. He then misses Bo's, though it has an
 // earlier minute, and taking him off once more, as from a second tab, doesn't show it to him.
-test "so does one where someone is taken off, put back and taken off again" {
+test "a drill matches the model when someone is taken off, put back and taken off again" {
   steps: [Step] = [
     :run(0, 1), :run(0, 0), :run(1, 0), :run(2, 3), :set_off(2, true), :report(0, 0),
     :set_off(2, false), :set_off(2, true), :report(1, 0), :report(0, 1), :set_off(2, true),

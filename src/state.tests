@@ -41,7 +41,7 @@ test "no two of a scenario's causes, or of its checks, have one id" {
     == (cause_id is 1 | 9 and check_id is 4 | 7)
 }
 
-test "nor do two of its updates" {
+test "no two of a scenario's updates have one id" {
   var written = unfolding()
   written.updates[2].id = each(1, 7)
   expect is_allowed(State {}, "lee", db => db.scenarios.put(("lee", "1"), Private("lee", written)))
