@@ -87,6 +87,9 @@ pub fn three_checks() -> Scenario {
   Scenario { ..unfolding(), checks: unfolding().checks[..3], updates: [] }
 }
 
+// Those three, and Line 412 (5 min), which is a follow-up to Feed log.
+pub fn four_checks() -> Scenario { Scenario { ..three_checks(), checks: unfolding().checks[..4] } }
+
 expect outage().todo().is_empty() and unfolding().todo().is_empty()
 
 test "leads that loop leave a scenario unfinished, and a check in the loop is named" {

@@ -1,13 +1,14 @@
 import tasks
 import test_tabs { css }
 import server/scenarios { TestClient, becomes_true, wait }
-import ./account { joined }
+import ./account { joined, sign_in_by_form }
 import ./checks { check_number, run_checks }
 import ./main { play }
-import ./team { Party, running_drill, waiting_drill }
+import ./team { Party, running_drill, start_drill, waiting_drill }
+import ./library { newest_scenario_id }
 import ./drills
 import ./room
-import ../share/scenario { short_outage }
+import ../share/scenario { four_checks, short_outage }
 
 with scenarios
 
@@ -78,7 +79,8 @@ test "someone with a check to report has to say what kind their note is" with te
   })
 }
 
-test "someone is asked each note's kind until they've reported their check themselves" with test_tabs {
+test "someone is asked each note's kind until they've reported their check themselves"
+    with test_tabs {
   play(() => {
     Party { id, ann, bo, .. } = running_drill(scenario: short_outage(), team_size: 2)
     for responder in [ann, bo] { run_checks(responder, id, ["Feed log"]) }
@@ -205,6 +207,48 @@ test "someone who reaches the limit of notes doesn't silence the rest" {
     for _ in 0..200 { post_note(ann, id, "More") }
     expect post_note(ann, id, "More") fails e and e.message.contains("200 notes")
     post_note(bo, id, "Enough")
+  })
+}
+
+// ## Unsent notes
+
+test "an unsent note comes back in its own drill until it's discarded, and is listed after the end"
+    with test_tabs {
+  play(() => {
+    Party { id, lee, ann, .. } = running_drill(scenario: four_checks())
+    other_id = start_drill(lee, newest_scenario_id(lee), [ann])
+    first = ann.open_tab("/drills/{id}")
+    first.type("Your note", "Half a thought")
+    wait(3s)
+    first.close()
+
+    tab = ann.open_tab("/drills/{other_id}")
+    expect tab.value("Your note") == ""
+    tab.visit("/drills/{id}")
+    expect tab.value("Your note") == "Half a thought"
+    tab.click("Discard")
+    tab.reload()
+    expect tab.value("Your note") == ""
+
+    tab.type("Your note", "Too late")
+    lee.send(Server.drills.stop(id))
+    expect becomes_true(5s, () => tab.is_visible("The true cause"))
+    expect tab.screen().ends_with("it hasn't been saved.\nYour note\nToo late\n[Discard]")
+    expect texts(ann, id).is_empty()
+  })
+}
+
+test "an unsent note is erased when its author signs out" with test_tabs {
+  play(() => {
+    Party { id, ann, .. } = running_drill(scenario: four_checks())
+    tab = ann.open_tab("/drills/{id}")
+    tab.type("Your note", "A secret")
+    wait(3s)
+    tab.click("Sign out")
+    sign_in_by_form(tab, "ann", "a-password")
+    tab.visit("/drills/{id}")
+    wait(3s)
+    expect tab.value("Your note") == "" and not tab.screen().contains("A secret")
   })
 }
 

@@ -1,13 +1,16 @@
 import tasks
 import test_tabs { css }
 import server/scenarios { TestClient, becomes_true, wait }
+import ../share/scenario { four_checks }
 import ./account { joined }
 import ./board { post_note }
 import ./checks { run_checks }
 import ./drills
+import ./library { add_scenario }
 import ./main { play }
+import ./people { invited }
 import ./room
-import ./team { Party, join_drill, reopen, running_drill, waiting_drill }
+import ./team { Party, join_drill, reopen, running_drill, start_drill, take_off, waiting_drill }
 
 with scenarios
 
@@ -93,6 +96,23 @@ test "exactly half isn't enough, and neither the leader nor an outsider has a sa
     expect lee.send(naming) fails e and e.kind is :forbidden
     expect joined("Mal").send(naming) fails e and e.kind is :not_found
     ann.send(naming)
+  })
+}
+
+test "a responder whom any leader has disabled counts toward a majority until they're taken off" {
+  play(() => {
+    (lee, max) = (invited("Lee", :leader).0, invited("Max", :leader).0)
+    (ann, (di, di_id)) = (joined("Ann"), invited("Di"))
+    id = start_drill(lee, add_scenario(lee, four_checks()), [ann, di])
+    max.send(Server.people.set_disabled(di_id, true))
+    expect di.send(Server.room.get(id)) fails e and e.kind is :signed_out
+    back_cause(ann, id, attack)
+    naming = Server.causes.name(id, attack)
+    expect ann.send(naming) fails e
+      and e.message.starts_with("More than half of the team has to back")
+    take_off(lee, id, "Di")
+    ann.send(naming)
+    expect phase(ann, id) is :ended
   })
 }
 

@@ -5,6 +5,7 @@ import ./account { joined }
 import ./drills
 import ./library
 import ./main { play }
+import ./presses { let_screen_settle }
 import ./room
 import ./team { Party, join_drill, open_drill, running_drill, waiting_drill }
 import ../share/scenario { short_outage }
@@ -38,7 +39,7 @@ test "each person reads only their own findings, and the team's time is the high
     anns.click("Run Home page, 3 min")
     anns.click("Run Feed log, 5 min")
     expect becomes_true(1s, () => bos.texts(css(".digits"))[1] == "8 min")
-    wait(1s)
+    let_screen_settle()
     bos.click("Run Disk space, 12 min")
     expect becomes_true(2s, () => anns.is_visible("Run by Bo"))
 

@@ -7,6 +7,7 @@ import ./causes { agree_on, attack, back_cause, full_disk, stale_cache }
 import ./checks { check_number, run_checks, wait_until }
 import ./drills
 import ./main { play }
+import ./presses { let_screen_settle }
 import ./team { Party, running_drill, start_drill, take_off }
 import ./library { add_scenario }
 import ./board
@@ -200,7 +201,7 @@ test "someone who waits for a report, and acts on it, is shown doing so in that 
     expect not tab.received_text().contains("It's full.")
     expect tab.texts(css(".runners")) == ["Run by you", "Run by Bo"]
 
-    wait(1s)
+    let_screen_settle()
     tab.click("Wait until minute 12")
     expect tab.texts(css(".note .prose")) == ["It's full."]
     tab.type("Your note", "Thanks")

@@ -284,6 +284,28 @@ test "an eleventh update is refused" {
   expect_refusal(`"updates":[`, `"updates":[` + more.join(""), "List up to 10 updates.")
 }
 
+test "a finding of 1,000 characters is saved, and one more is refused" with test_tabs {
+  longest = "é".repeat(1_000)
+  play(() => {
+    lee = invited("Lee", :leader).0
+    id = add_scenario(lee, Scenario { ..outage(), checks: outage().checks[..1] })
+    tab = lee.open_tab("/scenarios/{id}")
+    tab.type("Finding of check 1", longest)
+    tab.click("Save scenario")
+    expect lee.send(Server.library.one(id)).checks[0].finding == longest
+
+    tab.click("Edit Outage")
+    tab.type("Finding of check 1", "{longest}é")
+    tab.click("Save scenario")
+    expect tab.is_visible("Keep this to 1,000 characters.")
+    expect lee.send(Server.library.one(id)).checks[0].finding == longest
+  })
+}
+
+test "a finding of 1,001 characters is refused by the server" {
+  expect_refusal("It has an accent.", "é".repeat(1_001), "Keep this to 1,000 characters.")
+}
+
 test "leads that loop can be saved, but no drill can be opened from them" {
   var looped = unfolding()
   looped.checks[0].leads = [5]

@@ -2,7 +2,7 @@
 import random
 import test_tabs { BoundingBox, BrowserTab, css, role }
 import server/scenarios { becomes_true, wait }
-import ../share/scenario { Check, Scenario, three_checks, unfolding }
+import ../share/scenario { Check, Scenario, four_checks, three_checks, unfolding }
 import ./board { post_note }
 import ./causes { back_cause }
 import ./checks { clocks, run_checks, wait_until }
@@ -12,6 +12,10 @@ import ./drills
 import ./room
 
 with scenarios, test_tabs
+
+// For a second after someone else has acted, Run and Wait ask first. A test that isn't about that
+// question calls this before it presses one.
+pub fn let_screen_settle() { wait(1s) }
 
 type Hand = moving_mouse | resting_mouse | finger
 data Point { x: F64, y: F64 }
@@ -241,6 +245,23 @@ test "someone's own checks, waits, notes, picks and requests bring no question" 
     }
 
     expect bos_clock(party) == 21
+  })
+}
+
+test "a press just after one's own no thanks is asked about, and a later one isn't" {
+  play(() => {
+    party = running_drill(scenario: four_checks())
+    party.ask(party.ann, "Bo", "Feed log")
+    tab = bos_tab(party)
+    tab.click("No thanks to Feed log")
+    wait(500ms)
+    tab.click("Run Firewall, 8 min")
+    expect question(tab) == about_firewall
+    tab.click("Cancel")
+    expect bos_clock(party) == 0
+    wait(2s)
+    tab.click("Run Firewall, 8 min")
+    expect bos_clock(party) == 8
   })
 }
 

@@ -1,7 +1,11 @@
-import server/scenarios
+import test_tabs { BrowserTab, css }
+import server/scenarios { becomes_true }
+import ./account { joined }
 import ./main { play }
-import ./team { running_drill }
+import ./team { enter_code, running_drill }
 import ./checks { run_checks, wait_until }
+import ./people { invited }
+import ./presses { let_screen_settle }
 import ./room
 import ./board { report_on }
 
@@ -51,5 +55,56 @@ test "two people who report can have every key finding of a sample within its ta
     run = seen.checks.filter(it => not it.others.is_empty()).map(it => it.name)
     expect sample.checks.all(it => not it.is_key or run.has(it.name))
     expect seen.team_time <= sample.target
+  })
+}
+
+// ## The example in README.md
+
+fn press_run(tab: BrowserTab, name: Str, minutes: Int) {
+  let_screen_settle()
+  tab.click("Run {name}, {minutes} min")
+}
+
+test "Ann and Bo solve the frozen totals at minute 20, as README.md says"
+    with scenarios, test_tabs {
+  play(() => {
+    lee = invited("Lee", :leader).0.open_tab("/")
+    lee.click("Scenarios")
+    lee.click("Add the samples")
+    lee.click("Open a drill of The totals are frozen")
+    code = copy lee.texts(css(".code"))[0]
+    (ann, bo) = (enter_code(joined("Ann"), code), enter_code(joined("Bo"), code))
+    let_screen_settle()
+    lee.click("Start the drill")
+    expect becomes_true(2s, () => ann.is_visible("Your clock"))
+
+    press_run(ann, "Read the importer's log", 8)
+    ann.click("Tell the team about Read the importer's log")
+    ann.type("Your note", "It stops at line 412.")
+    ann.click("Post")
+    press_run(ann, "Compare the 8:15 and 8:20 files", 12)
+    expect not bo.screen().contains("It stops at line 412.")
+    press_run(bo, "Call the tabulation room", 10)
+    expect bo.is_visible("It stops at line 412.")
+    press_run(bo, "Import a copy without the write-ins", 5)
+    expect bo.texts(css(".clock-row")) == ["Ann 20 min", "Bo (you) 15 min"]
+
+    for tab in [ann, bo] {
+      let_screen_settle()
+      tab.click("Back The importer is rejecting the results file")
+    }
+
+    agreed = "The team has agreed, and any of them can now name it."
+    expect becomes_true(2s, () => lee.is_visible(agreed)) and not lee.is_visible("Name the cause")
+    bo.click("Name the cause")
+    bo.click("Name it")
+
+    for tab in [lee, ann, bo] {
+      headline = "Solved. Bo named the true cause for the team at minute 20."
+      expect becomes_true(5s, () => tab.is_visible(headline))
+      expect tab.texts(css(".stats dd:first-of-type")) == ["20 min", "15 min", "0 min", "1 of 4"]
+      expect tab.texts(css(".openings li"))
+        == ["Opened for Bo at minute 10", "Never opened for Ann"]
+    }
   })
 }

@@ -1,8 +1,9 @@
 // The leader's switch for the findings and the cause. Their screen may be on the wall.
 import test_tabs { BrowserTab, css }
 import server/scenarios { becomes_true, wait }
-import ../share/scenario { unfolding }
+import ../share/scenario { four_checks, unfolding }
 import ./account { sign_in_by_form, signed_in }
+import ./board { post_note }
 import ./main { play }
 import ./people { id_of }
 import ./team { Party, running_drill }
@@ -150,5 +151,25 @@ test "the switch is off for a leader who signs in again under the same screen" {
     wait(1s)
     sign_in_by_form(tab, "lee", "a-password")
     expect_off(tab)
+  })
+}
+
+test "with the switch off the board still names a follow-up, and another tab doesn't turn it off" {
+  play(() => {
+    Party { id, lee, ann, .. } = running_drill(scenario: four_checks())
+    run_checks(ann, id, ["Feed log", "Line 412"])
+    post_note(ann, id, "A comma", about: "Line 412")
+    tab = lee.open_tab("/drills/{id}")
+    expect tab.texts(css(".topic")) == ["Line 412"]
+      and tab.texts(css(".note .prose")) == ["A comma"]
+    expect tab.texts(css(".check-name")) == ["Feed log", "Firewall", "Compare files"]
+    expect four_checks().checks.all(it => not tab.screen().contains(it.finding))
+
+    turn_on(tab)
+    tab.hide()
+    wait(1m)
+    tab.show()
+    wait(2s)
+    expect tab.is_checked(switch) and tab.is_visible("It has an accent.")
   })
 }

@@ -1,7 +1,7 @@
 import tasks
 import test_tabs { BrowserTab, css }
 import server/scenarios { TestClient, anonymous, becomes_true, wait }
-import ../share/scenario { Scenario, outage, short_outage }
+import ../share/scenario { Scenario, four_checks, outage, short_outage }
 import ./account { UserName, joined, rename_to, signed_in }
 import ./board { post_note }
 import ./causes { agree_on, attack, back_cause, full_disk }
@@ -186,7 +186,7 @@ test "newcomers can't join a running drill and outvote its team" {
 
 pub fn reopen(leader: TestClient, id: Str) { leader.send(Server.drills.set_reopened(id, true)) }
 
-fn enter_code(person: TestClient, code: Str) -> BrowserTab {
+pub fn enter_code(person: TestClient, code: Str) -> BrowserTab {
   tab = person.open_tab("/")
   tab.type("Drill code", code)
   tab.click("Join the team")
@@ -318,6 +318,17 @@ test "the names that are taken are those in the drill, whatever their case" {
     } else {
       expect di.send(joining) == id
     }
+  })
+}
+
+test "a name that only looks like a teammate's isn't taken" {
+  play(() => {
+    lee = invited("Lee", :leader).0
+    (id, twin) = (open_drill(lee, add_scenario(lee, four_checks()), [joined("Bo")]), joined("Di"))
+    cyrillic: UserName = "B\u{43e}"
+    rename_to(twin, cyrillic)
+    join_drill(twin, lee, id)
+    expect lee.send(Server.room.get(id)).team.map(it => it.name) == ["Bo", cyrillic]
   })
 }
 
