@@ -88,7 +88,9 @@ pub fn three_checks() -> Scenario {
 }
 
 // Those three, and Line 412 (5 min), which is a follow-up to Feed log.
-pub fn four_checks() -> Scenario { Scenario { ..three_checks(), checks: unfolding().checks[..4] } }
+pub fn four_checks() -> Scenario {
+  Scenario { ..three_checks(), checks: unfolding().checks[..4] }
+}
 
 expect outage().todo().is_empty() and unfolding().todo().is_empty()
 

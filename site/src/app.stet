@@ -31,11 +31,7 @@ claim before Server.checks.wait(_, _) {
 // This takes a screen's place if there's no such address, or if a query that the screen awaits is
 // refused.
 view ErrorPage(error: CallError) at else in Layout {
-  // A drill's buttons take this page's place when the leader puts someone back on the team.
-  task note_going {
-    on_exit(() => presses.note_change())
-    await until false
-  }
+  <presses.WatchErrorPage/>
 
   // If a session has just ended, the layout is already offering a sign-in.
   if error.kind is :signed_out and not Server.session_ended {

@@ -1,13 +1,11 @@
 // The menu of checks, with the findings that this person has paid for.
 import icons { Icon }
 import unicode
-import widgets/dialog
 import ../../share/scenario { Area }
-import ../../src/checks
 import ../../src/requests
 import ../../src/room { MenuCheck, Room }
 import ./areas { AreaIcon }
-import ./presses { PricedButton }
+import ./priced_buttons { RunButton }
 import ./request_controls { AskButton, WhoAsked }
 
 pub view CheckMenu(room: Room, shows_findings: Bool, on.report: Int) {
@@ -129,37 +127,6 @@ view CheckRow(room: Room, check: MenuCheck, shows_finding: Bool, on.report) {
       }
     </div>
   </li>
-}
-
-view RunButton(drill_id: Str, check: MenuCheck, on.ran) {
-  fn run(began: MonotonicTime) {
-    is_too_soon = presses.is_too_soon(began)
-    if not check.others.is_empty() {
-      what = if is_too_soon { "“{check.name}”" } else { "it" }
-      is_sure = await dialog.confirm(
-        "This has already been run by {check.others.join(", ")}",
-        detail: "Asking on the board is free. Seeing {what} for yourself costs you {check.minutes} min.",
-        accept: "Run it anyway",
-      )
-
-      if not is_sure { return }
-    } else if is_too_soon {
-      is_sure = await dialog.confirm(
-        "Run “{check.name}”?",
-        detail: "The screen changed just as you pressed. This check costs you {check.minutes} min.",
-        accept: "Run it",
-      )
-
-      if not is_sure { return }
-    }
-
-    await Server.checks.run(drill_id, check.number)
-    await on.ran()
-  }
-
-  <PricedButton aria-label="Run {check.name}, {check.minutes} min" on.press={await run(value)}>
-    "Run · {check.minutes} min"
-  </PricedButton>
 }
 
 fn progress(check: MenuCheck) -> Text {

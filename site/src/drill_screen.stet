@@ -11,12 +11,7 @@ view DrillScreen(id: Text) at "/drills/{id}" in Shell {
   live room = await Server.room.get(id)
   live notes = await Server.board.notes(id)
 
-  task watch {
-    restart on @room, @notes
-
-    presses.watch(@room, @notes)
-  }
-
+  <presses.WatchDrill room={@room} notes={@notes}/>
   <title>{@room.title}</title>
   match @room.phase {
     :waiting => <Lobby room={@room}/>

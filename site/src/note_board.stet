@@ -8,7 +8,7 @@ import ../../src/board { PostedNote }
 import ../../src/drill { LaterNotes }
 import ../../src/room { Room }
 import ./areas { UpdateIcon }
-import ./team_clocks { WaitButton }
+import ./priced_buttons { WaitButton }
 
 pub type NoteKind = general | report(check: Int)
 

@@ -1,6 +1,7 @@
 // Minutes are never given back, and someone else's action can put a button under a press that was
-// meant for something else. So for a second after any such action, those buttons ask first. That
-// doesn't depend on the layout, in which almost anything can move almost anything else.
+// meant for something else. This notices those actions, so that priced_buttons.stet can ask first
+// for a second after each. It doesn't go by the layout, in which almost anything can move almost
+// anything else.
 import ../../src/board { PostedNote }
 import ../../src/room { MenuCheck, Room }
 
@@ -10,35 +11,33 @@ const time_to_notice = 1s
 var last_sight: Sight? = none
 var changed_at = MonotonicTime.distant_past()
 
-// A drill's screen calls this with everything that it draws.
-pub fn watch(room: Room, notes: [PostedNote]) {
-  sight = Sight(room, notes)
-  if @last_sight is some(last) and last.room.id == room.id and have_others_acted(last, sight) {
-    note_change()
-  }
-
-  @last_sight = sight
-}
-
-pub fn note_change() { @changed_at = Clock.monotonic() }
-
 // Whether someone else has changed the screen in the second before a press began, or since.
 pub fn is_too_soon(began: MonotonicTime) -> Bool { began - @changed_at < time_to_notice }
 
-// A button that costs minutes. It says when each press began, since a click only comes at its end.
-pub view PricedButton(on.press: MonotonicTime, children: view(), ...button) {
-  var went_down: MonotonicTime? = none
+// A drill's screen draws this, and passes it everything that it shows.
+pub view WatchDrill(room: Room, notes: [PostedNote]) {
+  task compare {
+    restart on room, notes
 
-  <button
-    class="small"
-    on.pointerdown={@went_down = Clock.monotonic()}
-    on.keydown={@went_down = Clock.monotonic()}
-    on.click={await on.press(@went_down.take() else Clock.monotonic())}
-    ...
-  >
-    children()
-  </button>
+    sight = Sight(room, notes)
+    if @last_sight is some(last) and last.room.id == room.id and have_others_acted(last, sight) {
+      record_change()
+    }
+
+    @last_sight = sight
+  }
 }
+
+// The error page draws this. When the leader puts someone back on the team, the drill's buttons
+// take that page's place, so its going is a change too.
+pub view WatchErrorPage() {
+  task record_on_exit {
+    on_exit(() => record_change())
+    await until false
+  }
+}
+
+fn record_change() { @changed_at = Clock.monotonic() }
 
 // `note_count` has everyone else's notes and the updates, whether or not they've reached this
 // person.

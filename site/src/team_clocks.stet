@@ -1,10 +1,8 @@
 // Everyone's clock, as a bar against the target.
 import icons { Icon }
-import widgets/dialog
-import ../../src/checks
 import ../../src/room { Room, Teammate }
 import ../../src/team
-import ./presses { PricedButton }
+import ./priced_buttons { WaitButton }
 
 pub view TeamClocks(room: Room) {
   <h2>"Clocks"</h2>
@@ -18,29 +16,6 @@ pub view TeamClocks(room: Room) {
       "Wait until the team's time, {room.team_time} min"
     </WaitButton>
   }
-}
-
-pub view WaitButton(room: Room, until: Int, children: view()) {
-  // `until` may move on while they're being asked, so the minute that they pressed is passed in.
-  fn wait(minute: Int, began: MonotonicTime) {
-    if presses.is_too_soon(began) {
-      clock = room.my_clock else panic("only a responder is offered a wait")
-      is_sure = await dialog.confirm(
-        "Wait until minute {minute}?",
-        detail: "The screen changed just as you pressed. This wait costs you {minute - clock} min.",
-        accept: "Wait",
-      )
-
-      if not is_sure { return }
-    }
-
-    await Server.checks.wait(room.id, minute)
-  }
-
-  <PricedButton on.press={await wait(until, value)}>
-    <Icon name={icons.hourglass}/>
-    children()
-  </PricedButton>
 }
 
 view ClockRow(room: Room, teammate: Teammate) {
