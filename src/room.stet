@@ -1,8 +1,9 @@
-// A drill as one of the people in it sees it, while it waits and while it runs.
+// A drill as one of the people in it sees it, at any stage. Once it has ended, debrief.stet has
+// the rest.
 import server/backend { User }
 import ../share/scenario { Area, Update }
-import ./access
-import ./drill { LaterNotes, Phase, Request, Setup }
+import ./access { Board }
+import ./drill { Answer, LaterNotes, Phase, Request, Setup }
 import ./seat { Seat, backers_needed, has_majority, team_time }
 import ./state { State }
 
@@ -145,27 +146,9 @@ export query get(user: User, db: State, id: Text) -> Room {
 
   found = access.drill(db, user.id, id)
   is_leader = found.leader_id == user.id
-  seats = db.team(id)
-  team = seats.map(seat => Teammate(seat, db.name_in(id, seat.user_id), user.id))
+  roster = Roster(db, id, user.id)
   board = access.board(db, user.id, id)
-  reported = board.notes.filter_map(((_, note)) => note.about)
-  prove every number in reported {
-    any (key, note) in db.notes.entries() {
-      key.0 == id and note.about == number and access.may_read_note(db, user.id, id, note)
-    }
-  }
-
-  own_reports =
-    board.notes.filter_map(((_, note)) => if note.author_id == user.id { note.about } else { none })
-  findings = access.findings(db, user.id, id, found.setup)
-  numbers = access.menu(db, user.id, id)
-  requests = shown_requests(db, user.id, id, found.setup, numbers)
-  checks = numbers.map(number => {
-    MenuCheck(found.setup, number, findings[number], requests[number], seats, team, reported)
-  })
-
-  prove every i, number in numbers { checks[i].number == number }
-
+  checks = menu_checks(db, id, found.setup, roster, board, access.menu(db, user.id, id))
   Room {
     id,
     title: found.setup.title,
@@ -176,44 +159,81 @@ export query get(user: User, db: State, id: Text) -> Room {
     leader: db.name_in(id, found.leader_id),
     is_leader,
     code: if is_leader { found.code } else { none },
-    solution: access.answer(db, user.id, id).map(answer => Solution {
-      cause: found.setup.causes[answer.true_cause],
-      key_checks: answer.key_checks,
-      opened_for: opened_for(db, id, found.setup, seats, team),
-      updates_to_come: db.unposted(id, answer.updates),
-    }),
-    team,
-    team_time: team_time(seats),
+    solution: access.answer(db, user.id, id).map(it => Solution(db, id, found.setup, roster, it)),
+    team: roster.teammates(),
+    team_time: team_time(roster.seats),
     my_clock: db.seats.get((id, user.id))?.clock(),
     later_notes: board.later,
-    has_unreported: checks.any(it => it.is_mine and not own_reports.has(it.number)),
+    has_unreported: has_unreported(checks, board, user.id),
     hidden_count: found.setup.menu.size - checks.size,
     checks,
-    suspects: suspects(found.setup, seats, team),
-    backers_needed: backers_needed(seats),
+    suspects: suspects(found.setup, roster),
+    backers_needed: backers_needed(roster.seats),
   }
 }
 
-fn Teammate.new(seat: Seat, name: Str, viewer_id: Str) -> Teammate {
-  Teammate {
+// ## The team
+
+// A drill's seats as one person sees them. `names` has what the drill calls each, by user id.
+data Roster { viewer_id: Text, seats: List<Seat>, names: Map<Text, Text> }
+
+fn Roster.new(db: State, id: Str, viewer_id: Str) -> Roster {
+  seats = db.team(id)
+  named = seats.map(seat => (copy seat.user_id, db.name_in(id, seat.user_id)))
+  Roster { viewer_id, seats, names: Map.of(named, it => it) }
+}
+
+fn Roster.name(self, seat: Seat) -> Text {
+  @names.get(seat.user_id) else panic("every seat is named")
+}
+
+fn Roster.is_viewer(self, seat: Seat) -> Bool { seat.user_id == @viewer_id }
+
+fn Roster.includes_viewer(self, fits: fn(Seat) -> Bool) -> Bool {
+  @seats.any(seat => @is_viewer(seat) and fits(seat))
+}
+
+fn Roster.names_where(self, fits: fn(Seat) -> Bool) -> List<Text> {
+  @seats.filter_map(seat => if fits(seat) { some(@name(seat)) } else { none })
+}
+
+fn Roster.teammates(self) -> List<Teammate> {
+  @seats.map(seat => Teammate {
     id: seat.user_id,
-    name,
-    is_me: seat.user_id == viewer_id,
+    name: @name(seat),
+    is_me: @is_viewer(seat),
     is_off: seat.is_off,
     clock: seat.clock(),
-  }
+  })
 }
 
-// Returns one for each of the drill's checks, which is none unless it's among `menu`.
-pub fn shown_requests(
+// ## The menu
+
+// `menu` has the numbers of the checks that aren't hidden from the viewer.
+fn menu_checks(
   db: State,
-  viewer_id: Str,
   id: Str,
   setup: Setup,
+  roster: Roster,
+  board: Board,
   menu: [Int],
-) -> List<MenuRequest?> {
-  checks = List.filled_by(setup.menu.size, check => check)
-  checks.map(check => if menu.has(check) { request_for(db, viewer_id, id, check) } else { none })
+) -> List<MenuCheck> {
+  reported = board.notes.filter_map(((_, note)) => note.about)
+  menu.map(number => {
+    item = setup.menu[number]
+    MenuCheck {
+      number,
+      name: item.name,
+      area: item.area,
+      minutes: item.minutes,
+      leads: item.leads.map(lead => Text(setup.menu[lead].name)),
+      is_mine: roster.includes_viewer(seat => seat.has_run(number)),
+      others: roster.names_where(seat => seat.has_run(number) and not roster.is_viewer(seat)),
+      is_on_board: reported.has(number),
+      finding: access.finding(db, roster.viewer_id, id, number),
+      request: request_for(db, roster.viewer_id, id, number),
+    }
+  })
 }
 
 fn request_for(db: State, viewer_id: Str, id: Str, check: Int) -> MenuRequest? {
@@ -228,69 +248,69 @@ spec fn Person.stands_for(self, db: State, drill_id: Str, user_id: Str, viewer_i
   @id == user_id and @name == db.name_in(drill_id, user_id) and @is_me == (user_id == viewer_id)
 }
 
+// A request makes no difference to a menu that doesn't have its check. secrecy.stet builds on this.
+pub proof fn menu_ignores_request(earlier: State, db: State, id: Str, check: Int) {
+  require identical(db, State { ..earlier, requests: db.requests })
+  require db.requests.differs_only_at(earlier.requests, (id, check))
+
+  claim every given: (Text, Setup, Roster, Board, List<Int>) {
+    (drill_id, setup, roster, board, menu) = given
+    if menu_checks(earlier, drill_id, setup, roster, board, menu) returns was {
+      if menu_checks(db, drill_id, setup, roster, board, menu) returns now {
+        if drill_id != id or not menu.has(check) { identical(was, now) }
+      }
+    }
+  }
+}
+
+fn has_unreported(checks: [MenuCheck], board: Board, viewer_id: Str) -> Bool {
+  own_reports = board.notes.filter_map(((_, note)) => if note.author_id == viewer_id {
+    note.about
+  } else {
+    none
+  })
+
+  checks.any(it => it.is_mine and not own_reports.has(it.number))
+}
+
+// ## The causes
+
+fn suspects(setup: Setup, roster: Roster) -> List<Suspect> {
+  List.filled_by(setup.causes.size, number => Suspect {
+    number,
+    name: setup.causes[number],
+    is_mine: roster.includes_viewer(seat => not seat.is_off and seat.backs(number)),
+    backers: roster.names_where(seat => not seat.is_off and seat.backs(number)),
+    has_majority: has_majority(roster.seats, number),
+  })
+}
+
+// ## The solution
+
+fn Solution.new(db: State, id: Str, setup: Setup, roster: Roster, answer: Answer) -> Solution {
+  Solution {
+    cause: setup.causes[answer.true_cause],
+    key_checks: answer.key_checks,
+    opened_for: opened_for(db, id, setup, roster),
+    updates_to_come: db.unposted(id, answer.updates),
+  }
+}
+
 // Nothing that was posted after someone was taken off opens a follow-up for them.
-fn opened_for(
-  db: State,
-  id: Str,
-  setup: Setup,
-  seats: [Seat],
-  team: [Teammate],
-) -> Map<Int, List<Text>> {
+fn opened_for(db: State, id: Str, setup: Setup, roster: Roster) -> Map<Int, List<Text>> {
   follow_ups =
     List.filled_by(setup.menu.size, it => it).filter(it => not setup.menu[it].leads.is_empty())
   if follow_ups.is_empty() { return Map() }
   notes = db.board(id)
-  had = seats.map(seat => seat.findings_had(notes[..(seat.notes_seen else notes.size)]))
-  Map.of(follow_ups, number => {
-    places = List.filled_by(team.size, it => it).filter(it => setup.menu[number].is_open(had[it]))
-    (number, places.map(it => team[it].name))
+  findings_by_name = roster.seats.map(seat => {
+    (roster.name(seat), seat.findings_had(notes[..(seat.notes_seen else notes.size)]))
   })
-}
 
-// `seats` and `team` have the same people in the same order.
-fn those_who(seats: [Seat], team: [Teammate], fits: fn(Seat) -> Bool) -> List<Teammate> {
-  var found = List<Teammate>()
-  for i, seat in seats {
-    if fits(seat) { found.push(team[i]) }
-  }
+  Map.of(follow_ups, number => {
+    names = findings_by_name.filter_map(((name, had)) => {
+      if setup.menu[number].is_open(had) { some(copy name) } else { none }
+    })
 
-  found
-}
-
-fn MenuCheck.new(
-  setup: Setup,
-  number: Int,
-  finding: Text?,
-  request: MenuRequest?,
-  seats: [Seat],
-  team: [Teammate],
-  reported: [Int],
-) -> MenuCheck {
-  item = setup.menu[number]
-  runners = those_who(seats, team, seat => seat.has_run(number))
-  MenuCheck {
-    number,
-    name: item.name,
-    area: item.area,
-    minutes: item.minutes,
-    leads: item.leads.map(lead => Text(setup.menu[lead].name)),
-    is_mine: runners.any(it => it.is_me),
-    others: runners.filter(it => not it.is_me).map(it => it.name),
-    is_on_board: reported.has(number),
-    finding,
-    request,
-  }
-}
-
-fn suspects(setup: Setup, seats: [Seat], team: [Teammate]) -> List<Suspect> {
-  List.filled_by(setup.causes.size, number => {
-    backers = those_who(seats, team, seat => not seat.is_off and seat.backs(number))
-    Suspect {
-      number,
-      name: setup.causes[number],
-      is_mine: backers.any(it => it.is_me),
-      backers: backers.map(it => it.name),
-      has_majority: has_majority(seats, number),
-    }
+    (number, names)
   })
 }

@@ -46,6 +46,24 @@ fn reply_to(db: State, user: User, asked: Query) -> Reply {
   }
 }
 
+// If each finding reads the same for someone in two states, so does each drill's list of them.
+proof fn same_findings(earlier: State, db: State, user_id: Str) {
+  require every id: Text {
+    every check: Int {
+      access.finding(db, user_id, id, check) == access.finding(earlier, user_id, id, check)
+    }
+  }
+
+  claim every id: Text {
+    every setup: Setup {
+      identical(
+        access.findings(db, user_id, id, setup),
+        access.findings(earlier, user_id, id, setup),
+      )
+    }
+  }
+}
+
 // A finding makes no difference to anyone but the drill's leader, those on its team who ran that
 // check, and the rest of its team once it has ended.
 pub fn finding_is_hidden(
@@ -67,21 +85,7 @@ pub fn finding_is_hidden(
   before = reply_to(db, user, asked)
   spec earlier = db
   db.findings.put((id, check), other)
-  prove every asked_id: Text {
-    every number: Int {
-      access.finding(db, user.id, asked_id, number)
-        == access.finding(earlier, user.id, asked_id, number)
-    }
-  }
-
-  prove every asked_id: Text {
-    every setup: Setup {
-      identical(
-        access.findings(db, user.id, asked_id, setup),
-        access.findings(earlier, user.id, asked_id, setup),
-      )
-    }
-  }
+  proof same_findings(earlier, db, user.id)
 
   after = reply_to(db, user, asked)
   prove identical(before, after) by { cases asked }
@@ -112,14 +116,7 @@ pub fn answer_is_hidden(
     identical(access.answer(db, user.id, asked_id), access.answer(earlier, user.id, asked_id))
   }
 
-  prove every asked_id: Text {
-    every setup: Setup {
-      identical(
-        access.findings(db, user.id, asked_id, setup),
-        access.findings(earlier, user.id, asked_id, setup),
-      )
-    }
-  }
+  proof same_findings(earlier, db, user.id)
 
   after = reply_to(db, user, asked)
   prove identical(before, after) by { cases asked }
@@ -159,28 +156,8 @@ pub fn request_is_hidden(
   before = reply_to(db, user, asked)
   spec earlier = db
   db.requests.put((id, check), other)
-  prove every asked_id: Text {
-    every setup: Setup {
-      identical(
-        access.findings(db, user.id, asked_id, setup),
-        access.findings(earlier, user.id, asked_id, setup),
-      )
-    }
-  }
-
-  prove every asked_id: Text {
-    every setup: Setup {
-      every menu: List<Int> {
-        if asked_id != id or not menu.has(check) {
-          identical(
-            room.shown_requests(db, user.id, asked_id, setup, menu),
-            room.shown_requests(earlier, user.id, asked_id, setup, menu),
-          )
-        }
-      }
-    }
-  }
-
+  proof same_findings(earlier, db, user.id)
+  proof room.menu_ignores_request(earlier, db, id, check)
   after = reply_to(db, user, asked)
   prove identical(before, after) by { cases asked }
   proof_only(identical(before, after))
