@@ -33,14 +33,13 @@ export query get(user: User, db: State, id: Text) -> Debrief {
       and result.verdict == end.verdict(answer)
       and saved.setup.causes.get(answer.true_cause) == result.true_cause
       and (if end.named is some(cause) { saved.setup.causes.get(cause) == result.named })
-      and replay.is_replay_of(
-        result.timeline,
-        db.team(id),
-        db.board(id),
-        end.goes_by_arrival,
-        saved.setup,
+      and replay.is_replay_of(result.timeline, replay.Rows {
+        setup: saved.setup,
         answer,
-      )
+        team: db.team(id),
+        notes: db.board(id),
+        goes_by_arrival: end.goes_by_arrival,
+      })
   }
 
   claim if succeeds {

@@ -34,7 +34,7 @@ pub data Answer {
 
 // `named` is the cause that the team named, or none if the leader stopped the drill.
 // `goes_by_arrival` is false only if it ended when every note was still shown at once. Its debrief
-// then stays as it was, and dates each report by its stamp.
+// then goes by stamp_dating.stet.
 pub data Ending { at: Moment, by_id: Text, named: Int?, goes_by_arrival: Bool = false }
 
 pub type Verdict = solved | missed | stopped

@@ -2,6 +2,7 @@
 import ../share/timeline { Deed, Event, Fact, Hunch, Lane, Sighting, Span, Timeline }
 import ./drill { Answer, Note, Setup }
 import ./seat { Seat, Stint }
+import ./stamp_dating
 
 // All that's known about a drill. `notes` are in the order that they were posted, and `names` has
 // its leader's and each responder's, by user id.
@@ -11,12 +12,12 @@ pub data Record {
   answer: Answer,
   team: List<Seat>,
   notes: List<Note>,
-  goes_by_arrival: Bool,  // See Ending.
+  goes_by_arrival: Bool,  // This is false only for an earlier build's drill.
   names: Map<Text, Text>,
 }
 
 pub fn Record.timeline(self) -> Timeline {
-  claim is_replay_of(result, @team, @notes, @goes_by_arrival, @setup, @answer)
+  claim is_replay_of(result, @rows())
   claim every check, fact in result.facts { @findings.get(check) == fact.finding }
 
   lanes = @team.map(seat => @lane(seat)).filter(took_part)
@@ -35,7 +36,7 @@ fn Record.name(self, user_id: Str) -> Text { @names.get(user_id) else panic("eve
 fn Record.author(self, note: Note) -> Text? { note.author_id.map(user_id => @name(user_id)) }
 
 fn Record.lane(self, seat: Seat) -> Lane {
-  claim is_lane_of(result, seat, @notes, @goes_by_arrival, @setup, @answer)
+  claim is_lane_of(result, seat, @rows())
   claim @names.get(seat.user_id) == result.name
 
   Lane {
@@ -50,38 +51,38 @@ fn Record.lane(self, seat: Seat) -> Lane {
       is_true: pick.cause == @answer.true_cause,
     }),
     note_minutes: @notes.filter(note => note.author_id == seat.user_id).map(note => note.minute),
-    board_minutes: @board_minutes(seat),
+    board_minutes: if @goes_by_arrival {
+      first_arrivals(seat, @notes, @setup.menu.size)
+    } else {
+      stamp_dating.first_stamps(seat, @notes, @setup.menu.size)
+    },
   }
 }
 
 // For each check, the minute that a report on it first reached this responder.
-fn Record.board_minutes(self, seat: Seat) -> List<Int?> {
-  claim result.size == @setup.menu.size
-  claim every check, first in result { is_first_read(first, check, seat, @notes, @goes_by_arrival) }
+fn first_arrivals(seat: Seat, notes: [Note], check_count: Size) -> List<Int?> {
+  claim result.size == check_count
+  claim every check, first in result { is_first_arrival(first, check, seat, notes) }
 
   // Nobody is said to have had a report before it was made, before it reached them, or at a minute
   // that their clock never got to.
-  claim if @goes_by_arrival {
-    every check, first in result {
-      if first is some(minute) {
-        minute <= seat.clock() and any place, note in @notes {
-          note.about == check and note.minute <= minute and seat.clock_at_note(place) <= minute
-        }
+  claim every check, first in result {
+    if first is some(minute) {
+      minute <= seat.clock() and any place, note in notes {
+        note.about == check and note.minute <= minute and seat.clock_at_note(place) <= minute
       }
     }
   }
 
-  stamps = @notes.map(note => note.minute)
-  minutes = if @goes_by_arrival { seat.arrivals(stamps) } else { copy stamps }
+  arrivals = seat.arrivals(notes.map(note => note.minute))
   clock = seat.clock()
-  places = List.filled_by(seat.notes_seen else @notes.size, place => place)
-  read = places.filter(place => not @goes_by_arrival or minutes[place] <= clock)
-  prove every place, note in @notes {
-    minutes[place] == had_from(seat, place, note, @goes_by_arrival)
-      and read.has(place) == has_had(seat, place, note, @goes_by_arrival)
+  places = List.filled_by(seat.notes_seen else notes.size, place => place)
+  read = places.filter(place => arrivals[place] <= clock)
+  prove every place, note in notes {
+    arrivals[place] == had_from(seat, place, note) and read.has(place) == has_had(seat, place, note)
   }
 
-  List.filled_by(@setup.menu.size, check => first_report(check, @notes, read, minutes))
+  List.filled_by(check_count, check => first_report(check, notes, read, arrivals))
 }
 
 // Of the notes at the places in `read`, the earliest of `minutes` for one that reports on the
@@ -112,7 +113,7 @@ fn spans(seat: Seat) -> List<Span> {
 }
 
 fn Record.fact(self, check: Int, lanes: [Lane]) -> Fact {
-  claim is_fact_of(result, check, lanes, @notes, @setup, @answer)
+  claim is_fact_of(result, check, lanes, @rows())
   claim @findings.get(check) == result.finding
   claim if result.shared is some(first) {
     any note in @notes {
@@ -167,96 +168,88 @@ fn event(minute: Int, take name: Text?, take deed: Deed) -> Event { Event { minu
 
 // ## What the claims mean by a true timeline
 
-// Each lane is a seat's, only someone who was taken off with nothing to their name has none, and
-// there's a fact for each check.
-pub spec fn is_replay_of(
-  timeline: Timeline,
+// The saved rows that a timeline has to be true to.
+pub spec data Rows {
+  setup: Setup,
+  answer: Answer,
   team: [Seat],
   notes: [Note],
   goes_by_arrival: Bool,
-  setup: Setup,
-  answer: Answer,
-) -> Bool {
+}
+
+spec fn Record.rows(self) -> Rows {
+  Rows {
+    setup: @setup,
+    answer: @answer,
+    team: @team,
+    notes: @notes,
+    goes_by_arrival: @goes_by_arrival,
+  }
+}
+
+// Each lane is a seat's, only someone who was taken off with nothing to their name has none, and
+// there's a fact for each check.
+pub spec fn is_replay_of(timeline: Timeline, rows: Rows) -> Bool {
   (every lane in timeline.lanes {
-    any seat in team {
-      is_lane_of(lane, seat, notes, goes_by_arrival, setup, answer)
-    }
+    any seat in rows.team { is_lane_of(lane, seat, rows) }
   })
-    and (every seat in team {
+    and (every seat in rows.team {
       if not seat.is_off
           or seat.stints.size > 0
           or seat.picks.size > 0
-          or (any note in notes { note.author_id == seat.user_id }) {
-        any lane in timeline.lanes {
-          is_lane_of(lane, seat, notes, goes_by_arrival, setup, answer)
-        }
+          or (any note in rows.notes { note.author_id == seat.user_id }) {
+        any lane in timeline.lanes { is_lane_of(lane, seat, rows) }
       }
     })
-    and timeline.facts.size == setup.menu.size
-    and every check, fact in timeline.facts {
-      is_fact_of(fact, check, timeline.lanes, notes, setup, answer)
-    }
+    and timeline.facts.size == rows.setup.menu.size
+    and every check, fact in timeline.facts { is_fact_of(fact, check, timeline.lanes, rows) }
 }
 
-spec fn is_lane_of(
-  lane: Lane,
-  seat: Seat,
-  notes: [Note],
-  goes_by_arrival: Bool,
-  setup: Setup,
-  answer: Answer,
-) -> Bool {
+spec fn is_lane_of(lane: Lane, seat: Seat, rows: Rows) -> Bool {
   lane.id == seat.user_id
     and lane.is_off == seat.is_off
     and lane.clock == minutes_of(seat.stints)
     and are_spans_of(lane.spans, seat.stints)
     and lane.note_minutes
-      == notes.filter(note => note.author_id == seat.user_id).map(note => note.minute)
-    and lane.board_minutes.size == setup.menu.size
+      == rows.notes.filter(note => note.author_id == seat.user_id).map(note => note.minute)
+    and lane.board_minutes.size == rows.setup.menu.size
     and (every check, first in lane.board_minutes {
-      is_first_read(first, check, seat, notes, goes_by_arrival)
+      if rows.goes_by_arrival {
+        is_first_arrival(first, check, seat, rows.notes)
+      } else {
+        stamp_dating.is_first_stamp(first, check, seat, rows.notes)
+      }
     })
     and lane.hunches.size == seat.picks.size
     and every i, pick in seat.picks {
       lane.hunches[i].minute == pick.minute
-        and setup.causes.get(pick.cause) == lane.hunches[i].cause
-        and lane.hunches[i].is_true == (pick.cause == answer.true_cause)
+        and rows.setup.causes.get(pick.cause) == lane.hunches[i].cause
+        and lane.hunches[i].is_true == (pick.cause == rows.answer.true_cause)
     }
 }
 
 // Of the reports on the check that this seat had, they had one from that minute, and none sooner.
-spec fn is_first_read(
-  minute: Int?,
-  check: Int,
-  seat: Seat,
-  notes: [Note],
-  goes_by_arrival: Bool,
-) -> Bool {
+spec fn is_first_arrival(minute: Int?, check: Int, seat: Seat, notes: [Note]) -> Bool {
   first = minute else return every place, note in notes {
-    not (note.about == check and has_had(seat, place, note, goes_by_arrival))
+    not (note.about == check and has_had(seat, place, note))
   }
 
   is_had = any place, note in notes {
-    note.about == check
-      and has_had(seat, place, note, goes_by_arrival)
-      and had_from(seat, place, note, goes_by_arrival) == first
+    note.about == check and has_had(seat, place, note) and had_from(seat, place, note) == first
   }
 
   is_had and every place, note in notes {
-    if note.about == check and has_had(seat, place, note, goes_by_arrival) {
-      first <= had_from(seat, place, note, goes_by_arrival)
-    }
+    if note.about == check and has_had(seat, place, note) { first <= had_from(seat, place, note) }
   }
 }
 
 // It was posted before they lost sight of the board, and their clock didn't fall short of it.
-spec fn has_had(seat: Seat, place: Int, note: Note, goes_by_arrival: Bool) -> Bool {
-  (if seat.notes_seen is some(seen) { place < seen })
-    and (if goes_by_arrival { had_from(seat, place, note, true) <= minutes_of(seat.stints) })
+spec fn has_had(seat: Seat, place: Int, note: Note) -> Bool {
+  seat.had_sight_of(place) and had_from(seat, place, note) <= minutes_of(seat.stints)
 }
 
-spec fn had_from(seat: Seat, place: Int, note: Note, goes_by_arrival: Bool) -> Int {
-  if goes_by_arrival { max(note.minute, seat.clock_at_note(place)) } else { note.minute }
+spec fn had_from(seat: Seat, place: Int, note: Note) -> Int {
+  max(note.minute, seat.clock_at_note(place))
 }
 
 spec fn minutes_of(stints: [Stint]) -> Int { stints.sum(stint => stint.minutes) }
@@ -270,22 +263,15 @@ spec fn are_spans_of(laid: [Span], stints: [Stint]) -> Bool {
   }
 }
 
-spec fn is_fact_of(
-  fact: Fact,
-  check: Int,
-  lanes: [Lane],
-  notes: [Note],
-  setup: Setup,
-  answer: Answer,
-) -> Bool {
+spec fn is_fact_of(fact: Fact, check: Int, lanes: [Lane], rows: Rows) -> Bool {
   fact.check == check
-    and setup.menu.get(check) is some(item)
+    and rows.setup.menu.get(check) is some(item)
     and fact.name == item.name
     and fact.minutes == item.minutes
     and fact.leads == item.leads
-    and fact.is_key == answer.key_checks.has(check)
+    and fact.is_key == rows.answer.key_checks.has(check)
     and is_first_find(fact.found, check, lanes)
-    and is_first_report(fact.shared, check, notes)
+    and is_first_report(fact.shared, check, rows.notes)
 }
 
 // Whoever is named finished the check at that minute, and nobody did sooner.

@@ -79,6 +79,11 @@ pub fn Seat.set_off(edit self, is_off: Bool, note_count: Size) {
 
 // ## When notes reach them
 
+// The note at this place on the board was posted before they were taken off, if they were.
+pub spec fn Seat.had_sight_of(self, place: Int) -> Bool {
+  if @notes_seen is some(seen) { place < seen }
+}
+
 // Their clock when the note at this place on the board was posted.
 pub spec fn Seat.clock_at_note(self, place: Int) -> Int {
   done = @stints.find_where(stint => stint.notes_before > place) else @stints.size
