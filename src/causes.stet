@@ -2,7 +2,7 @@
 import calls
 import server/backend { Tx }
 import ./access
-import ./drill { Drill, Ending }
+import ./drills
 import ./seat { has_majority }
 import ./state { State }
 
@@ -34,7 +34,5 @@ export mutation name(edit db: State, edit tx: Tx, id: Text, cause: Int) {
     )
   }
 
-  ending = Ending { at: tx.now, by_id: tx.user_id, named: cause, goes_by_arrival: true }
-  db.drills.put(id, Drill { ..played, stage: :ended(ending) })
-  _ = db.requests.remove_range(:under(id))
+  drills.end(edit db, tx, id, played, named: cause)
 }

@@ -11,6 +11,7 @@ import ./main { play }
 import ./people { invited }
 import ./room
 import ./team { Party, join_drill, reopen, running_drill, start_drill, take_off, waiting_drill }
+import ./drill
 
 with scenarios
 

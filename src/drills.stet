@@ -92,7 +92,12 @@ export mutation set_reopened(edit db: State, edit tx: Tx, id: Text, is_reopened:
 export mutation stop(edit db: State, edit tx: Tx, id: Text) {
   _ = access.led_drill(db, tx.user_id, id)
   played = access.running_drill(db, tx.user_id, id)
-  ending = Ending { at: tx.now, by_id: tx.user_id, named: none, goes_by_arrival: true }
+  end(edit db, tx, id, played, named: none)
+}
+
+// Ends a running drill, and its requests with it. `named` is the team's cause, if it named one.
+pub fn end(edit db: State, tx: Tx, id: Str, played: Drill, named: Int?) {
+  ending = Ending { at: tx.now, by_id: tx.user_id, named, goes_by_arrival: true }
   db.drills.put(id, Drill { ..played, stage: :ended(ending) })
   _ = db.requests.remove_range(:under(id))
 }
