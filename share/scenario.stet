@@ -116,32 +116,50 @@ fn are_distinct(ids: [Int]) -> Bool {
   true
 }
 
-// Says what's left to do before a drill can be opened from it.
-pub fn Scenario.todo(self) -> List<Text> {
+// Something that's left to do in a scenario. The last two have a check's name.
+pub type Todo =
+  | write_briefing
+  | list_causes
+  | choose_true_cause
+  | rename_causes
+  | add_check
+  | rename_checks
+  | break_loop(Text)
+  | write_finding(Text)
+
+pub table Todo.advice(self) -> Text {
+  :write_briefing      => "Write the briefing."
+  :list_causes         => "List at least two possible causes."
+  :choose_true_cause   => "Choose the true cause."
+  :rename_causes       => "Give each cause its own name."
+  :add_check           => "Add at least one check."
+  :rename_checks       => "Give each check its own name."
+  :break_loop(name)    => "Break the loop of leads that “{name}” is in."
+  :write_finding(name) => "Write the finding for “{name}”."
+}
+
+// What's left to do before a drill can be opened from it. Of the findings still to write, it only
+// has the first.
+pub fn Scenario.todo(self) -> List<Todo> {
   claim if result.is_empty() {
     every check in @checks { not check.finding.is_blank() }
   }
 
-  var steps = List<Text>()
-  if @briefing.is_blank() { steps.push("Write the briefing.") }
-  if @causes.size < 2 { steps.push("List at least two possible causes.") }
-  if @true_cause() is none { steps.push("Choose the true cause.") }
-  if has_repeats(@causes.map(it => it.name)) { steps.push("Give each cause its own name.") }
-  if @checks.is_empty() { steps.push("Add at least one check.") }
-  if has_repeats(@checks.map(it => it.name)) { steps.push("Give each check its own name.") }
+  var steps = List<Todo>()
+  if @briefing.is_blank() { steps.push(:write_briefing) }
+  if @causes.size < 2 { steps.push(:list_causes) }
+  if @true_cause() is none { steps.push(:choose_true_cause) }
+  if has_repeats(@causes.map(it => it.name)) { steps.push(:rename_causes) }
+  if @checks.is_empty() { steps.push(:add_check) }
+  if has_repeats(@checks.map(it => it.name)) { steps.push(:rename_checks) }
   outlines = @checks.map(it => Outline { id: it.id, minutes: it.minutes, leads: it.leads })
-  if find_loop(outlines) is some(position) { steps.push(loop_advice(@checks[position].name)) }
-  if @finding_advice() is some(advice) { steps.push(advice) }
+  if find_loop(outlines) is some(position) { steps.push(:break_loop(@checks[position].name)) }
+  if @checks.first_where(it => it.finding.is_blank()) is some(unwritten) {
+    steps.push(:write_finding(unwritten.name))
+  }
+
   steps
 }
-
-// Names the first check whose finding is still to be written.
-pub fn Scenario.finding_advice(self) -> Text? {
-  unwritten = try @checks.first_where(it => it.finding.is_blank())
-  "Write the finding for “{unwritten.name}”."
-}
-
-pub fn loop_advice(check_name: Str) -> Text { "Break the loop of leads that “{check_name}” is in." }
 
 fn has_repeats(names: [Title]) -> Bool {
   Set.of(names.map(name => unicode.name_key(name))).size < names.size

@@ -92,6 +92,8 @@ pub fn four_checks() -> Scenario {
   Scenario { ..three_checks(), checks: unfolding().checks[..4] }
 }
 
+fn Scenario.advice(self) -> List<Text> { @todo().map(it => it.advice()) }
+
 expect outage().todo().is_empty() and unfolding().todo().is_empty()
 
 test "leads that loop leave a scenario unfinished, and a check in the loop is named" {
@@ -100,13 +102,13 @@ test "leads that loop leave a scenario unfinished, and a check in the loop is na
   scenario.checks[2].leads = [2]
   expect scenario.todo().is_empty()
   scenario.checks[1].leads = [3]
-  expect scenario.todo() is [step] and ["Firewall", "Compare files"].any(name => {
+  expect scenario.advice() is [step] and ["Firewall", "Compare files"].any(name => {
     step == "Break the loop of leads that “{name}” is in."
   })
 }
 
 test "an empty scenario lists all that's left to write" {
-  expect Scenario { title: "New" }.todo() == [
+  expect Scenario { title: "New" }.advice() == [
     "Write the briefing.",
     "List at least two possible causes.",
     "Choose the true cause.",
@@ -117,12 +119,12 @@ test "an empty scenario lists all that's left to write" {
 test "a scenario whose true cause was removed isn't finished" {
   var scenario = outage()
   _ = scenario.causes.remove(0)
-  expect scenario.todo() == ["Choose the true cause."]
+  expect scenario.advice() == ["Choose the true cause."]
 }
 
 test "names that a responder couldn't tell apart are refused" {
   var scenario = outage()
   scenario.causes[1].name = " full DISK"
   scenario.checks[3].name = "Home page"
-  expect scenario.todo() == ["Give each cause its own name.", "Give each check its own name."]
+  expect scenario.advice() == ["Give each cause its own name.", "Give each check its own name."]
 }

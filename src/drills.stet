@@ -40,7 +40,7 @@ Opening is backend.Change {
 
     scenario = access.own_scenario(db, tx.user_id, @scenario_id)
     if scenario.todo().first() is some(step) {
-      fail calls.invalid("That scenario isn't finished. {step}")
+      fail calls.invalid("That scenario isn't finished. {step.advice()}")
     }
 
     (setup, findings, answer) = drill.split(scenario, @seed)

@@ -26,7 +26,7 @@ fn Listed.new(id: Str, saved: Scenario) -> Listed {
     briefing: saved.briefing,
     check_count: saved.checks.size,
     target: saved.target,
-    todo: saved.todo(),
+    todo: saved.todo().map(it => it.advice()),
     fingerprint: "{xxh.xxh64(json.encode(saved))}",
   }
 }

@@ -178,6 +178,19 @@ test "Cancel throws an edit away, and Delete asks first" with test_tabs {
   })
 }
 
+test "a new scenario is still there after a reload, and gone after Cancel" with test_tabs {
+  play(() => {
+    tab = signed_in("admin").open_tab("/scenarios/new")
+    tab.type("Title", "Blank map")
+    wait(3s)
+    tab.reload()
+    expect tab.value("Title") == "Blank map"
+    tab.click("Cancel")
+    tab.click("Write a scenario")
+    expect tab.value("Title") == ""
+  })
+}
+
 test "unsaved writing can still be read after its scenario is deleted elsewhere" with test_tabs {
   play(() => {
     lee = signed_in("admin")

@@ -3,7 +3,7 @@ import editing { Draft }
 import text_search
 import widgets/combobox { MultiSelect, Option }
 import ../../share/leads { Outline, earliest_ends, find_loop }
-import ../../share/scenario { Check, Checks, Leads, loop_advice, max_leads }
+import ../../share/scenario { Check, Checks, Leads, Todo, max_leads }
 
 // Chooses the leads of `check`, which is one of `checks`.
 pub view LeadField(label: Str, check: Draft<Check>, edit checks: Draft<Checks>) {
@@ -62,7 +62,7 @@ pub view LeadSummary(checks: Draft<Checks>, target: Int?) {
     }
   }
   if find_loop(outlines) is some(position) {
-    <p class="status warning">{loop_advice(name_of(checks, position))}</p>
+    <p class="status warning">{Todo.break_loop(name_of(checks, position)).advice()}</p>
   }
 }
 

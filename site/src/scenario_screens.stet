@@ -13,6 +13,9 @@ view NewScenarioScreen() at "/scenarios/new" in Shell {
 
   <title>"Write a scenario"</title>
   <h1>"Write a scenario"</h1>
+
+  // A form that edits needs a key, so that it starts afresh for another record. This one is always
+  // for a new scenario, so any constant will do.
   <form
     class="editor"
     edits={edit @draft}
@@ -24,14 +27,7 @@ view NewScenarioScreen() at "/scenarios/new" in Shell {
     }
   >
     <drafts.Autosave name="scenario"/>
-    <ScenarioFields scenario={edit @draft}/>
-    <EditorButtons
-      scenario={@draft.value()}
-      on.click={
-        form.reset()
-        router.push("/scenarios")
-      }
-    />
+    <EditorBody draft={edit @draft}/>
   </form>
 }
 
@@ -54,14 +50,7 @@ view EditScenarioScreen(id: Text) at "/scenarios/{id}" in Shell {
     }
   >
     <drafts.Autosave name="scenario"/>
-    <ScenarioFields scenario={edit @draft}/>
-    <EditorButtons
-      scenario={@draft.value()}
-      on.click={
-        form.reset()
-        router.push("/scenarios")
-      }
-    />
+    <EditorBody draft={edit @draft}/>
   </form>
 }
 
@@ -70,21 +59,30 @@ fn finish() {
   router.push("/scenarios")
 }
 
-// The first thing that's left to do, and the first finding to write, if that's another.
-fn next_steps(scenario: Scenario) -> Text? {
-  todo = scenario.todo()
-  first = try todo.first()
-  if scenario.finding_advice() is some(advice) and advice != first { return "{first} {advice}" }
-  first
-}
-
-// Any other attributes go to the Cancel button.
-view EditorButtons(scenario: Scenario?, ...button) {
+// What's inside either screen's form, apart from Autosave, which Stet needs in the form's own view.
+view EditorBody(edit draft: Draft<Scenario>) {
+  <ScenarioFields scenario={edit @draft}/>
   <footer>
     <button class="primary">"Save scenario"</button>
-    <button type="button" ...>"Cancel"</button>
-    if scenario is some(written) and next_steps(written) is some(steps) {
+    <button
+      type="button"
+      on.click={
+        form.reset()
+        router.push("/scenarios")
+      }
+    >
+      "Cancel"
+    </button>
+    if @draft.value() is some(written) and next_steps(written) is some(steps) {
       <p class="status warning">"You can save it unfinished. To run it: {steps}"</p>
     }
   </footer>
+}
+
+// The first thing that's left to do, and the finding to write, if that's another.
+fn next_steps(scenario: Scenario) -> Text? {
+  todo = scenario.todo()
+  first = try todo.first()
+  finding = todo[1..].first_where(it => it is :write_finding(_)) else return first.advice()
+  "{first.advice()} {finding.advice()}"
 }
