@@ -1,12 +1,14 @@
 // Who knew what and when, in a drill that has ended. Every minute here is a pretend one, read from
 // the clock of whoever acted.
+import json { Json }
 import ./scenario { Area }
 
 // Someone worked on a check from one minute to another, and had its finding at the second. If
 // `check` is none, they waited.
 pub data Span { check: Int?, key from: Int, to: Int }
 
-pub data Hunch { minute: Int, cause: Text, is_true: Bool }
+// A pick, with its cause's name in place of its number.
+pub data LanePick { minute: Int, cause: Text, is_true: Bool }
 
 // One responder's night. For each check on the menu, `board_minutes` has the minute that a report
 // on it first reached them, which leaves out any that was posted after they were taken off.
@@ -16,10 +18,13 @@ pub data Lane {
   is_off: Bool,
   clock: Int,
   spans: List<Span>,
-  hunches: List<Hunch>,
+  picks: List<LanePick>,
   note_minutes: List<Int>,
   board_minutes: List<Int?>,
 }
+
+// Tabs that are open through an upgrade still expect the earlier name.
+pub Lane is Json { picks as "hunches" }
 
 pub data Sighting { minute: Int, name: Text }
 
@@ -113,15 +118,15 @@ pub fn Lane.opened_at(self, follow_up: Fact) -> Int? {
 }
 
 // The last cause that they had backed by this minute.
-pub fn Lane.hunch_at(self, minute: Int) -> Hunch? {
-  claim (result is none) == (every hunch in @hunches { hunch.minute > minute })
+pub fn Lane.pick_at(self, minute: Int) -> LanePick? {
+  claim (result is none) == (every pick in @picks { pick.minute > minute })
   claim if result is some(held) {
-    held.minute <= minute and any i, hunch in @hunches {
-      hunch == held and every later in @hunches[i + 1..] { later.minute > minute }
+    held.minute <= minute and any i, pick in @picks {
+      pick == held and every later in @picks[i + 1..] { later.minute > minute }
     }
   }
 
-  @hunches.last_where(it => it.minute <= minute)
+  @picks.last_where(it => it.minute <= minute)
 }
 
 // By area and cost, as the menu showed them.

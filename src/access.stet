@@ -42,13 +42,13 @@ pub fn own_scenario(db: State, user_id: Str, id: Str) -> Scenario {
 // ## Drills
 
 // Claims about who gets in go by these, and not by the code's own tests.
-pub spec fn leads(db: State, user_id: Str, id: Str) -> Bool {
+pub spec fn is_leader_of(db: State, user_id: Str, id: Str) -> Bool {
   db.drills.row(id)?.leader_id == user_id
 }
 
 // This is false for an outsider, whatever their role, and for someone who was taken off.
 pub spec fn belongs(db: State, user_id: Str, id: Str) -> Bool {
-  leads(db, user_id, id)
+  is_leader_of(db, user_id, id)
     or (db.drills.row(id) is not none and db.seats.row((id, user_id))?.is_off == false)
 }
 
@@ -157,7 +157,7 @@ fn sees_everything(db: State, user_id: Str, id: Str) -> Bool {
 
 // Claims go by this, and not by the code's own test.
 pub spec fn is_told_everything(db: State, user_id: Str, id: Str) -> Bool {
-  leads(db, user_id, id) or (has_ended(db, id) and belongs(db, user_id, id))
+  is_leader_of(db, user_id, id) or (has_ended(db, id) and belongs(db, user_id, id))
 }
 
 pub spec fn may_read(db: State, user_id: Str, id: Str, check: Int) -> Bool {

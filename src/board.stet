@@ -33,7 +33,7 @@ export query notes(user: User, db: State, id: Text) -> List<PostedNote> {
         and saved.minute == shown.minute
         and match saved.author_id {
           some(author_id) => shown.author == db.name_in(id, author_id)
-            and shown.is_from_leader == access.leads(db, author_id, id)
+            and shown.is_from_leader == access.is_leader_of(db, author_id, id)
           none => shown.author is none and not shown.is_from_leader
         }
         and match saved.about {
@@ -93,7 +93,7 @@ export mutation post(edit db: State, edit tx: Tx, id: Text, about: Int?, text: P
         and note.author_id == tx.user_id
         and note.text == text
         and note.about == about
-        and if access.leads(db, tx.user_id, id) {
+        and if access.is_leader_of(db, tx.user_id, id) {
           db.is_team_time(id, note.minute)
         } else {
           db.seats.row((id, tx.user_id))?.clock() == note.minute
@@ -101,8 +101,8 @@ export mutation post(edit db: State, edit tx: Tx, id: Text, about: Int?, text: P
     }
   }
 
-  leads = access.running_drill(db, tx.user_id, id).leader_id == tx.user_id
-  own_seat = if leads { none } else { some(access.own_seat(db, tx.user_id, id)) }
+  is_leader = access.running_drill(db, tx.user_id, id).leader_id == tx.user_id
+  own_seat = if is_leader { none } else { some(access.own_seat(db, tx.user_id, id)) }
   if about is some(check) and own_seat?.has_run(check) != true {
     fail calls.invalid("You can only report on a check that you've run.")
   }

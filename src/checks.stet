@@ -59,7 +59,7 @@ export mutation run(edit db: State, edit tx: Tx, id: Text, check: Int) {
   prove access.due_updates(db, id) == due
 }
 
-// `until` is the minute that the button showed, so a request that's late or repeated never takes
+// `until` is the minute that the button showed, so a call that's late or repeated never takes
 // someone further than they chose.
 export mutation wait(edit db: State, edit tx: Tx, id: Text, until: Int) {
   // Anyone on a running drill's team can wait until any minute that some clock there has reached.

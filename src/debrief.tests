@@ -11,6 +11,7 @@ import ./presses { let_screen_settle }
 import ./team { Party, running_drill, start_drill, take_off }
 import ./library { add_scenario }
 import ./board
+import ./room
 
 with scenarios
 
@@ -22,6 +23,15 @@ test "there's no debrief until the end, and none for an outsider" {
     agree_on(party, full_disk)
     expect party.cy.send(reading).verdict is :solved
     expect signed_in("admin").send(reading) fails e and e.kind is :not_found
+  })
+}
+
+test "causes and picks are sent under the names that an earlier build's page expects" {
+  play(() => {
+    party = running_drill()
+    agree_on(party, full_disk)
+    expect party.ann.post_call(Server.room.get(party.id)).contains(`"suspects":[`)
+    expect party.ann.post_call(Server.debrief.get(party.id)).contains(`"hunches":[`)
   })
 }
 
@@ -121,7 +131,7 @@ fn knowledge_of(tab: BrowserTab, name: Str) -> Text {
   copy knowledge(tab)[row]
 }
 
-test "the replay shows what each person knew and suspected at any minute" with test_tabs {
+test "the replay shows what each person knew and backed at any minute" with test_tabs {
   play(() => {
     party = eventful_drill()
     agree_on(party, full_disk)
@@ -134,13 +144,13 @@ test "the replay shows what each person knew and suspected at any minute" with t
       "– | – | Saw it at 12",
       "– | Saw it at 20 | –",
     ]
-    expect tab.texts(css(".hunch")) == ["Backs: Full disk", "Backs: Full disk", "Backs no cause"]
-    expect tab.count(css(".hunch.success")) == 2
+    expect tab.texts(css(".pick")) == ["Backs: Full disk", "Backs: Full disk", "Backs no cause"]
+    expect tab.count(css(".pick.success")) == 2
 
     tab.type("Replay", "7")
     expect knowledge(tab) == ["Saw it at 3 | – | –", "– | – | –", "– | – | –", "– | – | –"]
-    expect tab.texts(css(".hunch")) == ["Backs: Stale cache", "Backs no cause", "Backs no cause"]
-    expect tab.count(css(".hunch.success")) == 0
+    expect tab.texts(css(".pick")) == ["Backs: Stale cache", "Backs no cause", "Backs no cause"]
+    expect tab.count(css(".pick.success")) == 0
   })
 }
 

@@ -80,7 +80,8 @@ export mutation start(edit db: State, edit tx: Tx, id: Text) {
 // Lets newcomers into a running drill, or closes it again. Those who have come in stay.
 export mutation set_reopened(edit db: State, edit tx: Tx, id: Text, is_reopened: Bool) {
   claim succeeds
-    == (access.leads(old db, tx.user_id, id) and (old db).drills.row(id)?.stage is some(:running))
+    == (access.is_leader_of(old db, tx.user_id, id)
+      and (old db).drills.row(id)?.stage is some(:running))
   claim if succeeds { db.drills.row(id)?.is_reopened == is_reopened }
 
   _ = access.led_drill(db, tx.user_id, id)

@@ -1,5 +1,5 @@
 // Works out a drill's timeline from its saved rows.
-import ../share/timeline { Deed, Event, Fact, Hunch, Lane, Sighting, Span, Timeline }
+import ../share/timeline { Deed, Event, Fact, Lane, LanePick, Sighting, Span, Timeline }
 import ./drill { Answer, Note, Setup }
 import ./seat { Seat, Stint }
 import ./stamp_dating
@@ -27,7 +27,7 @@ pub fn Record.timeline(self) -> Timeline {
 
 // Someone who was taken off the team before they did anything is left out.
 fn took_part(lane: Lane) -> Bool {
-  did_nothing = lane.spans.is_empty() and lane.hunches.is_empty() and lane.note_minutes.is_empty()
+  did_nothing = lane.spans.is_empty() and lane.picks.is_empty() and lane.note_minutes.is_empty()
   not (lane.is_off and did_nothing)
 }
 
@@ -45,7 +45,7 @@ fn Record.lane(self, seat: Seat) -> Lane {
     is_off: seat.is_off,
     clock: seat.clock(),
     spans: spans(seat),
-    hunches: seat.picks.map(pick => Hunch {
+    picks: seat.picks.map(pick => LanePick {
       minute: pick.minute,
       cause: @setup.causes[pick.cause],
       is_true: pick.cause == @answer.true_cause,
@@ -156,7 +156,7 @@ fn Record.events(self, lanes: [Lane]) -> List<Event> {
   ends = lanes.flat_map(lane => lane.spans.map(it => event(it.to, lane.name, deed_of(it))))
   posts = @notes.map(note => event(note.minute, @author(note), :posted(note.text)))
   picks =
-    lanes.flat_map(lane => lane.hunches.map(it => event(it.minute, lane.name, :backed(it.cause))))
+    lanes.flat_map(lane => lane.picks.map(it => event(it.minute, lane.name, :backed(it.cause))))
   (ends + posts + picks).sorted_by(it => it.minute)
 }
 
@@ -220,11 +220,11 @@ spec fn is_lane_of(lane: Lane, seat: Seat, rows: Rows) -> Bool {
         stamp_dating.is_first_stamp(first, check, seat, rows.notes)
       }
     })
-    and lane.hunches.size == seat.picks.size
+    and lane.picks.size == seat.picks.size
     and every i, pick in seat.picks {
-      lane.hunches[i].minute == pick.minute
-        and rows.setup.causes.get(pick.cause) == lane.hunches[i].cause
-        and lane.hunches[i].is_true == (pick.cause == rows.answer.true_cause)
+      lane.picks[i].minute == pick.minute
+        and rows.setup.causes.get(pick.cause) == lane.picks[i].cause
+        and lane.picks[i].is_true == (pick.cause == rows.answer.true_cause)
     }
 }
 

@@ -241,7 +241,7 @@ fn Model.expect_lane(self, who: Int, lane: Lane, facts: [Fact]) {
 
   for minute in 0..=last_minute {
     held = @cause_at(who, minute).map(cause => (Text(cause_names[cause]), cause == 1))
-    expect lane.hunch_at(minute).map(it => (copy it.cause, it.is_true)) == held
+    expect lane.pick_at(minute).map(it => (copy it.cause, it.is_true)) == held
     for check in 0..4 {
       expect lane.knowledge(facts[check], minute) == @knowledge(who, check, minute)
     }

@@ -21,7 +21,7 @@ export mutation ask(edit db: State, edit tx: Tx, id: Text, check: Int, asked_id:
 
   claim changes_only_request(old db, db, id, check)
 
-  check_is_on_menu(db, tx.user_id, id, check)
+  refuse_unless_may_run(db, tx.user_id, id, check)
   if access.seat_to_ask(db, tx.user_id, id, asked_id).has_run(check) {
     fail calls.invalid("{db.name_in(id, asked_id)} has already run that check.")
   }
@@ -38,7 +38,7 @@ export mutation decline(edit db: State, edit tx: Tx, id: Text, check: Int, asker
   claim if succeeds { db.requests.row((id, check)) is none }
   claim changes_only_request(old db, db, id, check)
 
-  check_is_on_menu(db, tx.user_id, id, check)
+  refuse_unless_may_run(db, tx.user_id, id, check)
   remove(edit db, id, check, Request { asker_id, asked_id: tx.user_id })
 }
 
@@ -49,7 +49,7 @@ export mutation withdraw(edit db: State, edit tx: Tx, id: Text, check: Int, aske
   claim if succeeds { db.requests.row((id, check)) is none }
   claim changes_only_request(old db, db, id, check)
 
-  check_is_on_menu(db, tx.user_id, id, check)
+  refuse_unless_may_run(db, tx.user_id, id, check)
   remove(edit db, id, check, Request { asker_id: tx.user_id, asked_id })
 }
 
@@ -64,7 +64,7 @@ spec fn changes_only_request(before: State, after: State, id: Str, check: Int) -
 }
 
 // Refuses anyone who isn't playing, and a check that's hidden from them.
-fn check_is_on_menu(db: State, user_id: Str, id: Str, check: Int) {
+fn refuse_unless_may_run(db: State, user_id: Str, id: Str, check: Int) {
   setup = access.running_drill(db, user_id, id).setup
   _ = access.open_check(db, id, setup, access.own_seat(db, user_id, id), check)
 }

@@ -1,5 +1,6 @@
 // A drill as one of the people in it sees it, at any stage. Once it has ended, debrief.stet has
 // the rest.
+import json { Json }
 import server/backend { User }
 import ../share/scenario { Area, Update }
 import ./access { Board }
@@ -27,8 +28,7 @@ pub data MenuCheck {
   request: MenuRequest?,
 }
 
-// A possible cause.
-pub data Suspect {
+pub data BallotCause {
   key number: Int,
   name: Text,
   is_mine: Bool,
@@ -62,9 +62,12 @@ pub data Room {
   has_unreported: Bool,  // They've run a check that they haven't reported themselves.
   checks: List<MenuCheck>,
   hidden_count: Int,
-  suspects: List<Suspect>,
+  causes: List<BallotCause>,
   backers_needed: Int,
 }
+
+// Tabs that are open through an upgrade still expect the earlier name.
+pub Room is Json { causes as "suspects" }
 
 export query get(user: User, db: State, id: Text) -> Room {
   claim succeeds == access.belongs(db, user.id, id)
@@ -127,9 +130,9 @@ export query get(user: User, db: State, id: Text) -> Room {
   // Each cause is shown under the number that backs it and names it.
   claim if succeeds {
     db.drills.row(id) is some(played)
-      and result.suspects.size == played.setup.causes.size
+      and result.causes.size == played.setup.causes.size
       and every number, cause in played.setup.causes {
-        result.suspects[number].number == number and result.suspects[number].name == cause
+        result.causes[number].number == number and result.causes[number].name == cause
       }
   }
 
@@ -167,7 +170,7 @@ export query get(user: User, db: State, id: Text) -> Room {
     has_unreported: has_unreported(checks, board, user.id),
     hidden_count: found.setup.menu.size - checks.size,
     checks,
-    suspects: suspects(found.setup, roster),
+    causes: ballot(found.setup, roster),
     backers_needed: backers_needed(roster.seats),
   }
 }
@@ -275,8 +278,8 @@ fn has_unreported(checks: [MenuCheck], board: Board, viewer_id: Str) -> Bool {
 
 // ## The causes
 
-fn suspects(setup: Setup, roster: Roster) -> List<Suspect> {
-  List.filled_by(setup.causes.size, number => Suspect {
+fn ballot(setup: Setup, roster: Roster) -> List<BallotCause> {
+  List.filled_by(setup.causes.size, number => BallotCause {
     number,
     name: setup.causes[number],
     is_mine: roster.includes_viewer(seat => not seat.is_off and seat.backs(number)),

@@ -93,8 +93,8 @@ fn expect_rooms(party: Party, model: Model) {
       expect_request(check, model, who)
     }
 
-    for cause, suspect in seen.suspects {
-      expect suspect.backers == backers(model, cause).map(it => Text(people[it]))
+    for cause, shown in seen.causes {
+      expect shown.backers == backers(model, cause).map(it => Text(people[it]))
     }
 
     expect_board(viewer, party.id, model.board(who))

@@ -7,15 +7,17 @@ import ./roles { Role }
 import ./seat { Seat, has_majority, team_time }
 import ./state { State }
 
-fn is_leader(tx: Tx) -> Bool { tx.role >= Role.leader.rank() }
+fn has_leader_role(tx: Tx) -> Bool { tx.role >= Role.leader.rank() }
 
 pub fn only_own_name(before: State, after: State, tx: Tx) -> Bool {
-  is_leader(tx) or after.names.all_changes(before.names, (id, _, _) => id == tx.user_id)
+  has_leader_role(tx) or after.names.all_changes(before.names, (id, _, _) => id == tx.user_id)
 }
 
 pub fn only_own_scenarios(before: State, after: State, tx: Tx) -> Bool {
   after.scenarios.all_changes(before.scenarios, (key, _, scenario) => {
-    is_leader(tx) and key.0 == tx.user_id and (scenario is none or scenario?.owner == tx.user_id)
+    has_leader_role(tx)
+      and key.0 == tx.user_id
+      and (scenario is none or scenario?.owner == tx.user_id)
   })
 }
 
@@ -37,15 +39,15 @@ pub fn leads_are_valid(before: State, after: State) -> Bool {
 
 pub fn stages_in_order(before: State, after: State, tx: Tx) -> Bool {
   after.drills.all_changes(before.drills, (id, old_drill, new_drill) => {
-    leads = (old_drill?.leader_id else new_drill?.leader_id else "") == tx.user_id
+    is_its_leader = (old_drill?.leader_id else new_drill?.leader_id else "") == tx.user_id
     match (old_drill?.stage, new_drill?.stage) {
-      (none, some(:waiting)) => leads and is_leader(tx)
-      (some(:waiting), some(:running) | none) => leads
+      (none, some(:waiting)) => is_its_leader and has_leader_role(tx)
+      (some(:waiting), some(:running) | none) => is_its_leader
       (some(:running), some(:ended(ending))) => ending.by_id == tx.user_id
         and ending.goes_by_arrival
         and match ending.named {
           some(cause) => before.is_on_team(id, tx.user_id) and has_majority(before.team(id), cause)
-          none => leads
+          none => is_its_leader
         }
       (old_stage, new_stage) => old_stage == new_stage
     }
@@ -242,12 +244,12 @@ fn is_only_posting(db: State, key: (Text, Text), update_id: Int) -> Bool {
 pub fn lessons_are_genuine(before: State, after: State, tx: Tx) -> Bool {
   after.lessons.all_changes(before.lessons, (key, old_lesson, new_lesson) => {
     ended = before.drills.get(key.0) else return false
-    leads = ended.leader_id == tx.user_id
+    is_its_leader = ended.leader_id == tx.user_id
     match (old_lesson, new_lesson) {
       (none, some(added)) => added.author_id == tx.user_id
         and ended.stage is :ended(_)
-        and (leads or before.is_on_team(key.0, tx.user_id))
-      (some(removed), none) => leads or removed.author_id == tx.user_id
+        and (is_its_leader or before.is_on_team(key.0, tx.user_id))
+      (some(removed), none) => is_its_leader or removed.author_id == tx.user_id
       else => false
     }
   })

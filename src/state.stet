@@ -87,9 +87,9 @@ pub fn State.is_on_team(self, drill_id: Str, user_id: Str) -> Bool {
 
 // What this drill calls someone. Only if it has kept no name for them is that their present one.
 pub fn State.name_in(self, drill_id: Str, user_id: Str) -> Text {
-  spec leads = @drills.row(drill_id)?.leader_id == user_id
-  claim if leads and @drills.row(drill_id)?.leader_name is some(name) { result == name }
-  claim if not leads and @seats.row((drill_id, user_id))?.name is some(name) { result == name }
+  spec is_leader = @drills.row(drill_id)?.leader_id == user_id
+  claim if is_leader and @drills.row(drill_id)?.leader_name is some(name) { result == name }
+  claim if not is_leader and @seats.row((drill_id, user_id))?.name is some(name) { result == name }
 
   // This runs for each note on a board, so it doesn't copy the rows.
   kept = if @drills.read(drill_id, it => it.leader_id == user_id) == true {

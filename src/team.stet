@@ -24,7 +24,7 @@ export mutation join(edit db: State, edit tx: Tx, code: Text) -> Text {
     fail calls.forbidden("This drill has started. Ask its leader to let you in.")
   }
 
-  check_has_space(db, id)
+  refuse_if_full(db, id)
   name = account.name_of(db, tx.user_id)
   if db.is_name_taken(id, name) {
     fail calls.invalid(
@@ -53,13 +53,13 @@ export mutation set_off(edit db: State, edit tx: Tx, id: Text, user_id: Text, is
 
   var seat =
     db.seats.get((id, user_id)) else fail calls.not_found("They haven't joined this drill.")
-  if seat.is_off and not is_off { check_has_space(db, id) }
+  if seat.is_off and not is_off { refuse_if_full(db, id) }
   seat.set_off(is_off, db.notes.count_under(id))
   db.seats.put((id, user_id), seat)
   if is_off { db.drop_requests_of(id, user_id) }
 }
 
-fn check_has_space(db: State, id: Str) {
+fn refuse_if_full(db: State, id: Str) {
   if head_count(db.team(id)) >= max_team_size {
     fail calls.invalid("That team is full, with {max_team_size} responders.")
   }

@@ -382,7 +382,7 @@ test "those who are off the team don't count for or against a cause, or see how 
     for responder in [bo, cy] { back_cause(responder, id, attack) }
     back_cause(ann, id, full_disk)
     for name in ["Bo", "Cy"] { take_off(lee, id, name) }
-    expect ann.send(Server.room.get(id)).suspects[attack].backers.is_empty()
+    expect ann.send(Server.room.get(id)).causes[attack].backers.is_empty()
     expect ann.send(Server.causes.name(id, attack)) fails e and e.kind is :invalid
     ann.send(Server.causes.name(id, full_disk))
     expect bo.send(Server.room.get(id)) fails e and e.kind is :not_found

@@ -2,18 +2,18 @@
 import icons { Icon }
 import widgets/dialog
 import ../../src/causes
-import ../../src/room { Room, Suspect }
+import ../../src/room { BallotCause, Room }
 
 pub view CauseBallot(room: Room) {
   <h2>"What's the cause?"</h2>
   <div class="ballot" role="group" aria-label="Possible causes">
-    for suspect in room.suspects { <Choice room={room} suspect={suspect}/> }
+    for cause in room.causes { <Choice room={room} cause={cause}/> }
   </div>
-  if room.suspects.first_where(it => it.has_majority) is some(agreed) {
+  if room.causes.first_where(it => it.has_majority) is some(agreed) {
     if room.is_leader {
       <p class="muted">"The team has agreed, and any of them can now name it."</p>
     } else {
-      <NameButton drill_id={room.id} suspect={agreed} key={agreed.number}/>
+      <NameButton drill_id={room.id} cause={agreed} key={agreed.number}/>
     }
   } else {
     <p class="muted">
@@ -22,34 +22,34 @@ pub view CauseBallot(room: Room) {
   }
 }
 
-view Choice(room: Room, suspect: Suspect) {
+view Choice(room: Room, cause: BallotCause) {
   <button
     class="plain choice"
-    aria-label="Back {suspect.name}"
-    aria-pressed={suspect.is_mine}
+    aria-label="Back {cause.name}"
+    aria-pressed={cause.is_mine}
     disabled={room.is_leader}
-    on.click={await Server.causes.back(room.id, suspect.number)}
+    on.click={await Server.causes.back(room.id, cause.number)}
   >
     <span class="oval"></span>
     <span>
-      {suspect.name}
-      if not suspect.backers.is_empty() {
-        <small class="backers">{suspect.backers.join(", ")}</small>
+      {cause.name}
+      if not cause.backers.is_empty() {
+        <small class="backers">{cause.backers.join(", ")}</small>
       }
     </span>
   </button>
 }
 
-view NameButton(drill_id: Str, suspect: Suspect) {
+view NameButton(drill_id: Str, cause: BallotCause) {
   fn name_it() {
     is_sure = await dialog.confirm(
-      "Name “{suspect.name}” as the cause?",
+      "Name “{cause.name}” as the cause?",
       detail: "The team has one attempt. This ends the drill for everyone.",
       accept: "Name it",
       decline: "Not yet",
     )
 
-    if is_sure { await Server.causes.name(drill_id, suspect.number) }
+    if is_sure { await Server.causes.name(drill_id, cause.number) }
   }
 
   <button class="primary" on.click={await name_it()}>

@@ -2,7 +2,7 @@
 .lane { display: grid; grid-template-columns: 15rem minmax(0, 1fr); gap: 0 1rem; align-items: center; margin: 0; border-bottom: 1px solid var(--border) }
 .who { min-width: 0; padding-block: .3rem; line-height: 1.25; overflow-wrap: anywhere }
 .who > * { display: block; line-height: inherit }
-.hunch:not(.success) { color: var(--muted-foreground) }
+.pick:not(.success) { color: var(--muted-foreground) }
 .track { position: relative; height: 3.75rem }
 .track > * { position: absolute }
 .axis .track { height: 1.5rem }

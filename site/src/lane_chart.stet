@@ -44,10 +44,10 @@ view LaneLabel(lane: Lane, minute: Int) {
     <strong>
       {lane.name} if lane.is_off { " (taken off)" }
     </strong>
-    if lane.hunch_at(minute) is some(hunch) {
-      <small class="hunch" class.success={hunch.is_true}>"Backs: {hunch.cause}"</small>
+    if lane.pick_at(minute) is some(pick) {
+      <small class="pick" class.success={pick.is_true}>"Backs: {pick.cause}"</small>
     } else {
-      <small class="hunch">"Backs no cause"</small>
+      <small class="pick">"Backs no cause"</small>
     }
   </div>
 }

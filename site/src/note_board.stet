@@ -82,7 +82,9 @@ pub view NoteBoard(room: Room, notes: [PostedNote], edit kind: NoteKind?) {
           required
         ></textarea>
       </div>
-      // Without this, a note only goes back in its box if the leader's switch is put back too.
+      // This keeps an unsent note on the device, and puts it back in the box. Left to itself, the
+      // page only does that if it can restore every field, and the leader's switch is never
+      // restored.
       <drafts.Autosave name="note"/>
       <div class="send">
         if not room.is_leader {

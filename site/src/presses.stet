@@ -48,7 +48,7 @@ fn Sight.new(room: Room, notes: [PostedNote]) -> Sight {
   Sight {
     room,
     note_count: notes.count(it => it.author != me) + (room.later_notes?.count else 0),
-    backers: room.suspects.map(it => it.backers.filter(name => me != name)),
+    backers: room.causes.map(it => it.backers.filter(name => me != name)),
   }
 }
 

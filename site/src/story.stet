@@ -1,4 +1,4 @@
-// Everything that was found, posted and suspected, in the order of the pretend clocks.
+// Everything that was found, posted and backed, in the order of the pretend clocks.
 import icons { Icon }
 import ../../share/timeline { Event, Timeline }
 import ./areas { AreaIcon, UpdateIcon }
