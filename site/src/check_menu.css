@@ -4,14 +4,9 @@ ul { margin: 0; padding: 0; list-style: none }
 .check { margin: 0; padding-block: .55rem; border-top: 1px solid var(--border); outline: none }
 .summary { display: flex; gap: .75rem; align-items: center; justify-content: space-between; min-height: 1.9rem; overflow-wrap: anywhere }
 .summary > :first-child { flex: 1; min-width: 0 }
-.summary button { flex: none; min-width: 6.5rem; font-variant-numeric: tabular-nums }
 .hidden-count:empty { position: absolute }
 .leads, .opened, .runners { display: block; margin: 0; color: var(--muted-foreground) }
 .cost { display: flex; flex: none; align-items: center; gap: .25rem; font-variant-numeric: tabular-nums }
 .cost.success { min-width: 6.5rem; justify-content: center }
 .finding { display: grid; justify-items: start; gap: .4rem; margin-block: .4rem .2rem; padding: .6rem .75rem; border-inline-start: 3px solid var(--area); border-radius: 0 .4rem .4rem 0; background: color-mix(in srgb, var(--area) 10%, var(--card)) }
-.finding button, .request button:not(.ghost) { background: var(--card); box-shadow: 0 0 0 1px var(--border) }
-.requests { display: grid; grid-template-columns: minmax(0, 1fr); gap: .5rem; outline: none }
-.requests:empty { position: absolute }
-.request { --gap: .4rem; flex-wrap: wrap; row-gap: .4rem; margin: 0; padding: .6rem 1rem; border-radius: var(--radius); background: color-mix(in srgb, var(--primary) 12%, var(--card)) }
-.request > :first-child { flex-basis: 12rem }
+.finding button { background: var(--card); box-shadow: 0 0 0 1px var(--border) }

@@ -1,12 +1,10 @@
 // The menu of checks, with the findings that this person has paid for.
 import icons { Icon }
-import unicode
 import ../../share/scenario { Area }
-import ../../src/requests
 import ../../src/room { MenuCheck, Room }
 import ./areas { AreaIcon }
 import ./priced_buttons { RunButton }
-import ./request_controls { AskButton, WhoAsked }
+import ./request_controls { AskButton, RequestLines, WhoAsked }
 
 pub view CheckMenu(room: Room, shows_findings: Bool, on.report: Int) {
   // A follow-up's name gives a finding away, so the leader's are hidden along with the findings.
@@ -38,39 +36,6 @@ pub view CheckMenu(room: Room, shows_findings: Bool, on.report: Int) {
       </ul>
     </div>
   }
-}
-
-// The checks that this person has been asked to run.
-pub fn asked_of_me(room: Room) -> List<MenuCheck> {
-  room.checks
-    .filter(it => it.request?.asked.is_me == true)
-    .sorted_by(it => (it.minutes, unicode.name_key(it.name)))
-}
-
-view RequestLines(room: Room) {
-  <ul class="requests" aria-label="Requests for you" aria-live="polite" tabindex="-1">
-    for check in asked_of_me(room) {
-      asker = check.request?.asker else continue
-      <li class="summary request">
-        <p>"{asker.name} asks you to run " <strong>{check.name}</strong></p>
-        <div class="row">
-          // The finding is shown with the check, which may be far down the menu.
-          <RunButton
-            drill_id={room.id}
-            check={check}
-            on.ran={Window.focus("check-{check.number}")}
-          />
-          <button
-            class="ghost small"
-            aria-label="No thanks to {check.name}"
-            on.click={await Server.requests.decline(room.id, check.number, asker.id)}
-          >
-            "No thanks"
-          </button>
-        </div>
-      </li>
-    }
-  </ul>
 }
 
 view CheckRow(room: Room, check: MenuCheck, shows_finding: Bool, on.report) {

@@ -6,8 +6,9 @@ import ../../src/board { PostedNote }
 import ../../src/drills
 import ../../src/room { Room }
 import ./cause_ballot { CauseBallot }
-import ./check_menu { CheckMenu, asked_of_me }
+import ./check_menu { CheckMenu }
 import ./note_board { NoteBoard, NoteKind }
+import ./request_controls { asked_of_me }
 import ./team_clocks { TeamClocks }
 import ./update_list { UpdateList }
 

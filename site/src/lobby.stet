@@ -7,7 +7,7 @@ import widgets/dialog
 import widgets/toasts
 import ../../src/drills
 import ../../src/room { Room }
-import ./team_clocks { OffButton }
+import ./off_button { OffButton }
 import ./welcome { HowToPlay }
 
 pub view Lobby(room: Room) {

@@ -1,8 +1,9 @@
-// What a check on the menu has for asking a teammate to run it.
+// Asking a teammate to run a check, and answering when asked.
 import unicode
 import widgets/menus
 import ../../src/requests
 import ../../src/room { MenuCheck, Room }
+import ./priced_buttons { RunButton }
 
 pub view AskButton(room: Room, check: MenuCheck) {
   live teammates = room.team
@@ -41,4 +42,38 @@ pub view WhoAsked(drill_id: Str, check: MenuCheck) {
   if request.asker.is_me and not check.leads.is_empty() {
     <small>"{request.asked.name} only sees this once the follow-up is open for them."</small>
   }
+}
+
+// The checks that this person has been asked to run.
+pub fn asked_of_me(room: Room) -> List<MenuCheck> {
+  room.checks
+    .filter(it => it.request?.asked.is_me == true)
+    .sorted_by(it => (it.minutes, unicode.name_key(it.name)))
+}
+
+// A line above the menu for each of those.
+pub view RequestLines(room: Room) {
+  <ul class="requests" aria-label="Requests for you" aria-live="polite" tabindex="-1">
+    for check in asked_of_me(room) {
+      asker = check.request?.asker else continue
+      <li class="request">
+        <p>"{asker.name} asks you to run " <strong>{check.name}</strong></p>
+        <div class="row">
+          // The finding is shown with the check, which may be far down the menu.
+          <RunButton
+            drill_id={room.id}
+            check={check}
+            on.ran={Window.focus("check-{check.number}")}
+          />
+          <button
+            class="ghost small"
+            aria-label="No thanks to {check.name}"
+            on.click={await Server.requests.decline(room.id, check.number, asker.id)}
+          >
+            "No thanks"
+          </button>
+        </div>
+      </li>
+    }
+  </ul>
 }

@@ -1,7 +1,6 @@
 // Everyone's clock, as a bar against the target.
-import icons { Icon }
 import ../../src/room { Room, Teammate }
-import ../../src/team
+import ./off_button { OffButton }
 import ./priced_buttons { WaitButton }
 
 pub view TeamClocks(room: Room) {
@@ -39,22 +38,4 @@ view ClockRow(room: Room, teammate: Teammate) {
     </div>
     if room.is_leader { <OffButton drill_id={room.id} teammate={teammate}/> }
   </li>
-}
-
-// The leader's button for taking someone off the team, and for undoing that.
-pub view OffButton(drill_id: Str, teammate: Teammate) {
-  live label = if teammate.is_off {
-    "Put {teammate.name} back"
-  } else {
-    "Take {teammate.name} off the team"
-  }
-
-  <button
-    class="ghost icon small"
-    aria-label={@label}
-    data-tip={@label}
-    on.click={await Server.team.set_off(drill_id, teammate.id, not teammate.is_off)}
-  >
-    <Icon name={if teammate.is_off { icons.undo_2 } else { icons.user_minus }}/>
-  </button>
 }
